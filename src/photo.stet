@@ -17,3 +17,31 @@ pub data Photo { width: Side, height: Side, format: Format }
 
 // Returns the number of bytes in a row. Rows have no padding.
 export fn Photo.row_size(self) -> Size { @width * @format.pixel_size }
+
+// Writes each pixel's brightness, from 0 to 255. Green counts twice, and a 16-bit sample counts by
+// its high byte, so that the same settings suit every format.
+pub simd fn Format.measure_brightness(self, pixels: [u8], edit brightness: [u8]) {
+  require pixels.size == brightness.size * @pixel_size
+
+  // Each format has its own loop, since only a constant stride is vectorized.
+  match self {
+    :gray8 => brightness.copy_from(pixels)
+    :gray16 => for x in 0..brightness.size { brightness[x] = pixels[2 * x + 1] }
+    :rgb8 => mix_colours(pixels, 3, 1, edit brightness)
+    :rgb16 => mix_colours(pixels, 6, 2, edit brightness)
+    :rgba8 => mix_colours(pixels, 4, 1, edit brightness)
+    :rgba16 => mix_colours(pixels, 8, 2, edit brightness)
+  }
+}
+
+inline fn mix_colours(pixels: [u8], pixel_size: Size, sample_size: Size, edit brightness: [u8]) {
+  for x in 0..brightness.size {
+    red = x * pixel_size + sample_size - 1
+    brightness[x] =
+      brightness_of(pixels[red], pixels[red + sample_size], pixels[red + 2 * sample_size])
+  }
+}
+
+pub fn brightness_of(red: u8, green: u8, blue: u8) -> u8 {
+  u8((u16(red) + 2 * u16(green) + u16(blue)) / 4)
+}

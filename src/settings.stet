@@ -1,11 +1,14 @@
-// What counts as a speck.
+// What counts as a speck. Brightness runs from 0 to 255 in every format.
 
-// A speck's width or height in pixels.
+// A speck's width or height in pixels. The limit lets the brightness around it add up in 32 bits.
 pub type SpeckSize = Int where 1 <= it <= 1000
+pub type Contrast = Int where 1 <= it <= 255
 
 pub data Settings {
   // A blob that's wider or taller than this is left alone. It also sets the delay.
   max_size: SpeckSize = 40,
+  // A pixel is unusually bright if it's at least this much brighter than the mean around it.
+  min_contrast: Contrast = 16,
 }
 
 // Returns settings that suit a photograph of 20 to 60 megapixels.

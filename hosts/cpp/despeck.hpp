@@ -1,0 +1,98 @@
+// The library's interface for C++20. It owns the library's memory, and reports errors as exceptions.
+#pragma once
+
+#include <cstdint>
+#include <new>
+#include <span>
+#include <stdexcept>
+#include <utility>
+
+#include "despeck.h"
+
+// The C types have hidden visibility, and GCC warns about any class that holds one.
+#pragma GCC diagnostic push
+#pragma GCC diagnostic ignored "-Wattributes"
+
+namespace despeck {
+
+// despeck.h describes each field of these.
+using Format = despeck_Format;
+using Photo = despeck_Photo;
+using Settings = despeck_Settings;
+using CleanRow = despeck_CleanRow;
+
+inline Settings standard_settings() { return despeck_Settings_standard(); }
+
+inline std::span<const uint8_t> pixels(const CleanRow &row) { return {row.pixels.data, row.pixels.size}; }
+
+// Cleans one photograph. Use it on one thread at a time. Separate Removers share nothing.
+class Remover {
+ public:
+  // Throws std::invalid_argument if a number is out of its range, or std::bad_alloc.
+  explicit Remover(const Photo &photo, const Settings &settings = standard_settings()) {
+    check_arguments(despeck_try_Photo_row_size(&memory_.heap, &photo, &row_size_));
+    check_arguments(despeck_try_Remover_new(&memory_.heap, &photo, &settings, &remover_));
+    delay_ = despeck_Remover_delay(&remover_);
+  }
+
+  // The number of bytes in a row.
+  size_t row_size() const { return static_cast<size_t>(row_size_); }
+
+  // Row y comes out when row y + delay() is pushed.
+  int64_t delay() const { return delay_; }
+
+  // Takes the next row down, and returns the rows that are now finished. The last push returns all
+  // that are left. They're valid until the next push, or until the Remover is destroyed.
+  //
+  // Throws std::invalid_argument for a row of the wrong size and std::out_of_range for a row after
+  // the last, and neither changes anything. After any other exception, the rows that were held are
+  // lost, and each later push throws std::runtime_error.
+  [[nodiscard]] std::span<const CleanRow> push(std::span<const uint8_t> row) {
+    despeck_CleanRowListOrBadRow result;
+    check(despeck_try_Remover_push(&memory_.heap, &remover_, {row.data(), row.size()}, &result));
+    if (result.kind == despeck_CleanRowListOrBadRow_failed) {
+      if (result.failed == despeck_BadRow_wrong_size) throw std::invalid_argument("the row has the wrong size");
+      throw std::out_of_range("the photograph's last row has already been pushed");
+    }
+
+    despeck_CleanRowList earlier = std::exchange(finished_, result.ok);
+    if (earlier.capacity != 0) check(despeck_try_drop_CleanRowList(&memory_.heap, &earlier));
+    return {finished_.data, finished_.size};
+  }
+
+ private:
+  // Everything that the library allocates is in this heap, which can't be moved once it's in use.
+  struct Memory {
+    despeck_Heap heap{};
+
+    Memory() = default;
+    Memory(const Memory &) = delete;
+    Memory &operator=(const Memory &) = delete;
+    ~Memory() { despeck_free_heap(&heap); }
+  };
+
+  static void check(despeck_TryStatus status) {
+    switch (status) {
+      case despeck_RETURNED: return;
+      case despeck_OUT_OF_MEMORY: throw std::bad_alloc();
+      case despeck_HEAP_LOST: throw std::runtime_error("an earlier error ended this photograph");
+      default: throw std::runtime_error(despeck_stopped());
+    }
+  }
+
+  // The library reports a number that's out of its range as a panic, before the call begins.
+  static void check_arguments(despeck_TryStatus status) {
+    if (status == despeck_PANICKED) throw std::invalid_argument(despeck_stopped());
+    check(status);
+  }
+
+  Memory memory_;
+  despeck_Remover remover_{};
+  despeck_CleanRowList finished_{};
+  int64_t row_size_ = 0;
+  int64_t delay_ = 0;
+};
+
+}  // namespace despeck
+
+#pragma GCC diagnostic pop

@@ -1,0 +1,7 @@
+#!/bin/sh
+# Builds the library for C++, and runs the C++ tests. It runs in the package's folder.
+set -eu
+
+stet build --lib c despeck.stet -o dist/c
+make -s -B -j2 -f hosts/cpp/Makefile
+dist/tests
