@@ -1,6 +1,7 @@
 // Finds and fills the bright specks in an underwater photograph, one row at a time.
 
 import ./src/band { Band, CleanRow }
+import ./src/finder { Finder }
 import ./src/photo { Photo }
 import ./src/settings { Settings }
 
@@ -8,14 +9,14 @@ import ./src/settings { Settings }
 pub type BadRow = wrong_size | past_the_end
 
 // Cleans one photograph.
-pub type Remover { photo: Photo, settings: Settings, band: Band }
+pub type Remover { photo: Photo, finder: Finder, band: Band }
 
 export fn Remover.new(photo: Photo, settings: Settings) -> Remover {
-  Remover { photo, settings, band: Band.new() }
+  Remover { photo, finder: Finder.new(photo, settings), band: Band.new() }
 }
 
 // Returns the number of rows that are held back. Row y comes out when row y + delay is pushed.
-export fn Remover.delay(self) -> Int { @settings.max_size }
+export fn Remover.delay(self) -> Int { @finder.delay() }
 
 // Takes the next row down, and returns the rows that are now finished. That's none at first, then
 // one for each push, and all that are left when the photograph's last row is pushed.
@@ -24,6 +25,7 @@ export fn Remover.push(edit self, pixels: [u8]) -> List<CleanRow> fails BadRow {
   if pixels.size != @photo.row_size() { fail :wrong_size }
 
   @band.add_row(pixels)
+  for speck in @finder.push(pixels) { @band.add_speck(speck) }
 
   held_back = if @band.received() == @photo.height { 0 } else { @delay() }
   var finished = List<CleanRow>()

@@ -1,3 +1,7 @@
+import ./src/judge { Speck }
+import ./src/photo { Format, Rect }
+import ./src/scenes { Scene }
+
 fn gray_remover(width: Int, height: Int) -> Remover {
   Remover.new(Photo { width, height, format: :gray8 }, Settings { max_size: 3 })
 }
@@ -28,4 +32,75 @@ test "a row after the last is refused" {
   var remover = gray_remover(1, 1)
   expect remover.push([7]).size == 1
   expect remover.push([7]) fails :past_the_end
+}
+
+const small = Settings { max_size: 9 }
+
+data Cleaned { rows: List<List<u8>>, specks: List<Speck> }
+
+fn clean(scene: Scene, settings: Settings = small, format: Format = :rgb8) -> Cleaned {
+  var remover = Remover.new(scene.photo(format), settings)
+  var cleaned = Cleaned { rows: [], specks: [] }
+  for pixels in scene.rows(format) {
+    for row in remover.push(pixels) {
+      expect row.y == cleaned.rows.size and row.specks.all(speck => speck.bounds.top == row.y)
+      cleaned.rows.push(row.pixels)
+      cleaned.specks.extend(row.specks)
+    }
+  }
+
+  cleaned
+}
+
+test "a dot is listed once, with its glow" {
+  var scene = Scene.new(40, 90)
+  scene.disc(20, 30, 2)
+  bounds = Rect { left: 15, top: 25, right: 26, bottom: 36 }
+  expect clean(scene, format: each(Format.all)).specks
+    == [Speck { bounds, area: 21, roundness: 97 }]
+}
+
+test "the largest speck is found at any height, even at an edge" {
+  var scene = Scene.new(30, 70)
+  scene.disc(each(4, 15, 25), each(4..66), 4)
+  expect clean(scene).specks.map(speck => speck.area) == [69]
+}
+
+test "a blob that's too large, too small or too long is left" {
+  var scene = Scene.new(40, 90)
+  scene.disc(20, 20, 4)
+  expect clean(scene, Settings { max_size: 9 }).specks.size == 1
+  expect clean(scene, Settings { max_size: 8 }).specks.is_empty()
+  expect clean(scene, Settings { ..small, min_area: 69 }).specks.size == 1
+  expect clean(scene, Settings { ..small, min_area: 70 }).specks.is_empty()
+
+  scene = Scene.new(40, 90)
+  scene.block(Rect { left: 10, top: 10, right: 18, bottom: 12 })
+  expect clean(scene, Settings { ..small, min_roundness: 31 }).specks.size == 1
+  expect clean(scene, Settings { ..small, min_roundness: 32 }).specks.is_empty()
+}
+
+test "two dots on stalks that join farther down are judged as one shape" {
+  var scene = Scene.new(40, 160)
+  scene.disc(10, 10, 2)
+  scene.disc(30, 10, 2)
+  expect clean(scene).specks.size == 2
+
+  // The stalks may join long after the dots' rows have gone out.
+  join = each(14, 150)
+  scene.paint(
+    scenes.white,
+    (x, y) => x is 10 | 30 and 10 <= y <= join or y == join and 10 <= x <= 30,
+  )
+  expect clean(scene).specks.is_empty()
+}
+
+test "two slivers that join into a round shape are one speck" {
+  var scene = Scene.new(40, 40)
+  scene.block(Rect { left: 17, top: 17, right: 19, bottom: 23 })
+  scene.block(Rect { left: 21, top: 17, right: 23, bottom: 23 })
+  expect clean(scene).specks.is_empty()
+
+  scene.block(Rect { left: 19, top: 22, right: 21, bottom: 23 })
+  expect clean(scene).specks.map(speck => speck.area) == [26]
 }

@@ -1,12 +1,20 @@
 // Holds the rows that have come in and haven't yet gone out.
 
-// A finished row. The top row of the photograph has y = 0.
-pub data CleanRow { y: Int, pixels: List<u8> }
+import ./judge { Speck }
+
+pub data CleanRow {
+  // The top row of the photograph has y = 0.
+  y: Int,
+  pixels: List<u8>,
+  // The specks whose bounds begin in this row. So each is listed once, before it changes anything.
+  specks: List<Speck>,
+}
 
 pub type Band {
   // The number of rows that have gone out, which is also the y of the oldest one that's held.
   pub readonly released: Int = 0,
   rows: Deque<List<u8>> = Deque(),
+  specks: List<Speck> = [],
 }
 
 pub fn Band.new() -> Band { Band {} }
@@ -16,10 +24,18 @@ pub fn Band.received(self) -> Int { @released + @rows.size }
 
 pub fn Band.add_row(edit self, pixels: [u8]) { @rows.push_back(copy pixels) }
 
+pub fn Band.add_speck(edit self, speck: Speck) {
+  require speck.bounds.top >= @released
+
+  @specks.push(speck)
+}
+
 // Gives up the oldest row.
 pub fn Band.release(edit self) -> CleanRow {
   pixels = @rows.pop_front() else panic("a row is only released after it has come in")
   y = @released
   @released += 1
-  CleanRow { y, pixels }
+  specks = @specks.filter(speck => speck.bounds.top == y)
+  @specks.retain(speck => speck.bounds.top > y)
+  CleanRow { y, pixels, specks }
 }

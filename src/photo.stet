@@ -15,6 +15,9 @@ pub type Side = Int where 1 <= it <= 0xFFFF_FFFF
 
 pub data Photo { width: Side, height: Side, format: Format }
 
+// A rectangle of pixels. It leaves out the column `right` and the row `bottom`.
+pub data Rect { left: Int, top: Int, right: Int, bottom: Int } where left < right and top < bottom
+
 // Returns the number of bytes in a row. Rows have no padding.
 export fn Photo.row_size(self) -> Size { @width * @format.pixel_size }
 

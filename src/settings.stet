@@ -3,10 +3,16 @@
 // A speck's width or height in pixels. The limit lets the brightness around it add up in 32 bits.
 pub type SpeckSize = Int where 1 <= it <= 1000
 pub type Contrast = Int where 1 <= it <= 255
+pub type Percent = Int where 0 <= it <= 100
 
 pub data Settings {
   // A blob that's wider or taller than this is left alone. It also sets the delay.
   max_size: SpeckSize = 40,
+  // A blob with fewer pixels than this is left alone, as grain.
+  min_area: Size = 3,
+  // How much of the circle across a blob's longest way it has to fill. A disc has about 100, a
+  // square 64, and an oval that's twice as long as it's wide 50.
+  min_roundness: Percent = 45,
   // A pixel is unusually bright if it's at least this much brighter than the mean around it.
   min_contrast: Contrast = 16,
 }
