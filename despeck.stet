@@ -25,7 +25,7 @@ export fn Remover.push(edit self, pixels: [u8]) -> List<CleanRow> fails BadRow {
   if pixels.size != @photo.row_size() { fail :wrong_size }
 
   @band.add_row(pixels)
-  for speck in @finder.push(pixels) { @band.add_speck(speck) }
+  for speck in @finder.push(@band) { @band.add_speck(speck) }
 
   held_back = if @band.received() == @photo.height { 0 } else { @delay() }
   var finished = List<CleanRow>()

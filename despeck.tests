@@ -104,3 +104,54 @@ test "two slivers that join into a round shape are one speck" {
   scene.block(Rect { left: 19, top: 22, right: 21, bottom: 23 })
   expect clean(scene).specks.map(speck => speck.area) == [26]
 }
+
+test "a dot on rough ground is left" {
+  var scene = Scene.new(40, 40)
+  scene.paint([10, 90, 110], (x, y) => (x + y) % 2 == 0)  // This is 10 brighter than the water.
+  scene.disc(20, 20, 2)
+  expect clean(scene, Settings { ..small, max_roughness: 5 }).specks.size == 1
+  expect clean(scene, Settings { ..small, max_roughness: 4 }).specks.is_empty()
+}
+
+test "a white spot on an orange fish is left" {
+  var scene = Scene.new(40, 40, [200, 90, 20])
+  scene.disc(20, 20, 2)
+  expect clean(scene, format: each(:rgb8, :rgba16)).specks.is_empty()
+  expect clean(scene, Settings { ..small, max_redness: 109 }).specks.is_empty()
+  expect clean(scene, Settings { ..small, max_redness: 110 }).specks.size == 1
+}
+
+test "a dot is left if its fill would cut a nearby antenna" {
+  var scene = Scene.new(40, 90)
+  scene.disc(20, 45, 2)
+  distance = each(4, 8, 9)
+  scene.paint(scenes.white, (x, _) => x == 20 + distance)
+  expect clean(scene).specks.size == if distance > 8 { 1 } else { 0 }
+}
+
+test "a dot that's only bright against a distant shadow is left" {
+  var scene = Scene.new(40, 40, [0, 0, 0])
+  scene.disc(20, 20, 9, [100, 100, 100])
+  scene.disc(20, 20, 1, [115, 115, 115])
+  settings = Settings { max_size: 12, min_contrast: 70 }
+  expect clean(scene, settings).specks.is_empty()
+}
+
+test "dots that lie in each other's rings are all found" {
+  var scene = Scene.new(40, 120)
+  scene.disc(20, 50, 1)
+  scene.disc(20, each(57..66), 4)
+  expect clean(scene).specks.size == 2
+}
+
+test "a dense pattern of dots is left" {
+  var scene = Scene.new(40, 40)
+  scene.paint(scenes.white, (x, y) => x % 6 < 2 and y % 6 < 2)
+  expect clean(scene).specks.is_empty()
+}
+
+test "a dot with no water around it is left" {
+  var scene = Scene.new(5, 5)
+  scene.disc(2, 2, 1)
+  expect clean(scene).specks.is_empty()
+}

@@ -22,6 +22,9 @@ pub fn Band.new() -> Band { Band {} }
 // Returns the number of rows that have come in.
 pub fn Band.received(self) -> Int { @released + @rows.size }
 
+// Returns a row that's still held, as it came in.
+pub fn Band.row(self, y: Int) -> [u8] { @rows[y - @released] }
+
 pub fn Band.add_row(edit self, pixels: [u8]) { @rows.push_back(copy pixels) }
 
 pub fn Band.add_speck(edit self, speck: Speck) {

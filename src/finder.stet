@@ -1,12 +1,23 @@
 // Takes each row through the stages that find specks, and knows how far they lag behind it.
 
+import ./band { Band }
 import ./blobs { Blob, Joiner }
 import ./highlights { Highlighter, Radius }
 import ./judge { Speck }
 import ./photo { Photo }
 import ./settings { Settings }
+import ./water { DotMap, ring_width }
 
-pub type Finder { photo: Photo, settings: Settings, highlighter: Highlighter, joiner: Joiner }
+pub type Finder {
+  photo: Photo,
+  settings: Settings,
+  highlighter: Highlighter,
+  joiner: Joiner,
+  dot_map: DotMap,
+  // The blobs that have a speck's shape, and are waiting for their neighbours to be known. They're
+  // in the order of their last rows.
+  dots: Deque<Blob> = Deque(),
+}
 
 pub fn Finder.new(photo: Photo, settings: Settings) -> Finder {
   Finder {
@@ -14,23 +25,61 @@ pub fn Finder.new(photo: Photo, settings: Settings) -> Finder {
     settings,
     highlighter: Highlighter.new(photo, background_radius(settings), settings.min_contrast),
     joiner: Joiner.new(),
+    dot_map: DotMap.new(photo),
   }
 }
 
-// The largest speck covers about a fifth of a square of this radius, so it still stands out.
+// The largest speck covers about a fifth of a square of this radius, so it still stands out. It's
+// also no less than the widest glow, so the rows that a new dot marks have all come in.
 fn background_radius(settings: Settings) -> Radius { settings.max_size + 2 }
 
-// Returns how many of the latest rows a speck that's still to be found may reach.
-pub fn Finder.delay(self) -> Int {
-  background_radius(@settings) + @settings.max_size + judge.glow_width(@settings.max_size)
+// Returns how far a ring can reach beyond its blob.
+fn ring_reach(settings: Settings) -> Int { judge.glow_width(settings.max_size) + ring_width }
+
+// Returns how many rows below a dot have to be joined before every dot in its ring is known. The
+// last of those has a glow that just touches the ring, and is as tall as a speck can be.
+fn wait_for_neighbours(settings: Settings) -> Int {
+  ring_reach(settings) + judge.glow_width(settings.max_size) + settings.max_size
 }
 
-// Takes the next row, and returns the specks that are newly found.
-pub fn Finder.push(edit self, pixels: [u8]) -> List<Speck> {
+// Returns how many of the latest rows may still be read, or be reached by a speck that's to come.
+// The joiner lags by the radius, a dot waits for its neighbours, and its ring begins above its top.
+pub fn Finder.delay(self) -> Int {
+  background_radius(@settings)
+    + wait_for_neighbours(@settings)
+    + @settings.max_size
+    + ring_reach(@settings)
+}
+
+// Looks at the row that the band has just been given, and returns the specks that are newly found.
+pub fn Finder.push(edit self, band: Band) -> List<Speck> {
+  @dot_map.follow(band)
+  for blob in @join_row(band.row(band.received() - 1)) {
+    if not judge.has_speck_shape(blob, @settings) { continue }
+    @dot_map.mark(judge.footprint(blob))
+    @dots.push_back(blob)
+  }
+
+  var specks = List<Speck>()
+  while @next_ready_dot() is some(dot) {
+    ring = @dot_map.ring_around(judge.footprint(dot), band)
+    if judge.floats_in_water(dot, ring, @photo.format, @settings) {
+      specks.push(judge.describe(dot, @photo))
+    }
+  }
+
+  specks
+}
+
+// Returns the blobs that are newly finished.
+fn Finder.join_row(edit self, pixels: [u8]) -> List<Blob> {
   var blobs = List<Blob>()
   @highlighter.push(pixels, highlights => blobs.append(@joiner.push(highlights)))
   if @joiner.received == @photo.height { blobs.append(@joiner.finish()) }
+  blobs
+}
 
-  blobs.retain(blob => judge.has_speck_shape(blob, @settings))
-  blobs.map(blob => judge.describe(blob, @photo))
+fn Finder.next_ready_dot(edit self) -> Blob? {
+  ready_at = (try @dots.first()).outline.rows.end + wait_for_neighbours(@settings)
+  if @joiner.received >= min(ready_at, @photo.height) { @dots.pop_front() } else { none }
 }

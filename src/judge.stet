@@ -1,10 +1,12 @@
 // Decides whether a finished blob is a speck.
 
+import arrays
 import math { pi }
 import ./blobs { Blob }
-import ./outline { Outline, Span }
-import ./photo { Photo, Rect }
+import ./outline { Outline }
+import ./photo { Format, Photo, Rect, brightness_of }
 import ./settings { Percent, Settings }
+import ./water { Ring }
 
 // An entry in the list of changes.
 pub data Speck {
@@ -28,6 +30,28 @@ fn roundness(blob: Blob) -> Percent {
   (100.0 * F64(blob.area) / (pi * radius * radius)).to_int_clamped(0, 100)
 }
 
+// Returns whether the ring around a blob is calm water that the blob stands out from.
+pub fn floats_in_water(blob: Blob, ring: Ring, format: Format, settings: Settings) -> Bool {
+  // Dots that are packed too closely to leave water between them are a pattern, as on coral.
+  count = ring.samples.size
+  if count == 0 or 3 * count < ring.area { return false }
+
+  var reds = 0, greens = 0, blues = 0, total = 0, total_of_squares = 0
+  for sample in ring.samples {
+    [red, green, blue] = arrays.map(sample.colour, value => format.level(value))
+    brightness = Int(brightness_of(red, green, blue))
+    (reds, greens, blues) = (reds + red, greens + green, blues + blue)
+    total += brightness
+    total_of_squares += brightness * brightness
+  }
+
+  // These compare means and a variance, with both sides multiplied by the counts.
+  stands_out = blob.total_brightness * count >= (total + settings.min_contrast * count) * blob.area
+  is_calm = total_of_squares * count - total * total <= (settings.max_roughness * count).pow(2)
+  is_water_coloured = reds - max(greens, blues) <= settings.max_redness * count
+  stands_out and is_calm and is_water_coloured
+}
+
 // A particle is out of focus, so a glow that's too faint to count as bright spreads beyond its
 // blob. Returns how far, for a blob of this size.
 pub fn glow_width(size: Int) -> Int { 2 + size / 3 }
@@ -36,8 +60,8 @@ pub fn glow_width(size: Int) -> Int { 2 + size / 3 }
 pub fn footprint(blob: Blob) -> Outline { blob.outline.grown(glow_width(blob.outline.size())) }
 
 pub fn describe(blob: Blob, photo: Photo) -> Speck {
-  columns = footprint(blob).columns.within(Span { start: 0, end: photo.width })
-  rows = footprint(blob).rows.within(Span { start: 0, end: photo.height })
+  columns = footprint(blob).columns.within(photo.columns())
+  rows = footprint(blob).rows.within(photo.rows())
   Speck {
     bounds: Rect { left: columns.start, top: rows.start, right: columns.end, bottom: rows.end },
     area: blob.area,

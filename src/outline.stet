@@ -10,6 +10,16 @@ pub fn Span.within(self, limit: Span) -> Span {
   Span { start: max(@start, limit.start), end: min(@end, limit.end) }
 }
 
+// Returns the parts before and after `hole`, either of which may be empty.
+pub fn Span.without(self, hole: Span) -> [Span; 2] {
+  if hole.size() == 0 { return [self, hole] }
+
+  [
+    Span { start: @start, end: min(@end, hole.start) },
+    Span { start: max(@start, hole.end), end: @end },
+  ]
+}
+
 fn Span.joined(self, other: Span) -> Span {
   Span { start: min(@start, other.start), end: max(@end, other.end) }
 }

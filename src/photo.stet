@@ -1,5 +1,7 @@
 // Describes a photograph, and how its rows are laid out in bytes.
 
+import ./outline { Span }
+
 // How a pixel is stored. A 16-bit sample has its low byte first. Alpha comes after the colours.
 pub table Format | colours: Size | sample_size: Size | pixel_size: Size {
   gray8          | 1             | 1                 | 1
@@ -15,11 +17,30 @@ pub type Side = Int where 1 <= it <= 0xFFFF_FFFF
 
 pub data Photo { width: Side, height: Side, format: Format }
 
+pub fn Photo.columns(self) -> Span { Span { start: 0, end: @width } }
+pub fn Photo.rows(self) -> Span { Span { start: 0, end: @height } }
+
 // A rectangle of pixels. It leaves out the column `right` and the row `bottom`.
 pub data Rect { left: Int, top: Int, right: Int, bottom: Int } where left < right and top < bottom
 
 // Returns the number of bytes in a row. Rows have no padding.
 export fn Photo.row_size(self) -> Size { @width * @format.pixel_size }
+
+// Returns a pixel's red, green and blue at their full depth. A gray pixel has all three the same.
+pub fn Format.colour_at(self, pixels: [u8], x: Int) -> [u16; 3] {
+  var colour = [u16(0); 3]
+  for index in 0..3 {
+    at = x * @pixel_size + if @colours == 1 { 0 } else { index * @sample_size }
+    colour[index] = if @sample_size == 1 { u16(pixels[at]) } else { pixels.load_le16(at) }
+  }
+
+  colour
+}
+
+// Returns a sample on the scale from 0 to 255.
+pub fn Format.level(self, sample: u16) -> u8 {
+  u8(if @sample_size == 1 { sample } else { sample >> 8 })
+}
 
 // Writes each pixel's brightness, from 0 to 255. Green counts twice, and a 16-bit sample counts by
 // its high byte, so that the same settings suit every format.

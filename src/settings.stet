@@ -3,6 +3,7 @@
 // A speck's width or height in pixels. The limit lets the brightness around it add up in 32 bits.
 pub type SpeckSize = Int where 1 <= it <= 1000
 pub type Contrast = Int where 1 <= it <= 255
+pub type Level = Int where 0 <= it <= 255
 pub type Percent = Int where 0 <= it <= 100
 
 pub data Settings {
@@ -14,7 +15,14 @@ pub data Settings {
   // square 64, and an oval that's twice as long as it's wide 50.
   min_roundness: Percent = 45,
   // A pixel is unusually bright if it's at least this much brighter than the mean around it.
+  // A speck also has to be this much brighter, on average, than the water beside it.
   min_contrast: Contrast = 16,
+  // The largest standard deviation of brightness in the water around a speck. Reef and sand have
+  // more. Raise it for a grainy photograph.
+  max_roughness: Level = 8,
+  // How far red may exceed both green and blue around a speck. Water absorbs red, so what's red is
+  // something that the flash has lit. Raise it for brown water.
+  max_redness: Level = 8,
 }
 
 // Returns settings that suit a photograph of 20 to 60 megapixels.

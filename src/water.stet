@@ -1,0 +1,56 @@
+// Samples the water in a ring around a blob. Backscatter comes in clouds, so the ring often crosses
+// other dots, and those are left out. Anything else that it crosses, such as a fin, is sampled, and
+// makes the water look rough.
+
+import ./band { Band }
+import ./outline { Outline, Span }
+import ./photo { Photo }
+
+pub const ring_width = 3
+
+pub data Sample { x: Int, y: Int, colour: [u16; 3] }
+
+// `area` counts the ring's pixels in the photograph, including those that weren't sampled.
+pub data Ring { area: Int, samples: List<Sample> }
+
+// Says which pixels of the band are in the footprint of a blob that has a speck's shape.
+pub type DotMap { photo: Photo, first_y: Int = 0, rows: Deque<List<Bool>> = Deque() }
+
+pub fn DotMap.new(photo: Photo) -> DotMap { DotMap { photo } }
+
+// Moves down to the rows that the band holds now.
+pub fn DotMap.follow(edit self, band: Band) {
+  while @first_y + @rows.size < band.received() {
+    @rows.push_back(List.filled(@photo.width, false))
+  }
+
+  for _ in @first_y..band.released { @rows.pop_front() }
+  @first_y = band.released
+}
+
+pub fn DotMap.mark(edit self, footprint: Outline) {
+  rows = footprint.rows.within(@photo.rows())
+  for y in rows.start..rows.end {
+    columns = footprint.columns_at(y).within(@photo.columns())
+    if columns.size() > 0 { @rows[y - @first_y][columns.start..columns.end].fill(true) }
+  }
+}
+
+pub fn DotMap.ring_around(self, footprint: Outline, band: Band) -> Ring {
+  outer = footprint.grown(ring_width)
+  rows = outer.rows.within(@photo.rows())
+  var ring = Ring { area: 0, samples: [] }
+  for y in rows.start..rows.end {
+    pixels = band.row(y)
+    is_dot = @rows[y - @first_y]
+    for side in outer.columns_at(y).within(@photo.columns()).without(footprint.columns_at(y)) {
+      ring.area += side.size()
+      for x in side.start..side.end {
+        if is_dot[x] { continue }
+        ring.samples.push(Sample { x, y, colour: @photo.format.colour_at(pixels, x) })
+      }
+    }
+  }
+
+  ring
+}
