@@ -12,7 +12,7 @@ pub type BadRow = wrong_size | past_the_end
 pub type Remover { photo: Photo, finder: Finder, band: Band }
 
 export fn Remover.new(photo: Photo, settings: Settings) -> Remover {
-  Remover { photo, finder: Finder.new(photo, settings), band: Band.new() }
+  Remover { photo, finder: Finder.new(photo, settings), band: Band.new(photo) }
 }
 
 // Returns the number of rows that are held back. Row y comes out when row y + delay is pushed.
@@ -25,7 +25,7 @@ export fn Remover.push(edit self, pixels: [u8]) -> List<CleanRow> fails BadRow {
   if pixels.size != @photo.row_size() { fail :wrong_size }
 
   @band.add_row(pixels)
-  for speck in @finder.push(@band) { @band.add_speck(speck) }
+  for patch in take @finder.push(@band) { @band.add_patch(patch) }
 
   held_back = if @band.received() == @photo.height { 0 } else { @delay() }
   var finished = List<CleanRow>()

@@ -155,3 +155,25 @@ test "a dot with no water around it is left" {
   scene.disc(2, 2, 1)
   expect clean(scene).specks.is_empty()
 }
+
+test "a speck in even water leaves no trace, in any format, even at an edge or a corner" {
+  format = each(Format.all)
+  var scene = Scene.new(30, 60)
+  scene.disc(each(0, 15, 29), each(0, 30, 59), 3)
+  cleaned = clean(scene, format: format)
+  expect cleaned.specks.size == 1 and cleaned.rows == Scene.new(30, 60).rows(format)
+}
+
+test "a faint glow is filled along with its speck" {
+  var scene = Scene.new(40, 40)
+  scene.disc(20, 20, 6, [20, 80, 120])
+  scene.disc(20, 20, 3)
+  expect clean(scene).rows == Scene.new(40, 40).rows(:rgb8)
+}
+
+test "specks whose fills overlap leave no trace" {
+  var scene = Scene.new(40, 60)
+  scene.disc(15, 25, 3)
+  scene.disc(22, 30, 2)
+  expect clean(scene).rows == Scene.new(40, 60).rows(:rgb8)
+}

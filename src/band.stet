@@ -1,6 +1,9 @@
-// Holds the rows that have come in and haven't yet gone out.
+// Holds the rows that have come in and haven't yet gone out. They stay as they came, and are only
+// painted as they leave, so that one fill never affects how another speck is judged.
 
+import ./fill { Fill }
 import ./judge { Speck }
+import ./photo { Photo }
 
 pub data CleanRow {
   // The top row of the photograph has y = 0.
@@ -10,14 +13,18 @@ pub data CleanRow {
   specks: List<Speck>,
 }
 
+pub data Patch { speck: Speck, fill: Fill }
+
 pub type Band {
+  photo: Photo,
   // The number of rows that have gone out, which is also the y of the oldest one that's held.
   pub readonly released: Int = 0,
   rows: Deque<List<u8>> = Deque(),
-  specks: List<Speck> = [],
+  // The patches that have rows still to paint.
+  patches: List<Patch> = [],
 }
 
-pub fn Band.new() -> Band { Band {} }
+pub fn Band.new(photo: Photo) -> Band { Band { photo } }
 
 // Returns the number of rows that have come in.
 pub fn Band.received(self) -> Int { @released + @rows.size }
@@ -27,18 +34,32 @@ pub fn Band.row(self, y: Int) -> [u8] { @rows[y - @released] }
 
 pub fn Band.add_row(edit self, pixels: [u8]) { @rows.push_back(copy pixels) }
 
-pub fn Band.add_speck(edit self, speck: Speck) {
-  require speck.bounds.top >= @released
+pub fn Band.add_patch(edit self, take patch: Patch) {
+  require patch.speck.bounds.top >= @released
 
-  @specks.push(speck)
+  @patches.push(patch)
 }
 
-// Gives up the oldest row.
+// Paints the oldest row, and gives it up.
 pub fn Band.release(edit self) -> CleanRow {
-  pixels = @rows.pop_front() else panic("a row is only released after it has come in")
+  var pixels = @rows.pop_front() else panic("a row is only released after it has come in")
+  var specks = List<Speck>()
   y = @released
+  pixel_size = @photo.format.pixel_size
+  for patch in @patches {
+    bounds = patch.speck.bounds
+    if bounds.top > y { continue }
+    if bounds.top == y { specks.push(patch.speck) }
+
+    // The fill is only lent the pixels in its bounds, so it can't change any others.
+    patch.fill.paint(
+      edit pixels[bounds.left * pixel_size..bounds.right * pixel_size],
+      bounds.left,
+      y,
+    )
+  }
+
   @released += 1
-  specks = @specks.filter(speck => speck.bounds.top == y)
-  @specks.retain(speck => speck.bounds.top > y)
+  @patches.retain(patch => patch.speck.bounds.bottom > y + 1)
   CleanRow { y, pixels, specks }
 }

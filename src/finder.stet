@@ -1,9 +1,10 @@
 // Takes each row through the stages that find specks, and knows how far they lag behind it.
 
-import ./band { Band }
+import ./band { Band, Patch }
 import ./blobs { Blob, Joiner }
+import ./fill { Fill }
 import ./highlights { Highlighter, Radius }
-import ./judge { Speck }
+import ./judge
 import ./photo { Photo }
 import ./settings { Settings }
 import ./water { DotMap, ring_width }
@@ -51,8 +52,8 @@ pub fn Finder.delay(self) -> Int {
     + ring_reach(@settings)
 }
 
-// Looks at the row that the band has just been given, and returns the specks that are newly found.
-pub fn Finder.push(edit self, band: Band) -> List<Speck> {
+// Looks at the row that the band has just been given, and returns a patch for each new speck.
+pub fn Finder.push(edit self, band: Band) -> List<Patch> {
   @dot_map.follow(band)
   for blob in @join_row(band.row(band.received() - 1)) {
     if not judge.has_speck_shape(blob, @settings) { continue }
@@ -60,15 +61,17 @@ pub fn Finder.push(edit self, band: Band) -> List<Speck> {
     @dots.push_back(blob)
   }
 
-  var specks = List<Speck>()
+  var patches = List<Patch>()
   while @next_ready_dot() is some(dot) {
-    ring = @dot_map.ring_around(judge.footprint(dot), band)
+    footprint = judge.footprint(dot)
+    ring = @dot_map.ring_around(footprint, band)
     if judge.floats_in_water(dot, ring, @photo.format, @settings) {
-      specks.push(judge.describe(dot, @photo))
+      fill = Fill.new(footprint, ring.samples, @photo.format)
+      patches.push(Patch { speck: judge.describe(dot, @photo), fill })
     }
   }
 
-  specks
+  patches
 }
 
 // Returns the blobs that are newly finished.

@@ -37,6 +37,12 @@ pub fn Format.colour_at(self, pixels: [u8], x: Int) -> [u16; 3] {
   colour
 }
 
+// Sets one colour of a pixel.
+pub fn Format.set_sample(self, edit pixels: [u8], x: Int, colour: Int, sample: u16) {
+  at = x * @pixel_size + colour * @sample_size
+  if @sample_size == 1 { pixels[at] = u8(sample) } else { pixels.store_le16(at, sample) }
+}
+
 // Returns a sample on the scale from 0 to 255.
 pub fn Format.level(self, sample: u16) -> u8 {
   u8(if @sample_size == 1 { sample } else { sample >> 8 })
