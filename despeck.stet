@@ -2,7 +2,7 @@
 
 import ./src/band { Band, CleanRow }
 import ./src/finder { Finder }
-import ./src/photo { Photo }
+import ./src/photo { Photo, Rect }
 import ./src/settings { Settings }
 
 // Why a row was refused. A refused row changes nothing.
@@ -11,8 +11,10 @@ pub type BadRow = wrong_size | past_the_end
 // Cleans one photograph.
 pub type Remover { photo: Photo, finder: Finder, band: Band }
 
-export fn Remover.new(photo: Photo, settings: Settings) -> Remover {
-  Remover { photo, finder: Finder.new(photo, settings), band: Band.new(photo) }
+// No pixel in a protected region is changed. The regions may overlap, or reach beyond the
+// photograph.
+export fn Remover.new(photo: Photo, settings: Settings, protected_regions: [Rect]) -> Remover {
+  Remover { photo, finder: Finder.new(photo, settings), band: Band.new(photo, protected_regions) }
 }
 
 // Returns the number of rows that are held back. Row y comes out when row y + delay is pushed.
@@ -25,7 +27,7 @@ export fn Remover.push(edit self, pixels: [u8]) -> List<CleanRow> fails BadRow {
   if pixels.size != @photo.row_size() { fail :wrong_size }
 
   @band.add_row(pixels)
-  for patch in take @finder.push(@band) { @band.add_patch(patch) }
+  for patch in take @finder.push(@band) { @band.offer(patch) }
 
   held_back = if @band.received() == @photo.height { 0 } else { @delay() }
   var finished = List<CleanRow>()

@@ -1,9 +1,9 @@
 import ./src/judge { Speck }
-import ./src/photo { Format, Rect }
+import ./src/photo { Format }
 import ./src/scenes { Scene }
 
 fn gray_remover(width: Int, height: Int) -> Remover {
-  Remover.new(Photo { width, height, format: :gray8 }, Settings { max_size: 3 })
+  Remover.new(Photo { width, height, format: :gray8 }, Settings { max_size: 3 }, [])
 }
 
 test "rows come out once each, in order, after the delay" {
@@ -38,8 +38,13 @@ const small = Settings { max_size: 9 }
 
 data Cleaned { rows: List<List<u8>>, specks: List<Speck> }
 
-fn clean(scene: Scene, settings: Settings = small, format: Format = :rgb8) -> Cleaned {
-  var remover = Remover.new(scene.photo(format), settings)
+fn clean(
+  scene: Scene,
+  settings: Settings = small,
+  format: Format = :rgb8,
+  protected_regions: [Rect] = [],
+) -> Cleaned {
+  var remover = Remover.new(scene.photo(format), settings, protected_regions)
   var cleaned = Cleaned { rows: [], specks: [] }
   for pixels in scene.rows(format) {
     for row in remover.push(pixels) {
@@ -176,4 +181,31 @@ test "specks whose fills overlap leave no trace" {
   scene.disc(15, 25, 3)
   scene.disc(22, 30, 2)
   expect clean(scene).rows == Scene.new(40, 60).rows(:rgb8)
+}
+
+test "a speck is left whole if one pixel of its bounds is protected" {
+  var scene = Scene.new(40, 60)
+  scene.disc(20, 30, 2)  // Its bounds are columns 15 to 25 of rows 25 to 35.
+  left = each(14, 15, 25, 26)
+  top = each(24, 25, 35, 36)
+  cleaned = clean(scene, protected_regions: [Rect { left, top, right: left + 1, bottom: top + 1 }])
+  if 15 <= left <= 25 and 25 <= top <= 35 {
+    expect cleaned.specks.is_empty() and cleaned.rows == scene.rows(:rgb8)
+  } else {
+    expect cleaned.specks.size == 1 and cleaned.rows == Scene.new(40, 60).rows(:rgb8)
+  }
+}
+
+test "a protected region may reach far beyond the photograph" {
+  var scene = Scene.new(40, 60)
+  scene.disc(20, 10, 2)
+  scene.disc(20, 50, 2)
+  top_half = Rect {
+    left: Int.min_value(),
+    top: Int.min_value(),
+    right: Int.max_value(),
+    bottom: 30,
+  }
+
+  expect clean(scene, protected_regions: [top_half]).specks.map(speck => speck.bounds.top) == [45]
 }

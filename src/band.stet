@@ -3,7 +3,7 @@
 
 import ./fill { Fill }
 import ./judge { Speck }
-import ./photo { Photo }
+import ./photo { Photo, Rect }
 
 pub data CleanRow {
   // The top row of the photograph has y = 0.
@@ -17,6 +17,7 @@ pub data Patch { speck: Speck, fill: Fill }
 
 pub type Band {
   photo: Photo,
+  protected_regions: List<Rect>,
   // The number of rows that have gone out, which is also the y of the oldest one that's held.
   pub readonly released: Int = 0,
   rows: Deque<List<u8>> = Deque(),
@@ -24,7 +25,9 @@ pub type Band {
   patches: List<Patch> = [],
 }
 
-pub fn Band.new(photo: Photo) -> Band { Band { photo } }
+pub fn Band.new(photo: Photo, protected_regions: [Rect]) -> Band {
+  Band { photo, protected_regions }
+}
 
 // Returns the number of rows that have come in.
 pub fn Band.received(self) -> Int { @released + @rows.size }
@@ -34,9 +37,12 @@ pub fn Band.row(self, y: Int) -> [u8] { @rows[y - @released] }
 
 pub fn Band.add_row(edit self, pixels: [u8]) { @rows.push_back(copy pixels) }
 
-pub fn Band.add_patch(edit self, take patch: Patch) {
+// Keeps a patch for painting, unless it reaches a protected region. Then none of it is painted,
+// since half a speck looks worse than a whole one.
+pub fn Band.offer(edit self, take patch: Patch) {
   require patch.speck.bounds.top >= @released
 
+  if @protected_regions.any(region => region.overlaps(patch.speck.bounds)) { return }
   @patches.push(patch)
 }
 

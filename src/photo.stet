@@ -23,6 +23,10 @@ pub fn Photo.rows(self) -> Span { Span { start: 0, end: @height } }
 // A rectangle of pixels. It leaves out the column `right` and the row `bottom`.
 pub data Rect { left: Int, top: Int, right: Int, bottom: Int } where left < right and top < bottom
 
+pub fn Rect.overlaps(self, other: Rect) -> Bool {
+  @left < other.right and other.left < @right and @top < other.bottom and other.top < @bottom
+}
+
 // Returns the number of bytes in a row. Rows have no padding.
 export fn Photo.row_size(self) -> Size { @width * @format.pixel_size }
 

@@ -18,20 +18,26 @@ namespace despeck {
 // despeck.h describes each field of these.
 using Format = despeck_Format;
 using Photo = despeck_Photo;
+using Rect = despeck_Rect;
 using Settings = despeck_Settings;
+using Speck = despeck_Speck;
 using CleanRow = despeck_CleanRow;
 
 inline Settings standard_settings() { return despeck_Settings_standard(); }
 
 inline std::span<const uint8_t> pixels(const CleanRow &row) { return {row.pixels.data, row.pixels.size}; }
+inline std::span<const Speck> specks(const CleanRow &row) { return {row.specks.data, row.specks.size}; }
 
 // Cleans one photograph. Use it on one thread at a time. Separate Removers share nothing.
 class Remover {
  public:
-  // Throws std::invalid_argument if a number is out of its range, or std::bad_alloc.
-  explicit Remover(const Photo &photo, const Settings &settings = standard_settings()) {
+  // No pixel in a protected region is changed. The regions are copied. Throws std::invalid_argument
+  // if a number is out of its range or a region is empty, and std::bad_alloc if memory runs out.
+  explicit Remover(const Photo &photo, const Settings &settings = standard_settings(),
+                   std::span<const Rect> protected_regions = {}) {
+    despeck_RectSlice regions{protected_regions.data(), protected_regions.size()};
     check_arguments(despeck_try_Photo_row_size(&memory_.heap, &photo, &row_size_));
-    check_arguments(despeck_try_Remover_new(&memory_.heap, &photo, &settings, &remover_));
+    check_arguments(despeck_try_Remover_new(&memory_.heap, &photo, &settings, regions, &remover_));
     delay_ = despeck_Remover_delay(&remover_);
   }
 

@@ -57,6 +57,33 @@ void mistakes_are_refused() {
   despeck::Settings settings = despeck::standard_settings();
   settings.max_size = 0;
   expect(throws<std::invalid_argument>([&] { despeck::Remover(photo, settings); }), "a bad setting is refused");
+
+  // Its caller meant to protect something, so a region that's inside out mustn't be ignored.
+  const despeck::Rect inside_out[] = {{.left = 0, .top = 0, .right = 1, .bottom = 1}, {3, 0, 1, 1}};
+  expect(throws<std::invalid_argument>([&] { despeck::Remover(photo, despeck::standard_settings(), inside_out); }),
+         "a region that's inside out is refused");
+}
+
+void a_speck_is_filled_unless_it_is_protected() {
+  const Bytes water(60, 70);
+  Bytes two_dots = water, right_dot = water;
+  for (int x : {10, 11, 12}) two_dots[x] = 250;
+  for (int x : {45, 46, 47}) two_dots[x] = right_dot[x] = 250;
+
+  const despeck::Rect right_half[] = {{.left = 30, .top = 0, .right = 60, .bottom = 40}};
+  despeck::Remover remover({60, 40, despeck_Format_gray8}, despeck::standard_settings(), right_half);
+  auto has_dots = [](int64_t y) { return 20 <= y && y < 23; };
+  std::vector<despeck::Speck> listed;
+  for (int y = 0; y < 40; y++) {
+    for (const auto &row : remover.push(has_dots(y) ? two_dots : water)) {
+      expect(std::ranges::equal(despeck::pixels(row), has_dots(row.y) ? right_dot : water), "only the left dot goes");
+      for (const auto &speck : despeck::specks(row)) listed.push_back(speck);
+    }
+  }
+
+  expect(listed.size() == 1 && listed[0].area == 9, "only the left dot is listed");
+  const despeck::Rect &bounds = listed[0].bounds;
+  expect(bounds.left == 7 && bounds.top == 17 && bounds.right == 16 && bounds.bottom == 26, "its bounds have its glow");
 }
 
 }  // namespace
@@ -64,4 +91,5 @@ void mistakes_are_refused() {
 int main() {
   rows_come_out_in_order();
   mistakes_are_refused();
+  a_speck_is_filled_unless_it_is_protected();
 }
