@@ -5,3 +5,4 @@ set -eu
 stet build --lib c despeck.stet -o dist/c
 make -s -B -j2 -f hosts/cpp/Makefile
 dist/tests
+python3 hosts/cpp/test_clean_ppm.py dist/clean_ppm

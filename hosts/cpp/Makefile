@@ -2,7 +2,7 @@
 # `make -f hosts/cpp/Makefile`.
 CFLAGS = -O2
 CXXFLAGS = -std=c++20 -O2 -Wall -Wextra
-PROGRAMS = dist/tests
+PROGRAMS = dist/clean_ppm dist/tests
 
 all: $(PROGRAMS)
 

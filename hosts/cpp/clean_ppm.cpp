@@ -1,0 +1,88 @@
+// A small caller: cleans one PPM or PGM file, and prints the list of changes as CSV.
+#include <charconv>
+#include <iostream>
+#include <map>
+#include <string_view>
+
+#include "despeck.hpp"
+#include "ppm.hpp"
+
+namespace {
+
+const char usage[] =
+    "usage: clean_ppm [--protect LEFT TOP RIGHT BOTTOM]... [--SETTING NUMBER]... IN.ppm OUT.ppm\n"
+    "settings: max-size min-area min-roundness min-contrast max-roughness max-redness\n";
+
+struct Job {
+  despeck::Settings settings = despeck::standard_settings();
+  std::vector<despeck::Rect> protected_regions;
+  std::vector<std::string> paths;
+};
+
+void clean(const Job &job) {
+  ppm::Reader in(job.paths[0]);
+  despeck::Remover remover(in.photo(), job.settings, job.protected_regions);
+  ppm::Writer out(job.paths[1], in.photo());
+
+  std::cout << "left,top,right,bottom,area,roundness\n";
+  for (int64_t y = 0; y < in.photo().height; y++) {
+    for (const despeck::CleanRow &row : remover.push(in.next_row())) {
+      out.write_row(despeck::pixels(row));
+      for (const auto &[bounds, area, roundness] : despeck::specks(row)) {
+        std::cout << bounds.left << ',' << bounds.top << ',' << bounds.right << ',' << bounds.bottom << ',' << area
+                  << ',' << roundness << '\n';
+      }
+    }
+  }
+
+  if (!std::cout.flush()) throw std::runtime_error("the list of changes can't be written");
+  out.finish();
+}
+
+Job parse_arguments(int count, char **arguments) {
+  Job job;
+  const std::map<std::string_view, int64_t *> settings = {
+      {"--max-size", &job.settings.max_size},           {"--min-area", &job.settings.min_area},
+      {"--min-roundness", &job.settings.min_roundness}, {"--min-contrast", &job.settings.min_contrast},
+      {"--max-roughness", &job.settings.max_roughness}, {"--max-redness", &job.settings.max_redness},
+  };
+
+  for (int at = 1; at < count; at++) {
+    const std::string word = arguments[at];
+    auto next_number = [&] {
+      const std::string_view text = ++at < count ? arguments[at] : "";
+      int64_t number = 0;
+      const auto [end, error] = std::from_chars(text.data(), text.data() + text.size(), number);
+      if (error != std::errc() || end != text.data() + text.size()) throw std::invalid_argument(word + " needs a number");
+      return number;
+    };
+
+    if (word == "--protect") {
+      job.protected_regions.push_back({next_number(), next_number(), next_number(), next_number()});
+    } else if (settings.contains(word)) {
+      *settings.at(word) = next_number();
+    } else if (word.starts_with("--")) {
+      throw std::invalid_argument("there's no option " + word);
+    } else {
+      job.paths.push_back(word);
+    }
+  }
+
+  if (job.paths.size() != 2) throw std::invalid_argument("name one file to read and one to write");
+  return job;
+}
+
+}  // namespace
+
+int main(int count, char **arguments) {
+  try {
+    clean(parse_arguments(count, arguments));
+    return 0;
+  } catch (const std::invalid_argument &error) {
+    std::cerr << "clean_ppm: " << error.what() << '\n' << usage;
+    return 2;
+  } catch (const std::exception &error) {
+    std::cerr << "clean_ppm: " << error.what() << '\n';
+    return 1;
+  }
+}

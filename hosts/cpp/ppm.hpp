@@ -1,0 +1,112 @@
+// Reads and writes binary PPM and PGM files a row at a time. It stands in for a real tool's decoder.
+#pragma once
+
+#include <cctype>
+#include <filesystem>
+#include <fstream>
+#include <limits>
+#include <string>
+#include <vector>
+
+#include "despeck.hpp"
+
+namespace ppm {
+
+inline bool is_gray(despeck::Format format) { return format == despeck_Format_gray8 || format == despeck_Format_gray16; }
+inline bool is_16_bit(despeck::Format format) { return format == despeck_Format_gray16 || format == despeck_Format_rgb16; }
+
+// A file has a sample's high byte first, and the library has it last.
+inline void swap_byte_pairs(std::span<uint8_t> row) {
+  for (size_t at = 0; at + 1 < row.size(); at += 2) std::swap(row[at], row[at + 1]);
+}
+
+class Reader {
+ public:
+  explicit Reader(const std::string &path) : path_(path), file_(path, std::ios::binary) {
+    if (!file_) fail("can't be opened");
+    char magic[2] = {};
+    file_.read(magic, 2);
+    if (magic[0] != 'P' || (magic[1] != '5' && magic[1] != '6')) fail("isn't a binary PPM or PGM file");
+    photo_.width = read_number();
+    photo_.height = read_number();
+    const int64_t max_value = read_number();
+    if (max_value != 255 && max_value != 65535) fail("has to have 8 or 16 bits in a sample");
+    if (!std::isspace(file_.get())) fail("has a damaged header");
+
+    const bool gray = magic[1] == '5', deep = max_value == 65535;
+    photo_.format = gray ? (deep ? despeck_Format_gray16 : despeck_Format_gray8)
+                         : (deep ? despeck_Format_rgb16 : despeck_Format_rgb8);
+
+    // This comes first, so that a damaged header can't ask for gigabytes of memory.
+    const uintmax_t pixel_size = (gray ? 1 : 3) * (deep ? 2 : 1);
+    const uintmax_t pixels_in_file = (std::filesystem::file_size(path) - file_.tellg()) / pixel_size;
+    if (pixels_in_file / photo_.width < static_cast<uintmax_t>(photo_.height)) fail("is cut short");
+    row_.resize(photo_.width * pixel_size);
+  }
+
+  const despeck::Photo &photo() const { return photo_; }
+
+  // The row is valid until the next call.
+  std::span<const uint8_t> next_row() {
+    if (!file_.read(reinterpret_cast<char *>(row_.data()), row_.size())) fail("can't be read");
+    if (is_16_bit(photo_.format)) swap_byte_pairs(row_);
+    return row_;
+  }
+
+ private:
+  [[noreturn]] void fail(const char *problem) const { throw std::runtime_error(path_ + " " + problem); }
+
+  int64_t read_number() {
+    while ((file_ >> std::ws).peek() == '#') file_.ignore(std::numeric_limits<std::streamsize>::max(), '\n');
+    int64_t number = 0;
+    if (!(file_ >> number) || number < 1) fail("has a damaged header");
+    return number;
+  }
+
+  std::string path_;
+  std::ifstream file_;
+  despeck::Photo photo_{};
+  std::vector<uint8_t> row_;
+};
+
+// Writes to PATH.partial, and only `finish` renames that to PATH. So an error never leaves half a
+// photograph, and PATH may be the file that's being read.
+class Writer {
+ public:
+  Writer(const std::string &path, const despeck::Photo &photo)
+      : path_(path), partial_path_(path + ".partial"), file_(partial_path_, std::ios::binary), format_(photo.format) {
+    file_ << (is_gray(format_) ? "P5\n" : "P6\n") << photo.width << ' ' << photo.height << '\n'
+          << (is_16_bit(format_) ? "65535\n" : "255\n");
+    check();
+  }
+
+  ~Writer() {
+    std::error_code ignored;
+    std::filesystem::remove(partial_path_, ignored);
+  }
+
+  void write_row(std::span<const uint8_t> pixels) {
+    row_.assign(pixels.begin(), pixels.end());
+    if (is_16_bit(format_)) swap_byte_pairs(row_);
+    file_.write(reinterpret_cast<const char *>(row_.data()), row_.size());
+    check();
+  }
+
+  void finish() {
+    file_.close();
+    check();
+    std::filesystem::rename(partial_path_, path_);
+  }
+
+ private:
+  void check() const {
+    if (!file_) throw std::runtime_error(path_ + " can't be written");
+  }
+
+  std::string path_, partial_path_;
+  std::ofstream file_;
+  despeck::Format format_;
+  std::vector<uint8_t> row_;
+};
+
+}  // namespace ppm
