@@ -5,4 +5,5 @@ set -eu
 stet build --lib c despeck.stet -o dist/c
 make -s -B -j2 -f hosts/cpp/Makefile
 dist/tests
+dist/dive_tests
 python3 hosts/cpp/test_clean_ppm.py dist/clean_ppm

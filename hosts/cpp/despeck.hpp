@@ -9,10 +9,6 @@
 
 #include "despeck.h"
 
-// The C types have hidden visibility, and GCC warns about any class that holds one.
-#pragma GCC diagnostic push
-#pragma GCC diagnostic ignored "-Wattributes"
-
 namespace despeck {
 
 // despeck.h describes each field of these.
@@ -100,5 +96,3 @@ class Remover {
 };
 
 }  // namespace despeck
-
-#pragma GCC diagnostic pop

@@ -1,20 +1,13 @@
 // Tests the built library through despeck.hpp.
 #include <algorithm>
-#include <cstdio>
-#include <cstdlib>
 #include <vector>
 
 #include "despeck.hpp"
+#include "expect.hpp"
 
 namespace {
 
 using Bytes = std::vector<uint8_t>;
-
-void expect(bool is_true, const char *what) {
-  if (is_true) return;
-  std::fprintf(stderr, "FAILED: %s\n", what);
-  std::exit(1);
-}
 
 template <class Exception, class Action>
 bool throws(Action action) {
