@@ -112,10 +112,17 @@ test "two slivers that join into a round shape are one speck" {
 
 test "a dot on rough ground is left" {
   var scene = Scene.new(40, 40)
-  scene.paint([10, 90, 110], (x, y) => (x + y) % 2 == 0)  // This is 10 brighter than the water.
+  scene.paint([10, 90, 110], (x, y) => (x + y) % 2 == 0)  // This is 20 greener than the water.
   scene.disc(20, 20, 2)
-  expect clean(scene, Settings { ..small, max_roughness: 5 }).specks.size == 1
-  expect clean(scene, Settings { ..small, max_roughness: 4 }).specks.is_empty()
+  expect clean(scene, Settings { ..small, max_roughness: 10 }).specks.size == 1
+  expect clean(scene, Settings { ..small, max_roughness: 9 }).specks.is_empty()
+}
+
+test "a dot at the edge of a reef is left, even if the reef is just as bright as the water" {
+  var scene = Scene.new(40, 40)
+  scene.paint([70, 70, 50], (_, y) => y >= 22)
+  scene.disc(20, 20, 2)
+  expect clean(scene).specks.is_empty()
 }
 
 test "a white spot on an orange fish is left" {

@@ -36,18 +36,25 @@ pub fn floats_in_water(blob: Blob, ring: Ring, format: Format, settings: Setting
   count = ring.samples.size
   if count == 0 or 3 * count < ring.area { return false }
 
-  var reds = 0, greens = 0, blues = 0, total = 0, total_of_squares = 0
+  var totals = [0; 3], totals_of_squares = [0; 3], total_brightness = 0
   for sample in ring.samples {
-    [red, green, blue] = arrays.map(sample.colour, value => format.level(value))
-    brightness = Int(brightness_of(red, green, blue))
-    (reds, greens, blues) = (reds + red, greens + green, blues + blue)
-    total += brightness
-    total_of_squares += brightness * brightness
+    levels = arrays.map(sample.colour, value => format.level(value))
+    total_brightness += brightness_of(levels[0], levels[1], levels[2])
+    for colour, level in levels {
+      totals[colour] += level
+      totals_of_squares[colour] += Int(level) * Int(level)
+    }
   }
 
-  // These compare means and a variance, with both sides multiplied by the counts.
-  stands_out = blob.total_brightness * count >= (total + settings.min_contrast * count) * blob.area
-  is_calm = total_of_squares * count - total * total <= (settings.max_roughness * count).pow(2)
+  // These compare means and variances, with both sides multiplied by the counts. Each colour has to
+  // be calm, since a reef can be just as bright as the water beside it.
+  [reds, greens, blues] = totals
+  stands_out =
+    blob.total_brightness * count >= (total_brightness + settings.min_contrast * count) * blob.area
+  is_calm = [0, 1, 2].all(
+    colour => totals_of_squares[colour] * count - totals[colour].pow(2)
+      <= (settings.max_roughness * count).pow(2)
+  )
   is_water_coloured = reds - max(greens, blues) <= settings.max_redness * count
   stands_out and is_calm and is_water_coloured
 }

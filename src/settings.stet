@@ -17,7 +17,7 @@ pub data Settings {
   // A pixel is unusually bright if it's at least this much brighter than the mean around it.
   // A speck also has to be this much brighter, on average, than the water beside it.
   min_contrast: Contrast = 16,
-  // The largest standard deviation of brightness in the water around a speck. Reef and sand have
+  // The largest standard deviation of each colour in the water around a speck. Reef and sand have
   // more. Raise it for a grainy photograph.
   max_roughness: Level = 8,
   // How far red may exceed both green and blue around a speck. Water absorbs red, so what's red is

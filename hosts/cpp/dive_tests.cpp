@@ -37,8 +37,8 @@ void backscatter_goes_and_the_subject_stays() {
 
   std::printf("Of %ld spoiled pixels in the water, %ld are left. Of %ld in the fish and the reef, %ld were harmed.\n",
               water_before, water_after, subject, subject_harmed);
-  expect(water_after * 10 < water_before, "nine tenths of the backscatter in the water goes");
-  expect(subject_harmed * 1000 < subject, "under one in a thousand of the subject's pixels is harmed");
+  expect(water_after * 20 < water_before, "95% of the backscatter in the water goes");
+  expect(subject_harmed * 3000 < subject, "under one in 3,000 of the subject's pixels is harmed");
 }
 
 }  // namespace
