@@ -41,6 +41,8 @@ pub fn Highlighter.new(photo: Photo, radius: Radius, min_contrast: Contrast) -> 
 // one `radius` rows up, or at the end all that are left. In the row that `visit` gets, an unusually
 // bright pixel has its brightness, which is never 0, and any other has 0.
 pub fn Highlighter.push(edit self, pixels: [u8], visit: fn([u8])) {
+  require pixels.size == @photo.row_size()
+
   var brightness = List.filled(@photo.width, u8(0))
   @photo.format.measure_brightness(pixels, edit brightness)
   add_to_columns(edit @column_sums[@radius..@radius + @photo.width], brightness)

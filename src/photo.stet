@@ -32,6 +32,8 @@ export fn Photo.row_size(self) -> Size { @width * @format.pixel_size }
 
 // Returns a pixel's red, green and blue at their full depth. A gray pixel has all three the same.
 pub fn Format.colour_at(self, pixels: [u8], x: Int) -> [u16; 3] {
+  require 0 <= x, (x + 1) * @pixel_size <= pixels.size
+
   var colour = [u16(0); 3]
   for index in 0..3 {
     at = x * @pixel_size + if @colours == 1 { 0 } else { index * @sample_size }

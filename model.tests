@@ -1,0 +1,226 @@
+// Compares the library with a slow model that sees the whole photograph at once. The model follows
+// the rules in README.md and NOTES.md, and calls nothing of the library's.
+
+import math { pi }
+import sim
+import ./despeck { Remover }
+import ./src/judge { Speck }
+import ./src/photo { Format, Rect }
+import ./src/scenes { Colour, Scene }
+import ./src/settings { Settings }
+
+type Pixel = (Int, Int)
+
+fn Scene.pixels_near(self, x: Int, y: Int, reach: Int) -> List<Pixel> {
+  var pixels = List<Pixel>()
+  for row in max(y - reach, 0)..min(y + reach + 1, @height) {
+    for column in max(x - reach, 0)..min(x + reach + 1, @width) { pixels.push((column, row)) }
+  }
+
+  pixels
+}
+
+fn Scene.all_pixels(self) -> List<Pixel> { @pixels_near(0, 0, @width + @height) }
+
+fn Scene.brightness(self, pixel: Pixel) -> Int {
+  [red, green, blue] = @colours[pixel.1][pixel.0]
+  (red + 2 * green + blue) / 4
+}
+
+// Returns whether the mean brightness of `pixels` is at least `contrast` above that of `others`.
+fn Scene.outshines(self, pixels: [Pixel], others: [Pixel], contrast: Int) -> Bool {
+  pixels.sum(pixel => @brightness(pixel) - contrast) * others.size
+    >= others.sum(pixel => @brightness(pixel)) * pixels.size
+}
+
+fn Scene.blobs(self, settings: Settings) -> List<List<Pixel>> {
+  var unvisited = Set.of(
+    @all_pixels().filter(
+      ((x, y)) => @outshines(
+        [(x, y)],
+        @pixels_near(x, y, settings.max_size + 2),
+        settings.min_contrast,
+      )
+    )
+  )
+  var blobs = List<List<Pixel>>()
+  for seed in unvisited.keys() {
+    var blob = List<Pixel>(), to_visit: List<Pixel> = [seed]
+    while to_visit.pop() is some(pixel) {
+      if not unvisited.has(pixel) { continue }
+      unvisited.swap_remove(pixel)
+      blob.push(pixel)
+      to_visit.append(@pixels_near(pixel.0, pixel.1, 1))
+    }
+
+    if not blob.is_empty() { blobs.push(blob) }
+  }
+
+  blobs
+}
+
+// Returns the least and the greatest of a * x + b * y.
+fn extent(blob: [Pixel], a: Int, b: Int) -> (Int, Int) {
+  values = blob.map(((x, y)) => a * x + b * y).sorted()
+  (values[0], values[values.size - 1])
+}
+
+fn steps_across(blob: [Pixel], a: Int, b: Int) -> Int {
+  extent(blob, a, b).1 - extent(blob, a, b).0
+}
+
+fn size_of(blob: [Pixel]) -> Int { max(steps_across(blob, 1, 0), steps_across(blob, 0, 1)) + 1 }
+
+fn roundness_of(blob: [Pixel]) -> Int {
+  diagonal = F64(max(steps_across(blob, 1, 1), steps_across(blob, 1, -1))) / F64(2).sqrt() + 1.0
+  diameter = max(F64(size_of(blob)), diagonal)
+  (400.0 * F64(blob.size) / (pi * diameter * diameter)).to_int_clamped(0, 100)
+}
+
+// Returns the pixels of the octagon that holds a blob, its glow and `extra` pixels more.
+fn Scene.octagon(self, blob: [Pixel], extra: Int) -> List<Pixel> {
+  glow = 2 + size_of(blob) / 3
+  var pixels = @pixels_near(blob[0].0, blob[0].1, size_of(blob) + glow + extra)
+  for (a, b) in [(1, 0), (0, 1), (1, 1), (1, -1)] {
+    margin = if a * b == 0 { glow + extra } else { glow * 3 / 2 + extra * 3 / 2 }
+    (low, high) = extent(blob, a, b)
+    pixels.retain(((x, y)) => low - margin <= a * x + b * y <= high + margin)
+  }
+
+  pixels
+}
+
+data Change { speck: Speck, painted: List<Pixel>, water: List<Colour> }
+
+fn Scene.expected_changes(self, settings: Settings, protected_regions: [Rect]) -> List<Change> {
+  dots = @blobs(settings).filter(
+    blob => size_of(blob) <= settings.max_size
+      and blob.size >= settings.min_area
+      and roundness_of(blob) >= settings.min_roundness
+  )
+  covered = Set.of(dots.flat_map(dot => @octagon(dot, 0)))
+
+  var changes = List<Change>()
+  for dot in dots {
+    painted = @octagon(dot, 0)
+    ring = @octagon(dot, 3).filter(pixel => not painted.has(pixel))
+    clear = ring.filter(pixel => not covered.has(pixel))
+    if clear.is_empty() or clear.size * 3 < ring.size { continue }
+    if not @outshines(dot, clear, settings.min_contrast) { continue }
+
+    water = clear.map(((x, y)) => @colours[y][x])
+    if not looks_like_water(water, settings) { continue }
+
+    (left, last_column) = extent(painted, 1, 0)
+    (top, last_row) = extent(painted, 0, 1)
+    bounds = Rect { left, top, right: last_column + 1, bottom: last_row + 1 }
+    if @all_pixels().any(
+      pixel => holds(bounds, pixel) and protected_regions.any(region => holds(region, pixel))
+    ) {
+      continue
+    }
+
+    changes.push(Change {
+      speck: Speck { bounds, area: dot.size, roundness: roundness_of(dot) },
+      painted,
+      water,
+    })
+  }
+
+  changes
+}
+
+fn looks_like_water(water: [Colour], settings: Settings) -> Bool {
+  count = water.size
+  totals = List.filled_by(3, index => water.sum(colour => colour[index]))
+  is_calm = [0, 1, 2].all(
+    index => water.sum(colour => (colour[index] * count - totals[index]).pow(2))
+      <= settings.max_roughness.pow(2) * count.pow(3)
+  )
+  is_calm and totals[0] <= max(totals[1], totals[2]) + settings.max_redness * count
+}
+
+fn holds(rect: Rect, pixel: Pixel) -> Bool {
+  rect.left <= pixel.0 < rect.right and rect.top <= pixel.1 < rect.bottom
+}
+
+fn random_rect(scene: Scene, width: Int, height: Int) -> Rect {
+  left = Sim.below(scene.width + 2) - 2
+  top = Sim.below(scene.height + 2) - 2
+  Rect { left, top, right: left + 1 + Sim.below(width), bottom: top + 1 + Sim.below(height) }
+}
+
+// Grainy water with dots, blocks and long branches of several colours, which often touch.
+fn random_scene(max_size: Int) -> Scene {
+  var scene = Scene.new(1 + Sim.below(32), 1 + Sim.below(110))
+  for edit row in scene.colours {
+    for edit colour in row { colour[Sim.below(3)] += Sim.below(12) }
+  }
+
+  for _ in 0..1 + scene.width * scene.height / 200 {
+    colour = sim.one_of([scenes.white, scenes.white, [60, 110, 140], [200, 90, 20], [0, 0, 0]])
+    match Sim.below(10) {
+      0 => scene.block(random_rect(scene, 1, 60), colour)
+      1 => scene.block(random_rect(scene, 20, 1), colour)
+      2..=5 => scene.block(random_rect(scene, max_size + 1, max_size + 1), colour)
+      else => scene.disc(
+        Sim.below(scene.width),
+        Sim.below(scene.height),
+        Sim.below(max_size / 2 + 1),
+        colour,
+      )
+    }
+  }
+
+  scene
+}
+
+type MaxSize = Int where 1 <= it <= 7
+
+test "streaming gives what the model finds in the whole photograph" (max_size: MaxSize) {
+  set_time_limit(120s)
+  scene = random_scene(max_size)
+  format = sim.one_of([Format.rgb8, :rgb16, :rgba8, :rgba16])
+  protected_regions = List.filled_by(Sim.below(3), _ => random_rect(scene, 12, 12))
+  settings = Settings {
+    max_size,
+    min_area: Sim.below(4),
+    min_roundness: Sim.below(60),
+    min_contrast: 5 + Sim.below(30),
+    max_roughness: sim.one_of([3, 8, 30, 255]),
+    max_redness: sim.one_of([0, 255]),
+  }
+
+  before = scene.rows(format)
+  var remover = Remover.new(scene.photo(format), settings, protected_regions)
+  var after = List<List<u8>>(), specks = List<Speck>()
+  for pixels in before {
+    for row in remover.push(pixels) {
+      after.push(row.pixels)
+      specks.extend(row.specks)
+    }
+  }
+
+  changes = scene.expected_changes(settings, protected_regions)
+  expect after.size == scene.height and specks.size == changes.size
+  for change in changes { expect specks.has(change.speck) }
+
+  for (x, y) in scene.all_pixels() {
+    was = before[y].chunk(x, format.pixel_size)
+    now = after[y].chunk(x, format.pixel_size)
+    painters =
+      changes.filter(change => holds(change.speck.bounds, (x, y)) and change.painted.has((x, y)))
+    if painters.is_empty() {
+      expect now == was
+      continue
+    }
+
+    // Alpha stays, and each colour is within the range of the water around a speck that covers it.
+    expect now[3 * format.sample_size..] == was[3 * format.sample_size..]
+    expect painters.any(change => [0, 1, 2].all(index => {
+      level = now[(index + 1) * format.sample_size - 1]
+      change.water.any(colour => colour[index] <= level)
+        and change.water.any(colour => colour[index] >= level)
+    }))
+  }
+}
