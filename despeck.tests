@@ -156,6 +156,14 @@ test "dots that lie in each other's rings are all found" {
   expect clean(scene).specks.size == 2
 }
 
+test "a dot waits for the largest neighbour that can touch the last row of its ring" {
+  var scene = Scene.new(40, 140)
+  scene.disc(20, 30, 4)  // Its ring ends with row 42.
+  scene.disc(20, 51, 4)  // Its glow begins with row 42, and hides this stray pixel from that ring.
+  scene.colours[42][20] = scenes.white
+  expect clean(scene, Settings { ..small, max_roughness: 0 }).specks.size == 2
+}
+
 test "a dense pattern of dots is left" {
   var scene = Scene.new(40, 40)
   scene.paint(scenes.white, (x, y) => x % 6 < 2 and y % 6 < 2)

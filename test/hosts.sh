@@ -3,7 +3,8 @@
 set -eu
 
 stet build --lib c despeck.stet -o dist/c
-make -s -B -j2 -f hosts/cpp/Makefile
+make -s -B -j4 -f hosts/cpp/Makefile
 dist/tests
 dist/dive_tests
+dist/size_tests
 python3 hosts/cpp/test_clean_ppm.py dist/clean_ppm

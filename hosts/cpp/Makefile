@@ -6,7 +6,7 @@ CPPFLAGS = -DSTET_HIDES_NOTHING -Idist/c
 CFLAGS = -O2
 CXXFLAGS = -std=c++20 -O2 -Wall -Wextra
 LIBRARY = dist/despeck_rt.o dist/despeck_try.o dist/c/libdespeck.a
-PROGRAMS = dist/clean_ppm dist/sample_dive dist/tests dist/dive_tests
+PROGRAMS = dist/clean_ppm dist/sample_dive dist/tests dist/dive_tests dist/size_tests
 
 all: $(PROGRAMS)
 
