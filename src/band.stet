@@ -1,5 +1,8 @@
 // Holds the rows that have come in and haven't yet gone out. They stay as they came, and are only
 // painted as they leave, so that one fill never affects how another speck is judged.
+//
+// No other module can write to a row, so the promises about pixels are proved here, whatever the
+// rest of the library finds or paints.
 
 import ./fill { Fill }
 import ./judge { Speck }
@@ -16,13 +19,44 @@ pub data CleanRow {
 pub data Patch { speck: Speck, fill: Fill }
 
 pub type Band {
-  photo: Photo,
-  protected_regions: List<Rect>,
+  pub readonly photo: Photo,
+  pub readonly protected_regions: List<Rect>,
   // The number of rows that have gone out, which is also the y of the oldest one that's held.
-  pub readonly released: Int = 0,
+  pub readonly released: Size = 0,
   rows: Deque<List<u8>> = Deque(),
   // The patches that have rows still to paint.
   patches: List<Patch> = [],
+  // Every row that has come in, and every speck that has gone out with a row.
+  pub readonly pushed: ProofOnly<List<List<u8>>> = proof_only([]),
+  pub readonly listed: ProofOnly<List<Speck>> = proof_only([]),
+}
+  claim @pushed.size == @released + @rows.size
+  claim every index in 0..@rows.size { @rows[index] == @pushed[@released + index] }
+  claim every patch in @patches {
+    patch.speck.bounds.top >= @released or @listed.has(patch.speck)
+  }
+  claim every patch in @patches {
+    every region in @protected_regions { not region.overlaps(patch.speck.bounds) }
+  }
+
+spec fn holds(rect: Rect, x: Int, y: Int) -> Bool {
+  rect.left <= x < rect.right and rect.top <= y < rect.bottom
+}
+
+// Says that a row differs from the one that came in only inside these specks.
+pub spec fn changes_only(row: CleanRow, original: [u8], pixel_size: Int, specks: [Speck]) -> Bool {
+  row.pixels.size == original.size and every at in 0..original.size {
+    row.pixels[at] == original[at]
+      or any speck in specks { holds(speck.bounds, at / pixel_size, row.y) }
+  }
+}
+
+// Says that a row is the same as the one that came in wherever it's in one of these regions.
+pub spec fn spares(row: CleanRow, original: [u8], pixel_size: Int, regions: [Rect]) -> Bool {
+  row.pixels.size == original.size and every at in 0..original.size {
+    row.pixels[at] == original[at]
+      or every region in regions { not holds(region, at / pixel_size, row.y) }
+  }
 }
 
 pub fn Band.new(photo: Photo, protected_regions: [Rect]) -> Band {
@@ -35,7 +69,10 @@ pub fn Band.received(self) -> Int { @released + @rows.size }
 // Returns a row that's still held, as it came in.
 pub fn Band.row(self, y: Int) -> [u8] { @rows[y - @released] }
 
-pub fn Band.add_row(edit self, pixels: [u8]) { @rows.push_back(copy pixels) }
+pub fn Band.add_row(edit self, pixels: [u8]) {
+  @rows.push_back(copy pixels)
+  @pushed = proof_only(@pushed + [pixels])
+}
 
 // Keeps a patch for painting, unless it reaches a protected region. Then none of it is painted,
 // since half a speck looks worse than a whole one.
@@ -48,14 +85,38 @@ pub fn Band.offer(edit self, take patch: Patch) {
 
 // Paints the oldest row, and gives it up.
 pub fn Band.release(edit self) -> CleanRow {
-  var pixels = @rows.pop_front() else panic("a row is only released after it has come in")
-  var specks = List<Speck>()
+  claim result.y == old @released and @released == old @released + 1
+  claim @pushed == old @pushed and @listed == old @listed + result.specks
+  claim changes_only(result, @pushed[result.y], @photo.format.pixel_size, @listed)
+  claim spares(result, @pushed[result.y], @photo.format.pixel_size, @protected_regions)
+
   y = @released
-  pixel_size = @photo.format.pixel_size
-  for patch in @patches {
+  var pixels = @rows.pop_front() else panic("a row is only released after it has come in")
+  paint(edit pixels, y, @photo.format.pixel_size, @patches)
+  specks =
+    @patches.filter_map(patch => if patch.speck.bounds.top == y { patch.speck } else { none })
+
+  @released += 1
+  @listed = proof_only(@listed + specks)
+  @patches.retain(patch => patch.speck.bounds.bottom > y + 1)
+  CleanRow { y, pixels, specks }
+}
+
+fn paint(edit pixels: [u8], y: Int, pixel_size: Size, patches: [Patch]) {
+  require pixel_size > 0
+  claim every at in 0..pixels.size {
+    pixels[at] == (old pixels)[at]
+      or any patch in patches { holds(patch.speck.bounds, at / pixel_size, y) }
+  }
+
+  for patch in patches {
+    invariant every at in 0..pixels.size {
+      pixels[at] == (old pixels)[at]
+        or any each_patch in patches { holds(each_patch.speck.bounds, at / pixel_size, y) }
+    }
+
     bounds = patch.speck.bounds
-    if bounds.top > y { continue }
-    if bounds.top == y { specks.push(patch.speck) }
+    if not bounds.top <= y < bounds.bottom { continue }
 
     // The fill is only lent the pixels in its bounds, so it can't change any others.
     patch.fill.paint(
@@ -64,8 +125,4 @@ pub fn Band.release(edit self) -> CleanRow {
       y,
     )
   }
-
-  @released += 1
-  @patches.retain(patch => patch.speck.bounds.bottom > y + 1)
-  CleanRow { y, pixels, specks }
 }
