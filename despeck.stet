@@ -1,6 +1,6 @@
 // Finds and fills the bright specks in an underwater photograph, one row at a time.
 
-import ./src/band { Band, CleanRow }
+import ./src/band { Band, CleanRow, changes_only, spares }
 import ./src/finder { Finder }
 import ./src/photo { Photo, Rect }
 import ./src/settings { Settings }
@@ -9,28 +9,71 @@ import ./src/settings { Settings }
 pub type BadRow = wrong_size | past_the_end
 
 // Cleans one photograph.
-pub type Remover { photo: Photo, finder: Finder, band: Band }
+pub type Remover { finder: Finder, band: Band }
+  claim every method {
+    @band.photo == old @band.photo and @band.protected_regions == old @band.protected_regions
+  }
+  claim every method { @delay() == old @delay() }
 
 // No pixel in a protected region is changed. The regions may overlap, or reach beyond the
 // photograph.
 export fn Remover.new(photo: Photo, settings: Settings, protected_regions: [Rect]) -> Remover {
-  Remover { photo, finder: Finder.new(photo, settings), band: Band.new(photo, protected_regions) }
+  claim result.band.photo == photo and result.band.protected_regions == protected_regions
+  claim result.band.released == 0 and result.band.pushed.size == 0 and result.band.listed.size == 0
+
+  // **A narrow band.**
+  claim result.delay() <= 4 * settings.max_size + 14
+
+  Remover { finder: Finder.new(photo, settings), band: Band.new(photo, protected_regions) }
 }
 
 // Returns the number of rows that are held back. Row y comes out when row y + delay is pushed.
-export fn Remover.delay(self) -> Int { @finder.delay() }
+export fn Remover.delay(self) -> Size { @finder.delay() }
 
 // Takes the next row down, and returns the rows that are now finished. That's none at first, then
 // one for each push, and all that are left when the photograph's last row is pushed.
 export fn Remover.push(edit self, pixels: [u8]) -> List<CleanRow> fails BadRow {
-  if @band.received() == @photo.height { fail :past_the_end }
-  if pixels.size != @photo.row_size() { fail :wrong_size }
+  spec photo = old @band.photo
+  spec pixel_size = photo.format.pixel_size
+
+  claim fails == (old @band.pushed.size == photo.height or pixels.size != photo.width * pixel_size)
+  claim if fails { identical(self, old self) }
+
+  // The band's history is just what the caller has pushed and been told.
+  claim if succeeds { @band.pushed == old @band.pushed + [pixels] }
+  claim if succeeds {
+    @band.listed == old @band.listed + result.flat_map(row => row.specks)
+  }
+
+  // **Every row comes out once, in order.**
+  claim if succeeds { @band.released == old @band.released + result.size }
+  claim if succeeds {
+    every index, row in result { row.y == old @band.released + index }
+  }
+
+  claim if succeeds and @band.pushed.size == photo.height { @band.released == photo.height }
+
+  // **A narrow band.**
+  claim if succeeds { @band.pushed.size - @band.released <= @delay() }
+
+  // **Pixels outside the listed specks are unchanged.**
+  claim if succeeds {
+    every row in result {
+      changes_only(row, @band.pushed[row.y], pixel_size, @band.listed)
+    }
+  }
+
+  // **Protected regions are never touched.**
+  claim if succeeds {
+    every row in result {
+      spares(row, @band.pushed[row.y], pixel_size, @band.protected_regions)
+    }
+  }
+
+  if @band.received() == @band.photo.height { fail :past_the_end }
+  if pixels.size != @band.photo.row_size() { fail :wrong_size }
 
   @band.add_row(pixels)
   for patch in take @finder.push(@band) { @band.offer(patch) }
-
-  held_back = if @band.received() == @photo.height { 0 } else { @delay() }
-  var finished = List<CleanRow>()
-  while @band.received() - @band.released > held_back { finished.push(@band.release()) }
-  finished
+  @band.release_all_but(if @band.received() == @band.photo.height { 0 } else { @delay() })
 }

@@ -83,8 +83,31 @@ pub fn Band.offer(edit self, take patch: Patch) {
   @patches.push(patch)
 }
 
+// Gives up the oldest rows, until no more than `held_back` are left.
+pub fn Band.release_all_but(edit self, held_back: Size) -> List<CleanRow> {
+  var finished = List<CleanRow>()
+  while @rows.size > held_back {
+    invariant @released == old @released + finished.size and @pushed == old @pushed
+    invariant @listed == old @listed + finished.flat_map(row => row.specks)
+    invariant every index, row in finished { row.y == old @released + index }
+    invariant every row in finished {
+      changes_only(row, @pushed[row.y], @photo.format.pixel_size, @listed)
+    }
+
+    invariant every row in finished {
+      spares(row, @pushed[row.y], @photo.format.pixel_size, @protected_regions)
+    }
+
+    decreases @rows.size
+
+    finished.push(@release())
+  }
+
+  finished
+}
+
 // Paints the oldest row, and gives it up.
-pub fn Band.release(edit self) -> CleanRow {
+fn Band.release(edit self) -> CleanRow {
   claim result.y == old @released and @released == old @released + 1
   claim @pushed == old @pushed and @listed == old @listed + result.specks
   claim changes_only(result, @pushed[result.y], @photo.format.pixel_size, @listed)

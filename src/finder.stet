@@ -45,7 +45,7 @@ fn wait_for_neighbours(settings: Settings) -> Int {
 
 // Returns how many of the latest rows may still be read, or be reached by a speck that's to come.
 // The joiner lags by the radius, a dot waits for its neighbours, and its ring begins above its top.
-pub fn Finder.delay(self) -> Int {
+pub fn Finder.delay(self) -> Size {
   background_radius(@settings)
     + wait_for_neighbours(@settings)
     + @settings.max_size
