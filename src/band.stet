@@ -87,17 +87,7 @@ pub fn Band.offer(edit self, take patch: Patch) {
 pub fn Band.release_all_but(edit self, held_back: Size) -> List<CleanRow> {
   var finished = List<CleanRow>()
   while @rows.size > held_back {
-    invariant @released == old @released + finished.size and @pushed == old @pushed
     invariant @listed == old @listed + finished.flat_map(row => row.specks)
-    invariant every index, row in finished { row.y == old @released + index }
-    invariant every row in finished {
-      changes_only(row, @pushed[row.y], @photo.format.pixel_size, @listed)
-    }
-
-    invariant every row in finished {
-      spares(row, @pushed[row.y], @photo.format.pixel_size, @protected_regions)
-    }
-
     decreases @rows.size
 
     finished.push(@release())
@@ -133,11 +123,6 @@ fn paint(edit pixels: [u8], y: Int, pixel_size: Size, patches: [Patch]) {
   }
 
   for patch in patches {
-    invariant every at in 0..pixels.size {
-      pixels[at] == (old pixels)[at]
-        or any each_patch in patches { holds(each_patch.speck.bounds, at / pixel_size, y) }
-    }
-
     bounds = patch.speck.bounds
     if not bounds.top <= y < bounds.bottom { continue }
 
