@@ -1,7 +1,6 @@
 // Paints over a speck with the water from its ring. Each colour follows the plane that best fits
 // that water, so a gradient carries on, and borrows the water's grain, so the patch isn't glassy.
 
-import arrays
 import ./outline { Outline, Span }
 import ./photo { Format }
 import ./water { Sample }
@@ -34,7 +33,11 @@ pub fn Fill.new(footprint: Outline, samples: [Sample], format: Format) -> Fill {
     y: F64(samples.sum(sample => sample.y)) / F64(samples.size),
   }
 
-  planes = arrays.map([0, 1, 2], colour => fit_plane(samples, centre, colour))
+  planes = [
+    fit_plane(samples, centre, 0),
+    fit_plane(samples, centre, 1),
+    fit_plane(samples, centre, 2),
+  ]
   Fill { footprint, format, centre, planes, grains: measure_grains(samples, planes) }
 }
 
@@ -75,11 +78,14 @@ fn measure_grains(samples: [Sample], planes: [Plane; 3]) -> List<[F32; 3]> {
     from = samples[index]
     to = samples[if index + 1 < samples.size { index + 1 } else { 0 }]
     offset = Offset { x: F64(to.x - from.x), y: F64(to.y - from.y) }
-    arrays.map([0, 1, 2], colour => {
+    var grain = [F32(0); 3]
+    for colour, plane in planes {
       step = F64(to.colour[colour]) - F64(from.colour[colour])
-      expected = planes[colour].at(offset) - planes[colour].level
-      F32((step - expected) / F64(2).sqrt())
-    })
+      expected = plane.at(offset) - plane.level
+      grain[colour] = F32((step - expected) / F64(2).sqrt())
+    }
+
+    grain
   })
 }
 

@@ -1,6 +1,5 @@
 // Decides whether a finished blob is a speck.
 
-import arrays
 import math { pi }
 import ./blobs { Blob }
 import ./outline { Outline }
@@ -38,7 +37,7 @@ pub fn floats_in_water(blob: Blob, ring: Ring, format: Format, settings: Setting
 
   var totals = [0; 3], totals_of_squares = [0; 3], total_brightness = 0
   for sample in ring.samples {
-    levels = arrays.map(sample.colour, value => format.level(value))
+    levels = format.levels(sample.colour)
     total_brightness += brightness_of(levels[0], levels[1], levels[2])
     for colour, level in levels {
       totals[colour] += level

@@ -49,9 +49,10 @@ pub fn Format.set_sample(self, edit pixels: [u8], x: Int, colour: Int, sample: u
   if @sample_size == 1 { pixels[at] = u8(sample) } else { pixels.store_le16(at, sample) }
 }
 
-// Returns a sample on the scale from 0 to 255.
-pub fn Format.level(self, sample: u16) -> u8 {
-  u8(if @sample_size == 1 { sample } else { sample >> 8 })
+// Returns a colour on the scale from 0 to 255.
+pub fn Format.levels(self, colour: [u16; 3]) -> [u8; 3] {
+  shift = if @sample_size == 1 { 0 } else { 8 }
+  [u8(colour[0] >> shift), u8(colour[1] >> shift), u8(colour[2] >> shift)]
 }
 
 // Writes each pixel's brightness, from 0 to 255. Green counts twice, and a 16-bit sample counts by
