@@ -9,11 +9,6 @@
 
 class Dive {
  public:
-  struct Particle {
-    double x, y, radius, strength;
-    bool is_soft;  // A soft one fades from its centre, and any other is a disc with a thin edge.
-  };
-
   Dive(int64_t width, int64_t height) : width_(width), height_(height), scale_(std::min(width, height)) {
     for (int64_t n = 0; n < width * height / 3000; n++) {
       const double radius = 1.5 + 10 * std::pow(random(n, -1), 5);
@@ -21,8 +16,6 @@ class Dive {
     }
     std::ranges::sort(particles_, {}, &Particle::y);
   }
-
-  const std::vector<Particle> &particles() const { return particles_; }
 
   bool is_water(double x, double y) const { return y < reef_top(x) && fish_at(x, y) == Part::none; }
 
@@ -55,6 +48,10 @@ class Dive {
   }
 
  private:
+  struct Particle {
+    double x, y, radius, strength;
+    bool is_soft;  // A soft one fades from its centre, and any other is a disc with a thin edge.
+  };
   struct Colour {
     double red, green, blue;
   };

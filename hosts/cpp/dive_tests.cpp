@@ -1,6 +1,7 @@
 // Cleans made-up photographs, whose true look is known, and measures the result.
 #include <array>
 #include <cstdio>
+#include <future>
 
 #include "despeck.hpp"
 #include "dive.hpp"
@@ -41,6 +42,29 @@ void backscatter_goes_and_the_subject_stays() {
   expect(subject_harmed * 3000 < subject, "under one in 3,000 of the subject's pixels is harmed");
 }
 
+// A batch tool may clean one photograph on each core.
+void removers_on_several_threads_give_the_same_bytes() {
+  auto clean = [] {
+    const Dive dive(900, 600);
+    despeck::Remover remover({900, 600, despeck_Format_rgb8});
+    std::vector<uint8_t> cleaned;
+    for (int y = 0; y < 600; y++) {
+      for (const auto &row : remover.push(dive.with_backscatter(dive.clear_row(y), y))) {
+        std::ranges::copy(despeck::pixels(row), std::back_inserter(cleaned));
+      }
+    }
+    return cleaned;
+  };
+
+  const std::vector<uint8_t> alone = clean();
+  std::array<std::future<std::vector<uint8_t>>, 4> jobs;
+  for (auto &job : jobs) job = std::async(std::launch::async, clean);
+  for (auto &job : jobs) expect(job.get() == alone, "threads don't disturb each other");
+}
+
 }  // namespace
 
-int main() { backscatter_goes_and_the_subject_stays(); }
+int main() {
+  backscatter_goes_and_the_subject_stays();
+  removers_on_several_threads_give_the_same_bytes();
+}
