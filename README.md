@@ -1,3 +1,75 @@
 # despeck
 
-Finds and fills the bright specks in huge underwater photographs, holding only a narrow band of rows.
+A library for C++ that removes backscatter, the bright dots that a flash makes of drifting particles, from underwater photographs of any size. You decode the file and push its rows. Cleaned rows come back a short delay later, with a list of the specks that were filled.
+
+With the standard settings it holds 173 rows. On one core of a 2 GHz Xeon, a photograph of 54 megapixels took 0.5 s and under 15 MB, and one of 600 megapixels took 7 s and under 50 MB.
+
+## Build it and try it
+
+You need Stet, make, and GCC with C++20.
+
+```sh
+stet release despeck.stet --lib c -o dist/c
+make -f hosts/cpp/Makefile
+
+dist/sample_dive dist/dive.ppm
+dist/clean_ppm --protect 380 380 1060 620 dist/dive.ppm dist/clean.ppm > dist/changes.csv
+```
+
+`sample_dive` draws a made-up photograph. `clean_ppm` is a small caller, which cleans a binary PPM or PGM file of 8 or 16 bits. It takes each setting below as an option, such as `--max-size 60`. test/hosts.sh builds everything and runs the C++ tests.
+
+## Call it
+
+Include [hosts/cpp/despeck.hpp](hosts/cpp/despeck.hpp), and compile and link as [the Makefile](hosts/cpp/Makefile) does. Here `decoder`, `encoder` and `record` are yours.
+
+```cpp
+const despeck::Photo photo{.width = 8256, .height = 5504, .format = despeck_Format_rgb8};
+const despeck::Rect diver[] = {{.left = 900, .top = 400, .right = 2600, .bottom = 3100}};
+despeck::Remover remover(photo, despeck::standard_settings(), diver);
+
+for (int64_t y = 0; y < photo.height; y++) {
+  for (const despeck::CleanRow &row : remover.push(decoder.next_row())) {
+    encoder.write_row(despeck::pixels(row));
+    for (const despeck::Speck &speck : despeck::specks(row)) record(speck.bounds);
+  }
+}
+```
+
+- The last push returns all the rows that are left. Rows that a push returns are valid until the next one.
+- A format is gray, RGB or RGBA, with 8 or 16 bits in a sample, low byte first. Rows have no padding, and alpha is never changed.
+- A rectangle leaves out its `right` column and its `bottom` row.
+- A speck is listed once, with the first row of its bounds.
+- A bad size, setting, region or row throws an exception.
+- Use one Remover for each photograph. Separate ones can run on separate threads.
+
+## What counts as a speck
+
+A pixel is bright if it stands out from the mean of the square around it. Bright pixels that touch, even at a corner, are one blob. A finished blob is a speck if it's small and round, and a ring around it is calm water. It's filled from that ring, with the water's gradient and grain. Brightness and colours run from 0 to 255 in every format.
+
+| Setting | Standard | Range | Meaning |
+|-|-|-|-|
+| `max_size` | 40 | 1 to 1000 | The largest width or height, in pixels. The delay is at most 4 × this + 14 rows. |
+| `min_area` | 3 | 0 or more | The fewest bright pixels. |
+| `min_roundness` | 45 | 0 to 100 | How much of the circle across its longest way a blob fills, in percent. |
+| `min_contrast` | 16 | 1 to 255 | How much brighter a pixel is than its square, and a blob than its ring. |
+| `max_roughness` | 8 | 0 to 255 | The largest standard deviation of each colour in the ring. Raise it for a grainy photograph. |
+| `max_redness` | 8 | 0 to 255 | How far the ring's red may exceed both green and blue. Raise it for brown water. |
+
+Specks over or beside the subject mostly stay, and so do clumps that aren't round. A glint on a smooth patch of reef, or a white spot on a smooth blue or black fish, can pass for a speck, so protect what matters. [NOTES.md](NOTES.md) has the finer rules.
+
+## What's proved and what's tested
+
+Proved, for every push that returns:
+- Every row comes out once, in order, and all are out when the last has been pushed.
+- A pixel is unchanged unless it's inside the bounds of a speck that has been listed, with its row or an earlier one.
+- No pixel in a protected region is changed.
+- No more than 4 × `max_size` + 14 rows are waiting to come out.
+- A row is refused only if it has the wrong size or comes after the last, and that changes nothing.
+
+A library that found no specks would keep those promises too. Finding and filling them is only tested:
+- That branches which join farther down are judged as one shape, and that the right specks are listed, once each, with the right bounds. Random scenes are compared with a slow model that sees the whole photograph, and blobs with a flood fill.
+- That a fill stays within the colours of its water, and follows its gradient and grain.
+- How well it works. In a made-up dive, 98% of the spoiled pixels in the water are mended, and 0.03% of the subject's are visibly harmed. It hasn't been tried on real photographs.
+- The bytes in each format's pixel, total memory, and all of the C++.
+
+Indexes and sums are checked at run time, and so is that a speck is found before its first row goes out. If such a check fails, `push` throws and that photograph has to be started again.
