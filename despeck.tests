@@ -1,6 +1,6 @@
 import ./src/judge { Speck }
 import ./src/photo { Format }
-import ./src/scenes { Scene }
+import ./src/scenes { Colour, Scene }
 
 fn gray_remover(width: Int, height: Int) -> Remover {
   Remover.new(Photo { width, height, format: :gray8 }, Settings { max_size: 3 }, [])
@@ -44,9 +44,12 @@ fn clean(
   format: Format = :rgb8,
   protected_regions: [Rect] = [],
 ) -> Cleaned {
-  var remover = Remover.new(scene.photo(format), settings, protected_regions)
+  clean_rows(Remover.new(scene.photo(format), settings, protected_regions), scene.rows(format))
+}
+
+fn clean_rows(take remover: Remover, rows: [List<u8>]) -> Cleaned {
   var cleaned = Cleaned { rows: [], specks: [] }
-  for pixels in scene.rows(format) {
+  for pixels in rows {
     for row in remover.push(pixels) {
       expect row.y == cleaned.rows.size and row.specks.all(speck => speck.bounds.top == row.y)
       cleaned.rows.push(row.pixels)
@@ -223,4 +226,100 @@ test "a protected region may reach far beyond the photograph" {
   }
 
   expect clean(scene, protected_regions: [top_half]).specks.map(speck => speck.bounds.top) == [45]
+}
+
+fn gray(level: Int) -> Colour { [level; 3] }
+
+// Draws 121 x 121 pixels of water, with a round speck in the middle.
+fn speck_in(water_at: fn(Int, Int) -> Colour, colour: Colour, radius: Int = 15) -> Scene {
+  var scene = Scene.new(121, 121)
+  scene.colours = List.filled_by(121, y => List.filled_by(121, x => water_at(x, y)))
+  scene.paint(colour, (x, y) => (x - 60).pow(2) + (y - 60).pow(2) <= radius * radius)
+  scene
+}
+
+const large_speck = Speck {
+  bounds: Rect { left: 33, top: 33, right: 88, bottom: 88 },
+  area: 709,
+  roundness: 93,
+}
+
+data Filled { x: Int, colour: [u16; 3] }
+
+// Returns the pixels in the bounds of the one speck, and expects all the others to be unchanged.
+fn fill_of(rows: [List<u8>], format: Format, speck: Speck = large_speck) -> List<Filled> {
+  remover = Remover.new(Photo { width: 121, height: 121, format }, Settings.standard(), [])
+  cleaned = clean_rows(remover, rows)
+  expect cleaned.specks == [speck]
+
+  var filled = List<Filled>()
+  for y, pixels in cleaned.rows {
+    for x in 0..121 {
+      colour = format.colour_at(pixels, x)
+      if speck.bounds.overlaps(Rect { left: x, top: y, right: x + 1, bottom: y + 1 }) {
+        filled.push(Filled { x, colour })
+      } else {
+        expect colour == format.colour_at(rows[y], x)
+      }
+    }
+  }
+
+  filled
+}
+
+test "a bright or a dark stray in the ring leaves no dots" {
+  (water, speck, stray) = each((60, 220, 220), (160, 250, 20))
+  var scene = speck_in((_, _) => gray(water), gray(speck))
+  scene.colours[60][89] = gray(stray)
+  for pixel in fill_of(scene.rows(:gray8), :gray8) { expect (pixel.colour[0] - water).abs() <= 1 }
+}
+
+test "a stray near a smaller speck leaves no dots" {
+  var scene = speck_in((_, _) => gray(60), gray(220), radius: 8)
+  scene.colours[60][77] = gray(160)
+  speck = Speck {
+    bounds: Rect { left: 45, top: 45, right: 76, bottom: 76 },
+    area: 197,
+    roundness: 86,
+  }
+
+  for pixel in fill_of(scene.rows(:gray8), :gray8, speck) { expect 59 <= pixel.colour[0] <= 61 }
+}
+
+test "the tip of a fin in the ring doesn't colour the fill" {
+  water: Colour = [10, 80, 130]
+  var scene = speck_in((_, _) => water, gray(240))
+  scene.block(Rect { left: 90, top: 59, right: 91, bottom: 62 }, [28, 32, 44])
+  for pixel in fill_of(scene.rows(:rgb8), :rgb8) {
+    for index, level in water { expect (pixel.colour[index] - level).abs() <= 1 }
+  }
+}
+
+test "a stray leaves no dots in a 16-bit fill" {
+  var scene = speck_in((_, _) => gray(60), gray(220))
+  scene.colours[60][89] = gray(220)
+
+  // With each byte twice, the water is 15,420, and the speck and the stray are 56,540.
+  rows = scene.rows(:gray8).map(row => row.flat_map(byte => List.filled(2, byte)))
+  for pixel in fill_of(rows, :gray16) { expect (Int(pixel.colour[0]) - 15_420).abs() <= 257 }
+}
+
+test "a fill follows the gradient past a stray" {
+  var scene = speck_in((x, _) => gray(40 + x / 4), gray(220))
+  scene.colours[60][89] = gray(160)
+  for pixel in fill_of(scene.rows(:gray8), :gray8) {
+    expect (pixel.colour[0] - (40 + pixel.x / 4)).abs() <= 2
+  }
+}
+
+test "a fill has the water's grain, and not a stray's" {
+  var scene = speck_in((x, y) => gray(56 + (7 * x + 13 * y + x * y) % 9), gray(220))
+  scene.colours[60][89] = gray(200)
+  levels = fill_of(scene.rows(:gray8), :gray8).map(pixel => Int(pixel.colour[0]))
+  for level in levels { expect 48 <= level <= 72 }
+
+  // The corners of the bounds aren't filled, so this only measures the rows and columns between.
+  middle = List.filled_by(35 * 35, at => F64(levels[(10 + at / 35) * 55 + 10 + at % 35]))
+  mean = middle.sum() / F64(middle.size)
+  expect (middle.sum(level => (level - mean).powi(2)) / F64(middle.size)).sqrt() >= 1.5
 }
