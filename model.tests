@@ -90,7 +90,8 @@ fn Scene.octagon(self, blob: [Pixel], extra: Int) -> List<Pixel> {
   pixels
 }
 
-data Change { speck: Speck, painted: List<Pixel>, water: List<Colour> }
+// `ring` leaves out what other dots cover.
+data Change { speck: Speck, painted: List<Pixel>, ring: List<Pixel> }
 
 fn Scene.expected_changes(self, settings: Settings, protected_regions: [Rect]) -> List<Change> {
   dots = @blobs(settings).filter(
@@ -123,7 +124,7 @@ fn Scene.expected_changes(self, settings: Settings, protected_regions: [Rect]) -
     changes.push(Change {
       speck: Speck { bounds, area: dot.size, roundness: roundness_of(dot) },
       painted,
-      water,
+      ring: clear,
     })
   }
 
@@ -138,6 +139,15 @@ fn looks_like_water(water: [Colour], settings: Settings) -> Bool {
       <= settings.max_roughness.pow(2) * count.pow(3)
   )
   is_calm and totals[0] <= max(totals[1], totals[2]) + settings.max_redness * count
+}
+
+// Returns the colours that a fill may draw on. Those are its ring's, less the strays if they're a
+// twentieth of it or less. The model knows the colour of the water that the scene was drawn on.
+fn Scene.water_for(self, change: Change, background: Colour) -> List<Colour> {
+  ring = change.ring.map(((x, y)) => @colours[y][x])
+  water =
+    ring.filter(colour => [0, 1, 2].all(index => (colour[index] - background[index]).abs() < 16))
+  if (ring.size - water.size) * 20 <= ring.size { water } else { ring }
 }
 
 fn holds(rect: Rect, pixel: Pixel) -> Bool {
@@ -191,6 +201,66 @@ test "streaming gives what the model finds in the whole photograph" (max_size: M
     max_redness: sim.one_of([0, 255]),
   }
 
+  expect_as_modelled(scene, scenes.water, format, settings, protected_regions)
+}
+
+test "a few strays in even water never show in a fill" (max_size: MaxSize) {
+  set_time_limit(120s)
+  format = sim.one_of(Format.all)
+  background = random_colour(format, 170)
+  var scene = Scene.new(1 + Sim.below(30), 1 + Sim.below(30), background)
+  for _ in 0..1 + Sim.below(3) {
+    scene.disc(Sim.below(scene.width), Sim.below(scene.height), Sim.below(4), [255; 3])
+  }
+
+  settings = Settings {
+    max_size,
+    min_area: 1 + Sim.below(3),
+    max_roughness: sim.one_of([8, 255]),
+    max_redness: 255,
+  }
+
+  // Each ring gets up to a twentieth of strays, either scattered or in a clump.
+  for change in scene.expected_changes(settings, []) {
+    (x, y) = sim.one_of(change.ring)
+    is_clump = Sim.below(2) == 0
+    places = change.ring.sorted_by(pixel => if is_clump {
+      (pixel.0 - x).pow(2) + (pixel.1 - y).pow(2)
+    } else {
+      Sim.below(1000)
+    })
+
+    for (column, row) in places.first_items(max(places.size / 20 - Sim.below(2), 0)) {
+      scene.colours[row][column] = random_stray(format, background)
+    }
+  }
+
+  expect_as_modelled(scene, background, format, settings, [])
+}
+
+fn random_colour(format: Format, brightest: Int) -> Colour {
+  var colour = [Sim.below(brightest + 1); 3]
+  for index in 1..format.colours { colour[index] = Sim.below(brightest + 1) }
+  colour
+}
+
+// Returns a colour that differs from the water by 16 levels or more, and often by just that.
+fn random_stray(format: Format, water: Colour) -> Colour {
+  var colour = if Sim.below(2) == 0 { water } else { random_colour(format, 255) }
+  index = Sim.below(3)
+  step = sim.one_of([16, 16 + Sim.below(70)])
+  colour[index] = water[index]
+    + if water[index] >= step and Sim.below(2) == 0 { -step } else { step }
+  if format.colours == 1 { [colour[index]; 3] } else { colour }
+}
+
+fn expect_as_modelled(
+  scene: Scene,
+  background: Colour,
+  format: Format,
+  settings: Settings,
+  protected_regions: [Rect],
+) {
   before = scene.rows(format)
   var remover = Remover.new(scene.photo(format), settings, protected_regions)
   var after = List<List<u8>>(), specks = List<Speck>()
@@ -216,11 +286,14 @@ test "streaming gives what the model finds in the whole photograph" (max_size: M
     }
 
     // Alpha stays, and each colour is within the range of the water around a speck that covers it.
-    expect now[3 * format.sample_size..] == was[3 * format.sample_size..]
-    expect painters.any(change => [0, 1, 2].all(index => {
-      level = now[(index + 1) * format.sample_size - 1]
-      change.water.any(colour => colour[index] <= level)
-        and change.water.any(colour => colour[index] >= level)
-    }))
+    alpha_at = format.colours * format.sample_size
+    expect now[alpha_at..] == was[alpha_at..]
+    expect painters.any(change => {
+      water = scene.water_for(change, background)
+      [0, 1, 2].first_items(format.colours).all(index => {
+        level = now[(index + 1) * format.sample_size - 1]
+        water.any(colour => colour[index] <= level) and water.any(colour => colour[index] >= level)
+      })
+    })
   }
 }

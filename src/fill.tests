@@ -1,4 +1,5 @@
 import random
+import sim
 
 const square = Span { start: 0, end: 20 }
 
@@ -64,4 +65,73 @@ test "a fill is never brighter or darker than its water" (first: u16, rest: [(i8
     expect samples.any(sample => sample.colour[0] <= level)
     expect samples.any(sample => sample.colour[0] >= level)
   }
+}
+
+// Returns a ring that may be cut by the photograph's edges or by other dots, to no less than a
+// third.
+fn random_ring(level_at: fn(Int, Int) -> Int) -> List<Sample> {
+  var samples = ring(level_at)
+  least = samples.size / 3
+  for _ in 0..Sim.below(4) {
+    (x, y, reach) = (Sim.below(40) - 10, Sim.below(40) - 10, Sim.below(20))
+    rest = samples.filter(sample => max((sample.x - x).abs(), (sample.y - y).abs()) > reach)
+    if rest.size >= least { samples = rest }
+  }
+
+  samples
+}
+
+// Returns whether nine tenths of the samples are in one half of the square.
+fn is_one_strip(samples: [Sample]) -> Bool {
+  [samples.count(sample => sample.x < 10), samples.count(sample => sample.y < 10)].any(
+    count => 10 * min(count, samples.size - count) < samples.size
+  )
+}
+
+// In eighths of a level for each pixel.
+type Slope = Int where -16 <= it <= 16
+type Grain = Int where 0 <= it <= 4
+
+test "up to a twentieth of strays don't show in a fill, whatever the gradient and grain" (
+  slope_x: Slope,
+  slope_y: Slope,
+  grain: Grain,
+  seed: u32,
+) {
+  var rng = random.new(seed)
+  var samples = random_ring((x, y) => {
+    (8 * 128 + slope_x * (x - 10) + slope_y * (y - 10)) / 8 + rng.between(-grain, grain)
+  })
+
+  // The strays are scattered or in a clump, and are all bright, all dark or mixed.
+  middle = sim.one_of(samples)
+  is_clump = Sim.below(2) == 0
+  places = samples.sorted_by(sample => {
+    if is_clump {
+      (sample.x - middle.x).pow(2) + (sample.y - middle.y).pow(2)
+    } else {
+      rng.below(1000)
+    }
+  })
+
+  strays = places.first_items(sim.one_of([1, samples.size / 40, samples.size / 20]))
+  steps = List.filled_by(1 + Sim.below(2), _ => sim.one_of([16, -16, 20, -30, 70, -70]))
+
+  water = samples.filter(sample => not strays.has(sample))
+  for edit sample in samples {
+    if strays.has(sample) {
+      sample.colour = [u16(sample.colour[0] + sim.one_of(steps)); 3]
+    }
+  }
+
+  // One grainy strip hardly shows the gradient across it. So nothing could always tell strays on a
+  // scrap that's far from that strip from water with another gradient.
+  if grain > 0 and is_one_strip(water) { return }
+  expect painted(samples) == painted(water)
+}
+
+test "texture is kept, if over a twentieth of the ring has it" {
+  var rng = random.new(1)
+  levels = painted(ring((_, _) => if rng.chance(0.1) { 130 } else { 100 }))
+  expect 20 < levels.count(level => level > 115) < 60
 }
