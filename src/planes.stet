@@ -1,0 +1,75 @@
+// Describes the water around a speck by a plane for each colour, and by that colour's extremes.
+
+import ./water { Sample }
+
+// One colour of the water. `level` is its value at the centre.
+pub data Plane { level: F64, slope_x: F64, slope_y: F64 }
+
+pub fn Plane.at(self, offset: Offset) -> F64 { @level + @slope_x * offset.x + @slope_y * offset.y }
+
+pub data Offset { x: F64, y: F64 }
+
+// The mean position of some samples.
+pub data Centre { x: F64, y: F64 }
+
+pub fn Centre.of(samples: [Sample]) -> Centre {
+  Centre {
+    x: F64(samples.sum(sample => sample.x)) / F64(samples.size),
+    y: F64(samples.sum(sample => sample.y)) / F64(samples.size),
+  }
+}
+
+pub fn Centre.offset_to(self, x: Int, y: Int) -> Offset {
+  Offset { x: F64(x) - @x, y: F64(y) - @y }
+}
+
+pub type Planes { pub readonly centre: Centre, pub readonly colours: [Plane; 3] }
+
+// Fits each colour by least squares.
+pub fn Planes.fit(samples: [Sample]) -> Planes {
+  centre = Centre.of(samples)
+
+  // A pixel is a square and not a point, so it has this variance of its own. Counting that keeps
+  // the determinant above 0 when the samples are all in a line.
+  own_spread = F64(samples.size) / 12.0
+  var xx = own_spread, yy = own_spread, xy = 0.0
+  var x_moments = [0.0; 3], y_moments = [0.0; 3], totals = [0; 3]
+  for sample in samples {
+    offset = centre.offset_to(sample.x, sample.y)
+    xx += offset.x * offset.x
+    yy += offset.y * offset.y
+    xy += offset.x * offset.y
+    for colour, value in sample.colour {
+      x_moments[colour] += offset.x * F64(value)
+      y_moments[colour] += offset.y * F64(value)
+      totals[colour] += value
+    }
+  }
+
+  determinant = xx * yy - xy * xy
+  var colours = [Plane { level: 0.0, slope_x: 0.0, slope_y: 0.0 }; 3]
+  for colour in 0..3 {
+    colours[colour] = Plane {
+      level: F64(totals[colour]) / F64(samples.size),
+      slope_x: (x_moments[colour] * yy - y_moments[colour] * xy) / determinant,
+      slope_y: (y_moments[colour] * xx - x_moments[colour] * xy) / determinant,
+    }
+  }
+
+  Planes { centre, colours }
+}
+
+// The least and the greatest value of each colour in some samples.
+pub data Extremes { darkest: [u16; 3], brightest: [u16; 3] }
+
+pub fn Extremes.of(samples: [Sample]) -> Extremes {
+  var darkest = samples[0].colour, brightest = darkest
+  for sample in samples {
+    for colour, value in sample.colour {
+      darkest[colour] = min(darkest[colour], value)
+      brightest[colour] = max(brightest[colour], value)
+    }
+  }
+
+  Extremes { darkest, brightest }
+}
