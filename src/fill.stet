@@ -1,9 +1,11 @@
 // Paints over a speck with the water from its ring. Each colour follows the plane that best fits
 // that water, so a gradient carries on, and borrows the water's grain, so the patch isn't glassy.
+// Strays in the ring have no part in either.
 
 import ./outline { Outline, Span }
 import ./photo { Format }
 import ./planes { Extremes, Offset, Planes }
+import ./strays { without_strays }
 import ./water { Sample }
 
 pub type Fill {
@@ -14,9 +16,10 @@ pub type Fill {
   grains: List<[F32; 3]>,
 }
 
-pub fn Fill.new(footprint: Outline, samples: [Sample], format: Format) -> Fill {
-  require not samples.is_empty()
+pub fn Fill.new(footprint: Outline, ring: [Sample], format: Format) -> Fill {
+  require not ring.is_empty()
 
+  samples = without_strays(ring, format)
   planes = Planes.fit(samples)
   extremes = Extremes.of(samples)
   Fill { footprint, format, planes, extremes, grains: measure_grains(samples, planes) }

@@ -23,7 +23,14 @@ pub fn Centre.offset_to(self, x: Int, y: Int) -> Offset {
   Offset { x: F64(x) - @x, y: F64(y) - @y }
 }
 
-pub type Planes { pub readonly centre: Centre, pub readonly colours: [Plane; 3] }
+// `xx`, `yy` and `xy` add up the products of the samples' offsets from the centre.
+pub type Planes {
+  pub readonly centre: Centre,
+  pub readonly colours: [Plane; 3],
+  xx: F64,
+  yy: F64,
+  xy: F64,
+}
 
 // Fits each colour by least squares.
 pub fn Planes.fit(samples: [Sample]) -> Planes {
@@ -56,7 +63,15 @@ pub fn Planes.fit(samples: [Sample]) -> Planes {
     }
   }
 
-  Planes { centre, colours }
+  Planes { centre, colours, xx, yy, xy }
+}
+
+// Returns the variance that the slopes' error has at a pixel, as a multiple of the grain's own.
+// It's near 0 among the samples, and grows where the planes are carried far from them.
+pub fn Planes.leverage(self, x: Int, y: Int) -> F64 {
+  offset = @centre.offset_to(x, y)
+  (offset.x.powi(2) * @yy - 2.0 * offset.x * offset.y * @xy + offset.y.powi(2) * @xx)
+    / (@xx * @yy - @xy * @xy)
 }
 
 // The least and the greatest value of each colour in some samples.

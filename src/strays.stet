@@ -1,0 +1,148 @@
+// Takes the strays out of a ring. A stray differs from the water at its place by 16 levels or more
+// in some colour, as a tiny particle or the tip of a fin does. A fill would copy it as grain.
+
+import sorted
+import ./photo { Format }
+import ./planes { Centre, Extremes, Planes }
+import ./water { Sample }
+
+// Levels are whole, so smooth water can be nearly a level from its plane, and a stray just over 15.
+const stray_distance = 15.01
+
+// A sample that's this close to the water is never taken for a stray.
+const safe_distance = stray_distance / 2.0
+
+// Returns the samples in their order, less the strays if those are a twentieth of them or less. It
+// never takes out more than a twentieth.
+pub fn without_strays(samples: [Sample], format: Format) -> List<Sample> {
+  require not samples.is_empty()
+
+  if is_plainly_clear(samples, format) { return copy samples }
+
+  ring = samples.map(sample => {
+    [red, green, blue] = format.levels(sample.colour)
+    Sample { ..sample, colour: [red, green, blue] }
+  })
+
+  planes = fit_water(ring)
+  spread = spread_from(planes, ring)
+
+  // Here more than a twentieth are strays, even if the planes are 2 levels off. So it's texture.
+  if spread > 18.0 { return copy samples }
+
+  // The water's own grain reaches about this far from the planes.
+  grain = 1.5 * spread
+
+  // Grain can bring a stray nearer to the planes, and make them miss by as much again. Such a
+  // near stray has to be clear of the grain too, or the fill would lose some.
+  limit = max(stray_distance - 2.0 * grain, grain).clamp(safe_distance, stray_distance)
+  keep(samples, (index, sample) => {
+    // Planes that were fitted to one side of a grainy ring can miss the water on the other.
+    doubt = min(grain, safe_distance) * (1.0 + planes.leverage(sample.x, sample.y)).sqrt()
+    distance_from(planes, ring[index]) <= max(max(limit, spread), doubt)
+  })
+}
+
+// Most rings span too few levels to hold a stray, and this saves searching them. On a gradient, the
+// water under a stray can be a little beyond all the rest, so this allows only 13. If the ring is
+// lopsided, it can be far beyond.
+fn is_plainly_clear(samples: [Sample], format: Format) -> Bool {
+  extremes = Extremes.of(samples)
+  (darkest, brightest) = (format.levels(extremes.darkest), format.levels(extremes.brightest))
+  darkest == brightest
+    or [0, 1, 2].all(colour => brightest[colour] - darkest[colour] <= 13)
+      and not is_lopsided(samples)
+}
+
+// Returns whether some samples lie much farther out than most, as they do on a scrap of the ring
+// that other dots have cut off. Those have a large say in a plane's slope.
+fn is_lopsided(samples: [Sample]) -> Bool {
+  centre = Centre.of(samples)
+  mean = samples.sum(sample => remoteness(sample, centre)) / F64(samples.size)
+  samples.any(sample => remoteness(sample, centre) > 2.0 * mean)
+}
+
+// Returns the square of the number of pixels from the centre.
+fn remoteness(sample: Sample, centre: Centre) -> F64 {
+  offset = centre.offset_to(sample.x, sample.y)
+  offset.x * offset.x + offset.y * offset.y
+}
+
+// Returns the planes of the water alone. Strays would pull a plane towards themselves and hide, but
+// they can't move a median, so this starts from the samples that are near that.
+fn fit_water(ring: [Sample]) -> Planes {
+  medians = [median(ring, 0), median(ring, 1), median(ring, 2)]
+  near = nearest(ring, one_in: 20, distance_of: sample => {
+    colour_distance(sample, colour => medians[colour])
+  })
+
+  if not is_lopsided(ring) { return refine(ring, near) }
+
+  // On a gradient, what's far out may be strays that match the median, or water that doesn't. So
+  // this tries both without it and with it.
+  centre = Centre.of(near)
+  central = nearest(near, one_in: 4, distance_of: sample => remoteness(sample, centre))
+  without = refine(ring, central)
+  with_all = refine(ring, ring)
+  if spread_from(with_all, ring) < spread_from(without, ring) { with_all } else { without }
+}
+
+// Fits planes to a guess at the water, and then twice more to what's near the last ones.
+fn refine(ring: [Sample], guess: [Sample]) -> Planes {
+  var planes = Planes.fit(guess)
+  for _ in 0..2 {
+    // Leaving out grain that's safe would only tilt the planes farther from it.
+    limit = max(spread_from(planes, ring), safe_distance)
+    planes = Planes.fit(ring.filter(sample => distance_from(planes, sample) <= limit))
+  }
+
+  planes
+}
+
+// Returns the distance that all but a twentieth of the ring is within.
+fn spread_from(planes: Planes, ring: [Sample]) -> F64 {
+  cutoff(ring.map(sample => distance_from(planes, sample)), one_in: 20)
+}
+
+fn median(ring: [Sample], colour: Int) -> F64 {
+  cutoff(ring.map(sample => F64(sample.colour[colour])), one_in: 2)
+}
+
+fn distance_from(planes: Planes, sample: Sample) -> F64 {
+  offset = planes.centre.offset_to(sample.x, sample.y)
+  colour_distance(sample, colour => planes.colours[colour].at(offset))
+}
+
+// Returns how far a sample is from the water, in the colour where it's farthest.
+fn colour_distance(sample: Sample, water_level: fn(Int) -> F64) -> F64 {
+  var farthest = 0.0
+  for colour, level in sample.colour {
+    farthest = max(farthest, (F64(level) - water_level(colour)).abs())
+  }
+
+  farthest
+}
+
+// Leaves out the farthest one in so many of the samples.
+fn nearest(samples: [Sample], one_in: Int, distance_of: fn(Sample) -> F64) -> List<Sample> {
+  distances = samples.map(distance_of)
+  limit = cutoff(distances, one_in)
+  keep(samples, (index, _) => distances[index] <= limit)
+}
+
+// Returns the least of the values that no more than one in so many of them exceed.
+fn cutoff(take values: List<F64>, one_in: Int) -> F64 {
+  rank = values.size / one_in
+  sorted.select_nth(edit values, rank, (a, b) => a > b)
+  values[rank]
+}
+
+fn keep(samples: [Sample], is_kept: fn(Int, Sample) -> Bool) -> List<Sample> {
+  var kept = List<Sample>()
+  kept.reserve(samples.size)
+  for index, sample in samples {
+    if is_kept(index, sample) { kept.push(sample) }
+  }
+
+  kept
+}
