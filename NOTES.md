@@ -1,9 +1,7 @@
 # Notes
 
 ## Open questions about the spec
-- **Should the part of a speck outside a protected region be filled?** Here it isn't. The whole speck stays, since half a dot looks worse than a whole one.
-- **Is a round white spot on a smooth blue or black animal a speck?** Size, roundness and surroundings can't tell them apart, so it's filled unless the caller protects the animal.
-- **The spec gives no numbers** for "unusually bright", size, roundness or surroundings. They're settings, and their defaults were chosen on made-up scenes, not on the resort's photographs.
+- **What is "the water there", where other dots hide most of a ring?** Here it's the plane that fits the rest of the ring. If that's one grainy strip, its gradient is uncertain. Faint strays on a far scrap of the ring can then pass for water and tint the fill, or water there can pass for strays and flatten it. That's rare, and it doesn't happen on even water.
 
 ## Rules that must always hold
 1. Every row comes out once, in order.
@@ -12,6 +10,7 @@
 4. A blob whose branches join farther down is judged as one shape.
 5. Only a narrow band of rows is held, however tall the photograph is.
 6. A speck is filled from the water around it, and never with a colour brighter or darker than that water.
+7. A fill never turns a few stray pixels into new dots. A few is a twentieth of the ring's water or less.
 
 ## Other rules
 - The photograph's height is given at the start. If the caller stops early, the rows that are still held never come out.
@@ -20,8 +19,12 @@
 - A blob's diameter is the longest of its width, its height and its two diagonal extents.
 - A fill covers the octagon around a blob, grown by a glow of 2 pixels plus a third of the blob's width or height, whichever is larger. The listed bounds are the rectangle around that, cut to the photograph.
 - The ring is the 3 pixels outside the glow. It leaves out the octagon and glow of any other blob that has a speck's size and roundness. If less than a third of it remains, the blob is left.
+- Strays count when a speck is judged, and are only left out of its fill. The twentieth is of the ring's pixels that remain, strays included.
+- Grain can hide part of a stray's 16 levels. So in uneven water, a fill also leaves out a pixel that's 8 to 15 levels off and well clear of the grain. It never leaves out more than a twentieth of the ring.
+- Where more than a twentieth of a ring is over 18 levels off, that's texture, and the fill draws on all of it.
+- A round white spot on a smooth dark animal is filled, unless it's protected.
 - A blob at an edge is judged by the part of it, and of its ring, that's in the photograph.
-- A speck whose bounds touch a protected region isn't filled or listed. Water in a protected region may still be read to fill a speck nearby.
+- A speck whose bounds touch a protected region stays whole, and isn't listed. Water in a protected region may still be read to fill a speck nearby.
 - A protected region may reach beyond the photograph. One that's empty or inside out is refused.
 - Specks are judged and filled from the original pixels. Where two fills overlap, the speck that ends lower is painted last.
 - The same photograph, settings and regions always give the same bytes.

@@ -2,7 +2,7 @@
 
 A library for C++ that removes backscatter, the bright dots that a flash makes of drifting particles, from underwater photographs of any size. You decode the file and push its rows. Cleaned rows come back a short delay later, with a list of the specks that were filled.
 
-With the standard settings it holds 173 rows. On one core of a 2 GHz Xeon, a photograph of 54 megapixels took 0.5 s and under 15 MB, and one of 600 megapixels took 7 s and under 50 MB.
+With the standard settings it holds 173 rows. On one core of a 2 GHz Xeon, a photograph of 54 megapixels took 0.6 s and under 15 MB, and one of 600 megapixels took 8 s and under 50 MB.
 
 ## Build it and try it
 
@@ -55,6 +55,8 @@ A pixel is bright if it stands out from the mean of the square around it. Bright
 | `max_roughness` | 8 | 0 to 255 | The largest standard deviation of each colour in the ring. Raise it for a grainy photograph. |
 | `max_redness` | 8 | 0 to 255 | How far the ring's red may exceed both green and blue. Raise it for brown water. |
 
+A *stray* is a pixel of the ring that differs from the water there by 16 levels or more, up or down, in any colour, such as a tiny particle or the tip of a fin. Where strays are a twentieth of the ring's water or less, they don't show in the fill, as dots or as a tint. Beyond a twentieth they can't be told from texture, and may be copied into the fill as grain. A stray that no fill covers stays as it is.
+
 Specks over or beside the subject mostly stay, and so do clumps that aren't round. A glint on a smooth patch of reef, or a white spot on a smooth blue or black fish, can pass for a speck, so protect what matters. [NOTES.md](NOTES.md) has the finer rules.
 
 ## What's proved and what's tested
@@ -69,6 +71,7 @@ Proved, for every push that returns:
 A library that found no specks would keep those promises too. Finding and filling them is only tested:
 - That branches which join farther down are judged as one shape, and that the right specks are listed, once each, with the right bounds. Random scenes are compared with a slow model that sees the whole photograph, and blobs with a flood fill.
 - That a fill stays within the colours of its water, and follows its gradient and grain.
+- That up to a twentieth of strays don't show in a fill, on even, sloping and grainy water. Grainy water that other dots have hidden all but one strip of is the exception, and NOTES.md says why.
 - How well it works. In a made-up dive, 98% of the spoiled pixels in the water are mended, and 0.03% of the subject's are visibly harmed. It hasn't been tried on real photographs.
 - The bytes in each format's pixel, total memory, and all of the C++.
 
