@@ -26,6 +26,6 @@
 - A blob at an edge is judged by the part of it, and of its ring, that's in the photograph.
 - A speck whose bounds touch a protected region stays whole, and isn't listed. Water in a protected region may still be read to fill a speck nearby.
 - A protected region may reach beyond the photograph. One that's empty or inside out is refused.
-- Specks are judged and filled from the original pixels. Where two fills overlap, the speck that ends lower is painted last.
+- Specks are judged and filled from the original pixels. Where two fills overlap, the speck whose bright pixels end lower is painted last, wherever its glow ends.
 - The same photograph, settings and regions always give the same bytes.
 - `clean_ppm` writes OUT.partial and renames it at the end, so OUT may be the input. It exits with 2 for bad arguments, and 1 for any other error.

@@ -20,6 +20,12 @@ test "rows come out once each, in order, after the delay" {
   }
 }
 
+test "the standard delay is 173 rows, and the least and the greatest are 17 and 4,013" {
+  (max_size, delay) = each((Settings.standard().max_size, 173), (1, 17), (1000, 4013))
+  photo = Photo { width: 1, height: 1, format: :gray8 }
+  expect Remover.new(photo, Settings { max_size }, []).delay() == delay
+}
+
 test "a row of the wrong size is refused, and can be pushed again" {
   var remover = gray_remover(2, 1)
   expect remover.push([]) fails :wrong_size
@@ -173,6 +179,18 @@ test "a dense pattern of dots is left" {
   expect clean(scene).specks.is_empty()
 }
 
+test "a dot is filled if just a third of its ring remains, and left if less does" {
+  // In a photograph of one row, a dot's glow is 2 pixels on each side, and its ring the next 3.
+  // The left neighbour's glow hides all of that side, and the right one's hides 1 or 2 pixels.
+  (right_neighbour, is_filled) = each((27, true), (26, false))
+  var scene = Scene.new(40, 1)
+  for x in [17, 20, right_neighbour] { scene.colours[0][x] = scenes.white }
+
+  bounds = Rect { left: 18, top: 0, right: 23, bottom: 1 }
+  specks = clean(scene, Settings { ..small, min_area: 1 }).specks
+  expect specks.any(speck => speck.bounds == bounds) == is_filled
+}
+
 test "a dot with no water around it is left" {
   var scene = Scene.new(5, 5)
   scene.disc(2, 2, 1)
@@ -201,12 +219,41 @@ test "specks whose fills overlap leave no trace" {
   expect clean(scene).rows == Scene.new(40, 60).rows(:rgb8)
 }
 
+test "where two fills overlap, the speck whose bright pixels end lower is on top" {
+  var scene = Scene.new(50, each(50, 140))
+  for y in 0..scene.height {
+    for x in 0..50 { scene.colours[y][x][1] += (7 * x + 13 * y + x * y) % 9 }
+  }
+
+  // The small speck's bright pixels end a row lower, though its bounds end a row higher.
+  (large_x, small_x) = each((20, 28), (28, 20))
+  scene.disc(large_x, 30, 4)
+  scene.disc(small_x, 34, 1)
+
+  // Protecting one speck leaves the other's fill as it would be.
+  large_alone = clean(scene, protected_regions: [pixel_at(if small_x > 24 { 32 } else { 16 }, 34)])
+  small_alone = clean(scene, protected_regions: [pixel_at(large_x, 25)])
+  expect large_alone.specks.map(speck => speck.bounds.bottom) == [40]
+  expect small_alone.specks.map(speck => speck.bounds.bottom) == [39]
+
+  // Both fills cover these pixels.
+  expect column_24(clean(scene)) == column_24(small_alone)
+  expect column_24(large_alone) != column_24(small_alone)
+  expect column_24(large_alone) != column_24(Cleaned { rows: scene.rows(:rgb8), specks: [] })
+}
+
+fn pixel_at(x: Int, y: Int) -> Rect { Rect { left: x, top: y, right: x + 1, bottom: y + 1 } }
+
+fn column_24(cleaned: Cleaned) -> List<[u16; 3]> {
+  cleaned.rows[32..37].map(row => Format.rgb8.colour_at(row, 24))
+}
+
 test "a speck is left whole if one pixel of its bounds is protected" {
   var scene = Scene.new(40, 60)
   scene.disc(20, 30, 2)  // Its bounds are columns 15 to 25 of rows 25 to 35.
   left = each(14, 15, 25, 26)
   top = each(24, 25, 35, 36)
-  cleaned = clean(scene, protected_regions: [Rect { left, top, right: left + 1, bottom: top + 1 }])
+  cleaned = clean(scene, protected_regions: [pixel_at(left, top)])
   if 15 <= left <= 25 and 25 <= top <= 35 {
     expect cleaned.specks.is_empty() and cleaned.rows == scene.rows(:rgb8)
   } else {
@@ -256,7 +303,7 @@ fn fill_of(rows: [List<u8>], format: Format, speck: Speck = large_speck) -> List
   for y, pixels in cleaned.rows {
     for x in 0..121 {
       colour = format.colour_at(pixels, x)
-      if speck.bounds.overlaps(Rect { left: x, top: y, right: x + 1, bottom: y + 1 }) {
+      if speck.bounds.overlaps(pixel_at(x, y)) {
         filled.push(Filled { x, colour })
       } else {
         expect colour == format.colour_at(rows[y], x)
