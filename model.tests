@@ -2,6 +2,7 @@
 // the rules in README.md and NOTES.md, and calls nothing of the library's.
 
 import math { pi }
+import random
 import sim
 import ./despeck { Remover }
 import ./src/judge { Speck }
@@ -33,16 +34,24 @@ fn Scene.outshines(self, pixels: [Pixel], others: [Pixel], contrast: Int) -> Boo
     >= others.sum(pixel => @brightness(pixel)) * pixels.size
 }
 
+fn Scene.bright_pixels(self, settings: Settings) -> List<Pixel> {
+  // Each of these is the total brightness above and to the left of a pixel's top left corner.
+  var totals = List.filled(@height + 1, List.filled(@width + 1, 0))
+  for (x, y) in @all_pixels() {
+    totals[y + 1][x + 1] = totals[y][x + 1] + totals[y + 1][x] - totals[y][x] + @brightness((x, y))
+  }
+
+  reach = settings.max_size + 2
+  @all_pixels().filter(((x, y)) => {
+    (left, right) = (max(x - reach, 0), min(x + reach + 1, @width))
+    (top, bottom) = (max(y - reach, 0), min(y + reach + 1, @height))
+    total = totals[bottom][right] - totals[bottom][left] - totals[top][right] + totals[top][left]
+    (@brightness((x, y)) - settings.min_contrast) * (right - left) * (bottom - top) >= total
+  })
+}
+
 fn Scene.blobs(self, settings: Settings) -> List<List<Pixel>> {
-  var unvisited = Set.of(
-    @all_pixels().filter(
-      ((x, y)) => @outshines(
-        [(x, y)],
-        @pixels_near(x, y, settings.max_size + 2),
-        settings.min_contrast,
-      )
-    )
-  )
+  var unvisited = Set.of(@bright_pixels(settings))
   var blobs = List<List<Pixel>>()
   for seed in unvisited.keys() {
     var blob = List<Pixel>(), to_visit: List<Pixel> = [seed]
@@ -91,7 +100,7 @@ fn Scene.octagon(self, blob: [Pixel], extra: Int) -> List<Pixel> {
 }
 
 // `ring` leaves out what other dots cover.
-data Change { speck: Speck, painted: List<Pixel>, ring: List<Pixel> }
+data Change { speck: Speck, painted: Set<Pixel>, ring: List<Pixel> }
 
 fn Scene.expected_changes(self, settings: Settings, protected_regions: [Rect]) -> List<Change> {
   dots = @blobs(settings).filter(
@@ -103,7 +112,7 @@ fn Scene.expected_changes(self, settings: Settings, protected_regions: [Rect]) -
 
   var changes = List<Change>()
   for dot in dots {
-    painted = @octagon(dot, 0)
+    painted = Set.of(@octagon(dot, 0))
     ring = @octagon(dot, 3).filter(pixel => not painted.has(pixel))
     clear = ring.filter(pixel => not covered.has(pixel))
     if clear.is_empty() or clear.size * 3 < ring.size { continue }
@@ -112,10 +121,10 @@ fn Scene.expected_changes(self, settings: Settings, protected_regions: [Rect]) -
     water = clear.map(((x, y)) => @colours[y][x])
     if not looks_like_water(water, settings) { continue }
 
-    (left, last_column) = extent(painted, 1, 0)
-    (top, last_row) = extent(painted, 0, 1)
+    (left, last_column) = extent(painted.keys(), 1, 0)
+    (top, last_row) = extent(painted.keys(), 0, 1)
     bounds = Rect { left, top, right: last_column + 1, bottom: last_row + 1 }
-    if @all_pixels().any(
+    if @pixels_near(left, top, max(last_column - left, last_row - top)).any(
       pixel => holds(bounds, pixel) and protected_regions.any(region => holds(region, pixel))
     ) {
       continue
@@ -160,25 +169,30 @@ fn random_rect(scene: Scene, width: Int, height: Int) -> Rect {
   Rect { left, top, right: left + 1 + Sim.below(width), bottom: top + 1 + Sim.below(height) }
 }
 
+// Each colour is at least 16 levels from all of the water's grain, even if just its green is kept.
+const palette: List<Colour> = [
+  scenes.white,
+  scenes.white,
+  [60, 110, 140],
+  [200, 100, 20],
+  [0, 0, 0],
+]
+
 // Grainy water with dots, blocks and long branches of several colours, which often touch.
-fn random_scene(max_size: Int) -> Scene {
-  var scene = Scene.new(1 + Sim.below(32), 1 + Sim.below(110))
+fn random_scene(width: Int, height: Int, max_size: Int) -> Scene {
+  var scene = Scene.new(width, height), rng = random.new(Sim.below(1 << 30))
   for edit row in scene.colours {
-    for edit colour in row { colour[Sim.below(3)] += Sim.below(12) }
+    for edit colour in row { colour[rng.below(3)] += rng.below(12) }
   }
 
-  for _ in 0..1 + scene.width * scene.height / 200 {
-    colour = sim.one_of([scenes.white, scenes.white, [60, 110, 140], [200, 90, 20], [0, 0, 0]])
+  // Larger shapes need more room, or no ring would be water.
+  for _ in 0..1 + width * height / max(200, 4 * max_size * max_size) {
+    colour = sim.one_of(palette)
     match Sim.below(10) {
       0 => scene.block(random_rect(scene, 1, 60), colour)
       1 => scene.block(random_rect(scene, 20, 1), colour)
       2..=5 => scene.block(random_rect(scene, max_size + 1, max_size + 1), colour)
-      else => scene.disc(
-        Sim.below(scene.width),
-        Sim.below(scene.height),
-        Sim.below(max_size / 2 + 1),
-        colour,
-      )
+      else => scene.disc(Sim.below(width), Sim.below(height), Sim.below(max_size / 2 + 1), colour)
     }
   }
 
@@ -186,11 +200,33 @@ fn random_scene(max_size: Int) -> Scene {
 }
 
 type MaxSize = Int where 1 <= it <= 7
+type LargeMaxSize = Int where 8 <= it <= 48
 
 test "streaming gives what the model finds in the whole photograph" (max_size: MaxSize) {
   set_time_limit(120s)
-  scene = random_scene(max_size)
-  format = sim.one_of([Format.rgb8, :rgb16, :rgba8, :rgba16])
+  scene = random_scene(1 + Sim.below(32), 1 + Sim.below(110), max_size)
+  expect_as_modelled_with_any_settings(scene, max_size)
+}
+
+test "so does a photograph that's hundreds of pixels wide" (max_size: MaxSize) {
+  set_time_limit(300s)
+  scene = random_scene(33 + Sim.below(300), 1 + Sim.below(50), max_size)
+  expect_as_modelled_with_any_settings(scene, max_size)
+}
+
+test "so does one with large specks, which is taller than the delay" (max_size: LargeMaxSize) {
+  set_time_limit(300s)
+  var scene = random_scene(1 + Sim.below(3 * max_size), 5 * max_size + 14, max_size)
+
+  // This is about as large as a speck can be, and has a neighbour about as far down as can matter.
+  (x, y) = (Sim.below(scene.width), Sim.below(2 * max_size))
+  scene.disc(x, y, max_size / 2 - Sim.below(2))
+  scene.disc(x, y + 5 * max_size / 3 + Sim.below(10), (max_size - 1) / 2)
+  expect_as_modelled_with_any_settings(scene, max_size)
+}
+
+fn expect_as_modelled_with_any_settings(scene: Scene, max_size: Int) {
+  format = sim.one_of(Format.all)
   protected_regions = List.filled_by(Sim.below(3), _ => random_rect(scene, 12, 12))
   settings = Settings {
     max_size,
@@ -201,7 +237,14 @@ test "streaming gives what the model finds in the whole photograph" (max_size: M
     max_redness: sim.one_of([0, 255]),
   }
 
-  expect_as_modelled(scene, scenes.water, format, settings, protected_regions)
+  colours = scene.colours.map(row => row.map(colour => as_stored(colour, format)))
+  background = as_stored(scenes.water, format)
+  expect_as_modelled(Scene { ..scene, colours }, background, format, settings, protected_regions)
+}
+
+// A gray format keeps just the green.
+fn as_stored(colour: Colour, format: Format) -> Colour {
+  if format.colours == 1 { [colour[1]; 3] } else { colour }
 }
 
 test "a few strays in even water never show in a fill" (max_size: MaxSize) {
@@ -275,11 +318,20 @@ fn expect_as_modelled(
   expect after.size == scene.height and specks.size == changes.size
   for change in changes { expect specks.has(change.speck) }
 
+  // For each change and colour, these are the water's levels from the least to the greatest.
+  limits = changes.map(change => {
+    water = scene.water_for(change, background)
+    List.filled_by(3, index => water.map(colour => colour[index]).sorted())
+  })
+
   for (x, y) in scene.all_pixels() {
     was = before[y].chunk(x, format.pixel_size)
     now = after[y].chunk(x, format.pixel_size)
-    painters =
-      changes.filter(change => holds(change.speck.bounds, (x, y)) and change.painted.has((x, y)))
+    var painters = List<Int>()
+    for index, change in changes {
+      if holds(change.speck.bounds, (x, y)) and change.painted.has((x, y)) { painters.push(index) }
+    }
+
     if painters.is_empty() {
       expect now == was
       continue
@@ -288,12 +340,9 @@ fn expect_as_modelled(
     // Alpha stays, and each colour is within the range of the water around a speck that covers it.
     alpha_at = format.colours * format.sample_size
     expect now[alpha_at..] == was[alpha_at..]
-    expect painters.any(change => {
-      water = scene.water_for(change, background)
-      [0, 1, 2].first_items(format.colours).all(index => {
-        level = now[(index + 1) * format.sample_size - 1]
-        water.any(colour => colour[index] <= level) and water.any(colour => colour[index] >= level)
-      })
-    })
+    expect painters.any(painter => [0, 1, 2].first_items(format.colours).all(index => {
+      levels = limits[painter][index]
+      levels[0] <= now[(index + 1) * format.sample_size - 1] <= levels[levels.size - 1]
+    }))
   }
 }

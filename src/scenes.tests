@@ -24,14 +24,19 @@ pub fn Scene.paint(edit self, colour: Colour, is_inside: fn(Int, Int) -> Bool) {
 
 // The disc is 2 * radius + 1 pixels across.
 pub fn Scene.disc(edit self, centre_x: Int, centre_y: Int, radius: Int, colour: Colour = white) {
-  @paint(
-    colour,
-    (x, y) => (x - centre_x).pow(2) + (y - centre_y).pow(2) <= radius * radius + radius,
-  )
+  for y in max(centre_y - radius, 0)..min(centre_y + radius + 1, @height) {
+    reach = (radius * radius + radius - (y - centre_y).pow(2)).isqrt()
+    @block(
+      Rect { left: centre_x - reach, top: y, right: centre_x + reach + 1, bottom: y + 1 },
+      colour,
+    )
+  }
 }
 
 pub fn Scene.block(edit self, rect: Rect, colour: Colour = white) {
-  @paint(colour, (x, y) => rect.left <= x < rect.right and rect.top <= y < rect.bottom)
+  for y in max(rect.top, 0)..min(rect.bottom, @height) {
+    for x in max(rect.left, 0)..min(rect.right, @width) { @colours[y][x] = colour }
+  }
 }
 
 pub fn Scene.photo(self, format: Format) -> Photo {
