@@ -1,14 +1,18 @@
 // Compares the library with a slow model that sees the whole photograph at once. The model follows
-// the rules in README.md and NOTES.md, and calls nothing of the library's.
+// the rules in README.md and NOTES.md, and calls nothing of the library's to find specks and rings.
+// It only borrows Fill, to tell which bytes a given ring makes.
 
 import math { pi }
 import random
 import sim
 import ./despeck { Remover }
+import ./src/fill { Fill }
 import ./src/judge { Speck }
+import ./src/outline { Outline, Span }
 import ./src/photo { Format, Rect }
 import ./src/scenes { Colour, Scene }
 import ./src/settings { Settings }
+import ./src/water { Sample }
 
 type Pixel = (Int, Int)
 
@@ -99,8 +103,8 @@ fn Scene.octagon(self, blob: [Pixel], extra: Int) -> List<Pixel> {
   pixels
 }
 
-// `ring` leaves out what other dots cover.
-data Change { speck: Speck, painted: Set<Pixel>, ring: List<Pixel> }
+// `last_row` is that of the bright pixels, and `ring` leaves out what other dots cover.
+data Change { speck: Speck, last_row: Int, painted: Set<Pixel>, ring: List<Pixel> }
 
 fn Scene.expected_changes(self, settings: Settings, protected_regions: [Rect]) -> List<Change> {
   dots = @blobs(settings).filter(
@@ -132,6 +136,7 @@ fn Scene.expected_changes(self, settings: Settings, protected_regions: [Rect]) -
 
     changes.push(Change {
       speck: Speck { bounds, area: dot.size, roundness: roundness_of(dot) },
+      last_row: extent(dot, 0, 1).1,
       painted,
       ring: clear,
     })
@@ -304,7 +309,15 @@ fn expect_as_modelled(
   settings: Settings,
   protected_regions: [Rect],
 ) {
-  before = scene.rows(format)
+  var before = scene.rows(format)
+
+  // Low bytes have no say in what's a speck, but a fill has to follow them.
+  var rng = random.new(Sim.below(1 << 30))
+  for edit pixels in before {
+    if format.sample_size == 1 { break }
+    for at in 0..pixels.size by 2 { pixels[at] = u8(rng.below(256)) }
+  }
+
   var remover = Remover.new(scene.photo(format), settings, protected_regions)
   var after = List<List<u8>>(), specks = List<Speck>()
   for pixels in before {
@@ -324,6 +337,7 @@ fn expect_as_modelled(
     List.filled_by(3, index => water.map(colour => colour[index]).sorted())
   })
 
+  alone = changes.map(change => painted_alone(change, before, format))
   for (x, y) in scene.all_pixels() {
     was = before[y].chunk(x, format.pixel_size)
     now = after[y].chunk(x, format.pixel_size)
@@ -344,5 +358,31 @@ fn expect_as_modelled(
       levels = limits[painter][index]
       levels[0] <= now[(index + 1) * format.sample_size - 1] <= levels[levels.size - 1]
     }))
+
+    // The pixel is just what the speck that ends lowest would make it by itself. A tie is open.
+    expect painters.any(painter => {
+      painters.all(other => changes[other].last_row <= changes[painter].last_row)
+        and now == alone[painter][y - changes[painter].speck.bounds.top].chunk(x, format.pixel_size)
+    })
   }
 }
+
+// Returns the rows of a speck's bounds, with that speck alone filled from the original pixels.
+fn painted_alone(change: Change, original: [List<u8>], format: Format) -> List<List<u8>> {
+  painted = change.painted.keys()
+  footprint = Outline {
+    columns: span_of(extent(painted, 1, 0)),
+    rows: span_of(extent(painted, 0, 1)),
+    sums: span_of(extent(painted, 1, 1)),
+    differences: span_of(extent(painted, 1, -1)),
+  }
+
+  ring = change.ring.map(((x, y)) => Sample { x, y, colour: format.colour_at(original[y], x) })
+  fill = Fill.new(footprint, ring, format)
+  top = change.speck.bounds.top
+  var rows = copy original[top..change.speck.bounds.bottom]
+  for index in 0..rows.size { fill.paint(edit rows[index], 0, top + index) }
+  rows
+}
+
+fn span_of(ends: (Int, Int)) -> Span { Span { start: ends.0, end: ends.1 + 1 } }
