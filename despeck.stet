@@ -10,6 +10,7 @@ pub type BadRow = wrong_size | past_the_end
 
 // Cleans one photograph.
 pub type Remover { finder: Finder, band: Band }
+  claim @finder.photo == @band.photo and @finder.received() == @band.pushed.size
   claim every method {
     @band.photo == old @band.photo and @band.protected_regions == old @band.protected_regions
   }

@@ -10,7 +10,7 @@ import ./settings { Settings }
 import ./water { DotMap, ring_width }
 
 pub type Finder {
-  photo: Photo,
+  pub readonly photo: Photo,
   settings: Settings,
   highlighter: Highlighter,
   joiner: Joiner,
@@ -19,6 +19,11 @@ pub type Finder {
   // in the order of their last rows.
   dots: Deque<Blob> = Deque(),
 }
+  claim @highlighter.photo == @photo and @highlighter.radius == background_radius(@settings)
+  claim @highlighter.is_up_to_date() and @joiner.received == @highlighter.next_y
+
+// Returns the number of rows that it has looked at.
+pub spec fn Finder.received(self) -> Int { @highlighter.received }
 
 pub fn Finder.new(photo: Photo, settings: Settings) -> Finder {
   Finder {
@@ -54,6 +59,9 @@ pub fn Finder.delay(self) -> Size {
 
 // Looks at the row that the band has just been given, and returns a patch for each new speck.
 pub fn Finder.push(edit self, band: Band) -> List<Patch> {
+  proved require band.photo == @photo and band.received() == @received() + 1 <= @photo.height
+  claim @received() == old @received() + 1
+
   @dot_map.follow(band)
   for blob in @join_row(band.row(band.received() - 1)) {
     if not judge.has_speck_shape(blob, @settings) { continue }
@@ -76,6 +84,9 @@ pub fn Finder.push(edit self, band: Band) -> List<Patch> {
 
 // Returns the blobs that are newly finished.
 fn Finder.join_row(edit self, pixels: [u8]) -> List<Blob> {
+  proved require @received() < @photo.height
+  claim @received() == old @received() + 1
+
   var blobs = List<Blob>()
   @highlighter.push(pixels, highlights => blobs.append(@joiner.push(highlights)))
   if @joiner.received == @photo.height { blobs.append(@joiner.finish()) }

@@ -7,14 +7,17 @@ import ./settings { Contrast }
 // A square of this radius holds 2,005 x 2,005 pixels, so twice its total brightness fits in an i32.
 pub type Radius = Int where 0 <= it <= 1002
 
+const widest_square = 2005
+const brightest_square = 255 * widest_square * widest_square
+
 pub type Highlighter {
-  photo: Photo,
-  radius: Radius,
+  pub readonly photo: Photo,
+  pub readonly radius: Radius,
   min_contrast: Contrast,
   // The brightness of the rows that the squares cover, which end with the last row to come in.
   window: Deque<List<u8>> = Deque(),
-  received: Int = 0,
-  next_y: Int = 0,
+  pub readonly received: Int = 0,
+  pub readonly next_y: Int = 0,
   // The sum of each column of the window, with `radius` empty columns on each side.
   column_sums: List<u32>,
   // The number of the photograph's columns in each pixel's square.
@@ -23,8 +26,31 @@ pub type Highlighter {
   running_totals: List<u32>,
   highlights: List<u8>,
 }
+  // It never keeps more than a square's height of rows.
+  claim @window.size <= 2 * @radius + 1
+  claim every row in @window { row.size == @photo.width }
+  claim @column_sums.size == @photo.width + 2 * @radius
+  claim @running_totals.size == @column_sums.size + 1 and @running_totals[0] == 0
+  claim @square_widths.size == @photo.width and @highlights.size == @photo.width
+  claim every width in @square_widths { width <= 2 * @radius + 1 }
+  claim 0 <= @next_y <= @received <= @photo.height
+  claim @window.size == @received - max(@next_y - @radius, 0)
+  claim every at, sum in @column_sums { sum == column_sum(@window.items(), at - @radius) }
+
+spec fn column_sum(rows: [List<u8>], x: Int) -> Int {
+  claim 0 <= result <= 255 * rows.size
+
+  rows.sum(row => if 0 <= x < row.size { Int(row[x]) } else { 0 })
+}
+
+// Says that each row whose squares are complete has been visited.
+pub spec fn Highlighter.is_up_to_date(self) -> Bool {
+  @next_y == if @received == @photo.height { @received } else { max(@received - @radius, 0) }
+}
 
 pub fn Highlighter.new(photo: Photo, radius: Radius, min_contrast: Contrast) -> Highlighter {
+  claim never panics
+
   width = photo.width
   Highlighter {
     photo,
@@ -42,6 +68,8 @@ pub fn Highlighter.new(photo: Photo, radius: Radius, min_contrast: Contrast) -> 
 // bright pixel has its brightness, which is never 0, and any other has 0.
 pub fn Highlighter.push(edit self, pixels: [u8], visit: fn([u8])) {
   require pixels.size == @photo.row_size()
+  proved require @received < @photo.height and @is_up_to_date()
+  claim @received == old @received + 1 and @is_up_to_date()
 
   var brightness = List.filled(@photo.width, u8(0))
   @photo.format.measure_brightness(pixels, edit brightness)
@@ -57,7 +85,21 @@ pub fn Highlighter.push(edit self, pixels: [u8], visit: fn([u8])) {
 }
 
 fn Highlighter.highlight_next_row(edit self) {
+  proved require @next_y < @received
+  claim never panics
+  claim @next_y == old @next_y + 1 and @received == old @received
+
   add_up(@column_sums, edit @running_totals[1..])
+  prove every at in 0..@running_totals.size {
+    @running_totals[at] == @column_sums[..at].sum() % (1 << 32)
+  }
+
+  prove every x in 0..@photo.width {
+    @running_totals[x + 2 * @radius + 1] -% @running_totals[x] <= brightest_square
+  } by {
+    square_total_is_exact(@column_sums, x, x + 2 * @radius + 1)
+  }
+
   mark_bright(
     @window[min(@next_y, @radius)],
     left_totals: @running_totals[..@photo.width],
@@ -79,12 +121,18 @@ fn Highlighter.highlight_next_row(edit self) {
 
 simd fn add_to_columns(edit sums: [u32], brightness: [u8]) {
   require sums.size == brightness.size
+  proved require every sum in sums { sum <= 255 * widest_square }
+  claim never panics
+  claim every x in 0..sums.size { sums[x] == (old sums)[x] + brightness[x] }
 
   for x in 0..sums.size { sums[x] += brightness[x] }
 }
 
 simd fn subtract_from_columns(edit sums: [u32], brightness: [u8]) {
   require sums.size == brightness.size
+  proved require every x in 0..sums.size { sums[x] >= brightness[x] }
+  claim never panics
+  claim every x in 0..sums.size { sums[x] == (old sums)[x] - brightness[x] }
 
   for x in 0..sums.size { sums[x] -= brightness[x] }
 }
@@ -92,12 +140,26 @@ simd fn subtract_from_columns(edit sums: [u32], brightness: [u8]) {
 // The totals wrap on a wide row, but the difference across one square is still exact.
 fn add_up(values: [u32], edit totals: [u32]) {
   require totals.size == values.size
+  claim every x in 0..values.size { totals[x] == values[..x + 1].sum() % (1 << 32) }
 
   var total: u32 = 0
   for x in 0..values.size {
+    invariant total == values[..x].sum() % (1 << 32)
+    invariant every done in 0..x { totals[done] == values[..done + 1].sum() % (1 << 32) }
+
     total = total +% values[x]
     totals[x] = total
   }
+}
+
+proof fn square_total_is_exact(sums: [u32], from: Int, to: Int) {
+  require 0 <= from <= to <= sums.size, to - from <= widest_square
+  require every sum in sums { sum <= 255 * widest_square }
+  claim 0 <= sums[..to].sum() - sums[..from].sum() <= brightest_square
+
+  prove sums[..to].sum() - sums[..from].sum() == sums[from..to].sum()
+
+  sum_bounds(sums[from..to], sum => Int(sum), 0, 255 * widest_square)
 }
 
 simd fn mark_bright(
@@ -111,6 +173,13 @@ simd fn mark_bright(
 ) {
   require left_totals.size == brightness.size, right_totals.size == brightness.size
   require square_widths.size == brightness.size, highlights.size == brightness.size
+  proved require square_height <= widest_square
+  proved require every width in square_widths { width <= widest_square }
+  proved require every x in 0..brightness.size {
+    right_totals[x] -% left_totals[x] <= brightest_square
+  }
+
+  claim never panics
 
   for x in 0..brightness.size {
     sum = right_totals[x] -% left_totals[x]
