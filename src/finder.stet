@@ -1,9 +1,10 @@
 // Takes each row through the stages that find specks, and knows how far they lag behind it.
 
 import ./band { Band, Patch }
-import ./blobs { Blob, Joiner }
+import ./blobs { Blob }
 import ./fill { Fill }
 import ./highlights { Highlighter, Radius }
+import ./joiner { Joiner }
 import ./judge
 import ./photo { Photo }
 import ./settings { Settings }

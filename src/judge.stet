@@ -70,7 +70,7 @@ pub fn describe(blob: Blob, photo: Photo) -> Speck {
   rows = footprint(blob).rows.within(photo.rows())
   Speck {
     bounds: Rect { left: columns.start, top: rows.start, right: columns.end, bottom: rows.end },
-    area: blob.area,
+    area: Int(blob.area),
     roundness: roundness(blob),
   }
 }

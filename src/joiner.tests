@@ -1,13 +1,24 @@
 import sim
+import ./outline { Outline }
+
+data Summary { outline: Outline, area: Int, total_brightness: Int }
+
+fn summary(blob: Blob) -> Summary {
+  Summary {
+    outline: blob.outline,
+    area: Int(blob.area),
+    total_brightness: Int(blob.total_brightness),
+  }
+}
 
 // Returns every blob, with the number of rows that had come in when it was reported.
-fn join_all(rows: [List<u8>]) -> List<(Int, Blob)> {
-  var joiner = Joiner.new(), found = List<(Int, Blob)>()
+fn join_all(rows: [List<u8>]) -> List<(Int, Summary)> {
+  var joiner = Joiner.new(), found = List<(Int, Summary)>()
   for y, row in rows {
-    for blob in joiner.push(row) { found.push((y, blob)) }
+    for blob in joiner.push(row) { found.push((y, summary(blob))) }
   }
 
-  for blob in joiner.finish() { found.push((rows.size, blob)) }
+  for blob in joiner.finish() { found.push((rows.size, summary(blob))) }
   found
 }
 
@@ -35,8 +46,8 @@ test "a comb with thousands of teeth is one blob" {
 }
 
 // The model looks at the whole picture at once, and erases each blob by flooding it.
-fn flood_all(take rows: List<List<u8>>) -> List<Blob> {
-  var found = List<Blob>()
+fn flood_all(take rows: List<List<u8>>) -> List<Summary> {
+  var found = List<Summary>()
   for y in 0..rows.size {
     for x in 0..rows[y].size {
       var pixels = List<(Int, Int)>(), total_brightness = 0, to_visit: List<(Int, Int)> = [(x, y)]
@@ -56,7 +67,7 @@ fn flood_all(take rows: List<List<u8>>) -> List<Blob> {
         differences: span_of(pixels.map(pixel => pixel.0 - pixel.1)),
       }
 
-      found.push(Blob { outline, area: pixels.size, total_brightness })
+      found.push(Summary { outline, area: pixels.size, total_brightness })
     }
   }
 
