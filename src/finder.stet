@@ -22,6 +22,9 @@ pub type Finder {
 }
   claim @highlighter.photo == @photo and @highlighter.radius == background_radius(@settings)
   claim @highlighter.is_up_to_date() and @joiner.received == @highlighter.next_y
+  claim @joiner.width == @photo.width
+  claim @joiner.rows.size
+    == @joiner.received + if @joiner.received == @photo.height { 1 } else { 0 }
 
 // Returns the number of rows that it has looked at.
 pub spec fn Finder.received(self) -> Int { @highlighter.received }
@@ -31,7 +34,7 @@ pub fn Finder.new(photo: Photo, settings: Settings) -> Finder {
     photo,
     settings,
     highlighter: Highlighter.new(photo, background_radius(settings), settings.min_contrast),
-    joiner: Joiner.new(),
+    joiner: Joiner.new(photo.width),
     dot_map: DotMap.new(photo),
   }
 }

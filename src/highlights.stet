@@ -68,8 +68,6 @@ pub fn Highlighter.new(photo: Photo, radius: Radius, min_contrast: Contrast) -> 
 // bright pixel has its brightness, which is never 0, and any other has 0.
 pub fn Highlighter.push(edit self, pixels: [u8], visit: fn([u8])) {
   require pixels.size == @photo.row_size()
-  proved require @received < @photo.height and @is_up_to_date()
-  claim @received == old @received + 1 and @is_up_to_date()
 
   var brightness = List.filled(@photo.width, u8(0))
   @photo.format.measure_brightness(pixels, edit brightness)

@@ -13,7 +13,7 @@ fn summary(blob: Blob) -> Summary {
 
 // Returns every blob, with the number of rows that had come in when it was reported.
 fn join_all(rows: [List<u8>]) -> List<(Int, Summary)> {
-  var joiner = Joiner.new(), found = List<(Int, Summary)>()
+  var joiner = Joiner.new(rows[0].size), found = List<(Int, Summary)>()
   for y, row in rows {
     for blob in joiner.push(row) { found.push((y, summary(blob))) }
   }
@@ -93,10 +93,14 @@ test "every picture of 5 x 3 pixels has the blobs that flooding finds, each as s
   }
 }
 
-type Side = Int where 1 <= it <= 40
+type SmallSide = Int where 1 <= it <= 40
 type Percent = Int where 20 <= it <= 70
 
-test "a tangle has the blobs that flooding finds" (width: Side, height: Side, bright: Percent) {
+test "a tangle has the blobs that flooding finds" (
+  width: SmallSide,
+  height: SmallSide,
+  bright: Percent,
+) {
   rows = List.filled_by(height, _ => List.filled_by(width, _ => {
     if Sim.below(100) < bright { u8(1 + Sim.below(255)) } else { 0 }
   }))

@@ -29,6 +29,16 @@ fn Span.grown(self, margin: Int) -> Span { Span { start: @start - margin, end: @
 // A pixel is inside if these hold its x, its y, its x + y and its x - y.
 pub data Outline { columns: Span, rows: Span, sums: Span, differences: Span }
 
+// Says that no side is farther than this from the origin, so that sums of them can't overflow.
+pub spec fn Outline.is_within(self, limit: Int) -> Bool {
+  @columns.is_within(limit)
+    and @rows.is_within(limit)
+    and @sums.is_within(limit)
+    and @differences.is_within(limit)
+}
+
+spec fn Span.is_within(self, limit: Int) -> Bool { -limit <= @start < @end <= limit }
+
 // Returns the outline of some neighbouring pixels in row y.
 pub fn Outline.of_run(columns: Span, y: Int) -> Outline {
   Outline {

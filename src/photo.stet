@@ -12,8 +12,11 @@ pub table Format | colours: Size | sample_size: Size | pixel_size: Size {
   rgba16         | 3             | 2                 | 8
 }
 
-// A width or a height in pixels, up to the most that a TIFF file can state.
-pub type Side = Int where 1 <= it <= 0xFFFF_FFFF
+// This is the most that a TIFF file can state.
+pub const longest_side = 0xFFFF_FFFF
+
+// A width or a height in pixels.
+pub type Side = Int where 1 <= it <= longest_side
 
 pub data Photo { width: Side, height: Side, format: Format }
 
