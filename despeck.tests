@@ -26,6 +26,17 @@ test "the standard delay is 173 rows, and the least and the greatest are 17 and 
   expect Remover.new(photo, Settings { max_size }, []).delay() == delay
 }
 
+test "the standard settings are those in README.md" {
+  expect Settings.standard() == Settings {
+    max_size: 40,
+    min_area: 3,
+    min_roundness: 45,
+    min_contrast: 16,
+    max_roughness: 8,
+    max_redness: 8,
+  }
+}
+
 test "a row of the wrong size is refused, and can be pushed again" {
   var remover = gray_remover(2, 1)
   expect remover.push([]) fails :wrong_size

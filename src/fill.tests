@@ -47,6 +47,29 @@ test "a gradient carries on from water that's only on two sides" {
   expect painted(corner) == List.filled_by(400, at => 100 + 2 * (at % 20) - at / 20)
 }
 
+test "each colour follows its own gradient, at its full depth" {
+  (format, scale) = each((Format.rgb8, 1), (:rgba8, 1), (:rgb16, 255), (:rgba16, 255))
+  samples =
+    ring((_, _) => 0).map(sample => Sample { ..sample, colour: sloping(sample.x, sample.y, scale) })
+  fill = Fill.new(footprint, samples, format)
+  for y in 0..20 {
+    var pixels = List.filled(20 * format.pixel_size, u8(0))
+    fill.paint(edit pixels, 0, y)
+    for x in 0..20 {
+      found = format.colour_at(pixels, x)
+      for colour, expected in sloping(x, y, scale) {
+        // The planes count each pixel as a square, which flattens them by a thousandth. Across the
+        // ring that's a twentieth of a level, and the grain can repeat it.
+        expect (Int(found[colour]) - expected).abs() <= scale / 10
+      }
+    }
+  }
+}
+
+fn sloping(x: Int, y: Int, scale: Int) -> [u16; 3] {
+  [u16((30 + x) * scale), u16((100 - 2 * y) * scale), u16((200 + y - x) * scale)]
+}
+
 test "a 16-bit fill keeps its full depth" {
   expect painted(ring((x, _) => 30_000 + x), :gray16) == List.filled_by(400, at => 30_000 + at % 20)
 }

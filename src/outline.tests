@@ -32,6 +32,15 @@ test "the outline of a diagonal line is the line, and its diameter is measured a
   expect rising.diameter() == falling.diameter()
 }
 
+test "a span without a hole is just its other numbers" {
+  span = Span { start: each(0..4), end: each(0..4) }
+  hole = Span { start: each(-1..5), end: each(-1..5) }
+  for at in -2..6 {
+    is_left = span.start <= at < span.end and not hole.start <= at < hole.end
+    expect span.without(hole).count(part => part.start <= at < part.end) == Int(is_left)
+  }
+}
+
 test "an outline holds every pixel that was joined into it" (first: (u8, u8), rest: [(u8, u8)]) {
   var outline = pixel(first.0, first.1)
   for (x, y) in rest { outline = outline.joined(pixel(x, y)) }

@@ -44,6 +44,25 @@ test "a stray at the dark end of a gradient is found, though it's no brighter th
   expect without_strays(ring, :gray8) == ring[1..]
 }
 
+test "strays in one colour are found where each colour has its own level and gradient" {
+  (colour, step) = (each(0..3), each(-16, 16, 70))
+  is_cut = each(false, true)
+  var ring =
+    water((x, y) => if is_cut { is_in_cut_ring(x, y) } else { is_in_ring(x, y) }, (_, _) => 0)
+  for edit sample in ring {
+    sample.colour = [
+      u16(30 + sample.x / 2),
+      u16(100 - sample.y),
+      u16(160 + (sample.x + sample.y) / 4),
+    ]
+  }
+
+  // They're a whole twentieth, in a clump.
+  count = ring.size / 20
+  for edit sample in ring[..count] { sample.colour[colour] = u16(sample.colour[colour] + step) }
+  expect without_strays(ring, :rgb8) == ring[count..]
+}
+
 test "a stray is found on the last step of a gentle gradient" {
   var ring = water(is_in_ring, (x, y) => if x + y < 2 { 128 } else { 129 })
   ring[0].colour = [144; 3]

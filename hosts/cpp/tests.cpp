@@ -47,14 +47,37 @@ void mistakes_are_refused() {
     expect(throws<std::invalid_argument>([&] { despeck::Remover{bad}; }), "a bad size or format is refused");
   }
 
-  despeck::Settings settings = despeck::standard_settings();
-  settings.max_size = 0;
-  expect(throws<std::invalid_argument>([&] { despeck::Remover(photo, settings); }), "a bad setting is refused");
+  for (despeck::Rect empty : {despeck::Rect{1, 0, 1, 1}, {0, 1, 1, 1}}) {
+    expect(throws<std::invalid_argument>([&] { despeck::Remover(photo, despeck::standard_settings(), {&empty, 1}); }),
+           "an empty region is refused");
+  }
 
   // Its caller meant to protect something, so a region that's inside out mustn't be ignored.
   const despeck::Rect inside_out[] = {{.left = 0, .top = 0, .right = 1, .bottom = 1}, {3, 0, 1, 1}};
   expect(throws<std::invalid_argument>([&] { despeck::Remover(photo, despeck::standard_settings(), inside_out); }),
          "a region that's inside out is refused");
+}
+
+void each_setting_has_its_range() {
+  using despeck::Settings;
+  auto check_range = [](auto setting, int64_t least, int64_t most) {
+    for (int64_t value : {least - 1, least, most, most + 1}) {
+      Settings settings = despeck::standard_settings();
+      settings.*setting = value;
+      const bool is_refused = throws<std::invalid_argument>([&] {
+        despeck::Remover remover({1, 1, despeck_Format_gray8}, settings);
+        expect(remover.push(Bytes(1)).size() == 1, "a setting at the end of its range works");
+      });
+      expect(is_refused == (value < least || value > most), "a setting is refused just if it's out of its range");
+    }
+  };
+
+  check_range(&Settings::max_size, 1, 1000);
+  check_range(&Settings::min_area, 0, int64_t{1} << 56);
+  check_range(&Settings::min_roundness, 0, 100);
+  check_range(&Settings::min_contrast, 1, 255);
+  check_range(&Settings::max_roughness, 0, 255);
+  check_range(&Settings::max_redness, 0, 255);
 }
 
 void a_speck_is_filled_unless_it_is_protected() {
@@ -84,5 +107,6 @@ void a_speck_is_filled_unless_it_is_protected() {
 int main() {
   rows_come_out_in_order();
   mistakes_are_refused();
+  each_setting_has_its_range();
   a_speck_is_filled_unless_it_is_protected();
 }
