@@ -3,26 +3,54 @@
 // Strays in the ring have no part in either.
 
 import ./outline { Outline, Span }
-import ./photo { Format }
+import ./photo { Format, longest_side }
 import ./planes { Extremes, Offset, Planes }
 import ./strays { without_strays }
-import ./water { Sample }
+import ./water { Sample, ring_limit }
 
 pub type Fill {
-  footprint: Outline,
-  format: Format,
+  pub readonly footprint: Outline,
+  pub readonly format: Format,
   planes: Planes,
   extremes: Extremes,
   grains: List<[F32; 3]>,
+  // The ring, less its strays.
+  pub readonly water: ProofOnly<List<Sample>>,
+}
+  claim 0 < @grains.size <= ring_limit and @footprint.is_within(4 * longest_side)
+  claim @format.can_hold(@extremes.brightest)
+  claim every colour in 0..3 {
+    @extremes.darkest[colour] <= @extremes.brightest[colour]
+      and is_within(@water, colour, @extremes.darkest[colour])
+      and is_within(@water, colour, @extremes.brightest[colour])
+  }
+
+// Says that a value of one colour is neither brighter nor darker than all of the water.
+pub spec fn is_within(water: [Sample], colour: Int, value: Int) -> Bool {
+  0 <= colour < 3
+    and (any sample in water { sample.colour[colour] <= value })
+    and any sample in water { sample.colour[colour] >= value }
 }
 
 pub fn Fill.new(footprint: Outline, ring: [Sample], format: Format) -> Fill {
-  require not ring.is_empty()
+  require 0 < ring.size <= ring_limit
+  proved require every sample in ring { format.can_hold(sample.colour) }
+  proved require footprint.is_within(4 * longest_side)
+  claim never panics
+  claim result.footprint == footprint and result.format == format
+  claim every sample in result.water { ring.has(sample) }
 
   samples = without_strays(ring, format)
   planes = Planes.fit(samples)
   extremes = Extremes.of(samples)
-  Fill { footprint, format, planes, extremes, grains: measure_grains(samples, planes) }
+  Fill {
+    footprint,
+    format,
+    planes,
+    extremes,
+    grains: measure_grains(samples, planes),
+    water: proof_only(samples),
+  }
 }
 
 // Grain is taken from the step between one sample and the next, less the plane's own step. Its
@@ -46,12 +74,20 @@ fn measure_grains(samples: [Sample], planes: Planes) -> List<[F32; 3]> {
 
 // Paints the footprint's part of `pixels`, which are row y's from the column `left` on.
 pub fn Fill.paint(self, edit pixels: [u8], left: Int, y: Int) {
+  require 0 <= left <= longest_side and 0 <= y < longest_side
+  claim never panics
+  claim @only_paints_water(old pixels, pixels)
+
   given = Span { start: left, end: left + pixels.size / @format.pixel_size }
   columns = @footprint.columns_at(y).within(given)
   for x in columns.start..columns.end {
+    invariant @only_paints_water(old pixels, pixels)
+
     offset = @planes.centre.offset_to(x, y)
     grain = @grains[scatter(x, y, @grains.size)]
     for colour in 0..@format.colours {
+      invariant @only_paints_water(old pixels, pixels)
+
       value = @planes.colours[colour].at(offset) + F64(grain[colour])
 
       // Where the water is all on one side, as at an edge, the plane could run far past it.
@@ -62,9 +98,23 @@ pub fn Fill.paint(self, edit pixels: [u8], left: Int, y: Int) {
   }
 }
 
+// Says that alpha is the same, and that each colour is either the same or within the water's range.
+pub spec fn Fill.only_paints_water(self, before: [u8], after: [u8]) -> Bool {
+  every x: Int {
+    every index in 0..4 {
+      @format.sample_at(after, x, index) == @format.sample_at(before, x, index)
+        or index < @format.colours and is_within(@water, index, @format.sample_at(after, x, index))
+    }
+  }
+}
+
 // Hashes a position to an index below `count`, so that the same photograph always gets the same
 // grain.
 fn scatter(x: Int, y: Int, count: Size) -> Int {
+  proved require x >= 0 and 0 <= y < longest_side and count > 0
+  claim never panics
+  claim 0 <= result < count
+
   mixed = (u64(x) | u64(y) << 32) *% 0x9E37_79B9_7F4A_7C15
   Int(((mixed ^ mixed >> 32) *% 0xD6E8_FEB8_6659_FD93).mul_high(u64(count)))
 }

@@ -22,7 +22,7 @@ pub type Finder {
 }
   claim @highlighter.photo == @photo and @highlighter.radius == background_radius(@settings)
   claim @highlighter.is_up_to_date() and @joiner.received == @highlighter.next_y
-  claim @joiner.width == @photo.width
+  claim @joiner.width == @photo.width and @dot_map.photo == @photo
   claim @joiner.rows.size
     == @joiner.received + if @joiner.received == @photo.height { 1 } else { 0 }
 

@@ -33,9 +33,28 @@ pub fn Rect.overlaps(self, other: Rect) -> Bool {
 // Returns the number of bytes in a row. Rows have no padding.
 export fn Photo.row_size(self) -> Size { @width * @format.pixel_size }
 
+// Returns one of a pixel's samples, where alpha comes after the colours. It's 0 if there's none.
+pub spec fn Format.sample_at(self, pixels: [u8], x: Int, index: Int) -> Int {
+  opaque
+
+  at = x * @pixel_size + index * @sample_size
+  if x < 0 or not 0 <= index * @sample_size < @pixel_size or at + @sample_size > pixels.size {
+    return 0
+  }
+
+  if @sample_size == 1 { pixels[at] } else { pixels[at] + 256 * pixels[at + 1] }
+}
+
+pub spec fn Format.can_hold(self, colour: [u16; 3]) -> Bool {
+  @sample_size == 2 or colour[0] <= 255 and colour[1] <= 255 and colour[2] <= 255
+}
+
 // Returns a pixel's red, green and blue at their full depth. A gray pixel has all three the same.
 pub fn Format.colour_at(self, pixels: [u8], x: Int) -> [u16; 3] {
   require 0 <= x, (x + 1) * @pixel_size <= pixels.size
+  claim never panics
+  claim @can_hold(result)
+  claim every index in 0..@colours { result[index] == @sample_at(pixels, x, index) }
 
   var colour = [u16(0); 3]
   for index in 0..3 {
@@ -48,6 +67,22 @@ pub fn Format.colour_at(self, pixels: [u8], x: Int) -> [u16; 3] {
 
 // Sets one colour of a pixel.
 pub fn Format.set_sample(self, edit pixels: [u8], x: Int, colour: Int, sample: u16) {
+  proved require 0 <= x and (x + 1) * @pixel_size <= pixels.size and 0 <= colour < @colours
+  proved require @sample_size == 2 or sample <= 255
+  claim never panics
+  claim every column: Int {
+    every index in 0..4 {
+      @sample_at(pixels, column, index)
+        == if column == x and index == colour {
+          Int(sample)
+        } else {
+          @sample_at(old pixels, column, index)
+        }
+    }
+  } by {
+    cases self
+  }
+
   at = x * @pixel_size + colour * @sample_size
   if @sample_size == 1 { pixels[at] = u8(sample) } else { pixels.store_le16(at, sample) }
 }

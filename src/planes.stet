@@ -1,6 +1,6 @@
 // Describes the water around a speck by a plane for each colour, and by that colour's extremes.
 
-import ./water { Sample }
+import ./water { Sample, ring_limit }
 
 // One colour of the water. `level` is its value at the centre.
 pub data Plane { level: F64, slope_x: F64, slope_y: F64 }
@@ -13,6 +13,9 @@ pub data Offset { x: F64, y: F64 }
 pub data Centre { x: F64, y: F64 }
 
 pub fn Centre.of(samples: [Sample]) -> Centre {
+  proved require samples.size <= ring_limit
+  claim never panics
+
   Centre {
     x: F64(samples.sum(sample => sample.x)) / F64(samples.size),
     y: F64(samples.sum(sample => sample.y)) / F64(samples.size),
@@ -34,6 +37,9 @@ pub type Planes {
 
 // Fits each colour by least squares.
 pub fn Planes.fit(samples: [Sample]) -> Planes {
+  proved require samples.size <= ring_limit
+  claim never panics
+
   centre = Centre.of(samples)
 
   // A pixel is a square and not a point, so it has this variance of its own. Counting that keeps
@@ -78,6 +84,14 @@ pub fn Planes.leverage(self, x: Int, y: Int) -> F64 {
 pub data Extremes { darkest: [u16; 3], brightest: [u16; 3] }
 
 pub fn Extremes.of(samples: [Sample]) -> Extremes {
+  proved require samples.size > 0
+  claim never panics
+  claim every colour in 0..3 {
+    result.darkest[colour] <= result.brightest[colour]
+      and (any sample in samples { sample.colour[colour] == result.darkest[colour] })
+      and any sample in samples { sample.colour[colour] == result.brightest[colour] }
+  }
+
   var darkest = samples[0].colour, brightest = darkest
   for sample in samples {
     for colour, value in sample.colour {

@@ -4,7 +4,7 @@
 import sorted
 import ./photo { Format }
 import ./planes { Centre, Extremes, Planes }
-import ./water { Sample }
+import ./water { Sample, ring_limit }
 
 // Levels are whole, so smooth water can be nearly a level from its plane, and a stray just over 15.
 const stray_distance = 15.01
@@ -16,6 +16,10 @@ const safe_distance = stray_distance / 2.0
 // never takes out more than a twentieth.
 pub fn without_strays(samples: [Sample], format: Format) -> List<Sample> {
   require not samples.is_empty()
+  proved require samples.size <= ring_limit
+    and every sample in samples { format.can_hold(sample.colour) }
+  claim never panics
+  claim 0 < result.size <= samples.size and every sample in result { samples.has(sample) }
 
   if is_plainly_clear(samples, format) { return copy samples }
 
@@ -36,10 +40,11 @@ pub fn without_strays(samples: [Sample], format: Format) -> List<Sample> {
   // Grain can bring a stray nearer to the planes, and make them miss by as much again. Such a
   // near stray has to be clear of the grain too, or the fill would lose some.
   limit = max(stray_distance - 2.0 * grain, grain).clamp(safe_distance, stray_distance)
-  keep(samples, (index, sample) => {
+  leave_out(samples, (index, sample) => {
     // Planes that were fitted to one side of a grainy ring can miss the water on the other.
     doubt = min(grain, safe_distance) * (1.0 + planes.leverage(sample.x, sample.y)).sqrt()
-    distance_from(planes, ring[index]) <= max(max(limit, spread), doubt)
+    distance = distance_from(planes, ring[index])
+    distance > spread and distance > limit and distance > doubt
   })
 }
 
@@ -47,6 +52,10 @@ pub fn without_strays(samples: [Sample], format: Format) -> List<Sample> {
 // water under a stray can be a little beyond all the rest, so this allows only 13. If the ring is
 // lopsided, it can be far beyond.
 fn is_plainly_clear(samples: [Sample], format: Format) -> Bool {
+  proved require 0 < samples.size <= ring_limit
+    and every sample in samples { format.can_hold(sample.colour) }
+  claim never panics
+
   extremes = Extremes.of(samples)
   (darkest, brightest) = (format.levels(extremes.darkest), format.levels(extremes.brightest))
   darkest == brightest
@@ -57,6 +66,9 @@ fn is_plainly_clear(samples: [Sample], format: Format) -> Bool {
 // Returns whether some samples lie much farther out than most, as they do on a scrap of the ring
 // that other dots have cut off. Those have a large say in a plane's slope.
 fn is_lopsided(samples: [Sample]) -> Bool {
+  proved require samples.size <= ring_limit
+  claim never panics
+
   centre = Centre.of(samples)
   mean = samples.sum(sample => remoteness(sample, centre)) / F64(samples.size)
   samples.any(sample => remoteness(sample, centre) > 2.0 * mean)
@@ -71,6 +83,9 @@ fn remoteness(sample: Sample, centre: Centre) -> F64 {
 // Returns the planes of the water alone. Strays would pull a plane towards themselves and hide, but
 // they can't move a median, so this starts from the samples that are near that.
 fn fit_water(ring: [Sample]) -> Planes {
+  proved require 0 < ring.size <= ring_limit
+  claim never panics
+
   medians = [median(ring, 0), median(ring, 1), median(ring, 2)]
   near = nearest(ring, one_in: 20, distance_of: sample => {
     colour_distance(sample, colour => medians[colour])
@@ -89,6 +104,9 @@ fn fit_water(ring: [Sample]) -> Planes {
 
 // Fits planes to a guess at the water, and then twice more to what's near the last ones.
 fn refine(ring: [Sample], guess: [Sample]) -> Planes {
+  proved require 0 < ring.size <= ring_limit and guess.size <= ring_limit
+  claim never panics
+
   var planes = Planes.fit(guess)
   for _ in 0..2 {
     // Leaving out grain that's safe would only tilt the planes farther from it.
@@ -101,10 +119,17 @@ fn refine(ring: [Sample], guess: [Sample]) -> Planes {
 
 // Returns the distance that all but a twentieth of the ring is within.
 fn spread_from(planes: Planes, ring: [Sample]) -> F64 {
+  proved require ring.size > 0
+  claim never panics
+  claim any sample in ring { identical(distance_from(planes, sample), result) }
+
   cutoff(ring.map(sample => distance_from(planes, sample)), one_in: 20)
 }
 
 fn median(ring: [Sample], colour: Int) -> F64 {
+  proved require ring.size > 0 and 0 <= colour < 3
+  claim never panics
+
   cutoff(ring.map(sample => F64(sample.colour[colour])), one_in: 2)
 }
 
@@ -125,23 +150,37 @@ fn colour_distance(sample: Sample, water_level: fn(Int) -> F64) -> F64 {
 
 // Leaves out the farthest one in so many of the samples.
 fn nearest(samples: [Sample], one_in: Int, distance_of: fn(Sample) -> F64) -> List<Sample> {
+  proved require samples.size > 0 and one_in > 1
+  claim 0 < result.size <= samples.size
+
   distances = samples.map(distance_of)
   limit = cutoff(distances, one_in)
-  keep(samples, (index, _) => distances[index] <= limit)
+  leave_out(samples, (index, _) => distances[index] > limit)
 }
 
-// Returns the least of the values that no more than one in so many of them exceed.
-fn cutoff(take values: List<F64>, one_in: Int) -> F64 {
+// Returns the least of the values that no more than one in so many of them exceed. None may be
+// negative, since they're ranked by their bits. The prover can't follow select_nth on floats.
+fn cutoff(values: [F64], one_in: Int) -> F64 {
+  proved require values.size > 0 and one_in > 1
+  claim never panics
+  claim any value in values { identical(value, result) }
+
+  var bits = values.map(value => value.bits())
+  spec unranked = bits
   rank = values.size / one_in
-  sorted.select_nth(edit values, rank, (a, b) => a > b)
-  values[rank]
+  sorted.select_nth(edit bits, rank, (a, b) => a > b)
+  proof permutation_has_same_items(bits, unranked)
+  F64.from_bits(bits[rank])
 }
 
-fn keep(samples: [Sample], is_kept: fn(Int, Sample) -> Bool) -> List<Sample> {
+fn leave_out(samples: [Sample], is_left_out: fn(Int, Sample) -> Bool) -> List<Sample> {
   var kept = List<Sample>()
   kept.reserve(samples.size)
   for index, sample in samples {
-    if is_kept(index, sample) { kept.push(sample) }
+    invariant kept.size <= index and every each in kept { samples.has(each) }
+    invariant kept.size > 0 or every done in 0..index { is_left_out(done, samples[done]) }
+
+    if not is_left_out(index, sample) { kept.push(sample) }
   }
 
   kept

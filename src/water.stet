@@ -4,17 +4,22 @@
 
 import ./band { Band }
 import ./outline { Outline, Span }
-import ./photo { Photo }
+import ./photo { Photo, longest_side }
 
 pub const ring_width = 3
 
-pub data Sample { x: Int, y: Int, colour: [u16; 3] }
+// No ring has this many pixels, so sums over one can't overflow.
+pub const ring_limit = 1 << 22
+
+pub type Coordinate = Int where -longest_side <= it <= longest_side
+
+pub data Sample { x: Coordinate, y: Coordinate, colour: [u16; 3] }
 
 // `area` counts the ring's pixels in the photograph, including those that weren't sampled.
 pub data Ring { area: Int, samples: List<Sample> }
 
 // Says which pixels of the band are in the footprint of a blob that has a speck's shape.
-pub type DotMap { photo: Photo, first_y: Int = 0, rows: Deque<List<Bool>> = Deque() }
+pub type DotMap { pub readonly photo: Photo, first_y: Int = 0, rows: Deque<List<Bool>> = Deque() }
 
 pub fn DotMap.new(photo: Photo) -> DotMap { DotMap { photo } }
 
@@ -37,6 +42,8 @@ pub fn DotMap.mark(edit self, footprint: Outline) {
 }
 
 pub fn DotMap.ring_around(self, footprint: Outline, band: Band) -> Ring {
+  claim every sample in result.samples { @photo.format.can_hold(sample.colour) }
+
   outer = footprint.grown(ring_width)
   rows = outer.rows.within(@photo.rows())
   var ring = Ring { area: 0, samples: [] }
