@@ -11,6 +11,9 @@ pub type BadRow = wrong_size | past_the_end
 // Cleans one photograph.
 pub type Remover { finder: Finder, band: Band }
   claim @finder.photo == @band.photo and @finder.received() == @band.pushed.size
+  claim @finder.is_up_to_date(@band.released)
+  claim @band.pushed.size == @band.photo.height
+    or @band.released == max(@band.pushed.size - @delay(), 0)
   claim every method {
     @band.photo == old @band.photo and @band.protected_regions == old @band.protected_regions
   }
@@ -19,6 +22,7 @@ pub type Remover { finder: Finder, band: Band }
 // No pixel in a protected region is changed. The regions may overlap, or reach beyond the
 // photograph.
 export fn Remover.new(photo: Photo, settings: Settings, protected_regions: [Rect]) -> Remover {
+  claim never panics
   claim result.band.photo == photo and result.band.protected_regions == protected_regions
   claim result.band.released == 0 and result.band.pushed.size == 0 and result.band.listed.size == 0
 
@@ -36,6 +40,10 @@ export fn Remover.delay(self) -> Size { @finder.delay() }
 export fn Remover.push(edit self, pixels: [u8]) -> List<CleanRow> fails BadRow {
   spec photo = old @band.photo
   spec pixel_size = photo.format.pixel_size
+
+  // **A valid row is never met with a throw.** So every row that a speck needs is still held.
+  claim never panics
+  claim terminates
 
   claim fails == (old @band.pushed.size == photo.height or pixels.size != photo.width * pixel_size)
   claim if fails { identical(self, old self) }
@@ -76,5 +84,5 @@ export fn Remover.push(edit self, pixels: [u8]) -> List<CleanRow> fails BadRow {
 
   @band.add_row(pixels)
   for patch in take @finder.push(@band) { @band.offer(patch) }
-  @band.release_all_but(if @band.received() == @band.photo.height { 0 } else { @delay() })
+  @band.release_all_but(if @band.received() == @band.photo.height { 0 } else { @finder.delay() })
 }

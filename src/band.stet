@@ -6,7 +6,7 @@
 
 import ./fill { Fill }
 import ./judge { Speck }
-import ./photo { Photo, Rect }
+import ./photo { Photo, Rect, longest_side }
 
 pub data CleanRow {
   // The top row of the photograph has y = 0.
@@ -31,6 +31,8 @@ pub type Band {
   pub readonly listed: ProofOnly<List<Speck>> = proof_only([]),
 }
   claim @pushed.size == @released + @rows.size
+  claim @pushed.size <= @photo.height and every row in @rows { row.size == @photo.row_size() }
+  claim every patch in @patches { @photo.contains(patch.speck.bounds) }
   claim every index in 0..@rows.size { @rows[index] == @pushed[@released + index] }
   claim every patch in @patches {
     patch.speck.bounds.top >= @released or @listed.has(patch.speck)
@@ -67,9 +69,17 @@ pub fn Band.new(photo: Photo, protected_regions: [Rect]) -> Band {
 pub fn Band.received(self) -> Int { @released + @rows.size }
 
 // Returns a row that's still held, as it came in.
-pub fn Band.row(self, y: Int) -> [u8] { @rows[y - @released] }
+pub fn Band.row(self, y: Int) -> [u8] {
+  proved require @released <= y < @received()
+  claim never panics
+  claim result == @pushed[y] and result.size == @photo.row_size()
+
+  @rows[y - @released]
+}
 
 pub fn Band.add_row(edit self, pixels: [u8]) {
+  proved require @received() < @photo.height and pixels.size == @photo.row_size()
+
   @rows.push_back(copy pixels)
   @pushed = proof_only(@pushed + [pixels])
 }
@@ -78,6 +88,7 @@ pub fn Band.add_row(edit self, pixels: [u8]) {
 // since half a speck looks worse than a whole one.
 pub fn Band.offer(edit self, take patch: Patch) {
   require patch.speck.bounds.top >= @released
+  proved require @photo.contains(patch.speck.bounds)
 
   if @protected_regions.any(region => region.overlaps(patch.speck.bounds)) { return }
   @patches.push(patch)
@@ -85,6 +96,21 @@ pub fn Band.offer(edit self, take patch: Patch) {
 
 // Gives up the oldest rows, until no more than `held_back` are left.
 pub fn Band.release_all_but(edit self, held_back: Size) -> List<CleanRow> {
+  claim never panics
+  claim @pushed == old @pushed
+    and @photo == old @photo
+    and @protected_regions == old @protected_regions
+  claim @released == old @released + result.size == max(old @released, @pushed.size - held_back)
+  claim @listed == old @listed + result.flat_map(row => row.specks)
+  claim every index, row in result { row.y == old @released + index }
+  claim every row in result {
+    changes_only(row, @pushed[row.y], @photo.format.pixel_size, @listed)
+  }
+
+  claim every row in result {
+    spares(row, @pushed[row.y], @photo.format.pixel_size, @protected_regions)
+  }
+
   var finished = List<CleanRow>()
   while @rows.size > held_back {
     invariant @listed == old @listed + finished.flat_map(row => row.specks)
@@ -98,6 +124,8 @@ pub fn Band.release_all_but(edit self, held_back: Size) -> List<CleanRow> {
 
 // Paints the oldest row, and gives it up.
 fn Band.release(edit self) -> CleanRow {
+  proved require @rows.size > 0
+  claim never panics
   claim result.y == old @released and @released == old @released + 1
   claim @pushed == old @pushed and @listed == old @listed + result.specks
   claim changes_only(result, @pushed[result.y], @photo.format.pixel_size, @listed)
@@ -117,6 +145,14 @@ fn Band.release(edit self) -> CleanRow {
 
 fn paint(edit pixels: [u8], y: Int, pixel_size: Size, patches: [Patch]) {
   require pixel_size > 0
+  proved require 0 <= y < longest_side
+  proved require every patch in patches {
+    0 <= patch.speck.bounds.left
+      and patch.speck.bounds.right <= longest_side
+      and patch.speck.bounds.right * pixel_size <= pixels.size
+  }
+
+  claim never panics
   claim every at in 0..pixels.size {
     pixels[at] == (old pixels)[at]
       or any patch in patches { holds(patch.speck.bounds, at / pixel_size, y) }

@@ -20,6 +20,12 @@ pub type Blob {
   claim 0 <= @outline.rows.start < @outline.rows.end <= longest_side
   claim @outline.is_within(2 * longest_side)
 
+// Says that it's no wider and no taller than this.
+pub spec fn Blob.fits_in(self, size: Int) -> Bool {
+  @outline.columns.end - @outline.columns.start <= size
+    and @outline.rows.end - @outline.rows.start <= size
+}
+
 pub spec fn touch(a: Pixel, b: Pixel) -> Bool { -1 <= a.x - b.x <= 1 and -1 <= a.y - b.y <= 1 }
 
 pub spec fn meet(first: [Pixel], second: [Pixel]) -> Bool {

@@ -25,11 +25,42 @@ pub type Finder {
   claim @joiner.width == @photo.width and @dot_map.photo == @photo
   claim @joiner.rows.size
     == @joiner.received + if @joiner.received == @photo.height { 1 } else { 0 }
+  claim every dot in @dots {
+    dot.fits_in(@settings.max_size) and has_finished(dot, @joiner)
+  }
+  claim are_in_order(@dots.items())
+
+spec fn has_finished(blob: Blob, joiner: Joiner) -> Bool {
+  blob.outline.columns.end <= joiner.width and blob.outline.rows.end < joiner.rows.size
+}
+
+spec fn are_in_order(blobs: [Blob]) -> Bool {
+  every later in 0..blobs.size {
+    every earlier in 0..later {
+      blobs[earlier].outline.rows.end <= blobs[later].outline.rows.end
+    }
+  }
+}
+
+spec fn Finder.is_ready(self, dot: Blob) -> Bool {
+  @joiner.received >= min(dot.outline.rows.end + wait_for_neighbours(@settings), @photo.height)
+}
+
+// Says that no dot is kept waiting once its neighbours are known, and that its map is the band's.
+pub spec fn Finder.is_up_to_date(self, released: Int) -> Bool {
+  (every dot in @dots { not @is_ready(dot) })
+    and @dot_map.first_y <= released
+    and @dot_map.end_y() == @received()
+}
 
 // Returns the number of rows that it has looked at.
 pub spec fn Finder.received(self) -> Int { @highlighter.received }
 
 pub fn Finder.new(photo: Photo, settings: Settings) -> Finder {
+  claim never panics
+  claim result.received() == 0 and result.is_up_to_date(0)
+  claim result.photo == photo and result.settings == settings
+
   Finder {
     photo,
     settings,
@@ -54,6 +85,7 @@ fn wait_for_neighbours(settings: Settings) -> Int {
 
 // Returns how many of the latest rows may still be read, or be reached by a speck that's to come.
 // The joiner lags by the radius, a dot waits for its neighbours, and its ring begins above its top.
+// That leaves one row to spare, so with one fewer the proofs still pass, and with two they fail.
 pub fn Finder.delay(self) -> Size {
   background_radius(@settings)
     + wait_for_neighbours(@settings)
@@ -64,10 +96,28 @@ pub fn Finder.delay(self) -> Size {
 // Looks at the row that the band has just been given, and returns a patch for each new speck.
 pub fn Finder.push(edit self, band: Band) -> List<Patch> {
   proved require band.photo == @photo and band.received() == @received() + 1 <= @photo.height
-  claim @received() == old @received() + 1
+  proved require @is_up_to_date(band.released) and band.released <= max(@received() - @delay(), 0)
+  claim never panics
+  claim @received() == old @received() + 1 and @is_up_to_date(band.released)
+  claim @photo == old @photo and @settings == old @settings
+
+  // Every row of each speck is still held.
+  claim every patch in result {
+    patch.speck.bounds.top >= band.released and @photo.contains(patch.speck.bounds)
+  }
+
+  // No dot ends above this, or it would have been judged already.
+  spec highest_end = old @joiner.received - wait_for_neighbours(@settings) + 1
 
   @dot_map.follow(band)
-  for blob in @join_row(band.row(band.received() - 1)) {
+  blobs = @join_row(band.row(band.received() - 1))
+  for done, blob in blobs {
+    invariant @dot_map.first_y == band.released and @dot_map.end_y() == band.received()
+    invariant every dot in @dots { dot.outline.rows.end >= highest_end }
+    invariant every dot in @dots {
+      every next in blobs[done..] { dot.outline.rows.end <= next.outline.rows.end }
+    }
+
     if not judge.has_speck_shape(blob, @settings) { continue }
     @dot_map.mark(judge.footprint(blob))
     @dots.push_back(blob)
@@ -75,6 +125,14 @@ pub fn Finder.push(edit self, band: Band) -> List<Patch> {
 
   var patches = List<Patch>()
   while @next_ready_dot() is some(dot) {
+    invariant @dot_map.first_y == band.released and @dot_map.end_y() == band.received()
+    invariant every waiting in @dots { waiting.outline.rows.end >= highest_end }
+    invariant every patch in patches {
+      patch.speck.bounds.top >= band.released and @photo.contains(patch.speck.bounds)
+    }
+
+    decreases @dots.size
+
     footprint = judge.footprint(dot)
     ring = @dot_map.ring_around(footprint, band)
     if judge.floats_in_water(dot, ring, @photo.format, @settings) {
@@ -88,16 +146,39 @@ pub fn Finder.push(edit self, band: Band) -> List<Patch> {
 
 // Returns the blobs that are newly finished.
 fn Finder.join_row(edit self, pixels: [u8]) -> List<Blob> {
-  proved require @received() < @photo.height
-  claim @received() == old @received() + 1
+  proved require @received() < @photo.height and pixels.size == @photo.row_size()
+  claim never panics
+  claim identical(self, Finder { ..old self, highlighter: @highlighter, joiner: @joiner })
+  claim @received() == old @received() + 1 and are_in_order(result)
+  claim every blob in result {
+    has_finished(blob, @joiner) and blob.outline.rows.end >= old @joiner.received
+  }
 
   var blobs = List<Blob>()
-  @highlighter.push(pixels, highlights => blobs.append(@joiner.push(highlights)))
+  @highlighter.push(pixels, highlights => {
+    invariant @joiner.rows.size == @joiner.received >= old @joiner.received
+      and @joiner.width == @photo.width
+    invariant are_in_order(blobs)
+    invariant every blob in blobs {
+      has_finished(blob, @joiner) and blob.outline.rows.end >= old @joiner.received
+    }
+
+    blobs.append(@joiner.push(highlights))
+  })
+
   if @joiner.received == @photo.height { blobs.append(@joiner.finish()) }
   blobs
 }
 
 fn Finder.next_ready_dot(edit self) -> Blob? {
+  claim never panics
+  claim identical(self, Finder { ..old self, dots: @dots })
+  claim if result is some(dot) {
+    @is_ready(dot) and identical((old @dots).items(), [dot] + @dots.items())
+  } else {
+    identical(@dots.items(), (old @dots).items()) and every dot in @dots { not @is_ready(dot) }
+  }
+
   ready_at = (try @dots.first()).outline.rows.end + wait_for_neighbours(@settings)
   if @joiner.received >= min(ready_at, @photo.height) { @dots.pop_front() } else { none }
 }

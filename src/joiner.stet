@@ -28,6 +28,7 @@ pub type Joiner {
   // What it keeps depends on the width alone.
   claim @forest.nodes.size <= @runs.size and 2 * @runs.size <= @width + 1
   claim 0 <= @received <= longest_side and @received <= @rows.size <= @received + 1
+  claim every row in @rows { row.size <= @width }
   claim is_between_rows(@rows, @runs, @forest, @returned)
 
 pub spec fn is_bright(rows: [List<u8>], pixel: Pixel) -> Bool {
@@ -46,9 +47,11 @@ pub spec fn is_whole(rows: [List<u8>], pixels: [Pixel]) -> Bool {
 }
 
 // Says that these blobs ended just above the last row, and that each is whole and new.
-spec fn are_newly_finished(blobs: [Blob], rows: [List<u8>], returned: [Pixel]) -> Bool {
+spec fn are_newly_finished(blobs: [Blob], rows: [List<u8>], width: Int, returned: [Pixel]) -> Bool {
   (every blob in blobs { is_whole(rows, blob.pixels) })
-    and (every blob in blobs { blob.outline.rows.end == rows.size - 1 })
+    and (every blob in blobs {
+      blob.outline.rows.end == rows.size - 1 and blob.outline.columns.end <= width
+    })
     and (every blob in blobs { are_apart(blob.pixels, returned) })
     and every later in 0..blobs.size {
       every earlier in 0..later { are_apart(blobs[earlier].pixels, blobs[later].pixels) }
@@ -71,7 +74,7 @@ pub fn Joiner.push(edit self, highlights: [u8]) -> List<Blob> {
     and @rows == old @rows + [highlights]
     and @width == old @width
   claim @returned == old @returned + result.flat_map(blob => blob.pixels)
-  claim are_newly_finished(result, @rows, old @returned) and result.size <= @width + 1
+  claim are_newly_finished(result, @rows, @width, old @returned)
 
   spec before = @forest
   runs = add_runs(edit @forest, highlights, @received)
@@ -82,7 +85,9 @@ pub fn Joiner.push(edit self, highlights: [u8]) -> List<Blob> {
   @rows = proof_only(@rows + [highlights])
   spec joined = self
   finished = keep_blobs_of(edit @runs, edit @forest)
-  proof blobs_are_sorted_out(@rows, joined.runs, joined.forest, @runs, @forest, finished, @returned)
+  proof blobs_are_sorted_out(
+    @rows, @width, joined.runs, joined.forest, @runs, @forest, finished, @returned,
+  )
   @returned = proof_only(@returned + finished.flat_map(blob => blob.pixels))
   finished
 }
@@ -93,7 +98,7 @@ pub fn Joiner.finish(edit self) -> List<Blob> {
   claim never panics
   claim @received == old @received and @rows == old @rows + [[]] and @width == old @width
   claim @returned == old @returned + result.flat_map(blob => blob.pixels)
-  claim are_newly_finished(result, @rows, old @returned) and result.size <= @width + 1
+  claim are_newly_finished(result, @rows, @width, old @returned)
 
   // No bright pixel is lost.
   claim every pixel: Pixel {
@@ -105,7 +110,9 @@ pub fn Joiner.finish(edit self) -> List<Blob> {
   @rows = proof_only(@rows + [[]])
   spec joined = self
   finished = keep_blobs_of(edit @runs, edit @forest)
-  proof blobs_are_sorted_out(@rows, joined.runs, joined.forest, @runs, @forest, finished, @returned)
+  proof blobs_are_sorted_out(
+    @rows, @width, joined.runs, joined.forest, @runs, @forest, finished, @returned,
+  )
   @returned = proof_only(@returned + finished.flat_map(blob => blob.pixels))
   finished
 }
@@ -190,7 +197,7 @@ fn keep_blobs_of(edit runs: [Run], edit forest: Forest) -> List<Blob> {
   proved require every run in runs { 0 <= run.node < forest.nodes.size }
   claim never panics
   claim are_moved(old runs, old forest, runs, forest) and are_the_rest(result, old runs, old forest)
-  claim forest.nodes.size <= runs.size and result.size <= (old forest).nodes.size
+  claim forest.nodes.size <= runs.size
 
   spec joined = old forest
   var kept = Forest.new(), new_indexes = List<Int?>.filled(forest.nodes.size, none)
@@ -235,7 +242,7 @@ fn keep_blobs_of(edit runs: [Run], edit forest: Forest) -> List<Blob> {
   var finished = List<Blob>()
   spec var origins = List<Int>()
   for index, node in forest.nodes {
-    invariant finished.size == origins.size <= index
+    invariant finished.size == origins.size
     invariant every at, origin in origins {
       0 <= origin < index
         and joined.roots[origin] == origin

@@ -1,11 +1,11 @@
 // Decides whether a finished blob is a speck.
 
 import math { pi }
-import ./blobs { Blob }
+import ./blobs { Blob, area_fits_outline }
 import ./outline { Outline }
 import ./photo { Format, Photo, Rect, brightness_of }
 import ./settings { Percent, Settings }
-import ./water { Ring }
+import ./water { Ring, ring_limit }
 
 // An entry in the list of changes.
 pub data Speck {
@@ -31,12 +31,21 @@ fn roundness(blob: Blob) -> Percent {
 
 // Returns whether the ring around a blob is calm water that the blob stands out from.
 pub fn floats_in_water(blob: Blob, ring: Ring, format: Format, settings: Settings) -> Bool {
+  proved require blob.fits_in(settings.max_size) and ring.samples.size <= ring_limit
+  proved require every sample in ring.samples { format.can_hold(sample.colour) }
+  claim never panics
+  claim if result { ring.samples.size > 0 }
+
   // Dots that are packed too closely to leave water between them are a pattern, as on coral.
   count = ring.samples.size
   if count == 0 or 3 * count < ring.area { return false }
 
   var totals = [0; 3], totals_of_squares = [0; 3], total_brightness = 0
-  for sample in ring.samples {
+  for done, sample in ring.samples {
+    invariant 0 <= total_brightness <= 255 * done
+    invariant every total in totals { 0 <= total <= 255 * done }
+    invariant every total in totals_of_squares { 0 <= total <= 255 * 255 * done }
+
     levels = format.levels(sample.colour)
     total_brightness += brightness_of(levels[0], levels[1], levels[2])
     for colour, level in levels {
@@ -50,9 +59,10 @@ pub fn floats_in_water(blob: Blob, ring: Ring, format: Format, settings: Setting
   [reds, greens, blues] = totals
   stands_out =
     blob.total_brightness * count >= (total_brightness + settings.min_contrast * count) * blob.area
+  roughness_limit = settings.max_roughness * count
   is_calm = [0, 1, 2].all(
-    colour => totals_of_squares[colour] * count - totals[colour].pow(2)
-      <= (settings.max_roughness * count).pow(2)
+    colour => totals_of_squares[colour] * count - totals[colour] * totals[colour]
+      <= roughness_limit * roughness_limit
   )
   is_water_coloured = reds - max(greens, blues) <= settings.max_redness * count
   stands_out and is_calm and is_water_coloured
@@ -66,6 +76,12 @@ pub fn glow_width(size: Int) -> Int { 2 + size / 3 }
 pub fn footprint(blob: Blob) -> Outline { blob.outline.grown(glow_width(blob.outline.size())) }
 
 pub fn describe(blob: Blob, photo: Photo) -> Speck {
+  proved require blob.outline.columns.end <= photo.width and blob.outline.rows.end <= photo.height
+  proved require blob.fits_in(1000)
+  claim never panics
+  claim photo.contains(result.bounds) and result.bounds.top >= footprint(blob).rows.start
+
+  proof area_fits_outline(blob)
   columns = footprint(blob).columns.within(photo.columns())
   rows = footprint(blob).rows.within(photo.rows())
   Speck {

@@ -26,6 +26,10 @@ pub fn Photo.rows(self) -> Span { Span { start: 0, end: @height } }
 // A rectangle of pixels. It leaves out the column `right` and the row `bottom`.
 pub data Rect { left: Int, top: Int, right: Int, bottom: Int } where left < right and top < bottom
 
+pub spec fn Photo.contains(self, rect: Rect) -> Bool {
+  0 <= rect.left and rect.right <= @width and 0 <= rect.top and rect.bottom <= @height
+}
+
 pub fn Rect.overlaps(self, other: Rect) -> Bool {
   @left < other.right and other.left < @right and @top < other.bottom and other.top < @bottom
 }

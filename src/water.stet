@@ -19,12 +19,30 @@ pub data Sample { x: Coordinate, y: Coordinate, colour: [u16; 3] }
 pub data Ring { area: Int, samples: List<Sample> }
 
 // Says which pixels of the band are in the footprint of a blob that has a speck's shape.
-pub type DotMap { pub readonly photo: Photo, first_y: Int = 0, rows: Deque<List<Bool>> = Deque() }
+pub type DotMap {
+  pub readonly photo: Photo,
+  pub readonly first_y: Int = 0,
+  rows: Deque<List<Bool>> = Deque(),
+}
+  claim 0 <= @first_y and @first_y + @rows.size <= @photo.height
+  claim every row in @rows { row.size == @photo.width }
+
+// Returns the y below its last row.
+pub spec fn DotMap.end_y(self) -> Int { @first_y + @rows.size }
+
+// Says that it has all of the photograph's rows in this span.
+pub spec fn DotMap.covers(self, rows: Span) -> Bool {
+  @first_y <= max(rows.start, 0) and min(rows.end, @photo.height) <= @end_y()
+}
 
 pub fn DotMap.new(photo: Photo) -> DotMap { DotMap { photo } }
 
 // Moves down to the rows that the band holds now.
 pub fn DotMap.follow(edit self, band: Band) {
+  proved require band.photo == @photo and @first_y <= band.released and @end_y() <= band.received()
+  claim never panics
+  claim @first_y == band.released and @end_y() == band.received() and @photo == old @photo
+
   while @first_y + @rows.size < band.received() {
     @rows.push_back(List.filled(@photo.width, false))
   }
@@ -34,6 +52,10 @@ pub fn DotMap.follow(edit self, band: Band) {
 }
 
 pub fn DotMap.mark(edit self, footprint: Outline) {
+  proved require @covers(footprint.rows) and footprint.is_within(3 * longest_side)
+  claim never panics
+  claim @first_y == old @first_y and @end_y() == old @end_y() and @photo == old @photo
+
   rows = footprint.rows.within(@photo.rows())
   for y in rows.start..rows.end {
     columns = footprint.columns_at(y).within(@photo.columns())
@@ -42,12 +64,19 @@ pub fn DotMap.mark(edit self, footprint: Outline) {
 }
 
 pub fn DotMap.ring_around(self, footprint: Outline, band: Band) -> Ring {
+  proved require band.photo == @photo and @first_y == band.released and @end_y() == band.received()
+  proved require footprint.is_within(3 * longest_side) and footprint.size() <= 2000
+  proved require @covers(footprint.grown(ring_width).rows)
+  claim never panics
+  claim result.samples.size <= ring_limit
   claim every sample in result.samples { @photo.format.can_hold(sample.colour) }
 
   outer = footprint.grown(ring_width)
   rows = outer.rows.within(@photo.rows())
   var ring = Ring { area: 0, samples: [] }
   for y in rows.start..rows.end {
+    invariant ring.samples.size <= ring.area <= 2006 * (y - rows.start)
+
     pixels = band.row(y)
     is_dot = @rows[y - @first_y]
     for side in outer.columns_at(y).within(@photo.columns()).without(footprint.columns_at(y)) {

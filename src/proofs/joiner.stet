@@ -314,6 +314,7 @@ proof fn shape_is_sound(
 
 proof fn blobs_are_sorted_out(
   rows: [List<u8>],
+  width: Int,
   runs: [Run],
   forest: Forest,
   moved: [Run],
@@ -323,7 +324,8 @@ proof fn blobs_are_sorted_out(
 ) {
   require is_joined(rows, runs, forest, returned)
   require are_moved(runs, forest, moved, kept), are_the_rest(finished, runs, forest)
-  claim are_newly_finished(finished, rows, returned)
+  require every row in rows { row.size <= width }
+  claim are_newly_finished(finished, rows, width, returned)
   claim is_between_rows(rows, moved, kept, returned + finished.flat_map(blob => blob.pixels))
 
   prove every blob in finished {
@@ -349,6 +351,11 @@ proof fn blobs_are_sorted_out(
     }
   }
 
+  prove every blob in finished {
+    every pixel in blob.pixels { is_bright(rows, pixel) and pixel.x < width }
+  }
+
+  prove every blob in finished { blob.outline.columns.end <= width }
   prove every at, run in moved {
     is_whole(rows, kept.parts[run.node])
       and are_apart(kept.parts[run.node], returned)
