@@ -1,6 +1,6 @@
 // Finds and fills the bright specks in an underwater photograph, one row at a time.
 
-import ./src/band { Band, CleanRow, changes_only, spares }
+import ./src/band { Band, CleanRow, changes_only, shows_water, spares }
 import ./src/finder { Finder }
 import ./src/photo { Photo, Rect }
 import ./src/settings { Settings }
@@ -76,6 +76,13 @@ export fn Remover.push(edit self, pixels: [u8]) -> List<CleanRow> fails BadRow {
   claim if succeeds {
     every row in result {
       spares(row, @band.pushed[row.y], pixel_size, @band.protected_regions)
+    }
+  }
+
+  // **A fill is never brighter or darker than its water.** Band says where that water is from.
+  claim if succeeds {
+    every row in result {
+      shows_water(row.pixels, row.y, @band.pushed[row.y], photo.format, @band.accepted)
     }
   }
 

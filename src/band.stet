@@ -4,9 +4,10 @@
 // No other module can write to a row, so the promises about pixels are proved here, whatever the
 // rest of the library finds or paints.
 
-import ./fill { Fill }
+import ./blobs { Blob }
+import ./fill { Fill, is_within }
 import ./judge { Speck }
-import ./photo { Photo, Rect, longest_side }
+import ./photo { Format, Photo, Rect, longest_side }
 
 pub data CleanRow {
   // The top row of the photograph has y = 0.
@@ -16,7 +17,15 @@ pub data CleanRow {
   specks: List<Speck>,
 }
 
-pub data Patch { speck: Speck, fill: Fill }
+pub data Patch { speck: Speck, fill: Fill, blob: ProofOnly<Blob> }
+
+// Says that its water is some of the original pixels of the ring around its blob, and none of the
+// blob's own.
+pub spec fn Patch.is_filled_from(self, photo: Photo, rows: [List<u8>]) -> Bool {
+  @fill.format == photo.format
+    and (every pixel in @blob.pixels { @fill.footprint.holds(pixel.x, pixel.y, 0) })
+    and every sample in @fill.water { sample.is_of_ring(@fill.footprint, photo, rows) }
+}
 
 pub type Band {
   pub readonly photo: Photo,
@@ -29,7 +38,16 @@ pub type Band {
   // Every row that has come in, and every speck that has gone out with a row.
   pub readonly pushed: ProofOnly<List<List<u8>>> = proof_only([]),
   pub readonly listed: ProofOnly<List<Speck>> = proof_only([]),
+  // Every patch that has been kept for painting.
+  pub readonly accepted: ProofOnly<List<Patch>> = proof_only([]),
 }
+  claim every patch in @patches {
+    any each in @accepted { identical(each, patch) }
+  }
+  claim every speck in @listed {
+    any patch in @accepted { patch.speck == speck }
+  }
+  claim every patch in @accepted { patch.is_filled_from(@photo, @pushed) }
   claim @pushed.size == @released + @rows.size
   claim @pushed.size <= @photo.height and every row in @rows { row.size == @photo.row_size() }
   claim every patch in @patches { @photo.contains(patch.speck.bounds) }
@@ -61,6 +79,26 @@ pub spec fn spares(row: CleanRow, original: [u8], pixel_size: Int, regions: [Rec
   }
 }
 
+// Says that alpha is as it came in, and that so is each colour unless a patch covers its pixel.
+// Then it may be anything within the range of that patch's water.
+pub spec fn shows_water(
+  row: [u8],
+  y: Int,
+  original: [u8],
+  format: Format,
+  patches: [Patch],
+) -> Bool {
+  every x: Int {
+    every index in 0..4 {
+      format.sample_at(row, x, index) == format.sample_at(original, x, index)
+        or index < format.colours and any patch in patches {
+          holds(patch.speck.bounds, x, y)
+            and is_within(patch.fill.water, index, format.sample_at(row, x, index))
+        }
+    }
+  }
+}
+
 pub fn Band.new(photo: Photo, protected_regions: [Rect]) -> Band {
   Band { photo, protected_regions }
 }
@@ -88,9 +126,10 @@ pub fn Band.add_row(edit self, pixels: [u8]) {
 // since half a speck looks worse than a whole one.
 pub fn Band.offer(edit self, take patch: Patch) {
   require patch.speck.bounds.top >= @released
-  proved require @photo.contains(patch.speck.bounds)
+  proved require @photo.contains(patch.speck.bounds) and patch.is_filled_from(@photo, @pushed)
 
   if @protected_regions.any(region => region.overlaps(patch.speck.bounds)) { return }
+  @accepted = proof_only(@accepted + [patch])
   @patches.push(patch)
 }
 
@@ -109,6 +148,11 @@ pub fn Band.release_all_but(edit self, held_back: Size) -> List<CleanRow> {
 
   claim every row in result {
     spares(row, @pushed[row.y], @photo.format.pixel_size, @protected_regions)
+  }
+
+  claim identical(@accepted, old @accepted)
+  claim every row in result {
+    shows_water(row.pixels, row.y, @pushed[row.y], @photo.format, @accepted)
   }
 
   var finished = List<CleanRow>()
@@ -130,10 +174,12 @@ fn Band.release(edit self) -> CleanRow {
   claim @pushed == old @pushed and @listed == old @listed + result.specks
   claim changes_only(result, @pushed[result.y], @photo.format.pixel_size, @listed)
   claim spares(result, @pushed[result.y], @photo.format.pixel_size, @protected_regions)
+  claim identical(@accepted, old @accepted)
+  claim shows_water(result.pixels, result.y, @pushed[result.y], @photo.format, @accepted)
 
   y = @released
   var pixels = @rows.pop_front() else panic("a row is only released after it has come in")
-  paint(edit pixels, y, @photo.format.pixel_size, @patches)
+  paint(edit pixels, y, @photo.format, @patches)
   specks =
     @patches.filter_map(patch => if patch.speck.bounds.top == y { patch.speck } else { none })
 
@@ -143,30 +189,74 @@ fn Band.release(edit self) -> CleanRow {
   CleanRow { y, pixels, specks }
 }
 
-fn paint(edit pixels: [u8], y: Int, pixel_size: Size, patches: [Patch]) {
-  require pixel_size > 0
+fn paint(edit pixels: [u8], y: Int, format: Format, patches: [Patch]) {
   proved require 0 <= y < longest_side
   proved require every patch in patches {
-    0 <= patch.speck.bounds.left
+    patch.fill.format == format
+      and 0 <= patch.speck.bounds.left
       and patch.speck.bounds.right <= longest_side
-      and patch.speck.bounds.right * pixel_size <= pixels.size
+      and patch.speck.bounds.right * format.pixel_size <= pixels.size
   }
 
   claim never panics
   claim every at in 0..pixels.size {
     pixels[at] == (old pixels)[at]
-      or any patch in patches { holds(patch.speck.bounds, at / pixel_size, y) }
+      or any patch in patches { holds(patch.speck.bounds, at / format.pixel_size, y) }
   }
 
+  claim shows_water(pixels, y, old pixels, format, patches)
+
+  pixel_size = format.pixel_size
   for patch in patches {
+    invariant shows_water(pixels, y, old pixels, format, patches)
+
     bounds = patch.speck.bounds
     if not bounds.top <= y < bounds.bottom { continue }
 
     // The fill is only lent the pixels in its bounds, so it can't change any others.
+    spec before = pixels
     patch.fill.paint(
       edit pixels[bounds.left * pixel_size..bounds.right * pixel_size],
       bounds.left,
       y,
     )
+    proof samples_of_a_stretch(
+      format,
+      before,
+      pixels,
+      bounds.left,
+      bounds.right,
+      bounds.left * pixel_size,
+      bounds.right * pixel_size,
+    )
+  }
+}
+
+// Relates the samples of two rows that differ only from column `left` to `right`, to those of that
+// stretch alone.
+proof fn samples_of_a_stretch(
+  format: Format,
+  before: [u8],
+  after: [u8],
+  left: Int,
+  right: Int,
+  from: Int,
+  to: Int,
+) {
+  require from == left * format.pixel_size, to == right * format.pixel_size
+  require 0 <= left < right, to <= before.size, before.size == after.size
+  require before[..from] == after[..from], before[to..] == after[to..]
+  claim every x: Int {
+    every index in 0..4 {
+      if left <= x < right {
+        format.sample_at(before, x, index) == format.sample_at(before[from..to], x - left, index)
+          and format.sample_at(after, x, index)
+            == format.sample_at(after[from..to], x - left, index)
+      } else {
+        format.sample_at(after, x, index) == format.sample_at(before, x, index)
+      }
+    }
+  } by {
+    cases format
   }
 }

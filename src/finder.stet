@@ -100,6 +100,7 @@ pub fn Finder.push(edit self, band: Band) -> List<Patch> {
   claim never panics
   claim @received() == old @received() + 1 and @is_up_to_date(band.released)
   claim @photo == old @photo and @settings == old @settings
+  claim every patch in result { patch.is_filled_from(@photo, band.pushed) }
 
   // Every row of each speck is still held.
   claim every patch in result {
@@ -131,13 +132,14 @@ pub fn Finder.push(edit self, band: Band) -> List<Patch> {
       patch.speck.bounds.top >= band.released and @photo.contains(patch.speck.bounds)
     }
 
+    invariant every patch in patches { patch.is_filled_from(@photo, band.pushed) }
     decreases @dots.size
 
     footprint = judge.footprint(dot)
     ring = @dot_map.ring_around(footprint, band)
     if judge.floats_in_water(dot, ring, @photo.format, @settings) {
       fill = Fill.new(footprint, ring.samples, @photo.format)
-      patches.push(Patch { speck: judge.describe(dot, @photo), fill })
+      patches.push(Patch { speck: judge.describe(dot, @photo), fill, blob: proof_only(dot) })
     }
   }
 

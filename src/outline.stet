@@ -39,6 +39,14 @@ pub spec fn Outline.is_within(self, limit: Int) -> Bool {
 
 spec fn Span.is_within(self, limit: Int) -> Bool { -limit <= @start < @end <= limit }
 
+// Says that a pixel is inside, or no more than `margin` outside. See `grown` for the diagonals.
+pub spec fn Outline.holds(self, x: Int, y: Int, margin: Int) -> Bool {
+  @columns.start - margin <= x < @columns.end + margin
+    and @rows.start - margin <= y < @rows.end + margin
+    and @sums.start - margin * 3 / 2 <= x + y < @sums.end + margin * 3 / 2
+    and @differences.start - margin * 3 / 2 <= x - y < @differences.end + margin * 3 / 2
+}
+
 // Returns the outline of some neighbouring pixels in row y.
 pub fn Outline.of_run(columns: Span, y: Int) -> Outline {
   Outline {

@@ -18,6 +18,18 @@ pub data Sample { x: Coordinate, y: Coordinate, colour: [u16; 3] }
 // `area` counts the ring's pixels in the photograph, including those that weren't sampled.
 pub data Ring { area: Int, samples: List<Sample> }
 
+// Says that a sample is a pixel of the ring around a footprint, with the colour that it came in
+// with.
+pub spec fn Sample.is_of_ring(self, footprint: Outline, photo: Photo, rows: [List<u8>]) -> Bool {
+  footprint.holds(@x, @y, ring_width)
+    and not footprint.holds(@x, @y, 0)
+    and 0 <= @x < photo.width
+    and 0 <= @y < rows.size
+    and every index in 0..photo.format.colours {
+      @colour[index] == photo.format.sample_at(rows[@y], @x, index)
+    }
+}
+
 // Says which pixels of the band are in the footprint of a blob that has a speck's shape.
 pub type DotMap {
   pub readonly photo: Photo,
@@ -70,6 +82,7 @@ pub fn DotMap.ring_around(self, footprint: Outline, band: Band) -> Ring {
   claim never panics
   claim result.samples.size <= ring_limit
   claim every sample in result.samples { @photo.format.can_hold(sample.colour) }
+  claim every sample in result.samples { sample.is_of_ring(footprint, @photo, band.pushed) }
 
   outer = footprint.grown(ring_width)
   rows = outer.rows.within(@photo.rows())
