@@ -14,6 +14,9 @@ pub type Remover { finder: Finder, band: Band }
   claim @finder.is_up_to_date(@band.released)
   claim @band.pushed.size == @band.photo.height
     or @band.released == max(@band.pushed.size - @delay(), 0)
+  // **A blob whose branches join farther down is judged as one shape.** Band says that each listed
+  // speck has one of these patches, and Blob that its pixels are connected.
+  claim every patch in @band.accepted { @finder.has_found(patch.speck, patch.blob) }
   claim every method {
     @band.photo == old @band.photo and @band.protected_regions == old @band.protected_regions
   }

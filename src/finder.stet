@@ -5,7 +5,7 @@ import ./blobs { Blob }
 import ./fill { Fill }
 import ./highlights { Highlighter, Radius }
 import ./joiner { Joiner }
-import ./judge
+import ./judge { Speck, describes, is_dot }
 import ./photo { Photo }
 import ./settings { Settings }
 import ./water { DotMap, ring_width }
@@ -25,13 +25,13 @@ pub type Finder {
   claim @joiner.width == @photo.width and @dot_map.photo == @photo
   claim @joiner.rows.size
     == @joiner.received + if @joiner.received == @photo.height { 1 } else { 0 }
-  claim every dot in @dots {
-    dot.fits_in(@settings.max_size) and has_finished(dot, @joiner)
-  }
+  claim every dot in @dots { is_dot(dot, @settings) and @joiner.has_finished(dot) }
   claim are_in_order(@dots.items())
 
-spec fn has_finished(blob: Blob, joiner: Joiner) -> Bool {
-  blob.outline.columns.end <= joiner.width and blob.outline.rows.end < joiner.rows.size
+// Says that a speck is all of one shape of bright pixels, and that this whole shape passed the
+// limits.
+pub spec fn Finder.has_found(self, speck: Speck, blob: Blob) -> Bool {
+  @joiner.has_finished(blob) and is_dot(blob, @settings) and describes(speck, blob)
 }
 
 spec fn are_in_order(blobs: [Blob]) -> Bool {
@@ -101,6 +101,10 @@ pub fn Finder.push(edit self, band: Band) -> List<Patch> {
   claim @received() == old @received() + 1 and @is_up_to_date(band.released)
   claim @photo == old @photo and @settings == old @settings
   claim every patch in result { patch.is_filled_from(@photo, band.pushed) }
+  claim every patch in result { @has_found(patch.speck, patch.blob) }
+  claim every blob: Blob {
+    if (old @joiner).has_finished(blob) { @joiner.has_finished(blob) }
+  }
 
   // Every row of each speck is still held.
   claim every patch in result {
@@ -133,8 +137,10 @@ pub fn Finder.push(edit self, band: Band) -> List<Patch> {
     }
 
     invariant every patch in patches { patch.is_filled_from(@photo, band.pushed) }
+    invariant every patch in patches { @has_found(patch.speck, patch.blob) }
     decreases @dots.size
 
+    prove @joiner.has_finished(dot) and is_dot(dot, @settings)
     footprint = judge.footprint(dot)
     ring = @dot_map.ring_around(footprint, band)
     if judge.floats_in_water(dot, ring, @photo.format, @settings) {
@@ -152,8 +158,12 @@ fn Finder.join_row(edit self, pixels: [u8]) -> List<Blob> {
   claim never panics
   claim identical(self, Finder { ..old self, highlighter: @highlighter, joiner: @joiner })
   claim @received() == old @received() + 1 and are_in_order(result)
+  claim every blob: Blob {
+    if (old @joiner).has_finished(blob) { @joiner.has_finished(blob) }
+  }
+
   claim every blob in result {
-    has_finished(blob, @joiner) and blob.outline.rows.end >= old @joiner.received
+    @joiner.has_finished(blob) and blob.outline.rows.end >= old @joiner.received
   }
 
   var blobs = List<Blob>()
@@ -161,8 +171,12 @@ fn Finder.join_row(edit self, pixels: [u8]) -> List<Blob> {
     invariant @joiner.rows.size == @joiner.received >= old @joiner.received
       and @joiner.width == @photo.width
     invariant are_in_order(blobs)
+    invariant every blob: Blob {
+      if (old @joiner).has_finished(blob) { @joiner.has_finished(blob) }
+    }
+
     invariant every blob in blobs {
-      has_finished(blob, @joiner) and blob.outline.rows.end >= old @joiner.received
+      @joiner.has_finished(blob) and blob.outline.rows.end >= old @joiner.received
     }
 
     blobs.append(@joiner.push(highlights))

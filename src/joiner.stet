@@ -58,6 +58,21 @@ spec fn are_newly_finished(blobs: [Blob], rows: [List<u8>], width: Int, returned
     }
 }
 
+// Says that it has returned this blob's pixels, which are a whole shape that no later row can
+// touch.
+pub spec fn Joiner.has_finished(self, blob: Blob) -> Bool {
+  opaque
+
+  claim if result {
+    blob.outline.columns.end <= @width and blob.outline.rows.end < @rows.size
+  }
+
+  is_whole(@rows, blob.pixels)
+    and @returned.has(blob.pixels[0])
+    and blob.outline.columns.end <= @width
+    and blob.outline.rows.end < @rows.size
+}
+
 pub fn Joiner.new(width: Side) -> Joiner {
   claim never panics
   claim result.width == width and result.received == 0 and result.rows.size == 0
@@ -75,6 +90,12 @@ pub fn Joiner.push(edit self, highlights: [u8]) -> List<Blob> {
     and @width == old @width
   claim @returned == old @returned + result.flat_map(blob => blob.pixels)
   claim are_newly_finished(result, @rows, @width, old @returned)
+  claim every blob in result { @has_finished(blob) }
+  claim every blob: Blob {
+    if (old self).has_finished(blob) { @has_finished(blob) }
+  } by {
+    stays_whole(old @rows, @rows, blob)
+  }
 
   spec before = @forest
   runs = add_runs(edit @forest, highlights, @received)
@@ -99,6 +120,12 @@ pub fn Joiner.finish(edit self) -> List<Blob> {
   claim @received == old @received and @rows == old @rows + [[]] and @width == old @width
   claim @returned == old @returned + result.flat_map(blob => blob.pixels)
   claim are_newly_finished(result, @rows, @width, old @returned)
+  claim every blob in result { @has_finished(blob) }
+  claim every blob: Blob {
+    if (old self).has_finished(blob) { @has_finished(blob) }
+  } by {
+    stays_whole(old @rows, @rows, blob)
+  }
 
   // No bright pixel is lost.
   claim every pixel: Pixel {

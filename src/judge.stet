@@ -16,6 +16,25 @@ pub data Speck {
   roundness: Percent,
 }
 
+// Says that a blob is neither too large nor too small for a speck.
+pub spec fn is_dot(blob: Blob, settings: Settings) -> Bool {
+  blob.fits_in(settings.max_size) and blob.pixels.size >= settings.min_area
+}
+
+// Says that a speck has just this blob's area, and that its bounds are the blob's and a narrow
+// glow.
+pub spec fn describes(speck: Speck, blob: Blob) -> Bool {
+  opaque
+
+  Outline { columns, rows, .. } = blob.outline
+  glow = 2 + max(columns.end - columns.start, rows.end - rows.start) / 3
+  speck.area == blob.pixels.size
+    and 0 <= columns.start - speck.bounds.left <= glow
+    and 0 <= rows.start - speck.bounds.top <= glow
+    and 0 <= speck.bounds.right - columns.end <= glow
+    and 0 <= speck.bounds.bottom - rows.end <= glow
+}
+
 pub fn has_speck_shape(blob: Blob, settings: Settings) -> Bool {
   blob.outline.size() <= settings.max_size
     and blob.area >= settings.min_area
@@ -80,6 +99,7 @@ pub fn describe(blob: Blob, photo: Photo) -> Speck {
   proved require blob.fits_in(1000)
   claim never panics
   claim photo.contains(result.bounds) and result.bounds.top >= footprint(blob).rows.start
+  claim describes(result, blob)
 
   proof area_fits_outline(blob)
   columns = footprint(blob).columns.within(photo.columns())

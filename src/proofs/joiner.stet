@@ -389,3 +389,12 @@ proof fn blobs_are_sorted_out(
   prove every part in kept.parts { are_apart(part, now_returned) }
   prove accounts_for(rows, moved, kept.parts, now_returned)
 }
+
+proof fn stays_whole(rows: [List<u8>], longer: [List<u8>], blob: Blob) {
+  require is_whole(rows, blob.pixels), blob.outline.rows.end < rows.size, rows.is_prefix_of(longer)
+  claim is_whole(longer, blob.pixels)
+
+  prove every pixel: Pixel {
+    if pixel.y < rows.size { is_bright(longer, pixel) == is_bright(rows, pixel) }
+  }
+}
