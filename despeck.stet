@@ -1,6 +1,7 @@
 // Finds and fills the bright specks in an underwater photograph, one row at a time.
 
-import ./src/band { Band, CleanRow, changes_only, shows_water, spares }
+import ./src/band { Band, CleanRow, blobs_of, changes_only, shows_water, spares }
+import ./src/blobs { blobs_fit, is_none_of }
 import ./src/finder { Finder }
 import ./src/photo { Photo, Rect }
 import ./src/settings { Settings }
@@ -12,8 +13,12 @@ pub type BadRow = wrong_size | past_the_end
 pub type Remover { finder: Finder, band: Band }
   claim @finder.photo == @band.photo and @finder.received() == @band.pushed.size
   claim @finder.is_up_to_date(@band.released)
-  claim @band.pushed.size == @band.photo.height
-    or @band.released == max(@band.pushed.size - @delay(), 0)
+  claim @band.released
+    == if @band.pushed.size == @band.photo.height {
+      @band.pushed.size
+    } else {
+      max(@band.pushed.size - @delay(), 0)
+    }
   // **A blob whose branches join farther down is judged as one shape.** Band says that each listed
   // speck has one of these patches, and Blob that its pixels are connected.
   claim every patch in @band.accepted { @finder.has_found(patch.speck, patch.blob) }
@@ -66,7 +71,11 @@ export fn Remover.push(edit self, pixels: [u8]) -> List<CleanRow> fails BadRow {
   claim if succeeds and @band.pushed.size == photo.height { @band.released == photo.height }
 
   // **A narrow band.**
-  claim if succeeds { @band.pushed.size - @band.released <= @delay() }
+  claim if succeeds {
+    @band.pushed.size - @band.released <= @delay() and @finder.is_narrow()
+  }
+
+  claim if succeeds { @band.patches.size <= 2 * photo.width * @delay() } by { patches_fit(self) }
 
   // **Pixels outside the listed specks are unchanged.**
   claim if succeeds {
@@ -93,6 +102,28 @@ export fn Remover.push(edit self, pixels: [u8]) -> List<CleanRow> fails BadRow {
   if pixels.size != @band.photo.row_size() { fail :wrong_size }
 
   @band.add_row(pixels)
-  for patch in take @finder.push(@band) { @band.offer(patch) }
+  patches = @finder.push(@band)
+  spec found = patches
+  for done, patch in take patches {
+    invariant every next in found[done..] { is_none_of(next.blob, blobs_of(@band.accepted)) }
+    invariant every each in @band.accepted { @finder.has_found(each.speck, each.blob) }
+
+    prove every later in done + 1..found.size {
+      blobs_of(found)[later].first_pixel() != blobs_of(found)[done].first_pixel()
+    }
+
+    @band.offer(patch)
+  }
+
   @band.release_all_but(if @band.received() == @band.photo.height { 0 } else { @finder.delay() })
+}
+
+// Each patch has a blob of its own, which is in the band or less than a delay above it.
+proof fn patches_fit(remover: Remover) {
+  claim remover.band.patches.size <= 2 * remover.band.photo.width * remover.delay()
+
+  band = remover.band
+  delay = remover.delay()
+  prove every patch in band.patches { remover.finder.has_found(patch.speck, patch.blob) }
+  blobs_fit(blobs_of(band.patches), band.photo.width, band.released - delay, band.released + delay)
 }

@@ -4,7 +4,7 @@
 // No other module can write to a row, so the promises about pixels are proved here, whatever the
 // rest of the library finds or paints.
 
-import ./blobs { Blob }
+import ./blobs { Blob, are_distinct, is_none_of }
 import ./fill { Fill, is_within }
 import ./judge { Speck }
 import ./photo { Format, Photo, Rect, longest_side }
@@ -27,6 +27,8 @@ pub spec fn Patch.is_filled_from(self, photo: Photo, rows: [List<u8>]) -> Bool {
     and every sample in @fill.water { sample.is_of_ring(@fill.footprint, photo, rows) }
 }
 
+pub spec fn blobs_of(patches: [Patch]) -> [Blob] { patches.map(patch => patch.blob) }
+
 pub type Band {
   pub readonly photo: Photo,
   pub readonly protected_regions: List<Rect>,
@@ -34,7 +36,7 @@ pub type Band {
   pub readonly released: Size = 0,
   rows: Deque<List<u8>> = Deque(),
   // The patches that have rows still to paint.
-  patches: List<Patch> = [],
+  pub readonly patches: List<Patch> = [],
   // Every row that has come in, and every speck that has gone out with a row.
   pub readonly pushed: ProofOnly<List<List<u8>>> = proof_only([]),
   pub readonly listed: ProofOnly<List<Speck>> = proof_only([]),
@@ -44,6 +46,9 @@ pub type Band {
   claim every patch in @patches {
     any each in @accepted { identical(each, patch) }
   }
+  // A blob has one patch at most, which is dropped as soon as its last row has gone out.
+  claim are_distinct(blobs_of(@patches))
+  claim every patch in @patches { patch.speck.bounds.bottom > @released }
   claim every speck in @listed {
     any patch in @accepted { patch.speck == speck }
   }
@@ -127,7 +132,12 @@ pub fn Band.add_row(edit self, pixels: [u8]) {
 pub fn Band.offer(edit self, take patch: Patch) {
   require patch.speck.bounds.top >= @released
   proved require @photo.contains(patch.speck.bounds) and patch.is_filled_from(@photo, @pushed)
+  proved require is_none_of(patch.blob, blobs_of(@accepted))
+  claim never panics
+  claim identical(@accepted, old @accepted) or identical(@accepted, old @accepted + [patch])
+  claim identical(self, Band { ..old self, patches: @patches, accepted: @accepted })
 
+  prove is_none_of(patch.blob, blobs_of(@patches))
   if @protected_regions.any(region => region.overlaps(patch.speck.bounds)) { return }
   @accepted = proof_only(@accepted + [patch])
   @patches.push(patch)

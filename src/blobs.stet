@@ -26,6 +26,27 @@ pub spec fn Blob.fits_in(self, size: Int) -> Bool {
     and @outline.rows.end - @outline.rows.start <= size
 }
 
+// Blobs share no pixels, so this tells one from another.
+pub spec fn Blob.first_pixel(self) -> Pixel {
+  opaque
+
+  claim @pixels.has(result)
+  claim @outline.columns.start <= result.x < @outline.columns.end
+  claim @outline.rows.start <= result.y < @outline.rows.end
+
+  @pixels[0]
+}
+
+pub spec fn are_distinct(blobs: [Blob]) -> Bool {
+  every later in 0..blobs.size {
+    every earlier in 0..later { blobs[earlier].first_pixel() != blobs[later].first_pixel() }
+  }
+}
+
+pub spec fn is_none_of(blob: Blob, others: [Blob]) -> Bool {
+  every other in others { other.first_pixel() != blob.first_pixel() }
+}
+
 pub spec fn touch(a: Pixel, b: Pixel) -> Bool { -1 <= a.x - b.x <= 1 and -1 <= a.y - b.y <= 1 }
 
 pub spec fn meet(first: [Pixel], second: [Pixel]) -> Bool {
@@ -112,11 +133,7 @@ pub fn Blob.joined(self, other: Blob) -> Blob {
   claim result.pixels == @pixels + other.pixels
 
   proof pieces_join(@pixels, other.pixels)
-  proof pixels_fit(
-    @pixels + other.pixels,
-    Span { start: 0, end: longest_side },
-    Span { start: 0, end: longest_side },
-  )
+  proof pixels_fit(@pixels + other.pixels, 0, longest_side, 0, longest_side)
   Blob {
     outline: @outline.joined(other.outline),
     area: @area + other.area,
@@ -146,22 +163,35 @@ proof fn line_is_one_piece(pixels: [Pixel]) {
 pub proof fn area_fits_outline(blob: Blob) {
   claim blob.area <= blob.outline.columns.size() * blob.outline.rows.size()
 
-  pixels_fit(blob.pixels, blob.outline.columns, blob.outline.rows)
+  Outline { columns, rows, .. } = blob.outline
+  pixels_fit(blob.pixels, columns.start, columns.end, rows.start, rows.end)
 }
 
-proof fn pixels_fit(pixels: [Pixel], columns: Span, rows: Span) {
-  require has_no_repeats(pixels), columns.start < columns.end, rows.start < rows.end
-  require every pixel in pixels {
-    columns.start <= pixel.x < columns.end and rows.start <= pixel.y < rows.end
+// Some rows can't hold more blobs than they have pixels.
+pub proof fn blobs_fit(blobs: [Blob], width: Int, top: Int, bottom: Int) {
+  require are_distinct(blobs), 0 < width, top < bottom
+  require every blob in blobs {
+    blob.outline.columns.end <= width
+      and top <= blob.outline.rows.start
+      and blob.outline.rows.end <= bottom
   }
 
-  claim pixels.size <= (columns.end - columns.start) * (rows.end - rows.start)
+  claim blobs.size <= width * (bottom - top)
 
-  width = columns.end - columns.start
+  pixels_fit(blobs.map(blob => blob.first_pixel()), 0, width, top, bottom)
+}
+
+proof fn pixels_fit(pixels: [Pixel], left: Int, right: Int, top: Int, bottom: Int) {
+  require has_no_repeats(pixels), left < right, top < bottom
+  require every pixel in pixels { left <= pixel.x < right and top <= pixel.y < bottom }
+
+  claim pixels.size <= (right - left) * (bottom - top)
+
+  width = right - left
   pigeonhole_in_range(
     pixels,
-    pixel => (pixel.y - rows.start) * width + pixel.x - columns.start,
+    pixel => (pixel.y - top) * width + pixel.x - left,
     0,
-    width * (rows.end - rows.start),
+    width * (bottom - top),
   )
 }

@@ -1,7 +1,7 @@
 // Takes each row through the stages that find specks, and knows how far they lag behind it.
 
-import ./band { Band, Patch }
-import ./blobs { Blob }
+import ./band { Band, Patch, blobs_of }
+import ./blobs { Blob, are_distinct, blobs_fit, is_none_of }
 import ./fill { Fill }
 import ./highlights { Highlighter, Radius }
 import ./joiner { Joiner }
@@ -26,12 +26,22 @@ pub type Finder {
   claim @joiner.rows.size
     == @joiner.received + if @joiner.received == @photo.height { 1 } else { 0 }
   claim every dot in @dots { is_dot(dot, @settings) and @joiner.has_finished(dot) }
-  claim are_in_order(@dots.items())
+  claim are_in_order(@dots.items()) and are_distinct(@dots.items())
 
 // Says that a speck is all of one shape of bright pixels, and that this whole shape passed the
 // limits.
 pub spec fn Finder.has_found(self, speck: Speck, blob: Blob) -> Bool {
-  @joiner.has_finished(blob) and is_dot(blob, @settings) and describes(speck, blob)
+  @is_past(blob) and is_dot(blob, @settings) and describes(speck, blob)
+}
+
+// Says that a blob is finished and isn't waiting, so that it will never be judged again.
+pub spec fn Finder.is_past(self, blob: Blob) -> Bool {
+  @joiner.has_finished(blob) and is_none_of(blob, @dots.items())
+}
+
+// Says that its dots and its map fit in a band. Highlighter and Joiner say the same of themselves.
+pub spec fn Finder.is_narrow(self) -> Bool {
+  @dots.size <= @photo.width * @delay() and @dot_map.end_y() - @dot_map.first_y <= @delay() + 1
 }
 
 spec fn are_in_order(blobs: [Blob]) -> Bool {
@@ -96,14 +106,21 @@ pub fn Finder.delay(self) -> Size {
 // Looks at the row that the band has just been given, and returns a patch for each new speck.
 pub fn Finder.push(edit self, band: Band) -> List<Patch> {
   proved require band.photo == @photo and band.received() == @received() + 1 <= @photo.height
-  proved require @is_up_to_date(band.released) and band.released <= max(@received() - @delay(), 0)
+  proved require @is_up_to_date(band.released) and band.released == max(@received() - @delay(), 0)
   claim never panics
   claim @received() == old @received() + 1 and @is_up_to_date(band.released)
   claim @photo == old @photo and @settings == old @settings
   claim every patch in result { patch.is_filled_from(@photo, band.pushed) }
   claim every patch in result { @has_found(patch.speck, patch.blob) }
+  claim are_distinct(blobs_of(result))
   claim every blob: Blob {
-    if (old @joiner).has_finished(blob) { @joiner.has_finished(blob) }
+    if (old self).is_past(blob) { @is_past(blob) and is_none_of(blob, blobs_of(result)) }
+  }
+
+  claim @is_narrow() by {
+    if @dots.size > 0 {
+      blobs_fit(@dots.items(), @photo.width, @joiner.received - @delay(), @joiner.received)
+    }
   }
 
   // Every row of each speck is still held.
@@ -119,6 +136,12 @@ pub fn Finder.push(edit self, band: Band) -> List<Patch> {
   for done, blob in blobs {
     invariant @dot_map.first_y == band.released and @dot_map.end_y() == band.received()
     invariant every dot in @dots { dot.outline.rows.end >= highest_end }
+    invariant are_distinct(@dots.items())
+      and every next in blobs[done..] { is_none_of(next, @dots.items()) }
+    invariant every past: Blob {
+      if (old self).is_past(past) { @is_past(past) }
+    }
+
     invariant every dot in @dots {
       every next in blobs[done..] { dot.outline.rows.end <= next.outline.rows.end }
     }
@@ -138,6 +161,11 @@ pub fn Finder.push(edit self, band: Band) -> List<Patch> {
 
     invariant every patch in patches { patch.is_filled_from(@photo, band.pushed) }
     invariant every patch in patches { @has_found(patch.speck, patch.blob) }
+    invariant are_distinct(blobs_of(patches))
+    invariant every past: Blob {
+      if (old self).is_past(past) { @is_past(past) and is_none_of(past, blobs_of(patches)) }
+    }
+
     decreases @dots.size
 
     prove @joiner.has_finished(dot) and is_dot(dot, @settings)
@@ -157,9 +185,9 @@ fn Finder.join_row(edit self, pixels: [u8]) -> List<Blob> {
   proved require @received() < @photo.height and pixels.size == @photo.row_size()
   claim never panics
   claim identical(self, Finder { ..old self, highlighter: @highlighter, joiner: @joiner })
-  claim @received() == old @received() + 1 and are_in_order(result)
+  claim @received() == old @received() + 1 and are_in_order(result) and are_distinct(result)
   claim every blob: Blob {
-    if (old @joiner).has_finished(blob) { @joiner.has_finished(blob) }
+    if (old @joiner).has_finished(blob) { @joiner.has_finished(blob) and is_none_of(blob, result) }
   }
 
   claim every blob in result {
@@ -170,9 +198,9 @@ fn Finder.join_row(edit self, pixels: [u8]) -> List<Blob> {
   @highlighter.push(pixels, highlights => {
     invariant @joiner.rows.size == @joiner.received >= old @joiner.received
       and @joiner.width == @photo.width
-    invariant are_in_order(blobs)
+    invariant are_in_order(blobs) and are_distinct(blobs)
     invariant every blob: Blob {
-      if (old @joiner).has_finished(blob) { @joiner.has_finished(blob) }
+      if (old @joiner).has_finished(blob) { @joiner.has_finished(blob) and is_none_of(blob, blobs) }
     }
 
     invariant every blob in blobs {

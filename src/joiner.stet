@@ -5,7 +5,7 @@
 
 part proofs/joiner
 
-import ./blobs { Blob, Pixel, are_apart, meet, pixels_of_run, touch }
+import ./blobs { Blob, Pixel, are_apart, are_distinct, is_none_of, meet, pixels_of_run, touch }
 import ./forest { Forest, shapes_are_apart }
 import ./outline { Span }
 import ./photo { Side, longest_side }
@@ -68,7 +68,7 @@ pub spec fn Joiner.has_finished(self, blob: Blob) -> Bool {
   }
 
   is_whole(@rows, blob.pixels)
-    and @returned.has(blob.pixels[0])
+    and @returned.has(blob.first_pixel())
     and blob.outline.columns.end <= @width
     and blob.outline.rows.end < @rows.size
 }
@@ -90,9 +90,9 @@ pub fn Joiner.push(edit self, highlights: [u8]) -> List<Blob> {
     and @width == old @width
   claim @returned == old @returned + result.flat_map(blob => blob.pixels)
   claim are_newly_finished(result, @rows, @width, old @returned)
-  claim every blob in result { @has_finished(blob) }
+  claim are_distinct(result) and every blob in result { @has_finished(blob) }
   claim every blob: Blob {
-    if (old self).has_finished(blob) { @has_finished(blob) }
+    if (old self).has_finished(blob) { @has_finished(blob) and is_none_of(blob, result) }
   } by {
     stays_whole(old @rows, @rows, blob)
   }
@@ -120,9 +120,9 @@ pub fn Joiner.finish(edit self) -> List<Blob> {
   claim @received == old @received and @rows == old @rows + [[]] and @width == old @width
   claim @returned == old @returned + result.flat_map(blob => blob.pixels)
   claim are_newly_finished(result, @rows, @width, old @returned)
-  claim every blob in result { @has_finished(blob) }
+  claim are_distinct(result) and every blob in result { @has_finished(blob) }
   claim every blob: Blob {
-    if (old self).has_finished(blob) { @has_finished(blob) }
+    if (old self).has_finished(blob) { @has_finished(blob) and is_none_of(blob, result) }
   } by {
     stays_whole(old @rows, @rows, blob)
   }
