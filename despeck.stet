@@ -106,7 +106,6 @@ export fn Remover.push(edit self, pixels: [u8]) -> List<CleanRow> fails BadRow {
   spec found = patches
   for done, patch in take patches {
     invariant every next in found[done..] { is_none_of(next.blob, blobs_of(@band.accepted)) }
-    invariant every each in @band.accepted { @finder.has_found(each.speck, each.blob) }
 
     prove every later in done + 1..found.size {
       blobs_of(found)[later].first_pixel() != blobs_of(found)[done].first_pixel()

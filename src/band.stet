@@ -167,7 +167,6 @@ pub fn Band.release_all_but(edit self, held_back: Size) -> List<CleanRow> {
 
   var finished = List<CleanRow>()
   while @rows.size > held_back {
-    invariant @listed == old @listed + finished.flat_map(row => row.specks)
     decreases @rows.size
 
     finished.push(@release())

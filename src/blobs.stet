@@ -118,7 +118,6 @@ pub fn Blob.of_run(columns: Span, y: Int, total_brightness: Int) -> Blob {
 
   spec pixels = pixels_of_run(columns, y)
   proof line_is_one_piece(pixels)
-  prove pixels[0].x == columns.start and pixels[pixels.size - 1].x == columns.end - 1
   Blob {
     outline: Outline.of_run(columns, y),
     area: columns.size(),
@@ -156,8 +155,6 @@ proof fn line_is_one_piece(pixels: [Pixel]) {
 
   if pixels.size == 1 { return }
   line_is_one_piece(pixels[1..])
-  prove touch(pixels[..1][0], pixels[1..][0])
-  pieces_join(pixels[..1], pixels[1..])
 }
 
 pub proof fn area_fits_outline(blob: Blob) {

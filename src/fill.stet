@@ -81,13 +81,9 @@ pub fn Fill.paint(self, edit pixels: [u8], left: Int, y: Int) {
   given = Span { start: left, end: left + pixels.size / @format.pixel_size }
   columns = @footprint.columns_at(y).within(given)
   for x in columns.start..columns.end {
-    invariant @only_paints_water(old pixels, pixels)
-
     offset = @planes.centre.offset_to(x, y)
     grain = @grains[scatter(x, y, @grains.size)]
     for colour in 0..@format.colours {
-      invariant @only_paints_water(old pixels, pixels)
-
       value = @planes.colours[colour].at(offset) + F64(grain[colour])
 
       // Where the water is all on one side, as at an edge, the plane could run far past it.

@@ -159,16 +159,16 @@ pub fn Finder.push(edit self, band: Band) -> List<Patch> {
       patch.speck.bounds.top >= band.released and @photo.contains(patch.speck.bounds)
     }
 
-    invariant every patch in patches { patch.is_filled_from(@photo, band.pushed) }
     invariant every patch in patches { @has_found(patch.speck, patch.blob) }
     invariant are_distinct(blobs_of(patches))
-    invariant every past: Blob {
-      if (old self).is_past(past) { @is_past(past) and is_none_of(past, blobs_of(patches)) }
-    }
 
     decreases @dots.size
 
     prove @joiner.has_finished(dot) and is_dot(dot, @settings)
+
+    // Each dot is judged once. The proof is much quicker with this said.
+    prove every patch in patches { patch.blob.first_pixel() != dot.first_pixel() }
+
     footprint = judge.footprint(dot)
     ring = @dot_map.ring_around(footprint, band)
     if judge.floats_in_water(dot, ring, @photo.format, @settings) {
@@ -196,13 +196,6 @@ fn Finder.join_row(edit self, pixels: [u8]) -> List<Blob> {
 
   var blobs = List<Blob>()
   @highlighter.push(pixels, highlights => {
-    invariant @joiner.rows.size == @joiner.received >= old @joiner.received
-      and @joiner.width == @photo.width
-    invariant are_in_order(blobs) and are_distinct(blobs)
-    invariant every blob: Blob {
-      if (old @joiner).has_finished(blob) { @joiner.has_finished(blob) and is_none_of(blob, blobs) }
-    }
-
     invariant every blob in blobs {
       @joiner.has_finished(blob) and blob.outline.rows.end >= old @joiner.received
     }

@@ -79,8 +79,6 @@ pub fn Forest.merge(edit self, first: Int, second: Int) {
 
   prove every pixel in @parts[first] { @nodes[child].blob.pixels.has(pixel) }
   prove every pixel in @parts[second] { @nodes[root].blob.pixels.has(pixel) }
-  prove meet(@nodes[root].blob.pixels, @nodes[child].blob.pixels)
-  prove are_apart(@nodes[root].blob.pixels, @nodes[child].blob.pixels)
   @nodes[root].blob = @nodes[root].blob.joined(@nodes[child].blob)
   @nodes[child].parent = root
   @roots = proof_only(@roots.map(each => if each == child { root } else { each }))

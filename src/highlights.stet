@@ -88,9 +88,6 @@ fn Highlighter.highlight_next_row(edit self) {
   claim @next_y == old @next_y + 1 and @received == old @received
 
   add_up(@column_sums, edit @running_totals[1..])
-  prove every at in 0..@running_totals.size {
-    @running_totals[at] == @column_sums[..at].sum() % (1 << 32)
-  }
 
   prove every x in 0..@photo.width {
     @running_totals[x + 2 * @radius + 1] -% @running_totals[x] <= brightest_square
@@ -143,7 +140,6 @@ fn add_up(values: [u32], edit totals: [u32]) {
   var total: u32 = 0
   for x in 0..values.size {
     invariant total == values[..x].sum() % (1 << 32)
-    invariant every done in 0..x { totals[done] == values[..done + 1].sum() % (1 << 32) }
 
     total = total +% values[x]
     totals[x] = total
@@ -154,10 +150,6 @@ proof fn square_total_is_exact(sums: [u32], from: Int, to: Int) {
   require 0 <= from <= to <= sums.size, to - from <= widest_square
   require every sum in sums { sum <= 255 * widest_square }
   claim 0 <= sums[..to].sum() - sums[..from].sum() <= brightest_square
-
-  prove sums[..to].sum() - sums[..from].sum() == sums[from..to].sum()
-
-  sum_bounds(sums[from..to], sum => Int(sum), 0, 255 * widest_square)
 }
 
 simd fn mark_bright(

@@ -170,7 +170,6 @@ fn add_runs(edit forest: Forest, highlights: [u8], y: Int) -> List<Run> {
     var total_brightness = 0
     x = start
     while x < highlights.size and highlights[x] != 0 {
-      invariant start <= x <= highlights.size and 0 <= total_brightness <= 255 * (x - start)
       invariant every at in start..x { highlights[at] != 0 }
 
       total_brightness += highlights[x]
@@ -193,22 +192,14 @@ fn merge_touching(edit forest: Forest, runs: [Run], above: [Run], y: ProofOnly<I
 
   var first = 0
   for done, run in runs {
-    invariant forest.parts == (old forest).parts and 0 <= first <= above.size
-    invariant are_merged(runs[..done], above, forest.roots)
     invariant every passed in above[..first] {
       every next in runs[done..] { passed.columns.end < next.columns.start }
     }
 
     // The last run that this one touches may touch the next one too, so it isn't passed over yet.
-    while first < above.size and above[first].columns.end < run.columns.start {
-      invariant 0 <= first <= above.size
-      invariant every passed in above[..first] { passed.columns.end < run.columns.start }
-
-      first += 1
-    }
+    while first < above.size and above[first].columns.end < run.columns.start { first += 1 }
 
     for index in first..above.size {
-      invariant forest.parts == (old forest).parts
       invariant are_merged(runs[..done], above, forest.roots)
       invariant every at in first..index { forest.roots[above[at].node] == forest.roots[run.node] }
 

@@ -83,8 +83,6 @@ pub fn Format.set_sample(self, edit pixels: [u8], x: Int, colour: Int, sample: u
           @sample_at(old pixels, column, index)
         }
     }
-  } by {
-    cases self
   }
 
   at = x * @pixel_size + colour * @sample_size

@@ -166,10 +166,8 @@ fn cutoff(values: [F64], one_in: Int) -> F64 {
   claim any value in values { identical(value, result) }
 
   var bits = values.map(value => value.bits())
-  spec unranked = bits
   rank = values.size / one_in
   sorted.select_nth(edit bits, rank, (a, b) => a > b)
-  proof permutation_has_same_items(bits, unranked)
   F64.from_bits(bits[rank])
 }
 

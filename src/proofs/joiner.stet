@@ -151,7 +151,6 @@ proof fn runs_meet(run: Run, above: Run, y: Int, parts: [List<Pixel>]) {
   x_above = max(above.columns.start, run.columns.start - 1)
   prove parts[run.node].has(Pixel { x, y })
     and parts[above.node].has(Pixel { x: x_above, y: y - 1 })
-  prove touch(Pixel { x, y }, Pixel { x: x_above, y: y - 1 })
 }
 
 proof fn row_is_joined(
@@ -175,12 +174,6 @@ proof fn row_is_joined(
       == (is_bright(rows, pixel) or pixel.y == y and 0 <= pixel.x < row.size and row[pixel.x] != 0)
   }
 
-  prove are_in_parts(runs, y, after.parts)
-  prove every part in after.parts {
-    every pixel in part { is_bright(longer, pixel) }
-  }
-
-  prove accounts_for(longer, runs, after.parts, returned)
   prove every index, part in after.parts {
     every pixel in part {
       every other: Pixel {
@@ -189,23 +182,14 @@ proof fn row_is_joined(
     }
   } by {
     if pixel.y < y and other.y < y {
-      prove index < before.parts.size and before.parts[index].has(pixel)
       prove is_whole(rows, before.parts[index]) and before.parts[index].has(other)
     } else {
-      prove pixel.y >= y - 1 and other.y >= y - 1
-      prove are_in_parts(above, y - 1, after.parts)
       touching_pixels_are_merged(rows, row, above, runs, after, index, pixel, other)
     }
   }
 
   prove every index in 0..after.parts.size { is_whole(longer, after.shape_of(index)) } by {
     parts_make_a_whole(longer, after, index)
-  }
-
-  prove every index, part in after.parts {
-    any pixel in part { pixel.y >= y - 1 }
-  } by {
-    if index >= before.parts.size { prove part.size > 0 and part[0].y == y }
   }
 }
 
@@ -233,13 +217,10 @@ proof fn touching_pixels_are_merged(
   runs_at_pixel = if pixel.y == rows.size { runs } else { above }
   runs_at_other = if other.y == rows.size { runs } else { above }
   prove any run in runs_at_pixel { run.holds(pixel.x) }
-  prove any run in runs_at_other { run.holds(other.x) }
   if runs_at_pixel.first_where(run => run.holds(pixel.x)) is some(first)
       and runs_at_other.first_where(run => run.holds(other.x)) is some(second) {
     prove forest.parts[first.node].has(pixel) and forest.parts[second.node].has(other)
     prove first.node == index
-    prove are_neighbours(first, second) and are_neighbours(second, first)
-    prove forest.roots[first.node] == forest.roots[second.node] by { cases pixel.y == other.y }
   }
 }
 
@@ -308,7 +289,6 @@ proof fn shape_is_sound(
   } by {
     prove is_bright(rows, Pixel { x: run.columns.start, y: rows.size - 1 })
     prove forest.parts[run.node].has(Pixel { x: run.columns.start, y: rows.size - 1 })
-    prove shape.has(Pixel { x: run.columns.start, y: rows.size - 1 })
   }
 }
 
@@ -393,8 +373,4 @@ proof fn blobs_are_sorted_out(
 proof fn stays_whole(rows: [List<u8>], longer: [List<u8>], blob: Blob) {
   require is_whole(rows, blob.pixels), blob.outline.rows.end < rows.size, rows.is_prefix_of(longer)
   claim is_whole(longer, blob.pixels)
-
-  prove every pixel: Pixel {
-    if pixel.y < rows.size { is_bright(longer, pixel) == is_bright(rows, pixel) }
-  }
 }
