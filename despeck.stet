@@ -25,13 +25,16 @@ pub type Remover { finder: Finder, band: Band }
   claim every method {
     @band.photo == old @band.photo and @band.protected_regions == old @band.protected_regions
   }
-  claim every method { @delay() == old @delay() }
+  claim every method {
+    @finder.settings == old @finder.settings and @delay() == old @delay()
+  }
 
 // No pixel in a protected region is changed. The regions may overlap, or reach beyond the
 // photograph.
 export fn Remover.new(photo: Photo, settings: Settings, protected_regions: [Rect]) -> Remover {
   claim never panics
   claim result.band.photo == photo and result.band.protected_regions == protected_regions
+  claim result.finder.settings == settings
   claim result.band.released == 0 and result.band.pushed.size == 0 and result.band.listed.size == 0
 
   // **A narrow band.**

@@ -8,6 +8,7 @@ import ./blobs { Blob, are_distinct, is_none_of }
 import ./fill { Fill, is_within }
 import ./judge { Speck }
 import ./photo { Format, Photo, Rect, longest_side }
+import ./water { Sample }
 
 pub data CleanRow {
   // The top row of the photograph has y = 0.
@@ -19,12 +20,17 @@ pub data CleanRow {
 
 pub data Patch { speck: Speck, fill: Fill, blob: ProofOnly<Blob> }
 
-// Says that its water is some of the original pixels of the ring around its blob, and none of the
-// blob's own.
+// Says that its water is some of the original pixels of the ring around its blob. None is the
+// blob's own, and none is more than 3 pixels outside the listed bounds.
 pub spec fn Patch.is_filled_from(self, photo: Photo, rows: [List<u8>]) -> Bool {
   @fill.format == photo.format
     and (every pixel in @blob.pixels { @fill.footprint.holds(pixel.x, pixel.y, 0) })
-    and every sample in @fill.water { sample.is_of_ring(@fill.footprint, photo, rows) }
+    and (every sample in @fill.water { sample.is_of_ring(@fill.footprint, photo, rows) })
+    and every sample in @fill.water { is_beside(@speck.bounds, sample) }
+}
+
+spec fn is_beside(bounds: Rect, sample: Sample) -> Bool {
+  bounds.left - 3 <= sample.x < bounds.right + 3 and bounds.top - 3 <= sample.y < bounds.bottom + 3
 }
 
 pub spec fn blobs_of(patches: [Patch]) -> [Blob] { patches.map(patch => patch.blob) }

@@ -12,7 +12,7 @@ import ./water { DotMap, ring_width }
 
 pub type Finder {
   pub readonly photo: Photo,
-  settings: Settings,
+  pub readonly settings: Settings,
   highlighter: Highlighter,
   joiner: Joiner,
   dot_map: DotMap,
@@ -29,7 +29,7 @@ pub type Finder {
   claim are_in_order(@dots.items()) and are_distinct(@dots.items())
 
 // Says that a speck is all of one shape of bright pixels, and that this whole shape passed the
-// limits.
+// limits on size.
 pub spec fn Finder.has_found(self, speck: Speck, blob: Blob) -> Bool {
   @is_past(blob) and is_dot(blob, @settings) and describes(speck, blob)
 }
@@ -160,20 +160,25 @@ pub fn Finder.push(edit self, band: Band) -> List<Patch> {
     }
 
     invariant every patch in patches { @has_found(patch.speck, patch.blob) }
+    invariant every patch in patches { patch.is_filled_from(@photo, band.pushed) }
     invariant are_distinct(blobs_of(patches))
-
     decreases @dots.size
 
     prove @joiner.has_finished(dot) and is_dot(dot, @settings)
 
     // Each dot is judged once. The proof is much quicker with this said.
-    prove every patch in patches { patch.blob.first_pixel() != dot.first_pixel() }
+    prove every done in patches { done.blob.first_pixel() != dot.first_pixel() }
 
     footprint = judge.footprint(dot)
     ring = @dot_map.ring_around(footprint, band)
     if judge.floats_in_water(dot, ring, @photo.format, @settings) {
       fill = Fill.new(footprint, ring.samples, @photo.format)
-      patches.push(Patch { speck: judge.describe(dot, @photo), fill, blob: proof_only(dot) })
+      patch = Patch { speck: judge.describe(dot, @photo), fill, blob: proof_only(dot) }
+
+      // These two keep the loop's proof short.
+      prove patch.is_filled_from(@photo, band.pushed)
+      prove @has_found(patch.speck, patch.blob)
+      patches.push(patch)
     }
   }
 

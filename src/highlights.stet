@@ -7,6 +7,7 @@ import ./settings { Contrast }
 // A square of this radius holds 2,005 x 2,005 pixels, so twice its total brightness fits in an i32.
 pub type Radius = Int where 0 <= it <= 1002
 
+// The side of the largest square, and the most that its pixels can add up to.
 const widest_square = 2005
 const brightest_square = 255 * widest_square * widest_square
 
