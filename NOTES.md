@@ -8,11 +8,13 @@
 2. Pixels outside the listed specks are unchanged.
 3. Protected regions are never touched.
 4. A blob whose branches join farther down is judged as one shape.
-5. Only a narrow band of rows is held, however tall the photograph is.
+5. Only a narrow band of rows is held, with its blobs and fills, however tall the photograph is.
 6. A speck is filled from the water around it, and never with a colour brighter or darker than that water.
 7. A fill never turns a few stray pixels into new dots. A few is a twentieth of the ring's water or less.
+8. A row of the right size is always taken, up to the photograph's last, unless memory runs out.
 
 ## Other rules
+- The delay is 3 × (`max_size` + `max_size` / 3) + 14 rows, with the division rounded down.
 - The photograph's height is given at the start. If the caller stops early, the rows that are still held never come out.
 - Brightness is (red + 2 × green + blue) / 4. A 16-bit photograph is judged by the high byte of each sample, and filled at its full depth.
 - The square that a pixel is compared with reaches `max_size` + 2 pixels each way, and is cut at the photograph's edges.
@@ -26,6 +28,6 @@
 - A blob at an edge is judged by the part of it, and of its ring, that's in the photograph.
 - A speck whose bounds touch a protected region stays whole, and isn't listed. Water in a protected region may still be read to fill a speck nearby.
 - A protected region may reach beyond the photograph. One that's empty or inside out is refused.
-- Specks are judged and filled from the original pixels. Where two fills overlap, the speck whose bright pixels end lower is painted last, wherever its glow ends.
+- Specks are judged and filled from the original pixels. Where two fills overlap, the speck whose bright pixels end lower is painted last, wherever its glow ends. If they end in the same row, either may be.
 - The same photograph, settings and regions always give the same bytes.
 - `clean_ppm` writes OUT.partial and renames it at the end, so OUT may be the input. It exits with 2 for bad arguments, and 1 for any other error.

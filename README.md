@@ -61,18 +61,29 @@ Specks over or beside the subject mostly stay, and so do clumps that aren't roun
 
 ## What's proved and what's tested
 
-Proved, for every push that returns:
-- Every row comes out once, in order, and all are out when the last has been pushed.
-- A pixel is unchanged unless it's inside the bounds of a speck that has been listed, with its row or an earlier one.
-- No pixel in a protected region is changed.
-- No more than 4 × `max_size` + 14 rows are waiting to come out.
-- A row is refused only if it has the wrong size or comes after the last, and that changes nothing.
+Proved, for every photograph, setting and region that's accepted:
+- **A valid row is always taken.** Unless memory runs out, `push` ends and doesn't throw. No index or sum goes out of range, and the rows that a speck needs are still held when it's judged. A row is refused only if it has the wrong size or comes after the last, and that changes nothing.
+- **Every row comes out once, in order,** just `delay()` rows late, and all are out when the last has been pushed.
+- **A pixel is unchanged** unless it's inside the bounds of a speck that has been listed, with its row or an earlier one. Alpha never changes.
+- **No pixel in a protected region is changed.**
+- **A speck is one whole shape.** Its bright pixels are connected, and no other bright pixel touches them, so it's never just a branch of something that joins farther down. That whole shape is within `max_size` and `min_area`, the listed area is its area, and the listed bounds hold it. Deciding which pixels are bright is only tested.
+- **A fill stays within the colours of its water.** Each red, green, blue or gray value that changes is between the least and the greatest of some original pixels in that speck's ring. None of those is the speck's own, or more than 3 pixels outside its bounds. That they leave out strays and other dots is only tested.
+- **Only a narrow band is kept between pushes,** however tall the photograph is. The table has the limits. They count things and not bytes, and the last two are far above what a real photograph needs.
 
-A library that found no specks would keep those promises too. Finding and filling them is only tested:
-- That branches which join farther down are judged as one shape, and that the right specks are listed, once each, with the right bounds. Random scenes are compared with a slow model that sees the whole photograph, and blobs with a flood fill.
-- That a fill stays within the colours of its water, and follows its gradient and grain.
+| What's kept | At most |
+|-|-|
+| Rows that are waiting to come out | `delay()`, which is at most 4 × `max_size` + 14 |
+| Rows of brightness | 2 × `max_size` + 5 |
+| Rows of the map of dots | `delay()` + 1 |
+| Unfinished blobs | Half the width, rounded up |
+| Dots that are waiting to be judged | The width × `delay()` |
+| Fills, each dropped when its last row is out | Twice the width × `delay()` |
+
+A library that found no specks would keep those promises too. The rest is only tested:
+- That the right specks are listed, once each, with the right bounds, and which fill is on top where two overlap. Random scenes are compared with a slow model that sees the whole photograph, in all six formats, with `max_size` up to 48 and widths up to 332. The largest `max_size` has one test, from C++.
+- That a fill follows its water's gradient and grain.
 - That up to a twentieth of strays don't show in a fill, on even, sloping and grainy water. Grainy water that other dots have hidden all but one strip of is the exception, and NOTES.md says why.
 - How well it works. In a made-up dive, 98% of the spoiled pixels in the water are mended, and 0.03% of the subject's are visibly harmed. It hasn't been tried on real photographs.
-- The bytes in each format's pixel, total memory, and all of the C++.
+- The bytes in each format's pixel, time and memory, and all of the C++.
 
-Indexes and sums are checked at run time, and so is that a speck is found before its first row goes out. If such a check fails, `push` throws and that photograph has to be started again.
+Sizes, settings and regions are checked at run time, when a Remover is made. If memory runs out, `push` throws and that photograph has to be started again.
