@@ -272,6 +272,19 @@ test "a speck is left whole if one pixel of its bounds is protected" {
   }
 }
 
+test "a speck that reaches a protected region stays whole beside one that's filled" {
+  format = each(Format.all)
+  var kept = Scene.new(60, 60)
+  kept.disc(20, 30, 3)  // Its bounds begin with column 13.
+  var scene = copy kept
+  scene.disc(33, 30, 8)  // Its glow begins with column 18.
+
+  left_side = Rect { left: 0, top: 0, right: 15, bottom: 60 }
+  cleaned = clean(scene, Settings.standard(), format, [left_side])
+  expect cleaned.specks.map(speck => speck.area) == [225]
+  expect cleaned.rows == kept.rows(format)
+}
+
 test "a protected region may reach far beyond the photograph" {
   var scene = Scene.new(40, 60)
   scene.disc(20, 10, 2)
