@@ -90,9 +90,10 @@ fn roundness_of(blob: [Pixel]) -> Int {
   (400.0 * F64(blob.size) / (pi * diameter * diameter)).to_int_clamped(0, 100)
 }
 
-// Returns the pixels of the octagon that holds a blob, its glow and `extra` pixels more.
-fn Scene.octagon(self, blob: [Pixel], extra: Int) -> List<Pixel> {
-  glow = 2 + size_of(blob) / 3
+fn glow_of(blob: [Pixel]) -> Int { 2 + size_of(blob) / 3 }
+
+// Returns the pixels of the octagon that holds a blob, this much glow and `extra` pixels more.
+fn Scene.octagon(self, blob: [Pixel], glow: Int, extra: Int = 0) -> List<Pixel> {
   var pixels = @pixels_near(blob[0].0, blob[0].1, size_of(blob) + glow + extra)
   for (a, b) in [(1, 0), (0, 1), (1, 1), (1, -1)] {
     margin = if a * b == 0 { glow + extra } else { glow * 3 / 2 + extra * 3 / 2 }
@@ -103,21 +104,32 @@ fn Scene.octagon(self, blob: [Pixel], extra: Int) -> List<Pixel> {
   pixels
 }
 
-// `last_row` is that of the bright pixels, and `ring` leaves out what other dots cover.
-data Change { speck: Speck, last_row: Int, painted: Set<Pixel>, ring: List<Pixel> }
+// `core` is the octagon around the bright pixels, and `ring` leaves out what other dots cover.
+data Change { speck: Speck, core: List<Pixel>, painted: Set<Pixel>, ring: List<Pixel> }
 
-fn Scene.expected_changes(self, settings: Settings, protected_regions: [Rect]) -> List<Change> {
+fn Change.last_row(self) -> Int { extent(@core, 0, 1).1 }
+
+fn Change.reaches(self, regions: [Rect]) -> Bool {
+  Rect { left, top, right, bottom } = @speck.bounds
+  regions.any(region => {
+    max(left, region.left) < min(right, region.right)
+      and max(top, region.top) < min(bottom, region.bottom)
+  })
+}
+
+// Returns the changes that there would be if nothing was protected.
+fn Scene.expected_changes(self, settings: Settings) -> List<Change> {
   dots = @blobs(settings).filter(
     blob => size_of(blob) <= settings.max_size
       and blob.size >= settings.min_area
       and roundness_of(blob) >= settings.min_roundness
   )
-  covered = Set.of(dots.flat_map(dot => @octagon(dot, 0)))
+  covered = Set.of(dots.flat_map(dot => @octagon(dot, glow_of(dot))))
 
   var changes = List<Change>()
   for dot in dots {
-    painted = Set.of(@octagon(dot, 0))
-    ring = @octagon(dot, 3).filter(pixel => not painted.has(pixel))
+    painted = Set.of(@octagon(dot, glow_of(dot)))
+    ring = @octagon(dot, glow_of(dot), 3).filter(pixel => not painted.has(pixel))
     clear = ring.filter(pixel => not covered.has(pixel))
     if clear.is_empty() or clear.size * 3 < ring.size { continue }
     if not @outshines(dot, clear, settings.min_contrast) { continue }
@@ -128,15 +140,9 @@ fn Scene.expected_changes(self, settings: Settings, protected_regions: [Rect]) -
     (left, last_column) = extent(painted.keys(), 1, 0)
     (top, last_row) = extent(painted.keys(), 0, 1)
     bounds = Rect { left, top, right: last_column + 1, bottom: last_row + 1 }
-    if @pixels_near(left, top, max(last_column - left, last_row - top)).any(
-      pixel => holds(bounds, pixel) and protected_regions.any(region => holds(region, pixel))
-    ) {
-      continue
-    }
-
     changes.push(Change {
       speck: Speck { bounds, area: dot.size, roundness: roundness_of(dot) },
-      last_row: extent(dot, 0, 1).1,
+      core: @octagon(dot, glow: 0),
       painted,
       ring: clear,
     })
@@ -230,6 +236,34 @@ test "so does one with large specks, which is taller than the delay" (max_size: 
   expect_as_modelled_with_any_settings(scene, max_size)
 }
 
+test "so does a huddle of specks, some of them protected" (max_size: LargeMaxSize) {
+  set_time_limit(300s)
+  format = sim.one_of(Format.all)
+  background = as_stored(scenes.water, format)
+  var scene = Scene.new(2 * max_size, sim.one_of([2 * max_size, 6 * max_size + 14]), background)
+
+  // Each small dot lies about where the large one's glow ends, on any side of it.
+  radius = (max_size - 1) / 2 - Sim.below(2)
+  (x, y) = (Sim.below(scene.width), Sim.below(2 * max_size))
+  scene.disc(x, y, radius, [255; 3])
+  var protected_regions = List<Rect>()
+  for _ in 0..4 {
+    angle = F64(Sim.below(360)).to_radians()
+    distance = F64(radius + max_size / 3 + Sim.below(5))
+    left = x + (distance * angle.cos()).to_int_clamped(-99, 99)
+    top = y + (distance * angle.sin()).to_int_clamped(-99, 99)
+    scene.disc(left, top, 1 + Sim.below(3), [255; 3])
+
+    // This pixel is beyond the dot, and so is often outside the large one's bounds.
+    (column, row) = (left + 3 * (left - x).sign(), top + 3 * (top - y).sign())
+    if Sim.below(3) > 0 {
+      protected_regions.push(Rect { left: column, top: row, right: column + 1, bottom: row + 1 })
+    }
+  }
+
+  expect_as_modelled(scene, background, format, Settings { max_size }, protected_regions)
+}
+
 fn expect_as_modelled_with_any_settings(scene: Scene, max_size: Int) {
   format = sim.one_of(Format.all)
   protected_regions = List.filled_by(Sim.below(3), _ => random_rect(scene, 12, 12))
@@ -269,7 +303,7 @@ test "a few strays in even water never show in a fill" (max_size: MaxSize) {
   }
 
   // Each ring gets up to a twentieth of strays, either scattered or in a clump.
-  for change in scene.expected_changes(settings, []) {
+  for change in scene.expected_changes(settings) {
     (x, y) = sim.one_of(change.ring)
     is_clump = Sim.below(2) == 0
     places = change.ring.sorted_by(pixel => if is_clump {
@@ -327,9 +361,15 @@ fn expect_as_modelled(
     }
   }
 
-  changes = scene.expected_changes(settings, protected_regions)
+  found = scene.expected_changes(settings)
+  changes = found.filter(change => not change.reaches(protected_regions))
   expect after.size == scene.height and specks.size == changes.size
   for change in changes { expect specks.has(change.speck) }
+
+  // A speck that reaches a protected region stays whole, whatever is filled beside it.
+  kept_whole = Set.of(
+    found.filter(change => change.reaches(protected_regions)).flat_map(change => change.core)
+  )
 
   // For each change and colour, these are the water's levels from the least to the greatest.
   limits = changes.map(change => {
@@ -346,7 +386,7 @@ fn expect_as_modelled(
       if holds(change.speck.bounds, (x, y)) and change.painted.has((x, y)) { painters.push(index) }
     }
 
-    if painters.is_empty() {
+    if painters.is_empty() or kept_whole.has((x, y)) {
       expect now == was
       continue
     }
@@ -361,7 +401,7 @@ fn expect_as_modelled(
 
     // The pixel is just what the speck that ends lowest would make it by itself. A tie is open.
     expect painters.any(painter => {
-      painters.all(other => changes[other].last_row <= changes[painter].last_row)
+      painters.all(other => changes[other].last_row() <= changes[painter].last_row())
         and now == alone[painter][y - changes[painter].speck.bounds.top].chunk(x, format.pixel_size)
     })
   }
