@@ -26,7 +26,7 @@
 - Where more than a twentieth of a ring is over 18 levels off, that's texture, and the fill draws on all of it.
 - A round white spot on a smooth dark animal is filled, unless it's protected.
 - A blob at an edge is judged by the part of it, and of its ring, that's in the photograph.
-- A speck whose bounds touch a protected region stays whole, and isn't listed. Water in a protected region may still be read to fill a speck nearby.
+- A speck whose bounds touch a protected region stays whole, and isn't listed. A neighbour's fill goes around the octagon of its bright pixels, though it may cover its glow. Water in a protected region may still be read to fill a speck nearby.
 - A protected region may reach beyond the photograph. One that's empty or inside out is refused.
 - Specks are judged and filled from the original pixels. Where two fills overlap, the speck whose bright pixels end lower is painted last, wherever its glow ends. If they end in the same row, either may be.
 - The same photograph, settings and regions always give the same bytes.

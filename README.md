@@ -65,10 +65,10 @@ Proved, for every photograph, setting and region that's accepted:
 - **A valid row is always taken.** Unless memory runs out, `push` ends and doesn't throw. No index or sum goes out of range, and the rows that a speck needs are still held when it's judged. A row is refused only if it has the wrong size or comes after the last, and that changes nothing.
 - **Every row comes out once, in order,** just `delay()` rows late, and all are out when the last has been pushed.
 - **A pixel is unchanged** unless it's inside the bounds of a speck that has been listed, with its row or an earlier one. Alpha never changes.
-- **No pixel in a protected region is changed.**
+- **No pixel in a protected region is changed.** Once a speck is found to touch one, no fill changes its bright pixels either.
 - **A speck is one whole shape.** Its bright pixels are connected, and no other bright pixel touches them, so it's never just a branch of something that joins farther down. That whole shape is within `max_size` and `min_area`, the listed area is its area, and the listed bounds hold it. Deciding which pixels are bright is only tested.
 - **A fill stays within the colours of its water.** Each red, green, blue or gray value that changes is between the least and the greatest of some original pixels in that speck's ring. None of those is the speck's own, or more than 3 pixels outside its bounds. That they leave out strays and other dots is only tested.
-- **Only a narrow band is kept between pushes,** however tall the photograph is. The table has the limits. They count things and not bytes, and the last two are far above what a real photograph needs.
+- **Only a narrow band is kept between pushes,** however tall the photograph is. The table has the limits. They count things and not bytes, and the last three are far above what a real photograph needs.
 
 | What's kept | At most |
 |-|-|
@@ -78,6 +78,7 @@ Proved, for every photograph, setting and region that's accepted:
 | Unfinished blobs | Half the width, rounded up |
 | Dots that are waiting to be judged | The width × `delay()` |
 | Fills, each dropped when its last row is out | Twice the width × `delay()` |
+| Specks that touch a protected region, dropped likewise | Twice the width × `delay()` |
 
 A library that found no specks would keep those promises too. The rest is only tested:
 - That the right specks are listed, once each, with the right bounds, and which fill is on top where two overlap. Random scenes are compared with a slow model that sees the whole photograph, in all six formats, with `max_size` up to 48 and widths up to 332. The largest `max_size` has one test, from C++.

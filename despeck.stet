@@ -1,6 +1,6 @@
 // Finds and fills the bright specks in an underwater photograph, one row at a time.
 
-import ./src/band { Band, CleanRow, blobs_of, changes_only, shows_water, spares }
+import ./src/band { Band, CleanRow, blobs_of, changes_only, keeps_whole, shows_water, spares }
 import ./src/blobs { blobs_fit, is_none_of }
 import ./src/finder { Finder }
 import ./src/photo { Photo, Rect }
@@ -22,6 +22,7 @@ pub type Remover { finder: Finder, band: Band }
   // **A blob whose branches join farther down is judged as one shape.** Band says that each listed
   // speck has one of these patches, and Blob that its pixels are connected.
   claim every patch in @band.accepted { @finder.has_found(patch.speck, patch.blob) }
+  claim every patch in @band.refused { @finder.has_found(patch.speck, patch.blob) }
   claim every method {
     @band.photo == old @band.photo and @band.protected_regions == old @band.protected_regions
   }
@@ -79,6 +80,9 @@ export fn Remover.push(edit self, pixels: [u8]) -> List<CleanRow> fails BadRow {
   }
 
   claim if succeeds { @band.patches.size <= 2 * photo.width * @delay() } by { patches_fit(self) }
+  claim if succeeds { @band.spared.size <= 2 * photo.width * @delay() } by {
+    spared_blobs_fit(self)
+  }
 
   // **Pixels outside the listed specks are unchanged.**
   claim if succeeds {
@@ -91,6 +95,13 @@ export fn Remover.push(edit self, pixels: [u8]) -> List<CleanRow> fails BadRow {
   claim if succeeds {
     every row in result {
       spares(row, @band.pushed[row.y], pixel_size, @band.protected_regions)
+    }
+  }
+
+  // **A speck that reaches a protected region stays whole,** whatever is filled beside it.
+  claim if succeeds {
+    every row in result {
+      keeps_whole(row.pixels, row.y, @band.pushed[row.y], pixel_size, blobs_of(@band.refused))
     }
   }
 
@@ -109,6 +120,7 @@ export fn Remover.push(edit self, pixels: [u8]) -> List<CleanRow> fails BadRow {
   spec found = patches
   for done, patch in take patches {
     invariant every next in found[done..] { is_none_of(next.blob, blobs_of(@band.accepted)) }
+    invariant every next in found[done..] { is_none_of(next.blob, blobs_of(@band.refused)) }
 
     prove every later in done + 1..found.size {
       blobs_of(found)[later].first_pixel() != blobs_of(found)[done].first_pixel()
@@ -128,4 +140,12 @@ proof fn patches_fit(remover: Remover) {
   delay = remover.delay()
   prove every patch in band.patches { remover.finder.has_found(patch.speck, patch.blob) }
   blobs_fit(blobs_of(band.patches), band.photo.width, band.released - delay, band.released + delay)
+}
+
+proof fn spared_blobs_fit(remover: Remover) {
+  claim remover.band.spared.size <= 2 * remover.band.photo.width * remover.delay()
+
+  band = remover.band
+  delay = remover.delay()
+  blobs_fit(band.spared, band.photo.width, band.released - delay, band.released + delay)
 }

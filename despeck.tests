@@ -247,7 +247,7 @@ test "where two fills overlap, the speck whose bright pixels end lower is on top
   expect large_alone.specks.map(speck => speck.bounds.bottom) == [40]
   expect small_alone.specks.map(speck => speck.bounds.bottom) == [39]
 
-  // Both fills cover these pixels.
+  // Both fills cover these pixels, and neither speck's bright pixels do.
   expect column_24(clean(scene)) == column_24(small_alone)
   expect column_24(large_alone) != column_24(small_alone)
   expect column_24(large_alone) != column_24(Cleaned { rows: scene.rows(:rgb8), specks: [] })
@@ -256,7 +256,7 @@ test "where two fills overlap, the speck whose bright pixels end lower is on top
 fn pixel_at(x: Int, y: Int) -> Rect { Rect { left: x, top: y, right: x + 1, bottom: y + 1 } }
 
 fn column_24(cleaned: Cleaned) -> List<[u16; 3]> {
-  cleaned.rows[32..37].map(row => Format.rgb8.colour_at(row, 24))
+  cleaned.rows[33..37].map(row => Format.rgb8.colour_at(row, 24))
 }
 
 test "a speck is left whole if one pixel of its bounds is protected" {

@@ -18,7 +18,7 @@ pub data CleanRow {
   specks: List<Speck>,
 }
 
-pub data Patch { speck: Speck, fill: Fill, blob: ProofOnly<Blob> }
+pub data Patch { speck: Speck, fill: Fill, blob: Blob }
 
 // Says that its water is some of the original pixels of the ring around its blob. None is the
 // blob's own, and none is more than 3 pixels outside the listed bounds.
@@ -43,11 +43,15 @@ pub type Band {
   rows: Deque<List<u8>> = Deque(),
   // The patches that have rows still to paint.
   pub readonly patches: List<Patch> = [],
+  // The blobs of the specks that reach a protected region, and have rows still to go out.
+  pub readonly spared: List<Blob> = [],
   // Every row that has come in, and every speck that has gone out with a row.
   pub readonly pushed: ProofOnly<List<List<u8>>> = proof_only([]),
   pub readonly listed: ProofOnly<List<Speck>> = proof_only([]),
   // Every patch that has been kept for painting.
   pub readonly accepted: ProofOnly<List<Patch>> = proof_only([]),
+  // Every patch that has reached a protected region.
+  pub readonly refused: ProofOnly<List<Patch>> = proof_only([]),
 }
   claim every patch in @patches {
     any each in @accepted { identical(each, patch) }
@@ -55,6 +59,17 @@ pub type Band {
   // A blob has one patch at most, which is dropped as soon as its last row has gone out.
   claim are_distinct(blobs_of(@patches))
   claim every patch in @patches { patch.speck.bounds.bottom > @released }
+  // A refused patch's blob is spared once, for just as long as it has rows to go out.
+  claim every patch in @refused {
+    patch.blob.outline.rows.end <= @released or any blob in @spared { identical(blob, patch.blob) }
+  }
+  claim every blob in @spared {
+    any patch in @refused { identical(blob, patch.blob) }
+  }
+  claim are_distinct(@spared)
+  claim every blob in @spared {
+    blob.outline.rows.end > @released and blob.outline.columns.end <= @photo.width
+  }
   claim every speck in @listed {
     any patch in @accepted { patch.speck == speck }
   }
@@ -87,6 +102,14 @@ pub spec fn spares(row: CleanRow, original: [u8], pixel_size: Int, regions: [Rec
   row.pixels.size == original.size and every at in 0..original.size {
     row.pixels[at] == original[at]
       or every region in regions { not holds(region, at / pixel_size, row.y) }
+  }
+}
+
+// Says that a row is the same as the one that came in wherever it's in one of these blobs'
+// outlines.
+pub spec fn keeps_whole(row: [u8], y: Int, original: [u8], pixel_size: Int, blobs: [Blob]) -> Bool {
+  row.size == original.size and every at in 0..original.size {
+    row[at] == original[at] or every blob in blobs { not blob.outline.holds(at / pixel_size, y, 0) }
   }
 }
 
@@ -134,17 +157,30 @@ pub fn Band.add_row(edit self, pixels: [u8]) {
 }
 
 // Keeps a patch for painting, unless it reaches a protected region. Then none of it is painted,
-// since half a speck looks worse than a whole one.
+// since half a speck looks worse than a whole one, and no other patch may paint over its blob.
 pub fn Band.offer(edit self, take patch: Patch) {
   require patch.speck.bounds.top >= @released
   proved require @photo.contains(patch.speck.bounds) and patch.is_filled_from(@photo, @pushed)
+  proved require patch.blob.outline.rows.start >= @released
+    and patch.blob.outline.columns.end <= @photo.width
   proved require is_none_of(patch.blob, blobs_of(@accepted))
+    and is_none_of(patch.blob, blobs_of(@refused))
   claim never panics
-  claim identical(@accepted, old @accepted) or identical(@accepted, old @accepted + [patch])
-  claim identical(self, Band { ..old self, patches: @patches, accepted: @accepted })
+  claim if @protected_regions.any(region => region.overlaps(patch.speck.bounds)) {
+    identical(self, Band { ..old self, spared: @spared, refused: @refused })
+      and identical(@refused, old @refused + [patch])
+  } else {
+    identical(self, Band { ..old self, patches: @patches, accepted: @accepted })
+      and identical(@accepted, old @accepted + [patch])
+  }
 
   prove is_none_of(patch.blob, blobs_of(@patches))
-  if @protected_regions.any(region => region.overlaps(patch.speck.bounds)) { return }
+  if @protected_regions.any(region => region.overlaps(patch.speck.bounds)) {
+    @refused = proof_only(@refused + [patch])
+    @spared.push(patch.blob)
+    return
+  }
+
   @accepted = proof_only(@accepted + [patch])
   @patches.push(patch)
 }
@@ -166,7 +202,11 @@ pub fn Band.release_all_but(edit self, held_back: Size) -> List<CleanRow> {
     spares(row, @pushed[row.y], @photo.format.pixel_size, @protected_regions)
   }
 
-  claim identical(@accepted, old @accepted)
+  claim identical(@accepted, old @accepted) and identical(@refused, old @refused)
+  claim every row in result {
+    keeps_whole(row.pixels, row.y, @pushed[row.y], @photo.format.pixel_size, blobs_of(@refused))
+  }
+
   claim every row in result {
     shows_water(row.pixels, row.y, @pushed[row.y], @photo.format, @accepted)
   }
@@ -189,18 +229,28 @@ fn Band.release(edit self) -> CleanRow {
   claim @pushed == old @pushed and @listed == old @listed + result.specks
   claim changes_only(result, @pushed[result.y], @photo.format.pixel_size, @listed)
   claim spares(result, @pushed[result.y], @photo.format.pixel_size, @protected_regions)
-  claim identical(@accepted, old @accepted)
+  claim identical(@accepted, old @accepted) and identical(@refused, old @refused)
+  claim keeps_whole(
+    result.pixels,
+    result.y,
+    @pushed[result.y],
+    @photo.format.pixel_size,
+    blobs_of(@refused),
+  )
   claim shows_water(result.pixels, result.y, @pushed[result.y], @photo.format, @accepted)
 
   y = @released
-  var pixels = @rows.pop_front() else panic("a row is only released after it has come in")
+  original = @rows.pop_front() else panic("a row is only released after it has come in")
+  var pixels = original
   paint(edit pixels, y, @photo.format, @patches)
+  restore(edit pixels, original, y, @photo.format, @spared)
   specks =
     @patches.filter_map(patch => if patch.speck.bounds.top == y { patch.speck } else { none })
 
   @released += 1
   @listed = proof_only(@listed + specks)
   @patches.retain(patch => patch.speck.bounds.bottom > y + 1)
+  @spared.retain(blob => blob.outline.rows.end > y + 1)
   CleanRow { y, pixels, specks }
 }
 
@@ -244,6 +294,32 @@ fn paint(edit pixels: [u8], y: Int, format: Format, patches: [Patch]) {
       bounds.left * pixel_size,
       bounds.right * pixel_size,
     )
+  }
+}
+
+// Puts back the original pixels in each blob's outline.
+fn restore(edit pixels: [u8], original: [u8], y: Int, format: Format, blobs: [Blob]) {
+  proved require 0 <= y < longest_side and pixels.size == original.size
+  proved require every blob in blobs { blob.outline.columns.end * format.pixel_size <= pixels.size }
+  claim never panics
+  claim keeps_whole(pixels, y, original, format.pixel_size, blobs)
+  claim every at in 0..pixels.size { pixels[at] == (old pixels)[at] or pixels[at] == original[at] }
+  claim every x: Int {
+    every index in 0..4 {
+      format.sample_at(pixels, x, index) == format.sample_at(old pixels, x, index)
+        or format.sample_at(pixels, x, index) == format.sample_at(original, x, index)
+    }
+  }
+
+  for blob in blobs {
+    columns = blob.outline.columns_at(y)
+    if columns.size() == 0 { continue }
+
+    (from, to) = (columns.start * format.pixel_size, columns.end * format.pixel_size)
+    spec before = pixels
+    pixels[from..to].copy_from(original[from..to])
+    proof samples_of_a_stretch(format, before, pixels, columns.start, columns.end, from, to)
+    proof samples_of_a_stretch(format, original, original, columns.start, columns.end, from, to)
   }
 }
 

@@ -173,7 +173,7 @@ pub fn Finder.push(edit self, band: Band) -> List<Patch> {
     ring = @dot_map.ring_around(footprint, band)
     if judge.floats_in_water(dot, ring, @photo.format, @settings) {
       fill = Fill.new(footprint, ring.samples, @photo.format)
-      patch = Patch { speck: judge.describe(dot, @photo), fill, blob: proof_only(dot) }
+      patch = Patch { speck: judge.describe(dot, @photo), fill, blob: dot }
 
       // These two keep the loop's proof short.
       prove patch.is_filled_from(@photo, band.pushed)
