@@ -394,3 +394,13 @@ test "a fill has the water's grain, and not a stray's" {
   mean = middle.sum() / F64(middle.size)
   expect (middle.sum(level => (level - mean).powi(2)) / F64(middle.size)).sqrt() >= 1.5
 }
+
+test "a sunbeam in smooth water leaves no dots in a fill" {
+  // The beam runs diagonally through the speck. No pixel is over a level from the one beside it.
+  scene = speck_in((x, y) => gray(80 + max(15 - (x + y - 120).abs() / 2, 0)), gray(230))
+  levels = fill_of(scene.rows(:gray8), :gray8).map(pixel => Int(pixel.colour[0]))
+
+  // The corners of the bounds aren't filled, so this only looks at the rows and columns between.
+  middle = List.filled_by(34 * 34, at => (10 + at / 34) * 55 + 10 + at % 34)
+  expect (middle.map(at => (levels[at + 1] - levels[at]).abs()).max() else 0) <= 3
+}
