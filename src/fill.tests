@@ -1,3 +1,4 @@
+import math { tau }
 import random
 import sim
 
@@ -151,6 +152,30 @@ test "up to a twentieth of strays don't show in a fill, whatever the gradient an
   // scrap that's far from that strip from water with another gradient.
   if grain > 0 and is_one_strip(water) { return }
   expect painted(samples) == painted(water)
+}
+
+// In pixels, from one crest of a ripple of light to the next.
+type Wavelength = Int where 20 <= it <= 200
+type Degrees = Int where 0 <= it < 360
+
+test "smooth water gives a smooth fill, however its light curves" (
+  wavelength: Wavelength,
+  direction: Degrees,
+  phase: Degrees,
+) {
+  // At its steepest, the water changes by one level for each pixel.
+  radius = F64(wavelength) / tau
+  angle = F64(direction).to_radians()
+  levels = painted(random_ring((x, y) => {
+    along = F64(x) * angle.cos() + F64(y) * angle.sin()
+    (128.0 + radius * (along / radius + F64(phase).to_radians()).sin()).to_int_clamped(0, 255)
+  }))
+
+  // The slope and the rounding can each add a level to a step, and each pixel's grain one more.
+  for at, level in levels {
+    if at % 20 > 0 { expect (level - levels[at - 1]).abs() <= 4 }
+    if at >= 20 { expect (level - levels[at - 20]).abs() <= 4 }
+  }
 }
 
 test "texture is kept, if over a twentieth of the ring has it" {
