@@ -21,6 +21,7 @@
 - A blob's diameter is the longest of its width, its height and its two diagonal extents.
 - A fill covers the octagon around a blob, grown by a glow of 2 pixels plus a third of the blob's width or height, whichever is larger. The listed bounds are the rectangle around that, cut to the photograph.
 - The ring is the 3 pixels outside the glow. It leaves out the octagon and glow of any other blob that has a speck's size and roundness. If less than a third of it remains, the blob is left.
+- A fill has one gradient, so a sunbeam or a ripple of light doesn't carry on across it. Its grain comes from the steps between neighbouring pixels of the ring, so smooth water gives a smooth fill.
 - Strays count when a speck is judged, and are only left out of its fill. The twentieth is of the ring's pixels that remain, strays included.
 - Grain can hide part of a stray's 16 levels. So in uneven water, a fill also leaves out a pixel that's 8 to 15 levels off and well clear of the grain. It never leaves out more than a twentieth of the ring.
 - Where more than a twentieth of a ring is over 18 levels off, that's texture, and the fill draws on all of it.

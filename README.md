@@ -82,7 +82,7 @@ Proved, for every photograph, setting and region that's accepted:
 
 A library that found no specks would keep those promises too. The rest is only tested:
 - That the right specks are listed, once each, with the right bounds, and which fill is on top where two overlap. Random scenes are compared with a slow model that sees the whole photograph, in all six formats, with `max_size` up to 48 and widths up to 332. The largest `max_size` has one test, from C++.
-- That a fill follows its water's gradient and grain.
+- That a fill follows its water's gradient and grain, and is smooth in smooth water, even where the light curves.
 - That up to a twentieth of strays don't show in a fill, on even, sloping and grainy water. Grainy water that other dots have hidden all but one strip of is the exception, and NOTES.md says why.
 - How well it works. In a made-up dive, 98% of the spoiled pixels in the water are mended, and 0.03% of the subject's are visibly harmed. It hasn't been tried on real photographs.
 - The bytes in each format's pixel, time and memory, and all of the C++.

@@ -53,13 +53,20 @@ pub fn Fill.new(footprint: Outline, ring: [Sample], format: Format) -> Fill {
   }
 }
 
-// Grain is taken from the step between one sample and the next, less the plane's own step. Its
-// distance from the plane would also count any broad glow, and scatter that over the patch. A step
-// has the noise of two pixels, so it's scaled down to that of one.
+// Grain is taken from the step between a sample and its neighbour, less the plane's own step. Its
+// distance from the plane would also count any broad glow, and scatter that over the patch, and so
+// would a step across the speck. A step has the noise of two pixels, so it's scaled down to that of
+// one.
 fn measure_grains(samples: [Sample], planes: Planes) -> List<[F32; 3]> {
-  List.filled_by(samples.size, index => {
-    from = samples[index]
-    to = samples[if index + 1 < samples.size { index + 1 } else { 0 }]
+  proved require samples.size > 0
+  claim 0 < result.size <= samples.size
+
+  var grains = List<[F32; 3]>()
+  grains.reserve(samples.size)
+  for index in 1..samples.size {
+    (from, to) = (samples[index - 1], samples[index])
+    if (to.x - from.x).abs() + (to.y - from.y).abs() != 1 { continue }
+
     offset = Offset { x: F64(to.x - from.x), y: F64(to.y - from.y) }
     var grain = [F32(0); 3]
     for colour, plane in planes.colours {
@@ -68,8 +75,12 @@ fn measure_grains(samples: [Sample], planes: Planes) -> List<[F32; 3]> {
       grain[colour] = F32((step - expected) / F64(2).sqrt())
     }
 
-    grain
-  })
+    grains.push(grain)
+  }
+
+  // Lone pixels of water show no grain.
+  if grains.is_empty() { grains.push([F32(0); 3]) }
+  grains
 }
 
 // Paints the footprint's part of `pixels`, which are row y's from the column `left` on.

@@ -82,6 +82,11 @@ test "the fill has as much grain as the water" {
   expect 3.5 < (F64(levels.sum(level => (level - 100).pow(2))) / 400.0).sqrt() < 4.5
 }
 
+test "water in which no two pixels are neighbours still gives its gradient" {
+  lone = ring((x, _) => 100 + x).filter(sample => sample.x % 2 == 0 and sample.y % 2 == 0)
+  expect painted(lone) == List.filled_by(400, at => 100 + at % 20)
+}
+
 test "a fill is never brighter or darker than its water" (first: u16, rest: [(i8, i8, u16)]) {
   var samples: List<Sample> = [Sample { x: -1, y: 0, colour: [first; 3] }]
   for (x, y, level) in rest { samples.push(Sample { x, y, colour: [level; 3] }) }
