@@ -22,10 +22,10 @@ DOTTED = picture("P5", 255, b"\x40", b"\xf0")
 
 
 class CleanPpm(unittest.TestCase):
-    def run_on(self, contents, *arguments):
+    def run_on(self, contents, *arguments, name="in"):
         """Returns the finished process, and the files that it left."""
         with tempfile.TemporaryDirectory() as folder:
-            Path(folder, "in").write_bytes(contents)
+            Path(folder, name).write_bytes(contents)
             process = subprocess.run([PROGRAM, *arguments], cwd=folder, capture_output=True, text=True)
             return process, {path.name: path.read_bytes() for path in Path(folder).iterdir()}
 
@@ -43,6 +43,10 @@ class CleanPpm(unittest.TestCase):
     def test_a_file_with_a_comment_is_cleaned_in_place(self):
         _, files = self.run_on(DOTTED.replace(b"P5\n", b"P5\n# dive 12\n"), "in", "in")
         self.assertEqual(files, {"in": WATER})
+
+    def test_the_input_survives_whatever_its_name(self):
+        process, files = self.run_on(DOTTED, "out.partial", "out", name="out.partial")
+        self.assertEqual((process.returncode, files), (0, {"out.partial": DOTTED, "out": WATER}))
 
     def test_options_keep_the_dot(self):
         for options in ["--protect 15 0 30 6", "--max-size 2", "--min-area 10", "--min-roundness 79", "--min-contrast 200"]:
