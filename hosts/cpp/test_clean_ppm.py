@@ -20,14 +20,37 @@ def picture(magic, max_value, water, dot=None):
 WATER = picture("P5", 255, b"\x40")
 DOTTED = picture("P5", 255, b"\x40", b"\xf0")
 
+# Its 40,000 changes are more than a pipe holds.
+CLOUD = b"P5\n2000 2000\n255\n" + ((b"\xf0" * 2 + b"\x40" * 8) * 400 + b"\x40" * 16000) * 200
+NO_CLOUD = CLOUD.replace(b"\xf0", b"\x40")
+
+
+def files_in(folder):
+    return {path.name: path.read_bytes() for path in folder.iterdir()}
+
 
 class CleanPpm(unittest.TestCase):
+    def new_folder(self, **files):
+        folder = tempfile.TemporaryDirectory()
+        self.addCleanup(folder.cleanup)
+        for name, contents in files.items():
+            Path(folder.name, name).write_bytes(contents)
+        return Path(folder.name)
+
+    def run_in(self, folder, *arguments):
+        return subprocess.run([PROGRAM, *arguments], cwd=folder, capture_output=True, text=True, timeout=60)
+
+    def start_on_cloud(self, folder):
+        """Returns a process that has begun to write "out", and can't finish until its list is read."""
+        process = subprocess.Popen([PROGRAM, "cloud", "out"], cwd=folder, stdout=subprocess.PIPE)
+        self.addCleanup(process.kill)
+        self.assertEqual(process.stdout.readline().decode(), HEADING)
+        return process
+
     def run_on(self, contents, *arguments, name="in"):
         """Returns the finished process, and the files that it left."""
-        with tempfile.TemporaryDirectory() as folder:
-            Path(folder, name).write_bytes(contents)
-            process = subprocess.run([PROGRAM, *arguments], cwd=folder, capture_output=True, text=True)
-            return process, {path.name: path.read_bytes() for path in Path(folder).iterdir()}
+        folder = self.new_folder(**{name: contents})
+        return self.run_in(folder, *arguments), files_in(folder)
 
     def test_each_kind_of_file_is_cleaned(self):
         for magic, max_value, water, dot in [
@@ -47,6 +70,33 @@ class CleanPpm(unittest.TestCase):
     def test_the_input_survives_whatever_its_name(self):
         process, files = self.run_on(DOTTED, "out.partial", "out", name="out.partial")
         self.assertEqual((process.returncode, files), (0, {"out.partial": DOTTED, "out": WATER}))
+
+    def test_no_file_but_the_output_changes(self):
+        # Each killed run leaves its scratch file, so the next one finds that name in use.
+        folder = self.new_folder(cloud=CLOUD, dotted=DOTTED, other=b"another photograph")
+        for is_link in [False, True, False]:
+            before = files_in(folder)
+            process = self.start_on_cloud(folder)
+            process.kill()
+            process.communicate()
+            (scratch,) = files_in(folder).keys() - before.keys()
+            if is_link:
+                (folder / scratch).unlink()
+                (folder / scratch).symlink_to("other")
+
+            before = files_in(folder)
+            self.assertEqual(self.run_in(folder, "dotted", "out").returncode, 0)
+            self.assertTrue(files_in(folder) == {**before, "out": WATER})
+
+    def test_two_runs_at_once_each_write_a_whole_photograph(self):
+        folder = self.new_folder(cloud=CLOUD, dotted=DOTTED)
+        slow = self.start_on_cloud(folder)
+        self.assertEqual(self.run_in(folder, "dotted", "out").returncode, 0)
+        self.assertTrue((folder / "out").read_bytes() == WATER)
+
+        slow.communicate(timeout=60)
+        self.assertEqual(slow.returncode, 0)
+        self.assertTrue(files_in(folder) == {"cloud": CLOUD, "dotted": DOTTED, "out": NO_CLOUD})
 
     def test_options_keep_the_dot(self):
         for options in ["--protect 15 0 30 6", "--max-size 2", "--min-area 10", "--min-roundness 79", "--min-contrast 200"]:
