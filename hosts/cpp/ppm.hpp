@@ -2,10 +2,13 @@
 #pragma once
 
 #include <cctype>
+#include <cerrno>
+#include <cstdio>
 #include <filesystem>
 #include <fstream>
 #include <limits>
 #include <string>
+#include <utility>
 #include <vector>
 
 #include "despeck.hpp"
@@ -69,42 +72,65 @@ class Reader {
   std::vector<uint8_t> row_;
 };
 
-// Writes to PATH.partial, and only `finish` renames that to PATH. So an error never leaves half a
+// A new file beside PATH, which only `finish` renames to PATH. So an error never leaves half a
 // photograph, and PATH may be the file that's being read.
-class Writer {
+class PartialFile {
  public:
-  Writer(const std::string &path, const despeck::Photo &photo)
-      : path_(path), partial_path_(path + ".partial"), file_(partial_path_, std::ios::binary), format_(photo.format) {
-    file_ << (is_gray(format_) ? "P5\n" : "P6\n") << photo.width << ' ' << photo.height << '\n'
-          << (is_16_bit(format_) ? "65535\n" : "255\n");
-    check();
+  explicit PartialFile(const std::string &path) : path_(path) {
+    // "x" opens nothing that's there already, which could be the input, a link or another run's file.
+    for (int64_t number = 0; !file_; number++) {
+      partial_path_ = path + ".partial" + (number == 0 ? "" : std::to_string(number));
+      file_ = std::fopen(partial_path_.c_str(), "wbx");
+      if (!file_ && errno != EEXIST) fail();
+    }
   }
 
-  ~Writer() {
-    std::error_code ignored;
-    std::filesystem::remove(partial_path_, ignored);
+  PartialFile(const PartialFile &) = delete;
+  PartialFile &operator=(const PartialFile &) = delete;
+
+  ~PartialFile() {
+    if (file_) std::fclose(file_);
+    // After the rename, another run may have taken the name.
+    if (!is_finished_) std::remove(partial_path_.c_str());
+  }
+
+  void write(const void *bytes, size_t size) {
+    if (std::fwrite(bytes, 1, size, file_) != size) fail();
+  }
+
+  void finish() {
+    if (std::fclose(std::exchange(file_, nullptr)) != 0) fail();
+    std::filesystem::rename(partial_path_, path_);
+    is_finished_ = true;
+  }
+
+ private:
+  [[noreturn]] void fail() const { throw std::runtime_error(path_ + " can't be written"); }
+
+  std::string path_, partial_path_;
+  std::FILE *file_ = nullptr;
+  bool is_finished_ = false;
+};
+
+// Nothing is written to `path` itself until `finish`.
+class Writer {
+ public:
+  Writer(const std::string &path, const despeck::Photo &photo) : file_(path), format_(photo.format) {
+    const std::string header = (is_gray(format_) ? "P5\n" : "P6\n") + std::to_string(photo.width) + ' ' +
+                               std::to_string(photo.height) + (is_16_bit(format_) ? "\n65535\n" : "\n255\n");
+    file_.write(header.data(), header.size());
   }
 
   void write_row(std::span<const uint8_t> pixels) {
     row_.assign(pixels.begin(), pixels.end());
     if (is_16_bit(format_)) swap_byte_pairs(row_);
-    file_.write(reinterpret_cast<const char *>(row_.data()), row_.size());
-    check();
+    file_.write(row_.data(), row_.size());
   }
 
-  void finish() {
-    file_.close();
-    check();
-    std::filesystem::rename(partial_path_, path_);
-  }
+  void finish() { file_.finish(); }
 
  private:
-  void check() const {
-    if (!file_) throw std::runtime_error(path_ + " can't be written");
-  }
-
-  std::string path_, partial_path_;
-  std::ofstream file_;
+  PartialFile file_;
   despeck::Format format_;
   std::vector<uint8_t> row_;
 };
