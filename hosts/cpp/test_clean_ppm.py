@@ -98,6 +98,10 @@ class CleanPpm(unittest.TestCase):
         self.assertEqual(slow.returncode, 0)
         self.assertTrue(files_in(folder) == {"cloud": CLOUD, "dotted": DOTTED, "out": NO_CLOUD})
 
+    def test_a_second_picture_in_the_file_is_not_lost(self):
+        process, files = self.run_on(DOTTED + WATER, "in", "in")
+        self.assertEqual((process.returncode, files), (1, {"in": DOTTED + WATER}))
+
     def test_options_keep_the_dot(self):
         for options in ["--protect 15 0 30 6", "--max-size 2", "--min-area 10", "--min-roundness 79", "--min-contrast 200"]:
             process, files = self.run_on(DOTTED, *options.split(), "in", "out")
