@@ -1,5 +1,6 @@
 """Runs the built clean_ppm on small files. Its path is the first argument."""
 
+import itertools
 import os
 import subprocess
 import sys
@@ -101,6 +102,21 @@ class CleanPpm(unittest.TestCase):
     def test_a_second_picture_in_the_file_is_not_lost(self):
         process, files = self.run_on(DOTTED + WATER, "in", "in")
         self.assertEqual((process.returncode, files), (1, {"in": DOTTED + WATER}))
+
+    def test_a_file_is_refused_unless_all_of_it_is_cleaned(self):
+        # Each sample of this water is a space, which mustn't pass for blanks after the picture.
+        for (magic, max_value, size), line_end, rest in itertools.product(
+            [("P5", 255, 1), ("P5", 65535, 2), ("P6", 255, 3), ("P6", 65535, 6)],
+            [b"\n", b"\r", b"\r\n"],
+            [b"", b"\n", b" \r\n", b"\0", b"\n" + WATER],
+        ):
+            water = picture(magic, max_value, b" " * size)
+            contents = water.replace(b"\n", line_end) + rest
+            process, files = self.run_on(contents, "in", "in")
+            if line_end != b"\r\n" and not rest.strip():
+                self.assertEqual((process.returncode, files), (0, {"in": water}))
+            else:
+                self.assertEqual((process.returncode, files), (1, {"in": contents}))
 
     def test_options_keep_the_dot(self):
         for options in ["--protect 15 0 30 6", "--max-size 2", "--min-area 10", "--min-roundness 79", "--min-contrast 200"]:
