@@ -34,7 +34,10 @@ class Reader {
     photo_.height = read_number();
     const int64_t max_value = read_number();
     if (max_value != 255 && max_value != 65535) fail("has to have 8 or 16 bits in a sample");
-    if (!std::isspace(file_.get())) fail("has a damaged header");
+    const int separator = file_.get();
+    if (!std::isspace(separator)) fail("has a damaged header");
+    const std::streamoff start = file_.tellg();
+    const bool ends_in_cr_lf = separator == '\r' && file_.peek() == '\n';
 
     const bool gray = magic[1] == '5', deep = max_value == 65535;
     photo_.format = gray ? (deep ? despeck_Format_gray16 : despeck_Format_gray8)
@@ -42,9 +45,19 @@ class Reader {
 
     // This comes first, so that a damaged header can't ask for gigabytes of memory.
     const uintmax_t pixel_size = (gray ? 1 : 3) * (deep ? 2 : 1);
-    const uintmax_t pixels_in_file = (std::filesystem::file_size(path) - file_.tellg()) / pixel_size;
+    const uintmax_t pixels_in_file = (std::filesystem::file_size(path) - start) / pixel_size;
     if (pixels_in_file / photo_.width < static_cast<uintmax_t>(photo_.height)) fail("is cut short");
     row_.resize(photo_.width * pixel_size);
+
+    // One byte ends the header, so the LF of a CR LF is a sample. If that leaves a byte over, it wasn't
+    // meant as one, and every colour would be out of place.
+    file_.seekg(start + row_.size() * photo_.height);
+    if (ends_in_cr_lf && file_.peek() != EOF) fail("has a header that ends in CR LF");
+
+    // Only one picture is written, so cleaning in place would lose any other.
+    if (!(file_ >> std::ws).eof()) fail("has more in it than one picture");
+    file_.clear();
+    file_.seekg(start);
   }
 
   const despeck::Photo &photo() const { return photo_; }

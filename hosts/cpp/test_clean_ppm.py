@@ -128,6 +128,9 @@ class CleanPpm(unittest.TestCase):
             (b"", "isn't a binary PPM or PGM file"),
             (DOTTED[:-1], "is cut short"),
             (b"P6 4000000000 4000000000 255\n", "is cut short"),
+            (b"P5 1 1 255\r", "is cut short"),
+            (DOTTED + WATER, "has more in it than one picture"),
+            (DOTTED.replace(b"\n", b"\r\n"), "has a header that ends in CR LF"),
             (b"P5 0 1 255\n", "has a damaged header"),
             (b"P5 1 1 4095\nab", "has to have 8 or 16 bits in a sample"),
         ]:
