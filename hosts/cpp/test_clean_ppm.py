@@ -9,6 +9,7 @@ import unittest
 from pathlib import Path
 
 PROGRAM = os.path.abspath(sys.argv.pop(1))
+os.umask(0o022)
 HEADING = "left,top,right,bottom,area,roundness\n"
 
 
@@ -117,6 +118,12 @@ class CleanPpm(unittest.TestCase):
                 self.assertEqual((process.returncode, files), (0, {"in": water}))
             else:
                 self.assertEqual((process.returncode, files), (1, {"in": contents}))
+
+    def test_a_private_photograph_stays_private(self):
+        folder = self.new_folder(dive=DOTTED)
+        (folder / "dive").chmod(0o600)
+        self.run_in(folder, "dive", "dive")
+        self.assertEqual((files_in(folder), (folder / "dive").stat().st_mode & 0o777), ({"dive": WATER}, 0o600))
 
     def test_options_keep_the_dot(self):
         for options in ["--protect 15 0 30 6", "--max-size 2", "--min-area 10", "--min-roundness 79", "--min-contrast 200"]:
