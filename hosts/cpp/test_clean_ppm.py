@@ -125,6 +125,24 @@ class CleanPpm(unittest.TestCase):
         self.run_in(folder, "dive", "dive")
         self.assertEqual((files_in(folder), (folder / "dive").stat().st_mode & 0o777), ({"dive": WATER}, 0o600))
 
+    def test_the_output_keeps_its_kind_and_its_permissions(self):
+        def file_with(mode):
+            return lambda path: (path.touch(), path.chmod(mode))
+
+        for make, exit_code in [
+            *[(file_with(mode), 0) for mode in [0o400, 0o600, 0o640, 0o666, 0o755]],
+            (lambda path: path.symlink_to("in"), 1),
+            (lambda path: path.symlink_to("missing"), 1),
+            (os.mkfifo, 1),
+            (os.mkdir, 1),
+        ]:
+            folder = self.new_folder(**{"in": DOTTED})
+            make(folder / "out")
+            mode = (folder / "out").lstat().st_mode
+            process = self.run_in(folder, "in", "out")
+            self.assertEqual((process.returncode, (folder / "out").lstat().st_mode), (exit_code, mode))
+            self.assertEqual((sorted(os.listdir(folder)), (folder / "in").read_bytes()), (["in", "out"], DOTTED))
+
     def test_options_keep_the_dot(self):
         for options in ["--protect 15 0 30 6", "--max-size 2", "--min-area 10", "--min-roundness 79", "--min-contrast 200"]:
             process, files = self.run_on(DOTTED, *options.split(), "in", "out")
