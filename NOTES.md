@@ -32,5 +32,6 @@
 - Specks are judged and filled from the original pixels. Where two fills overlap, the speck whose bright pixels end lower is painted last, wherever its glow ends. If they end in the same row, either may be.
 - The same photograph, settings and regions always give the same bytes.
 - `clean_ppm` writes OUT.partial and renames it at the end, so OUT may be the input. If that name is in use, it adds a number. A run that's killed leaves its partial file.
+- An OUT that exists keeps its permissions. One that's a link, or anything else but a plain file, is refused.
 - `clean_ppm` refuses a file that has anything but blanks after its picture, or whose header ends in CR LF.
 - `clean_ppm` exits with 2 for bad arguments, and 1 for any other error.

@@ -90,12 +90,21 @@ class Reader {
 class PartialFile {
  public:
   explicit PartialFile(const std::string &path) : path_(path) {
+    // The rename would put a plain file in the place of a link, a pipe or a device.
+    const std::filesystem::file_status earlier = std::filesystem::symlink_status(path);
+    if (exists(earlier) && !is_regular_file(earlier)) throw std::runtime_error(path + " isn't a plain file");
+
     // "x" opens nothing that's there already, which could be the input, a link or another run's file.
     for (int64_t number = 0; !file_; number++) {
       partial_path_ = path + ".partial" + (number == 0 ? "" : std::to_string(number));
       file_ = std::fopen(partial_path_.c_str(), "wbx");
       if (!file_ && errno != EEXIST) fail();
     }
+
+    // This fails on a camera's card, and on any other disk whose files have no permissions to keep.
+    std::error_code ignored;
+    const std::filesystem::perms permissions = earlier.permissions() & std::filesystem::perms::all;
+    if (exists(earlier)) std::filesystem::permissions(partial_path_, permissions, ignored);
   }
 
   PartialFile(const PartialFile &) = delete;
