@@ -143,6 +143,13 @@ class CleanPpm(unittest.TestCase):
             self.assertEqual((process.returncode, (folder / "out").lstat().st_mode), (exit_code, mode))
             self.assertEqual((sorted(os.listdir(folder)), (folder / "in").read_bytes()), (["in", "out"], DOTTED))
 
+    def test_nothing_is_written_if_the_list_of_changes_cant_be(self):
+        for redirection in [">&-", "<&- >&-", "<&- >&- 2>&-", ">/dev/full"]:
+            folder = self.new_folder(dive=DOTTED)
+            command = ["sh", "-c", f'"$0" dive dive {redirection}', PROGRAM]
+            process = subprocess.run(command, cwd=folder, capture_output=True)
+            self.assertEqual((process.returncode, files_in(folder)), (1, {"dive": DOTTED}))
+
     def test_options_keep_the_dot(self):
         for options in ["--protect 15 0 30 6", "--max-size 2", "--min-area 10", "--min-roundness 79", "--min-contrast 200"]:
             process, files = self.run_on(DOTTED, *options.split(), "in", "out")
