@@ -1,4 +1,7 @@
 // A small caller: cleans one PPM or PGM file, and prints the list of changes as CSV.
+#include <fcntl.h>
+#include <unistd.h>
+
 #include <charconv>
 #include <iostream>
 #include <map>
@@ -20,6 +23,9 @@ struct Job {
 };
 
 void clean(const Job &job) {
+  // If standard output is closed, the photograph's file could take its number, and get the list too.
+  if (fcntl(STDOUT_FILENO, F_GETFD) == -1) throw std::runtime_error("the list of changes can't be written");
+
   ppm::Reader in(job.paths[0]);
   despeck::Remover remover(in.photo(), job.settings, job.protected_regions);
   ppm::Writer out(job.paths[1], in.photo());
