@@ -127,6 +127,13 @@ test "dark grain on a scrap of the ring doesn't let the planes tilt towards a br
   expect without_strays(ring, :gray8) == ring[1..]
 }
 
+test "a stray is found in water that's as uneven as it can be without more strays" {
+  // A quarter of this water is 15 levels off.
+  var ring = water(is_in_ring, (x, y) => [100, 115, 100, 100, 100, 85, 100, 100][(x + 3 * y) % 8])
+  ring[0].colour = [each(u16(20), 200); 3]
+  expect not without_strays(ring, :gray8).has(ring[0])
+}
+
 test "rough water is kept whole" {
   var rng = random.new(each(0..20))
   ring = water(is_in_ring, (_, _) => (100.0 + 12.0 * rng.normal()).to_int_clamped(0, 255))
