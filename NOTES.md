@@ -1,12 +1,14 @@
 # Notes
 
 ## Open questions about the spec
-- **What is "the water there", where other dots hide most of a ring?** Here it's the plane that fits the rest of the ring. If that's one grainy strip, its gradient is uncertain. Faint strays on a far scrap of the ring can then pass for water and tint the fill, or water there can pass for strays and flatten it. That's rare, and it doesn't happen on even water.
+- **What is "the water there", where other dots hide most of a ring?** Here it's the plane that fits the rest of the ring. If that's one grainy strip, its gradient is uncertain. Faint strays on a far scrap of the ring can then pass for water and tint the fill, or water there can pass for strays and flatten it. It showed in 3 of 107,000 random rings of that kind, once by 16 levels, and it doesn't happen on water with no gradient or grain. The alternative is to leave such a speck.
+- **May a fill erase a thin line or a tiny animal in its glow?** Here it does, if the ring is still calm. An antenna one pixel wide and 60 levels brighter than the water, 5 pixels from a speck of 31, loses 39 pixels of its length. The alternative is to leave such a speck, which lists fewer.
+- **Should every dot that's left stay whole?** Here that's only so for a speck that touches a protected region. A dot that's left because its ring is rough or hidden can be partly or wholly covered by a neighbour's fill. Keeping those whole would leave more dots in a cloud.
 
 ## Rules that must always hold
 1. Every row comes out once, in order.
 2. Pixels outside the listed specks are unchanged.
-3. Protected regions are never touched.
+3. Protected regions are never touched, and a speck that touches one stays whole.
 4. A blob whose branches join farther down is judged as one shape.
 5. Only a narrow band of rows is held, with its blobs and fills, however tall the photograph is.
 6. A speck is filled from the water around it, and never with a colour brighter or darker than that water.
@@ -27,7 +29,7 @@
 - Where more than a twentieth of a ring is over 18 levels off, that's texture, and the fill draws on all of it.
 - A round white spot on a smooth dark animal is filled, unless it's protected.
 - A blob at an edge is judged by the part of it, and of its ring, that's in the photograph.
-- A speck whose bounds touch a protected region stays whole, and isn't listed. A neighbour's fill goes around the octagon of its bright pixels, though it may cover its glow. Water in a protected region may still be read to fill a speck nearby.
+- A speck touches a protected region if its bounds do, and then it isn't listed. A neighbour's fill goes around the octagon of its bright pixels, though it may cover its glow. Water in a protected region may still be read to fill a speck nearby.
 - A protected region may reach beyond the photograph. One that's empty or inside out is refused.
 - Specks are judged and filled from the original pixels. Where two fills overlap, the speck whose bright pixels end lower is painted last, wherever its glow ends. If they end in the same row, either may be.
 - The same photograph, settings and regions always give the same bytes.

@@ -57,7 +57,7 @@ A pixel is bright if it stands out from the mean of the square around it. Bright
 
 A *stray* is a pixel of the ring that differs from the water there by 16 levels or more, up or down, in any colour, such as a tiny particle or the tip of a fin. Where strays are a twentieth of the ring's water or less, they don't show in the fill, as dots or as a tint. Beyond a twentieth they can't be told from texture, and may be copied into the fill as grain. A stray that no fill covers stays as it is.
 
-Specks over or beside the subject mostly stay, and so do clumps that aren't round. A glint on a smooth patch of reef, or a white spot on a smooth blue or black fish, can pass for a speck, so protect what matters. [NOTES.md](NOTES.md) has the finer rules.
+Specks over or beside the subject mostly stay, and so do clumps that aren't round. A glint on a smooth patch of reef, or a white spot on a smooth blue or black fish, can pass for a speck, and a fill can cut a faint antenna that passes close by. So protect what matters. [NOTES.md](NOTES.md) has the finer rules.
 
 ## What's proved and what's tested
 
