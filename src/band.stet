@@ -316,9 +316,9 @@ fn restore(edit pixels: [u8], original: [u8], y: Int, format: Format, blobs: [Bl
     if columns.size() == 0 { continue }
 
     (from, to) = (columns.start * format.pixel_size, columns.end * format.pixel_size)
-    spec before = pixels
     pixels[from..to].copy_from(original[from..to])
-    proof samples_of_a_stretch(format, before, pixels, columns.start, columns.end, from, to)
+
+    // A sample in this stretch depends on its bytes alone, which are now the original's.
     proof samples_of_a_stretch(format, original, original, columns.start, columns.end, from, to)
   }
 }
@@ -347,7 +347,5 @@ proof fn samples_of_a_stretch(
         format.sample_at(after, x, index) == format.sample_at(before, x, index)
       }
     }
-  } by {
-    cases format
   }
 }

@@ -140,6 +140,7 @@ fn add_up(values: [u32], edit totals: [u32]) {
 
   var total: u32 = 0
   for x in 0..values.size {
+    // This is the true sum so far, wrapped to 32 bits.
     invariant total == values[..x].sum() % (1 << 32)
 
     total = total +% values[x]
