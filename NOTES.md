@@ -1,39 +1,43 @@
 # Notes
 
 ## Open questions about the spec
-- **What is "the water there", where other dots hide most of a ring?** Here it's the plane that fits the rest of the ring. If that's one grainy strip, its gradient is uncertain. Faint strays on a far scrap of the ring can then pass for water and tint the fill, or water there can pass for strays and flatten it. It showed in 3 of 107,000 random rings of that kind, once by 16 levels, and it doesn't happen on water with no gradient or grain. The alternative is to leave such a speck.
-- **May a fill erase a thin line or a tiny animal in its glow?** Here it does, if the ring is still calm. An antenna one pixel wide and 60 levels brighter than the water, 5 pixels from a speck of 31, loses 39 pixels of its length. The alternative is to leave such a speck, which lists fewer.
-- **Should every dot that's left stay whole?** Here that's only so for a speck that touches a protected region. A dot that's left because its ring is rough or hidden can be partly or wholly covered by a neighbour's fill. Keeping those whole would leave more dots in a cloud.
+None.
 
 ## Rules that must always hold
 1. Every row comes out once, in order.
 2. Pixels outside the listed specks are unchanged.
 3. Protected regions are never touched, and a speck that touches one stays whole.
 4. A blob whose branches join farther down is judged as one shape.
-5. Only a narrow band of rows is held, with its blobs and fills, however tall the photograph is.
+5. Only a narrow band of rows is held, with its mask, blobs and fills, however tall the photograph is.
 6. A speck is filled from the water around it, and never with a colour brighter or darker than that water.
 7. A fill never turns a few stray pixels into new dots. A few is a twentieth of the ring's water or less.
-8. A row of the right size is always taken, up to the photograph's last, unless memory runs out.
+8. A row of the right size, with no mask or one of the right size, is always taken, up to the photograph's last, unless memory runs out.
+9. A masked pixel is never changed.
+10. What's under the mask makes no difference outside it. Two photographs that differ only in masked pixels give the same list, and the same pixels everywhere else.
 
 ## Other rules
 - The delay is 3 × (`max_size` + `max_size` / 3) + 14 rows, with the division rounded down.
 - The photograph's height is given at the start. If the caller stops early, the rows that are still held never come out.
 - Brightness is (red + 2 × green + blue) / 4. A 16-bit photograph is judged by the high byte of each sample, and filled at its full depth.
-- The square that a pixel is compared with reaches `max_size` + 2 pixels each way, and is cut at the photograph's edges.
+- The square that a pixel is compared with reaches `max_size` + 2 pixels each way, and is cut at the photograph's edges. Its mean is that of its unmasked pixels.
 - A blob's diameter is the longest of its width, its height and its two diagonal extents.
 - A fill covers the octagon around a blob, grown by a glow of 2 pixels plus a third of the blob's width or height, whichever is larger. The listed bounds are the rectangle around that, cut to the photograph.
-- The ring is the 3 pixels outside the glow. It leaves out the octagon and glow of any other blob that has a speck's size and roundness. If less than a third of it remains, the blob is left.
+- The ring is the 3 pixels outside the glow. It leaves out masked pixels, and the octagon and glow of any other blob that has a speck's size and roundness. If less than a third of it remains, the blob is left.
 - A fill has one gradient, so a sunbeam or a ripple of light doesn't carry on across it. Its grain comes from the steps between neighbouring pixels of the ring, so smooth water gives a smooth fill.
 - Strays count when a speck is judged, and are only left out of its fill. The twentieth is of the ring's pixels that remain, strays included.
 - Grain can hide part of a stray's 16 levels. So in uneven water, a fill also leaves out a pixel that's 8 to 15 levels off and well clear of the grain. It never leaves out more than a twentieth of the ring.
 - Where more than a twentieth of a ring is over 18 levels off, that's texture, and the fill draws on all of it.
-- A round white spot on a smooth dark animal is filled, unless it's protected.
+- A round white spot on a smooth dark animal is filled, unless it's masked or protected.
 - A blob at an edge is judged by the part of it, and of its ring, that's in the photograph.
 - A speck touches a protected region if its bounds do, and then it isn't listed. A neighbour's fill goes around the octagon of its bright pixels, though it may cover its glow. Water in a protected region may still be read to fill a speck nearby.
+- A speck with a bright pixel next to a masked one, even at a corner, is treated as one that touches a protected region. Its octagon and its glow don't count for that. A dot there whose ring is rough or hidden isn't a speck, so a neighbour's fill may cover it.
+- An empty mask row has the wrong size, and doesn't stand for no mask.
 - A protected region may reach beyond the photograph. One that's empty or inside out is refused.
 - Specks are judged and filled from the original pixels. Where two fills overlap, the speck whose bright pixels end lower is painted last, wherever its glow ends. If they end in the same row, either may be.
-- The same photograph, settings and regions always give the same bytes.
+- The same photograph, mask, settings and regions always give the same bytes.
 - `clean_ppm` writes OUT.partial and renames it at the end, so OUT may be the input. If that name is in use, it adds a number. A run that's killed leaves its partial file.
 - An OUT that exists keeps its permissions. One that's a link, or anything else but a plain file, is refused.
 - `clean_ppm` refuses a file that has anything but blanks after its picture, or whose header ends in CR LF.
+- `clean_ppm` refuses a mask that's in colour, has another size, would be refused as a photograph, or is the same file as OUT by any name or link.
+- A second `--mask` is a bad argument. So is one with no file, which includes an empty name or one that begins with `--`.
 - `clean_ppm` exits with 2 for bad arguments, and 1 for any other error.

@@ -57,7 +57,12 @@ A pixel is bright if it stands out from the mean of the square around it. Bright
 
 A *stray* is a pixel of the ring that differs from the water there by 16 levels or more, up or down, in any colour, such as a tiny particle or the tip of a fin. Where strays are a twentieth of the ring's water or less, they don't show in the fill, as dots or as a tint. Beyond a twentieth they can't be told from texture, and may be copied into the fill as grain. A stray that no fill covers stays as it is.
 
-Specks over or beside the subject mostly stay, and so do clumps that aren't round. A glint on a smooth patch of reef, or a white spot on a smooth blue or black fish, can pass for a speck, and a fill can cut a faint antenna that passes close by. So protect what matters. [NOTES.md](NOTES.md) has the finer rules.
+Specks over or beside the subject mostly stay, and so do clumps that aren't round. A glint on a smooth patch of reef, or a white spot on a smooth blue or black fish, can pass for a speck. So protect what matters. [NOTES.md](NOTES.md) has the finer rules.
+
+A fill has three limits:
+- **A speck whose ring is one grainy strip is still filled.** Such a strip hardly shows the water's gradient. So faint strays on a far scrap of the ring can tint the fill, or water there can pass for strays and flatten it. That showed in 3 of 107,000 random rings of that kind, once by 16 levels.
+- **A fill may cut a thin line in its glow,** unless that's protected. An antenna one pixel wide and 60 levels brighter than the water, 5 pixels from a speck of 31, lost 39 pixels of its length.
+- **A dot that's left for its rough or hidden ring may be covered by a neighbour's fill,** in part or whole.
 
 ## What's proved and what's tested
 
@@ -83,7 +88,7 @@ Proved, for every photograph, setting and region that's accepted:
 A library that found no specks would keep those promises too. The rest is only tested:
 - That the right specks are listed, once each, with the right bounds, and which fill is on top where two overlap. Random scenes are compared with a slow model that sees the whole photograph, in all six formats, with `max_size` up to 48 and widths up to 332. The largest `max_size` has one test, from C++.
 - That a fill follows its water's gradient and grain, and is smooth in smooth water, even where the light curves.
-- That up to a twentieth of strays don't show in a fill, on even, sloping and grainy water. Grainy water that other dots have hidden all but one strip of is the exception, and NOTES.md says why.
+- That up to a twentieth of strays don't show in a fill, on even, sloping and grainy water. A ring that's one grainy strip is the exception, as said above.
 - How well it works. In a made-up dive, 98% of the spoiled pixels in the water are mended, and 0.03% of the subject's are visibly harmed. It hasn't been tried on real photographs.
 - The bytes in each format's pixel, time and memory, and all of the C++.
 
