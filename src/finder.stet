@@ -3,11 +3,12 @@
 import ./band { Band, Patch, blobs_of }
 import ./blobs { Blob, are_distinct, blobs_fit, is_none_of }
 import ./fill { Fill }
-import ./highlights { Highlighter, Radius }
+import ./highlights { Highlighter }
 import ./joiner { Joiner }
 import ./judge { Speck, describes, is_dot }
 import ./photo { Photo }
 import ./settings { Settings }
+import ./squares { Radius }
 import ./water { DotMap, ring_width }
 
 pub type Finder {
