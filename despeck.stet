@@ -1,6 +1,8 @@
 // Finds and fills the bright specks in an underwater photograph, one row at a time.
 
-import ./src/band { Band, CleanRow, blobs_of, changes_only, keeps_whole, shows_water, spares }
+import ./src/band {
+  Band, CleanRow, blobs_of, changes_only, keeps_masked, keeps_whole, shows_water, spares,
+}
 import ./src/blobs { blobs_fit, is_none_of }
 import ./src/finder { Finder }
 import ./src/photo { Photo, Rect }
@@ -49,7 +51,10 @@ export fn Remover.delay(self) -> Size { @finder.delay() }
 
 // Takes the next row down, and returns the rows that are now finished. That's none at first, then
 // one for each push, and all that are left when the photograph's last row is pushed.
-export fn Remover.push(edit self, pixels: [u8]) -> List<CleanRow> fails BadRow {
+//
+// The row's mask has one byte for each pixel, which is masked unless that's 0. A row with no mask
+// has nothing masked.
+export fn Remover.push(edit self, pixels: [u8], mask: [u8]? = none) -> List<CleanRow> fails BadRow {
   spec photo = old @band.photo
   spec pixel_size = photo.format.pixel_size
 
@@ -57,11 +62,18 @@ export fn Remover.push(edit self, pixels: [u8]) -> List<CleanRow> fails BadRow {
   claim never panics
   claim terminates
 
-  claim fails == (old @band.pushed.size == photo.height or pixels.size != photo.width * pixel_size)
+  claim fails
+    == (old @band.pushed.size == photo.height
+      or pixels.size != photo.width * pixel_size
+      or mask is some(bytes) and bytes.size != photo.width)
   claim if fails { identical(self, old self) }
 
   // The band's history is just what the caller has pushed and been told.
   claim if succeeds { @band.pushed == old @band.pushed + [pixels] }
+  claim if succeeds {
+    @band.pushed_masks == old @band.pushed_masks + [mask else []]
+  }
+
   claim if succeeds {
     @band.listed == old @band.listed + result.flat_map(row => row.specks)
   }
@@ -98,6 +110,13 @@ export fn Remover.push(edit self, pixels: [u8]) -> List<CleanRow> fails BadRow {
     }
   }
 
+  // **A masked pixel is never changed.**
+  claim if succeeds {
+    every row in result {
+      keeps_masked(row.pixels, @band.pushed[row.y], pixel_size, @band.pushed_masks[row.y])
+    }
+  }
+
   // **A speck that reaches a protected region stays whole,** whatever is filled beside it.
   claim if succeeds {
     every row in result {
@@ -114,8 +133,9 @@ export fn Remover.push(edit self, pixels: [u8]) -> List<CleanRow> fails BadRow {
 
   if @band.received() == @band.photo.height { fail :past_the_end }
   if pixels.size != @band.photo.row_size() { fail :wrong_size }
+  if mask is some(bytes) and bytes.size != @band.photo.width { fail :wrong_size }
 
-  @band.add_row(pixels)
+  @band.add_row(pixels, mask else [])
   patches = @finder.push(@band)
   spec found = patches
   for done, patch in take patches {

@@ -45,6 +45,14 @@ test "a row of the wrong size is refused, and can be pushed again" {
   expect remover.push([1, 2]).map(row => row.pixels) == [[1, 2]]
 }
 
+test "a mask of the wrong size is refused, even an empty one" {
+  var remover = Remover.new(Photo { width: 2, height: 1, format: :gray16 }, small, [])
+  expect remover.push([1, 2, 3, 4], List.filled(each(0, 1, 3, 4), u8(1))) fails :wrong_size
+  expect remover.push([1, 2], [0, 1]) fails :wrong_size
+  expect remover.push([1, 2, 3, 4], [0, 1]).map(row => row.pixels) == [[1, 2, 3, 4]]
+  expect remover.push([1, 2, 3, 4], [0, 1]) fails :past_the_end
+}
+
 test "a row after the last is refused" {
   var remover = gray_remover(1, 1)
   expect remover.push([7]).size == 1
@@ -61,13 +69,18 @@ fn clean(
   format: Format = :rgb8,
   protected_regions: [Rect] = [],
 ) -> Cleaned {
-  clean_rows(Remover.new(scene.photo(format), settings, protected_regions), scene.rows(format))
+  remover = Remover.new(scene.photo(format), settings, protected_regions)
+  clean_rows(remover, scene.rows(format), scene.masks)
 }
 
-fn clean_rows(take remover: Remover, rows: [List<u8>]) -> Cleaned {
+fn clean_rows(
+  take remover: Remover,
+  rows: [List<u8>],
+  masks: Map<Int, List<u8>> = Map(),
+) -> Cleaned {
   var cleaned = Cleaned { rows: [], specks: [] }
-  for pixels in rows {
-    for row in remover.push(pixels) {
+  for y, pixels in rows {
+    for row in remover.push(pixels, masks.get(y)) {
       expect row.y == cleaned.rows.size and row.specks.all(speck => speck.bounds.top == row.y)
       cleaned.rows.push(row.pixels)
       cleaned.specks.extend(row.specks)
@@ -403,4 +416,30 @@ test "a sunbeam in smooth water leaves no dots in a fill" {
   // The corners of the bounds aren't filled, so this only looks at the rows and columns between.
   middle = List.filled_by(34 * 34, at => (10 + at / 34) * 55 + 10 + at % 34)
   expect (middle.map(at => (levels[at + 1] - levels[at]).abs()).max() else 0) <= 3
+}
+
+const the_speck = Speck {
+  bounds: Rect { left: 50, top: 50, right: 71, bottom: 71 },
+  area: 81,
+  roundness: 85,
+}
+
+fn even_water() -> Scene { Scene.new(121, 121, gray(60)) }
+
+fn with_the_speck(take scene: Scene, level: Int = 220) -> Scene {
+  scene.circle(60, 60, 5, level)
+  scene
+}
+
+fn Scene.circle(edit self, centre_x: Int, centre_y: Int, radius: Int, level: Int) {
+  @paint(gray(level), (x, y) => (x - centre_x).pow(2) + (y - centre_y).pow(2) <= radius * radius)
+}
+
+test "a fill goes around a masked pixel in its glow, whatever the format and the mask's byte" {
+  format = each(Format.all)
+  var scene = even_water()
+  scene.colours[61][67] = gray(220)
+  scene.mask((x, y) => x == 67 and y == 61, byte: each(1, 128, 255))
+  expect clean(with_the_speck(scene), Settings.standard(), format)
+    == Cleaned { rows: scene.rows(format), specks: [the_speck] }
 }

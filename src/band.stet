@@ -7,6 +7,7 @@
 import ./blobs { Blob, are_distinct, is_none_of }
 import ./fill { Fill, is_within }
 import ./judge { Speck }
+import ./mask { is_masked, masks_any, masks_the_same }
 import ./photo { Format, Photo, Rect, longest_side }
 import ./water { Sample }
 
@@ -41,12 +42,15 @@ pub type Band {
   // The number of rows that have gone out, which is also the y of the oldest one that's held.
   pub readonly released: Size = 0,
   rows: Deque<List<u8>> = Deque(),
+  // The mask of each of those rows.
+  masks: Deque<List<u8>> = Deque(),
   // The patches that have rows still to paint.
   pub readonly patches: List<Patch> = [],
   // The blobs of the specks that reach a protected region, and have rows still to go out.
   pub readonly spared: List<Blob> = [],
-  // Every row that has come in, and every speck that has gone out with a row.
+  // Every row and mask that has come in, and every speck that has gone out with a row.
   pub readonly pushed: ProofOnly<List<List<u8>>> = proof_only([]),
+  pub readonly pushed_masks: ProofOnly<List<List<u8>>> = proof_only([]),
   pub readonly listed: ProofOnly<List<Speck>> = proof_only([]),
   // Every patch that has been kept for painting.
   pub readonly accepted: ProofOnly<List<Patch>> = proof_only([]),
@@ -78,6 +82,12 @@ pub type Band {
   claim @pushed.size <= @photo.height and every row in @rows { row.size == @photo.row_size() }
   claim every patch in @patches { @photo.contains(patch.speck.bounds) }
   claim every index in 0..@rows.size { @rows[index] == @pushed[@released + index] }
+  // The mask is held for just the same rows.
+  claim @masks.size == @rows.size and @pushed_masks.size == @pushed.size
+  claim every mask in @masks { mask.size == 0 or mask.size == @photo.width }
+  claim every index in 0..@masks.size {
+    masks_the_same(@masks[index], @pushed_masks[@released + index])
+  }
   claim every patch in @patches {
     patch.speck.bounds.top >= @released or @listed.has(patch.speck)
   }
@@ -102,6 +112,13 @@ pub spec fn spares(row: CleanRow, original: [u8], pixel_size: Int, regions: [Rec
   row.pixels.size == original.size and every at in 0..original.size {
     row.pixels[at] == original[at]
       or every region in regions { not holds(region, at / pixel_size, row.y) }
+  }
+}
+
+// Says that a row is the same as the one that came in wherever its mask isn't 0.
+pub spec fn keeps_masked(row: [u8], original: [u8], pixel_size: Int, mask: [u8]) -> Bool {
+  row.size == original.size and every at in 0..original.size {
+    row[at] == original[at] or at / pixel_size >= mask.size or mask[at / pixel_size] == 0
   }
 }
 
@@ -149,11 +166,14 @@ pub fn Band.row(self, y: Int) -> [u8] {
   @rows[y - @released]
 }
 
-pub fn Band.add_row(edit self, pixels: [u8]) {
+pub fn Band.add_row(edit self, pixels: [u8], mask: [u8]) {
   proved require @received() < @photo.height and pixels.size == @photo.row_size()
+  proved require mask.size == 0 or mask.size == @photo.width
 
   @rows.push_back(copy pixels)
+  @masks.push_back(if masks_any(mask) { copy mask } else { [] })
   @pushed = proof_only(@pushed + [pixels])
+  @pushed_masks = proof_only(@pushed_masks + [mask])
 }
 
 // Keeps a patch for painting, unless it reaches a protected region. Then none of it is painted,
@@ -189,6 +209,7 @@ pub fn Band.offer(edit self, take patch: Patch) {
 pub fn Band.release_all_but(edit self, held_back: Size) -> List<CleanRow> {
   claim never panics
   claim @pushed == old @pushed
+    and @pushed_masks == old @pushed_masks
     and @photo == old @photo
     and @protected_regions == old @protected_regions
   claim @released == old @released + result.size == max(old @released, @pushed.size - held_back)
@@ -200,6 +221,10 @@ pub fn Band.release_all_but(edit self, held_back: Size) -> List<CleanRow> {
 
   claim every row in result {
     spares(row, @pushed[row.y], @photo.format.pixel_size, @protected_regions)
+  }
+
+  claim every row in result {
+    keeps_masked(row.pixels, @pushed[row.y], @photo.format.pixel_size, @pushed_masks[row.y])
   }
 
   claim identical(@accepted, old @accepted) and identical(@refused, old @refused)
@@ -229,6 +254,12 @@ fn Band.release(edit self) -> CleanRow {
   claim @pushed == old @pushed and @listed == old @listed + result.specks
   claim changes_only(result, @pushed[result.y], @photo.format.pixel_size, @listed)
   claim spares(result, @pushed[result.y], @photo.format.pixel_size, @protected_regions)
+  claim keeps_masked(
+    result.pixels,
+    @pushed[result.y],
+    @photo.format.pixel_size,
+    @pushed_masks[result.y],
+  )
   claim identical(@accepted, old @accepted) and identical(@refused, old @refused)
   claim keeps_whole(
     result.pixels,
@@ -241,8 +272,10 @@ fn Band.release(edit self) -> CleanRow {
 
   y = @released
   original = @rows.pop_front() else panic("a row is only released after it has come in")
+  mask = @masks.pop_front() else panic("each row has a mask")
   var pixels = original
   paint(edit pixels, y, @photo.format, @patches)
+  restore_masked(edit pixels, original, y, @photo.format, @patches, mask)
   restore(edit pixels, original, y, @photo.format, @spared)
   specks =
     @patches.filter_map(patch => if patch.speck.bounds.top == y { patch.speck } else { none })
@@ -294,6 +327,35 @@ fn paint(edit pixels: [u8], y: Int, format: Format, patches: [Patch]) {
       bounds.left * pixel_size,
       bounds.right * pixel_size,
     )
+  }
+}
+
+// Puts back the masked pixels. It only looks where a patch may have painted, so a ragged mask costs
+// little more than a plain one.
+fn restore_masked(
+  edit pixels: [u8],
+  original: [u8],
+  y: Int,
+  format: Format,
+  patches: [Patch],
+  mask: [u8],
+) {
+  proved require pixels.size == original.size
+  proved require mask.size == 0 or mask.size * format.pixel_size == pixels.size
+  claim never panics
+
+  if mask.is_empty() { return }
+
+  for patch in patches {
+    bounds = patch.speck.bounds
+    if not bounds.top <= y < bounds.bottom { continue }
+
+    for x in bounds.left..bounds.right {
+      if not is_masked(mask, x) { continue }
+
+      (from, to) = (x * format.pixel_size, (x + 1) * format.pixel_size)
+      pixels[from..to].copy_from(original[from..to])
+    }
   }
 }
 

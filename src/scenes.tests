@@ -8,7 +8,13 @@ pub type Colour = [Int; 3]
 pub const water: Colour = [10, 70, 110]
 pub const white: Colour = [230, 235, 240]
 
-pub data Scene { width: Int, height: Int, colours: List<List<Colour>> }
+pub data Scene {
+  width: Int,
+  height: Int,
+  colours: List<List<Colour>>,
+  // The mask of each row that has one, by its y.
+  masks: Map<Int, List<u8>> = Map(),
+}
 
 pub fn Scene.new(width: Int, height: Int, background: Colour = water) -> Scene {
   Scene { width, height, colours: List.filled(height, List.filled(width, background)) }
@@ -18,6 +24,17 @@ pub fn Scene.paint(edit self, colour: Colour, is_inside: fn(Int, Int) -> Bool) {
   for y in 0..@height {
     for x in 0..@width {
       if is_inside(x, y) { @colours[y][x] = colour }
+    }
+  }
+}
+
+// A row only gets a mask if some pixel of it is masked.
+pub fn Scene.mask(edit self, is_inside: fn(Int, Int) -> Bool, byte: u8 = 255) {
+  for y in 0..@height {
+    for x in 0..@width {
+      if is_inside(x, y) {
+        @masks.get_or_insert_by(y, () => List.filled(@width, u8(0)))[x] = byte
+      }
     }
   }
 }

@@ -3,6 +3,7 @@
 
 #include <cstdint>
 #include <new>
+#include <optional>
 #include <span>
 #include <stdexcept>
 #include <utility>
@@ -46,14 +47,23 @@ class Remover {
   // Takes the next row down, and returns the rows that are now finished. The last push returns all
   // that are left. They're valid until the next push, or until the Remover is destroyed.
   //
-  // Throws std::invalid_argument for a row of the wrong size and std::out_of_range for a row after
-  // the last, and neither changes anything. After any other exception, the rows that were held are
-  // lost, and each later push throws std::runtime_error.
-  [[nodiscard]] std::span<const CleanRow> push(std::span<const uint8_t> row) {
+  // The row's mask has one byte for each pixel, in every format, and a pixel is masked unless its byte
+  // is 0. A row with no mask has nothing masked. Both are copied, so their buffers may be reused at once.
+  //
+  // Throws std::invalid_argument for a row or a mask of the wrong size and std::out_of_range for a row
+  // after the last, and neither changes anything. After any other exception, the rows that were held
+  // are lost, and each later push throws std::runtime_error.
+  [[nodiscard]] std::span<const CleanRow> push(std::span<const uint8_t> row,
+                                               std::optional<std::span<const uint8_t>> mask = std::nullopt) {
+    despeck_BytesOrNone mask_bytes{};
+    if (mask) mask_bytes = {.is_some = true, .value = {mask->data(), mask->size()}};
+
     despeck_CleanRowListOrBadRow result;
-    check(despeck_try_Remover_push(&memory_.heap, &remover_, {row.data(), row.size()}, &result));
+    check(despeck_try_Remover_push(&memory_.heap, &remover_, {row.data(), row.size()}, mask_bytes, &result));
     if (result.kind == despeck_CleanRowListOrBadRow_failed) {
-      if (result.failed == despeck_BadRow_wrong_size) throw std::invalid_argument("the row has the wrong size");
+      if (result.failed == despeck_BadRow_wrong_size) {
+        throw std::invalid_argument(row.size() != row_size() ? "the row has the wrong size" : "the mask row has the wrong size");
+      }
       throw std::out_of_range("the photograph's last row has already been pushed");
     }
 

@@ -40,6 +40,9 @@ void mistakes_are_refused() {
   const despeck::Photo photo{.width = 4, .height = 1, .format = despeck_Format_gray8};
   despeck::Remover remover(photo);
   expect(throws<std::invalid_argument>([&] { (void)remover.push(Bytes(3)); }), "a short row is refused");
+  for (size_t size : {0, 3, 5}) {
+    expect(throws<std::invalid_argument>([&] { (void)remover.push(Bytes(4), Bytes(size)); }), "a bad mask row is refused");
+  }
   expect(remover.push(Bytes(4)).size() == 1, "a refused row can be pushed again");
   expect(throws<std::out_of_range>([&] { (void)remover.push(Bytes(4)); }), "an extra row is refused");
 
@@ -102,6 +105,22 @@ void a_speck_is_filled_unless_it_is_protected() {
   expect(bounds.left == 7 && bounds.top == 17 && bounds.right == 16 && bounds.bottom == 26, "its bounds have its glow");
 }
 
+void a_mask_is_copied_from_its_buffer() {
+  // The dot is columns 10 to 12 of rows 20 to 22, and the dark pixel is in its glow.
+  const Bytes water(60, 70);
+  Bytes dot = water, dark_pixel = water, mask(60);
+  for (int x : {10, 11, 12}) dot[x] = 250;
+  dark_pixel[11] = 5;
+
+  despeck::Remover remover({60, 40, despeck_Format_gray8});
+  for (int y = 0; y < 40; y++) {
+    mask[11] = y == 18;
+    for (const auto &row : remover.push(y == 18 ? dark_pixel : 20 <= y && y < 23 ? dot : water, mask)) {
+      expect(std::ranges::equal(despeck::pixels(row), row.y == 18 ? dark_pixel : water), "only the masked pixel stays");
+    }
+  }
+}
+
 }  // namespace
 
 int main() {
@@ -109,4 +128,5 @@ int main() {
   mistakes_are_refused();
   each_setting_has_its_range();
   a_speck_is_filled_unless_it_is_protected();
+  a_mask_is_copied_from_its_buffer();
 }
