@@ -1,3 +1,5 @@
+import arrays
+import random
 import ./src/judge { Speck }
 import ./src/photo { Format }
 import ./src/scenes { Colour, Scene }
@@ -442,4 +444,107 @@ test "a fill goes around a masked pixel in its glow, whatever the format and the
   scene.mask((x, y) => x == 67 and y == 61, byte: each(1, 128, 255))
   expect clean(with_the_speck(scene), Settings.standard(), format)
     == Cleaned { rows: scene.rows(format), specks: [the_speck] }
+}
+
+fn clean_gray(scene: Scene, protected_regions: [Rect] = []) -> Cleaned {
+  clean(scene, Settings.standard(), :gray8, protected_regions)
+}
+
+fn unchanged(scene: Scene) -> Cleaned { Cleaned { rows: scene.rows(:gray8), specks: [] } }
+
+fn masked_fish() -> Scene {
+  var scene = even_water()
+  scene.paint(gray(10), (x, _) => x >= 68)
+  scene.circle(95, 60, 4, 220)
+  scene.mask((x, _) => x >= 68, byte: 1)
+  scene
+}
+
+test "a masked fish keeps its spot, and the speck beside it is filled" {
+  scene = with_the_speck(masked_fish())
+  expect clean_gray(scene) == Cleaned { rows: masked_fish().rows(:gray8), specks: [the_speck] }
+
+  // Without the mask it's the other way round.
+  expect clean_gray(Scene { ..scene, masks: Map() }).specks.map(speck => speck.area) == [49]
+}
+
+test "a protected region keeps its own rule beside a mask" {
+  scene = with_the_speck(masked_fish())
+  expect clean_gray(scene, [pixel_at(50, 50)]) == unchanged(scene)
+}
+
+test "a row that's refused for its mask changes nothing" {
+  scene = with_the_speck(masked_fish())
+  var remover = Remover.new(scene.photo(:gray8), Settings.standard(), [])
+  var rows = List<CleanRow>()
+  for y, pixels in scene.rows(:gray8) {
+    if y == 60 {
+      expect remover.push(pixels, List.filled(120, u8(255))) fails :wrong_size
+      expect remover.push(pixels, List.filled(122, u8(255))) fails :wrong_size
+    }
+
+    rows.append(remover.push(pixels, scene.masks.get(y)))
+  }
+
+  expect Cleaned { rows: rows.map(row => row.pixels), specks: rows.flat_map(row => row.specks) }
+    == clean_gray(scene)
+}
+
+test "a faint speck is filled the same, whatever is under the mask beside it" {
+  is_grainy = each(false, true)
+  water = speck_in(
+    (x, y) => gray(if is_grainy { 56 + (7 * x + 13 * y + x * y) % 9 } else { 60 }),
+    gray(80),
+    radius: 5,
+  )
+  var rng = random.new(1), outside = List<Cleaned>()
+  for (darkest, brightest) in [(10, 10), (250, 250), (0, 255)] {
+    var scene = copy water
+    scene.mask((x, _) => x >= 68)
+    for edit row in scene.colours {
+      for x in 68..121 { row[x] = gray(rng.between(darkest, brightest)) }
+    }
+
+    cleaned = clean_gray(scene)
+    for y, row in scene.rows(:gray8) { expect cleaned.rows[y][68..] == row[68..] }
+    outside.push(Cleaned { ..cleaned, rows: cleaned.rows.map(row => copy row[..68]) })
+  }
+
+  expect outside[0] == outside[1] and outside[0] == outside[2]
+  expect outside[0].specks == [the_speck]
+  if not is_grainy {
+    expect outside[0].rows == Scene.new(68, 121, gray(60)).rows(:gray8)
+  }
+}
+
+test "a speck is left if the mask leaves less than a third of its ring" {
+  // The first of these leaves 87 of the ring's 228 pixels, and the second 65.
+  (reach, is_filled) = each((9, true), (8, false))
+  var scene = with_the_speck(even_water())
+  scene.mask((x, y) => x > 60 + reach or (y - 60).abs() > reach)
+  filled = Cleaned { rows: even_water().rows(:gray8), specks: [the_speck] }
+  expect clean_gray(scene) == if is_filled { filled } else { unchanged(scene) }
+}
+
+// Returns the scene as 16-bit RGBA, with coral from row 68 down.
+fn over_red_coral(scene: Scene) -> List<List<u8>> {
+  List.filled_by(121, y => scene.colours[y].flat_map(colour => {
+    [red, green, blue] = if y >= 68 {
+      [60_000, 20_000, 5000]
+    } else {
+      arrays.map(colour, level => 257 * level)
+    }
+
+    [red, green, blue, 40_000].flat_map(sample => u16(sample).le_bytes()[..].list())
+  }))
+}
+
+test "rows with a mask may follow rows without one" {
+  var water = Scene.new(121, 121, [10, 80, 130])
+  water.mask((_, y) => y >= 68)
+  remover = Remover.new(water.photo(:rgba16), Settings.standard(), [])
+  rows = over_red_coral(with_the_speck(water, 240))
+  expect clean_rows(remover, rows, water.masks)
+    == Cleaned { rows: over_red_coral(water), specks: [the_speck] }
+  expect clean_rows(remover, rows).specks.is_empty()
 }

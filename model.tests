@@ -27,6 +27,10 @@ fn Scene.pixels_near(self, x: Int, y: Int, reach: Int) -> List<Pixel> {
 
 fn Scene.all_pixels(self) -> List<Pixel> { @pixels_near(0, 0, @width + @height) }
 
+fn Scene.is_masked(self, pixel: Pixel) -> Bool {
+  @masks.get(pixel.1) is some(mask) and mask[pixel.0] != 0
+}
+
 fn Scene.brightness(self, pixel: Pixel) -> Int {
   [red, green, blue] = @colours[pixel.1][pixel.0]
   (red + 2 * green + blue) / 4
@@ -38,19 +42,27 @@ fn Scene.outshines(self, pixels: [Pixel], others: [Pixel], contrast: Int) -> Boo
     >= others.sum(pixel => @brightness(pixel)) * pixels.size
 }
 
-fn Scene.bright_pixels(self, settings: Settings) -> List<Pixel> {
-  // Each of these is the total brightness above and to the left of a pixel's top left corner.
+// Returns the total of the unmasked pixels above and to the left of each pixel's top left corner.
+fn Scene.corner_totals(self, value_of: fn(Pixel) -> Int) -> List<List<Int>> {
   var totals = List.filled(@height + 1, List.filled(@width + 1, 0))
   for (x, y) in @all_pixels() {
-    totals[y + 1][x + 1] = totals[y][x + 1] + totals[y + 1][x] - totals[y][x] + @brightness((x, y))
+    value = if @is_masked((x, y)) { 0 } else { value_of((x, y)) }
+    totals[y + 1][x + 1] = totals[y][x + 1] + totals[y + 1][x] - totals[y][x] + value
   }
 
+  totals
+}
+
+fn Scene.bright_pixels(self, settings: Settings) -> List<Pixel> {
+  totals = @corner_totals(pixel => @brightness(pixel))
+  counts = @corner_totals(_ => 1)
   reach = settings.max_size + 2
   @all_pixels().filter(((x, y)) => {
     (left, right) = (max(x - reach, 0), min(x + reach + 1, @width))
     (top, bottom) = (max(y - reach, 0), min(y + reach + 1, @height))
     total = totals[bottom][right] - totals[bottom][left] - totals[top][right] + totals[top][left]
-    (@brightness((x, y)) - settings.min_contrast) * (right - left) * (bottom - top) >= total
+    count = counts[bottom][right] - counts[bottom][left] - counts[top][right] + counts[top][left]
+    not @is_masked((x, y)) and (@brightness((x, y)) - settings.min_contrast) * count >= total
   })
 }
 
@@ -104,7 +116,7 @@ fn Scene.octagon(self, blob: [Pixel], glow: Int, extra: Int = 0) -> List<Pixel> 
   pixels
 }
 
-// `core` is the octagon around the bright pixels, and `ring` leaves out what other dots cover.
+// `core` is the octagon around the bright pixels, and `ring` leaves out what's hidden or masked.
 data Change { speck: Speck, core: List<Pixel>, painted: Set<Pixel>, ring: List<Pixel> }
 
 fn Change.last_row(self) -> Int { extent(@core, 0, 1).1 }
@@ -130,7 +142,7 @@ fn Scene.expected_changes(self, settings: Settings) -> List<Change> {
   for dot in dots {
     painted = Set.of(@octagon(dot, glow_of(dot)))
     ring = @octagon(dot, glow_of(dot), 3).filter(pixel => not painted.has(pixel))
-    clear = ring.filter(pixel => not covered.has(pixel))
+    clear = ring.filter(pixel => not covered.has(pixel) and not @is_masked(pixel))
     if clear.is_empty() or clear.size * 3 < ring.size { continue }
     if not @outshines(dot, clear, settings.min_contrast) { continue }
 
@@ -236,6 +248,35 @@ test "so does one with large specks, which is taller than the delay" (max_size: 
   expect_as_modelled_with_any_settings(scene, max_size)
 }
 
+// Masks some blocks, solid or ragged, and some lone pixels. A few rows get a mask that's all 0.
+fn with_random_mask(take scene: Scene) -> Scene {
+  var rng = random.new(Sim.below(1 << 30))
+  for _ in 0..Sim.below(5) {
+    scene.masks[Sim.below(scene.height)] = List.filled(scene.width, u8(0))
+  }
+
+  for _ in 0..Sim.below(4) {
+    (block, share) = (random_rect(scene, 30, 40), sim.one_of([1.0, 1.0, 0.5, 0.1]))
+    scene.mask((x, y) => holds(block, (x, y)) and rng.chance(share), u8(1 + Sim.below(255)))
+  }
+
+  share = sim.one_of([0.002, 0.02])
+  scene.mask((_, _) => rng.chance(share))
+  scene
+}
+
+test "so does a photograph with a mask" (max_size: MaxSize) {
+  set_time_limit(300s)
+  scene = random_scene(1 + Sim.below(100), 1 + Sim.below(80), max_size)
+  expect_as_modelled_with_any_settings(with_random_mask(scene), max_size)
+}
+
+test "so does one with a mask and large specks" (max_size: LargeMaxSize) {
+  set_time_limit(300s)
+  scene = random_scene(1 + Sim.below(3 * max_size), 5 * max_size + 14, max_size)
+  expect_as_modelled_with_any_settings(with_random_mask(scene), max_size)
+}
+
 test "so does a huddle of specks, some of them protected" (max_size: LargeMaxSize) {
   set_time_limit(300s)
   format = sim.one_of(Format.all)
@@ -264,10 +305,8 @@ test "so does a huddle of specks, some of them protected" (max_size: LargeMaxSiz
   expect_as_modelled(scene, background, format, Settings { max_size }, protected_regions)
 }
 
-fn expect_as_modelled_with_any_settings(scene: Scene, max_size: Int) {
-  format = sim.one_of(Format.all)
-  protected_regions = List.filled_by(Sim.below(3), _ => random_rect(scene, 12, 12))
-  settings = Settings {
+fn random_settings(max_size: Int) -> Settings {
+  Settings {
     max_size,
     min_area: Sim.below(4),
     min_roundness: Sim.below(60),
@@ -275,7 +314,12 @@ fn expect_as_modelled_with_any_settings(scene: Scene, max_size: Int) {
     max_roughness: sim.one_of([3, 8, 30, 255]),
     max_redness: sim.one_of([0, 255]),
   }
+}
 
+fn expect_as_modelled_with_any_settings(scene: Scene, max_size: Int) {
+  format = sim.one_of(Format.all)
+  protected_regions = List.filled_by(Sim.below(3), _ => random_rect(scene, 12, 12))
+  settings = random_settings(max_size)
   colours = scene.colours.map(row => row.map(colour => as_stored(colour, format)))
   background = as_stored(scenes.water, format)
   expect_as_modelled(Scene { ..scene, colours }, background, format, settings, protected_regions)
@@ -286,7 +330,27 @@ fn as_stored(colour: Colour, format: Format) -> Colour {
   if format.colours == 1 { [colour[1]; 3] } else { colour }
 }
 
-test "a few strays in even water never show in a fill" (max_size: MaxSize) {
+test "what's under the mask makes no difference outside it" (max_size: MaxSize) {
+  set_time_limit(120s)
+  format = sim.one_of(Format.all)
+  scene = with_random_mask(random_scene(1 + Sim.below(100), 1 + Sim.below(80), max_size))
+  protected_regions = List.filled_by(Sim.below(3), _ => random_rect(scene, 12, 12))
+  remover = Remover.new(scene.photo(format), random_settings(max_size), protected_regions)
+  (after, specks) = push_all(remover, scene.rows(format), scene.masks)
+
+  // The other photograph has new bytes in each masked pixel, and they're all that differs after.
+  var other = scene.rows(format), expected = after, rng = random.new(Sim.below(1 << 30))
+  for (x, y) in scene.all_pixels().filter(pixel => scene.is_masked(pixel)) {
+    for at in x * format.pixel_size..(x + 1) * format.pixel_size {
+      other[y][at] = u8(rng.below(256))
+      expected[y][at] = other[y][at]
+    }
+  }
+
+  expect push_all(remover, other, scene.masks) == (expected, specks)
+}
+
+test "a few strays in even water never show in a fill" (max_size: MaxSize, has_mask: Bool) {
   set_time_limit(120s)
   format = sim.one_of(Format.all)
   background = random_colour(format, 170)
@@ -294,6 +358,8 @@ test "a few strays in even water never show in a fill" (max_size: MaxSize) {
   for _ in 0..1 + Sim.below(3) {
     scene.disc(Sim.below(scene.width), Sim.below(scene.height), Sim.below(4), [255; 3])
   }
+
+  if has_mask { scene = with_random_mask(scene) }
 
   settings = Settings {
     max_size,
@@ -352,15 +418,8 @@ fn expect_as_modelled(
     for at in 0..pixels.size by 2 { pixels[at] = u8(rng.below(256)) }
   }
 
-  var remover = Remover.new(scene.photo(format), settings, protected_regions)
-  var after = List<List<u8>>(), specks = List<Speck>()
-  for pixels in before {
-    for row in remover.push(pixels) {
-      after.push(row.pixels)
-      specks.extend(row.specks)
-    }
-  }
-
+  remover = Remover.new(scene.photo(format), settings, protected_regions)
+  (after, specks) = push_all(remover, before, scene.masks)
   found = scene.expected_changes(settings)
   changes = found.filter(change => not change.reaches(protected_regions))
   expect after.size == scene.height and specks.size == changes.size
@@ -386,7 +445,7 @@ fn expect_as_modelled(
       if holds(change.speck.bounds, (x, y)) and change.painted.has((x, y)) { painters.push(index) }
     }
 
-    if painters.is_empty() or kept_whole.has((x, y)) {
+    if painters.is_empty() or kept_whole.has((x, y)) or scene.is_masked((x, y)) {
       expect now == was
       continue
     }
@@ -405,6 +464,22 @@ fn expect_as_modelled(
         and now == alone[painter][y - changes[painter].speck.bounds.top].chunk(x, format.pixel_size)
     })
   }
+}
+
+fn push_all(
+  take remover: Remover,
+  rows: [List<u8>],
+  masks: Map<Int, List<u8>>,
+) -> (List<List<u8>>, List<Speck>) {
+  var after = List<List<u8>>(), specks = List<Speck>()
+  for y, pixels in rows {
+    for row in remover.push(pixels, masks.get(y)) {
+      after.push(row.pixels)
+      specks.extend(row.specks)
+    }
+  }
+
+  (after, specks)
 }
 
 // Returns the rows of a speck's bounds, with that speck alone filled from the original pixels.

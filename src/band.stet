@@ -22,11 +22,12 @@ pub data CleanRow {
 pub data Patch { speck: Speck, fill: Fill, blob: Blob }
 
 // Says that its water is some of the original pixels of the ring around its blob. None is the
-// blob's own, and none is more than 3 pixels outside the listed bounds.
-pub spec fn Patch.is_filled_from(self, photo: Photo, rows: [List<u8>]) -> Bool {
+// blob's own, none is masked, and none is more than 3 pixels outside the listed bounds.
+pub spec fn Patch.is_filled_from(self, photo: Photo, rows: [List<u8>], masks: [List<u8>]) -> Bool {
   @fill.format == photo.format
     and (every pixel in @blob.pixels { @fill.footprint.holds(pixel.x, pixel.y, 0) })
     and (every sample in @fill.water { sample.is_of_ring(@fill.footprint, photo, rows) })
+    and (every sample in @fill.water { sample.is_unmasked(masks) })
     and every sample in @fill.water { is_beside(@speck.bounds, sample) }
 }
 
@@ -77,7 +78,7 @@ pub type Band {
   claim every speck in @listed {
     any patch in @accepted { patch.speck == speck }
   }
-  claim every patch in @accepted { patch.is_filled_from(@photo, @pushed) }
+  claim every patch in @accepted { patch.is_filled_from(@photo, @pushed, @pushed_masks) }
   claim @pushed.size == @released + @rows.size
   claim @pushed.size <= @photo.height and every row in @rows { row.size == @photo.row_size() }
   claim every patch in @patches { @photo.contains(patch.speck.bounds) }
@@ -166,6 +167,16 @@ pub fn Band.row(self, y: Int) -> [u8] {
   @rows[y - @released]
 }
 
+// Returns the mask of a row that's still held. It's empty if nothing there is masked.
+pub fn Band.mask(self, y: Int) -> [u8] {
+  proved require @released <= y < @received()
+  claim never panics
+  claim masks_the_same(result, @pushed_masks[y])
+  claim result.size == 0 or result.size == @photo.width
+
+  @masks[y - @released]
+}
+
 pub fn Band.add_row(edit self, pixels: [u8], mask: [u8]) {
   proved require @received() < @photo.height and pixels.size == @photo.row_size()
   proved require mask.size == 0 or mask.size == @photo.width
@@ -180,7 +191,8 @@ pub fn Band.add_row(edit self, pixels: [u8], mask: [u8]) {
 // since half a speck looks worse than a whole one, and no other patch may paint over its blob.
 pub fn Band.offer(edit self, take patch: Patch) {
   require patch.speck.bounds.top >= @released
-  proved require @photo.contains(patch.speck.bounds) and patch.is_filled_from(@photo, @pushed)
+  proved require @photo.contains(patch.speck.bounds)
+    and patch.is_filled_from(@photo, @pushed, @pushed_masks)
   proved require patch.blob.outline.rows.start >= @released
     and patch.blob.outline.columns.end <= @photo.width
   proved require is_none_of(patch.blob, blobs_of(@accepted))

@@ -111,7 +111,7 @@ pub fn Finder.push(edit self, band: Band) -> List<Patch> {
   claim never panics
   claim @received() == old @received() + 1 and @is_up_to_date(band.released)
   claim @photo == old @photo and @settings == old @settings
-  claim every patch in result { patch.is_filled_from(@photo, band.pushed) }
+  claim every patch in result { patch.is_filled_from(@photo, band.pushed, band.pushed_masks) }
   claim every patch in result { @has_found(patch.speck, patch.blob) }
   claim are_distinct(blobs_of(result))
   claim every blob: Blob {
@@ -133,7 +133,7 @@ pub fn Finder.push(edit self, band: Band) -> List<Patch> {
   spec highest_end = old @joiner.received - wait_for_neighbours(@settings) + 1
 
   @dot_map.follow(band)
-  blobs = @join_row(band.row(band.received() - 1))
+  blobs = @join_row(band)
   for done, blob in blobs {
     invariant @dot_map.first_y == band.released and @dot_map.end_y() == band.received()
     invariant every dot in @dots { dot.outline.rows.end >= highest_end }
@@ -161,7 +161,10 @@ pub fn Finder.push(edit self, band: Band) -> List<Patch> {
     }
 
     invariant every patch in patches { @has_found(patch.speck, patch.blob) }
-    invariant every patch in patches { patch.is_filled_from(@photo, band.pushed) }
+    invariant every patch in patches {
+      patch.is_filled_from(@photo, band.pushed, band.pushed_masks)
+    }
+
     invariant are_distinct(blobs_of(patches))
     decreases @dots.size
 
@@ -177,7 +180,7 @@ pub fn Finder.push(edit self, band: Band) -> List<Patch> {
       patch = Patch { speck: judge.describe(dot, @photo), fill, blob: dot }
 
       // These two keep the loop's proof short.
-      prove patch.is_filled_from(@photo, band.pushed)
+      prove patch.is_filled_from(@photo, band.pushed, band.pushed_masks)
       prove @has_found(patch.speck, patch.blob)
       patches.push(patch)
     }
@@ -186,9 +189,10 @@ pub fn Finder.push(edit self, band: Band) -> List<Patch> {
   patches
 }
 
-// Returns the blobs that are newly finished.
-fn Finder.join_row(edit self, pixels: [u8]) -> List<Blob> {
-  proved require @received() < @photo.height and pixels.size == @photo.row_size()
+// Takes the band's last row, and returns the blobs that are newly finished.
+fn Finder.join_row(edit self, band: Band) -> List<Blob> {
+  proved require band.photo == @photo and band.received() == @received() + 1 <= @photo.height
+  proved require band.released == max(@received() - @delay(), 0)
   claim never panics
   claim identical(self, Finder { ..old self, highlighter: @highlighter, joiner: @joiner })
   claim @received() == old @received() + 1 and are_in_order(result) and are_distinct(result)
@@ -201,7 +205,8 @@ fn Finder.join_row(edit self, pixels: [u8]) -> List<Blob> {
   }
 
   var blobs = List<Blob>()
-  @highlighter.push(pixels, highlights => {
+  last_y = band.received() - 1
+  @highlighter.push(band.row(last_y), band.mask(last_y), highlights => {
     invariant every blob in blobs {
       @joiner.has_finished(blob) and blob.outline.rows.end >= old @joiner.received
     }

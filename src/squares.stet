@@ -14,21 +14,28 @@ pub type Squares {
   pub readonly radius: Radius,
   // No pixel has a greater value.
   pub readonly largest: u8,
-  // The rows that the squares cover.
+  // The rows that the squares cover. An empty one stands for zeros.
   pub readonly rows: Deque<List<u8>> = Deque(),
   // The sum of each column of those rows, with `radius` empty columns on each side.
   column_sums: List<u32>,
-  // This is scratch space for one row.
   running_totals: List<u32>,
+  // Whether the column sums have changed since they were last added up.
+  is_stale: Bool = true,
 }
   // It never keeps more than a square's height of rows.
   claim @rows.size <= 2 * @radius + 1
-  claim every row in @rows {
-    row.size == @width and every value in row { value <= @largest }
-  }
+  claim every row in @rows { is_row(row, @width, @largest) }
   claim @column_sums.size == @width + 2 * @radius
   claim @running_totals.size == @column_sums.size + 1 and @running_totals[0] == 0
   claim every at, sum in @column_sums { sum == column_sum(@rows.items(), at - @radius) }
+  claim @is_stale or every x in 0..@width {
+    @running_totals[x + 2 * @radius + 1] -% @running_totals[x]
+      <= @largest * widest_square * widest_square
+  }
+
+spec fn is_row(row: [u8], width: Int, largest: Int) -> Bool {
+  (row.size == 0 or row.size == width) and every value in row { value <= largest }
+}
 
 spec fn column_sum(rows: [List<u8>], x: Int) -> Int {
   claim 0 <= result <= 255 * rows.size
@@ -63,10 +70,14 @@ pub fn Squares.new(width: Side, radius: Radius, largest: u8) -> Squares {
 
 pub fn Squares.add_row(edit self, take row: List<u8>) {
   proved require @rows.size <= 2 * @radius
-  proved require row.size == @width and every value in row { value <= @largest }
+  proved require is_row(row, @width, @largest)
   claim never panics
 
-  add_to_columns(edit @column_sums[@radius..@radius + @width], row)
+  if not row.is_empty() {
+    add_to_columns(edit @column_sums[@radius..@radius + @width], row)
+    @is_stale = true
+  }
+
   @rows.push_back(row)
 }
 
@@ -75,7 +86,10 @@ pub fn Squares.drop_oldest_row(edit self) {
   claim never panics
 
   oldest = @rows.pop_front() else panic("a row is only dropped after it has been added")
-  subtract_from_columns(edit @column_sums[@radius..@radius + @width], oldest)
+  if not oldest.is_empty() {
+    subtract_from_columns(edit @column_sums[@radius..@radius + @width], oldest)
+    @is_stale = true
+  }
 }
 
 // Call this after adding or dropping rows, and before `totals`.
@@ -83,7 +97,10 @@ pub fn Squares.add_up(edit self) {
   claim never panics
   claim @totals().fit(@width, @largest)
 
+  if not @is_stale { return }
+
   accumulate(@column_sums, edit @running_totals[1..])
+  @is_stale = false
 
   prove every at, sum in @column_sums { sum <= @largest * widest_square } by {
     column_sum_fits(@rows.items(), at - @radius, @largest)

@@ -1,8 +1,9 @@
 // Samples the water in a ring around a blob. Backscatter comes in clouds, so the ring often crosses
-// other dots, and those are left out. Anything else that it crosses, such as a fin, is sampled, and
-// makes the water look rough.
+// other dots, and those are left out, as masked pixels are. Anything else that it crosses, such as
+// a fin, is sampled, and makes the water look rough.
 
 import ./band { Band }
+import ./mask { is_masked }
 import ./outline { Outline, Span }
 import ./photo { Photo, longest_side }
 
@@ -28,6 +29,10 @@ pub spec fn Sample.is_of_ring(self, footprint: Outline, photo: Photo, rows: [Lis
     and every index in 0..photo.format.colours {
       @colour[index] == photo.format.sample_at(rows[@y], @x, index)
     }
+}
+
+pub spec fn Sample.is_unmasked(self, masks: [List<u8>]) -> Bool {
+  0 <= @y < masks.size and not is_masked(masks[@y], @x)
 }
 
 // Says which pixels of the band are in the footprint of a blob that has a speck's shape.
@@ -83,6 +88,7 @@ pub fn DotMap.ring_around(self, footprint: Outline, band: Band) -> Ring {
   claim result.samples.size <= ring_limit
   claim every sample in result.samples { @photo.format.can_hold(sample.colour) }
   claim every sample in result.samples { sample.is_of_ring(footprint, @photo, band.pushed) }
+  claim every sample in result.samples { sample.is_unmasked(band.pushed_masks) }
 
   outer = footprint.grown(ring_width)
   rows = outer.rows.within(@photo.rows())
@@ -91,11 +97,12 @@ pub fn DotMap.ring_around(self, footprint: Outline, band: Band) -> Ring {
     invariant ring.samples.size <= ring.area <= 2006 * (y - rows.start)
 
     pixels = band.row(y)
+    mask = band.mask(y)
     is_dot = @rows[y - @first_y]
     for side in outer.columns_at(y).within(@photo.columns()).without(footprint.columns_at(y)) {
       ring.area += side.size()
       for x in side.start..side.end {
-        if is_dot[x] { continue }
+        if is_dot[x] or is_masked(mask, x) { continue }
         ring.samples.push(Sample { x, y, colour: @photo.format.colour_at(pixels, x) })
       }
     }
