@@ -117,7 +117,7 @@ export fn Remover.push(edit self, pixels: [u8], mask: [u8]? = none) -> List<Clea
     }
   }
 
-  // **A speck that reaches a protected region stays whole,** whatever is filled beside it.
+  // **A speck that touches a protected region or the mask stays whole,** whatever is filled nearby.
   claim if succeeds {
     every row in result {
       keeps_whole(row.pixels, row.y, @band.pushed[row.y], pixel_size, blobs_of(@band.refused))

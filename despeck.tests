@@ -548,3 +548,46 @@ test "rows with a mask may follow rows without one" {
     == Cleaned { rows: over_red_coral(water), specks: [the_speck] }
   expect clean_rows(remover, rows).specks.is_empty()
 }
+
+test "a speck that meets a masked pixel at a corner is left" {
+  var scene = with_the_speck(even_water())
+  scene.mask((x, y) => x == 66 and y == 61)
+  expect clean_gray(scene) == unchanged(scene)
+}
+
+test "a speck is left just if a bright pixel is next to the mask, even at an edge" {
+  (centre_x, centre_y) = each((3, 3), (15, 30), (26, 56))
+  (column, row) = (centre_x + each(-5..6), centre_y + each(-5..6))
+
+  // The disc is hollow, so its octagon holds pixels that are next to no bright one.
+  var scene = Scene.new(30, 60)
+  scene.disc(centre_x, centre_y, 3)
+  scene.block(
+    Rect { left: centre_x - 1, top: centre_y - 1, right: centre_x + 2, bottom: centre_y + 2 },
+    scenes.water,
+  )
+  scene.mask((x, y) => x == column and y == row)
+
+  var is_next = false
+  for y, colours in scene.colours {
+    for x, colour in colours {
+      distance = max((x - column).abs(), (y - row).abs())
+      if colour == scenes.white and distance == 1 { is_next = true }
+    }
+  }
+
+  is_masked = not scene.masks.is_empty()
+  expect clean(scene).specks.size == if is_masked and is_next { 0 } else { 1 }
+}
+
+test "a speck that touches the mask stays whole beside one that's filled" {
+  var kept = even_water()
+  kept.circle(47, 60, 3, 220)
+  kept.mask((x, y) => x == 43 and y == 60)
+  var scene = copy kept
+  scene.circle(60, 60, 8, 220)
+
+  bounds = Rect { left: 45, top: 45, right: 76, bottom: 76 }
+  expect clean_gray(scene)
+    == Cleaned { rows: kept.rows(:gray8), specks: [Speck { bounds, area: 197, roundness: 86 }] }
+}

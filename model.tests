@@ -117,19 +117,25 @@ fn Scene.octagon(self, blob: [Pixel], glow: Int, extra: Int = 0) -> List<Pixel> 
 }
 
 // `core` is the octagon around the bright pixels, and `ring` leaves out what's hidden or masked.
-data Change { speck: Speck, core: List<Pixel>, painted: Set<Pixel>, ring: List<Pixel> }
+data Change {
+  speck: Speck,
+  core: List<Pixel>,
+  painted: Set<Pixel>,
+  ring: List<Pixel>,
+  is_next_to_mask: Bool,
+}
 
 fn Change.last_row(self) -> Int { extent(@core, 0, 1).1 }
 
-fn Change.reaches(self, regions: [Rect]) -> Bool {
+fn Change.is_spared(self, regions: [Rect]) -> Bool {
   Rect { left, top, right, bottom } = @speck.bounds
-  regions.any(region => {
+  @is_next_to_mask or regions.any(region => {
     max(left, region.left) < min(right, region.right)
       and max(top, region.top) < min(bottom, region.bottom)
   })
 }
 
-// Returns the changes that there would be if nothing was protected.
+// Returns the changes that there would be if no speck was spared.
 fn Scene.expected_changes(self, settings: Settings) -> List<Change> {
   dots = @blobs(settings).filter(
     blob => size_of(blob) <= settings.max_size
@@ -157,6 +163,7 @@ fn Scene.expected_changes(self, settings: Settings) -> List<Change> {
       core: @octagon(dot, glow: 0),
       painted,
       ring: clear,
+      is_next_to_mask: dot.any(((x, y)) => @pixels_near(x, y, 1).any(pixel => @is_masked(pixel))),
     })
   }
 
@@ -277,7 +284,7 @@ test "so does one with a mask and large specks" (max_size: LargeMaxSize) {
   expect_as_modelled_with_any_settings(with_random_mask(scene), max_size)
 }
 
-test "so does a huddle of specks, some of them protected" (max_size: LargeMaxSize) {
+test "so does a huddle of specks, some of them protected" (max_size: LargeMaxSize, has_mask: Bool) {
   set_time_limit(300s)
   format = sim.one_of(Format.all)
   background = as_stored(scenes.water, format)
@@ -299,6 +306,8 @@ test "so does a huddle of specks, some of them protected" (max_size: LargeMaxSiz
     (column, row) = (left + 3 * (left - x).sign(), top + 3 * (top - y).sign())
     if Sim.below(3) > 0 {
       protected_regions.push(Rect { left: column, top: row, right: column + 1, bottom: row + 1 })
+    } else if has_mask {
+      scene.mask((a, b) => a == column and b == row)
     }
   }
 
@@ -421,13 +430,13 @@ fn expect_as_modelled(
   remover = Remover.new(scene.photo(format), settings, protected_regions)
   (after, specks) = push_all(remover, before, scene.masks)
   found = scene.expected_changes(settings)
-  changes = found.filter(change => not change.reaches(protected_regions))
+  changes = found.filter(change => not change.is_spared(protected_regions))
   expect after.size == scene.height and specks.size == changes.size
   for change in changes { expect specks.has(change.speck) }
 
-  // A speck that reaches a protected region stays whole, whatever is filled beside it.
+  // A speck that touches a protected region or the mask stays whole, whatever is filled beside it.
   kept_whole = Set.of(
-    found.filter(change => change.reaches(protected_regions)).flat_map(change => change.core)
+    found.filter(change => change.is_spared(protected_regions)).flat_map(change => change.core)
   )
 
   // For each change and colour, these are the water's levels from the least to the greatest.

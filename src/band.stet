@@ -7,7 +7,7 @@
 import ./blobs { Blob, are_distinct, is_none_of }
 import ./fill { Fill, is_within }
 import ./judge { Speck }
-import ./mask { is_masked, masks_any, masks_the_same }
+import ./mask { is_masked, masks_any, masks_the_same, overlay }
 import ./photo { Format, Photo, Rect, longest_side }
 import ./water { Sample }
 
@@ -47,7 +47,7 @@ pub type Band {
   masks: Deque<List<u8>> = Deque(),
   // The patches that have rows still to paint.
   pub readonly patches: List<Patch> = [],
-  // The blobs of the specks that reach a protected region, and have rows still to go out.
+  // The blobs of the specks that touch a protected region or the mask, and have rows to go out.
   pub readonly spared: List<Blob> = [],
   // Every row and mask that has come in, and every speck that has gone out with a row.
   pub readonly pushed: ProofOnly<List<List<u8>>> = proof_only([]),
@@ -55,7 +55,7 @@ pub type Band {
   pub readonly listed: ProofOnly<List<Speck>> = proof_only([]),
   // Every patch that has been kept for painting.
   pub readonly accepted: ProofOnly<List<Patch>> = proof_only([]),
-  // Every patch that has reached a protected region.
+  // Every patch that has touched a protected region or the mask.
   pub readonly refused: ProofOnly<List<Patch>> = proof_only([]),
 }
   claim every patch in @patches {
@@ -177,6 +177,17 @@ pub fn Band.mask(self, y: Int) -> [u8] {
   @masks[y - @released]
 }
 
+// Returns one row that masks each column that's masked in row y, or just above or below it.
+pub fn Band.mask_around(self, y: Int) -> List<u8> {
+  proved require 0 <= y < @photo.height
+  proved require @released <= max(y - 1, 0) and min(y + 2, @photo.height) <= @received()
+  claim never panics
+
+  var around = List<u8>()
+  for row in max(y - 1, 0)..min(y + 2, @photo.height) { overlay(edit around, @mask(row)) }
+  around
+}
+
 pub fn Band.add_row(edit self, pixels: [u8], mask: [u8]) {
   proved require @received() < @photo.height and pixels.size == @photo.row_size()
   proved require mask.size == 0 or mask.size == @photo.width
@@ -187,8 +198,9 @@ pub fn Band.add_row(edit self, pixels: [u8], mask: [u8]) {
   @pushed_masks = proof_only(@pushed_masks + [mask])
 }
 
-// Keeps a patch for painting, unless it reaches a protected region. Then none of it is painted,
-// since half a speck looks worse than a whole one, and no other patch may paint over its blob.
+// Keeps a patch for painting, unless it reaches a protected region, or its blob touches the mask
+// and may be the tip of a fin. Then none of it is painted, since half a speck looks worse than a
+// whole one, and no other patch may paint over its blob.
 pub fn Band.offer(edit self, take patch: Patch) {
   require patch.speck.bounds.top >= @released
   proved require @photo.contains(patch.speck.bounds)
@@ -198,7 +210,8 @@ pub fn Band.offer(edit self, take patch: Patch) {
   proved require is_none_of(patch.blob, blobs_of(@accepted))
     and is_none_of(patch.blob, blobs_of(@refused))
   claim never panics
-  claim if @protected_regions.any(region => region.overlaps(patch.speck.bounds)) {
+  claim if patch.blob.touches_mask
+      or @protected_regions.any(region => region.overlaps(patch.speck.bounds)) {
     identical(self, Band { ..old self, spared: @spared, refused: @refused })
       and identical(@refused, old @refused + [patch])
   } else {
@@ -207,7 +220,8 @@ pub fn Band.offer(edit self, take patch: Patch) {
   }
 
   prove is_none_of(patch.blob, blobs_of(@patches))
-  if @protected_regions.any(region => region.overlaps(patch.speck.bounds)) {
+  if patch.blob.touches_mask
+      or @protected_regions.any(region => region.overlaps(patch.speck.bounds)) {
     @refused = proof_only(@refused + [patch])
     @spared.push(patch.blob)
     return

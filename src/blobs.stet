@@ -11,6 +11,8 @@ pub type Blob {
   pub readonly outline: Outline,
   pub readonly area: i128,
   pub readonly total_brightness: i128,
+  // Whether one of its pixels is next to a masked one, even at a corner.
+  pub readonly touches_mask: Bool,
   pub readonly pixels: ProofOnly<List<Pixel>>,
 }
   claim is_one_piece(@pixels) and has_no_repeats(@pixels) and @area == @pixels.size
@@ -110,7 +112,7 @@ pub spec fn pixels_of_run(columns: Span, y: Int) -> [Pixel] {
 }
 
 // Returns the blob of some neighbouring pixels in row y.
-pub fn Blob.of_run(columns: Span, y: Int, total_brightness: Int) -> Blob {
+pub fn Blob.of_run(columns: Span, y: Int, total_brightness: Int, touches_mask: Bool) -> Blob {
   proved require 0 <= columns.start < columns.end <= longest_side and 0 <= y < longest_side
   proved require 0 <= total_brightness <= 255 * (columns.end - columns.start)
   claim never panics
@@ -122,6 +124,7 @@ pub fn Blob.of_run(columns: Span, y: Int, total_brightness: Int) -> Blob {
     outline: Outline.of_run(columns, y),
     area: columns.size(),
     total_brightness,
+    touches_mask,
     pixels: proof_only(pixels),
   }
 }
@@ -137,6 +140,7 @@ pub fn Blob.joined(self, other: Blob) -> Blob {
     outline: @outline.joined(other.outline),
     area: @area + other.area,
     total_brightness: @total_brightness + other.total_brightness,
+    touches_mask: @touches_mask or other.touches_mask,
     pixels: proof_only(@pixels + other.pixels),
   }
 }

@@ -211,7 +211,7 @@ fn Finder.join_row(edit self, band: Band) -> List<Blob> {
       @joiner.has_finished(blob) and blob.outline.rows.end >= old @joiner.received
     }
 
-    blobs.append(@joiner.push(highlights))
+    blobs.append(@joiner.push(highlights, band.mask_around(@joiner.received)))
   })
 
   if @joiner.received == @photo.height { blobs.append(@joiner.finish()) }

@@ -7,6 +7,7 @@ part proofs/joiner
 
 import ./blobs { Blob, Pixel, are_apart, are_distinct, is_none_of, meet, pixels_of_run, touch }
 import ./forest { Forest, shapes_are_apart }
+import ./mask { reaches }
 import ./outline { Span }
 import ./photo { Side, longest_side }
 
@@ -80,9 +81,9 @@ pub fn Joiner.new(width: Side) -> Joiner {
   Joiner { width }
 }
 
-// Takes the next row, in which a pixel that isn't bright is 0. Returns the blobs that ended in the
-// row above.
-pub fn Joiner.push(edit self, highlights: [u8]) -> List<Blob> {
+// Takes the next row, in which a pixel that isn't bright is 0, and the columns that are masked in
+// that row or the two beside it. Returns the blobs that ended in the row above.
+pub fn Joiner.push(edit self, highlights: [u8], mask_around: [u8]) -> List<Blob> {
   proved require highlights.size == @width and @rows.size == @received < longest_side
   claim never panics
   claim @received == old @received + 1
@@ -98,7 +99,7 @@ pub fn Joiner.push(edit self, highlights: [u8]) -> List<Blob> {
   }
 
   spec before = @forest
-  runs = add_runs(edit @forest, highlights, @received)
+  runs = add_runs(edit @forest, highlights, mask_around, @received)
   merge_touching(edit @forest, runs, @runs, proof_only(@received))
   proof row_is_joined(@rows, highlights, @runs, runs, before, @forest, @returned)
   @runs = runs
@@ -145,7 +146,7 @@ pub fn Joiner.finish(edit self) -> List<Blob> {
 }
 
 // Finds the runs of row y, and gives each a node of its own.
-fn add_runs(edit forest: Forest, highlights: [u8], y: Int) -> List<Run> {
+fn add_runs(edit forest: Forest, highlights: [u8], mask_around: [u8], y: Int) -> List<Run> {
   proved require highlights.size <= longest_side and 0 <= y < longest_side
   proved require every part in forest.parts {
     every pixel in part { pixel.y < y }
@@ -177,7 +178,8 @@ fn add_runs(edit forest: Forest, highlights: [u8], y: Int) -> List<Run> {
     }
 
     columns = Span { start, end: x }
-    runs.push(Run { columns, node: forest.add(Blob.of_run(columns, y, total_brightness)) })
+    blob = Blob.of_run(columns, y, total_brightness, touches_mask: reaches(mask_around, columns))
+    runs.push(Run { columns, node: forest.add(blob) })
   }
 
   runs

@@ -15,7 +15,7 @@ fn summary(blob: Blob) -> Summary {
 fn join_all(rows: [List<u8>]) -> List<(Int, Summary)> {
   var joiner = Joiner.new(rows[0].size), found = List<(Int, Summary)>()
   for y, row in rows {
-    for blob in joiner.push(row) { found.push((y, summary(blob))) }
+    for blob in joiner.push(row, []) { found.push((y, summary(blob))) }
   }
 
   for blob in joiner.finish() { found.push((rows.size, summary(blob))) }

@@ -1,6 +1,9 @@
 // A row of the mask has one byte for each pixel, which is masked unless that's 0. Inside the
 // library, an empty row stands for one with nothing masked, and so costs no time or memory.
 
+import ./outline { Span }
+import ./photo { longest_side }
+
 pub fn is_masked(mask: [u8], x: Int) -> Bool { 0 <= x < mask.size and mask[x] != 0 }
 
 // Says that two rows mask just the same pixels.
@@ -16,4 +19,29 @@ pub simd fn masks_any(mask: [u8]) -> Bool {
   }
 
   false
+}
+
+// Returns whether a pixel is masked in these columns, or in the one on either side of them.
+pub fn reaches(mask: [u8], columns: Span) -> Bool {
+  proved require 0 <= columns.start < columns.end <= longest_side
+  claim never panics
+  claim result == any x in columns.start - 1..columns.end + 1 { is_masked(mask, x) }
+
+  for x in max(columns.start - 1, 0)..min(columns.end + 1, mask.size) {
+    if mask[x] != 0 { return true }
+  }
+
+  false
+}
+
+// Adds the pixels that `other` masks.
+pub simd fn overlay(edit mask: List<u8>, other: [u8]) {
+  claim never panics
+  claim mask.size == max(old mask.size, other.size)
+  claim every x: Int {
+    is_masked(mask, x) == (is_masked(old mask, x) or is_masked(other, x))
+  }
+
+  mask.grow_to(other.size, 0)
+  for x in 0..other.size { mask[x] = max(mask[x], other[x]) }
 }
