@@ -5,6 +5,7 @@
 #include <charconv>
 #include <iostream>
 #include <map>
+#include <optional>
 #include <string_view>
 
 #include "despeck.hpp"
@@ -13,12 +14,13 @@
 namespace {
 
 const char usage[] =
-    "usage: clean_ppm [--protect LEFT TOP RIGHT BOTTOM]... [--SETTING NUMBER]... IN.ppm OUT.ppm\n"
+    "usage: clean_ppm [--mask MASK.pgm] [--protect LEFT TOP RIGHT BOTTOM]... [--SETTING NUMBER]... IN.ppm OUT.ppm\n"
     "settings: max-size min-area min-roundness min-contrast max-roughness max-redness\n";
 
 struct Job {
   despeck::Settings settings = despeck::standard_settings();
   std::vector<despeck::Rect> protected_regions;
+  std::optional<std::string> mask_path;
   std::vector<std::string> paths;
 };
 
@@ -28,11 +30,22 @@ void clean(const Job &job) {
 
   ppm::Reader in(job.paths[0]);
   despeck::Remover remover(in.photo(), job.settings, job.protected_regions);
+
+  std::optional<ppm::MaskReader> mask;
+  if (job.mask_path) {
+    mask.emplace(*job.mask_path, in.photo());
+    std::error_code no_output_yet;
+    if (std::filesystem::equivalent(*job.mask_path, job.paths[1], no_output_yet)) {
+      throw std::runtime_error(*job.mask_path + " is both the mask and the output");
+    }
+  }
+
   ppm::Writer out(job.paths[1], in.photo());
 
   std::cout << "left,top,right,bottom,area,roundness\n";
   for (int64_t y = 0; y < in.photo().height; y++) {
-    for (const despeck::CleanRow &row : remover.push(in.next_row())) {
+    const auto mask_row = mask ? std::optional(mask->next_row()) : std::nullopt;
+    for (const despeck::CleanRow &row : remover.push(in.next_row(), mask_row)) {
       out.write_row(despeck::pixels(row));
       for (const auto &[bounds, area, roundness] : despeck::specks(row)) {
         std::cout << bounds.left << ',' << bounds.top << ',' << bounds.right << ',' << bounds.bottom << ',' << area
@@ -65,6 +78,10 @@ Job parse_arguments(int count, char **arguments) {
 
     if (word == "--protect") {
       job.protected_regions.push_back({next_number(), next_number(), next_number(), next_number()});
+    } else if (word == "--mask") {
+      if (job.mask_path) throw std::invalid_argument("--mask may only be given once");
+      job.mask_path = ++at < count ? arguments[at] : "";
+      if (job.mask_path->empty() || job.mask_path->starts_with("--")) throw std::invalid_argument("--mask needs a file");
     } else if (settings.contains(word)) {
       *settings.at(word) = next_number();
     } else if (word.starts_with("--")) {

@@ -85,6 +85,36 @@ class Reader {
   std::vector<uint8_t> row_;
 };
 
+// Reads a PGM file as a photograph's mask, in which any sample but 0 masks its pixel.
+class MaskReader {
+ public:
+  MaskReader(const std::string &path, const despeck::Photo &photo) : file_(path) {
+    const despeck::Photo &mask = file_.photo();
+    if (!is_gray(mask.format)) throw std::runtime_error(path + " is in colour, and a mask has to be gray");
+    if (mask.width != photo.width || mask.height != photo.height) {
+      throw std::runtime_error(path + " is " + size_of(mask) + ", and the photograph is " + size_of(photo));
+    }
+  }
+
+  // The row has one byte for each pixel, and is valid until the next call.
+  std::span<const uint8_t> next_row() {
+    const std::span<const uint8_t> samples = file_.next_row();
+    if (!is_16_bit(file_.photo().format)) return samples;
+
+    row_.resize(samples.size() / 2);
+    for (size_t x = 0; x < row_.size(); x++) row_[x] = samples[2 * x] | samples[2 * x + 1];
+    return row_;
+  }
+
+ private:
+  static std::string size_of(const despeck::Photo &photo) {
+    return std::to_string(photo.width) + " by " + std::to_string(photo.height);
+  }
+
+  Reader file_;
+  std::vector<uint8_t> row_;
+};
+
 // A new file beside PATH, which only `finish` renames to PATH. So an error never leaves half a
 // photograph, and PATH may be the file that's being read.
 class PartialFile {

@@ -27,6 +27,25 @@ CLOUD = b"P5\n2000 2000\n255\n" + ((b"\xf0" * 2 + b"\x40" * 8) * 400 + b"\x40" *
 NO_CLOUD = CLOUD.replace(b"\xf0", b"\x40")
 
 
+def fish(has_speck):
+    """Returns a file of 121 x 121 pixels, with a spotted fish from column 68 on."""
+
+    def level(x, y):
+        if (x - 95) ** 2 + (y - 60) ** 2 <= 16 or has_speck and (x - 60) ** 2 + (y - 60) ** 2 <= 25:
+            return 220
+        return 10 if x >= 68 else 60
+
+    return b"P5\n121 121\n255\n" + bytes(level(x, y) for y in range(121) for x in range(121))
+
+
+def fish_mask(sample=b"\x00\x01", width=121, height=121):
+    row = bytes(len(sample)) * 68 + sample * (width - 68)
+    return f"P5\n{width} {height}\n{256 ** len(sample) - 1}\n".encode() + row * height
+
+
+FISH = fish(has_speck=True)
+
+
 def files_in(folder):
     return {path.name: path.read_bytes() for path in folder.iterdir()}
 
@@ -169,6 +188,59 @@ class CleanPpm(unittest.TestCase):
             process, files = self.run_on(contents, "in", "out")
             self.assertEqual((process.returncode, process.stderr), (1, f"clean_ppm: in {problem}\n"))
             self.assertEqual(files, {"in": contents})
+
+    def test_any_sample_but_0_masks_its_pixel(self):
+        for sample, out in itertools.product([b"\x00\x01", b"\x01\x00", b"\x80\x80", b"\x01", b"\xff"], ["out", "fish"]):
+            before = {"fish": FISH, "mask": fish_mask(sample)}
+            folder = self.new_folder(**before)
+            process = self.run_in(folder, "--mask", "mask", "fish", out)
+            self.assertEqual((process.returncode, process.stdout), (0, HEADING + "50,50,71,71,81,85\n"))
+            self.assertTrue(files_in(folder) == {**before, out: fish(has_speck=False)})
+
+    def test_a_mask_has_one_sample_for_each_pixel_of_a_colour_photograph(self):
+        water, dot = b"\x05\xfe\x40\xfd\x70\xfc", b"\xf0\x01" * 3
+        for sample, expected in [(b"\x00", None), (b"\x01", dot)]:
+            folder = self.new_folder(dive=picture("P6", 65535, water, dot), mask=picture("P5", 255, b"\x00", sample))
+            self.assertEqual(self.run_in(folder, "dive", "out", "--mask", "mask").returncode, 0)
+            self.assertEqual((folder / "out").read_bytes(), picture("P6", 65535, water, expected))
+
+    def expect_mask_refused(self, folder, mask, out, problem):
+        before = files_in(folder)
+        process = self.run_in(folder, "--mask", mask, "fish", out)
+        self.assertEqual((process.returncode, process.stdout, process.stderr), (1, "", f"clean_ppm: {mask} {problem}\n"))
+        self.assertTrue(files_in(folder) == before)
+
+    def test_a_bad_mask_changes_no_file(self):
+        for mask, problem in [
+            (b"P6 121 121 255\n" + bytes(3 * 121 * 121), "is in colour, and a mask has to be gray"),
+            (fish_mask(height=120), "is 121 by 120, and the photograph is 121 by 121"),
+            (fish_mask(height=122), "is 121 by 122, and the photograph is 121 by 121"),
+            (fish_mask(width=120), "is 120 by 121, and the photograph is 121 by 121"),
+            (b"", "isn't a binary PPM or PGM file"),
+            (fish_mask()[:-1], "is cut short"),
+            (fish_mask() * 2, "has more in it than one picture"),
+            (fish_mask().replace(b"65535", b"1"), "has to have 8 or 16 bits in a sample"),
+        ]:
+            self.expect_mask_refused(self.new_folder(fish=FISH, mask=mask, out=WATER), "mask", "out", problem)
+        self.expect_mask_refused(self.new_folder(fish=FISH), "out.partial", "out", "can't be opened")
+
+    def test_the_mask_is_not_overwritten_by_any_of_its_names(self):
+        folder = self.new_folder(fish=FISH, mask=fish_mask())
+        (folder / "link").symlink_to("mask")
+        os.link(folder / "mask", folder / "twin")
+        for mask, out in [("mask", "mask"), ("mask", "./mask"), ("link", "mask"), ("mask", "twin"), ("fish", "fish")]:
+            self.expect_mask_refused(folder, mask, out, "is both the mask and the output")
+
+    def test_a_second_mask_or_one_with_no_file_is_a_bad_argument(self):
+        for arguments in [
+            ["--mask", "in", "--mask", "in", "in", "out"],
+            ["in", "out", "--mask"],
+            ["--mask", "in", "out"],
+            ["--mask", "", "in", "out"],
+            ["--mask", "--mask", "in", "out"],
+        ]:
+            process, files = self.run_on(DOTTED, *arguments)
+            self.assertEqual((process.returncode, files), (2, {"in": DOTTED}))
 
     def test_bad_arguments_write_nothing(self):
         for arguments in ["in", "--max-size 0 in out", "--protect 5 5 5 9 in out", "in out --max-size", "--x in out"]:
