@@ -9,7 +9,7 @@
 
 namespace {
 
-void backscatter_goes_and_the_subject_stays() {
+void backscatter_goes_and_the_subject_stays(bool is_masked) {
   const despeck::Photo photo{.width = 3000, .height = 2000, .format = despeck_Format_rgb8};
   const Dive dive(photo.width, photo.height);
   despeck::Remover remover(photo);
@@ -19,9 +19,12 @@ void backscatter_goes_and_the_subject_stays() {
     return std::ranges::any_of(std::array{0, 1, 2}, [&](int c) { return std::abs(row[3 * x + c] - clear[3 * x + c]) > 20; });
   };
 
+  std::vector<uint8_t> mask(photo.width);
   int64_t water_before = 0, water_after = 0, subject = 0, subject_harmed = 0;
   for (int64_t y = 0; y < photo.height; y++) {
-    for (const auto &row : remover.push(dive.with_backscatter(dive.clear_row(y), y))) {
+    for (int64_t x = 0; is_masked && x < photo.width; x++) mask[x] = !dive.is_water(x, y);
+    const auto pixels = dive.with_backscatter(dive.clear_row(y), y);
+    for (const auto &row : is_masked ? remover.push(pixels, mask) : remover.push(pixels)) {
       const auto clear = dive.clear_row(row.y), shot = dive.with_backscatter(clear, row.y);
       for (int64_t x = 0; x < photo.width; x++) {
         const bool was_wrong = is_wrong(shot, clear, x), is_still_wrong = is_wrong(despeck::pixels(row), clear, x);
@@ -40,6 +43,7 @@ void backscatter_goes_and_the_subject_stays() {
               water_before, water_after, subject, subject_harmed);
   expect(water_after * 20 < water_before, "95% of the backscatter in the water goes");
   expect(subject_harmed * 3000 < subject, "under one in 3,000 of the subject's pixels is harmed");
+  if (is_masked) expect(subject_harmed == 0, "none of a masked subject is harmed");
 }
 
 // A batch tool may clean one photograph on each core.
@@ -65,6 +69,6 @@ void removers_on_several_threads_give_the_same_bytes() {
 }  // namespace
 
 int main() {
-  backscatter_goes_and_the_subject_stays();
+  for (bool is_masked : {false, true}) backscatter_goes_and_the_subject_stays(is_masked);
   removers_on_several_threads_give_the_same_bytes();
 }

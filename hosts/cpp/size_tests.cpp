@@ -29,19 +29,32 @@ Tile gray_tile(int width, int height, const std::function<uint8_t(int, int)> &le
   return tile;
 }
 
-// Cleans an RGB photograph that repeats the tile, and returns the number of specks.
-int64_t clean(const char *name, const Tile &tile, int64_t width, int64_t height,
+Tile mask_tile(int width, int height, const std::function<bool(int, int)> &is_masked) {
+  Tile tile(height);
+  for (int y = 0; y < height; y++) {
+    for (int x = 0; x < width; x++) tile[y].push_back(is_masked(x, y));
+  }
+  return tile;
+}
+
+std::span<const uint8_t> repeat_row(const Tile &tile, int64_t y, Bytes &row) {
+  const Bytes &part = tile[y % tile.size()];
+  for (size_t at = 0; at < row.size(); at += part.size()) {
+    std::copy_n(part.begin(), std::min(part.size(), row.size() - at), row.begin() + at);
+  }
+  return row;
+}
+
+// Cleans an RGB photograph that repeats the tile and any mask, and returns the number of specks.
+int64_t clean(const char *name, const Tile &tile, int64_t width, int64_t height, const Tile &mask = {},
               const despeck::Settings &settings = despeck::standard_settings()) {
   const auto start = std::chrono::steady_clock::now();
   despeck::Remover remover({width, height, despeck_Format_rgb8}, settings);
-  Bytes pixels(remover.row_size());
+  Bytes pixels(remover.row_size()), mask_bytes(width);
   int64_t released = 0, specks = 0;
   for (int64_t y = 0; y < height; y++) {
-    const Bytes &part = tile[y % tile.size()];
-    for (size_t at = 0; at < pixels.size(); at += part.size()) {
-      std::copy_n(part.begin(), std::min(part.size(), pixels.size() - at), pixels.begin() + at);
-    }
-    for (const auto &row : remover.push(pixels)) {
+    const auto mask_row = mask.empty() ? std::nullopt : std::optional(repeat_row(mask, y, mask_bytes));
+    for (const auto &row : remover.push(repeat_row(tile, y, pixels), mask_row)) {
       expect(row.y == released++, "rows are in order");
       specks += despeck::specks(row).size();
     }
@@ -63,12 +76,20 @@ int main() {
   const Tile noise = gray_tile(1000, 1000, [&](int, int) { return random(); });
   const Tile checks = gray_tile(2, 2, [](int x, int y) { return x == y ? 255 : 0; });
   const Tile dots = gray_tile(10, 10, [](int x, int y) { return x < 2 && y < 2 ? 255 : 0; });
+  const Tile blank = mask_tile(1500, 1, [](int, int) { return false; });
+  const Tile plain = mask_tile(1500, 1000, [](int x, int) { return x < 750; });
+  const Tile ragged = mask_tile(1500, 1000, [&](int x, int) { return x < 750 && random() % 2 == 0; });
+  const Tile beside_dots = mask_tile(20, 1, [](int x, int) { return x == 2; });
   const int64_t tiles_megabytes = peak_megabytes();
 
   // The peak never falls, so these go from the least memory to the most.
   expect(clean("a strip", dots, 100, 1'000'000) == 1'000'000, "each dot of a tall strip is found");
+  expect(clean("a masked strip", dots, 100, 300'000, beside_dots) == 150'000, "each dot that's beside the mask is left");
   expect(peak_megabytes() - tiles_megabytes < 5, "a million rows and a million specks take no more than a few do");
   expect(clean("a dive", dive_tile, 9000, 6000) > 12'000, "specks are found all over a camera's photograph");
+  expect(clean("a blank mask", dive_tile, 9000, 6000, blank) > 12'000, "a blank mask hides no specks");
+  expect(clean("a plain mask", dive_tile, 9000, 6000, plain) > 6000, "specks are found beside a plain mask");
+  expect(clean("a ragged mask", dive_tile, 9000, 6000, ragged) > 6000, "specks are found beside a ragged mask");
   expect(peak_megabytes() - tiles_megabytes < 15, "a photograph of 162 MB takes under 15");
   clean("noise", noise, 9000, 2000);
   expect(clean("checks", checks, 9000, 2000) == 0, "one blob with nine million runs is left");
@@ -80,5 +101,7 @@ int main() {
   despeck::Settings largest = despeck::standard_settings();
   largest.max_size = 1000;
   const Tile moon = gray_tile(3000, 2100, [](int x, int y) { return std::hypot(x - 1499.5, y - 1049.5) < 500 ? 255 : 230; });
-  expect(clean("the largest specks", moon, 12'000, 2100, largest) == 4, "a speck of the largest size is found");
+  expect(clean("the largest specks", moon, 12'000, 2100, {}, largest) == 4, "a speck of the largest size is found");
+  const Tile sky = mask_tile(3000, 2100, [](int x, int y) { return std::hypot(x - 1499.5, y - 1049.5) > 1000; });
+  expect(clean("the largest, masked", moon, 12'000, 2100, sky, largest) == 4, "so it is in a square that's partly masked");
 }
