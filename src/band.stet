@@ -7,7 +7,8 @@
 import ./blobs { Blob, are_distinct, is_none_of }
 import ./fill { Fill, is_within }
 import ./judge { Speck }
-import ./mask { is_masked, masks_any, masks_the_same, overlay }
+import ./mask { covers, is_masked, masks_any, masks_the_same, overlay }
+import ./outline { Span }
 import ./photo { Format, Photo, Rect, longest_side }
 import ./water { Sample }
 
@@ -119,7 +120,7 @@ pub spec fn spares(row: CleanRow, original: [u8], pixel_size: Int, regions: [Rec
 // Says that a row is the same as the one that came in wherever its mask isn't 0.
 pub spec fn keeps_masked(row: [u8], original: [u8], pixel_size: Int, mask: [u8]) -> Bool {
   row.size == original.size and every at in 0..original.size {
-    row[at] == original[at] or at / pixel_size >= mask.size or mask[at / pixel_size] == 0
+    row[at] == original[at] or not covers(mask, at / pixel_size)
   }
 }
 
@@ -182,6 +183,10 @@ pub fn Band.mask_around(self, y: Int) -> List<u8> {
   proved require 0 <= y < @photo.height
   proved require @released <= max(y - 1, 0) and min(y + 2, @photo.height) <= @received()
   claim never panics
+  claim every x: Int {
+    covers(result, x)
+      == any row in max(y - 1, 0)..min(y + 2, @photo.height) { covers(@pushed_masks[row], x) }
+  }
 
   var around = List<u8>()
   for row in max(y - 1, 0)..min(y + 2, @photo.height) { overlay(edit around, @mask(row)) }
@@ -368,19 +373,40 @@ fn restore_masked(
 ) {
   proved require pixels.size == original.size
   proved require mask.size == 0 or mask.size * format.pixel_size == pixels.size
+  proved require every at in 0..pixels.size {
+    pixels[at] == original[at]
+      or any patch in patches { holds(patch.speck.bounds, at / format.pixel_size, y) }
+  }
+
   claim never panics
+  claim keeps_masked(pixels, original, format.pixel_size, mask)
+  claim only_restores(old pixels, pixels, original, format)
 
   if mask.is_empty() { return }
 
-  for patch in patches {
+  for done, patch in patches {
+    invariant only_restores(old pixels, pixels, original, format)
+    invariant every at in 0..pixels.size {
+      pixels[at] == original[at]
+        or not covers(mask, at / format.pixel_size)
+        or any next in patches[done..] { holds(next.speck.bounds, at / format.pixel_size, y) }
+    }
+
     bounds = patch.speck.bounds
     if not bounds.top <= y < bounds.bottom { continue }
 
+    spec before = pixels
     for x in bounds.left..bounds.right {
-      if not is_masked(mask, x) { continue }
+      invariant only_restores(before, pixels, original, format)
+      invariant every at in 0..pixels.size {
+        pixels[at] == original[at]
+          or not covers(mask, at / format.pixel_size)
+          or not bounds.left <= at / format.pixel_size < x
+      }
 
-      (from, to) = (x * format.pixel_size, (x + 1) * format.pixel_size)
-      pixels[from..to].copy_from(original[from..to])
+      if is_masked(mask, x) {
+        restore_columns(edit pixels, original, format, Span { start: x, end: x + 1 })
+      }
     }
   }
 }
@@ -391,24 +417,42 @@ fn restore(edit pixels: [u8], original: [u8], y: Int, format: Format, blobs: [Bl
   proved require every blob in blobs { blob.outline.columns.end * format.pixel_size <= pixels.size }
   claim never panics
   claim keeps_whole(pixels, y, original, format.pixel_size, blobs)
-  claim every at in 0..pixels.size { pixels[at] == (old pixels)[at] or pixels[at] == original[at] }
-  claim every x: Int {
-    every index in 0..4 {
-      format.sample_at(pixels, x, index) == format.sample_at(old pixels, x, index)
-        or format.sample_at(pixels, x, index) == format.sample_at(original, x, index)
-    }
-  }
+  claim only_restores(old pixels, pixels, original, format)
 
   for blob in blobs {
     columns = blob.outline.columns_at(y)
-    if columns.size() == 0 { continue }
-
-    (from, to) = (columns.start * format.pixel_size, columns.end * format.pixel_size)
-    pixels[from..to].copy_from(original[from..to])
-
-    // A sample in this stretch depends on its bytes alone, which are now the original's.
-    proof samples_of_a_stretch(format, original, original, columns.start, columns.end, from, to)
+    if columns.size() > 0 { restore_columns(edit pixels, original, format, columns) }
   }
+}
+
+fn restore_columns(edit pixels: [u8], original: [u8], format: Format, columns: Span) {
+  proved require pixels.size == original.size
+  proved require 0 <= columns.start < columns.end and columns.end * format.pixel_size <= pixels.size
+  claim never panics
+  claim only_restores(old pixels, pixels, original, format)
+  claim every at in 0..pixels.size {
+    if columns.start <= at / format.pixel_size < columns.end { pixels[at] == original[at] }
+  }
+
+  (from, to) = (columns.start * format.pixel_size, columns.end * format.pixel_size)
+  pixels[from..to].copy_from(original[from..to])
+
+  // A sample in this stretch depends on its bytes alone, which are now the original's.
+  proof samples_of_a_stretch(format, original, original, columns.start, columns.end, from, to)
+  proof samples_of_a_stretch(format, old pixels, pixels, columns.start, columns.end, from, to)
+}
+
+// Says that each byte and each sample is either as it was before, or as it came in.
+spec fn only_restores(before: [u8], after: [u8], original: [u8], format: Format) -> Bool {
+  after.size == before.size
+    and after.size == original.size
+    and (every at in 0..after.size { after[at] == before[at] or after[at] == original[at] })
+    and every x: Int {
+      every index in 0..4 {
+        format.sample_at(after, x, index) == format.sample_at(before, x, index)
+          or format.sample_at(after, x, index) == format.sample_at(original, x, index)
+      }
+    }
 }
 
 // Relates the samples of two rows that differ only from column `left` to `right`, to those of that

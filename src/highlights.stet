@@ -1,7 +1,7 @@
 // Picks out the unusually bright pixels, by comparing each with the mean of the square around it.
 // Near an edge, the square is cut to the photograph, and its masked pixels are left out.
 
-import ./mask { is_masked }
+import ./mask { covers }
 import ./photo { Photo }
 import ./settings { Contrast }
 import ./squares { Radius, Squares, Totals, widest_square }
@@ -103,10 +103,10 @@ simd fn black_out(edit brightness: [u8], mask: [u8]) -> List<u8> {
   require mask.size <= brightness.size
   claim never panics
   claim every x in 0..brightness.size {
-    brightness[x] == if is_masked(mask, x) { 0 } else { (old brightness)[x] }
+    brightness[x] == if covers(mask, x) { 0 } else { (old brightness)[x] }
   }
 
-  claim result.size == mask.size and every x, flag in result { flag == u8(is_masked(mask, x)) }
+  claim result.size == mask.size and every x, flag in result { flag == u8(covers(mask, x)) }
 
   var masked = List.filled(mask.size, u8(0))
   for x in 0..mask.size {

@@ -4,11 +4,18 @@
 import ./outline { Span }
 import ./photo { longest_side }
 
-pub fn is_masked(mask: [u8], x: Int) -> Bool { 0 <= x < mask.size and mask[x] != 0 }
+// Says that a row masks the pixel in column x.
+pub spec fn covers(mask: [u8], x: Int) -> Bool { 0 <= x < mask.size and mask[x] != 0 }
+
+pub fn is_masked(mask: [u8], x: Int) -> Bool {
+  claim result == covers(mask, x)
+
+  0 <= x < mask.size and mask[x] != 0
+}
 
 // Says that two rows mask just the same pixels.
 pub spec fn masks_the_same(first: [u8], second: [u8]) -> Bool {
-  every x: Int { is_masked(first, x) == is_masked(second, x) }
+  every x: Int { covers(first, x) == covers(second, x) }
 }
 
 pub simd fn masks_any(mask: [u8]) -> Bool {
@@ -25,7 +32,7 @@ pub simd fn masks_any(mask: [u8]) -> Bool {
 pub fn reaches(mask: [u8], columns: Span) -> Bool {
   proved require 0 <= columns.start < columns.end <= longest_side
   claim never panics
-  claim result == any x in columns.start - 1..columns.end + 1 { is_masked(mask, x) }
+  claim result == any x in columns.start - 1..columns.end + 1 { covers(mask, x) }
 
   for x in max(columns.start - 1, 0)..min(columns.end + 1, mask.size) {
     if mask[x] != 0 { return true }
@@ -38,9 +45,7 @@ pub fn reaches(mask: [u8], columns: Span) -> Bool {
 pub simd fn overlay(edit mask: List<u8>, other: [u8]) {
   claim never panics
   claim mask.size == max(old mask.size, other.size)
-  claim every x: Int {
-    is_masked(mask, x) == (is_masked(old mask, x) or is_masked(other, x))
-  }
+  claim every x: Int { covers(mask, x) == (covers(old mask, x) or covers(other, x)) }
 
   mask.grow_to(other.size, 0)
   for x in 0..other.size { mask[x] = max(mask[x], other[x]) }

@@ -3,7 +3,7 @@
 // a fin, is sampled, and makes the water look rough.
 
 import ./band { Band }
-import ./mask { is_masked }
+import ./mask { covers, is_masked }
 import ./outline { Outline, Span }
 import ./photo { Photo, longest_side }
 
@@ -32,7 +32,7 @@ pub spec fn Sample.is_of_ring(self, footprint: Outline, photo: Photo, rows: [Lis
 }
 
 pub spec fn Sample.is_unmasked(self, masks: [List<u8>]) -> Bool {
-  0 <= @y < masks.size and not is_masked(masks[@y], @x)
+  0 <= @y < masks.size and not covers(masks[@y], @x)
 }
 
 // Says which pixels of the band are in the footprint of a blob that has a speck's shape.
