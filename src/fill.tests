@@ -128,10 +128,37 @@ test "up to a twentieth of strays don't show in a fill, whatever the gradient an
   seed: u32,
 ) {
   var rng = random.new(seed)
-  var samples = random_ring((x, y) => {
+  samples = random_ring((x, y) => {
     (8 * 128 + slope_x * (x - 10) + slope_y * (y - 10)) / 8 + rng.between(-grain, grain)
   })
 
+  expect_no_strays_to_show(samples, grain, edit rng)
+}
+
+test "nor do they where a mask with a ragged edge cuts the ring" (
+  slope_x: Slope,
+  slope_y: Slope,
+  grain: Grain,
+  direction: Degrees,
+  seed: u32,
+) {
+  var rng = random.new(seed)
+  whole = ring((x, y) => {
+    (8 * 128 + slope_x * (x - 10) + slope_y * (y - 10)) / 8 + rng.between(-grain, grain)
+  })
+
+  // The mask comes in from one side, and takes up to two thirds of the ring.
+  (angle, raggedness) = (F64(direction).to_radians(), sim.one_of([0.0, 5.0, 40.0, 1000.0]))
+  depths = whole.map(sample => {
+    (F64(sample.x) * angle.cos() + F64(sample.y) * angle.sin() + raggedness * rng.float(), sample)
+  })
+
+  count = whole.size - Sim.below(2 * whole.size / 3 + 1)
+  unmasked = depths.sorted_by(((depth, _)) => depth).first_items(count).map(((_, sample)) => sample)
+  expect_no_strays_to_show(unmasked.sorted_by(sample => (sample.y, sample.x)), grain, edit rng)
+}
+
+fn expect_no_strays_to_show(take samples: List<Sample>, grain: Int, edit rng: random.Rng) {
   // The strays are scattered or in a clump, and are all bright, all dark or mixed.
   middle = sim.one_of(samples)
   is_clump = Sim.below(2) == 0
