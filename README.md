@@ -2,7 +2,7 @@
 
 A library for C++ that removes backscatter, the bright dots that a flash makes of drifting particles, from underwater photographs of any size. You decode the file and push its rows. Cleaned rows come back a short delay later, with a list of the specks that were filled.
 
-With the standard settings it holds 173 rows. On one core of a 2 GHz Xeon, a photograph of 54 megapixels took 0.6 s and under 15 MB, and one of 600 megapixels took 8 s and under 50 MB.
+With the standard settings it holds 173 rows. On one core of a 2 GHz Xeon, a photograph of 54 megapixels took 0.6 s and under 15 MB, and one of 600 megapixels took 8 s and under 50 MB. A mask adds little to either, even a ragged one.
 
 ## Build it and try it
 
@@ -16,7 +16,7 @@ dist/sample_dive dist/dive.ppm
 dist/clean_ppm --protect 380 380 1060 620 dist/dive.ppm dist/clean.ppm > dist/changes.csv
 ```
 
-`sample_dive` draws a made-up photograph. `clean_ppm` is a small caller, which cleans a binary PPM or PGM file of 8 or 16 bits. It takes each setting below as an option, such as `--max-size 60`. test/hosts.sh builds everything and runs the C++ tests.
+`sample_dive` draws a made-up photograph. `clean_ppm` is a small caller, which cleans a binary PPM or PGM file of 8 or 16 bits. It takes each setting below as an option, such as `--max-size 60`, and a mask as `--mask subject.pgm`. test/hosts.sh builds everything and runs the C++ tests.
 
 ## Call it
 
@@ -39,12 +39,46 @@ for (int64_t y = 0; y < photo.height; y++) {
 - A format is gray, RGB or RGBA, with 8 or 16 bits in a sample, low byte first. Rows have no padding, and alpha is never changed.
 - A rectangle leaves out its `right` column and its `bottom` row.
 - A speck is listed once, with the first row of its bounds.
-- A bad size, setting, region or row throws an exception.
+- A bad size, setting, region, row or mask row throws an exception.
 - Use one Remover for each photograph. Separate ones can run on separate threads.
+
+## Protect the subject with a mask
+
+Select the subject in a photo editor, save the selection as a gray picture of the same size, and push each row with its row of the mask. Here `mask_decoder` is yours too.
+
+```cpp
+despeck::Remover remover(photo);
+
+for (int64_t y = 0; y < photo.height; y++) {
+  for (const despeck::CleanRow &row : remover.push(decoder.next_row(), mask_decoder.next_row())) {
+    encoder.write_row(despeck::pixels(row));
+  }
+}
+```
+
+- A mask row has one byte for each pixel, in every format. A pixel is masked unless its byte is 0, so a soft edge counts.
+- A row that's pushed without one has nothing masked, and you can mix the two ways.
+- A mask row of the wrong size, even an empty one, is refused like a row of the wrong size, and that changes nothing.
+- You can reuse the mask's buffer at once, and the delay is the same.
+
+`clean_ppm` takes the mask as a binary PGM of 8 or 16 bits, in which any sample but 0 masks its pixel:
+
+```sh
+dist/clean_ppm --mask subject.pgm dive.ppm clean.ppm > changes.csv
+```
+
+Neither a masked pixel nor one in a protected rectangle is ever changed, and you can use both at once. They differ in what happens around them:
+
+| | A mask | A rectangle |
+|-|-|-|
+| Its shape | Any, given a row at a time | Given at the start |
+| What's under it | Isn't water, and plays no part in judging or filling. In a ring it counts as hidden, and a blob with less than a third of its ring remaining is left. | Is read like any other pixel. So the subject's skin can spoil the ring of a dot beside it, which then stays. |
+| A speck stays whole, and isn't listed, if | One of its bright pixels is next to a masked one, even at a corner. It may be the tip of a fin that the mask missed. | Its bounds, which include its glow, reach the rectangle. |
+| A speck whose glow alone reaches it | Is filled around the masked pixels. Its listed bounds aren't cut by them. | Stays. |
 
 ## What counts as a speck
 
-A pixel is bright if it stands out from the mean of the square around it. Bright pixels that touch, even at a corner, are one blob. A finished blob is a speck if it's small and round, and a ring around it is calm water. It's filled from that ring, with the water's gradient and grain. Brightness and colours run from 0 to 255 in every format.
+A pixel is bright if it stands out from the mean of the unmasked pixels in the square around it. Bright pixels that touch, even at a corner, are one blob. A finished blob is a speck if it's small and round, and a ring around it is calm water. It's filled from that ring, with the water's gradient and grain. Brightness and colours run from 0 to 255 in every format.
 
 | Setting | Standard | Range | Meaning |
 |-|-|-|-|
@@ -57,39 +91,42 @@ A pixel is bright if it stands out from the mean of the square around it. Bright
 
 A *stray* is a pixel of the ring that differs from the water there by 16 levels or more, up or down, in any colour, such as a tiny particle or the tip of a fin. Where strays are a twentieth of the ring's water or less, they don't show in the fill, as dots or as a tint. Beyond a twentieth they can't be told from texture, and may be copied into the fill as grain. A stray that no fill covers stays as it is.
 
-Specks over or beside the subject mostly stay, and so do clumps that aren't round. A glint on a smooth patch of reef, or a white spot on a smooth blue or black fish, can pass for a speck. So protect what matters. [NOTES.md](NOTES.md) has the finer rules.
+Specks over or beside a subject that isn't masked mostly stay, and so do clumps that aren't round. A glint on a smooth patch of reef, or a white spot on a smooth blue or black fish, can pass for a speck. So mask or protect what matters. [NOTES.md](NOTES.md) has the finer rules.
 
 A fill has three limits:
-- **A speck whose ring is one grainy strip is still filled.** Such a strip hardly shows the water's gradient. So faint strays on a far scrap of the ring can tint the fill, or water there can pass for strays and flatten it. That showed in 3 of 107,000 random rings of that kind, once by 16 levels.
-- **A fill may cut a thin line in its glow,** unless that's protected. An antenna one pixel wide and 60 levels brighter than the water, 5 pixels from a speck of 31, lost 39 pixels of its length.
+- **A speck whose ring is one grainy strip is still filled,** whether other dots or the mask hide the rest. Such a strip hardly shows the water's gradient. So faint strays on a far scrap of the ring can tint the fill, or water there can pass for strays and flatten it. That showed in 3 of 107,000 random rings of that kind, once by 16 levels.
+- **A fill may cut a thin line in its glow,** unless that's masked or protected. An antenna one pixel wide and 60 levels brighter than the water, 5 pixels from a speck of 31, lost 39 pixels of its length.
 - **A dot that's left for its rough or hidden ring may be covered by a neighbour's fill,** in part or whole.
 
 ## What's proved and what's tested
 
-Proved, for every photograph, setting and region that's accepted:
-- **A valid row is always taken.** Unless memory runs out, `push` ends and doesn't throw. No index or sum goes out of range, and the rows that a speck needs are still held when it's judged. A row is refused only if it has the wrong size or comes after the last, and that changes nothing.
+Proved, for every photograph, mask, setting and region that's accepted:
+- **A valid row is always taken.** Unless memory runs out, `push` ends and doesn't throw. No index or sum goes out of range, and the rows that a speck needs are still held when it's judged. A row is refused only if it or its mask has the wrong size, or it comes after the last, and that changes nothing.
 - **Every row comes out once, in order,** just `delay()` rows late, and all are out when the last has been pushed.
 - **A pixel is unchanged** unless it's inside the bounds of a speck that has been listed, with its row or an earlier one. Alpha never changes.
 - **No pixel in a protected region is changed.** Once a speck is found to touch one, no fill changes its bright pixels either.
+- **A masked pixel is never changed.** Once a speck is found to be next to one, no fill changes its bright pixels either. Finding that it is next to one is only tested.
 - **A speck is one whole shape.** Its bright pixels are connected, and no other bright pixel touches them, so it's never just a branch of something that joins farther down. That whole shape is within `max_size` and `min_area`, the listed area is its area, and the listed bounds hold it. Deciding which pixels are bright is only tested.
-- **A fill stays within the colours of its water.** Each red, green, blue or gray value that changes is between the least and the greatest of some original pixels in that speck's ring. None of those is the speck's own, or more than 3 pixels outside its bounds. That they leave out strays and other dots is only tested.
+- **A fill stays within the colours of its water.** Each red, green, blue or gray value that changes is between the least and the greatest of some original pixels in that speck's ring. None of those is the speck's own, masked, or more than 3 pixels outside its bounds. That they leave out strays and other dots is only tested.
 - **Only a narrow band is kept between pushes,** however tall the photograph is. The table has the limits. They count things and not bytes, and the last three are far above what a real photograph needs.
 
 | What's kept | At most |
 |-|-|
 | Rows that are waiting to come out | `delay()`, which is at most 4 × `max_size` + 14 |
-| Rows of brightness | 2 × `max_size` + 5 |
+| Rows of the mask that wait with them | The same |
+| Rows of brightness, and of the mask beside them | 2 × `max_size` + 5 of each |
 | Rows of the map of dots | `delay()` + 1 |
 | Unfinished blobs | Half the width, rounded up |
 | Dots that are waiting to be judged | The width × `delay()` |
 | Fills, each dropped when its last row is out | Twice the width × `delay()` |
-| Specks that touch a protected region, dropped likewise | Twice the width × `delay()` |
+| Specks that touch a protected region or the mask, dropped likewise | Twice the width × `delay()` |
 
 A library that found no specks would keep those promises too. The rest is only tested:
-- That the right specks are listed, once each, with the right bounds, and which fill is on top where two overlap. Random scenes are compared with a slow model that sees the whole photograph, in all six formats, with `max_size` up to 48 and widths up to 332. The largest `max_size` has one test, from C++.
+- That the right specks are listed, once each, with the right bounds, and which fill is on top where two overlap. Random scenes are compared with a slow model that sees the whole photograph, in all six formats, with `max_size` up to 48 and widths up to 332. The largest `max_size` is only tested from C++. Some of the random scenes have solid or ragged masks.
+- That what's under the mask makes no difference outside it. Random scenes are cleaned twice, with other bytes in their masked pixels, and have to give the same list and the same pixels everywhere else.
 - That a fill follows its water's gradient and grain, and is smooth in smooth water, even where the light curves.
 - That up to a twentieth of strays don't show in a fill, on even, sloping and grainy water. A ring that's one grainy strip is the exception, as said above.
-- How well it works. In a made-up dive, 98% of the spoiled pixels in the water are mended, and 0.03% of the subject's are visibly harmed. It hasn't been tried on real photographs.
+- How well it works. In a made-up dive, 98% of the spoiled pixels in the water are mended, and 0.03% of the subject's are visibly harmed, or none if it's masked. It hasn't been tried on real photographs.
 - The bytes in each format's pixel, time and memory, and all of the C++.
 
 Sizes, settings and regions are checked at run time, when a Remover is made. If memory runs out, `push` throws and that photograph has to be started again.
