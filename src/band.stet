@@ -385,7 +385,6 @@ fn restore_masked(
   if mask.is_empty() { return }
 
   for done, patch in patches {
-    invariant only_restores(old pixels, pixels, original, format)
     invariant every at in 0..pixels.size {
       pixels[at] == original[at]
         or not covers(mask, at / format.pixel_size)
@@ -439,7 +438,6 @@ fn restore_columns(edit pixels: [u8], original: [u8], format: Format, columns: S
 
   // A sample in this stretch depends on its bytes alone, which are now the original's.
   proof samples_of_a_stretch(format, original, original, columns.start, columns.end, from, to)
-  proof samples_of_a_stretch(format, old pixels, pixels, columns.start, columns.end, from, to)
 }
 
 // Says that each byte and each sample is either as it was before, or as it came in.

@@ -161,6 +161,8 @@ fn add_runs(edit forest: Forest, highlights: [u8], mask_around: [u8], y: Int) ->
     invariant 0 <= x <= highlights.size and 2 * runs.size <= x + 1
     invariant x == 0 and runs.size == 0 or x == highlights.size or highlights[x] == 0
     invariant are_runs_of(runs, highlights, x)
+
+    // Each run so far has added its own pixels to the forest, as one part.
     invariant adds_parts((old forest).parts, forest.parts, runs, y)
     invariant every part in forest.parts {
       every pixel in part { pixel.y < y or pixel.x < x }

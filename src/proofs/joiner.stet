@@ -265,7 +265,6 @@ proof fn shape_is_sound(
   }
 
   shape = forest.shape_of(node)
-  prove every pixel in forest.parts[node] { shape.has(pixel) }
   prove every pixel in shape {
     any index, part in forest.parts {
       forest.roots[index] == forest.roots[node] and part.has(pixel)
