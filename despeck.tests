@@ -1,4 +1,3 @@
-import arrays
 import random
 import ./src/judge { Speck }
 import ./src/photo { Format }
@@ -529,13 +528,10 @@ test "a speck is left if the mask leaves less than a third of its ring" {
 // Returns the scene as 16-bit RGBA, with coral from row 68 down.
 fn over_red_coral(scene: Scene) -> List<List<u8>> {
   List.filled_by(121, y => scene.colours[y].flat_map(colour => {
-    [red, green, blue] = if y >= 68 {
-      [60_000, 20_000, 5000]
-    } else {
-      arrays.map(colour, level => 257 * level)
-    }
-
-    [red, green, blue, 40_000].flat_map(sample => u16(sample).le_bytes()[..].list())
+    var samples: List<Int> = [60_000, 20_000, 5000]
+    if y < 68 { samples = colour.map(level => 257 * level) }
+    samples.push(40_000)
+    samples.flat_map(sample => u16(sample).le_bytes()[..].list())
   }))
 }
 
