@@ -1,7 +1,7 @@
 # Notes
 
 ## Open questions about the spec
-None.
+- **Which row should a very tall blob come with?** The ticket says the first row of its bounds. But a rope or a reef can run the whole height of the photograph, and its bounds and area aren't known until it ends. Holding its first row until then would break rule 5, and change the delay. So a blob whose first row has already come out comes with the next row to come out once it's known to have ended. It's still listed once, with its whole bounds, and that row is inside them. This only happens to a `large` blob that's taller than the delay less `max_size` + 2, which is 131 rows with the standard settings. Is that the row that you want?
 
 ## Rules that must always hold
 1. Every row comes out once, in order.
@@ -13,7 +13,8 @@ None.
 7. A fill never turns a few stray pixels into new dots. A few is a twentieth of the ring's water or less.
 8. A row of the right size, with no mask or one of the right size, is always taken, up to the photograph's last, unless memory runs out.
 9. A masked pixel is never changed.
-10. What's under the mask makes no difference outside it. Two photographs that differ only in masked pixels give the same list, and the same pixels everywhere else.
+10. What's under the mask makes no difference outside it. Two photographs that differ only in masked pixels give the same two lists, and the same pixels everywhere else.
+11. Every blob of at least `min_area` is listed exactly once, either as a speck or as left.
 
 ## Other rules
 - The delay is 3 × (`max_size` + `max_size` / 3) + 14 rows, with the division rounded down.
@@ -29,8 +30,10 @@ None.
 - Where more than a twentieth of a ring is over 18 levels off, that's texture, and the fill draws on all of it.
 - A round white spot on a smooth dark animal is filled, unless it's masked or protected.
 - A blob at an edge is judged by the part of it, and of its ring, that's in the photograph.
-- A speck touches a protected region if its bounds do, and then it isn't listed. A neighbour's fill goes around the octagon of its bright pixels, though it may cover its glow. Water in a protected region may still be read to fill a speck nearby.
+- A speck touches a protected region if its bounds do, and then it's listed as left, and not as a speck. A neighbour's fill goes around the octagon of its bright pixels, though it may cover its glow. Water in a protected region may still be read to fill a speck nearby.
 - A speck with a bright pixel next to a masked one, even at a corner, is treated as one that touches a protected region. Its octagon and its glow don't count for that. A dot there whose ring is rough or hidden isn't a speck, so a neighbour's fill may cover it.
+- A blob that's left has the first of these reasons that applies: `large`, `long`, `crowded`, `faint`, `rough`, `red`, `protected`. So a dot in a protected region is only `protected` if it would otherwise be filled.
+- A blob that's left is listed even if a neighbour's fill covers it. One under `min_area` is in neither list, however wide or tall it is.
 - An empty mask row has the wrong size, and doesn't stand for no mask.
 - A protected region may reach beyond the photograph. One that's empty or inside out is refused.
 - Specks are judged and filled from the original pixels. Where two fills overlap, the speck whose bright pixels end lower is painted last, wherever its glow ends. If they end in the same row, either may be.
@@ -40,4 +43,5 @@ None.
 - `clean_ppm` refuses a file that has anything but blanks after its picture, or whose header ends in CR LF.
 - `clean_ppm` refuses a mask that's in colour, has another size, would be refused as a photograph, or is the same file as OUT by any name or link.
 - A second `--mask` is a bad argument. So is one with no file, which includes an empty name or one that begins with `--`.
+- `--explain` may be given more than once.
 - `clean_ppm` exits with 2 for bad arguments, and 1 for any other error.
