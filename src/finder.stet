@@ -147,7 +147,8 @@ pub fn Finder.push(edit self, band: Band) -> List<Patch> {
       every next in blobs[done..] { dot.outline.rows.end <= next.outline.rows.end }
     }
 
-    if not judge.has_speck_shape(blob, @settings) { continue }
+    if blob.area < @settings.min_area { continue }
+    if judge.fault_in_shape(blob, @settings) is not none { continue }
     @dot_map.mark(judge.footprint(blob))
     @dots.push_back(blob)
   }
@@ -175,7 +176,7 @@ pub fn Finder.push(edit self, band: Band) -> List<Patch> {
 
     footprint = judge.footprint(dot)
     ring = @dot_map.ring_around(footprint, band)
-    if judge.floats_in_water(dot, ring, @photo.format, @settings) {
+    if judge.fault_in_ring(dot, ring, @photo.format, @settings) is none {
       fill = Fill.new(footprint, ring.samples, @photo.format)
       patch = Patch { speck: judge.describe(dot, @photo), fill, blob: dot }
 

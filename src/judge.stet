@@ -1,4 +1,4 @@
-// Decides whether a finished blob is a speck.
+// Decides whether a finished blob is a speck, and if it isn't, says why.
 
 import math { pi }
 import ./blobs { Blob, area_fits_outline }
@@ -15,6 +15,21 @@ pub data Speck {
   area: Int,
   roundness: Percent,
 }
+
+// Why a blob was left. It has the first of these that applies.
+pub type Reason =
+  // It's wider or taller than `max_size`.
+  | large
+  // It's under `min_roundness`.
+  | long
+  // Less than a third of its ring remains, or none.
+  | crowded
+  // It doesn't stand out from its ring by `min_contrast`.
+  | faint
+  // Its ring is over `max_roughness`.
+  | rough
+  // Its ring is over `max_redness`.
+  | red
 
 // Says that a blob is neither too large nor too small for a speck.
 pub spec fn is_dot(blob: Blob, settings: Settings) -> Bool {
@@ -35,10 +50,11 @@ pub spec fn describes(speck: Speck, blob: Blob) -> Bool {
     and 0 <= speck.bounds.bottom - rows.end <= glow
 }
 
-pub fn has_speck_shape(blob: Blob, settings: Settings) -> Bool {
-  blob.outline.size() <= settings.max_size
-    and blob.area >= settings.min_area
-    and roundness(blob) >= settings.min_roundness
+// Returns why a blob doesn't have a speck's shape, or none if it does.
+pub fn fault_in_shape(blob: Blob, settings: Settings) -> Reason? {
+  if blob.outline.size() > settings.max_size { return :large }
+  if roundness(blob) < settings.min_roundness { return :long }
+  none
 }
 
 // Returns the blob's area as a share of the circle with its diameter. Pixels are square, so a very
@@ -48,16 +64,17 @@ fn roundness(blob: Blob) -> Percent {
   (100.0 * F64(blob.area) / (pi * radius * radius)).to_int_clamped(0, 100)
 }
 
-// Returns whether the ring around a blob is calm water that the blob stands out from.
-pub fn floats_in_water(blob: Blob, ring: Ring, format: Format, settings: Settings) -> Bool {
+// Returns why the ring around a blob isn't calm water that the blob stands out from, or none if it
+// is.
+pub fn fault_in_ring(blob: Blob, ring: Ring, format: Format, settings: Settings) -> Reason? {
   proved require blob.fits_in(settings.max_size) and ring.samples.size <= ring_limit
   proved require every sample in ring.samples { format.can_hold(sample.colour) }
   claim never panics
-  claim if result { ring.samples.size > 0 }
+  claim if result is none { ring.samples.size > 0 }
 
   // Dots that are packed too closely to leave water between them are a pattern, as on coral.
   count = ring.samples.size
-  if count == 0 or 3 * count < ring.area { return false }
+  if count == 0 or 3 * count < ring.area { return :crowded }
 
   var totals = [0; 3], totals_of_squares = [0; 3], total_brightness = 0
   for done, sample in ring.samples {
@@ -84,7 +101,11 @@ pub fn floats_in_water(blob: Blob, ring: Ring, format: Format, settings: Setting
       <= roughness_limit * roughness_limit
   )
   is_water_coloured = reds - max(greens, blues) <= settings.max_redness * count
-  stands_out and is_calm and is_water_coloured
+
+  if not stands_out { return :faint }
+  if not is_calm { return :rough }
+  if not is_water_coloured { return :red }
+  none
 }
 
 // A particle is out of focus, so a glow that's too faint to count as bright spreads beyond its
