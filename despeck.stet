@@ -4,7 +4,7 @@ import ./src/band {
   Band, CleanRow, blobs_of, changes_only, keeps_masked, keeps_whole, shows_water, spares,
 }
 import ./src/blobs { blobs_fit, is_none_of }
-import ./src/finder { Finder }
+import ./src/finder { Finder, Findings }
 import ./src/photo { Photo, Rect }
 import ./src/settings { Settings }
 
@@ -136,7 +136,9 @@ export fn Remover.push(edit self, pixels: [u8], mask: [u8]? = none) -> List<Clea
   if mask is some(bytes) and bytes.size != @band.photo.width { fail :wrong_size }
 
   @band.add_row(pixels, mask else [])
-  patches = @finder.push(@band)
+  Findings { patches, leftovers } = @finder.push(@band)
+  for leftover in leftovers { @band.leave(leftover) }
+
   spec found = patches
   for done, patch in take patches {
     invariant every next in found[done..] { is_none_of(next.blob, blobs_of(@band.accepted)) }

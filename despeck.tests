@@ -1,5 +1,5 @@
 import random
-import ./src/judge { Speck }
+import ./src/judge { LeftBlob, Reason, Speck }
 import ./src/photo { Format }
 import ./src/scenes { Colour, Scene }
 
@@ -586,4 +586,121 @@ test "a speck that touches the mask stays whole beside one that's filled" {
   bounds = Rect { left: 45, top: 45, right: 76, bottom: 76 }
   expect clean_gray(scene)
     == Cleaned { rows: kept.rows(:gray8), specks: [Speck { bounds, area: 197, roundness: 86 }] }
+}
+
+// Returns each blob that was left, after the y of the row that it came with.
+fn left_in(
+  scene: Scene,
+  settings: Settings = Settings {},
+  format: Format = :gray8,
+  protected_regions: [Rect] = [],
+) -> List<(Int, LeftBlob)> {
+  var remover = Remover.new(scene.photo(format), settings, protected_regions)
+  var left = List<(Int, LeftBlob)>()
+  for y, pixels in scene.rows(format) {
+    for row in remover.push(pixels, scene.masks.get(y)) {
+      for blob in row.left_blobs { left.push((row.y, blob)) }
+    }
+  }
+
+  left
+}
+
+fn rect(left: Int, top: Int, right: Int, bottom: Int) -> Rect { Rect { left, top, right, bottom } }
+
+fn entry(bounds: Rect, area: u64, roundness: Int, reason: Reason) -> LeftBlob {
+  LeftBlob { bounds, area, roundness, reason }
+}
+
+fn the_speck_left(reason: Reason) -> List<(Int, LeftBlob)> {
+  [(55, entry(rect(55, 55, 66, 66), 81, 85, reason))]
+}
+
+test "a streak is left as long, and a blob under min_area isn't listed" {
+  var kept = Scene.new(121, 400, gray(60))
+  kept.block(rect(30, 90, 50, 92), gray(220))
+  kept.block(rect(20, 20, 22, 21), gray(220))
+  scene = with_the_speck(kept)
+  expect clean_gray(scene) == Cleaned { rows: kept.rows(:gray8), specks: [the_speck] }
+  expect left_in(scene, Settings { min_area: each(3, 40) })
+    == [(90, entry(rect(30, 90, 50, 92), 40, 12, :long))]
+  expect left_in(scene, Settings { min_area: 41 }).is_empty()
+}
+
+test "a disc that's wider than max_size is left as large" {
+  var scene = even_water()
+  scene.circle(60, 60, 20, 220)
+  expect left_in(scene) == [(40, entry(rect(40, 40, 81, 81), 1257, 95, :large))]
+  expect left_in(scene, Settings { max_size: 41 }).is_empty()
+  expect clean(scene, Settings { max_size: 41 }, :gray8).rows == even_water().rows(:gray8)
+}
+
+test "a streak that's wider than max_size is left as large, unless it's under min_area" {
+  var scene = even_water()
+  scene.block(rect(30, 90, 80, 92), gray(220))
+  expect left_in(scene) == [(90, entry(rect(30, 90, 80, 92), 100, 5, :large))]
+  expect left_in(scene, Settings { min_area: 101 }).is_empty()
+}
+
+test "a U is left as one blob" {
+  var scene = even_water()
+  scene.paint(gray(220), (x, y) => x is 50 | 70 and 50 <= y <= 70 or y == 70 and 50 <= x <= 70)
+  expect left_in(scene) == [(50, entry(rect(50, 50, 71, 71), 61, 9, :long))]
+}
+
+test "a speck in checkered water is left as rough, even in a protected region" {
+  scene = speck_in((x, y) => gray(if (x + y) % 2 == 1 { 70 } else { 50 }), gray(220), radius: 5)
+  expect left_in(scene) == the_speck_left(:rough)
+  expect left_in(scene, protected_regions: [pixel_at(50, 50)]) == the_speck_left(:rough)
+  expect left_in(scene, Settings { max_roughness: 10 }).is_empty()
+  expect clean(scene, Settings { max_roughness: 10 }, :gray8).specks == [the_speck]
+}
+
+test "a dim speck in a pale patch is left as faint" {
+  var scene = even_water()
+  scene.circle(60, 60, 16, 72)
+  scene.circle(60, 60, 5, 85)
+  expect left_in(scene) == the_speck_left(:faint)
+  expect clean(scene, Settings { min_contrast: 13 }, :gray8).specks == [the_speck]
+}
+
+test "a speck in brown water is left as red" {
+  scene = with_the_speck(Scene.new(121, 121, [90, 60, 50]))
+  expect left_in(scene, format: :rgb8) == the_speck_left(:red)
+  expect clean(scene, Settings { max_redness: 30 }).specks == [the_speck]
+}
+
+test "a speck whose ring is mostly masked is left as crowded" {
+  var scene = with_the_speck(even_water())
+  scene.mask((x, y) => not (52 <= y <= 68 and x <= 68))
+  expect left_in(scene) == the_speck_left(:crowded)
+}
+
+test "a speck that's all masked is in neither list" {
+  var scene = with_the_speck(even_water())
+  scene.mask((x, y) => (x - 60).pow(2) + (y - 60).pow(2) <= 25)
+  expect left_in(scene).is_empty() and clean_gray(scene) == unchanged(scene)
+}
+
+test "a blob is listed as left even if a neighbour's fill covers it" {
+  var scene = with_the_speck(even_water())
+  scene.block(rect(68, 58, 69, 63), gray(220))
+  expect clean_gray(scene) == Cleaned { rows: even_water().rows(:gray8), specks: [the_speck] }
+  expect left_in(scene) == [(58, entry(rect(68, 58, 69, 63), 5, 25, :long))]
+}
+
+test "a rope comes with its first row if that's still held, and otherwise with the next to go" {
+  // The last three reach the end of the photograph, whose last push gives up rows 226 to 399.
+  (top, bottom, y) = each(
+    (10, 141, 10),
+    (10, 142, 11),
+    (0, 300, 169),
+    (226, 400, 226),
+    (225, 400, 226),
+    (0, 400, 226),
+  )
+  var scene = Scene.new(30, 400, gray(60))
+  bounds = rect(14, top, 15, bottom)
+  scene.block(bounds, gray(220))
+  expect left_in(scene) == [(y, entry(bounds, u64(bottom - top), 0, :large))]
 }

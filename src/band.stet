@@ -6,7 +6,8 @@
 
 import ./blobs { Blob, are_distinct, is_none_of }
 import ./fill { Fill, is_within }
-import ./judge { Speck }
+import ./judge { LeftBlob, Speck }
+import ./left_list { LeftList, Leftover }
 import ./mask { covers, is_masked, masks_any, masks_the_same, overlay }
 import ./outline { Span }
 import ./photo { Format, Photo, Rect, longest_side }
@@ -18,6 +19,9 @@ pub data CleanRow {
   pixels: List<u8>,
   // The specks whose bounds begin in this row. So each is listed once, before it changes anything.
   specks: List<Speck>,
+  // The blobs that were left, whose bounds begin in this row. One that's so tall that its first row
+  // came out before it ended comes with a later row of its bounds.
+  left_blobs: List<LeftBlob>,
 }
 
 pub data Patch { speck: Speck, fill: Fill, blob: Blob }
@@ -50,6 +54,7 @@ pub type Band {
   pub readonly patches: List<Patch> = [],
   // The blobs of the specks that touch a protected region or the mask, and have rows to go out.
   pub readonly spared: List<Blob> = [],
+  pub readonly left_list: LeftList = LeftList.new(),
   // Every row and mask that has come in, and every speck that has gone out with a row.
   pub readonly pushed: ProofOnly<List<List<u8>>> = proof_only([]),
   pub readonly pushed_masks: ProofOnly<List<List<u8>>> = proof_only([]),
@@ -199,9 +204,12 @@ pub fn Band.add_row(edit self, pixels: [u8], mask: [u8]) {
 
   @rows.push_back(copy pixels)
   @masks.push_back(if masks_any(mask) { copy mask } else { [] })
+  @left_list.add_row()
   @pushed = proof_only(@pushed + [pixels])
   @pushed_masks = proof_only(@pushed_masks + [mask])
 }
+
+pub fn Band.leave(edit self, leftover: Leftover) { @left_list.add(leftover) }
 
 // Keeps a patch for painting, unless it reaches a protected region, or its blob touches the mask
 // and may be the tip of a fin. Then none of it is painted, since half a speck looks worse than a
@@ -315,7 +323,7 @@ fn Band.release(edit self) -> CleanRow {
   @listed = proof_only(@listed + specks)
   @patches.retain(patch => patch.speck.bounds.bottom > y + 1)
   @spared.retain(blob => blob.outline.rows.end > y + 1)
-  CleanRow { y, pixels, specks }
+  CleanRow { y, pixels, specks, left_blobs: @left_list.release() }
 }
 
 fn paint(edit pixels: [u8], y: Int, format: Format, patches: [Patch]) {

@@ -6,10 +6,13 @@ import ./fill { Fill }
 import ./highlights { Highlighter }
 import ./joiner { Joiner }
 import ./judge { Speck, describes, is_dot }
+import ./left_list { Leftover }
 import ./photo { Photo }
 import ./settings { Settings }
 import ./squares { Radius }
 import ./water { DotMap, ring_width }
+
+pub data Findings { patches: List<Patch>, leftovers: List<Leftover> }
 
 pub type Finder {
   pub readonly photo: Photo,
@@ -104,18 +107,24 @@ pub fn Finder.delay(self) -> Size {
     + ring_reach(@settings)
 }
 
-// Looks at the row that the band has just been given, and returns a patch for each new speck.
-pub fn Finder.push(edit self, band: Band) -> List<Patch> {
+// Looks at the row that the band has just been given, and returns a patch for each new speck, and
+// each blob that's newly found not to be one. Blobs under `min_area` are dropped, as grain.
+pub fn Finder.push(edit self, band: Band) -> Findings {
   proved require band.photo == @photo and band.received() == @received() + 1 <= @photo.height
   proved require @is_up_to_date(band.released) and band.released == max(@received() - @delay(), 0)
   claim never panics
   claim @received() == old @received() + 1 and @is_up_to_date(band.released)
   claim @photo == old @photo and @settings == old @settings
-  claim every patch in result { patch.is_filled_from(@photo, band.pushed, band.pushed_masks) }
-  claim every patch in result { @has_found(patch.speck, patch.blob) }
-  claim are_distinct(blobs_of(result))
+  claim every patch in result.patches {
+    patch.is_filled_from(@photo, band.pushed, band.pushed_masks)
+  }
+
+  claim every patch in result.patches { @has_found(patch.speck, patch.blob) }
+  claim are_distinct(blobs_of(result.patches))
   claim every blob: Blob {
-    if (old self).is_past(blob) { @is_past(blob) and is_none_of(blob, blobs_of(result)) }
+    if (old self).is_past(blob) {
+      @is_past(blob) and is_none_of(blob, blobs_of(result.patches))
+    }
   }
 
   claim @is_narrow() by {
@@ -125,7 +134,7 @@ pub fn Finder.push(edit self, band: Band) -> List<Patch> {
   }
 
   // Every row of each speck is still held.
-  claim every patch in result {
+  claim every patch in result.patches {
     patch.speck.bounds.top >= band.released and @photo.contains(patch.speck.bounds)
   }
 
@@ -134,6 +143,7 @@ pub fn Finder.push(edit self, band: Band) -> List<Patch> {
 
   @dot_map.follow(band)
   blobs = @join_row(band)
+  var leftovers = List<Leftover>()
   for done, blob in blobs {
     invariant @dot_map.first_y == band.released and @dot_map.end_y() == band.received()
     invariant every dot in @dots { dot.outline.rows.end >= highest_end }
@@ -148,7 +158,11 @@ pub fn Finder.push(edit self, band: Band) -> List<Patch> {
     }
 
     if blob.area < @settings.min_area { continue }
-    if judge.fault_in_shape(blob, @settings) is not none { continue }
+    if judge.fault_in_shape(blob, @settings) is some(reason) {
+      leftovers.push(Leftover { blob, reason })
+      continue
+    }
+
     @dot_map.mark(judge.footprint(blob))
     @dots.push_back(blob)
   }
@@ -176,7 +190,9 @@ pub fn Finder.push(edit self, band: Band) -> List<Patch> {
 
     footprint = judge.footprint(dot)
     ring = @dot_map.ring_around(footprint, band)
-    if judge.fault_in_ring(dot, ring, @photo.format, @settings) is none {
+    if judge.fault_in_ring(dot, ring, @photo.format, @settings) is some(reason) {
+      leftovers.push(Leftover { blob: dot, reason })
+    } else {
       fill = Fill.new(footprint, ring.samples, @photo.format)
       patch = Patch { speck: judge.describe(dot, @photo), fill, blob: dot }
 
@@ -187,7 +203,7 @@ pub fn Finder.push(edit self, band: Band) -> List<Patch> {
     }
   }
 
-  patches
+  Findings { patches, leftovers }
 }
 
 // Takes the band's last row, and returns the blobs that are newly finished.

@@ -31,6 +31,16 @@ pub type Reason =
   // Its ring is over `max_redness`.
   | red
 
+// An entry in the list of blobs that were left.
+pub data LeftBlob {
+  // Holds just the bright pixels, with no glow.
+  bounds: Rect,
+  // The number of unusually bright pixels. The largest photographs have too many for an Int.
+  area: u64,
+  roundness: Percent,
+  reason: Reason,
+}
+
 // Says that a blob is neither too large nor too small for a speck.
 pub spec fn is_dot(blob: Blob, settings: Settings) -> Bool {
   blob.fits_in(settings.max_size) and blob.pixels.size >= settings.min_area
@@ -129,5 +139,18 @@ pub fn describe(blob: Blob, photo: Photo) -> Speck {
     bounds: Rect { left: columns.start, top: rows.start, right: columns.end, bottom: rows.end },
     area: Int(blob.area),
     roundness: roundness(blob),
+  }
+}
+
+pub fn describe_left(blob: Blob, reason: Reason) -> LeftBlob {
+  claim never panics
+
+  proof area_fits_outline(blob)
+  Outline { columns, rows, .. } = blob.outline
+  LeftBlob {
+    bounds: Rect { left: columns.start, top: rows.start, right: columns.end, bottom: rows.end },
+    area: u64(blob.area),
+    roundness: roundness(blob),
+    reason,
   }
 }
