@@ -670,6 +670,16 @@ test "a speck in brown water is left as red" {
   expect clean(scene, Settings { max_redness: 30 }).specks == [the_speck]
 }
 
+test "a speck that stays whole for a rectangle or the mask is left as protected" {
+  var scene = with_the_speck(even_water())
+  expect left_in(scene).is_empty()
+  expect left_in(scene, protected_regions: [pixel_at(50, 50)]) == the_speck_left(:protected)
+
+  scene.mask((x, y) => x == 66 and y == 61)
+  expect left_in(scene) == the_speck_left(:protected)
+  expect left_in(scene, protected_regions: [pixel_at(50, 50)]) == the_speck_left(:protected)
+}
+
 test "a speck whose ring is mostly masked is left as crowded" {
   var scene = with_the_speck(even_water())
   scene.mask((x, y) => not (52 <= y <= 68 and x <= 68))

@@ -213,7 +213,7 @@ pub fn Band.leave(edit self, leftover: Leftover) { @left_list.add(leftover) }
 
 // Keeps a patch for painting, unless it reaches a protected region, or its blob touches the mask
 // and may be the tip of a fin. Then none of it is painted, since half a speck looks worse than a
-// whole one, and no other patch may paint over its blob.
+// whole one. Its blob is listed as left, and no other patch may paint over it.
 pub fn Band.offer(edit self, take patch: Patch) {
   require patch.speck.bounds.top >= @released
   proved require @photo.contains(patch.speck.bounds)
@@ -225,7 +225,7 @@ pub fn Band.offer(edit self, take patch: Patch) {
   claim never panics
   claim if patch.blob.touches_mask
       or @protected_regions.any(region => region.overlaps(patch.speck.bounds)) {
-    identical(self, Band { ..old self, spared: @spared, refused: @refused })
+    identical(self, Band { ..old self, spared: @spared, refused: @refused, left_list: @left_list })
       and identical(@refused, old @refused + [patch])
   } else {
     identical(self, Band { ..old self, patches: @patches, accepted: @accepted })
@@ -237,6 +237,7 @@ pub fn Band.offer(edit self, take patch: Patch) {
       or @protected_regions.any(region => region.overlaps(patch.speck.bounds)) {
     @refused = proof_only(@refused + [patch])
     @spared.push(patch.blob)
+    @left_list.add(Leftover { blob: patch.blob, reason: :protected })
     return
   }
 

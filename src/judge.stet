@@ -30,6 +30,8 @@ pub type Reason =
   | rough
   // Its ring is over `max_redness`.
   | red
+  // It's a speck that stays whole because of a protected region or the mask.
+  | protected
 
 // An entry in the list of blobs that were left.
 pub data LeftBlob {
