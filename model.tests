@@ -7,7 +7,7 @@ import random
 import sim
 import ./despeck { Remover }
 import ./src/fill { Fill }
-import ./src/judge { Speck }
+import ./src/judge { LeftBlob, Reason, Speck }
 import ./src/outline { Outline, Span }
 import ./src/photo { Format, Rect }
 import ./src/scenes { Colour, Scene }
@@ -119,6 +119,7 @@ fn Scene.octagon(self, blob: [Pixel], glow: Int, extra: Int = 0) -> List<Pixel> 
 // `core` is the octagon around the bright pixels, and `ring` leaves out what's hidden or masked.
 data Change {
   speck: Speck,
+  blob: List<Pixel>,
   core: List<Pixel>,
   painted: Set<Pixel>,
   ring: List<Pixel>,
@@ -135,13 +136,31 @@ fn Change.is_spared(self, regions: [Rect]) -> Bool {
   })
 }
 
-// Returns the changes that there would be if no speck was spared.
-fn Scene.expected_changes(self, settings: Settings) -> List<Change> {
-  dots = @blobs(settings).filter(
-    blob => size_of(blob) <= settings.max_size
-      and blob.size >= settings.min_area
-      and roundness_of(blob) >= settings.min_roundness
-  )
+fn bounds_of(pixels: [Pixel]) -> Rect {
+  (left, last_column) = extent(pixels, 1, 0)
+  (top, last_row) = extent(pixels, 0, 1)
+  Rect { left, top, right: last_column + 1, bottom: last_row + 1 }
+}
+
+fn entry_for(blob: [Pixel], reason: Reason) -> LeftBlob {
+  LeftBlob { bounds: bounds_of(blob), area: u64(blob.size), roundness: roundness_of(blob), reason }
+}
+
+data Verdicts { changes: List<Change>, left: List<LeftBlob> }
+
+// Returns the changes that there would be if no speck was spared, and the blobs that would be left.
+fn Scene.expected_verdicts(self, settings: Settings) -> Verdicts {
+  var dots = List<List<Pixel>>(), left = List<LeftBlob>()
+  for blob in @blobs(settings).filter(blob => blob.size >= settings.min_area) {
+    if size_of(blob) > settings.max_size {
+      left.push(entry_for(blob, :large))
+    } else if roundness_of(blob) < settings.min_roundness {
+      left.push(entry_for(blob, :long))
+    } else {
+      dots.push(blob)
+    }
+  }
+
   covered = Set.of(dots.flat_map(dot => @octagon(dot, glow_of(dot))))
 
   var changes = List<Change>()
@@ -149,17 +168,23 @@ fn Scene.expected_changes(self, settings: Settings) -> List<Change> {
     painted = Set.of(@octagon(dot, glow_of(dot)))
     ring = @octagon(dot, glow_of(dot), 3).filter(pixel => not painted.has(pixel))
     clear = ring.filter(pixel => not covered.has(pixel) and not @is_masked(pixel))
-    if clear.is_empty() or clear.size * 3 < ring.size { continue }
-    if not @outshines(dot, clear, settings.min_contrast) { continue }
-
     water = clear.map(((x, y)) => @colours[y][x])
-    if not looks_like_water(water, settings) { continue }
+    faults: List<(Reason, Bool)> = [
+      (:crowded, clear.is_empty() or clear.size * 3 < ring.size),
+      (:faint, not @outshines(dot, clear, settings.min_contrast)),
+      (:rough, is_rough(water, settings)),
+      (:red, is_red(water, settings)),
+    ]
 
-    (left, last_column) = extent(painted.keys(), 1, 0)
-    (top, last_row) = extent(painted.keys(), 0, 1)
-    bounds = Rect { left, top, right: last_column + 1, bottom: last_row + 1 }
+    if faults.first_where(((_, applies)) => applies) is some((reason, _)) {
+      left.push(entry_for(dot, reason))
+      continue
+    }
+
+    bounds = bounds_of(painted.keys())
     changes.push(Change {
       speck: Speck { bounds, area: dot.size, roundness: roundness_of(dot) },
+      blob: dot,
       core: @octagon(dot, glow: 0),
       painted,
       ring: clear,
@@ -167,17 +192,32 @@ fn Scene.expected_changes(self, settings: Settings) -> List<Change> {
     })
   }
 
-  changes
+  Verdicts { changes, left }
 }
 
-fn looks_like_water(water: [Colour], settings: Settings) -> Bool {
-  count = water.size
-  totals = List.filled_by(3, index => water.sum(colour => colour[index]))
-  is_calm = [0, 1, 2].all(
+fn totals_of(water: [Colour]) -> List<Int> {
+  List.filled_by(3, index => water.sum(colour => colour[index]))
+}
+
+fn is_rough(water: [Colour], settings: Settings) -> Bool {
+  (count, totals) = (water.size, totals_of(water))
+  [0, 1, 2].any(
     index => water.sum(colour => (colour[index] * count - totals[index]).pow(2))
-      <= settings.max_roughness.pow(2) * count.pow(3)
+      > settings.max_roughness.pow(2) * count.pow(3)
   )
-  is_calm and totals[0] <= max(totals[1], totals[2]) + settings.max_redness * count
+}
+
+fn is_red(water: [Colour], settings: Settings) -> Bool {
+  totals = totals_of(water)
+  totals[0] > max(totals[1], totals[2]) + settings.max_redness * water.size
+}
+
+// Returns the row that an entry comes with. That's its first, unless that has come out by the time
+// that the squares of the row below the blob are complete.
+fn Scene.row_for(self, entry: LeftBlob, max_size: Int) -> Int {
+  delay = 3 * (max_size + max_size / 3) + 14
+  known_at = min(entry.bounds.bottom + max_size + 2, @height - 1)
+  max(entry.bounds.top, known_at - delay)
 }
 
 // Returns the colours that a fill may draw on. Those are its ring's, less the strays if they're a
@@ -345,7 +385,7 @@ test "what's under the mask makes no difference outside it" (max_size: MaxSize) 
   scene = with_random_mask(random_scene(1 + Sim.below(100), 1 + Sim.below(80), max_size))
   protected_regions = List.filled_by(Sim.below(3), _ => random_rect(scene, 12, 12))
   remover = Remover.new(scene.photo(format), random_settings(max_size), protected_regions)
-  (after, specks) = push_all(remover, scene.rows(format), scene.masks)
+  (after, specks, left) = push_all(remover, scene.rows(format), scene.masks)
 
   // The other photograph has new bytes in each masked pixel, and they're all that differs after.
   var other = scene.rows(format), expected = after, rng = random.new(Sim.below(1 << 30))
@@ -356,7 +396,7 @@ test "what's under the mask makes no difference outside it" (max_size: MaxSize) 
     }
   }
 
-  expect push_all(remover, other, scene.masks) == (expected, specks)
+  expect push_all(remover, other, scene.masks) == (expected, specks, left)
 }
 
 test "a few strays in even water never show in a fill" (max_size: MaxSize, has_mask: Bool) {
@@ -378,7 +418,7 @@ test "a few strays in even water never show in a fill" (max_size: MaxSize, has_m
   }
 
   // Each ring gets up to a twentieth of strays, either scattered or in a clump.
-  for change in scene.expected_changes(settings) {
+  for change in scene.expected_verdicts(settings).changes {
     (x, y) = sim.one_of(change.ring)
     is_clump = Sim.below(2) == 0
     places = change.ring.sorted_by(pixel => if is_clump {
@@ -428,16 +468,23 @@ fn expect_as_modelled(
   }
 
   remover = Remover.new(scene.photo(format), settings, protected_regions)
-  (after, specks) = push_all(remover, before, scene.masks)
-  found = scene.expected_changes(settings)
+  (after, specks, left) = push_all(remover, before, scene.masks)
+  Verdicts { changes: found, left: rejected } = scene.expected_verdicts(settings)
   changes = found.filter(change => not change.is_spared(protected_regions))
   expect after.size == scene.height and specks.size == changes.size
   for change in changes { expect specks.has(change.speck) }
 
   // A speck that touches a protected region or the mask stays whole, whatever is filled beside it.
-  kept_whole = Set.of(
-    found.filter(change => change.is_spared(protected_regions)).flat_map(change => change.core)
-  )
+  spared = found.filter(change => change.is_spared(protected_regions))
+  kept_whole = Set.of(spared.flat_map(change => change.core))
+
+  // Every other blob of at least `min_area` is listed once, with its row and its reason.
+  entries = rejected + spared.map(change => entry_for(change.blob, :protected))
+  expect left.size == entries.size
+  for entry in entries {
+    expect left.count(each => each == (scene.row_for(entry, settings.max_size), entry))
+      == entries.count(each => each == entry)
+  }
 
   // For each change and colour, these are the water's levels from the least to the greatest.
   limits = changes.map(change => {
@@ -479,16 +526,17 @@ fn push_all(
   take remover: Remover,
   rows: [List<u8>],
   masks: Map<Int, List<u8>>,
-) -> (List<List<u8>>, List<Speck>) {
-  var after = List<List<u8>>(), specks = List<Speck>()
+) -> (List<List<u8>>, List<Speck>, List<(Int, LeftBlob)>) {
+  var after = List<List<u8>>(), specks = List<Speck>(), left = List<(Int, LeftBlob)>()
   for y, pixels in rows {
     for row in remover.push(pixels, masks.get(y)) {
       after.push(row.pixels)
       specks.extend(row.specks)
+      for entry in row.left_blobs { left.push((row.y, entry)) }
     }
   }
 
-  (after, specks)
+  (after, specks, left)
 }
 
 // Returns the rows of a speck's bounds, with that speck alone filled from the original pixels.
