@@ -14,7 +14,8 @@
 namespace {
 
 const char usage[] =
-    "usage: clean_ppm [--mask MASK.pgm] [--protect LEFT TOP RIGHT BOTTOM]... [--SETTING NUMBER]... IN.ppm OUT.ppm\n"
+    "usage: clean_ppm [--explain] [--mask MASK.pgm] [--protect LEFT TOP RIGHT BOTTOM]... [--SETTING NUMBER]... "
+    "IN.ppm OUT.ppm\n"
     "settings: max-size min-area min-roundness min-contrast max-roughness max-redness\n";
 
 struct Job {
@@ -22,7 +23,14 @@ struct Job {
   std::vector<despeck::Rect> protected_regions;
   std::optional<std::string> mask_path;
   std::vector<std::string> paths;
+  bool explains = false;
 };
+
+// Prints the columns that a speck and a blob that was left both have.
+std::ostream &print_measures(const auto &entry) {
+  const auto &[left, top, right, bottom] = entry.bounds;
+  return std::cout << left << ',' << top << ',' << right << ',' << bottom << ',' << entry.area << ',' << entry.roundness;
+}
 
 void clean(const Job &job) {
   // If standard output is closed, the photograph's file could take its number, and get the list too.
@@ -42,15 +50,14 @@ void clean(const Job &job) {
 
   ppm::Writer out(job.paths[1], in.photo());
 
-  std::cout << "left,top,right,bottom,area,roundness\n";
+  std::cout << "left,top,right,bottom,area,roundness" << (job.explains ? ",outcome\n" : "\n");
   for (int64_t y = 0; y < in.photo().height; y++) {
     const auto mask_row = mask ? std::optional(mask->next_row()) : std::nullopt;
     for (const despeck::CleanRow &row : remover.push(in.next_row(), mask_row)) {
       out.write_row(despeck::pixels(row));
-      for (const auto &[bounds, area, roundness] : despeck::specks(row)) {
-        std::cout << bounds.left << ',' << bounds.top << ',' << bounds.right << ',' << bounds.bottom << ',' << area
-                  << ',' << roundness << '\n';
-      }
+      for (const auto &speck : despeck::specks(row)) print_measures(speck) << (job.explains ? ",filled\n" : "\n");
+      if (!job.explains) continue;
+      for (const auto &blob : despeck::left_blobs(row)) print_measures(blob) << ',' << despeck::name(blob.reason) << '\n';
     }
   }
 
@@ -78,6 +85,8 @@ Job parse_arguments(int count, char **arguments) {
 
     if (word == "--protect") {
       job.protected_regions.push_back({next_number(), next_number(), next_number(), next_number()});
+    } else if (word == "--explain") {
+      job.explains = true;
     } else if (word == "--mask") {
       if (job.mask_path) throw std::invalid_argument("--mask may only be given once");
       job.mask_path = ++at < count ? arguments[at] : "";

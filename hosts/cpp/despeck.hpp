@@ -6,6 +6,7 @@
 #include <optional>
 #include <span>
 #include <stdexcept>
+#include <string_view>
 #include <utility>
 
 #include "despeck.h"
@@ -18,12 +19,28 @@ using Photo = despeck_Photo;
 using Rect = despeck_Rect;
 using Settings = despeck_Settings;
 using Speck = despeck_Speck;
+using Reason = despeck_Reason;
+using LeftBlob = despeck_LeftBlob;
 using CleanRow = despeck_CleanRow;
 
 inline Settings standard_settings() { return despeck_Settings_standard(); }
 
 inline std::span<const uint8_t> pixels(const CleanRow &row) { return {row.pixels.data, row.pixels.size}; }
 inline std::span<const Speck> specks(const CleanRow &row) { return {row.specks.data, row.specks.size}; }
+inline std::span<const LeftBlob> left_blobs(const CleanRow &row) { return {row.left_blobs.data, row.left_blobs.size}; }
+
+inline std::string_view name(Reason reason) {
+  switch (reason) {
+    case despeck_Reason_large: return "large";
+    case despeck_Reason_long: return "long";
+    case despeck_Reason_crowded: return "crowded";
+    case despeck_Reason_faint: return "faint";
+    case despeck_Reason_rough: return "rough";
+    case despeck_Reason_red: return "red";
+    case despeck_Reason_protected: return "protected";
+    default: throw std::invalid_argument("there's no such reason");
+  }
+}
 
 // Cleans one photograph. Use it on one thread at a time. Separate Removers share nothing.
 class Remover {

@@ -11,6 +11,7 @@ from pathlib import Path
 PROGRAM = os.path.abspath(sys.argv.pop(1))
 os.umask(0o022)
 HEADING = "left,top,right,bottom,area,roundness\n"
+LONG_HEADING = "left,top,right,bottom,area,roundness,outcome\n"
 
 
 def picture(magic, max_value, water, dot=None):
@@ -44,6 +45,14 @@ def fish_mask(sample=b"\x00\x01", width=121, height=121):
 
 
 FISH = fish(has_speck=True)
+
+
+def drawn(level_at, height=121):
+    return f"P5\n121 {height}\n255\n".encode() + bytes(level_at(x, y) for y in range(height) for x in range(121))
+
+
+def in_disc(x, y, radius=5):
+    return (x - 60) ** 2 + (y - 60) ** 2 <= radius**2
 
 
 def files_in(folder):
@@ -173,6 +182,44 @@ class CleanPpm(unittest.TestCase):
         for options in ["--protect 15 0 30 6", "--max-size 2", "--min-area 10", "--min-roundness 79", "--min-contrast 200"]:
             process, files = self.run_on(DOTTED, *options.split(), "in", "out")
             self.assertEqual((process.stdout, files["out"]), (HEADING, DOTTED))
+
+    def test_explain_adds_what_was_left_and_writes_the_same_picture(self):
+        def stays(x, y):
+            return 30 <= x < 50 and y in (90, 91) or x in (20, 21) and y == 20
+
+        photo = drawn(lambda x, y: 220 if stays(x, y) or in_disc(x, y) else 60, height=400)
+        cleaned = drawn(lambda x, y: 220 if stays(x, y) else 60, height=400)
+        explained = LONG_HEADING + "50,50,71,71,81,85,filled\n30,90,50,92,40,12,long\n"
+        for arguments, printed in [
+            ("in out", HEADING + "50,50,71,71,81,85\n"),
+            ("--explain in out", explained),
+            ("--explain in out --explain", explained),
+        ]:
+            process, files = self.run_on(photo, *arguments.split())
+            self.assertEqual((process.returncode, process.stdout), (0, printed))
+            self.assertTrue(files == {"in": photo, "out": cleaned})
+
+    def test_explain_prints_a_rows_specks_before_its_other_blobs(self):
+        photo = drawn(lambda x, y: 220 if in_disc(x, y) or x < 20 and y in (10, 50) else 60)
+        process, _ = self.run_on(photo, "--explain", "in", "out")
+        lines = "0,10,20,11,20,6,long\n50,50,71,71,81,85,filled\n0,50,20,51,20,6,long\n"
+        self.assertEqual(process.stdout, LONG_HEADING + lines)
+
+    def test_explain_names_each_reason(self):
+        speck = drawn(lambda x, y: 220 if in_disc(x, y) else 60)
+        mask = drawn(lambda x, y: not (52 <= y <= 68 and x <= 68))
+        brown = b"P6 121 121 255\n" + speck[-121 * 121 :].replace(b"\xdc", b"\xdc" * 3).replace(b"\x3c", b"\x5a\x3c\x32")
+        for reason, photo, options in [
+            ("large", speck, "--max-size 10"),
+            ("long", speck, "--min-roundness 86"),
+            ("crowded", speck, "--mask mask"),
+            ("faint", drawn(lambda x, y: 85 if in_disc(x, y) else 72 if in_disc(x, y, 16) else 60), ""),
+            ("rough", drawn(lambda x, y: 220 if in_disc(x, y) else 70 if (x + y) % 2 else 50), ""),
+            ("red", brown, ""),
+            ("protected", speck, "--protect 50 50 51 51"),
+        ]:
+            process = self.run_in(self.new_folder(dive=photo, mask=mask), "--explain", *options.split(), "dive", "out")
+            self.assertEqual((process.returncode, process.stdout), (0, f"{LONG_HEADING}55,55,66,66,81,85,{reason}\n"))
 
     def test_a_bad_file_writes_nothing(self):
         for contents, problem in [

@@ -93,16 +93,20 @@ void a_speck_is_filled_unless_it_is_protected() {
   despeck::Remover remover({60, 40, despeck_Format_gray8}, despeck::standard_settings(), right_half);
   auto has_dots = [](int64_t y) { return 20 <= y && y < 23; };
   std::vector<despeck::Speck> listed;
+  std::vector<despeck::LeftBlob> left;
   for (int y = 0; y < 40; y++) {
     for (const auto &row : remover.push(has_dots(y) ? two_dots : water)) {
       expect(std::ranges::equal(despeck::pixels(row), has_dots(row.y) ? right_dot : water), "only the left dot goes");
       for (const auto &speck : despeck::specks(row)) listed.push_back(speck);
+      for (const auto &blob : despeck::left_blobs(row)) left.push_back(blob);
     }
   }
 
   expect(listed.size() == 1 && listed[0].area == 9, "only the left dot is listed");
   const despeck::Rect &bounds = listed[0].bounds;
   expect(bounds.left == 7 && bounds.top == 17 && bounds.right == 16 && bounds.bottom == 26, "its bounds have its glow");
+  expect(left.size() == 1 && left[0].bounds.left == 45 && left[0].reason == despeck_Reason_protected,
+         "the right dot is listed as protected");
 }
 
 void a_mask_is_copied_from_its_buffer() {
