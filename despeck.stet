@@ -2,9 +2,12 @@
 
 import ./src/band {
   Band, CleanRow, blobs_of, changes_only, keeps_masked, keeps_whole, shows_water, spares,
+  times_found, times_patched,
 }
-import ./src/blobs { blobs_fit, is_none_of }
+import ./src/blobs { Pixel, blobs_fit, is_none_of }
 import ./src/finder { Finder, Findings }
+import ./src/judge { Speck }
+import ./src/left_list { times_left }
 import ./src/photo { Photo, Rect }
 import ./src/settings { Settings }
 
@@ -25,6 +28,11 @@ pub type Remover { finder: Finder, band: Band }
   // speck has one of these patches, and Blob that its pixels are connected.
   claim every patch in @band.accepted { @finder.has_found(patch.speck, patch.blob) }
   claim every patch in @band.refused { @finder.has_found(patch.speck, patch.blob) }
+  // So is each blob that's left, and it comes with its first row unless it's very tall.
+  claim every listing in @band.left_list.added {
+    @finder.is_worth_listing(listing.blob) and @finder.may_list_at(listing.blob, listing.y)
+  }
+  claim every pixel: Pixel { @band.times_given(pixel) == @finder.times_passed_on(pixel) }
   claim every method {
     @band.photo == old @band.photo and @band.protected_regions == old @band.protected_regions
   }
@@ -78,6 +86,10 @@ export fn Remover.push(edit self, pixels: [u8], mask: [u8]? = none) -> List<Clea
     @band.listed == old @band.listed + result.flat_map(row => row.specks)
   }
 
+  claim if succeeds {
+    @band.left_list.listed == old @band.left_list.listed + result.map(row => row.left_blobs)
+  }
+
   // **Every row comes out once, in order.**
   claim if succeeds { @band.released == old @band.released + result.size }
   claim if succeeds {
@@ -85,6 +97,20 @@ export fn Remover.push(edit self, pixels: [u8], mask: [u8]? = none) -> List<Clea
   }
 
   claim if succeeds and @band.pushed.size == photo.height { @band.released == photo.height }
+
+  // **Every blob of at least `min_area` is listed exactly once.** Each of its pixels is in just one
+  // patch or listing, and each patch's speck has gone out once. LeftList says that of each listing.
+  claim if succeeds and @band.pushed.size == photo.height {
+    every pixel: Pixel {
+      if @finder.has_to_list(pixel) { @band.times_given(pixel) == 1 }
+    }
+  }
+
+  claim if succeeds and @band.pushed.size == photo.height {
+    every speck: Speck {
+      @band.listed.count(each => each == speck) == times_found(@band.accepted, speck)
+    }
+  }
 
   // **A narrow band.**
   claim if succeeds {
@@ -137,12 +163,26 @@ export fn Remover.push(edit self, pixels: [u8], mask: [u8]? = none) -> List<Clea
 
   @band.add_row(pixels, mask else [])
   Findings { patches, leftovers } = @finder.push(@band)
-  for leftover in leftovers { @band.leave(leftover) }
+  spec before = @band
+  for done, leftover in leftovers {
+    invariant every pixel: Pixel {
+      @band.times_given(pixel) == before.times_given(pixel) + times_left(leftovers[..done], pixel)
+    }
+
+    @band.leave(leftover)
+  }
 
   spec found = patches
   for done, patch in take patches {
     invariant every next in found[done..] { is_none_of(next.blob, blobs_of(@band.accepted)) }
     invariant every next in found[done..] { is_none_of(next.blob, blobs_of(@band.refused)) }
+
+    invariant every pixel: Pixel {
+      @band.times_given(pixel)
+        == before.times_given(pixel)
+          + times_left(leftovers, pixel)
+          + times_patched(found[..done], pixel)
+    }
 
     prove every later in done + 1..found.size {
       blobs_of(found)[later].first_pixel() != blobs_of(found)[done].first_pixel()

@@ -4,7 +4,7 @@
 // No other module can write to a row, so the promises about pixels are proved here, whatever the
 // rest of the library finds or paints.
 
-import ./blobs { Blob, are_distinct, is_none_of }
+import ./blobs { Blob, Pixel, are_distinct, is_none_of }
 import ./fill { Fill, is_within }
 import ./judge { LeftBlob, Speck }
 import ./left_list { LeftList, Leftover }
@@ -41,6 +41,15 @@ spec fn is_beside(bounds: Rect, sample: Sample) -> Bool {
 }
 
 pub spec fn blobs_of(patches: [Patch]) -> [Blob] { patches.map(patch => patch.blob) }
+
+// Returns how many of the patches' blobs have this pixel.
+pub spec fn times_patched(patches: [Patch], pixel: Pixel) -> Int {
+  patches.count(patch => patch.blob.pixels.has(pixel))
+}
+
+pub spec fn times_found(patches: [Patch], speck: Speck) -> Int {
+  patches.count(patch => patch.speck == speck)
+}
 
 pub type Band {
   pub readonly photo: Photo,
@@ -84,6 +93,13 @@ pub type Band {
   claim every speck in @listed {
     any patch in @accepted { patch.speck == speck }
   }
+  // Each patch's speck is listed once, when its first row goes out.
+  claim every speck: Speck {
+    times_found(@accepted, speck)
+      == @listed.count(each => each == speck)
+        + if speck.bounds.top >= @released { times_found(@patches, speck) } else { 0 }
+  }
+  claim @left_list.first_y == @released and @left_list.end_y() == @received()
   claim every patch in @accepted { patch.is_filled_from(@photo, @pushed, @pushed_masks) }
   claim @pushed.size == @released + @rows.size
   claim @pushed.size <= @photo.height and every row in @rows { row.size == @photo.row_size() }
@@ -157,6 +173,11 @@ pub spec fn shows_water(
   }
 }
 
+// Returns how many of the blobs that it has been given, to fill or to leave, have this pixel.
+pub spec fn Band.times_given(self, pixel: Pixel) -> Int {
+  times_patched(@accepted, pixel) + @left_list.times_added(pixel)
+}
+
 pub fn Band.new(photo: Photo, protected_regions: [Rect]) -> Band {
   Band { photo, protected_regions }
 }
@@ -209,7 +230,16 @@ pub fn Band.add_row(edit self, pixels: [u8], mask: [u8]) {
   @pushed_masks = proof_only(@pushed_masks + [mask])
 }
 
-pub fn Band.leave(edit self, leftover: Leftover) { @left_list.add(leftover) }
+// Lists a blob that isn't a speck.
+pub fn Band.leave(edit self, leftover: Leftover) {
+  proved require @released < leftover.blob.outline.rows.end <= @received()
+  claim never panics
+  claim identical(self, Band { ..old self, left_list: @left_list })
+  claim @left_list.listed == old @left_list.listed
+  claim identical(@left_list.added, old @left_list.added + [leftover.listing(@released)])
+
+  @left_list.add(leftover)
+}
 
 // Keeps a patch for painting, unless it reaches a protected region, or its blob touches the mask
 // and may be the tip of a fin. Then none of it is painted, since half a speck looks worse than a
@@ -219,6 +249,7 @@ pub fn Band.offer(edit self, take patch: Patch) {
   proved require @photo.contains(patch.speck.bounds)
     and patch.is_filled_from(@photo, @pushed, @pushed_masks)
   proved require patch.blob.outline.rows.start >= @released
+    and patch.blob.outline.rows.end <= @received()
     and patch.blob.outline.columns.end <= @photo.width
   proved require is_none_of(patch.blob, blobs_of(@accepted))
     and is_none_of(patch.blob, blobs_of(@refused))
@@ -227,10 +258,17 @@ pub fn Band.offer(edit self, take patch: Patch) {
       or @protected_regions.any(region => region.overlaps(patch.speck.bounds)) {
     identical(self, Band { ..old self, spared: @spared, refused: @refused, left_list: @left_list })
       and identical(@refused, old @refused + [patch])
+      and identical(
+        @left_list.added,
+        old @left_list.added
+          + [Leftover { blob: patch.blob, reason: :protected }.listing(@released)],
+      )
   } else {
     identical(self, Band { ..old self, patches: @patches, accepted: @accepted })
       and identical(@accepted, old @accepted + [patch])
   }
+
+  claim @left_list.listed == old @left_list.listed
 
   prove is_none_of(patch.blob, blobs_of(@patches))
   if patch.blob.touches_mask
@@ -254,6 +292,8 @@ pub fn Band.release_all_but(edit self, held_back: Size) -> List<CleanRow> {
     and @protected_regions == old @protected_regions
   claim @released == old @released + result.size == max(old @released, @pushed.size - held_back)
   claim @listed == old @listed + result.flat_map(row => row.specks)
+  claim @left_list.listed == old @left_list.listed + result.map(row => row.left_blobs)
+  claim identical(@left_list.added, old @left_list.added)
   claim every index, row in result { row.y == old @released + index }
   claim every row in result {
     changes_only(row, @pushed[row.y], @photo.format.pixel_size, @listed)
@@ -292,6 +332,8 @@ fn Band.release(edit self) -> CleanRow {
   claim never panics
   claim result.y == old @released and @released == old @released + 1
   claim @pushed == old @pushed and @listed == old @listed + result.specks
+  claim @left_list.listed == old @left_list.listed + [result.left_blobs]
+  claim identical(@left_list.added, old @left_list.added)
   claim changes_only(result, @pushed[result.y], @photo.format.pixel_size, @listed)
   claim spares(result, @pushed[result.y], @photo.format.pixel_size, @protected_regions)
   claim keeps_masked(
@@ -320,11 +362,36 @@ fn Band.release(edit self) -> CleanRow {
   specks =
     @patches.filter_map(patch => if patch.speck.bounds.top == y { patch.speck } else { none })
 
+  proof specks_move_out(@patches, y)
+  proof stay_distinct(@patches, y)
   @released += 1
   @listed = proof_only(@listed + specks)
   @patches.retain(patch => patch.speck.bounds.bottom > y + 1)
   @spared.retain(blob => blob.outline.rows.end > y + 1)
   CleanRow { y, pixels, specks, left_blobs: @left_list.release() }
+}
+
+// A speck is in the list of the row where it begins, and its patch is kept until then.
+proof fn specks_move_out(patches: [Patch], y: Int) {
+  claim every speck: Speck {
+    patches
+        .filter_map(patch => if patch.speck.bounds.top == y { patch.speck } else { none })
+        .count(each => each == speck)
+      == if speck.bounds.top == y { times_found(patches, speck) } else { 0 }
+  }
+
+  claim every speck: Speck {
+    speck.bounds.top <= y
+      or times_found(patches.filter(patch => patch.speck.bounds.bottom > y + 1), speck)
+        == times_found(patches, speck)
+  }
+
+  if patches.size > 0 { specks_move_out(patches[..patches.size - 1], y) }
+}
+
+proof fn stay_distinct(patches: [Patch], y: Int) {
+  require are_distinct(blobs_of(patches))
+  claim are_distinct(blobs_of(patches.filter(patch => patch.speck.bounds.bottom > y + 1)))
 }
 
 fn paint(edit pixels: [u8], y: Int, format: Format, patches: [Patch]) {

@@ -49,6 +49,11 @@ pub spec fn is_none_of(blob: Blob, others: [Blob]) -> Bool {
   every other in others { other.first_pixel() != blob.first_pixel() }
 }
 
+// Returns how many of the blobs have this pixel.
+pub spec fn times_in(blobs: [Blob], pixel: Pixel) -> Int {
+  blobs.count(blob => blob.pixels.has(pixel))
+}
+
 pub spec fn touch(a: Pixel, b: Pixel) -> Bool { -1 <= a.x - b.x <= 1 and -1 <= a.y - b.y <= 1 }
 
 pub spec fn meet(first: [Pixel], second: [Pixel]) -> Bool {

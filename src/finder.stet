@@ -1,18 +1,23 @@
 // Takes each row through the stages that find specks, and knows how far they lag behind it.
 
-import ./band { Band, Patch, blobs_of }
-import ./blobs { Blob, are_distinct, blobs_fit, is_none_of }
+import ./band { Band, Patch, blobs_of, times_patched }
+import ./blobs { Blob, Pixel, are_distinct, blobs_fit, is_none_of, times_in }
 import ./fill { Fill }
 import ./highlights { Highlighter }
-import ./joiner { Joiner }
+import ./joiner { Joiner, is_bright }
 import ./judge { Speck, describes, is_dot }
-import ./left_list { Leftover }
+import ./left_list { Leftover, times_left }
 import ./photo { Photo }
 import ./settings { Settings }
 import ./squares { Radius }
 import ./water { DotMap, ring_width }
 
 pub data Findings { patches: List<Patch>, leftovers: List<Leftover> }
+
+// Returns how many of its blobs have this pixel.
+pub spec fn Findings.times_in(self, pixel: Pixel) -> Int {
+  times_patched(@patches, pixel) + times_left(@leftovers, pixel)
+}
 
 pub type Finder {
   pub readonly photo: Photo,
@@ -23,6 +28,8 @@ pub type Finder {
   // The blobs that have a speck's shape, and are waiting for their neighbours to be known. They're
   // in the order of their last rows.
   dots: Deque<Blob> = Deque(),
+  // Every blob that has been dropped.
+  grain: ProofOnly<List<Blob>> = proof_only([]),
 }
   claim @highlighter.photo == @photo and @highlighter.radius == background_radius(@settings)
   claim @highlighter.is_up_to_date() and @joiner.received == @highlighter.next_y
@@ -30,6 +37,9 @@ pub type Finder {
   claim @joiner.rows.size
     == @joiner.received + if @joiner.received == @photo.height { 1 } else { 0 }
   claim every dot in @dots { is_dot(dot, @settings) and @joiner.has_finished(dot) }
+  claim every blob in @grain {
+    @joiner.has_finished(blob) and blob.pixels.size < @settings.min_area
+  }
   claim are_in_order(@dots.items()) and are_distinct(@dots.items())
 
 // Says that a speck is all of one shape of bright pixels, and that this whole shape passed the
@@ -41,6 +51,31 @@ pub spec fn Finder.has_found(self, speck: Speck, blob: Blob) -> Bool {
 // Says that a blob is finished and isn't waiting, so that it will never be judged again.
 pub spec fn Finder.is_past(self, blob: Blob) -> Bool {
   @joiner.has_finished(blob) and is_none_of(blob, @dots.items())
+}
+
+// Says that a blob is one whole shape of at least `min_area` bright pixels.
+pub spec fn Finder.is_worth_listing(self, blob: Blob) -> Bool {
+  @joiner.has_finished(blob) and blob.pixels.size >= @settings.min_area
+}
+
+// Says that a blob comes with its first row, or is so tall that it may come with a later one.
+pub spec fn Finder.may_list_at(self, blob: Blob, y: Int) -> Bool {
+  rows = blob.outline.rows
+  y == rows.start or rows.start < y < rows.end and rows.end - rows.start > @tallest_on_time()
+}
+
+// A blob's end is only known once the squares of the row below it are complete.
+spec fn Finder.tallest_on_time(self) -> Int { @delay() - @settings.max_size - 2 }
+
+// Returns how many of the blobs that it has passed on have this pixel. Those are all of the
+// finished ones, but for grain and the dots that are waiting.
+pub spec fn Finder.times_passed_on(self, pixel: Pixel) -> Int {
+  @joiner.times_returned(pixel) - times_in(@grain, pixel) - times_in(@dots.items(), pixel)
+}
+
+// Says that a pixel is bright, and isn't in a whole shape that's under `min_area`.
+pub spec fn Finder.has_to_list(self, pixel: Pixel) -> Bool {
+  is_bright(@joiner.rows, pixel) and times_in(@grain, pixel) == 0
 }
 
 // Says that its dots and its map fit in a band. Highlighter and Joiner say the same of themselves.
@@ -73,6 +108,7 @@ pub spec fn Finder.received(self) -> Int { @highlighter.received }
 pub fn Finder.new(photo: Photo, settings: Settings) -> Finder {
   claim never panics
   claim result.received() == 0 and result.is_up_to_date(0)
+  claim every pixel: Pixel { result.times_passed_on(pixel) == 0 }
   claim result.photo == photo and result.settings == settings
 
   Finder {
@@ -107,6 +143,21 @@ pub fn Finder.delay(self) -> Size {
     + ring_reach(@settings)
 }
 
+// Says that a patch is a speck's, that it's filled from its ring, and that all its rows are held.
+pub spec fn Finder.can_fill(self, patch: Patch, band: Band) -> Bool {
+  @has_found(patch.speck, patch.blob)
+    and patch.is_filled_from(@photo, band.pushed, band.pushed_masks)
+    and patch.speck.bounds.top >= band.released
+    and @photo.contains(patch.speck.bounds)
+}
+
+// Says that a blob has to be listed, and that the first of its rows that's held will do for that.
+pub spec fn Finder.can_leave(self, blob: Blob, band: Band) -> Bool {
+  @is_worth_listing(blob)
+    and band.released < blob.outline.rows.end <= band.received()
+    and @may_list_at(blob, max(blob.outline.rows.start, band.released))
+}
+
 // Looks at the row that the band has just been given, and returns a patch for each new speck, and
 // each blob that's newly found not to be one. Blobs under `min_area` are dropped, as grain.
 pub fn Finder.push(edit self, band: Band) -> Findings {
@@ -115,16 +166,21 @@ pub fn Finder.push(edit self, band: Band) -> Findings {
   claim never panics
   claim @received() == old @received() + 1 and @is_up_to_date(band.released)
   claim @photo == old @photo and @settings == old @settings
-  claim every patch in result.patches {
-    patch.is_filled_from(@photo, band.pushed, band.pushed_masks)
-  }
-
-  claim every patch in result.patches { @has_found(patch.speck, patch.blob) }
+  claim every patch in result.patches { @can_fill(patch, band) }
   claim are_distinct(blobs_of(result.patches))
   claim every blob: Blob {
     if (old self).is_past(blob) {
       @is_past(blob) and is_none_of(blob, blobs_of(result.patches))
     }
+  }
+
+  claim every blob: Blob {
+    if (old self).is_worth_listing(blob) { @is_worth_listing(blob) }
+  }
+
+  claim every leftover in result.leftovers { @can_leave(leftover.blob, band) }
+  claim every pixel: Pixel {
+    @times_passed_on(pixel) == (old self).times_passed_on(pixel) + result.times_in(pixel)
   }
 
   claim @is_narrow() by {
@@ -133,54 +189,115 @@ pub fn Finder.push(edit self, band: Band) -> Findings {
     }
   }
 
-  // Every row of each speck is still held.
-  claim every patch in result.patches {
-    patch.speck.bounds.top >= band.released and @photo.contains(patch.speck.bounds)
-  }
-
-  // No dot ends above this, or it would have been judged already.
-  spec highest_end = old @joiner.received - wait_for_neighbours(@settings) + 1
-
   @dot_map.follow(band)
   blobs = @join_row(band)
+  misshapen = @judge_shapes(blobs, band)
+  Findings { patches, leftovers } = @judge_rings(band)
+  Findings { patches, leftovers: misshapen + leftovers }
+}
+
+// Says that it has looked at all of the band's rows, and that each waiting dot's ring is still
+// held.
+spec fn Finder.is_level_with(self, band: Band) -> Bool {
+  band.photo == @photo
+    and band.received() == @received()
+    and @dot_map.first_y == band.released
+    and @dot_map.end_y() == band.received()
+    and every dot in @dots {
+      band.released <= max(dot.outline.rows.end - @settings.max_size - ring_reach(@settings), 0)
+    }
+}
+
+// Takes the newly finished blobs. Keeps the dots, drops the grain, and returns the rest.
+fn Finder.judge_shapes(edit self, blobs: [Blob], band: Band) -> List<Leftover> {
+  proved require @is_level_with(band) and are_in_order(blobs) and are_distinct(blobs)
+  proved require every blob in blobs {
+    @joiner.has_finished(blob)
+      and is_none_of(blob, @dots.items())
+      and band.released <= max(blob.outline.rows.end - @tallest_on_time(), 0)
+      and every dot in @dots { dot.outline.rows.end <= blob.outline.rows.end }
+  }
+
+  claim never panics
+  claim identical(self, Finder { ..old self, dot_map: @dot_map, dots: @dots, grain: @grain })
+  claim @is_level_with(band)
+  claim every past: Blob {
+    if (old self).is_past(past) and is_none_of(past, blobs) { @is_past(past) }
+  }
+
+  claim every leftover in result { @can_leave(leftover.blob, band) }
+  claim every pixel: Pixel {
+    @times_passed_on(pixel) + times_in(blobs, pixel)
+      == (old self).times_passed_on(pixel) + times_left(result, pixel)
+  }
+
   var leftovers = List<Leftover>()
   for done, blob in blobs {
-    invariant @dot_map.first_y == band.released and @dot_map.end_y() == band.received()
-    invariant every dot in @dots { dot.outline.rows.end >= highest_end }
+    invariant @is_level_with(band)
     invariant are_distinct(@dots.items())
       and every next in blobs[done..] { is_none_of(next, @dots.items()) }
     invariant every past: Blob {
-      if (old self).is_past(past) { @is_past(past) }
+      if (old self).is_past(past) and is_none_of(past, blobs) { @is_past(past) }
     }
 
     invariant every dot in @dots {
       every next in blobs[done..] { dot.outline.rows.end <= next.outline.rows.end }
     }
 
-    if blob.area < @settings.min_area { continue }
-    if judge.fault_in_shape(blob, @settings) is some(reason) {
-      leftovers.push(Leftover { blob, reason })
-      continue
+    invariant every leftover in leftovers { @can_leave(leftover.blob, band) }
+    invariant every pixel: Pixel {
+      @times_passed_on(pixel) + times_in(blobs[..done], pixel)
+        == (old self).times_passed_on(pixel) + times_left(leftovers, pixel)
     }
 
-    @dot_map.mark(judge.footprint(blob))
-    @dots.push_back(blob)
+    if blob.area < @settings.min_area {
+      @grain = proof_only(@grain + [blob])
+    } else if judge.fault_in_shape(blob, @settings) is some(reason) {
+      leftovers.push(Leftover { blob, reason })
+    } else {
+      @dot_map.mark(judge.footprint(blob))
+      @dots.push_back(blob)
+    }
   }
 
-  var patches = List<Patch>()
+  leftovers
+}
+
+// Judges each dot whose neighbours are now known.
+fn Finder.judge_rings(edit self, band: Band) -> Findings {
+  proved require @is_level_with(band)
+  claim never panics
+  claim identical(self, Finder { ..old self, dots: @dots }) and @is_up_to_date(band.released)
+  claim every patch in result.patches { @can_fill(patch, band) }
+  claim are_distinct(blobs_of(result.patches))
+  claim every past: Blob {
+    if (old self).is_past(past) {
+      @is_past(past) and is_none_of(past, blobs_of(result.patches))
+    }
+  }
+
+  claim every leftover in result.leftovers { @can_leave(leftover.blob, band) }
+  claim every pixel: Pixel {
+    @times_passed_on(pixel) == (old self).times_passed_on(pixel) + result.times_in(pixel)
+  }
+
+  var patches = List<Patch>(), leftovers = List<Leftover>()
   while @next_ready_dot() is some(dot) {
-    invariant @dot_map.first_y == band.released and @dot_map.end_y() == band.received()
-    invariant every waiting in @dots { waiting.outline.rows.end >= highest_end }
-    invariant every patch in patches {
-      patch.speck.bounds.top >= band.released and @photo.contains(patch.speck.bounds)
-    }
-
-    invariant every patch in patches { @has_found(patch.speck, patch.blob) }
-    invariant every patch in patches {
-      patch.is_filled_from(@photo, band.pushed, band.pushed_masks)
-    }
-
+    invariant @is_level_with(band)
+    invariant every patch in patches { @can_fill(patch, band) }
     invariant are_distinct(blobs_of(patches))
+    invariant every past: Blob {
+      if (old self).is_past(past) { @is_past(past) and is_none_of(past, blobs_of(patches)) }
+    }
+
+    invariant every leftover in leftovers { @can_leave(leftover.blob, band) }
+    invariant every pixel: Pixel {
+      @times_passed_on(pixel)
+        == (old self).times_passed_on(pixel)
+          + times_patched(patches, pixel)
+          + times_left(leftovers, pixel)
+    }
+
     decreases @dots.size
 
     prove @joiner.has_finished(dot) and is_dot(dot, @settings)
@@ -221,11 +338,19 @@ fn Finder.join_row(edit self, band: Band) -> List<Blob> {
     @joiner.has_finished(blob) and blob.outline.rows.end >= old @joiner.received
   }
 
+  claim every pixel: Pixel {
+    @joiner.times_returned(pixel) == (old @joiner).times_returned(pixel) + times_in(result, pixel)
+  }
+
   var blobs = List<Blob>()
   last_y = band.received() - 1
   @highlighter.push(band.row(last_y), band.mask(last_y), highlights => {
     invariant every blob in blobs {
       @joiner.has_finished(blob) and blob.outline.rows.end >= old @joiner.received
+    }
+
+    invariant every pixel: Pixel {
+      @joiner.times_returned(pixel) == (old @joiner).times_returned(pixel) + times_in(blobs, pixel)
     }
 
     blobs.append(@joiner.push(highlights, band.mask_around(@joiner.received)))

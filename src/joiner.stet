@@ -5,7 +5,9 @@
 
 part proofs/joiner
 
-import ./blobs { Blob, Pixel, are_apart, are_distinct, is_none_of, meet, pixels_of_run, touch }
+import ./blobs {
+  Blob, Pixel, are_apart, are_distinct, is_none_of, meet, pixels_of_run, times_in, touch,
+}
 import ./forest { Forest, shapes_are_apart }
 import ./mask { reaches }
 import ./outline { Span }
@@ -31,6 +33,7 @@ pub type Joiner {
   claim 0 <= @received <= longest_side and @received <= @rows.size <= @received + 1
   claim every row in @rows { row.size <= @width }
   claim is_between_rows(@rows, @runs, @forest, @returned)
+  claim @rows.size == @received or @runs.size == 0
 
 pub spec fn is_bright(rows: [List<u8>], pixel: Pixel) -> Bool {
   0 <= pixel.y < rows.size and 0 <= pixel.x < rows[pixel.y].size and rows[pixel.y][pixel.x] != 0
@@ -74,9 +77,19 @@ pub spec fn Joiner.has_finished(self, blob: Blob) -> Bool {
     and blob.outline.rows.end < @rows.size
 }
 
+pub spec fn Joiner.times_returned(self, pixel: Pixel) -> Int {
+  opaque
+
+  claim 0 <= result <= 1
+  claim if @rows.size > @received and is_bright(@rows, pixel) { result == 1 }
+
+  if @returned.has(pixel) { 1 } else { 0 }
+}
+
 pub fn Joiner.new(width: Side) -> Joiner {
   claim never panics
   claim result.width == width and result.received == 0 and result.rows.size == 0
+  claim every pixel: Pixel { result.times_returned(pixel) == 0 }
 
   Joiner { width }
 }
@@ -92,6 +105,12 @@ pub fn Joiner.push(edit self, highlights: [u8], mask_around: [u8]) -> List<Blob>
   claim @returned == old @returned + result.flat_map(blob => blob.pixels)
   claim are_newly_finished(result, @rows, @width, old @returned)
   claim are_distinct(result) and every blob in result { @has_finished(blob) }
+  claim every pixel: Pixel {
+    @times_returned(pixel) == (old self).times_returned(pixel) + times_in(result, pixel)
+  } by {
+    count_apart(result, pixel)
+  }
+
   claim every blob: Blob {
     if (old self).has_finished(blob) { @has_finished(blob) and is_none_of(blob, result) }
   } by {
@@ -122,6 +141,12 @@ pub fn Joiner.finish(edit self) -> List<Blob> {
   claim @returned == old @returned + result.flat_map(blob => blob.pixels)
   claim are_newly_finished(result, @rows, @width, old @returned)
   claim are_distinct(result) and every blob in result { @has_finished(blob) }
+  claim every pixel: Pixel {
+    @times_returned(pixel) == (old self).times_returned(pixel) + times_in(result, pixel)
+  } by {
+    count_apart(result, pixel)
+  }
+
   claim every blob: Blob {
     if (old self).has_finished(blob) { @has_finished(blob) and is_none_of(blob, result) }
   } by {

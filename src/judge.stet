@@ -62,6 +62,15 @@ pub spec fn describes(speck: Speck, blob: Blob) -> Bool {
     and 0 <= speck.bounds.bottom - rows.end <= glow
 }
 
+// Says that an entry has just this blob's bounds and area.
+pub spec fn describes_left(entry: LeftBlob, blob: Blob) -> Bool {
+  Outline { columns, rows, .. } = blob.outline
+  Rect { left, top, right, bottom } = entry.bounds
+  entry.area == blob.pixels.size
+    and (left, right) == (columns.start, columns.end)
+    and (top, bottom) == (rows.start, rows.end)
+}
+
 // Returns why a blob doesn't have a speck's shape, or none if it does.
 pub fn fault_in_shape(blob: Blob, settings: Settings) -> Reason? {
   if blob.outline.size() > settings.max_size { return :large }
@@ -146,6 +155,7 @@ pub fn describe(blob: Blob, photo: Photo) -> Speck {
 
 pub fn describe_left(blob: Blob, reason: Reason) -> LeftBlob {
   claim never panics
+  claim describes_left(result, blob) and result.reason == reason
 
   proof area_fits_outline(blob)
   Outline { columns, rows, .. } = blob.outline

@@ -373,3 +373,13 @@ proof fn stays_whole(rows: [List<u8>], longer: [List<u8>], blob: Blob) {
   require is_whole(rows, blob.pixels), blob.outline.rows.end < rows.size, rows.is_prefix_of(longer)
   claim is_whole(longer, blob.pixels)
 }
+
+proof fn count_apart(blobs: [Blob], pixel: Pixel) {
+  require every later in 0..blobs.size {
+    every earlier in 0..later { are_apart(blobs[earlier].pixels, blobs[later].pixels) }
+  }
+
+  claim times_in(blobs, pixel) == if blobs.flat_map(blob => blob.pixels).has(pixel) { 1 } else { 0 }
+
+  if blobs.size > 0 { count_apart(blobs[..blobs.size - 1], pixel) }
+}
