@@ -7,7 +7,7 @@ import ./src/band {
 import ./src/blobs { Pixel, blobs_fit, is_none_of }
 import ./src/finder { Finder, Findings }
 import ./src/judge { Speck }
-import ./src/left_list { times_left }
+import ./src/left_list { entries_fit, times_left }
 import ./src/photo { Photo, Rect }
 import ./src/settings { Settings }
 
@@ -32,6 +32,7 @@ pub type Remover { finder: Finder, band: Band }
   claim every listing in @band.left_list.added {
     @finder.is_worth_listing(listing.blob) and @finder.may_list_at(listing.blob, listing.y)
   }
+  claim @band.left_list.is_on_time_from(@band.released)
   claim every pixel: Pixel { @band.times_given(pixel) == @finder.times_passed_on(pixel) }
   claim every method {
     @band.photo == old @band.photo and @band.protected_regions == old @band.protected_regions
@@ -122,6 +123,8 @@ export fn Remover.push(edit self, pixels: [u8], mask: [u8]? = none) -> List<Clea
     spared_blobs_fit(self)
   }
 
+  claim if succeeds { @band.left_list.size() <= photo.width * @delay() } by { left_blobs_fit(self) }
+
   // **Pixels outside the listed specks are unchanged.**
   claim if succeeds {
     every row in result {
@@ -164,7 +167,11 @@ export fn Remover.push(edit self, pixels: [u8], mask: [u8]? = none) -> List<Clea
   @band.add_row(pixels, mask else [])
   Findings { patches, leftovers } = @finder.push(@band)
   spec before = @band
+
+  // A blob that's late comes with a row that goes out in this push.
+  spec past_late = if @band.released > 0 { @band.released + 1 } else { 0 }
   for done, leftover in leftovers {
+    invariant @band.left_list.is_on_time_from(past_late)
     invariant every pixel: Pixel {
       @band.times_given(pixel) == before.times_given(pixel) + times_left(leftovers[..done], pixel)
     }
@@ -174,6 +181,7 @@ export fn Remover.push(edit self, pixels: [u8], mask: [u8]? = none) -> List<Clea
 
   spec found = patches
   for done, patch in take patches {
+    invariant @band.left_list.is_on_time_from(past_late)
     invariant every next in found[done..] { is_none_of(next.blob, blobs_of(@band.accepted)) }
     invariant every next in found[done..] { is_none_of(next.blob, blobs_of(@band.refused)) }
 
@@ -210,4 +218,10 @@ proof fn spared_blobs_fit(remover: Remover) {
   band = remover.band
   delay = remover.delay()
   blobs_fit(band.spared, band.photo.width, band.released - delay, band.released + delay)
+}
+
+proof fn left_blobs_fit(remover: Remover) {
+  claim remover.band.left_list.size() <= remover.band.photo.width * remover.delay()
+
+  entries_fit(remover.band.left_list, remover.band.photo.width)
 }

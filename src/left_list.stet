@@ -1,7 +1,7 @@
 // Keeps the entry of each blob that was left, until its row goes out. A grainy photograph can have
 // thousands in the band, so each row has a list of its own.
 
-import ./blobs { Blob, Pixel }
+import ./blobs { Blob, Pixel, are_distinct, blobs_fit }
 import ./judge { LeftBlob, Reason, describe_left, describes_left }
 import ./photo { longest_side }
 
@@ -43,6 +43,10 @@ pub type LeftList {
   claim every index in 0..@rows.size { @rows[index] == entries_at(@added, @first_y + index) }
   claim @listed.size == @first_y
     and every y, entries in @listed { entries == entries_at(@added, y) }
+  claim @size() == @added.count(listing => listing.y >= @first_y)
+
+// Returns the number of entries that are waiting.
+pub spec fn LeftList.size(self) -> Int { @rows.items().sum(entries => entries.size) }
 
 // Returns the y below its last row.
 pub spec fn LeftList.end_y(self) -> Int { @first_y + @rows.size }
@@ -50,6 +54,13 @@ pub spec fn LeftList.end_y(self) -> Int { @first_y + @rows.size }
 // Returns how many of the blobs that have been added have this pixel.
 pub spec fn LeftList.times_added(self, pixel: Pixel) -> Int {
   @added.count(listing => listing.blob.pixels.has(pixel))
+}
+
+// Says that each blob that comes with this row or a later one comes with its own first row.
+pub spec fn LeftList.is_on_time_from(self, y: Int) -> Bool {
+  every listing in @added {
+    listing.y < y or listing.y == listing.blob.outline.rows.start
+  }
 }
 
 pub fn LeftList.new() -> LeftList { LeftList {} }
@@ -87,4 +98,37 @@ pub fn LeftList.release(edit self) -> List<LeftBlob> {
   @first_y += 1
   @listed = proof_only(@listed + [entries])
   entries
+}
+
+// Blobs that share no pixels, and lie in the rows that are waiting, can't outnumber those pixels.
+pub proof fn entries_fit(list: LeftList, width: Int) {
+  require width > 0, list.is_on_time_from(list.first_y)
+  require every pixel: Pixel { list.times_added(pixel) <= 1 }
+  require every listing in list.added {
+    listing.blob.outline.columns.end <= width and listing.blob.outline.rows.end <= list.end_y()
+  }
+
+  claim list.size() <= width * (list.end_y() - list.first_y)
+
+  if list.end_y() == list.first_y { return }
+  waiting_are_distinct(list.added, list.first_y)
+  blobs_fit(blobs_from(list.added, list.first_y), width, list.first_y, list.end_y())
+}
+
+spec fn blobs_from(listings: [Listing], y: Int) -> [Blob] {
+  listings.filter(listing => listing.y >= y).map(listing => listing.blob)
+}
+
+proof fn waiting_are_distinct(listings: [Listing], y: Int) {
+  require every pixel: Pixel {
+    listings.count(listing => listing.blob.pixels.has(pixel)) <= 1
+  }
+
+  claim are_distinct(blobs_from(listings, y))
+
+  last = listings.last() else return
+  earlier = listings[..listings.size - 1]
+  waiting_are_distinct(earlier, y)
+  prove earlier.count(listing => listing.blob.pixels.has(last.blob.first_pixel())) == 0
+  prove every listing in earlier { listing.blob.first_pixel() != last.blob.first_pixel() }
 }
