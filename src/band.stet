@@ -470,9 +470,7 @@ fn restore_masked(
     bounds = patch.speck.bounds
     if not bounds.top <= y < bounds.bottom { continue }
 
-    spec before = pixels
     for x in bounds.left..bounds.right {
-      invariant only_restores(before, pixels, original, format)
       invariant every at in 0..pixels.size {
         pixels[at] == original[at]
           or not covers(mask, at / format.pixel_size)

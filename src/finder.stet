@@ -345,10 +345,12 @@ fn Finder.join_row(edit self, band: Band) -> List<Blob> {
   var blobs = List<Blob>()
   last_y = band.received() - 1
   @highlighter.push(band.row(last_y), band.mask(last_y), highlights => {
+    // The last push visits many rows. The proof is much quicker with these two said.
     invariant every blob in blobs {
       @joiner.has_finished(blob) and blob.outline.rows.end >= old @joiner.received
     }
 
+    // Each blob that the joiner returns is kept, once.
     invariant every pixel: Pixel {
       @joiner.times_returned(pixel) == (old @joiner).times_returned(pixel) + times_in(blobs, pixel)
     }

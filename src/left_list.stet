@@ -129,6 +129,5 @@ proof fn waiting_are_distinct(listings: [Listing], y: Int) {
   last = listings.last() else return
   earlier = listings[..listings.size - 1]
   waiting_are_distinct(earlier, y)
-  prove earlier.count(listing => listing.blob.pixels.has(last.blob.first_pixel())) == 0
   prove every listing in earlier { listing.blob.first_pixel() != last.blob.first_pixel() }
 }
