@@ -105,6 +105,8 @@ export fn Remover.push(edit self, pixels: [u8], mask: [u8]? = none) -> List<Clea
     every pixel: Pixel {
       if @finder.has_to_list(pixel) { @band.times_given(pixel) == 1 }
     }
+  } by {
+    no_blob_is_lost(self)
   }
 
   claim if succeeds and @band.pushed.size == photo.height {
@@ -200,6 +202,14 @@ export fn Remover.push(edit self, pixels: [u8], mask: [u8]? = none) -> List<Clea
   }
 
   @band.release_all_but(if @band.received() == @band.photo.height { 0 } else { @finder.delay() })
+}
+
+// After the last row, the joiner has returned every bright pixel, and no dot is waiting.
+proof fn no_blob_is_lost(remover: Remover) {
+  require remover.band.pushed.size == remover.band.photo.height
+  claim every pixel: Pixel {
+    if remover.finder.has_to_list(pixel) { remover.band.times_given(pixel) == 1 }
+  }
 }
 
 // Each patch has a blob of its own, which is in the band or less than a delay above it.
