@@ -1,6 +1,6 @@
 # despeck
 
-A library for C++ that removes backscatter, the bright dots that a flash makes of drifting particles, from underwater photographs of any size. You decode the file and push its rows. Cleaned rows come back a short delay later, with a list of the specks that were filled.
+A library for C++ that removes backscatter, the bright dots that a flash makes of drifting particles, from underwater photographs of any size. You decode the file and push its rows. Cleaned rows come back a short delay later, with a list of the specks that were filled, and another of the blobs that were left, and why.
 
 With the standard settings it holds 173 rows. On one core of a 2 GHz Xeon, a photograph of 54 megapixels took 0.6 s and under 15 MB, and one of 600 megapixels took 8 s and under 50 MB. A mask adds little to either, even a ragged one.
 
@@ -16,7 +16,7 @@ dist/sample_dive dist/dive.ppm
 dist/clean_ppm --protect 380 380 1060 620 dist/dive.ppm dist/clean.ppm > dist/changes.csv
 ```
 
-`sample_dive` draws a made-up photograph. `clean_ppm` is a small caller, which cleans a binary PPM or PGM file of 8 or 16 bits. It takes each setting below as an option, such as `--max-size 60`, and a mask as `--mask subject.pgm`. test/hosts.sh builds everything and runs the C++ tests.
+`sample_dive` draws a made-up photograph. `clean_ppm` is a small caller, which cleans a binary PPM or PGM file of 8 or 16 bits. It takes each setting below as an option, such as `--max-size 60`, and a mask as `--mask subject.pgm`. With `--explain` it also prints what was left. test/hosts.sh builds everything and runs the C++ tests.
 
 ## Call it
 
@@ -73,7 +73,7 @@ Neither a masked pixel nor one in a protected rectangle is ever changed, and you
 |-|-|-|
 | Its shape | Any, given a row at a time | Given at the start |
 | What's under it | Isn't water, and plays no part in judging or filling. In a ring it counts as hidden, and a blob with less than a third of its ring remaining is left. | Is read like any other pixel. So the subject's skin can spoil the ring of a dot beside it, which then stays. |
-| A speck stays whole, and isn't listed, if | One of its bright pixels is next to a masked one, even at a corner. It may be the tip of a fin that the mask missed. | Its bounds, which include its glow, reach the rectangle. |
+| A speck stays whole, and is left as `protected`, if | One of its bright pixels is next to a masked one, even at a corner. It may be the tip of a fin that the mask missed. | Its bounds, which include its glow, reach the rectangle. |
 | A speck whose glow alone reaches it | Is filled around the masked pixels. Its listed bounds aren't cut by them. | Stays. |
 
 ## What counts as a speck
@@ -98,6 +98,42 @@ A fill has three limits:
 - **A fill may cut a thin line in its glow,** unless that's masked or protected. An antenna one pixel wide and 60 levels brighter than the water, 5 pixels from a speck of 31, lost 39 pixels of its length.
 - **A dot that's left for its rough or hidden ring may be covered by a neighbour's fill,** in part or whole.
 
+## See what was left, and why
+
+Each cleaned row has a second list. It has every blob of at least `min_area` bright pixels that isn't a listed speck, even if a neighbour's fill covers it.
+
+```cpp
+for (const despeck::LeftBlob &blob : despeck::left_blobs(row)) {
+  std::cout << blob.bounds.left << ',' << blob.bounds.top << " is " << despeck::name(blob.reason) << '\n';
+}
+```
+
+- An entry has the `bounds` of the blob's bright pixels, with no glow, its `area`, its `roundness` and a `reason`, such as `despeck_Reason_rough`.
+- It comes with the first row of its bounds, in any order within that row.
+- **A very tall blob comes with a later row of its bounds** if its first row has come out before the blob is known to have ended. That takes a `large` one of more than `delay()` − `max_size` − 2 rows, which is 131 with the standard settings. So go by `bounds.top`, and not by the row's `y`.
+
+`clean_ppm --explain` adds a last column, and prints each row's specks and then its blobs that were left:
+
+```
+left,top,right,bottom,area,roundness,outcome
+50,50,71,71,81,85,filled
+30,90,50,92,40,12,long
+```
+
+The reason is the first of these that applies, so a blob may give a later one once you've changed a setting.
+
+| Reason | What it means | What to try |
+|-|-|-|
+| `large` | It's wider or taller than `max_size`. | Raise `max_size`. |
+| `long` | It's under `min_roundness`. | Lower `min_roundness`. |
+| `crowded` | Less than a third of its ring remains, or none. Other dots or the mask hide the rest. | Raise `min_area` or `min_contrast`, so that fewer of its neighbours count as dots, or trim the mask. |
+| `faint` | It doesn't stand out from its ring by `min_contrast`. | Lower `min_contrast`. |
+| `rough` | Its ring is over `max_roughness`. | Raise `max_roughness`. If it's beside the subject, mask that. |
+| `red` | Its ring is over `max_redness`. | Raise `max_redness`. |
+| `protected` | It's a speck that stays whole because of a rectangle or the mask. | No setting is meant for this. Shrink the rectangle, or trim the mask. |
+
+A subject that isn't masked adds blobs of its own, which a looser setting may then fill. In a grainy photograph, expect the particles to be `rough`, among many tiny `long` blobs that are just grain. Raise `max_roughness` for the first, and `min_area` or `min_contrast` to be rid of the second.
+
 ## What's proved and what's tested
 
 Proved, for every photograph, mask, setting and region that's accepted:
@@ -107,8 +143,9 @@ Proved, for every photograph, mask, setting and region that's accepted:
 - **No pixel in a protected region is changed.** Once a speck is found to touch one, no fill changes its bright pixels either.
 - **A masked pixel is never changed.** Once a speck is found to be next to one, no fill changes its bright pixels either. Finding that it is next to one is only tested.
 - **A speck is one whole shape.** Its bright pixels are connected, and no other bright pixel touches them, so it's never just a branch of something that joins farther down. That whole shape is within `max_size` and `min_area`, the listed area is its area, and the listed bounds hold it. Deciding which pixels are bright is only tested.
+- **Every blob of at least `min_area` is listed exactly once,** as a speck or as left, by the time that the last row is out. No smaller one is listed. One that's left is a whole shape too, and its entry has just its bounds and its area. It comes with its first row, or if it's taller than `delay()` − `max_size` − 2, with some row of its bounds. Which list it's in, its roundness and its reason are only tested.
 - **A fill stays within the colours of its water.** Each red, green, blue or gray value that changes is between the least and the greatest of some original pixels in that speck's ring. None of those is the speck's own, masked, or more than 3 pixels outside its bounds. That they leave out strays and other dots is only tested.
-- **Only a narrow band is kept between pushes,** however tall the photograph is. The table has the limits. They count things and not bytes, and the last three are far above what a real photograph needs.
+- **Only a narrow band is kept between pushes,** however tall the photograph is. The table has the limits. They count things and not bytes, and the last four are far above what a real photograph needs.
 
 | What's kept | At most |
 |-|-|
@@ -118,12 +155,13 @@ Proved, for every photograph, mask, setting and region that's accepted:
 | Rows of the map of dots | `delay()` + 1 |
 | Unfinished blobs | Half the width, rounded up |
 | Dots that are waiting to be judged | The width × `delay()` |
+| Entries for blobs that were left, each waiting for its row | The width × `delay()` |
 | Fills, each dropped when its last row is out | Twice the width × `delay()` |
 | Specks that touch a protected region or the mask, dropped likewise | Twice the width × `delay()` |
 
-A library that found no specks would keep those promises too. The rest is only tested:
-- That the right specks are listed, once each, with the right bounds, and which fill is on top where two overlap. Random scenes are compared with a slow model that sees the whole photograph, in all six formats, with `max_size` up to 48 and widths up to 332. The largest `max_size` is only tested from C++. Some of the random scenes have solid or ragged masks.
-- That what's under the mask makes no difference outside it. Random scenes are cleaned twice, with other bytes in their masked pixels, and have to give the same list and the same pixels everywhere else.
+A library that found no bright pixels, or left every blob, would keep those promises too. The rest is only tested:
+- That the right blobs are specks, with the right bounds, that each other has the right reason and row, and which fill is on top where two overlap. Random scenes are compared with a slow model that sees the whole photograph, in all six formats, with `max_size` up to 48 and widths up to 332. The largest `max_size` is only tested from C++. Some of the random scenes have solid or ragged masks.
+- That what's under the mask makes no difference outside it. Random scenes are cleaned twice, with other bytes in their masked pixels, and have to give the same two lists and the same pixels everywhere else.
 - That a fill follows its water's gradient and grain, and is smooth in smooth water, even where the light curves.
 - That up to a twentieth of strays don't show in a fill, on even, sloping and grainy water. A ring that's one grainy strip is the exception, as said above.
 - How well it works. In a made-up dive, 98% of the spoiled pixels in the water are mended, and 0.03% of the subject's are visibly harmed, or none if it's masked. It hasn't been tried on real photographs.
