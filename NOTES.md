@@ -1,7 +1,7 @@
 # Notes
 
 ## Open questions about the spec
-- **Which row should a very tall blob come with?** The ticket says the first row of its bounds. But a rope or a reef can run the whole height of the photograph, and its bounds and area aren't known until it ends. Holding its first row until then would break rule 5, and change the delay. So a blob whose first row has already come out comes with the next row to come out once it's known to have ended. That's `max_size` + 2 rows after the row below it is pushed, or at the last push. It's still listed once, with its whole bounds, and that row is inside them. This only happens to a `large` blob that's taller than the delay less `max_size` + 2, which is 131 rows with the standard settings. Is that the row that you want?
+- **Which row should a very tall blob come with?** The ticket says the first row of its bounds. But a rope or a reef can run the whole height of the photograph, and its bounds and area aren't known until it ends. Holding its first row until then would break rule 5, and change the delay. So a blob whose first row has already come out comes with the next row to come out once it's known to have ended. Its end is known `max_size` + 2 pushes after that of the row below it, or at the last push. It's still listed once, with its whole bounds, and that row is inside them. This only happens to a `large` blob that's taller than the delay less `max_size` + 2, which is 131 rows with the standard settings. Is that the row that you want?
 
 ## Rules that must always hold
 1. Every row comes out once, in order.

@@ -169,10 +169,9 @@ export fn Remover.push(edit self, pixels: [u8], mask: [u8]? = none) -> List<Clea
   @band.add_row(pixels, mask else [])
   Findings { patches, leftovers } = @finder.push(@band)
   spec before = @band
-
-  // A blob that's late comes with a row that goes out in this push.
   spec past_late = if @band.released > 0 { @band.released + 1 } else { 0 }
   for done, leftover in leftovers {
+    // A blob that's late comes with a row that goes out in this push, so its entry isn't kept.
     invariant @band.left_list.is_on_time_from(past_late)
     invariant every pixel: Pixel {
       @band.times_given(pixel) == before.times_given(pixel) + times_left(leftovers[..done], pixel)
