@@ -140,11 +140,12 @@ Proved, for every photograph, mask, setting and region that's accepted:
 - **A valid row is always taken.** Unless memory runs out, `push` ends and doesn't throw. No index or sum goes out of range, and the rows that a speck needs are still held when it's judged. A row is refused only if it or its mask has the wrong size, or it comes after the last, and that changes nothing.
 - **Every row comes out once, in order,** just `delay()` rows late, and all are out when the last has been pushed.
 - **A pixel is unchanged** unless it's inside the bounds of a speck that has been listed, with its row or an earlier one. Alpha never changes.
-- **No pixel in a protected region is changed.** Once a speck is found to touch one, no fill changes its bright pixels either.
-- **A masked pixel is never changed.** Once a speck is found to be next to one, no fill changes its bright pixels either. Finding that it is next to one is only tested.
-- **A speck is one whole shape.** Its bright pixels are connected, and no other bright pixel touches them, so it's never just a branch of something that joins farther down. That whole shape is within `max_size` and `min_area`, the listed area is its area, and the listed bounds hold it. Deciding which pixels are bright is only tested.
-- **Every blob of at least `min_area` is listed exactly once,** as a speck or as left, by the time that the last row is out. No smaller one is listed. One that's left is a whole shape too, and its entry has just its bounds and its area. It comes with its first row, or if it's taller than `delay()` − `max_size` − 2, with some row of its bounds. Which list it's in, its roundness and its reason are only tested.
-- **A fill stays within the colours of its water.** Each red, green, blue or gray value that changes is between the least and the greatest of some original pixels in that speck's ring. None of those is the speck's own, masked, or more than 3 pixels outside its bounds. That they leave out strays and other dots is only tested.
+- **A pixel that's masked, or in a protected region, is never changed.**
+- **A speck that's found to touch the mask or a protected region stays whole.** It's listed as `protected`, and no fill changes its bright pixels. That doesn't go for a blob that's left for another reason, such as `long` or `crowded`. Even if it touches them, a neighbour's fill may cover the part that's outside them.
+- **A speck is one whole shape.** Its bright pixels are connected, and no other bright pixel touches them, so it's never just a branch of something that joins farther down. That shape is no wider or taller than `max_size`, and has at least `min_area` pixels. The listed area is its area, and the listed bounds hold it.
+- **Every blob of at least `min_area` is listed exactly once,** as a speck or as left, by the time that the last row is out. No smaller one is listed.
+- **A blob that's left is a whole shape too,** and its entry has its exact bounds and area. It comes with its first row. If it's taller than `delay()` − `max_size` − 2 rows, it may come with a later one of its rows.
+- **A fill stays within the colours of its water.** Each red, green, blue or gray value that changes lies between the darkest and the brightest of that colour in the water that the fill drew on. That water is original, unmasked pixels from around the speck. None is the speck's own, or more than 3 pixels outside its bounds. That it leaves out strays and other dots is only tested.
 - **Only a narrow band is kept between pushes,** however tall the photograph is. The table has the limits. They count things and not bytes, and the last four are far above what a real photograph needs.
 
 | What's kept | At most |
@@ -159,8 +160,8 @@ Proved, for every photograph, mask, setting and region that's accepted:
 | Fills, each dropped when its last row is out | Twice the width × `delay()` |
 | Specks that touch a protected region or the mask, dropped likewise | Twice the width × `delay()` |
 
-A library that found no bright pixels, or left every blob, would keep those promises too. The rest is only tested:
-- That the right blobs are specks, with the right bounds, that each other has the right reason and row, and which fill is on top where two overlap. Random scenes are compared with a slow model that sees the whole photograph, in all six formats, with `max_size` up to 48 and widths up to 332. The largest `max_size` is only tested from C++. Some of the random scenes have solid or ragged masks.
+The proofs don't say which pixels are bright, or which blobs are specks. So a library that found no bright pixels, or left every blob, would keep those promises too, and so would one that took a small fish for a speck. The rest is only tested:
+- Which pixels are bright, which blobs are specks, and which of those are next to the mask. The same goes for a speck's exact bounds, each roundness and reason, the row that a very tall blob comes with, and which fill is on top where two overlap. Random scenes are compared with a slow model that sees the whole photograph, in all six formats, with `max_size` up to 48 and widths up to 332. The largest `max_size` is only tested from C++. Some of the random scenes have solid or ragged masks.
 - That what's under the mask makes no difference outside it. Random scenes are cleaned twice, with other bytes in their masked pixels, and have to give the same two lists and the same pixels everywhere else.
 - That a fill follows its water's gradient and grain, and is smooth in smooth water, even where the light curves.
 - That up to a twentieth of strays don't show in a fill, on even, sloping and grainy water. A ring that's one grainy strip is the exception, as said above.
