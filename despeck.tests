@@ -714,3 +714,25 @@ test "a rope comes with its first row if that's still held, and otherwise with t
   scene.block(bounds, gray(220))
   expect left_in(scene) == [(y, entry(bounds, u64(bottom - top), 0, :large))]
 }
+
+const rgb_water: Colour = [10, 80, 130]
+
+// The fish is just small enough to fit in the glow of its own spot.
+fn spotted_fish(water: Colour = gray(60), fish: Colour = gray(10), spot: Int = 220) -> Scene {
+  var scene = speck_in((_, _) => water, fish, radius: 11)
+  scene.circle(60, 60, 6, spot)
+  scene
+}
+
+fn the_large_speck() -> Scene { speck_in((_, _) => gray(60), gray(220)) }
+
+fn fish_beside_the_large_speck(fish: Rect = rect(78, 59, 86, 62), level: Int = 10) -> Scene {
+  var scene = the_large_speck()
+  scene.block(fish, gray(level))
+  scene
+}
+
+test "a small dark fish isn't erased with its spot, or with a speck beside it" {
+  scene = if each(true, false) { spotted_fish() } else { fish_beside_the_large_speck() }
+  expect clean_gray(scene).specks.is_empty() and clean_gray(scene) == unchanged(scene)
+}
