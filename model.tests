@@ -124,6 +124,7 @@ data Change {
   painted: Set<Pixel>,
   ring: List<Pixel>,
   is_next_to_mask: Bool,
+  is_dark: Bool,
 }
 
 fn Change.last_row(self) -> Int { extent(@core, 0, 1).1 }
@@ -148,7 +149,8 @@ fn entry_for(blob: [Pixel], reason: Reason) -> LeftBlob {
 
 data Verdicts { changes: List<Change>, left: List<LeftBlob> }
 
-// Returns the changes that there would be if no speck was spared, and the blobs that would be left.
+// Returns the changes that there would be if no speck was spared or dark, and the blobs that would
+// be left.
 fn Scene.expected_verdicts(self, settings: Settings) -> Verdicts {
   var dots = List<List<Pixel>>(), left = List<LeftBlob>()
   for blob in @blobs(settings).filter(blob => blob.size >= settings.min_area) {
@@ -181,6 +183,13 @@ fn Scene.expected_verdicts(self, settings: Settings) -> Verdicts {
       continue
     }
 
+    // These are darker than the ring's mean by more than 4 times `max_roughness`.
+    ring_total = clear.sum(pixel => @brightness(pixel))
+    dark_pixels = painted.keys().filter(pixel => {
+      shortfall = ring_total - @brightness(pixel) * clear.size
+      not @is_masked(pixel) and shortfall > 4 * settings.max_roughness * clear.size
+    })
+
     bounds = bounds_of(painted.keys())
     changes.push(Change {
       speck: Speck { bounds, area: dot.size, roundness: roundness_of(dot) },
@@ -189,6 +198,7 @@ fn Scene.expected_verdicts(self, settings: Settings) -> Verdicts {
       painted,
       ring: clear,
       is_next_to_mask: dot.any(((x, y)) => @pixels_near(x, y, 1).any(pixel => @is_masked(pixel))),
+      is_dark: dark_pixels.size >= 3,
     })
   }
 
@@ -354,6 +364,31 @@ test "so does a huddle of specks, some of them protected" (max_size: LargeMaxSiz
   expect_as_modelled(scene, background, format, Settings { max_size }, protected_regions)
 }
 
+test "so does a speck with dark pixels in or near it" (max_size: LargeMaxSize, has_mask: Bool) {
+  set_time_limit(120s)
+  format = sim.one_of(Format.all)
+  background = as_stored([100, 130, 160], format)
+  var scene = Scene.new(1 + Sim.below(2 * max_size), 1 + Sim.below(3 * max_size), background)
+  (x, y) = (Sim.below(scene.width), Sim.below(scene.height))
+  radius = (max_size - 1) / 2 - Sim.below(3)
+  scene.disc(x, y, radius, [255; 3])
+
+  // The water's brightness is 130. Each pixel is about as dark as the limit, and lies anywhere from
+  // the speck's centre to its ring.
+  max_roughness = Sim.below(20)
+  places = scene.pixels_near(x, y, radius + max_size / 3 + 3)
+  for _ in 0..Sim.below(9) {
+    (column, row) = sim.one_of(places)
+    drop = 4 * max_roughness + sim.one_of([0, 1, 1, 10])
+    scene.colours[row][column] = [130 - drop; 3]
+    if has_mask and Sim.below(3) == 0 { scene.mask((a, b) => a == column and b == row) }
+  }
+
+  protected_regions = List.filled_by(Sim.below(4) / 3, _ => random_rect(scene, 3, 3))
+  settings = Settings { max_size, max_roughness }
+  expect_as_modelled(scene, background, format, settings, protected_regions)
+}
+
 fn random_settings(max_size: Int) -> Settings {
   Settings {
     max_size,
@@ -470,7 +505,8 @@ fn expect_as_modelled(
   remover = Remover.new(scene.photo(format), settings, protected_regions)
   (after, specks, left) = push_all(remover, before, scene.masks)
   Verdicts { changes: found, left: rejected } = scene.expected_verdicts(settings)
-  changes = found.filter(change => not change.is_spared(protected_regions))
+  unspared = found.filter(change => not change.is_spared(protected_regions))
+  changes = unspared.filter(change => not change.is_dark)
   expect after.size == scene.height and specks.size == changes.size
   for change in changes { expect specks.has(change.speck) }
 
@@ -479,7 +515,9 @@ fn expect_as_modelled(
   kept_whole = Set.of(spared.flat_map(change => change.core))
 
   // Every other blob of at least `min_area` is listed once, with its row and its reason.
-  entries = rejected + spared.map(change => entry_for(change.blob, :protected))
+  entries = rejected
+    + spared.map(change => entry_for(change.blob, :protected))
+    + unspared.filter(change => change.is_dark).map(change => entry_for(change.blob, :dark))
   expect left.size == entries.size
   for entry in entries {
     expect left.count(each => each == (scene.row_for(entry, settings.max_size), entry))

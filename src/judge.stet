@@ -32,6 +32,8 @@ pub type Reason =
   | red
   // It's a speck that stays whole because of a protected region or the mask.
   | protected
+  // Its fill would erase something that's much darker than the water, such as a small fish.
+  | dark
 
 // An entry in the list of blobs that were left.
 pub data LeftBlob {

@@ -38,6 +38,7 @@ inline std::string_view name(Reason reason) {
     case despeck_Reason_rough: return "rough";
     case despeck_Reason_red: return "red";
     case despeck_Reason_protected: return "protected";
+    case despeck_Reason_dark: return "dark";
     default: throw std::invalid_argument("there's no such reason");
   }
 }
