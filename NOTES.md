@@ -1,7 +1,7 @@
 # Notes
 
 ## Open questions about the spec
-- **Which row should a very tall blob come with?** The ticket says the first row of its bounds. But a rope or a reef can run the whole height of the photograph, and its bounds and area aren't known until it ends. Holding its first row until then would break rule 5, and change the delay. So a blob whose first row has already come out comes with the next row to come out once it's known to have ended. Its end is known `max_size` + 2 pushes after that of the row below it, or at the last push. It's still listed once, with its whole bounds, and that row is inside them. This only happens to a `large` blob that's taller than the delay less `max_size` + 2, which is 131 rows with the standard settings. Is that the row that you want?
+None.
 
 ## Rules that must always hold
 1. Every row comes out once, in order.
@@ -28,12 +28,14 @@
 - Strays count when a speck is judged, and are only left out of its fill. The twentieth is of the ring's pixels that remain, strays included.
 - Grain can hide part of a stray's 16 levels. So in uneven water, a fill also leaves out a pixel that's 8 to 15 levels off and well clear of the grain. It never leaves out more than a twentieth of the ring.
 - Where more than a twentieth of a ring is over 18 levels off, that's texture, and the fill draws on all of it.
-- A round white spot on a smooth dark animal is filled, unless it's masked or protected.
+- A blob that would otherwise be filled is left as `dark` if three or more unmasked pixels of its octagon and glow are darker than its ring's mean brightness by more than 4 × `max_roughness`. That mean is of the ring's pixels that remain, strays included.
+- A round white spot on a smooth dark animal that also fills the spot's ring is filled, unless it's masked or protected.
 - A blob at an edge is judged by the part of it, and of its ring, that's in the photograph.
 - A speck touches a protected region if its bounds do, and then it's listed as left, and not as a speck. A neighbour's fill goes around the octagon of its bright pixels, though it may cover its glow. Water in a protected region may still be read to fill a speck nearby.
 - A speck with a bright pixel next to a masked one, even at a corner, is treated as one that touches a protected region. Its octagon and its glow don't count for that. A dot there whose ring is rough or hidden isn't a speck, so a neighbour's fill may cover it.
-- A blob that's left has the first of these reasons that applies: `large`, `long`, `crowded`, `faint`, `rough`, `red`, `protected`. So a dot in a protected region is only `protected` if it would otherwise be filled.
+- A blob that's left has the first of these reasons that applies: `large`, `long`, `crowded`, `faint`, `rough`, `red`, `protected`, `dark`. So a dot in a protected region is only `protected` if it would otherwise be filled or `dark`.
 - A blob that's left is listed even if a neighbour's fill covers it. One under `min_area` is in neither list, however wide or tall it is.
+- A blob whose first row has already come out comes with the next row to come out once it's known to have ended. That's `max_size` + 2 pushes after that of the row below it, or at the last push.
 - An empty mask row has the wrong size, and doesn't stand for no mask.
 - A protected region may reach beyond the photograph. One that's empty or inside out is refused.
 - Specks are judged and filled from the original pixels. Where two fills overlap, the speck whose bright pixels end lower is painted last, wherever its glow ends. If they end in the same row, either may be.

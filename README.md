@@ -91,7 +91,7 @@ A pixel is bright if it stands out from the mean of the unmasked pixels in the s
 
 A *stray* is a pixel of the ring that differs from the water there by 16 levels or more, up or down, in any colour, such as a tiny particle or the tip of a fin. Where strays are a twentieth of the ring's water or less, they don't show in the fill, as dots or as a tint. Beyond a twentieth they can't be told from texture, and may be copied into the fill as grain. A stray that no fill covers stays as it is.
 
-Specks over or beside a subject that isn't masked mostly stay, and so do clumps that aren't round. A glint on a smooth patch of reef, or a white spot on a smooth blue or black fish, can pass for a speck. So mask or protect what matters. [NOTES.md](NOTES.md) has the finer rules.
+Specks over or beside a subject that isn't masked mostly stay, and so do clumps that aren't round. A glint on a smooth patch of reef, or a white spot on a large, smooth blue or black fish, can pass for a speck. A small fish that fits in a speck's glow is only safe if it's `dark`, which is over 32 levels darker than the water with the standard settings. A paler fish still needs the mask. So mask or protect what matters. [NOTES.md](NOTES.md) has the finer rules.
 
 A fill has three limits:
 - **A speck whose ring is one grainy strip is still filled,** whether other dots or the mask hide the rest. Such a strip hardly shows the water's gradient. So faint strays on a far scrap of the ring can tint the fill, or water there can pass for strays and flatten it. That showed in 3 of 107,000 random rings of that kind, once by 16 levels.
@@ -131,6 +131,7 @@ The reason is the first of these that applies, so a blob may give a later one on
 | `rough` | Its ring is over `max_roughness`. | Raise `max_roughness`. If it's beside the subject, mask that. |
 | `red` | Its ring is over `max_redness`. | Raise `max_redness`. |
 | `protected` | It's a speck that stays whole because of a rectangle or the mask. | No setting is meant for this. Shrink the rectangle, or trim the mask. |
+| `dark` | Its fill would erase something dark, such as a small fish. Three or more unmasked pixels there are darker than its ring's mean by over 4 × `max_roughness`. | Mask the dark thing, and a speck beside it is filled around it. If it's only grain, raise `max_roughness`. |
 
 A subject that isn't masked adds blobs of its own, which a looser setting may then fill. In a grainy photograph, expect the particles to be `rough`, among many tiny `long` blobs that are just grain. Raise `max_roughness` for the first, and `min_area` or `min_contrast` to be rid of the second.
 

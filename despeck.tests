@@ -715,8 +715,6 @@ test "a rope comes with its first row if that's still held, and otherwise with t
   expect left_in(scene) == [(y, entry(bounds, u64(bottom - top), 0, :large))]
 }
 
-const rgb_water: Colour = [10, 80, 130]
-
 // The fish is just small enough to fit in the glow of its own spot.
 fn spotted_fish(water: Colour = gray(60), fish: Colour = gray(10), spot: Int = 220) -> Scene {
   var scene = speck_in((_, _) => water, fish, radius: 11)
@@ -735,4 +733,55 @@ fn fish_beside_the_large_speck(fish: Rect = rect(78, 59, 86, 62), level: Int = 1
 test "a small dark fish isn't erased with its spot, or with a speck beside it" {
   scene = if each(true, false) { spotted_fish() } else { fish_beside_the_large_speck() }
   expect clean_gray(scene).specks.is_empty() and clean_gray(scene) == unchanged(scene)
+}
+
+fn the_spot_left(reason: Reason) -> List<(Int, LeftBlob)> {
+  [(54, entry(rect(54, 54, 67, 67), 113, 85, reason))]
+}
+
+test "a fish's spot is left as dark, unless max_roughness allows for the fish" {
+  expect left_in(spotted_fish(), Settings { max_roughness: each(8, 12) }) == the_spot_left(:dark)
+  expect clean(spotted_fish(), Settings { max_roughness: 13 }, :gray8).rows
+    == even_water().rows(:gray8)
+}
+
+test "so is the spot of a fish in colour" {
+  format = each(:rgb8, :rgb16, :rgba8, Format.rgba16)
+  scene = spotted_fish([10, 80, 130], fish: [28, 32, 44], spot: 240)
+  expect left_in(scene, format: format) == the_spot_left(:dark)
+  expect clean(scene, Settings {}, format).rows == scene.rows(format)
+}
+
+test "a spot that's both protected and dark is left as protected" {
+  var scene = spotted_fish()
+  expect left_in(scene, protected_regions: [pixel_at(48, 48)]) == the_spot_left(:protected)
+
+  scene.mask((x, y) => x == 67 and y == 60)
+  expect left_in(scene) == the_spot_left(:protected)
+}
+
+test "a speck is left as dark for three pixels that are over 32 levels darker than its ring" {
+  (fish, level, is_dark) = each(
+    (rect(78, 59, 86, 62), 10, true),
+    (rect(78, 59, 86, 62), 27, true),
+    (rect(78, 59, 86, 62), 28, false),
+    (rect(78, 60, 81, 61), 10, true),
+    (rect(78, 60, 80, 61), 10, false),
+  )
+  scene = fish_beside_the_large_speck(fish, level)
+  if is_dark {
+    expect left_in(scene) == [(45, entry(rect(45, 45, 76, 76), 709, 93, :dark))]
+    expect clean_gray(scene) == unchanged(scene)
+  } else {
+    expect clean_gray(scene) == Cleaned { rows: even_water().rows(:gray8), specks: [large_speck] }
+  }
+}
+
+test "a speck is filled around a dark fish that's masked" {
+  var kept = even_water()
+  kept.block(rect(78, 59, 86, 62), gray(10))
+  kept.mask((x, y) => 78 <= x <= 85 and 59 <= y <= 61)
+  var scene = copy kept
+  scene.circle(60, 60, 15, 220)
+  expect clean_gray(scene) == Cleaned { rows: kept.rows(:gray8), specks: [large_speck] }
 }

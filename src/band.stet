@@ -241,9 +241,15 @@ pub fn Band.leave(edit self, leftover: Leftover) {
   @left_list.add(leftover)
 }
 
-// Keeps a patch for painting, unless it reaches a protected region, or its blob touches the mask
-// and may be the tip of a fin. Then none of it is painted, since half a speck looks worse than a
-// whole one. Its blob is listed as left, and no other patch may paint over it.
+// Returns whether a blob may be part of the subject, such as the tip of a fin. That's so if it's
+// next to the mask, or if these bounds of it reach a protected region.
+pub fn Band.touches_subject(self, blob: Blob, bounds: Rect) -> Bool {
+  blob.touches_mask or @protected_regions.any(region => region.overlaps(bounds))
+}
+
+// Keeps a patch for painting, unless its speck touches the subject. Then none of it is painted,
+// since half a speck looks worse than a whole one. Its blob is listed as left, and no other patch
+// may paint over it.
 pub fn Band.offer(edit self, take patch: Patch) {
   require patch.speck.bounds.top >= @released
   proved require @photo.contains(patch.speck.bounds)
@@ -271,8 +277,7 @@ pub fn Band.offer(edit self, take patch: Patch) {
   claim @left_list.listed == old @left_list.listed
 
   prove is_none_of(patch.blob, blobs_of(@patches))
-  if patch.blob.touches_mask
-      or @protected_regions.any(region => region.overlaps(patch.speck.bounds)) {
+  if @touches_subject(patch.blob, patch.speck.bounds) {
     @refused = proof_only(@refused + [patch])
     @spared.push(patch.blob)
     @left_list.add(Leftover { blob: patch.blob, reason: :protected })

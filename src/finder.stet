@@ -307,11 +307,15 @@ fn Finder.judge_rings(edit self, band: Band) -> Findings {
 
     footprint = judge.footprint(dot)
     ring = @dot_map.ring_around(footprint, band)
+    speck = judge.describe(dot, @photo)
     if judge.fault_in_ring(dot, ring, @photo.format, @settings) is some(reason) {
       leftovers.push(Leftover { blob: dot, reason })
+    } else if judge.holds_something_dark(dot, ring, band, @settings)
+        and not band.touches_subject(dot, speck.bounds) {
+      // The band leaves one that touches the subject as `protected`, which comes before this.
+      leftovers.push(Leftover { blob: dot, reason: :dark })
     } else {
-      fill = Fill.new(footprint, ring.samples, @photo.format)
-      patch = Patch { speck: judge.describe(dot, @photo), fill, blob: dot }
+      patch = Patch { speck, fill: Fill.new(footprint, ring.samples, @photo.format), blob: dot }
 
       // These two keep the loop's proof short.
       prove patch.is_filled_from(@photo, band.pushed, band.pushed_masks)

@@ -1,9 +1,11 @@
 // Decides whether a finished blob is a speck, and if it isn't, says why.
 
 import math { pi }
+import ./band { Band }
 import ./blobs { Blob, area_fits_outline }
+import ./mask { is_masked }
 import ./outline { Outline }
-import ./photo { Format, Photo, Rect, brightness_of }
+import ./photo { Format, Photo, Rect }
 import ./settings { Percent, Settings }
 import ./water { Ring, ring_limit }
 
@@ -105,9 +107,8 @@ pub fn fault_in_ring(blob: Blob, ring: Ring, format: Format, settings: Settings)
     invariant every total in totals { 0 <= total <= 255 * done }
     invariant every total in totals_of_squares { 0 <= total <= 255 * 255 * done }
 
-    levels = format.levels(sample.colour)
-    total_brightness += brightness_of(levels[0], levels[1], levels[2])
-    for colour, level in levels {
+    total_brightness += format.brightness(sample.colour)
+    for colour, level in format.levels(sample.colour) {
       totals[colour] += level
       totals_of_squares[colour] += Int(level) * Int(level)
     }
@@ -129,6 +130,37 @@ pub fn fault_in_ring(blob: Blob, ring: Ring, format: Format, settings: Settings)
   if not is_calm { return :rough }
   if not is_water_coloured { return :red }
   none
+}
+
+// A glow only brightens, so what's much darker than the ring isn't backscatter. Returns whether a
+// blob's footprint has three such pixels that aren't masked. One or two may be grain.
+pub fn holds_something_dark(blob: Blob, ring: Ring, band: Band, settings: Settings) -> Bool {
+  proved require blob.fits_in(1000) and 0 < ring.samples.size <= ring_limit
+  proved require every sample in ring.samples { band.photo.format.can_hold(sample.colour) }
+  proved require band.released <= max(footprint(blob).rows.start, 0)
+    and min(footprint(blob).rows.end, band.photo.height) <= band.received()
+  claim never panics
+
+  // A whole number is under the mean just if it's under the mean rounded up.
+  format = band.photo.format
+  total_brightness = ring.samples.sum(sample => Int(format.brightness(sample.colour)))
+  limit = total_brightness.ceil_div(ring.samples.size) - 4 * settings.max_roughness
+
+  outline = footprint(blob)
+  rows = outline.rows.within(band.photo.rows())
+  var dark_pixels = 0
+  for y in rows.start..rows.end {
+    (pixels, mask) = (band.row(y), band.mask(y))
+    columns = outline.columns_at(y).within(band.photo.columns())
+    for x in columns.start..columns.end {
+      if format.brightness(format.colour_at(pixels, x)) < limit and not is_masked(mask, x) {
+        dark_pixels += 1
+        if dark_pixels == 3 { return true }
+      }
+    }
+  }
+
+  false
 }
 
 // A particle is out of focus, so a glow that's too faint to count as bright spreads beyond its

@@ -95,6 +95,11 @@ pub fn Format.levels(self, colour: [u16; 3]) -> [u8; 3] {
   [u8(colour[0] >> shift), u8(colour[1] >> shift), u8(colour[2] >> shift)]
 }
 
+pub fn Format.brightness(self, colour: [u16; 3]) -> u8 {
+  [red, green, blue] = @levels(colour)
+  brightness_of(red, green, blue)
+}
+
 // Writes each pixel's brightness, from 0 to 255. Green counts twice, and a 16-bit sample counts by
 // its high byte, so that the same settings suit every format.
 pub simd fn Format.measure_brightness(self, pixels: [u8], edit brightness: [u8]) {
@@ -119,6 +124,6 @@ inline fn mix_colours(pixels: [u8], pixel_size: Size, sample_size: Size, edit br
   }
 }
 
-pub fn brightness_of(red: u8, green: u8, blue: u8) -> u8 {
+fn brightness_of(red: u8, green: u8, blue: u8) -> u8 {
   u8((u16(red) + 2 * u16(green) + u16(blue)) / 4)
 }

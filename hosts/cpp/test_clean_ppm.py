@@ -221,6 +221,12 @@ class CleanPpm(unittest.TestCase):
             process = self.run_in(self.new_folder(dive=photo, mask=mask), "--explain", *options.split(), "dive", "out")
             self.assertEqual((process.returncode, process.stdout), (0, f"{LONG_HEADING}55,55,66,66,81,85,{reason}\n"))
 
+    def test_explain_names_a_dark_fish(self):
+        photo = drawn(lambda x, y: 220 if in_disc(x, y, 6) else 10 if in_disc(x, y, 11) else 60)
+        process, files = self.run_on(photo, "--explain", "in", "out")
+        self.assertEqual((process.returncode, process.stdout), (0, LONG_HEADING + "54,54,67,67,113,85,dark\n"))
+        self.assertTrue(files["out"] == photo)
+
     def test_a_bad_file_writes_nothing(self):
         for contents, problem in [
             (b"", "isn't a binary PPM or PGM file"),
