@@ -785,3 +785,35 @@ test "a speck is filled around a dark fish that's masked" {
   scene.circle(60, 60, 15, 220)
   expect clean_gray(scene) == Cleaned { rows: kept.rows(:gray8), specks: [large_speck] }
 }
+
+test "the tip of a masked subject stays whole beside a speck, whatever it's left for" {
+  var kept = even_water()
+  is_round = each(true, false)
+  if is_round { kept.circle(80, 60, 2, 220) } else { kept.block(rect(78, 60, 83, 61), gray(220)) }
+
+  var scene = copy kept
+  scene.circle(60, 60, 15, 220)
+  scene.mask((x, _) => x >= 83)
+  round_tip = (58, entry(rect(78, 58, 83, 63), 13, 66, :crowded))
+  long_tip = (60, entry(rect(78, 60, 83, 61), 5, 25, :long))
+  expect left_in(scene) == [if is_round { round_tip } else { long_tip }]
+  expect clean_gray(scene) == Cleaned { rows: kept.rows(:gray8), specks: [large_speck] }
+
+  // A column farther off, the mask doesn't touch it.
+  scene.mask((x, _) => x == 83, byte: 0)
+  expect clean_gray(scene) == Cleaned { rows: even_water().rows(:gray8), specks: [large_speck] }
+}
+
+test "a rough dot across the edge of a protected region stays whole beside a speck" {
+  var kept = even_water()
+  kept.circle(86, 60, 3, 220)
+  kept.block(rect(93, 56, 96, 65), gray(0))
+  var scene = copy kept
+  scene.circle(60, 60, 15, 220)
+
+  right_side = rect(88, 0, 121, 121)
+  expect left_in(scene, protected_regions: [right_side])
+    == [(57, entry(rect(83, 57, 90, 64), 29, 75, :rough))]
+  expect clean_gray(scene, [right_side])
+    == Cleaned { rows: kept.rows(:gray8), specks: [large_speck] }
+}
