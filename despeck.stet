@@ -155,6 +155,11 @@ export fn Remover.push(edit self, pixels: [u8], mask: [u8]? = none) -> List<Clea
     }
   }
 
+  // **So does any blob that's left and touches them,** unless it's large.
+  claim if succeeds {
+    every row in result { @band.keeps_whole(row) }
+  }
+
   // **A fill is never brighter or darker than its water.** Band says where that water is from.
   claim if succeeds {
     every row in result {

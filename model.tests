@@ -116,25 +116,17 @@ fn Scene.octagon(self, blob: [Pixel], glow: Int, extra: Int = 0) -> List<Pixel> 
   pixels
 }
 
-// `core` is the octagon around the bright pixels, and `ring` leaves out what's hidden or masked.
-data Change {
-  speck: Speck,
-  blob: List<Pixel>,
-  core: List<Pixel>,
-  painted: Set<Pixel>,
-  ring: List<Pixel>,
-  is_next_to_mask: Bool,
-  is_dark: Bool,
-}
+// `ring` leaves out what's hidden or masked.
+data Change { speck: Speck, blob: List<Pixel>, painted: Set<Pixel>, ring: List<Pixel> }
 
-fn Change.last_row(self) -> Int { extent(@core, 0, 1).1 }
+fn Change.last_row(self) -> Int { extent(@blob, 0, 1).1 }
 
-fn Change.is_spared(self, regions: [Rect]) -> Bool {
-  Rect { left, top, right, bottom } = @speck.bounds
-  @is_next_to_mask or regions.any(region => {
-    max(left, region.left) < min(right, region.right)
-      and max(top, region.top) < min(bottom, region.bottom)
-  })
+fn Scene.touches_subject(self, blob: [Pixel], bounds: Rect, regions: [Rect]) -> Bool {
+  blob.any(((x, y)) => @pixels_near(x, y, 1).any(pixel => @is_masked(pixel)))
+    or regions.any(region => {
+      max(bounds.left, region.left) < min(bounds.right, region.right)
+        and max(bounds.top, region.top) < min(bounds.bottom, region.bottom)
+    })
 }
 
 fn bounds_of(pixels: [Pixel]) -> Rect {
@@ -147,17 +139,15 @@ fn entry_for(blob: [Pixel], reason: Reason) -> LeftBlob {
   LeftBlob { bounds: bounds_of(blob), area: u64(blob.size), roundness: roundness_of(blob), reason }
 }
 
-data Verdicts { changes: List<Change>, left: List<LeftBlob> }
+data Verdicts { changes: List<Change>, left: List<(List<Pixel>, Reason)> }
 
-// Returns the changes that there would be if no speck was spared or dark, and the blobs that would
-// be left.
-fn Scene.expected_verdicts(self, settings: Settings) -> Verdicts {
-  var dots = List<List<Pixel>>(), left = List<LeftBlob>()
+fn Scene.expected_verdicts(self, settings: Settings, regions: [Rect] = []) -> Verdicts {
+  var dots = List<List<Pixel>>(), left = List<(List<Pixel>, Reason)>()
   for blob in @blobs(settings).filter(blob => blob.size >= settings.min_area) {
     if size_of(blob) > settings.max_size {
-      left.push(entry_for(blob, :large))
+      left.push((blob, :large))
     } else if roundness_of(blob) < settings.min_roundness {
-      left.push(entry_for(blob, :long))
+      left.push((blob, :long))
     } else {
       dots.push(blob)
     }
@@ -171,17 +161,7 @@ fn Scene.expected_verdicts(self, settings: Settings) -> Verdicts {
     ring = @octagon(dot, glow_of(dot), 3).filter(pixel => not painted.has(pixel))
     clear = ring.filter(pixel => not covered.has(pixel) and not @is_masked(pixel))
     water = clear.map(((x, y)) => @colours[y][x])
-    faults: List<(Reason, Bool)> = [
-      (:crowded, clear.is_empty() or clear.size * 3 < ring.size),
-      (:faint, not @outshines(dot, clear, settings.min_contrast)),
-      (:rough, is_rough(water, settings)),
-      (:red, is_red(water, settings)),
-    ]
-
-    if faults.first_where(((_, applies)) => applies) is some((reason, _)) {
-      left.push(entry_for(dot, reason))
-      continue
-    }
+    bounds = bounds_of(painted.keys())
 
     // These are darker than the ring's mean by more than 4 times `max_roughness`.
     ring_total = clear.sum(pixel => @brightness(pixel))
@@ -190,16 +170,21 @@ fn Scene.expected_verdicts(self, settings: Settings) -> Verdicts {
       not @is_masked(pixel) and shortfall > 4 * settings.max_roughness * clear.size
     })
 
-    bounds = bounds_of(painted.keys())
-    changes.push(Change {
-      speck: Speck { bounds, area: dot.size, roundness: roundness_of(dot) },
-      blob: dot,
-      core: @octagon(dot, glow: 0),
-      painted,
-      ring: clear,
-      is_next_to_mask: dot.any(((x, y)) => @pixels_near(x, y, 1).any(pixel => @is_masked(pixel))),
-      is_dark: dark_pixels.size >= 3,
-    })
+    faults: List<(Reason, Bool)> = [
+      (:crowded, clear.is_empty() or clear.size * 3 < ring.size),
+      (:faint, not @outshines(dot, clear, settings.min_contrast)),
+      (:rough, is_rough(water, settings)),
+      (:red, is_red(water, settings)),
+      (:protected, @touches_subject(dot, bounds, regions)),
+      (:dark, dark_pixels.size >= 3),
+    ]
+
+    if faults.first_where(((_, applies)) => applies) is some((reason, _)) {
+      left.push((dot, reason))
+    } else {
+      speck = Speck { bounds, area: dot.size, roundness: roundness_of(dot) }
+      changes.push(Change { speck, blob: dot, painted, ring: clear })
+    }
   }
 
   Verdicts { changes, left }
@@ -364,6 +349,40 @@ test "so does a huddle of specks, some of them protected" (max_size: LargeMaxSiz
   expect_as_modelled(scene, background, format, Settings { max_size }, protected_regions)
 }
 
+test "so does a speck among tips of the subject, of any shape" (max_size: LargeMaxSize) {
+  set_time_limit(300s)
+  format = sim.one_of(Format.all)
+  background = as_stored(scenes.water, format)
+  var scene = Scene.new(3 * max_size, sim.one_of([3 * max_size, 6 * max_size + 14]), background)
+  (x, y) = (max_size + Sim.below(max_size), max_size + Sim.below(max_size))
+  radius = (max_size - 1) / 2
+  scene.disc(x, y, radius, [255; 3])
+
+  // Each tip begins in the speck's glow and points away from it, and may be too long or too short
+  // to count. The subject is just beyond its end, or a little farther.
+  var protected_regions = List<Rect>()
+  for _ in 0..1 + Sim.below(3) {
+    (step_x, step_y) = sim.one_of([(1, 0), (0, 1), (-1, 0), (0, -1), (1, 1), (1, -1), (-1, -1)])
+    start = radius + 2 + Sim.below(max_size / 3)
+    end = start + sim.one_of([2, 3, max_size / 3, max_size, max_size + 1])
+    thickness = Sim.below(2)
+    for along in start..end {
+      scene.disc(x + along * step_x, y + along * step_y, thickness, [255; 3])
+    }
+
+    reach = end + thickness + Sim.below(3) - 1
+    (column, row) = (x + reach * step_x, y + reach * step_y)
+    if Sim.below(2) == 0 {
+      protected_regions.push(Rect { left: column, top: row, right: column + 1, bottom: row + 1 })
+    } else {
+      scene.mask((a, b) => a == column and b == row)
+    }
+  }
+
+  settings = Settings { max_size, max_roughness: sim.one_of([8, 255]) }
+  expect_as_modelled(scene, background, format, settings, protected_regions)
+}
+
 test "so does a speck with dark pixels in or near it" (max_size: LargeMaxSize, has_mask: Bool) {
   set_time_limit(120s)
   format = sim.one_of(Format.all)
@@ -504,20 +523,20 @@ fn expect_as_modelled(
 
   remover = Remover.new(scene.photo(format), settings, protected_regions)
   (after, specks, left) = push_all(remover, before, scene.masks)
-  Verdicts { changes: found, left: rejected } = scene.expected_verdicts(settings)
-  unspared = found.filter(change => not change.is_spared(protected_regions))
-  changes = unspared.filter(change => not change.is_dark)
+  Verdicts { changes, left: rejected } = scene.expected_verdicts(settings, protected_regions)
   expect after.size == scene.height and specks.size == changes.size
   for change in changes { expect specks.has(change.speck) }
 
-  // A speck that touches a protected region or the mask stays whole, whatever is filled beside it.
-  spared = found.filter(change => change.is_spared(protected_regions))
-  kept_whole = Set.of(spared.flat_map(change => change.core))
+  // A blob that's left and touches the subject stays whole, whatever is filled beside it.
+  spared = rejected.filter(((blob, reason)) => {
+    reason == :protected
+      or reason != :large and scene.touches_subject(blob, bounds_of(blob), protected_regions)
+  })
+
+  kept_whole = Set.of(spared.flat_map(((blob, _)) => scene.octagon(blob, glow: 0)))
 
   // Every other blob of at least `min_area` is listed once, with its row and its reason.
-  entries = rejected
-    + spared.map(change => entry_for(change.blob, :protected))
-    + unspared.filter(change => change.is_dark).map(change => entry_for(change.blob, :dark))
+  entries = rejected.map(((blob, reason)) => entry_for(blob, reason))
   expect left.size == entries.size
   for entry in entries {
     expect left.count(each => each == (scene.row_for(entry, settings.max_size), entry))

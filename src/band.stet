@@ -7,7 +7,7 @@
 import ./blobs { Blob, Pixel, are_distinct, is_none_of }
 import ./fill { Fill, is_within }
 import ./judge { LeftBlob, Speck }
-import ./left_list { LeftList, Leftover }
+import ./left_list { LeftList, Leftover, Listing }
 import ./mask { covers, is_masked, masks_any, masks_the_same, overlay }
 import ./outline { Span }
 import ./photo { Format, Photo, Rect, longest_side }
@@ -151,6 +151,31 @@ pub spec fn keeps_whole(row: [u8], y: Int, original: [u8], pixel_size: Int, blob
   row.size == original.size and every at in 0..original.size {
     row[at] == original[at] or every blob in blobs { not blob.outline.holds(at / pixel_size, y, 0) }
   }
+}
+
+// Says that a blob that was left may be part of the subject, and isn't large.
+pub spec fn has_to_stay_whole(listing: Listing, regions: [Rect]) -> Bool {
+  LeftBlob { bounds, reason, .. } = listing.entry
+  reason == :protected
+    or reason != :large
+      and (listing.blob.touches_mask or any region in regions { region.overlaps(bounds) })
+}
+
+// Says that a pixel is in the outline of a blob that has to stay whole.
+spec fn is_spared(x: Int, y: Int, listings: [Listing], regions: [Rect]) -> Bool {
+  any listing in listings {
+    has_to_stay_whole(listing, regions) and listing.blob.outline.holds(x, y, 0)
+  }
+}
+
+// Says that a row is the same as the one that came in wherever a blob has to stay whole.
+pub spec fn Band.keeps_whole(self, row: CleanRow) -> Bool {
+  0 <= row.y < @pushed.size
+    and row.pixels.size == @pushed[row.y].size
+    and every at in 0..row.pixels.size {
+      row.pixels[at] == @pushed[row.y][at]
+        or not is_spared(at / @photo.format.pixel_size, row.y, @left_list.added, @protected_regions)
+    }
 }
 
 // Says that alpha is as it came in, and that so is each colour unless a patch covers its pixel.
