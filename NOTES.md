@@ -15,6 +15,7 @@ None.
 9. A masked pixel is never changed.
 10. What's under the mask makes no difference outside it. Two photographs that differ only in masked pixels give the same two lists, and the same pixels everywhere else.
 11. Every blob of at least `min_area` is listed exactly once, either as a speck or as left.
+12. No fill changes the bright pixels of a listed blob that touches the mask or a protected rectangle, unless it's `large`.
 
 ## Other rules
 - The delay is 3 × (`max_size` + `max_size` / 3) + 14 rows, with the division rounded down.
@@ -32,7 +33,8 @@ None.
 - A round white spot on a smooth dark animal that also fills the spot's ring is filled, unless it's masked or protected.
 - A blob at an edge is judged by the part of it, and of its ring, that's in the photograph.
 - A speck touches a protected region if its bounds do, and then it's listed as left, and not as a speck. A neighbour's fill goes around the octagon of its bright pixels, though it may cover its glow. Water in a protected region may still be read to fill a speck nearby.
-- A speck with a bright pixel next to a masked one, even at a corner, is treated as one that touches a protected region. Its octagon and its glow don't count for that. A dot there whose ring is rough or hidden isn't a speck, so a neighbour's fill may cover it.
+- A speck with a bright pixel next to a masked one, even at a corner, is treated as one that touches a protected region. Its octagon and its glow don't count for that.
+- A blob that's left for another reason touches the subject if one of its bright pixels is next to a masked one, or if its listed bounds, which have no glow, overlap a protected region. Unless it's `large`, a neighbour's fill goes around its octagon too. The blob keeps its reason, and the neighbour is still listed, even if that octagon holds all of it.
 - A blob that's left has the first of these reasons that applies: `large`, `long`, `crowded`, `faint`, `rough`, `red`, `protected`, `dark`. So a dot in a protected region is only `protected` if it would otherwise be filled or `dark`.
 - A blob that's left is listed even if a neighbour's fill covers it. One under `min_area` is in neither list, however wide or tall it is.
 - A blob whose first row has already come out comes with the next row to come out once it's known to have ended. That's `max_size` + 2 pushes after that of the row below it, or at the last push.

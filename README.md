@@ -75,6 +75,9 @@ Neither a masked pixel nor one in a protected rectangle is ever changed, and you
 | What's under it | Isn't water, and plays no part in judging or filling. In a ring it counts as hidden, and a blob with less than a third of its ring remaining is left. | Is read like any other pixel. So the subject's skin can spoil the ring of a dot beside it, which then stays. |
 | A speck stays whole, and is left as `protected`, if | One of its bright pixels is next to a masked one, even at a corner. It may be the tip of a fin that the mask missed. | Its bounds, which include its glow, reach the rectangle. |
 | A speck whose glow alone reaches it | Is filled around the masked pixels. Its listed bounds aren't cut by them. | Stays. |
+| A blob that's left for another reason stays whole if | One of its bright pixels is next to a masked one, even at a corner. | Its listed bounds overlap the rectangle. |
+
+A neighbour's fill goes around a blob that stays whole. **That doesn't go for a `large` blob, or one under `min_area`.** A fill may cover the part of one that's outside the mask and the rectangles, so include long fins and antennae in those.
 
 ## What counts as a speck
 
@@ -96,7 +99,7 @@ Specks over or beside a subject that isn't masked mostly stay, and so do clumps 
 A fill has three limits:
 - **A speck whose ring is one grainy strip is still filled,** whether other dots or the mask hide the rest. Such a strip hardly shows the water's gradient. So faint strays on a far scrap of the ring can tint the fill, or water there can pass for strays and flatten it. That showed in 3 of 107,000 random rings of that kind, once by 16 levels.
 - **A fill may cut a thin line in its glow,** unless that's masked or protected. An antenna one pixel wide and 60 levels brighter than the water, 5 pixels from a speck of 31, lost 39 pixels of its length.
-- **A dot that's left for its rough or hidden ring may be covered by a neighbour's fill,** in part or whole.
+- **A dot that's left for its rough or hidden ring may be covered by a neighbour's fill,** in part or whole, unless it touches the mask or a rectangle.
 
 ## See what was left, and why
 
@@ -142,27 +145,26 @@ Proved, for every photograph, mask, setting and region that's accepted:
 - **Every row comes out once, in order,** just `delay()` rows late, and all are out when the last has been pushed.
 - **A pixel is unchanged** unless it's inside the bounds of a speck that has been listed, with its row or an earlier one. Alpha never changes.
 - **A pixel that's masked, or in a protected region, is never changed.**
-- **A speck that's found to touch the mask or a protected region stays whole.** It's listed as `protected`, and no fill changes its bright pixels. That doesn't go for a blob that's left for another reason, such as `long` or `crowded`. Even if it touches them, a neighbour's fill may cover the part that's outside them.
+- **A listed blob that touches a protected region, or is found to be next to the mask, stays whole,** unless it's wider or taller than `max_size`. No fill changes its bright pixels, whatever its reason. Finding that it's next to the mask is only tested.
 - **A speck is one whole shape.** Its bright pixels are connected, and no other bright pixel touches them, so it's never just a branch of something that joins farther down. That shape is no wider or taller than `max_size`, and has at least `min_area` pixels. The listed area is its area, and the listed bounds hold it.
 - **Every blob of at least `min_area` is listed exactly once,** as a speck or as left, by the time that the last row is out. No smaller one is listed.
 - **A blob that's left is a whole shape too,** and its entry has its exact bounds and area. It comes with its first row. If it's taller than `delay()` − `max_size` − 2 rows, it may come with a later one of its rows.
 - **A fill stays within the colours of its water.** Each red, green, blue or gray value that changes lies between the darkest and the brightest of that colour in the water that the fill drew on. That water is original, unmasked pixels from around the speck. None is the speck's own, or more than 3 pixels outside its bounds. That it leaves out strays and other dots is only tested.
-- **Only a narrow band is kept between pushes,** however tall the photograph is. The table has the limits. They count things and not bytes, and the last four are far above what a real photograph needs.
+- **Only a narrow band is kept between pushes,** however tall the photograph is. The table has the limits. They count things and not bytes, and the last three are far above what a real photograph needs.
 
 | What's kept | At most |
 |-|-|
 | Rows that are waiting to come out | `delay()`, which is at most 4 × `max_size` + 14 |
-| Rows of the mask that wait with them | The same |
+| Rows of the mask, and of the map of blobs that stay whole | The same, of each |
 | Rows of brightness, and of the mask beside them | 2 × `max_size` + 5 of each |
 | Rows of the map of dots | `delay()` + 1 |
 | Unfinished blobs | Half the width, rounded up |
 | Dots that are waiting to be judged | The width × `delay()` |
 | Entries for blobs that were left, each waiting for its row | The width × `delay()` |
 | Fills, each dropped when its last row is out | Twice the width × `delay()` |
-| Specks that touch a protected region or the mask, dropped likewise | Twice the width × `delay()` |
 
 The proofs don't say which pixels are bright, or which blobs are specks. So a library that found no bright pixels, or left every blob, would keep those promises too, and so would one that took a small fish for a speck. The rest is only tested:
-- Which pixels are bright, which blobs are specks, and which of those are next to the mask. The same goes for a speck's exact bounds, each roundness and reason, the row that a very tall blob comes with, and which fill is on top where two overlap. Random scenes are compared with a slow model that sees the whole photograph, in all six formats, with `max_size` up to 48 and widths up to 332. The largest `max_size` is only tested from C++. Some of the random scenes have solid or ragged masks.
+- Which pixels are bright, which blobs are specks, and which blobs are next to the mask. The same goes for a speck's exact bounds, each roundness and reason, the row that a very tall blob comes with, and which fill is on top where two overlap. Random scenes are compared with a slow model that sees the whole photograph, in all six formats, with `max_size` up to 48 and widths up to 332. The largest `max_size` is only tested from C++. Some of the random scenes have solid or ragged masks.
 - That what's under the mask makes no difference outside it. Random scenes are cleaned twice, with other bytes in their masked pixels, and have to give the same two lists and the same pixels everywhere else.
 - That a fill follows its water's gradient and grain, and is smooth in smooth water, even where the light curves.
 - That up to a twentieth of strays don't show in a fill, on even, sloping and grainy water. A ring that's one grainy strip is the exception, as said above.

@@ -1,8 +1,8 @@
 // Finds and fills the bright specks in an underwater photograph, one row at a time.
 
 import ./src/band {
-  Band, CleanRow, blobs_of, changes_only, keeps_masked, keeps_whole, shows_water, spares,
-  times_found, times_patched,
+  Band, CleanRow, blobs_of, changes_only, keeps_masked, shows_water, spares, times_found,
+  times_patched,
 }
 import ./src/blobs { Pixel, blobs_fit, is_none_of }
 import ./src/finder { Finder, Findings }
@@ -27,10 +27,13 @@ pub type Remover { finder: Finder, band: Band }
   // **A blob whose branches join farther down is judged as one shape.** Band says that each listed
   // speck has one of these patches, and Blob that its pixels are connected.
   claim every patch in @band.accepted { @finder.has_found(patch.speck, patch.blob) }
-  claim every patch in @band.refused { @finder.has_found(patch.speck, patch.blob) }
   // So is each blob that's left, and it comes with its first row unless it's very tall.
   claim every listing in @band.left_list.added {
     @finder.is_worth_listing(listing.blob) and @finder.may_list_at(listing.blob, listing.y)
+  }
+  // Only a blob that's over `max_size` is large, so any other is known before its first row is out.
+  claim every listing in @band.left_list.added {
+    (listing.entry.reason == :large) != listing.blob.fits_in(@finder.settings.max_size)
   }
   claim @band.left_list.is_on_time_from(@band.released)
   claim every pixel: Pixel { @band.times_given(pixel) == @finder.times_passed_on(pixel) }
@@ -121,10 +124,6 @@ export fn Remover.push(edit self, pixels: [u8], mask: [u8]? = none) -> List<Clea
   }
 
   claim if succeeds { @band.patches.size <= 2 * photo.width * @delay() } by { patches_fit(self) }
-  claim if succeeds { @band.spared.size <= 2 * photo.width * @delay() } by {
-    spared_blobs_fit(self)
-  }
-
   claim if succeeds { @band.left_list.size() <= photo.width * @delay() } by { left_blobs_fit(self) }
 
   // **Pixels outside the listed specks are unchanged.**
@@ -148,14 +147,7 @@ export fn Remover.push(edit self, pixels: [u8], mask: [u8]? = none) -> List<Clea
     }
   }
 
-  // **A speck that touches a protected region or the mask stays whole,** whatever is filled nearby.
-  claim if succeeds {
-    every row in result {
-      keeps_whole(row.pixels, row.y, @band.pushed[row.y], pixel_size, blobs_of(@band.refused))
-    }
-  }
-
-  // **So does any blob that's left and touches them,** unless it's large.
+  // **A blob that touches a protected region or the mask stays whole,** unless it's large.
   claim if succeeds {
     every row in result { @band.keeps_whole(row) }
   }
@@ -189,7 +181,6 @@ export fn Remover.push(edit self, pixels: [u8], mask: [u8]? = none) -> List<Clea
   for done, patch in take patches {
     invariant @band.left_list.is_on_time_from(past_late)
     invariant every next in found[done..] { is_none_of(next.blob, blobs_of(@band.accepted)) }
-    invariant every next in found[done..] { is_none_of(next.blob, blobs_of(@band.refused)) }
 
     invariant every pixel: Pixel {
       @band.times_given(pixel)
@@ -224,14 +215,6 @@ proof fn patches_fit(remover: Remover) {
   delay = remover.delay()
   prove every patch in band.patches { remover.finder.has_found(patch.speck, patch.blob) }
   blobs_fit(blobs_of(band.patches), band.photo.width, band.released - delay, band.released + delay)
-}
-
-proof fn spared_blobs_fit(remover: Remover) {
-  claim remover.band.spared.size <= 2 * remover.band.photo.width * remover.delay()
-
-  band = remover.band
-  delay = remover.delay()
-  blobs_fit(band.spared, band.photo.width, band.released - delay, band.released + delay)
 }
 
 proof fn left_blobs_fit(remover: Remover) {

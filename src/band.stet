@@ -8,8 +8,8 @@ import ./blobs { Blob, Pixel, are_distinct, is_none_of }
 import ./fill { Fill, is_within }
 import ./judge { LeftBlob, Speck }
 import ./left_list { LeftList, Leftover, Listing }
-import ./mask { covers, is_masked, masks_any, masks_the_same, overlay }
-import ./outline { Span }
+import ./mask { cover, covers, is_masked, masks_any, masks_the_same, overlay }
+import ./outline { Outline, Span }
 import ./photo { Format, Photo, Rect, longest_side }
 import ./water { Sample }
 
@@ -59,10 +59,10 @@ pub type Band {
   rows: Deque<List<u8>> = Deque(),
   // The mask of each of those rows.
   masks: Deque<List<u8>> = Deque(),
+  // A second mask for each, of the blobs that stay whole. Unlike the first, it hides no water.
+  spared: Deque<List<u8>> = Deque(),
   // The patches that have rows still to paint.
   pub readonly patches: List<Patch> = [],
-  // The blobs of the specks that touch a protected region or the mask, and have rows to go out.
-  pub readonly spared: List<Blob> = [],
   pub readonly left_list: LeftList = LeftList.new(),
   // Every row and mask that has come in, and every speck that has gone out with a row.
   pub readonly pushed: ProofOnly<List<List<u8>>> = proof_only([]),
@@ -70,8 +70,6 @@ pub type Band {
   pub readonly listed: ProofOnly<List<Speck>> = proof_only([]),
   // Every patch that has been kept for painting.
   pub readonly accepted: ProofOnly<List<Patch>> = proof_only([]),
-  // Every patch that has touched a protected region or the mask.
-  pub readonly refused: ProofOnly<List<Patch>> = proof_only([]),
 }
   claim every patch in @patches {
     any each in @accepted { identical(each, patch) }
@@ -79,16 +77,14 @@ pub type Band {
   // A blob has one patch at most, which is dropped as soon as its last row has gone out.
   claim are_distinct(blobs_of(@patches))
   claim every patch in @patches { patch.speck.bounds.bottom > @released }
-  // A refused patch's blob is spared once, for just as long as it has rows to go out.
-  claim every patch in @refused {
-    patch.blob.outline.rows.end <= @released or any blob in @spared { identical(blob, patch.blob) }
-  }
-  claim every blob in @spared {
-    any patch in @refused { identical(blob, patch.blob) }
-  }
-  claim are_distinct(@spared)
-  claim every blob in @spared {
-    blob.outline.rows.end > @released and blob.outline.columns.end <= @photo.width
+  // The blobs that have to stay whole are marked in each of their rows that's held.
+  claim @spared.size == @rows.size
+  claim every marks in @spared { marks.size == 0 or marks.size == @photo.width }
+  claim every listing in @left_list.added { listing.blob.outline.rows.end <= @received() }
+  claim every listing in @left_list.added {
+    if has_to_stay_whole(listing, @protected_regions) {
+      is_marked(listing.blob.outline, @spared.items(), @released)
+    }
   }
   claim every speck in @listed {
     any patch in @accepted { patch.speck == speck }
@@ -145,20 +141,21 @@ pub spec fn keeps_masked(row: [u8], original: [u8], pixel_size: Int, mask: [u8])
   }
 }
 
-// Says that a row is the same as the one that came in wherever it's in one of these blobs'
-// outlines.
-pub spec fn keeps_whole(row: [u8], y: Int, original: [u8], pixel_size: Int, blobs: [Blob]) -> Bool {
-  row.size == original.size and every at in 0..original.size {
-    row[at] == original[at] or every blob in blobs { not blob.outline.holds(at / pixel_size, y, 0) }
-  }
-}
-
 // Says that a blob that was left may be part of the subject, and isn't large.
 pub spec fn has_to_stay_whole(listing: Listing, regions: [Rect]) -> Bool {
   LeftBlob { bounds, reason, .. } = listing.entry
   reason == :protected
     or reason != :large
       and (listing.blob.touches_mask or any region in regions { region.overlaps(bounds) })
+}
+
+// Says that these rows, which begin with `first_y`, mask all of an outline that's in them.
+spec fn is_marked(outline: Outline, rows: [List<u8>], first_y: Int) -> Bool {
+  every index, marks in rows {
+    every x: Int {
+      if outline.holds(x, first_y + index, 0) { covers(marks, x) }
+    }
+  }
 }
 
 // Says that a pixel is in the outline of a blob that has to stay whole.
@@ -250,20 +247,50 @@ pub fn Band.add_row(edit self, pixels: [u8], mask: [u8]) {
 
   @rows.push_back(copy pixels)
   @masks.push_back(if masks_any(mask) { copy mask } else { [] })
+  @spared.push_back([])
   @left_list.add_row()
   @pushed = proof_only(@pushed + [pixels])
   @pushed_masks = proof_only(@pushed_masks + [mask])
 }
 
-// Lists a blob that isn't a speck.
+// Lists a blob that isn't a speck. If it touches the subject, no patch may paint over it. That
+// can't be done for a large one, whose first rows may have gone out before it's known.
 pub fn Band.leave(edit self, leftover: Leftover) {
   proved require @released < leftover.blob.outline.rows.end <= @received()
+  proved require leftover.blob.outline.columns.end <= @photo.width
+  proved require leftover.reason == :large or leftover.blob.outline.rows.start >= @released
   claim never panics
-  claim identical(self, Band { ..old self, left_list: @left_list })
+  claim identical(self, Band { ..old self, spared: @spared, left_list: @left_list })
   claim @left_list.listed == old @left_list.listed
   claim identical(@left_list.added, old @left_list.added + [leftover.listing(@released)])
 
+  Leftover { blob, reason } = leftover
+  if reason == :protected or reason != :large and @touches_subject(blob, blob.bounds()) {
+    mark(edit @spared, @released, @photo.width, blob.outline)
+  }
+
   @left_list.add(leftover)
+}
+
+// Masks an outline in some rows, which begin with `first_y`.
+fn mark(edit rows: Deque<List<u8>>, first_y: Size, width: Size, outline: Outline) {
+  proved require outline.is_within(2 * longest_side)
+  proved require first_y <= outline.rows.start and outline.rows.end <= first_y + rows.size
+  proved require 0 <= outline.columns.start and outline.columns.end <= width
+  proved require every marks in rows { marks.size == 0 or marks.size == width }
+  claim never panics
+  claim rows.size == old rows.size
+    and every marks in rows { marks.size == 0 or marks.size == width }
+  claim is_marked(outline, rows.items(), first_y)
+  claim every index, marks in (old rows).items() {
+    every x: Int {
+      if covers(marks, x) { covers(rows[index], x) }
+    }
+  }
+
+  for y in outline.rows.start..outline.rows.end {
+    cover(edit rows[y - first_y], width, outline.columns_at(y))
+  }
 }
 
 // Returns whether a blob may be part of the subject, such as the tip of a fin. That's so if it's
@@ -273,8 +300,7 @@ pub fn Band.touches_subject(self, blob: Blob, bounds: Rect) -> Bool {
 }
 
 // Keeps a patch for painting, unless its speck touches the subject. Then none of it is painted,
-// since half a speck looks worse than a whole one. Its blob is listed as left, and no other patch
-// may paint over it.
+// since half a speck looks worse than a whole one, and its blob is left.
 pub fn Band.offer(edit self, take patch: Patch) {
   require patch.speck.bounds.top >= @released
   proved require @photo.contains(patch.speck.bounds)
@@ -283,12 +309,10 @@ pub fn Band.offer(edit self, take patch: Patch) {
     and patch.blob.outline.rows.end <= @received()
     and patch.blob.outline.columns.end <= @photo.width
   proved require is_none_of(patch.blob, blobs_of(@accepted))
-    and is_none_of(patch.blob, blobs_of(@refused))
   claim never panics
   claim if patch.blob.touches_mask
       or @protected_regions.any(region => region.overlaps(patch.speck.bounds)) {
-    identical(self, Band { ..old self, spared: @spared, refused: @refused, left_list: @left_list })
-      and identical(@refused, old @refused + [patch])
+    identical(self, Band { ..old self, spared: @spared, left_list: @left_list })
       and identical(
         @left_list.added,
         old @left_list.added
@@ -303,9 +327,7 @@ pub fn Band.offer(edit self, take patch: Patch) {
 
   prove is_none_of(patch.blob, blobs_of(@patches))
   if @touches_subject(patch.blob, patch.speck.bounds) {
-    @refused = proof_only(@refused + [patch])
-    @spared.push(patch.blob)
-    @left_list.add(Leftover { blob: patch.blob, reason: :protected })
+    @leave(Leftover { blob: patch.blob, reason: :protected })
     return
   }
 
@@ -337,11 +359,8 @@ pub fn Band.release_all_but(edit self, held_back: Size) -> List<CleanRow> {
     keeps_masked(row.pixels, @pushed[row.y], @photo.format.pixel_size, @pushed_masks[row.y])
   }
 
-  claim identical(@accepted, old @accepted) and identical(@refused, old @refused)
-  claim every row in result {
-    keeps_whole(row.pixels, row.y, @pushed[row.y], @photo.format.pixel_size, blobs_of(@refused))
-  }
-
+  claim identical(@accepted, old @accepted)
+  claim every row in result { @keeps_whole(row) }
   claim every row in result {
     shows_water(row.pixels, row.y, @pushed[row.y], @photo.format, @accepted)
   }
@@ -372,23 +391,18 @@ fn Band.release(edit self) -> CleanRow {
     @photo.format.pixel_size,
     @pushed_masks[result.y],
   )
-  claim identical(@accepted, old @accepted) and identical(@refused, old @refused)
-  claim keeps_whole(
-    result.pixels,
-    result.y,
-    @pushed[result.y],
-    @photo.format.pixel_size,
-    blobs_of(@refused),
-  )
+  claim identical(@accepted, old @accepted)
+  claim @keeps_whole(result)
   claim shows_water(result.pixels, result.y, @pushed[result.y], @photo.format, @accepted)
 
   y = @released
   original = @rows.pop_front() else panic("a row is only released after it has come in")
   mask = @masks.pop_front() else panic("each row has a mask")
+  spared = @spared.pop_front() else panic("each row has a second mask")
   var pixels = original
   paint(edit pixels, y, @photo.format, @patches)
   restore_masked(edit pixels, original, y, @photo.format, @patches, mask)
-  restore(edit pixels, original, y, @photo.format, @spared)
+  restore_masked(edit pixels, original, y, @photo.format, @patches, spared)
   specks =
     @patches.filter_map(patch => if patch.speck.bounds.top == y { patch.speck } else { none })
 
@@ -397,7 +411,6 @@ fn Band.release(edit self) -> CleanRow {
   @released += 1
   @listed = proof_only(@listed + specks)
   @patches.retain(patch => patch.speck.bounds.bottom > y + 1)
-  @spared.retain(blob => blob.outline.rows.end > y + 1)
   CleanRow { y, pixels, specks, left_blobs: @left_list.release() }
 }
 
@@ -511,20 +524,6 @@ fn restore_masked(
         restore_columns(edit pixels, original, format, Span { start: x, end: x + 1 })
       }
     }
-  }
-}
-
-// Puts back the original pixels in each blob's outline.
-fn restore(edit pixels: [u8], original: [u8], y: Int, format: Format, blobs: [Blob]) {
-  proved require 0 <= y < longest_side and pixels.size == original.size
-  proved require every blob in blobs { blob.outline.columns.end * format.pixel_size <= pixels.size }
-  claim never panics
-  claim keeps_whole(pixels, y, original, format.pixel_size, blobs)
-  claim only_restores(old pixels, pixels, original, format)
-
-  for blob in blobs {
-    columns = blob.outline.columns_at(y)
-    if columns.size() > 0 { restore_columns(edit pixels, original, format, columns) }
   }
 }
 

@@ -2,7 +2,7 @@
 // the claims here say that it's the true summary of one connected shape.
 
 import ./outline { Outline, Span }
-import ./photo { longest_side }
+import ./photo { Rect, longest_side }
 
 pub data Pixel { x: Int, y: Int }
 
@@ -26,6 +26,12 @@ pub type Blob {
 pub spec fn Blob.fits_in(self, size: Int) -> Bool {
   @outline.columns.end - @outline.columns.start <= size
     and @outline.rows.end - @outline.rows.start <= size
+}
+
+// Returns the rectangle around its pixels.
+pub fn Blob.bounds(self) -> Rect {
+  Outline { columns, rows, .. } = @outline
+  Rect { left: columns.start, top: rows.start, right: columns.end, bottom: rows.end }
 }
 
 // Blobs share no pixels, so this tells one from another.

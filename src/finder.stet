@@ -151,11 +151,14 @@ pub spec fn Finder.can_fill(self, patch: Patch, band: Band) -> Bool {
     and @photo.contains(patch.speck.bounds)
 }
 
-// Says that a blob has to be listed, and that the first of its rows that's held will do for that.
-pub spec fn Finder.can_leave(self, blob: Blob, band: Band) -> Bool {
+// Says that a blob has to be listed, that the first of its rows that's held will do for that, and
+// that it's only called large if it is.
+pub spec fn Finder.can_leave(self, leftover: Leftover, band: Band) -> Bool {
+  Leftover { blob, reason } = leftover
   @is_worth_listing(blob)
     and band.released < blob.outline.rows.end <= band.received()
     and @may_list_at(blob, max(blob.outline.rows.start, band.released))
+    and (reason == :large) != blob.fits_in(@settings.max_size)
 }
 
 // Looks at the row that the band has just been given, and returns a patch for each new speck, and
@@ -178,7 +181,7 @@ pub fn Finder.push(edit self, band: Band) -> Findings {
     if (old self).is_worth_listing(blob) { @is_worth_listing(blob) }
   }
 
-  claim every leftover in result.leftovers { @can_leave(leftover.blob, band) }
+  claim every leftover in result.leftovers { @can_leave(leftover, band) }
   claim every pixel: Pixel {
     @times_passed_on(pixel) == (old self).times_passed_on(pixel) + result.times_in(pixel)
   }
@@ -225,7 +228,7 @@ fn Finder.judge_shapes(edit self, blobs: [Blob], band: Band) -> List<Leftover> {
     if (old self).is_past(past) and is_none_of(past, blobs) { @is_past(past) }
   }
 
-  claim every leftover in result { @can_leave(leftover.blob, band) }
+  claim every leftover in result { @can_leave(leftover, band) }
   claim every pixel: Pixel {
     @times_passed_on(pixel) + times_in(blobs, pixel)
       == (old self).times_passed_on(pixel) + times_left(result, pixel)
@@ -244,7 +247,7 @@ fn Finder.judge_shapes(edit self, blobs: [Blob], band: Band) -> List<Leftover> {
       every next in blobs[done..] { dot.outline.rows.end <= next.outline.rows.end }
     }
 
-    invariant every leftover in leftovers { @can_leave(leftover.blob, band) }
+    invariant every leftover in leftovers { @can_leave(leftover, band) }
     invariant every pixel: Pixel {
       @times_passed_on(pixel) + times_in(blobs[..done], pixel)
         == (old self).times_passed_on(pixel) + times_left(leftovers, pixel)
@@ -276,7 +279,7 @@ fn Finder.judge_rings(edit self, band: Band) -> Findings {
     }
   }
 
-  claim every leftover in result.leftovers { @can_leave(leftover.blob, band) }
+  claim every leftover in result.leftovers { @can_leave(leftover, band) }
   claim every pixel: Pixel {
     @times_passed_on(pixel) == (old self).times_passed_on(pixel) + result.times_in(pixel)
   }
@@ -290,7 +293,7 @@ fn Finder.judge_rings(edit self, band: Band) -> Findings {
       if (old self).is_past(past) { @is_past(past) and is_none_of(past, blobs_of(patches)) }
     }
 
-    invariant every leftover in leftovers { @can_leave(leftover.blob, band) }
+    invariant every leftover in leftovers { @can_leave(leftover, band) }
     invariant every pixel: Pixel {
       @times_passed_on(pixel)
         == (old self).times_passed_on(pixel)

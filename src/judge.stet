@@ -95,7 +95,7 @@ pub fn fault_in_ring(blob: Blob, ring: Ring, format: Format, settings: Settings)
   proved require blob.fits_in(settings.max_size) and ring.samples.size <= ring_limit
   proved require every sample in ring.samples { format.can_hold(sample.colour) }
   claim never panics
-  claim if result is none { ring.samples.size > 0 }
+  claim result != :large and if result is none { ring.samples.size > 0 }
 
   // Dots that are packed too closely to leave water between them are a pattern, as on coral.
   count = ring.samples.size
@@ -192,11 +192,5 @@ pub fn describe_left(blob: Blob, reason: Reason) -> LeftBlob {
   claim describes_left(result, blob) and result.reason == reason
 
   proof area_fits_outline(blob)
-  Outline { columns, rows, .. } = blob.outline
-  LeftBlob {
-    bounds: Rect { left: columns.start, top: rows.start, right: columns.end, bottom: rows.end },
-    area: u64(blob.area),
-    roundness: roundness(blob),
-    reason,
-  }
+  LeftBlob { bounds: blob.bounds(), area: u64(blob.area), roundness: roundness(blob), reason }
 }

@@ -50,3 +50,16 @@ pub simd fn overlay(edit mask: List<u8>, other: [u8]) {
   mask.grow_to(other.size, 0)
   for x in 0..other.size { mask[x] = max(mask[x], other[x]) }
 }
+
+// Masks some columns of a row that's this wide.
+pub fn cover(edit mask: List<u8>, width: Size, columns: Span) {
+  proved require mask.size <= width and 0 <= columns.start and columns.end <= width
+  claim never panics
+  claim mask.size == width
+  claim every x: Int {
+    covers(mask, x) == (covers(old mask, x) or columns.start <= x < columns.end)
+  }
+
+  mask.grow_to(width, 0)
+  if columns.start < columns.end { mask[columns.start..columns.end].fill(1) }
+}
