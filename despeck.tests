@@ -299,6 +299,15 @@ test "a speck that reaches a protected region stays whole beside one that's fill
   expect cleaned.rows == kept.rows(format)
 }
 
+test "a protected region is heeded at any height of a tall photograph" {
+  y = each(120..136)
+  var scene = Scene.new(40, 400)
+  scene.disc(20, y + 128, 2)
+  scene.disc(20, y, 2)
+  regions = [pixel_at(20, y + 128 + 5), pixel_at(20, y - 5)]
+  expect clean(scene, protected_regions: regions).specks.is_empty()
+}
+
 test "a protected region may reach far beyond the photograph" {
   var scene = Scene.new(40, 60)
   scene.disc(20, 10, 2)

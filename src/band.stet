@@ -54,6 +54,9 @@ pub spec fn times_found(patches: [Patch], speck: Speck) -> Int {
 pub type Band {
   pub readonly photo: Photo,
   pub readonly protected_regions: List<Rect>,
+  // Those that may reach the rows from the oldest that's held down to `nearby_end`.
+  nearby_regions: List<Rect> = [],
+  nearby_end: Int = 0,
   // The number of rows that have gone out, which is also the y of the oldest one that's held.
   pub readonly released: Size = 0,
   rows: Deque<List<u8>> = Deque(),
@@ -112,6 +115,11 @@ pub type Band {
   }
   claim every patch in @patches {
     every region in @protected_regions { not region.overlaps(patch.speck.bounds) }
+  }
+  claim @received() <= @nearby_end
+  claim every region in @nearby_regions { @protected_regions.has(region) }
+  claim every region in @protected_regions {
+    if max(region.top, @released) < min(region.bottom, @nearby_end) { @nearby_regions.has(region) }
   }
 
 spec fn holds(rect: Rect, x: Int, y: Int) -> Bool {
@@ -245,6 +253,13 @@ pub fn Band.add_row(edit self, pixels: [u8], mask: [u8]) {
   proved require @received() < @photo.height and pixels.size == @photo.row_size()
   proved require mask.size == 0 or mask.size == @photo.width
 
+  // Every blob is compared with the nearby regions, so a long list is sifted every so many rows.
+  if @received() == @nearby_end {
+    @nearby_end += 128
+    @nearby_regions =
+      @protected_regions.filter(region => region.bottom > @released and region.top < @nearby_end)
+  }
+
   @rows.push_back(copy pixels)
   @masks.push_back(if masks_any(mask) { copy mask } else { [] })
   @spared.push_back([])
@@ -296,13 +311,18 @@ fn mark(edit rows: Deque<List<u8>>, first_y: Size, width: Size, outline: Outline
 // Returns whether a blob may be part of the subject, such as the tip of a fin. That's so if it's
 // next to the mask, or if these bounds of it reach a protected region.
 pub fn Band.touches_subject(self, blob: Blob, bounds: Rect) -> Bool {
-  blob.touches_mask or @protected_regions.any(region => region.overlaps(bounds))
+  proved require @released <= bounds.top and bounds.bottom <= @received()
+  claim result
+    == (blob.touches_mask or any region in @protected_regions { region.overlaps(bounds) })
+
+  blob.touches_mask or @nearby_regions.any(region => region.overlaps(bounds))
 }
 
 // Keeps a patch for painting, unless its speck touches the subject. Then none of it is painted,
 // since half a speck looks worse than a whole one, and its blob is left.
 pub fn Band.offer(edit self, take patch: Patch) {
   require patch.speck.bounds.top >= @released
+  proved require patch.speck.bounds.bottom <= @received()
   proved require @photo.contains(patch.speck.bounds)
     and patch.is_filled_from(@photo, @pushed, @pushed_masks)
   proved require patch.blob.outline.rows.start >= @released

@@ -148,6 +148,7 @@ pub spec fn Finder.can_fill(self, patch: Patch, band: Band) -> Bool {
   @has_found(patch.speck, patch.blob)
     and patch.is_filled_from(@photo, band.pushed, band.pushed_masks)
     and patch.speck.bounds.top >= band.released
+    and patch.speck.bounds.bottom <= band.received()
     and @photo.contains(patch.speck.bounds)
 }
 
