@@ -428,6 +428,43 @@ test "a sunbeam in smooth water leaves no dots in a fill" {
   expect (middle.map(at => (levels[at + 1] - levels[at]).abs()).max() else 0) <= 3
 }
 
+fn beam_at(x: Int) -> Int { 60 + max(15 - (x - 60).abs(), 0) }
+
+// Returns the green of each pixel in the octagon that's filled for a disc of radius 10.
+fn greens_in_beam(rows: [List<u8>], format: Format) -> List<Int> {
+  speck = Speck { bounds: rect(41, 41, 80, 80), area: 317, roundness: 91 }
+  var greens = List<Int>()
+  for at, pixel in fill_of(rows, format, speck) {
+    if (pixel.x - 60).abs() + (at / 39 - 19).abs() <= 27 { greens.push(pixel.colour[1]) }
+  }
+
+  greens
+}
+
+test "strays in a sunbeam leave no dots" {
+  strays: List<(Int, Int, Int)> =
+    each([], [(81, 60, 76)], [(60, 39, 51)], [(60, 39, 51), (60, 81, 51)])
+  var scene = speck_in((x, _) => gray(beam_at(x)), gray(220), radius: 10)
+  for (x, y, level) in strays { scene.colours[y][x] = gray(level) }
+  for level in greens_in_beam(scene.rows(:gray8), :gray8) { expect 62 <= level <= 65 }
+}
+
+test "nor does a stray in the green of a 16-bit sunbeam" {
+  var scene = speck_in((x, _) => [10, beam_at(x), 130], gray(220), radius: 10)
+  scene.colours[60][81][1] = 76
+  rows = scene.rows(:rgb8).map(row => row.flat_map(byte => List.filled(2, byte)))
+  for green in greens_in_beam(rows, :rgb16) { expect 15_934 <= green <= 16_705 }
+}
+
+test "a grainy sunbeam with a stray still gives a grainy fill" {
+  var scene =
+    speck_in((x, y) => gray(beam_at(x) + (7 * x + 13 * y + x * y) % 9 - 4), gray(220), radius: 10)
+  scene.colours[60][81] = gray(90)
+  levels = greens_in_beam(scene.rows(:gray8), :gray8).map(level => F64(level))
+  mean = levels.sum() / F64(levels.size)
+  expect (levels.sum(level => (level - mean).powi(2)) / F64(levels.size)).sqrt() >= 1.5
+}
+
 const the_speck = Speck {
   bounds: Rect { left: 50, top: 50, right: 71, bottom: 71 },
   area: 81,
