@@ -25,14 +25,14 @@ fn ring(level_at: fn(Int, Int) -> Int) -> List<Sample> {
   samples
 }
 
-// Returns the square's levels, row after row.
-fn painted(samples: [Sample], format: Format = :gray8) -> List<Int> {
+// Returns the square's levels in one colour, row after row.
+fn painted(samples: [Sample], format: Format = :gray8, colour: Int = 0) -> List<Int> {
   fill = Fill.new(footprint, samples, format)
   var levels = List<Int>()
   for y in 0..20 {
     var pixels = List.filled(20 * format.pixel_size, u8(0))
     fill.paint(edit pixels, 0, y)
-    for x in 0..20 { levels.push(format.colour_at(pixels, x)[0]) }
+    for x in 0..20 { levels.push(format.colour_at(pixels, x)[colour]) }
   }
 
   levels
@@ -158,8 +158,8 @@ test "nor do they where a mask with a ragged edge cuts the ring" (
   expect_no_strays_to_show(unmasked.sorted_by(sample => (sample.y, sample.x)), grain, edit rng)
 }
 
-fn expect_no_strays_to_show(take samples: List<Sample>, grain: Int, edit rng: random.Rng) {
-  // The strays are scattered or in a clump, and are all bright, all dark or mixed.
+// Picks up to a twentieth of the samples, which are scattered or in a clump.
+fn pick_strays(samples: [Sample], edit rng: random.Rng) -> List<Sample> {
   middle = sim.one_of(samples)
   is_clump = Sim.below(2) == 0
   places = samples.sorted_by(sample => {
@@ -170,9 +170,17 @@ fn expect_no_strays_to_show(take samples: List<Sample>, grain: Int, edit rng: ra
     }
   })
 
-  strays = places.first_items(sim.one_of([1, samples.size / 40, samples.size / 20]))
-  steps = List.filled_by(1 + Sim.below(2), _ => sim.one_of([16, -16, 20, -30, 70, -70]))
+  places.first_items(sim.one_of([1, samples.size / 40, samples.size / 20])).list()
+}
 
+// The strays are all bright, all dark or mixed.
+fn stray_steps() -> List<Int> {
+  List.filled_by(1 + Sim.below(2), _ => sim.one_of([16, -16, 20, -30, 70, -70]))
+}
+
+fn expect_no_strays_to_show(take samples: List<Sample>, grain: Int, edit rng: random.Rng) {
+  strays = pick_strays(samples, edit rng)
+  steps = stray_steps()
   water = samples.filter(sample => not strays.has(sample))
   for edit sample in samples {
     if strays.has(sample) {
@@ -208,6 +216,82 @@ test "smooth water gives a smooth fill, however its light curves" (
     if at % 20 > 0 { expect (level - levels[at - 1]).abs() <= 4 }
     if at >= 20 { expect (level - levels[at - 20]).abs() <= 4 }
   }
+}
+
+type Light = beam | ripple | haze
+type Brightening = Int where 6 <= it <= 30
+type FineGrain = Int where 0 <= it <= 2
+
+// Returns how much brighter the water is at some place. It changes by a level a pixel at most.
+fn Light.at(self, across: F64, along: F64, height: F64) -> F64 {
+  match self {
+    :beam => max(height - across.abs(), 0.0)
+    :ripple => height / 2.0 * (2.0 * across / height).sin()
+    :haze => height * (-(across * across + along * along) / (height * height)).exp()
+  }
+}
+
+// Returns the number of samples that are joined to this one by their sides.
+fn scrap_size(samples: [Sample], start: Sample) -> Int {
+  var unvisited = Set.of(samples.map(sample => (Int(sample.x), Int(sample.y))))
+  var to_visit: List<(Int, Int)> = [(start.x, start.y)]
+  while to_visit.pop() is some((x, y)) {
+    if not unvisited.has((x, y)) { continue }
+    unvisited.swap_remove((x, y))
+    to_visit.extend([(x - 1, y), (x + 1, y), (x, y - 1), (x, y + 1)])
+  }
+
+  samples.size - unvisited.size
+}
+
+test "up to a twentieth of strays don't show where the light curves, in any colour or format" (
+  light: Light,
+  height: Brightening,
+  grain: FineGrain,
+  direction: Degrees,
+  format: Format,
+  seed: u32,
+) {
+  var rng = random.new(seed)
+  (centre_x, centre_y) = (rng.between(-6, 25), rng.between(-6, 25))
+  angle = F64(direction).to_radians()
+  gray = random_ring((x, y) => {
+    (right, down) = (F64(x - centre_x), F64(y - centre_y))
+    (across, along) =
+      (right * angle.cos() + down * angle.sin(), down * angle.cos() - right * angle.sin())
+    (128.0 + light.at(across, along, F64(height))).to_int_clamped(0, 255)
+      + rng.between(-grain, grain)
+  })
+
+  // On a scrap that's so small that strays can outnumber its water, nothing says which is which.
+  (strays, steps) = (pick_strays(gray, edit rng), stray_steps())
+  if strays.any(stray => scrap_size(gray, stray) <= 3 * (gray.size / 20)) { return }
+
+  // The light and the strays are in just one colour.
+  (colour, scale) = (Sim.below(format.colours), if format.sample_size == 2 { 257 } else { 1 })
+  var samples = List<Sample>(), water = List<Sample>()
+  for sample in gray {
+    level = sample.colour[0] + if strays.has(sample) { sim.one_of(steps) } else { 0 }
+    var stored = [u16(scale * if format.colours == 1 { level } else { 50 }); 3]
+    stored[colour] = u16(scale * level)
+    samples.push(Sample { ..sample, colour: stored })
+    if not strays.has(sample) { water.push(Sample { ..sample, colour: stored }) }
+  }
+
+  // There are no dots. Smooth water allows 4 levels, as above, and each pixel's grain adds to that.
+  levels = painted(samples, format, colour)
+  for at, level in levels {
+    if at % 20 > 0 {
+      expect (level - levels[at - 1]).abs() <= (4 + 3 * grain) * scale
+    }
+
+    if at >= 20 {
+      expect (level - levels[at - 20]).abs() <= (4 + 3 * grain) * scale
+    }
+  }
+
+  // Nor is there a tint, but for the little that comes from losing water that the strays shut in.
+  expect (levels.sum() - painted(water, format, colour).sum()).abs() <= 3 * scale * levels.size
 }
 
 test "texture is kept, if over a twentieth of the ring has it" {
