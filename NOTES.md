@@ -10,7 +10,7 @@ None.
 4. A blob whose branches join farther down is judged as one shape.
 5. Only a narrow band of rows is held, with its mask, blobs and fills, however tall the photograph is.
 6. A speck is filled from the water around it, and never with a colour brighter or darker than that water.
-7. A fill never turns a few stray pixels into new dots. A few is a twentieth of the ring's water or less.
+7. A fill never turns a few stray pixels into new dots, even where the light curves. A few is a twentieth of the ring's water or less.
 8. A row of the right size, with no mask or one of the right size, is always taken, up to the photograph's last, unless memory runs out.
 9. A masked pixel is never changed.
 10. What's under the mask makes no difference outside it. Two photographs that differ only in masked pixels give the same two lists, and the same pixels everywhere else.
@@ -27,8 +27,9 @@ None.
 - The ring is the 3 pixels outside the glow. It leaves out masked pixels, and the octagon and glow of any other blob that has a speck's size and roundness. If less than a third of it remains, the blob is left.
 - A fill has one gradient, so a sunbeam or a ripple of light doesn't carry on across it. Its grain comes from the steps between neighbouring pixels of the ring, so smooth water gives a smooth fill.
 - Strays count when a speck is judged, and are only left out of its fill. The twentieth is of the ring's pixels that remain, strays included.
-- Grain can hide part of a stray's 16 levels. So in uneven water, a fill also leaves out a pixel that's 8 to 15 levels off and well clear of the grain. It never leaves out more than a twentieth of the ring.
-- Where more than a twentieth of a ring is over 18 levels off, that's texture, and the fill draws on all of it.
+- Grain can hide part of a stray's 16 levels. So in uneven water, a fill also leaves out a pixel that's 8 to 15 levels off and well clear of the grain. In flat or sloping light, it leaves out no more than a twentieth of the ring.
+- Where the light curves, a stray is told by the sharp steps between it and the water beside it. A fill may then also leave out water that strays have shut in, and texture that's up to a tenth of the ring, or a quarter if it's in clumps of a twentieth or less.
+- Otherwise, where more than a twentieth of a ring is over 18 levels off, that's texture, and the fill draws on all of it.
 - A blob that would otherwise be filled is left as `dark` if three or more unmasked pixels of its octagon and glow are darker than its ring's mean brightness by more than 4 × `max_roughness`. That mean is of the ring's pixels that remain, strays included.
 - A round white spot on a smooth dark animal that also fills the spot's ring is filled, unless it's masked or protected.
 - A blob at an edge is judged by the part of it, and of its ring, that's in the photograph.

@@ -92,12 +92,13 @@ A pixel is bright if it stands out from the mean of the unmasked pixels in the s
 | `max_roughness` | 8 | 0 to 255 | The largest standard deviation of each colour in the ring. Raise it for a grainy photograph. |
 | `max_redness` | 8 | 0 to 255 | How far the ring's red may exceed both green and blue. Raise it for brown water. |
 
-A *stray* is a pixel of the ring that differs from the water there by 16 levels or more, up or down, in any colour, such as a tiny particle or the tip of a fin. Where strays are a twentieth of the ring's water or less, they don't show in the fill, as dots or as a tint. Beyond a twentieth they can't be told from texture, and may be copied into the fill as grain. A stray that no fill covers stays as it is.
+A *stray* is a pixel of the ring that differs from the water there by 16 levels or more, up or down, in any colour, such as a tiny particle or the tip of a fin. Where strays are a twentieth of the ring's water or less, they don't show in the fill, as dots or as a tint, even where the light curves, as in a beam, a ripple or a haze. Beyond a twentieth they can't be told from texture, and may be copied into the fill as grain. A stray that no fill covers stays as it is.
 
 Specks over or beside a subject that isn't masked mostly stay, and so do clumps that aren't round. A glint on a smooth patch of reef, or a white spot on a large, smooth blue or black fish, can pass for a speck. A small fish that fits in a speck's glow is only safe if it's `dark`, which is over 32 levels darker than the water with the standard settings. A paler fish still needs the mask. So mask or protect what matters. [NOTES.md](NOTES.md) has the finer rules.
 
-A fill has three limits:
+A fill has four limits:
 - **A speck whose ring is one grainy strip is still filled,** whether other dots or the mask hide the rest. Such a strip hardly shows the water's gradient. So faint strays on a far scrap of the ring can tint the fill, or water there can pass for strays and flatten it. That showed in 3 of 107,000 random rings of that kind, once by 16 levels.
+- **Where the light curves, a clump of strays can still show faintly.** One that hides the crest of a strong beam can tint the fill. One that's mottled, or hidden by grain, or most of a lone scrap of the ring can leave a few dots. In 50,000 random rings in curved light, strays added over 6 levels to a fill's worst dot 13 times, all in grainy water.
 - **A fill may cut a thin line in its glow,** unless that's masked or protected. An antenna one pixel wide and 60 levels brighter than the water, 5 pixels from a speck of 31, lost 39 pixels of its length.
 - **A dot that's left for its rough or hidden ring may be covered by a neighbour's fill,** in part or whole, unless it touches the mask or a rectangle.
 
@@ -167,7 +168,7 @@ The proofs don't say which pixels are bright, or which blobs are specks. So a li
 - Which pixels are bright, which blobs are specks, and which blobs are next to the mask. The same goes for a speck's exact bounds, each roundness and reason, the row that a very tall blob comes with, and which fill is on top where two overlap. Random scenes are compared with a slow model that sees the whole photograph, in all six formats, with `max_size` up to 48 and widths up to 332. The largest `max_size` is only tested from C++. Some of the random scenes have solid or ragged masks.
 - That what's under the mask makes no difference outside it. Random scenes are cleaned twice, with other bytes in their masked pixels, and have to give the same two lists and the same pixels everywhere else.
 - That a fill follows its water's gradient and grain, and is smooth in smooth water, even where the light curves.
-- That up to a twentieth of strays don't show in a fill, on even, sloping and grainy water. A ring that's one grainy strip is the exception, as said above.
+- That up to a twentieth of strays don't show in a fill, on even, sloping and grainy water, and in a beam, a ripple or a haze. The exceptions are among a fill's limits, above.
 - How well it works. In a made-up dive, 98% of the spoiled pixels in the water are mended, and 0.03% of the subject's are visibly harmed, or none if it's masked. It hasn't been tried on real photographs.
 - The bytes in each format's pixel, time and memory, and all of the C++.
 

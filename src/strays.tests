@@ -139,3 +139,35 @@ test "rough water is kept whole" {
   ring = water(is_in_ring, (_, _) => (100.0 + 12.0 * rng.normal()).to_int_clamped(0, 255))
   expect without_strays(ring, :gray8) == ring
 }
+
+fn beam(x: Int, width: Int = 15) -> Int { 100 + max(width - (x - 13).abs(), 0) }
+
+test "a stray is found anywhere in a beam, though it matches the water elsewhere" {
+  var ring = water(is_in_ring, (x, _) => beam(x, width: 12))
+  (at, step) = (each(0..ring.size), each(-16, 16))
+  ring[at].colour = [u16(ring[at].colour[0] + step); 3]
+  expect not without_strays(ring, :gray8).has(ring[at])
+}
+
+test "a clump that cuts a ring in a beam is found, and no water is lost with it" {
+  clear = water((x, y) => is_in_ring(x, y) and not is_in_clump(x, y), (x, _) => beam(x))
+  step = each(-16, 16)
+  ring = water(is_in_ring, (x, y) => beam(x) + if is_in_clump(x, y) { step } else { 0 })
+  expect without_strays(ring, :gray8) == clear
+}
+
+fn is_in_clump(x: Int, y: Int) -> Bool { 12 <= x < 16 and y < 3 }
+
+test "a stray is found where only a lone scrap of the ring shows that the light curves" {
+  var ring = water(
+    (x, y) => is_in_ring(x, y) and (x < 8 or y < 3 and x < 21 or x == 25 and y >= 19),
+    (x, y) => 128 + max(14 - (47 * x + 17 * y - 870).abs() / 50, 0),
+  )
+  ring[0].colour = [144; 3]
+  expect not without_strays(ring, :gray8).has(ring[0])
+}
+
+test "texture in a beam is kept" {
+  ring = water(is_in_ring, (x, y) => beam(x) + if (x + 2 * y) % 7 == 0 { 30 } else { 0 })
+  expect without_strays(ring, :gray8) == ring
+}
