@@ -153,6 +153,19 @@ class CleanPpm(unittest.TestCase):
         self.run_in(folder, "dive", "dive")
         self.assertEqual((files_in(folder), (folder / "dive").stat().st_mode & 0o777), ({"dive": WATER}, 0o600))
 
+    def test_a_write_protected_original_is_only_cleaned_into_a_new_file(self):
+        before = {"dive": DOTTED, "other": b"another photograph"}
+        folder = self.new_folder(**before)
+        (folder / "dive").chmod(0o444)
+        (folder / "other").chmod(0o400)
+        for out in before:
+            process = self.run_in(folder, "dive", out)
+            self.assertEqual((process.returncode, process.stderr), (1, f"clean_ppm: {out} is write-protected\n"))
+            self.assertEqual(files_in(folder), before)
+
+        self.assertEqual(self.run_in(folder, "dive", "new").returncode, 0)
+        self.assertEqual(files_in(folder), {**before, "new": WATER})
+
     def test_the_output_keeps_its_kind_and_its_permissions(self):
         def file_with(mode):
             return lambda path: (path.touch(), path.chmod(mode))
