@@ -166,12 +166,23 @@ class CleanPpm(unittest.TestCase):
         self.assertEqual(self.run_in(folder, "dive", "new").returncode, 0)
         self.assertEqual(files_in(folder), {**before, "new": WATER})
 
+    def test_an_output_is_replaced_just_if_somebody_may_write_it(self):
+        # Any change to the folder, even one that's undone, would move its time on from 0.
+        for mode in [*range(0o1000), 0o7555]:
+            folder = self.new_folder(dive=DOTTED, out=b"an original")
+            (folder / "out").chmod(mode)
+            os.utime(folder, (0, 0))
+            process = self.run_in(folder, "dive", "out")
+            outcome = (process.returncode, folder.stat().st_mtime == 0, (folder / "out").stat().st_size)
+            self.assertEqual(outcome, (0, False, len(WATER)) if mode & 0o222 else (1, True, 11), oct(mode))
+
     def test_the_output_keeps_its_kind_and_its_permissions(self):
         def file_with(mode):
             return lambda path: (path.touch(), path.chmod(mode))
 
         for make, exit_code in [
-            *[(file_with(mode), 0) for mode in [0o400, 0o600, 0o640, 0o666, 0o755]],
+            *[(file_with(mode), 0) for mode in [0o600, 0o640, 0o666, 0o755]],
+            (file_with(0o400), 1),
             (lambda path: path.symlink_to("in"), 1),
             (lambda path: path.symlink_to("missing"), 1),
             (os.mkfifo, 1),
