@@ -44,7 +44,7 @@ None.
 - Specks are judged and filled from the original pixels. Where two fills overlap, the speck whose bright pixels end lower is painted last, wherever its glow ends. If they end in the same row, either may be.
 - The same photograph, mask, settings and regions always give the same bytes.
 - `clean_ppm` writes OUT.partial and renames it at the end, so OUT may be the input. If that name is in use, it adds a number. A run that's killed leaves its partial file.
-- An OUT that exists keeps its permissions. One that's a link, or anything else but a plain file, is refused.
+- An OUT that exists keeps its permissions. One that's a link, or anything else but a plain file, is refused. So is one that gives nobody permission to write it, whoever runs `clean_ppm`. That's checked once, before anything is written.
 - `clean_ppm` refuses a file that has anything but blanks after its picture, or whose header ends in CR LF.
 - `clean_ppm` refuses a mask that's in colour, has another size, would be refused as a photograph, or is the same file as OUT by any name or link.
 - A second `--mask` is a bad argument. So is one with no file, which includes an empty name or one that begins with `--`.

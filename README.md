@@ -16,7 +16,7 @@ dist/sample_dive dist/dive.ppm
 dist/clean_ppm --protect 380 380 1060 620 dist/dive.ppm dist/clean.ppm > dist/changes.csv
 ```
 
-`sample_dive` draws a made-up photograph. `clean_ppm` is a small caller, which cleans a binary PPM or PGM file of 8 or 16 bits. It takes each setting below as an option, such as `--max-size 60`, and a mask as `--mask subject.pgm`. With `--explain` it also prints what was left. test/hosts.sh builds everything and runs the C++ tests.
+`sample_dive` draws a made-up photograph. `clean_ppm` is a small caller, which cleans a binary PPM or PGM file of 8 or 16 bits. It takes each setting below as an option, such as `--max-size 60`, and a mask as `--mask subject.pgm`. With `--explain` it also prints what was left. It refuses to replace an output that's write-protected. test/hosts.sh builds everything and runs the C++ tests.
 
 ## Call it
 

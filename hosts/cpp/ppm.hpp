@@ -124,6 +124,13 @@ class PartialFile {
     const std::filesystem::file_status earlier = std::filesystem::symlink_status(path);
     if (exists(earlier) && !is_regular_file(earlier)) throw std::runtime_error(path + " isn't a plain file");
 
+    // A rename ignores a file's permissions. This goes by them alone, so that it holds for root too.
+    using std::filesystem::perms;
+    const perms writable = perms::owner_write | perms::group_write | perms::others_write;
+    if (exists(earlier) && (earlier.permissions() & writable) == perms::none) {
+      throw std::runtime_error(path + " is write-protected");
+    }
+
     // "x" opens nothing that's there already, which could be the input, a link or another run's file.
     for (int64_t number = 0; !file_; number++) {
       partial_path_ = path + ".partial" + (number == 0 ? "" : std::to_string(number));
@@ -133,7 +140,7 @@ class PartialFile {
 
     // This fails on a camera's card, and on any other disk whose files have no permissions to keep.
     std::error_code ignored;
-    const std::filesystem::perms permissions = earlier.permissions() & std::filesystem::perms::all;
+    const perms permissions = earlier.permissions() & perms::all;
     if (exists(earlier)) std::filesystem::permissions(partial_path_, permissions, ignored);
   }
 
