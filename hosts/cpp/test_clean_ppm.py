@@ -324,5 +324,16 @@ class CleanPpm(unittest.TestCase):
             process, files = self.run_on(DOTTED, *arguments.split())
             self.assertEqual((process.returncode, files), (2, {"in": DOTTED}))
 
+    def test_a_bad_setting_or_rectangle_is_named(self):
+        for options, message in [
+            ("--min-area -1", "min_area is -1, and has to be from 0 to "),
+            ("--max-size 1001", "max_size is 1001, and has to be from 1 to 1000\n"),
+            ("--max-redness 256", "max_redness is 256, and has to be from 0 to 255\n"),
+            ("--protect 9 9 3 3", "the protected rectangle 9, 9, 3, 3 has to have "),
+        ]:
+            process, files = self.run_on(DOTTED, *options.split(), "in", "out")
+            self.assertEqual((process.returncode, files), (2, {"in": DOTTED}))
+            self.assertTrue(process.stderr.startswith("clean_ppm: " + message), process.stderr)
+
 
 unittest.main()

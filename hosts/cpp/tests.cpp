@@ -1,5 +1,6 @@
 // Tests the built library through despeck.hpp.
 #include <algorithm>
+#include <string>
 #include <vector>
 
 #include "despeck.hpp"
@@ -83,6 +84,30 @@ void each_setting_has_its_range() {
   check_range(&Settings::max_redness, 0, 255);
 }
 
+// Returns the message that a Remover is refused with, or nothing if it's made.
+std::string refusal(const despeck::Photo &photo, const despeck::Settings &settings = despeck::standard_settings(),
+                    const std::vector<despeck::Rect> &regions = {}) {
+  try {
+    despeck::Remover remover(photo, settings, regions);
+  } catch (const std::invalid_argument &error) {
+    return error.what();
+  }
+  return "";
+}
+
+const despeck::Photo one_pixel{1, 1, despeck_Format_gray8};
+
+void a_refusal_says_what_is_wrong() {
+  despeck::Settings settings = despeck::standard_settings();
+  settings.min_area = -1;
+  expect(refusal(one_pixel, settings) == "min_area is -1, and has to be from 0 to 72057594037927936",
+         "a bad setting is named");
+  expect(refusal({0, 1, despeck_Format_gray8}) == "width is 0, and has to be from 1 to 4294967295", "a bad width is named");
+  expect(refusal(one_pixel, despeck::standard_settings(), {{9, 9, 3, 3}}) ==
+             "the protected rectangle 9, 9, 3, 3 has to have its left less than its right, and its top less than its bottom",
+         "a bad rectangle is named");
+}
+
 void a_speck_is_filled_unless_it_is_protected() {
   const Bytes water(60, 70);
   Bytes two_dots = water, right_dot = water;
@@ -131,6 +156,7 @@ int main() {
   rows_come_out_in_order();
   mistakes_are_refused();
   each_setting_has_its_range();
+  a_refusal_says_what_is_wrong();
   a_speck_is_filled_unless_it_is_protected();
   a_mask_is_copied_from_its_buffer();
 }
