@@ -108,6 +108,50 @@ void a_refusal_says_what_is_wrong() {
          "a bad rectangle is named");
 }
 
+void every_refusal_gives_a_name_a_value_and_what_is_allowed() {
+  using std::to_string;
+  auto check = [](const std::string &name, int64_t least, int64_t most, auto refusal_with) {
+    for (int64_t value : {INT64_MIN, least - 1000, least - 1, most + 1, most + 1000, INT64_MAX}) {
+      const std::string range = "from " + to_string(least) + " to " + to_string(most);
+      expect(refusal_with(value) == name + " is " + to_string(value) + ", and has to be " + range, "a bad number is named");
+    }
+  };
+
+  using despeck::Settings;
+  auto with = [](int64_t Settings::*setting) {
+    return [=](int64_t value) {
+      Settings settings = despeck::standard_settings();
+      settings.*setting = value;
+      return refusal(one_pixel, settings);
+    };
+  };
+
+  static_assert(sizeof(Settings) == 6 * sizeof(int64_t), "a new setting needs a line here");
+  check("max_size", 1, 1000, with(&Settings::max_size));
+  check("min_area", 0, int64_t{1} << 56, with(&Settings::min_area));
+  check("min_roundness", 0, 100, with(&Settings::min_roundness));
+  check("min_contrast", 1, 255, with(&Settings::min_contrast));
+  check("max_roughness", 0, 255, with(&Settings::max_roughness));
+  check("max_redness", 0, 255, with(&Settings::max_redness));
+  check("width", 1, UINT32_MAX, [](int64_t width) { return refusal({width, 1, despeck_Format_gray8}); });
+  check("height", 1, UINT32_MAX, [](int64_t height) { return refusal({1, height, despeck_Format_gray8}); });
+
+  for (int format = 0; format < 256; format++) {
+    const std::string message = format <= 5 ? "" : "format is " + to_string(format) + ", and has to be from 0 to 5";
+    expect(refusal({1, 1, static_cast<despeck::Format>(format)}) == message, "a bad format is named");
+  }
+
+  const int64_t sides[] = {INT64_MIN, -1, 0, INT64_MAX};
+  for (int choice = 0; choice < 256; choice++) {
+    const despeck::Rect rect{sides[choice % 4], sides[choice / 4 % 4], sides[choice / 16 % 4], sides[choice / 64]};
+    const std::string message = refusal(one_pixel, despeck::standard_settings(), {{0, 0, 1, 1}, rect});
+    const std::string start = "the protected rectangle " + to_string(rect.left) + ", " + to_string(rect.top) + ", " +
+                              to_string(rect.right) + ", " + to_string(rect.bottom) + " has to have ";
+    expect(rect.left < rect.right && rect.top < rect.bottom ? message.empty() : message.starts_with(start),
+           "a rectangle is named just if it's empty or inside out");
+  }
+}
+
 void a_speck_is_filled_unless_it_is_protected() {
   const Bytes water(60, 70);
   Bytes two_dots = water, right_dot = water;
@@ -156,6 +200,7 @@ int main() {
   rows_come_out_in_order();
   mistakes_are_refused();
   each_setting_has_its_range();
+  every_refusal_gives_a_name_a_value_and_what_is_allowed();
   a_refusal_says_what_is_wrong();
   a_speck_is_filled_unless_it_is_protected();
   a_mask_is_copied_from_its_buffer();
