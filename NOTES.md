@@ -40,6 +40,7 @@ None.
 - A blob that's left is listed even if a neighbour's fill covers it. One under `min_area` is in neither list, however wide or tall it is.
 - A blob whose first row has already come out comes with the next row to come out once it's known to have ended. That's `max_size` + 2 pushes after that of the row below it, or at the last push.
 - An empty mask row has the wrong size, and doesn't stand for no mask.
+- If several arguments are bad, the error names the first of the width, the height, the format, the settings in README.md's order, and the regions. `min_area` is at most 2^56.
 - A protected region may reach beyond the photograph. One that's empty or inside out is refused.
 - Specks are judged and filled from the original pixels. Where two fills overlap, the speck whose bright pixels end lower is painted last, wherever its glow ends. If they end in the same row, either may be.
 - The same photograph, mask, settings and regions always give the same bytes.

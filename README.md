@@ -39,7 +39,7 @@ for (int64_t y = 0; y < photo.height; y++) {
 - A format is gray, RGB or RGBA, with 8 or 16 bits in a sample, low byte first. Rows have no padding, and alpha is never changed.
 - A rectangle leaves out its `right` column and its `bottom` row.
 - A speck is listed once, with the first row of its bounds.
-- A bad size, setting, region, row or mask row throws an exception.
+- A bad size, setting, region, row or mask row throws an exception. For the first three, its message gives the name, the value and what's allowed, as in `max_size is 1001, and has to be from 1 to 1000`.
 - Use one Remover for each photograph. Separate ones can run on separate threads.
 
 ## Protect the subject with a mask

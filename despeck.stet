@@ -1,5 +1,6 @@
 // Finds and fills the bright specks in an underwater photograph, one row at a time.
 
+import ./src/arguments  // This is for its exports.
 import ./src/band {
   Band, CleanRow, blobs_of, changes_only, keeps_masked, shows_water, spares, times_found,
   times_patched,

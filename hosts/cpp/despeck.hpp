@@ -6,6 +6,7 @@
 #include <optional>
 #include <span>
 #include <stdexcept>
+#include <string>
 #include <string_view>
 #include <utility>
 
@@ -47,12 +48,20 @@ inline std::string_view name(Reason reason) {
 class Remover {
  public:
   // No pixel in a protected region is changed. The regions are copied. Throws std::invalid_argument
-  // if a number is out of its range or a region is empty, and std::bad_alloc if memory runs out.
+  // if a number is out of its range or a region is empty, with a message that says which, and
+  // std::bad_alloc if memory runs out.
   explicit Remover(const Photo &photo, const Settings &settings = standard_settings(),
                    std::span<const Rect> protected_regions = {}) {
+    refuse(despeck_try_problem_with_photo, photo.width, photo.height, photo.format);
+    refuse(despeck_try_problem_with_settings, settings.max_size, settings.min_area, settings.min_roundness,
+           settings.min_contrast, settings.max_roughness, settings.max_redness);
+    for (const auto &[left, top, right, bottom] : protected_regions) {
+      refuse(despeck_try_problem_with_region, left, top, right, bottom);
+    }
+
     despeck_RectSlice regions{protected_regions.data(), protected_regions.size()};
-    check_arguments(despeck_try_Photo_row_size(&memory_.heap, &photo, &row_size_));
-    check_arguments(despeck_try_Remover_new(&memory_.heap, &photo, &settings, regions, &remover_));
+    check(despeck_try_Photo_row_size(&memory_.heap, &photo, &row_size_));
+    check(despeck_try_Remover_new(&memory_.heap, &photo, &settings, regions, &remover_));
     delay_ = despeck_Remover_delay(&remover_);
   }
 
@@ -110,10 +119,11 @@ class Remover {
     }
   }
 
-  // The library reports a number that's out of its range as a panic, before the call begins.
-  static void check_arguments(despeck_TryStatus status) {
-    if (status == despeck_PANICKED) throw std::invalid_argument(despeck_stopped());
-    check(status);
+  // Throws if the library finds a problem with these numbers. Its message is freed with the heap.
+  void refuse(auto find_problem, auto... numbers) {
+    despeck_TextOrNone problem;
+    check(find_problem(&memory_.heap, numbers..., &problem));
+    if (problem.is_some) throw std::invalid_argument(std::string(problem.value.data, problem.value.size));
   }
 
   Memory memory_;
