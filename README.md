@@ -2,7 +2,7 @@
 
 A library for C++ that removes backscatter, the bright dots that a flash makes of drifting particles, from underwater photographs of any size. You decode the file and push its rows. Cleaned rows come back a short delay later, with a list of the specks that were filled, and another of the blobs that were left, and why.
 
-With the standard settings it holds 173 rows. On one core of a 2 GHz Xeon, a photograph of 54 megapixels took 0.6 s and under 15 MB, and one of 600 megapixels took 8 s and under 50 MB. A mask adds little to either, even a ragged one.
+With the standard settings it holds 173 rows. On one core of a 2 GHz Xeon, a photograph of 54 megapixels took 0.6 s and under 15 MB, and one of 600 megapixels took 8 s and under 50 MB. A mask adds little to either, even a ragged one, and is faster than many rectangles. A large `max_size` can cost much time and memory.
 
 ## Build it and try it
 
@@ -16,7 +16,7 @@ dist/sample_dive dist/dive.ppm
 dist/clean_ppm --protect 380 380 1060 620 dist/dive.ppm dist/clean.ppm > dist/changes.csv
 ```
 
-`sample_dive` draws a made-up photograph. `clean_ppm` is a small caller, which cleans a binary PPM or PGM file of 8 or 16 bits. It takes each setting below as an option, such as `--max-size 60`, and a mask as `--mask subject.pgm`. With `--explain` it also prints what was left. It refuses to replace an output that's write-protected. test/hosts.sh builds everything and runs the C++ tests.
+`sample_dive` draws a made-up photograph. `clean_ppm` is a small caller, which cleans a binary PPM or PGM file of 8 or 16 bits. It takes each setting below as an option, such as `--max-size 60`, and a mask as `--mask subject.pgm`. With `--explain` it also prints what was left. It reads only plain files, and not pipes, and drops a header's comments. It refuses to replace an output that's write-protected. test/hosts.sh builds everything and runs the C++ tests.
 
 ## Call it
 
@@ -37,6 +37,8 @@ for (int64_t y = 0; y < photo.height; y++) {
 
 - The last push returns all the rows that are left. Rows that a push returns are valid until the next one.
 - A format is gray, RGB or RGBA, with 8 or 16 bits in a sample, low byte first. Rows have no padding, and alpha is never changed.
+- Scale samples of 12 or 14 bits up to 16, since a pixel is judged by the high byte of each.
+- Transparent pixels count as water, unless they're masked.
 - A rectangle leaves out its `right` column and its `bottom` row.
 - A speck is listed once, with the first row of its bounds.
 - A bad size, setting, region, row or mask row throws an exception. For the first three, its message gives the name, the value and what's allowed, as in `max_size is 1001, and has to be from 1 to 1000`.
@@ -94,7 +96,7 @@ A pixel is bright if it stands out from the mean of the unmasked pixels in the s
 
 A *stray* is a pixel of the ring that differs from the water there by 16 levels or more, up or down, in any colour, such as a tiny particle or the tip of a fin. Where strays are a twentieth of the ring's water or less, they don't show in the fill, as dots or as a tint, even where the light curves, as in a beam, a ripple or a haze. Beyond a twentieth they can't be told from texture, and may be copied into the fill as grain. A stray that no fill covers stays as it is.
 
-Specks over or beside a subject that isn't masked mostly stay, and so do clumps that aren't round. A glint on a smooth patch of reef, or a white spot on a large, smooth blue or black fish, can pass for a speck. A small fish that fits in a speck's glow is only safe if it's `dark`, which is over 32 levels darker than the water with the standard settings. A paler fish still needs the mask. So mask or protect what matters. [NOTES.md](NOTES.md) has the finer rules.
+Specks over or beside a subject that isn't masked mostly stay, and so do clumps that aren't round. A glint on a smooth patch of reef, or a white spot on a large, smooth blue or black fish, can pass for a speck. A small fish that fits in a speck's glow is only safe if it's `dark`, which is over 32 levels darker than the water with the standard settings. A paler fish still needs the mask. Water that's seen through a small gap in a dark subject may be filled too, unless it's masked. So mask or protect what matters. [NOTES.md](NOTES.md) has the finer rules.
 
 A fill has four limits:
 - **A speck whose ring is one grainy strip is still filled,** whether other dots or the mask hide the rest. Such a strip hardly shows the water's gradient. So faint strays on a far scrap of the ring can tint the fill, or water there can pass for strays and flatten it. That showed in 3 of 107,000 random rings of that kind, once by 16 levels.
@@ -128,7 +130,7 @@ The reason is the first of these that applies, so a blob may give a later one on
 
 | Reason | What it means | What to try |
 |-|-|-|
-| `large` | It's wider or taller than `max_size`. | Raise `max_size`. |
+| `large` | It's wider or taller than `max_size`. | Raise `max_size`. A speck near a dark subject may join a `large` blob of the water beside it, and masking the subject frees it. |
 | `long` | It's under `min_roundness`. | Lower `min_roundness`. |
 | `crowded` | Less than a third of its ring remains, or none. Other dots or the mask hide the rest. | Raise `min_area` or `min_contrast`, so that fewer of its neighbours count as dots, or trim the mask. |
 | `faint` | It doesn't stand out from its ring by `min_contrast`. | Lower `min_contrast`. |
@@ -165,11 +167,11 @@ Proved, for every photograph, mask, setting and region that's accepted:
 | Fills, each dropped when its last row is out | Twice the width × `delay()` |
 
 The proofs don't say which pixels are bright, or which blobs are specks. So a library that found no bright pixels, or left every blob, would keep those promises too, and so would one that took a small fish for a speck. The rest is only tested:
-- Which pixels are bright, which blobs are specks, and which blobs are next to the mask. The same goes for a speck's exact bounds, each roundness and reason, the row that a very tall blob comes with, and which fill is on top where two overlap. Random scenes are compared with a slow model that sees the whole photograph, in all six formats, with `max_size` up to 48 and widths up to 332. The largest `max_size` is only tested from C++. Some of the random scenes have solid or ragged masks.
+- Which pixels are bright, which blobs are specks, and which blobs are next to the mask. The same goes for a speck's exact bounds, each roundness and reason, including `dark`, the row that a very tall blob comes with, and which fill is on top where two overlap. Random scenes are compared with a slow model that sees the whole photograph, in all six formats, with `max_size` up to 48 and widths up to 332. The largest `max_size` is only tested from C++. Some of the random scenes have solid or ragged masks.
 - That what's under the mask makes no difference outside it. Random scenes are cleaned twice, with other bytes in their masked pixels, and have to give the same two lists and the same pixels everywhere else.
 - That a fill follows its water's gradient and grain, and is smooth in smooth water, even where the light curves.
 - That up to a twentieth of strays don't show in a fill, on even, sloping and grainy water, and in a beam, a ripple or a haze. The exceptions are among a fill's limits, above.
 - How well it works. In a made-up dive, 98% of the spoiled pixels in the water are mended, and 0.03% of the subject's are visibly harmed, or none if it's masked. It hasn't been tried on real photographs.
 - The bytes in each format's pixel, time and memory, and all of the C++.
 
-Sizes, settings and regions are checked at run time, when a Remover is made. If memory runs out, `push` throws and that photograph has to be started again.
+Sizes, settings and regions are checked at run time, when a Remover is made. The wording of those errors is only tested. If memory runs out, `push` throws and that photograph has to be started again.
