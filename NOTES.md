@@ -1,7 +1,7 @@
 # Notes
 
 ## Open questions about the spec
-None.
+- **Are rule 7's exceptions acceptable?** A few strays can't always be told from water. Where they're most of a lone scrap of the ring, or a mottled clump, or partly hidden by grain, a fill can still show a few dots. README.md has the limits and how rare they are. Such a speck could be left instead, but that needs a new reason, and would leave some clean specks too.
 
 ## Rules that must always hold
 1. Every row comes out once, in order.
