@@ -100,7 +100,7 @@ Specks over or beside a subject that isn't masked mostly stay, and so do clumps 
 
 A fill has four limits:
 - **A speck whose ring is one grainy strip is still filled,** whether other dots or the mask hide the rest. Such a strip hardly shows the water's gradient. So faint strays on a far scrap of the ring can tint the fill, or water there can pass for strays and flatten it. That showed in 3 of 107,000 random rings of that kind, once by 16 levels.
-- **Where the light curves, a clump of strays can still show faintly.** One that hides the crest of a strong beam can tint the fill. One that's mottled, or hidden by grain, or most of a lone scrap of the ring can leave a few dots. In 50,000 random rings in curved light, strays added over 6 levels to a fill's worst dot 13 times, all in grainy water.
+- **Where the light curves, strays can still show faintly.** If they hide the crest of a strong beam, or the ring is cut, they can shift the fill's level, rarely by over 3. Strays that are mottled, or hidden by grain, or most of a lone scrap of the ring can leave a few dots. In 50,000 random rings in curved light, strays added over 6 levels to a fill's worst dot 13 times, all in grainy water.
 - **A fill may cut a thin line in its glow,** unless that's masked or protected. An antenna one pixel wide and 60 levels brighter than the water, 5 pixels from a speck of 31, lost 39 pixels of its length.
 - **A dot that's left for its rough or hidden ring may be covered by a neighbour's fill,** in part or whole, unless it touches the mask or a rectangle.
 

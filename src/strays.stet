@@ -30,13 +30,8 @@ pub fn without_strays(samples: [Sample], format: Format) -> List<Sample> {
   if is_plainly_clear(samples, format, span: safe_step) { return copy samples }
 
   is_far = are_far_from_planes(samples, format)
-  is_apart = are_strays_in_curved_light(in_levels(samples, format), is_far)
-    else return leave_out(samples, (index, _) => is_far[index])
-
-  // These strays swayed the planes, so the rest is searched as if they had never been there.
-  rest = leave_out(samples, (index, _) => is_apart[index])
-  is_still_far = are_far_from_planes(rest, format)
-  leave_out(rest, (index, _) => is_still_far[index])
+  is_stray = with_strays_in_curved_light(in_levels(samples, format), is_far) else is_far
+  leave_out(samples, (index, _) => is_stray[index])
 }
 
 fn in_levels(samples: [Sample], format: Format) -> List<Sample> {
@@ -48,9 +43,10 @@ fn in_levels(samples: [Sample], format: Format) -> List<Sample> {
   })
 }
 
-// Returns whether each sample is a stray by the water beside it. Returns none if there are no such
-// strays, or so many that they're texture, or if the light is flat, so that the planes can tell.
-fn are_strays_in_curved_light(ring: [Sample], is_far: [Bool]) -> List<Bool>? {
+// Adds the samples that are strays by the water beside them to those that are far from the planes.
+// Returns none if there are no such strays, or so many that they're texture, or if the light is
+// flat, so that the planes can tell.
+fn with_strays_in_curved_light(ring: [Sample], is_far: [Bool]) -> List<Bool>? {
   proved require 0 < ring.size <= ring_limit and is_far.size == ring.size
   claim never panics
   claim if result is some(flags) { flags.size == ring.size and flags.has(false) }
@@ -70,9 +66,12 @@ fn are_strays_in_curved_light(ring: [Sample], is_far: [Bool]) -> List<Bool>? {
   most = if sharp_steps <= steps.size / 8 { ring.size / 4 } else { ring.size / 10 }
   if not 0 < is_apart.count(flag => flag) <= most { return none }
 
-  water = leave_out(ring, (index, _) => is_far[index] or is_apart[index])
+  is_stray = List.filled_by(ring.size, index => is_far[index] or is_apart[index])
+  if not is_stray.has(false) { return none }
+
+  water = leave_out(ring, (index, _) => is_stray[index])
   planes = Planes.fit(water)
-  if light_curves(water, planes) { return is_apart }
+  if light_curves(water, planes) { return is_stray }
 
   // The water that shows the curve may have been left out too. Then the planes have missed a stray,
   // unless they kept it as texture.
@@ -84,7 +83,7 @@ fn are_strays_in_curved_light(ring: [Sample], is_far: [Bool]) -> List<Bool>? {
 
   apart = leave_out(ring, (index, _) => not is_apart[index])
   strays = apart.count(sample => distance_from(planes, sample) > stray_distance)
-  if was_missed and strays <= ring.size / 20 { is_apart } else { none }
+  if was_missed and strays <= ring.size / 20 { is_stray } else { none }
 }
 
 // A twentieth of strays can't make a quarter of the steps, so this is one of the water's own.

@@ -171,3 +171,17 @@ test "texture in a beam is kept" {
   ring = water(is_in_ring, (x, y) => beam(x) + if (x + 2 * y) % 7 == 0 { 30 } else { 0 })
   expect without_strays(ring, :gray8) == ring
 }
+
+test "strays on a lone scrap are found, though a pixel of grain elsewhere stands apart too" {
+  // A number is the level less 70. The two strays are just a twentieth of the ring.
+  rows = [
+    "..00......", "..50.....*", ".500.....*", "000.......", "001.......", "000.......",
+    "0000.....0", ".00063b000", "....600b0.", ".....000..",
+  ]
+
+  ring = water(
+    (x, y) => x < 10 and y < 10 and rows[y][x] != '.',
+    (x, y) => if rows[y][x].to_digit(16) is some(digit) { 70 + Int(digit) } else { 0 },
+  )
+  expect ring.size == 40 and without_strays(ring, :gray8).all(sample => sample.colour[0] >= 70)
+}
