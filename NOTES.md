@@ -28,7 +28,7 @@
 - A fill has one gradient, so a sunbeam or a ripple of light doesn't carry on across it. Its grain comes from the steps between neighbouring pixels of the ring, so smooth water gives a smooth fill.
 - Strays count when a speck is judged, and are only left out of its fill. The twentieth is of the ring's pixels that remain, strays included.
 - Grain can hide part of a stray's 16 levels. So in uneven water, a fill also leaves out a pixel that's 8 to 15 levels off and well clear of the grain. In flat or sloping light, it leaves out no more than a twentieth of the ring.
-- Where the light curves, a stray is told by the sharp steps between it and the water beside it. A fill may then also leave out water that strays have shut in, and texture that's up to a tenth of the ring, or a quarter if it's in clumps of a twentieth or less.
+- Where the light curves, or uneven grain passes for that, a stray is told by the sharp steps between it and the water beside it. A fill may then also leave out water that strays have shut in, and texture that's up to a tenth of the ring, or a quarter if it's in clumps of a twentieth or less.
 - Otherwise, where more than a twentieth of a ring is over 18 levels off, that's texture, and the fill draws on all of it.
 - A blob that would otherwise be filled is left as `dark` if three or more unmasked pixels of its octagon and glow are darker than its ring's mean brightness by more than 4 × `max_roughness`. That mean is of the ring's pixels that remain, strays included.
 - A round white spot on a smooth dark animal that also fills the spot's ring is filled, unless it's masked or protected.

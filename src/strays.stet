@@ -209,7 +209,18 @@ fn fit_water(ring: [Sample]) -> Planes {
   central = nearest(near, one_in: 4, distance_of: sample => remoteness(sample, centre))
   without = refine(ring, central)
   with_all = refine(ring, ring)
-  if spread_from(with_all, ring) < spread_from(without, ring) { with_all } else { without }
+
+  // Planes that reach a far stray can be nearer to the worst grain, but they leave the usual water.
+  is_better = spread_from(with_all, ring) < spread_from(without, ring)
+    and median_distance(with_all, ring) <= 2.0 * median_distance(without, ring) + 1.0
+  if is_better { with_all } else { without }
+}
+
+fn median_distance(planes: Planes, ring: [Sample]) -> F64 {
+  proved require ring.size > 0
+  claim never panics
+
+  cutoff(ring.map(sample => distance_from(planes, sample)), one_in: 2)
 }
 
 // Fits planes to a guess at the water, and then twice more to what's near the last ones.

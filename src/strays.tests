@@ -172,16 +172,24 @@ test "texture in a beam is kept" {
   expect without_strays(ring, :gray8) == ring
 }
 
-test "strays on a lone scrap are found, though a pixel of grain elsewhere stands apart too" {
-  // A number is the level less 70. The two strays are just a twentieth of the ring.
-  rows = [
-    "..00......", "..50.....*", ".500.....*", "000.......", "001.......", "000.......",
-    "0000.....0", ".00063b000", "....600b0.", ".....000..",
-  ]
-
-  ring = water(
-    (x, y) => x < 10 and y < 10 and rows[y][x] != '.',
+// Draws water from rows of hexadecimal digits, each a level less 70. A star is black.
+fn drawn(rows: [Str]) -> List<Sample> {
+  water(
+    (x, y) => y < rows.size and x < rows[y].size and rows[y][x] != '.',
     (x, y) => if rows[y][x].to_digit(16) is some(digit) { 70 + Int(digit) } else { 0 },
   )
+}
+
+test "a lone black pixel far from a grainy strip doesn't tilt the planes to itself" {
+  ring = drawn(["...06", "..00", ".000", "2600", "000", "000", "b00........*"])
+  expect ring.size == 21 and not without_strays(ring, :gray8).has(ring[20])
+}
+
+test "strays on a lone scrap are found, though a pixel of grain elsewhere stands apart too" {
+  // The two strays are just a twentieth of the ring.
+  ring = drawn([
+    "..00", "..50.....*", ".500.....*", "000", "001", "000", "0000.....0", ".00063b000",
+    "....600b0", ".....000",
+  ])
   expect ring.size == 40 and without_strays(ring, :gray8).all(sample => sample.colour[0] >= 70)
 }
