@@ -449,7 +449,7 @@ test "strays in a sunbeam leave no dots" {
   for level in greens_in_beam(scene.rows(:gray8), :gray8) { expect 62 <= level <= 65 }
 }
 
-test "nor does a stray in the green of a 16-bit sunbeam" {
+test "a stray in the green of a 16-bit sunbeam leaves no dots" {
   var scene = speck_in((x, _) => [10, beam_at(x), 130], gray(220), radius: 10)
   scene.colours[60][81][1] = 76
   rows = scene.rows(:rgb8).map(row => row.flat_map(byte => List.filled(2, byte)))
@@ -791,7 +791,7 @@ test "a fish's spot is left as dark, unless max_roughness allows for the fish" {
     == even_water().rows(:gray8)
 }
 
-test "so is the spot of a fish in colour" {
+test "a fish's spot is left as dark in every colour format" {
   format = each(:rgb8, :rgb16, :rgba8, Format.rgba16)
   scene = spotted_fish([10, 80, 130], fish: [28, 32, 44], spot: 240)
   expect left_in(scene, format: format) == the_spot_left(:dark)

@@ -273,13 +273,13 @@ test "streaming gives what the model finds in the whole photograph" (max_size: M
   expect_as_modelled_with_any_settings(scene, max_size)
 }
 
-test "so does a photograph that's hundreds of pixels wide" (max_size: MaxSize) {
+test "a photograph that's hundreds of pixels wide is cleaned as modelled" (max_size: MaxSize) {
   set_time_limit(300s)
   scene = random_scene(33 + Sim.below(300), 1 + Sim.below(50), max_size)
   expect_as_modelled_with_any_settings(scene, max_size)
 }
 
-test "so does one with large specks, which is taller than the delay" (max_size: LargeMaxSize) {
+test "large specks in a tall photograph are cleaned as modelled" (max_size: LargeMaxSize) {
   set_time_limit(300s)
   var scene = random_scene(1 + Sim.below(3 * max_size), 5 * max_size + 14, max_size)
 
@@ -307,19 +307,22 @@ fn with_random_mask(take scene: Scene) -> Scene {
   scene
 }
 
-test "so does a photograph with a mask" (max_size: MaxSize) {
+test "a photograph with a mask is cleaned as modelled" (max_size: MaxSize) {
   set_time_limit(300s)
   scene = random_scene(1 + Sim.below(100), 1 + Sim.below(80), max_size)
   expect_as_modelled_with_any_settings(with_random_mask(scene), max_size)
 }
 
-test "so does one with a mask and large specks" (max_size: LargeMaxSize) {
+test "large specks with a mask are cleaned as modelled" (max_size: LargeMaxSize) {
   set_time_limit(300s)
   scene = random_scene(1 + Sim.below(3 * max_size), 5 * max_size + 14, max_size)
   expect_as_modelled_with_any_settings(with_random_mask(scene), max_size)
 }
 
-test "so does a huddle of specks, some of them protected" (max_size: LargeMaxSize, has_mask: Bool) {
+test "a huddle of specks, some of them protected, is cleaned as modelled" (
+  max_size: LargeMaxSize,
+  has_mask: Bool,
+) {
   set_time_limit(300s)
   format = sim.one_of(Format.all)
   background = as_stored(scenes.water, format)
@@ -349,7 +352,7 @@ test "so does a huddle of specks, some of them protected" (max_size: LargeMaxSiz
   expect_as_modelled(scene, background, format, Settings { max_size }, protected_regions)
 }
 
-test "so does a speck among tips of the subject, of any shape" (max_size: LargeMaxSize) {
+test "a speck among tips of the subject is cleaned as modelled" (max_size: LargeMaxSize) {
   set_time_limit(300s)
   format = sim.one_of(Format.all)
   background = as_stored(scenes.water, format)
@@ -383,7 +386,10 @@ test "so does a speck among tips of the subject, of any shape" (max_size: LargeM
   expect_as_modelled(scene, background, format, settings, protected_regions)
 }
 
-test "so does a speck with dark pixels in or near it" (max_size: LargeMaxSize, has_mask: Bool) {
+test "a speck with dark pixels in or near it is cleaned as modelled" (
+  max_size: LargeMaxSize,
+  has_mask: Bool,
+) {
   set_time_limit(120s)
   format = sim.one_of(Format.all)
   background = as_stored([100, 130, 160], format)

@@ -135,7 +135,7 @@ test "up to a twentieth of strays don't show in a fill, whatever the gradient an
   expect_no_strays_to_show(samples, grain, edit rng)
 }
 
-test "nor do they where a mask with a ragged edge cuts the ring" (
+test "up to a twentieth of strays don't show where a mask with a ragged edge cuts the ring" (
   slope_x: Slope,
   slope_y: Slope,
   grain: Grain,

@@ -116,7 +116,7 @@ int main() {
   expect(clean("dots", dots, 9000, 2000) == Counts{180'000, 0, 0}, "each of 180,000 dots is found");
   expect(clean("dashes", dashes, 9000, 2000) == Counts{0, 2'250'000, 6'750'000}, "each of two million dashes is listed");
   expect(clean("masked dashes", dashes, 9000, 2000, beside_dashes) == Counts{0, 2'250'000, 6'750'000},
-         "so is each if they all touch the mask, and have to stay whole");
+         "each dash is listed if they all touch the mask, and have to stay whole");
   expect(clean("a mosaic", dive_tile, 30'000, 20'000).specks > 130'000, "specks are found all over a huge photograph");
   expect(peak_megabytes() - tiles_megabytes < 50, "a photograph of 1,800 MB takes under 50");
 
@@ -126,9 +126,11 @@ int main() {
   const Tile moon = gray_tile(3000, 2100, [](int x, int y) { return std::hypot(x - 1499.5, y - 1049.5) < 500 ? 255 : 230; });
   expect(clean("the largest specks", moon, 12'000, 2100, {}, largest).specks == 4, "a speck of the largest size is found");
   const Tile sky = mask_tile(3000, 2100, [](int x, int y) { return std::hypot(x - 1499.5, y - 1049.5) > 1000; });
-  expect(clean("the largest, masked", moon, 12'000, 2100, sky, largest).specks == 4, "so it is in a square that's partly masked");
+  expect(clean("the largest, masked", moon, 12'000, 2100, sky, largest).specks == 4,
+         "a speck of the largest size is found in a square that's partly masked");
   const Tile ripples = gray_tile(3000, 2100, [&](int x, int y) {
     return std::hypot(x - 1499.5, y - 1049.5) < 500 ? 255 : 100 + 6 * std::sin(x / 9.0) - (random() % 25 == 0 ? 20 : 0);
   });
-  expect(clean("the largest, in ripples", ripples, 12'000, 2100, {}, largest).specks == 4, "so it is among strays in ripples");
+  expect(clean("the largest, in ripples", ripples, 12'000, 2100, {}, largest).specks == 4,
+         "a speck of the largest size is found among strays in ripples");
 }
