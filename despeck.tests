@@ -1,7 +1,7 @@
 import random
 import ./src/judge { LeftBlob, Reason, Speck }
 import ./src/photo { Format }
-import ./src/scenes { Colour, Scene }
+import ./src/scenes { Colour, Scene, gray, pixel_at, rect }
 
 fn gray_remover(width: Int, height: Int) -> Remover {
   Remover.new(Photo { width, height, format: :gray8 }, Settings { max_size: 3 }, [])
@@ -93,7 +93,7 @@ fn clean_rows(
 
 test "a dot is listed once, with its glow" {
   var scene = Scene.new(40, 90)
-  scene.disc(20, 30, 2)
+  scene.blunt_disc(20, 30, 2)
   bounds = Rect { left: 15, top: 25, right: 26, bottom: 36 }
   expect clean(scene, format: each(Format.all)).specks
     == [Speck { bounds, area: 21, roundness: 97 }]
@@ -101,13 +101,13 @@ test "a dot is listed once, with its glow" {
 
 test "the largest speck is found at any height, even at an edge" {
   var scene = Scene.new(30, 70)
-  scene.disc(each(4, 15, 25), each(4..66), 4)
+  scene.blunt_disc(each(4, 15, 25), each(4..66), 4)
   expect clean(scene).specks.map(speck => speck.area) == [69]
 }
 
 test "a blob that's too large, too small or too long is left" {
   var scene = Scene.new(40, 90)
-  scene.disc(20, 20, 4)
+  scene.blunt_disc(20, 20, 4)
   expect clean(scene, Settings { max_size: 9 }).specks.size == 1
   expect clean(scene, Settings { max_size: 8 }).specks.is_empty()
   expect clean(scene, Settings { ..small, min_area: 69 }).specks.size == 1
@@ -121,8 +121,8 @@ test "a blob that's too large, too small or too long is left" {
 
 test "two dots on stalks that join farther down are judged as one shape" {
   var scene = Scene.new(40, 160)
-  scene.disc(10, 10, 2)
-  scene.disc(30, 10, 2)
+  scene.blunt_disc(10, 10, 2)
+  scene.blunt_disc(30, 10, 2)
   expect clean(scene).specks.size == 2
 
   // The stalks may join long after the dots' rows have gone out.
@@ -147,7 +147,7 @@ test "two slivers that join into a round shape are one speck" {
 test "a dot on rough ground is left" {
   var scene = Scene.new(40, 40)
   scene.paint([10, 90, 110], (x, y) => (x + y) % 2 == 0)  // This is 20 greener than the water.
-  scene.disc(20, 20, 2)
+  scene.blunt_disc(20, 20, 2)
   expect clean(scene, Settings { ..small, max_roughness: 10 }).specks.size == 1
   expect clean(scene, Settings { ..small, max_roughness: 9 }).specks.is_empty()
 }
@@ -155,13 +155,13 @@ test "a dot on rough ground is left" {
 test "a dot at the edge of a reef is left, even if the reef is just as bright as the water" {
   var scene = Scene.new(40, 40)
   scene.paint([70, 70, 50], (_, y) => y >= 22)
-  scene.disc(20, 20, 2)
+  scene.blunt_disc(20, 20, 2)
   expect clean(scene).specks.is_empty()
 }
 
 test "a white spot on an orange fish is left" {
   var scene = Scene.new(40, 40, [200, 90, 20])
-  scene.disc(20, 20, 2)
+  scene.blunt_disc(20, 20, 2)
   expect clean(scene, format: each(:rgb8, :rgba16)).specks.is_empty()
   expect clean(scene, Settings { ..small, max_redness: 109 }).specks.is_empty()
   expect clean(scene, Settings { ..small, max_redness: 110 }).specks.size == 1
@@ -169,7 +169,7 @@ test "a white spot on an orange fish is left" {
 
 test "a dot is left if its fill would cut a nearby antenna" {
   var scene = Scene.new(40, 90)
-  scene.disc(20, 45, 2)
+  scene.blunt_disc(20, 45, 2)
   distance = each(4, 8, 9)
   scene.paint(scenes.white, (x, _) => x == 20 + distance)
   expect clean(scene).specks.size == if distance > 8 { 1 } else { 0 }
@@ -177,23 +177,25 @@ test "a dot is left if its fill would cut a nearby antenna" {
 
 test "a dot that's only bright against a distant shadow is left" {
   var scene = Scene.new(40, 40, [0, 0, 0])
-  scene.disc(20, 20, 9, [100, 100, 100])
-  scene.disc(20, 20, 1, [115, 115, 115])
+  scene.blunt_disc(20, 20, 9, [100, 100, 100])
+  scene.blunt_disc(20, 20, 1, [115, 115, 115])
   settings = Settings { max_size: 12, min_contrast: 70 }
   expect clean(scene, settings).specks.is_empty()
 }
 
 test "dots that lie in each other's rings are all found" {
   var scene = Scene.new(40, 120)
-  scene.disc(20, 50, 1)
-  scene.disc(20, each(57..66), 4)
+  scene.blunt_disc(20, 50, 1)
+  scene.blunt_disc(20, each(57..66), 4)
   expect clean(scene).specks.size == 2
 }
 
 test "a dot waits for the largest neighbour that can touch the last row of its ring" {
   var scene = Scene.new(40, 140)
-  scene.disc(20, 30, 4)  // Its ring ends with row 42.
-  scene.disc(20, 51, 4)  // Its glow begins with row 42, and hides this stray pixel from that ring.
+  scene.blunt_disc(20, 30, 4)  // Its ring ends with row 42.
+
+  // Its glow begins with row 42, and hides this stray pixel from that ring.
+  scene.blunt_disc(20, 51, 4)
   scene.colours[42][20] = scenes.white
   expect clean(scene, Settings { ..small, max_roughness: 0 }).specks.size == 2
 }
@@ -218,29 +220,29 @@ test "a dot is filled if just a third of its ring remains, and left if less does
 
 test "a dot with no water around it is left" {
   var scene = Scene.new(5, 5)
-  scene.disc(2, 2, 1)
+  scene.blunt_disc(2, 2, 1)
   expect clean(scene).specks.is_empty()
 }
 
 test "a speck in even water leaves no trace, in any format, even at an edge or a corner" {
   format = each(Format.all)
   var scene = Scene.new(30, 60)
-  scene.disc(each(0, 15, 29), each(0, 30, 59), 3)
+  scene.blunt_disc(each(0, 15, 29), each(0, 30, 59), 3)
   cleaned = clean(scene, format: format)
   expect cleaned.specks.size == 1 and cleaned.rows == Scene.new(30, 60).rows(format)
 }
 
 test "a faint glow is filled along with its speck" {
   var scene = Scene.new(40, 40)
-  scene.disc(20, 20, 6, [20, 80, 120])
-  scene.disc(20, 20, 3)
+  scene.blunt_disc(20, 20, 6, [20, 80, 120])
+  scene.blunt_disc(20, 20, 3)
   expect clean(scene).rows == Scene.new(40, 40).rows(:rgb8)
 }
 
 test "specks whose fills overlap leave no trace" {
   var scene = Scene.new(40, 60)
-  scene.disc(15, 25, 3)
-  scene.disc(22, 30, 2)
+  scene.blunt_disc(15, 25, 3)
+  scene.blunt_disc(22, 30, 2)
   expect clean(scene).rows == Scene.new(40, 60).rows(:rgb8)
 }
 
@@ -252,8 +254,8 @@ test "where two fills overlap, the speck whose bright pixels end lower is on top
 
   // The small speck's bright pixels end a row lower, though its bounds end a row higher.
   (large_x, small_x) = each((20, 28), (28, 20))
-  scene.disc(large_x, 30, 4)
-  scene.disc(small_x, 34, 1)
+  scene.blunt_disc(large_x, 30, 4)
+  scene.blunt_disc(small_x, 34, 1)
 
   // Protecting one speck leaves the other's fill as it would be.
   large_alone = clean(scene, protected_regions: [pixel_at(if small_x > 24 { 32 } else { 16 }, 34)])
@@ -267,15 +269,13 @@ test "where two fills overlap, the speck whose bright pixels end lower is on top
   expect column_24(large_alone) != column_24(Cleaned { rows: scene.rows(:rgb8), specks: [] })
 }
 
-fn pixel_at(x: Int, y: Int) -> Rect { Rect { left: x, top: y, right: x + 1, bottom: y + 1 } }
-
 fn column_24(cleaned: Cleaned) -> List<[u16; 3]> {
   cleaned.rows[33..37].map(row => Format.rgb8.colour_at(row, 24))
 }
 
 test "a speck is left whole if one pixel of its bounds is protected" {
   var scene = Scene.new(40, 60)
-  scene.disc(20, 30, 2)  // Its bounds are columns 15 to 25 of rows 25 to 35.
+  scene.blunt_disc(20, 30, 2)  // Its bounds are columns 15 to 25 of rows 25 to 35.
   left = each(14, 15, 25, 26)
   top = each(24, 25, 35, 36)
   cleaned = clean(scene, protected_regions: [pixel_at(left, top)])
@@ -289,9 +289,9 @@ test "a speck is left whole if one pixel of its bounds is protected" {
 test "a speck that reaches a protected region stays whole beside one that's filled" {
   format = each(Format.all)
   var kept = Scene.new(60, 60)
-  kept.disc(20, 30, 3)  // Its bounds begin with column 13.
+  kept.blunt_disc(20, 30, 3)  // Its bounds begin with column 13.
   var scene = copy kept
-  scene.disc(33, 30, 8)  // Its glow begins with column 18.
+  scene.blunt_disc(33, 30, 8)  // Its glow begins with column 18.
 
   left_side = Rect { left: 0, top: 0, right: 15, bottom: 60 }
   cleaned = clean(scene, Settings.standard(), format, [left_side])
@@ -302,16 +302,16 @@ test "a speck that reaches a protected region stays whole beside one that's fill
 test "a protected region is heeded at any height of a tall photograph" {
   y = each(120..136)
   var scene = Scene.new(40, 400)
-  scene.disc(20, y + 128, 2)
-  scene.disc(20, y, 2)
+  scene.blunt_disc(20, y + 128, 2)
+  scene.blunt_disc(20, y, 2)
   regions = [pixel_at(20, y + 128 + 5), pixel_at(20, y - 5)]
   expect clean(scene, protected_regions: regions).specks.is_empty()
 }
 
 test "a protected region may reach far beyond the photograph" {
   var scene = Scene.new(40, 60)
-  scene.disc(20, 10, 2)
-  scene.disc(20, 50, 2)
+  scene.blunt_disc(20, 10, 2)
+  scene.blunt_disc(20, 50, 2)
   top_half = Rect {
     left: Int.min_value(),
     top: Int.min_value(),
@@ -322,13 +322,11 @@ test "a protected region may reach far beyond the photograph" {
   expect clean(scene, protected_regions: [top_half]).specks.map(speck => speck.bounds.top) == [45]
 }
 
-fn gray(level: Int) -> Colour { [level; 3] }
-
 // Draws 121 x 121 pixels of water, with a round speck in the middle.
 fn speck_in(water_at: fn(Int, Int) -> Colour, colour: Colour, radius: Int = 15) -> Scene {
   var scene = Scene.new(121, 121)
   scene.colours = List.filled_by(121, y => List.filled_by(121, x => water_at(x, y)))
-  scene.paint(colour, (x, y) => (x - 60).pow(2) + (y - 60).pow(2) <= radius * radius)
+  scene.disc(60, 60, radius, colour)
   scene
 }
 
@@ -474,12 +472,8 @@ const the_speck = Speck {
 fn even_water() -> Scene { Scene.new(121, 121, gray(60)) }
 
 fn with_the_speck(take scene: Scene, level: Int = 220) -> Scene {
-  scene.circle(60, 60, 5, level)
+  scene.disc(60, 60, 5, gray(level))
   scene
-}
-
-fn Scene.circle(edit self, centre_x: Int, centre_y: Int, radius: Int, level: Int) {
-  @paint(gray(level), (x, y) => (x - centre_x).pow(2) + (y - centre_y).pow(2) <= radius * radius)
 }
 
 test "a fill goes around a masked pixel in its glow, whatever the format and the mask's byte" {
@@ -500,7 +494,7 @@ fn unchanged(scene: Scene) -> Cleaned { Cleaned { rows: scene.rows(:gray8), spec
 fn masked_fish() -> Scene {
   var scene = even_water()
   scene.paint(gray(10), (x, _) => x >= 68)
-  scene.circle(95, 60, 4, 220)
+  scene.disc(95, 60, 4, gray(220))
   scene.mask((x, _) => x >= 68, byte: 1)
   scene
 }
@@ -603,7 +597,7 @@ test "a speck is left just if a bright pixel is next to the mask, even at an edg
 
   // The disc is hollow, so its octagon holds pixels that are next to no bright one.
   var scene = Scene.new(30, 60)
-  scene.disc(centre_x, centre_y, 3)
+  scene.blunt_disc(centre_x, centre_y, 3)
   scene.block(
     Rect { left: centre_x - 1, top: centre_y - 1, right: centre_x + 2, bottom: centre_y + 2 },
     scenes.water,
@@ -624,10 +618,10 @@ test "a speck is left just if a bright pixel is next to the mask, even at an edg
 
 test "a speck that touches the mask stays whole beside one that's filled" {
   var kept = even_water()
-  kept.circle(47, 60, 3, 220)
+  kept.disc(47, 60, 3, gray(220))
   kept.mask((x, y) => x == 43 and y == 60)
   var scene = copy kept
-  scene.circle(60, 60, 8, 220)
+  scene.disc(60, 60, 8, gray(220))
 
   bounds = Rect { left: 45, top: 45, right: 76, bottom: 76 }
   expect clean_gray(scene)
@@ -652,8 +646,6 @@ fn left_in(
   left
 }
 
-fn rect(left: Int, top: Int, right: Int, bottom: Int) -> Rect { Rect { left, top, right, bottom } }
-
 fn entry(bounds: Rect, area: u64, roundness: Int, reason: Reason) -> LeftBlob {
   LeftBlob { bounds, area, roundness, reason }
 }
@@ -675,7 +667,7 @@ test "a streak is left as long, and a blob under min_area isn't listed" {
 
 test "a disc that's wider than max_size is left as large" {
   var scene = even_water()
-  scene.circle(60, 60, 20, 220)
+  scene.disc(60, 60, 20, gray(220))
   expect left_in(scene) == [(40, entry(rect(40, 40, 81, 81), 1257, 95, :large))]
   expect left_in(scene, Settings { max_size: 41 }).is_empty()
   expect clean(scene, Settings { max_size: 41 }, :gray8).rows == even_water().rows(:gray8)
@@ -704,8 +696,8 @@ test "a speck in checkered water is left as rough, even in a protected region" {
 
 test "a dim speck in a pale patch is left as faint" {
   var scene = even_water()
-  scene.circle(60, 60, 16, 72)
-  scene.circle(60, 60, 5, 85)
+  scene.disc(60, 60, 16, gray(72))
+  scene.disc(60, 60, 5, gray(85))
   expect left_in(scene) == the_speck_left(:faint)
   expect clean(scene, Settings { min_contrast: 13 }, :gray8).specks == [the_speck]
 }
@@ -764,7 +756,7 @@ test "a rope comes with its first row if that's still held, and otherwise with t
 // The fish is just small enough to fit in the glow of its own spot.
 fn spotted_fish(water: Colour = gray(60), fish: Colour = gray(10), spot: Int = 220) -> Scene {
   var scene = speck_in((_, _) => water, fish, radius: 11)
-  scene.circle(60, 60, 6, spot)
+  scene.disc(60, 60, 6, gray(spot))
   scene
 }
 
@@ -828,17 +820,21 @@ test "a speck is filled around a dark fish that's masked" {
   kept.block(rect(78, 59, 86, 62), gray(10))
   kept.mask((x, y) => 78 <= x <= 85 and 59 <= y <= 61)
   var scene = copy kept
-  scene.circle(60, 60, 15, 220)
+  scene.disc(60, 60, 15, gray(220))
   expect clean_gray(scene) == Cleaned { rows: kept.rows(:gray8), specks: [large_speck] }
 }
 
 test "the tip of a masked subject stays whole beside a speck, whatever it's left for" {
   var kept = even_water()
   is_round = each(true, false)
-  if is_round { kept.circle(80, 60, 2, 220) } else { kept.block(rect(78, 60, 83, 61), gray(220)) }
+  if is_round {
+    kept.disc(80, 60, 2, gray(220))
+  } else {
+    kept.block(rect(78, 60, 83, 61), gray(220))
+  }
 
   var scene = copy kept
-  scene.circle(60, 60, 15, 220)
+  scene.disc(60, 60, 15, gray(220))
   scene.mask((x, _) => x >= 83)
   round_tip = (58, entry(rect(78, 58, 83, 63), 13, 66, :crowded))
   long_tip = (60, entry(rect(78, 60, 83, 61), 5, 25, :long))
@@ -852,10 +848,10 @@ test "the tip of a masked subject stays whole beside a speck, whatever it's left
 
 test "a rough dot across the edge of a protected region stays whole beside a speck" {
   var kept = even_water()
-  kept.circle(86, 60, 3, 220)
+  kept.disc(86, 60, 3, gray(220))
   kept.block(rect(93, 56, 96, 65), gray(0))
   var scene = copy kept
-  scene.circle(60, 60, 15, 220)
+  scene.disc(60, 60, 15, gray(220))
 
   right_side = rect(88, 0, 121, 121)
   expect left_in(scene, protected_regions: [right_side])

@@ -10,7 +10,7 @@ import ./src/fill { Fill }
 import ./src/judge { LeftBlob, Reason, Speck }
 import ./src/outline { Outline, Span }
 import ./src/photo { Format, Rect }
-import ./src/scenes { Colour, Scene }
+import ./src/scenes { Colour, Scene, pixel_at }
 import ./src/settings { Settings }
 import ./src/water { Sample }
 
@@ -257,7 +257,8 @@ fn random_scene(width: Int, height: Int, max_size: Int) -> Scene {
       0 => scene.block(random_rect(scene, 1, 60), colour)
       1 => scene.block(random_rect(scene, 20, 1), colour)
       2..=5 => scene.block(random_rect(scene, max_size + 1, max_size + 1), colour)
-      else => scene.disc(Sim.below(width), Sim.below(height), Sim.below(max_size / 2 + 1), colour)
+      else =>
+        scene.blunt_disc(Sim.below(width), Sim.below(height), Sim.below(max_size / 2 + 1), colour)
     }
   }
 
@@ -285,8 +286,8 @@ test "large specks in a tall photograph are cleaned as modelled" (max_size: Larg
 
   // This is about as large as a speck can be, and has a neighbour about as far down as can matter.
   (x, y) = (Sim.below(scene.width), Sim.below(2 * max_size))
-  scene.disc(x, y, max_size / 2 - Sim.below(2))
-  scene.disc(x, y + 5 * max_size / 3 + Sim.below(10), (max_size - 1) / 2)
+  scene.blunt_disc(x, y, max_size / 2 - Sim.below(2))
+  scene.blunt_disc(x, y + 5 * max_size / 3 + Sim.below(10), (max_size - 1) / 2)
   expect_as_modelled_with_any_settings(scene, max_size)
 }
 
@@ -331,19 +332,19 @@ test "a huddle of specks, some of them protected, is cleaned as modelled" (
   // Each small dot lies about where the large one's glow ends, on any side of it.
   radius = (max_size - 1) / 2 - Sim.below(2)
   (x, y) = (Sim.below(scene.width), Sim.below(2 * max_size))
-  scene.disc(x, y, radius, [255; 3])
+  scene.blunt_disc(x, y, radius, [255; 3])
   var protected_regions = List<Rect>()
   for _ in 0..4 {
     angle = F64(Sim.below(360)).to_radians()
     distance = F64(radius + max_size / 3 + Sim.below(5))
     left = x + (distance * angle.cos()).to_int_clamped(-99, 99)
     top = y + (distance * angle.sin()).to_int_clamped(-99, 99)
-    scene.disc(left, top, 1 + Sim.below(3), [255; 3])
+    scene.blunt_disc(left, top, 1 + Sim.below(3), [255; 3])
 
     // This pixel is beyond the dot, and so is often outside the large one's bounds.
     (column, row) = (left + 3 * (left - x).sign(), top + 3 * (top - y).sign())
     if Sim.below(3) > 0 {
-      protected_regions.push(Rect { left: column, top: row, right: column + 1, bottom: row + 1 })
+      protected_regions.push(pixel_at(column, row))
     } else if has_mask {
       scene.mask((a, b) => a == column and b == row)
     }
@@ -359,7 +360,7 @@ test "a speck among tips of the subject is cleaned as modelled" (max_size: Large
   var scene = Scene.new(3 * max_size, sim.one_of([3 * max_size, 6 * max_size + 14]), background)
   (x, y) = (max_size + Sim.below(max_size), max_size + Sim.below(max_size))
   radius = (max_size - 1) / 2
-  scene.disc(x, y, radius, [255; 3])
+  scene.blunt_disc(x, y, radius, [255; 3])
 
   // Each tip begins in the speck's glow and points away from it, and may be too long or too short
   // to count. The subject is just beyond its end, or a little farther.
@@ -370,13 +371,13 @@ test "a speck among tips of the subject is cleaned as modelled" (max_size: Large
     end = start + sim.one_of([2, 3, max_size / 3, max_size, max_size + 1])
     thickness = Sim.below(2)
     for along in start..end {
-      scene.disc(x + along * step_x, y + along * step_y, thickness, [255; 3])
+      scene.blunt_disc(x + along * step_x, y + along * step_y, thickness, [255; 3])
     }
 
     reach = end + thickness + Sim.below(3) - 1
     (column, row) = (x + reach * step_x, y + reach * step_y)
     if Sim.below(2) == 0 {
-      protected_regions.push(Rect { left: column, top: row, right: column + 1, bottom: row + 1 })
+      protected_regions.push(pixel_at(column, row))
     } else {
       scene.mask((a, b) => a == column and b == row)
     }
@@ -396,7 +397,7 @@ test "a speck with dark pixels in or near it is cleaned as modelled" (
   var scene = Scene.new(1 + Sim.below(2 * max_size), 1 + Sim.below(3 * max_size), background)
   (x, y) = (Sim.below(scene.width), Sim.below(scene.height))
   radius = (max_size - 1) / 2 - Sim.below(3)
-  scene.disc(x, y, radius, [255; 3])
+  scene.blunt_disc(x, y, radius, [255; 3])
 
   // The water's brightness is 130. Each pixel is about as dark as the limit, and lies anywhere from
   // the speck's centre to its ring.
@@ -465,7 +466,7 @@ test "a few strays in even water never show in a fill" (max_size: MaxSize, has_m
   background = random_colour(format, 170)
   var scene = Scene.new(1 + Sim.below(30), 1 + Sim.below(30), background)
   for _ in 0..1 + Sim.below(3) {
-    scene.disc(Sim.below(scene.width), Sim.below(scene.height), Sim.below(4), [255; 3])
+    scene.blunt_disc(Sim.below(scene.width), Sim.below(scene.height), Sim.below(4), [255; 3])
   }
 
   if has_mask { scene = with_random_mask(scene) }

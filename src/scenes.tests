@@ -8,6 +8,14 @@ pub type Colour = [Int; 3]
 pub const water: Colour = [10, 70, 110]
 pub const white: Colour = [230, 235, 240]
 
+pub fn gray(level: Int) -> Colour { [level; 3] }
+
+pub fn rect(left: Int, top: Int, right: Int, bottom: Int) -> Rect {
+  Rect { left, top, right, bottom }
+}
+
+pub fn pixel_at(x: Int, y: Int) -> Rect { rect(x, y, x + 1, y + 1) }
+
 pub data Scene {
   width: Int,
   height: Int,
@@ -39,14 +47,23 @@ pub fn Scene.mask(edit self, is_inside: fn(Int, Int) -> Bool, byte: u8 = 255) {
   }
 }
 
-// The disc is 2 * radius + 1 pixels across.
-pub fn Scene.disc(edit self, centre_x: Int, centre_y: Int, radius: Int, colour: Colour = white) {
-  for y in max(centre_y - radius, 0)..min(centre_y + radius + 1, @height) {
-    reach = (radius * radius + radius - (y - centre_y).pow(2)).isqrt()
-    @block(
-      Rect { left: centre_x - reach, top: y, right: centre_x + reach + 1, bottom: y + 1 },
-      colour,
-    )
+// Draws every pixel that's within the radius of the centre, which is how the owner's cases give a
+// disc. It comes to a point of one pixel on each side, so with a radius of 1 it's a plus sign.
+pub fn Scene.disc(edit self, x: Int, y: Int, radius: Int, colour: Colour = white) {
+  @paint_around(x, y, radius * radius, colour)
+}
+
+// Draws a disc that's just as wide, but reaches half a pixel farther, and so has no points. Use
+// this where a tiny disc has to be solid and round.
+pub fn Scene.blunt_disc(edit self, x: Int, y: Int, radius: Int, colour: Colour = white) {
+  @paint_around(x, y, radius * radius + radius, colour)
+}
+
+fn Scene.paint_around(edit self, x: Int, y: Int, squared_radius: Int, colour: Colour) {
+  radius = squared_radius.isqrt()
+  for row in y - radius..=y + radius {
+    reach = (squared_radius - (row - y).pow(2)).isqrt()
+    @block(rect(x - reach, row, x + reach + 1, row + 1), colour)
   }
 }
 
