@@ -2,6 +2,7 @@ import random
 import ./src/judge { LeftBlob, Reason, Speck }
 import ./src/photo { Format }
 import ./src/scenes { Colour, Scene, gray, pixel_at, rect }
+import ./tests/cleaning { Cleaned, clean, clean_gray, push_all, small, unchanged }
 
 fn gray_remover(width: Int, height: Int) -> Remover {
   Remover.new(Photo { width, height, format: :gray8 }, Settings { max_size: 3 }, [])
@@ -58,37 +59,6 @@ test "a row after the last is refused" {
   var remover = gray_remover(1, 1)
   expect remover.push([7]).size == 1
   expect remover.push([7]) fails :past_the_end
-}
-
-const small = Settings { max_size: 9 }
-
-data Cleaned { rows: List<List<u8>>, specks: List<Speck> }
-
-fn clean(
-  scene: Scene,
-  settings: Settings = small,
-  format: Format = :rgb8,
-  protected_regions: [Rect] = [],
-) -> Cleaned {
-  remover = Remover.new(scene.photo(format), settings, protected_regions)
-  clean_rows(remover, scene.rows(format), scene.masks)
-}
-
-fn clean_rows(
-  take remover: Remover,
-  rows: [List<u8>],
-  masks: Map<Int, List<u8>> = Map(),
-) -> Cleaned {
-  var cleaned = Cleaned { rows: [], specks: [] }
-  for y, pixels in rows {
-    for row in remover.push(pixels, masks.get(y)) {
-      expect row.y == cleaned.rows.size and row.specks.all(speck => speck.bounds.top == row.y)
-      cleaned.rows.push(row.pixels)
-      cleaned.specks.extend(row.specks)
-    }
-  }
-
-  cleaned
 }
 
 test "a dot is listed once, with its glow" {
@@ -266,7 +236,7 @@ test "where two fills overlap, the speck whose bright pixels end lower is on top
   // Both fills cover these pixels, and neither speck's bright pixels do.
   expect column_24(clean(scene)) == column_24(small_alone)
   expect column_24(large_alone) != column_24(small_alone)
-  expect column_24(large_alone) != column_24(Cleaned { rows: scene.rows(:rgb8), specks: [] })
+  expect column_24(large_alone) != column_24(Cleaned { rows: scene.rows(:rgb8) })
 }
 
 fn column_24(cleaned: Cleaned) -> List<[u16; 3]> {
@@ -341,7 +311,7 @@ data Filled { x: Int, colour: [u16; 3] }
 // Returns the pixels in the bounds of the one speck, and expects all the others to be unchanged.
 fn fill_of(rows: [List<u8>], format: Format, speck: Speck = large_speck) -> List<Filled> {
   remover = Remover.new(Photo { width: 121, height: 121, format }, Settings.standard(), [])
-  cleaned = clean_rows(remover, rows)
+  cleaned = push_all(remover, rows)
   expect cleaned.specks == [speck]
 
   var filled = List<Filled>()
@@ -485,12 +455,6 @@ test "a fill goes around a masked pixel in its glow, whatever the format and the
     == Cleaned { rows: scene.rows(format), specks: [the_speck] }
 }
 
-fn clean_gray(scene: Scene, protected_regions: [Rect] = []) -> Cleaned {
-  clean(scene, Settings.standard(), :gray8, protected_regions)
-}
-
-fn unchanged(scene: Scene) -> Cleaned { Cleaned { rows: scene.rows(:gray8), specks: [] } }
-
 fn masked_fish() -> Scene {
   var scene = even_water()
   scene.paint(gray(10), (x, _) => x >= 68)
@@ -509,7 +473,8 @@ test "a masked fish keeps its spot, and the speck beside it is filled" {
 
 test "a protected region keeps its own rule beside a mask" {
   scene = with_the_speck(masked_fish())
-  expect clean_gray(scene, [pixel_at(50, 50)]) == unchanged(scene)
+  expect clean_gray(scene, protected_regions: [pixel_at(50, 50)])
+    == unchanged(scene, the_speck_left(:protected))
 }
 
 test "a row that's refused for its mask changes nothing" {
@@ -562,7 +527,8 @@ test "a speck is left if the mask leaves less than a third of its ring" {
   var scene = with_the_speck(even_water())
   scene.mask((x, y) => x > 60 + reach or (y - 60).abs() > reach)
   filled = Cleaned { rows: even_water().rows(:gray8), specks: [the_speck] }
-  expect clean_gray(scene) == if is_filled { filled } else { unchanged(scene) }
+  expect clean_gray(scene)
+    == if is_filled { filled } else { unchanged(scene, the_speck_left(:crowded)) }
 }
 
 // Returns the scene as 16-bit RGBA, with coral from row 68 down.
@@ -580,15 +546,15 @@ test "rows with a mask may follow rows without one" {
   water.mask((_, y) => y >= 68)
   remover = Remover.new(water.photo(:rgba16), Settings.standard(), [])
   rows = over_red_coral(with_the_speck(water, 240))
-  expect clean_rows(remover, rows, water.masks)
+  expect push_all(remover, rows, water.masks)
     == Cleaned { rows: over_red_coral(water), specks: [the_speck] }
-  expect clean_rows(remover, rows).specks.is_empty()
+  expect push_all(remover, rows).specks.is_empty()
 }
 
 test "a speck that meets a masked pixel at a corner is left" {
   var scene = with_the_speck(even_water())
   scene.mask((x, y) => x == 66 and y == 61)
-  expect clean_gray(scene) == unchanged(scene)
+  expect clean_gray(scene) == unchanged(scene, the_speck_left(:protected))
 }
 
 test "a speck is left just if a bright pixel is next to the mask, even at an edge" {
@@ -623,27 +589,9 @@ test "a speck that touches the mask stays whole beside one that's filled" {
   var scene = copy kept
   scene.disc(60, 60, 8, gray(220))
 
-  bounds = Rect { left: 45, top: 45, right: 76, bottom: 76 }
-  expect clean_gray(scene)
-    == Cleaned { rows: kept.rows(:gray8), specks: [Speck { bounds, area: 197, roundness: 86 }] }
-}
-
-// Returns each blob that was left, after the y of the row that it came with.
-fn left_in(
-  scene: Scene,
-  settings: Settings = Settings {},
-  format: Format = :gray8,
-  protected_regions: [Rect] = [],
-) -> List<(Int, LeftBlob)> {
-  var remover = Remover.new(scene.photo(format), settings, protected_regions)
-  var left = List<(Int, LeftBlob)>()
-  for y, pixels in scene.rows(format) {
-    for row in remover.push(pixels, scene.masks.get(y)) {
-      for blob in row.left_blobs { left.push((row.y, blob)) }
-    }
-  }
-
-  left
+  filled = Speck { bounds: rect(45, 45, 76, 76), area: 197, roundness: 86 }
+  whole = (57, entry(rect(44, 57, 51, 64), 29, 75, :protected))
+  expect clean_gray(scene) == Cleaned { rows: kept.rows(:gray8), specks: [filled], left: [whole] }
 }
 
 fn entry(bounds: Rect, area: u64, roundness: Int, reason: Reason) -> LeftBlob {
@@ -659,82 +607,83 @@ test "a streak is left as long, and a blob under min_area isn't listed" {
   kept.block(rect(30, 90, 50, 92), gray(220))
   kept.block(rect(20, 20, 22, 21), gray(220))
   scene = with_the_speck(kept)
-  expect clean_gray(scene) == Cleaned { rows: kept.rows(:gray8), specks: [the_speck] }
-  expect left_in(scene, Settings { min_area: each(3, 40) })
-    == [(90, entry(rect(30, 90, 50, 92), 40, 12, :long))]
-  expect left_in(scene, Settings { min_area: 41 }).is_empty()
+  streak = (90, entry(rect(30, 90, 50, 92), 40, 12, :long))
+  expect clean_gray(scene, Settings { min_area: each(3, 40) })
+    == Cleaned { rows: kept.rows(:gray8), specks: [the_speck], left: [streak] }
+  expect clean_gray(scene, Settings { min_area: 41 }).left.is_empty()
 }
 
 test "a disc that's wider than max_size is left as large" {
   var scene = even_water()
   scene.disc(60, 60, 20, gray(220))
-  expect left_in(scene) == [(40, entry(rect(40, 40, 81, 81), 1257, 95, :large))]
-  expect left_in(scene, Settings { max_size: 41 }).is_empty()
-  expect clean(scene, Settings { max_size: 41 }, :gray8).rows == even_water().rows(:gray8)
+  expect clean_gray(scene).left == [(40, entry(rect(40, 40, 81, 81), 1257, 95, :large))]
+  expect clean_gray(scene, Settings { max_size: 41 }).left.is_empty()
+  expect clean_gray(scene, Settings { max_size: 41 }).rows == even_water().rows(:gray8)
 }
 
 test "a streak that's wider than max_size is left as large, unless it's under min_area" {
   var scene = even_water()
   scene.block(rect(30, 90, 80, 92), gray(220))
-  expect left_in(scene) == [(90, entry(rect(30, 90, 80, 92), 100, 5, :large))]
-  expect left_in(scene, Settings { min_area: 101 }).is_empty()
+  expect clean_gray(scene).left == [(90, entry(rect(30, 90, 80, 92), 100, 5, :large))]
+  expect clean_gray(scene, Settings { min_area: 101 }).left.is_empty()
 }
 
 test "a U is left as one blob" {
   var scene = even_water()
   scene.paint(gray(220), (x, y) => x is 50 | 70 and 50 <= y <= 70 or y == 70 and 50 <= x <= 70)
-  expect left_in(scene) == [(50, entry(rect(50, 50, 71, 71), 61, 9, :long))]
+  expect clean_gray(scene).left == [(50, entry(rect(50, 50, 71, 71), 61, 9, :long))]
 }
 
 test "a speck in checkered water is left as rough, even in a protected region" {
   scene = speck_in((x, y) => gray(if (x + y) % 2 == 1 { 70 } else { 50 }), gray(220), radius: 5)
-  expect left_in(scene) == the_speck_left(:rough)
-  expect left_in(scene, protected_regions: [pixel_at(50, 50)]) == the_speck_left(:rough)
-  expect left_in(scene, Settings { max_roughness: 10 }).is_empty()
-  expect clean(scene, Settings { max_roughness: 10 }, :gray8).specks == [the_speck]
+  expect clean_gray(scene).left == the_speck_left(:rough)
+  expect clean_gray(scene, protected_regions: [pixel_at(50, 50)]).left == the_speck_left(:rough)
+  expect clean_gray(scene, Settings { max_roughness: 10 }).left.is_empty()
+  expect clean_gray(scene, Settings { max_roughness: 10 }).specks == [the_speck]
 }
 
 test "a dim speck in a pale patch is left as faint" {
   var scene = even_water()
   scene.disc(60, 60, 16, gray(72))
   scene.disc(60, 60, 5, gray(85))
-  expect left_in(scene) == the_speck_left(:faint)
-  expect clean(scene, Settings { min_contrast: 13 }, :gray8).specks == [the_speck]
+  expect clean_gray(scene).left == the_speck_left(:faint)
+  expect clean_gray(scene, Settings { min_contrast: 13 }).specks == [the_speck]
 }
 
 test "a speck in brown water is left as red" {
   scene = with_the_speck(Scene.new(121, 121, [90, 60, 50]))
-  expect left_in(scene, format: :rgb8) == the_speck_left(:red)
+  expect clean(scene, Settings {}, :rgb8).left == the_speck_left(:red)
   expect clean(scene, Settings { max_redness: 30 }).specks == [the_speck]
 }
 
 test "a speck that stays whole for a rectangle or the mask is left as protected" {
   var scene = with_the_speck(even_water())
-  expect left_in(scene).is_empty()
-  expect left_in(scene, protected_regions: [pixel_at(50, 50)]) == the_speck_left(:protected)
+  expect clean_gray(scene).left.is_empty()
+  expect clean_gray(scene, protected_regions: [pixel_at(50, 50)]).left == the_speck_left(:protected)
 
   scene.mask((x, y) => x == 66 and y == 61)
-  expect left_in(scene) == the_speck_left(:protected)
-  expect left_in(scene, protected_regions: [pixel_at(50, 50)]) == the_speck_left(:protected)
+  expect clean_gray(scene).left == the_speck_left(:protected)
+  expect clean_gray(scene, protected_regions: [pixel_at(50, 50)]).left == the_speck_left(:protected)
 }
 
 test "a speck whose ring is mostly masked is left as crowded" {
   var scene = with_the_speck(even_water())
   scene.mask((x, y) => not (52 <= y <= 68 and x <= 68))
-  expect left_in(scene) == the_speck_left(:crowded)
+  expect clean_gray(scene).left == the_speck_left(:crowded)
 }
 
 test "a speck that's all masked is in neither list" {
   var scene = with_the_speck(even_water())
   scene.mask((x, y) => (x - 60).pow(2) + (y - 60).pow(2) <= 25)
-  expect left_in(scene).is_empty() and clean_gray(scene) == unchanged(scene)
+  expect clean_gray(scene) == unchanged(scene, left: [])
 }
 
 test "a blob is listed as left even if a neighbour's fill covers it" {
   var scene = with_the_speck(even_water())
   scene.block(rect(68, 58, 69, 63), gray(220))
-  expect clean_gray(scene) == Cleaned { rows: even_water().rows(:gray8), specks: [the_speck] }
-  expect left_in(scene) == [(58, entry(rect(68, 58, 69, 63), 5, 25, :long))]
+  line = (58, entry(rect(68, 58, 69, 63), 5, 25, :long))
+  expect clean_gray(scene)
+    == Cleaned { rows: even_water().rows(:gray8), specks: [the_speck], left: [line] }
 }
 
 test "a rope comes with its first row if that's still held, and otherwise with the next to go" {
@@ -750,7 +699,7 @@ test "a rope comes with its first row if that's still held, and otherwise with t
   var scene = Scene.new(30, 400, gray(60))
   bounds = rect(14, top, 15, bottom)
   scene.block(bounds, gray(220))
-  expect left_in(scene) == [(y, entry(bounds, u64(bottom - top), 0, :large))]
+  expect clean_gray(scene).left == [(y, entry(bounds, u64(bottom - top), 0, :large))]
 }
 
 // The fish is just small enough to fit in the glow of its own spot.
@@ -770,7 +719,8 @@ fn fish_beside_the_large_speck(fish: Rect = rect(78, 59, 86, 62), level: Int = 1
 
 test "a small dark fish isn't erased with its spot, or with a speck beside it" {
   scene = if each(true, false) { spotted_fish() } else { fish_beside_the_large_speck() }
-  expect clean_gray(scene).specks.is_empty() and clean_gray(scene) == unchanged(scene)
+  cleaned = clean_gray(scene)
+  expect cleaned.specks.is_empty() and cleaned.rows == scene.rows(:gray8)
 }
 
 fn the_spot_left(reason: Reason) -> List<(Int, LeftBlob)> {
@@ -778,7 +728,8 @@ fn the_spot_left(reason: Reason) -> List<(Int, LeftBlob)> {
 }
 
 test "a fish's spot is left as dark, unless max_roughness allows for the fish" {
-  expect left_in(spotted_fish(), Settings { max_roughness: each(8, 12) }) == the_spot_left(:dark)
+  expect clean_gray(spotted_fish(), Settings { max_roughness: each(8, 12) }).left
+    == the_spot_left(:dark)
   expect clean(spotted_fish(), Settings { max_roughness: 13 }, :gray8).rows
     == even_water().rows(:gray8)
 }
@@ -786,16 +737,16 @@ test "a fish's spot is left as dark, unless max_roughness allows for the fish" {
 test "a fish's spot is left as dark in every colour format" {
   format = each(:rgb8, :rgb16, :rgba8, Format.rgba16)
   scene = spotted_fish([10, 80, 130], fish: [28, 32, 44], spot: 240)
-  expect left_in(scene, format: format) == the_spot_left(:dark)
+  expect clean(scene, Settings {}, format).left == the_spot_left(:dark)
   expect clean(scene, Settings {}, format).rows == scene.rows(format)
 }
 
 test "a spot that's both protected and dark is left as protected" {
   var scene = spotted_fish()
-  expect left_in(scene, protected_regions: [pixel_at(48, 48)]) == the_spot_left(:protected)
+  expect clean_gray(scene, protected_regions: [pixel_at(48, 48)]).left == the_spot_left(:protected)
 
   scene.mask((x, y) => x == 67 and y == 60)
-  expect left_in(scene) == the_spot_left(:protected)
+  expect clean_gray(scene).left == the_spot_left(:protected)
 }
 
 test "a speck is left as dark for three pixels that are over 32 levels darker than its ring" {
@@ -808,8 +759,8 @@ test "a speck is left as dark for three pixels that are over 32 levels darker th
   )
   scene = fish_beside_the_large_speck(fish, level)
   if is_dark {
-    expect left_in(scene) == [(45, entry(rect(45, 45, 76, 76), 709, 93, :dark))]
-    expect clean_gray(scene) == unchanged(scene)
+    expect clean_gray(scene)
+      == unchanged(scene, [(45, entry(rect(45, 45, 76, 76), 709, 93, :dark))])
   } else {
     expect clean_gray(scene) == Cleaned { rows: even_water().rows(:gray8), specks: [large_speck] }
   }
@@ -838,12 +789,14 @@ test "the tip of a masked subject stays whole beside a speck, whatever it's left
   scene.mask((x, _) => x >= 83)
   round_tip = (58, entry(rect(78, 58, 83, 63), 13, 66, :crowded))
   long_tip = (60, entry(rect(78, 60, 83, 61), 5, 25, :long))
-  expect left_in(scene) == [if is_round { round_tip } else { long_tip }]
-  expect clean_gray(scene) == Cleaned { rows: kept.rows(:gray8), specks: [large_speck] }
+  tip = if is_round { round_tip } else { long_tip }
+  expect clean_gray(scene)
+    == Cleaned { rows: kept.rows(:gray8), specks: [large_speck], left: [tip] }
 
   // A column farther off, the mask doesn't touch it.
   scene.mask((x, _) => x == 83, byte: 0)
-  expect clean_gray(scene) == Cleaned { rows: even_water().rows(:gray8), specks: [large_speck] }
+  expect clean_gray(scene)
+    == Cleaned { rows: even_water().rows(:gray8), specks: [large_speck], left: [tip] }
 }
 
 test "a rough dot across the edge of a protected region stays whole beside a speck" {
@@ -854,8 +807,7 @@ test "a rough dot across the edge of a protected region stays whole beside a spe
   scene.disc(60, 60, 15, gray(220))
 
   right_side = rect(88, 0, 121, 121)
-  expect left_in(scene, protected_regions: [right_side])
-    == [(57, entry(rect(83, 57, 90, 64), 29, 75, :rough))]
-  expect clean_gray(scene, [right_side])
-    == Cleaned { rows: kept.rows(:gray8), specks: [large_speck] }
+  dot = (57, entry(rect(83, 57, 90, 64), 29, 75, :rough))
+  expect clean_gray(scene, protected_regions: [right_side])
+    == Cleaned { rows: kept.rows(:gray8), specks: [large_speck], left: [dot] }
 }

@@ -13,6 +13,7 @@ import ./src/photo { Format, Rect }
 import ./src/scenes { Colour, Scene, pixel_at }
 import ./src/settings { Settings }
 import ./src/water { Sample }
+import ./tests/cleaning { Cleaned, push_all }
 
 type Pixel = (Int, Int)
 
@@ -446,18 +447,18 @@ test "what's under the mask makes no difference outside it" (max_size: MaxSize) 
   scene = with_random_mask(random_scene(1 + Sim.below(100), 1 + Sim.below(80), max_size))
   protected_regions = List.filled_by(Sim.below(3), _ => random_rect(scene, 12, 12))
   remover = Remover.new(scene.photo(format), random_settings(max_size), protected_regions)
-  (after, specks, left) = push_all(remover, scene.rows(format), scene.masks)
+  var expected = push_all(remover, scene.rows(format), scene.masks)
 
   // The other photograph has new bytes in each masked pixel, and they're all that differs after.
-  var other = scene.rows(format), expected = after, rng = random.new(Sim.below(1 << 30))
+  var other = scene.rows(format), rng = random.new(Sim.below(1 << 30))
   for (x, y) in scene.all_pixels().filter(pixel => scene.is_masked(pixel)) {
     for at in x * format.pixel_size..(x + 1) * format.pixel_size {
       other[y][at] = u8(rng.below(256))
-      expected[y][at] = other[y][at]
+      expected.rows[y][at] = other[y][at]
     }
   }
 
-  expect push_all(remover, other, scene.masks) == (expected, specks, left)
+  expect push_all(remover, other, scene.masks) == expected
 }
 
 test "a few strays in even water never show in a fill" (max_size: MaxSize, has_mask: Bool) {
@@ -529,7 +530,7 @@ fn expect_as_modelled(
   }
 
   remover = Remover.new(scene.photo(format), settings, protected_regions)
-  (after, specks, left) = push_all(remover, before, scene.masks)
+  Cleaned { rows: after, specks, left } = push_all(remover, before, scene.masks)
   Verdicts { changes, left: rejected } = scene.expected_verdicts(settings, protected_regions)
   expect after.size == scene.height and specks.size == changes.size
   for change in changes { expect specks.has(change.speck) }
@@ -584,23 +585,6 @@ fn expect_as_modelled(
         and now == alone[painter][y - changes[painter].speck.bounds.top].chunk(x, format.pixel_size)
     })
   }
-}
-
-fn push_all(
-  take remover: Remover,
-  rows: [List<u8>],
-  masks: Map<Int, List<u8>>,
-) -> (List<List<u8>>, List<Speck>, List<(Int, LeftBlob)>) {
-  var after = List<List<u8>>(), specks = List<Speck>(), left = List<(Int, LeftBlob)>()
-  for y, pixels in rows {
-    for row in remover.push(pixels, masks.get(y)) {
-      after.push(row.pixels)
-      specks.extend(row.specks)
-      for entry in row.left_blobs { left.push((row.y, entry)) }
-    }
-  }
-
-  (after, specks, left)
 }
 
 // Returns the rows of a speck's bounds, with that speck alone filled from the original pixels.
