@@ -300,7 +300,7 @@ fn speck_in(water_at: fn(Int, Int) -> Colour, colour: Colour, radius: Int = 15) 
   scene
 }
 
-const large_speck = Speck {
+const big_speck_entry = Speck {
   bounds: Rect { left: 33, top: 33, right: 88, bottom: 88 },
   area: 709,
   roundness: 93,
@@ -309,7 +309,7 @@ const large_speck = Speck {
 data Filled { x: Int, colour: [u16; 3] }
 
 // Returns the pixels in the bounds of the one speck, and expects all the others to be unchanged.
-fn fill_of(rows: [List<u8>], format: Format, speck: Speck = large_speck) -> List<Filled> {
+fn fill_of(rows: [List<u8>], format: Format, speck: Speck = big_speck_entry) -> List<Filled> {
   remover = Remover.new(Photo { width: 121, height: 121, format }, Settings.standard(), [])
   cleaned = push_all(remover, rows)
   expect cleaned.specks == [speck]
@@ -433,7 +433,7 @@ test "a grainy sunbeam with a stray still gives a grainy fill" {
   expect (levels.sum(level => (level - mean).powi(2)) / F64(levels.size)).sqrt() >= 1.5
 }
 
-const the_speck = Speck {
+const small_speck_entry = Speck {
   bounds: Rect { left: 50, top: 50, right: 71, bottom: 71 },
   area: 81,
   roundness: 85,
@@ -441,7 +441,7 @@ const the_speck = Speck {
 
 fn even_water() -> Scene { Scene.new(121, 121, gray(60)) }
 
-fn with_the_speck(take scene: Scene, level: Int = 220) -> Scene {
+fn with_small_speck(take scene: Scene, level: Int = 220) -> Scene {
   scene.disc(60, 60, 5, gray(level))
   scene
 }
@@ -451,8 +451,8 @@ test "a fill goes around a masked pixel in its glow, whatever the format and the
   var scene = even_water()
   scene.colours[61][67] = gray(220)
   scene.mask((x, y) => x == 67 and y == 61, byte: each(1, 128, 255))
-  expect clean(with_the_speck(scene), Settings.standard(), format)
-    == Cleaned { rows: scene.rows(format), specks: [the_speck] }
+  expect clean(with_small_speck(scene), Settings.standard(), format)
+    == Cleaned { rows: scene.rows(format), specks: [small_speck_entry] }
 }
 
 fn masked_fish() -> Scene {
@@ -464,21 +464,22 @@ fn masked_fish() -> Scene {
 }
 
 test "a masked fish keeps its spot, and the speck beside it is filled" {
-  scene = with_the_speck(masked_fish())
-  expect clean_gray(scene) == Cleaned { rows: masked_fish().rows(:gray8), specks: [the_speck] }
+  scene = with_small_speck(masked_fish())
+  expect clean_gray(scene)
+    == Cleaned { rows: masked_fish().rows(:gray8), specks: [small_speck_entry] }
 
   // Without the mask it's the other way round.
   expect clean_gray(Scene { ..scene, masks: Map() }).specks.map(speck => speck.area) == [49]
 }
 
 test "a protected region keeps its own rule beside a mask" {
-  scene = with_the_speck(masked_fish())
+  scene = with_small_speck(masked_fish())
   expect clean_gray(scene, protected_regions: [pixel_at(50, 50)])
-    == unchanged(scene, the_speck_left(:protected))
+    == unchanged(scene, small_speck_left_as(:protected))
 }
 
 test "a row that's refused for its mask changes nothing" {
-  scene = with_the_speck(masked_fish())
+  scene = with_small_speck(masked_fish())
   var remover = Remover.new(scene.photo(:gray8), Settings.standard(), [])
   var rows = List<CleanRow>()
   for y, pixels in scene.rows(:gray8) {
@@ -515,7 +516,7 @@ test "a faint speck is filled the same, whatever is under the mask beside it" {
   }
 
   expect outside[0] == outside[1] and outside[0] == outside[2]
-  expect outside[0].specks == [the_speck]
+  expect outside[0].specks == [small_speck_entry]
   if not is_grainy {
     expect outside[0].rows == Scene.new(68, 121, gray(60)).rows(:gray8)
   }
@@ -524,11 +525,11 @@ test "a faint speck is filled the same, whatever is under the mask beside it" {
 test "a speck is left if the mask leaves less than a third of its ring" {
   // The first of these leaves 87 of the ring's 228 pixels, and the second 65.
   (reach, is_filled) = each((9, true), (8, false))
-  var scene = with_the_speck(even_water())
+  var scene = with_small_speck(even_water())
   scene.mask((x, y) => x > 60 + reach or (y - 60).abs() > reach)
-  filled = Cleaned { rows: even_water().rows(:gray8), specks: [the_speck] }
+  filled = Cleaned { rows: even_water().rows(:gray8), specks: [small_speck_entry] }
   expect clean_gray(scene)
-    == if is_filled { filled } else { unchanged(scene, the_speck_left(:crowded)) }
+    == if is_filled { filled } else { unchanged(scene, small_speck_left_as(:crowded)) }
 }
 
 // Returns the scene as 16-bit RGBA, with coral from row 68 down.
@@ -545,16 +546,16 @@ test "rows with a mask may follow rows without one" {
   var water = Scene.new(121, 121, [10, 80, 130])
   water.mask((_, y) => y >= 68)
   remover = Remover.new(water.photo(:rgba16), Settings.standard(), [])
-  rows = over_red_coral(with_the_speck(water, 240))
+  rows = over_red_coral(with_small_speck(water, 240))
   expect push_all(remover, rows, water.masks)
-    == Cleaned { rows: over_red_coral(water), specks: [the_speck] }
+    == Cleaned { rows: over_red_coral(water), specks: [small_speck_entry] }
   expect push_all(remover, rows).specks.is_empty()
 }
 
 test "a speck that meets a masked pixel at a corner is left" {
-  var scene = with_the_speck(even_water())
+  var scene = with_small_speck(even_water())
   scene.mask((x, y) => x == 66 and y == 61)
-  expect clean_gray(scene) == unchanged(scene, the_speck_left(:protected))
+  expect clean_gray(scene) == unchanged(scene, small_speck_left_as(:protected))
 }
 
 test "a speck is left just if a bright pixel is next to the mask, even at an edge" {
@@ -598,7 +599,7 @@ fn entry(bounds: Rect, area: u64, roundness: Int, reason: Reason) -> LeftBlob {
   LeftBlob { bounds, area, roundness, reason }
 }
 
-fn the_speck_left(reason: Reason) -> List<(Int, LeftBlob)> {
+fn small_speck_left_as(reason: Reason) -> List<(Int, LeftBlob)> {
   [(55, entry(rect(55, 55, 66, 66), 81, 85, reason))]
 }
 
@@ -606,10 +607,10 @@ test "a streak is left as long, and a blob under min_area isn't listed" {
   var kept = Scene.new(121, 400, gray(60))
   kept.block(rect(30, 90, 50, 92), gray(220))
   kept.block(rect(20, 20, 22, 21), gray(220))
-  scene = with_the_speck(kept)
+  scene = with_small_speck(kept)
   streak = (90, entry(rect(30, 90, 50, 92), 40, 12, :long))
   expect clean_gray(scene, Settings { min_area: each(3, 40) })
-    == Cleaned { rows: kept.rows(:gray8), specks: [the_speck], left: [streak] }
+    == Cleaned { rows: kept.rows(:gray8), specks: [small_speck_entry], left: [streak] }
   expect clean_gray(scene, Settings { min_area: 41 }).left.is_empty()
 }
 
@@ -636,54 +637,57 @@ test "a U is left as one blob" {
 
 test "a speck in checkered water is left as rough, even in a protected region" {
   scene = speck_in((x, y) => gray(if (x + y) % 2 == 1 { 70 } else { 50 }), gray(220), radius: 5)
-  expect clean_gray(scene).left == the_speck_left(:rough)
-  expect clean_gray(scene, protected_regions: [pixel_at(50, 50)]).left == the_speck_left(:rough)
+  expect clean_gray(scene).left == small_speck_left_as(:rough)
+  expect clean_gray(scene, protected_regions: [pixel_at(50, 50)]).left
+    == small_speck_left_as(:rough)
   expect clean_gray(scene, Settings { max_roughness: 10 }).left.is_empty()
-  expect clean_gray(scene, Settings { max_roughness: 10 }).specks == [the_speck]
+  expect clean_gray(scene, Settings { max_roughness: 10 }).specks == [small_speck_entry]
 }
 
 test "a dim speck in a pale patch is left as faint" {
   var scene = even_water()
   scene.disc(60, 60, 16, gray(72))
   scene.disc(60, 60, 5, gray(85))
-  expect clean_gray(scene).left == the_speck_left(:faint)
-  expect clean_gray(scene, Settings { min_contrast: 13 }).specks == [the_speck]
+  expect clean_gray(scene).left == small_speck_left_as(:faint)
+  expect clean_gray(scene, Settings { min_contrast: 13 }).specks == [small_speck_entry]
 }
 
 test "a speck in brown water is left as red" {
-  scene = with_the_speck(Scene.new(121, 121, [90, 60, 50]))
-  expect clean(scene, Settings {}, :rgb8).left == the_speck_left(:red)
-  expect clean(scene, Settings { max_redness: 30 }).specks == [the_speck]
+  scene = with_small_speck(Scene.new(121, 121, [90, 60, 50]))
+  expect clean(scene, Settings {}, :rgb8).left == small_speck_left_as(:red)
+  expect clean(scene, Settings { max_redness: 30 }).specks == [small_speck_entry]
 }
 
 test "a speck that stays whole for a rectangle or the mask is left as protected" {
-  var scene = with_the_speck(even_water())
+  var scene = with_small_speck(even_water())
   expect clean_gray(scene).left.is_empty()
-  expect clean_gray(scene, protected_regions: [pixel_at(50, 50)]).left == the_speck_left(:protected)
+  expect clean_gray(scene, protected_regions: [pixel_at(50, 50)]).left
+    == small_speck_left_as(:protected)
 
   scene.mask((x, y) => x == 66 and y == 61)
-  expect clean_gray(scene).left == the_speck_left(:protected)
-  expect clean_gray(scene, protected_regions: [pixel_at(50, 50)]).left == the_speck_left(:protected)
+  expect clean_gray(scene).left == small_speck_left_as(:protected)
+  expect clean_gray(scene, protected_regions: [pixel_at(50, 50)]).left
+    == small_speck_left_as(:protected)
 }
 
 test "a speck whose ring is mostly masked is left as crowded" {
-  var scene = with_the_speck(even_water())
+  var scene = with_small_speck(even_water())
   scene.mask((x, y) => not (52 <= y <= 68 and x <= 68))
-  expect clean_gray(scene).left == the_speck_left(:crowded)
+  expect clean_gray(scene).left == small_speck_left_as(:crowded)
 }
 
 test "a speck that's all masked is in neither list" {
-  var scene = with_the_speck(even_water())
+  var scene = with_small_speck(even_water())
   scene.mask((x, y) => (x - 60).pow(2) + (y - 60).pow(2) <= 25)
   expect clean_gray(scene) == unchanged(scene, left: [])
 }
 
 test "a blob is listed as left even if a neighbour's fill covers it" {
-  var scene = with_the_speck(even_water())
+  var scene = with_small_speck(even_water())
   scene.block(rect(68, 58, 69, 63), gray(220))
   line = (58, entry(rect(68, 58, 69, 63), 5, 25, :long))
   expect clean_gray(scene)
-    == Cleaned { rows: even_water().rows(:gray8), specks: [the_speck], left: [line] }
+    == Cleaned { rows: even_water().rows(:gray8), specks: [small_speck_entry], left: [line] }
 }
 
 test "a rope comes with its first row if that's still held, and otherwise with the next to go" {
@@ -709,27 +713,30 @@ fn spotted_fish(water: Colour = gray(60), fish: Colour = gray(10), spot: Int = 2
   scene
 }
 
-fn the_large_speck() -> Scene { speck_in((_, _) => gray(60), gray(220)) }
+fn with_big_speck(take scene: Scene) -> Scene {
+  scene.disc(60, 60, 15, gray(220))
+  scene
+}
 
-fn fish_beside_the_large_speck(fish: Rect = rect(78, 59, 86, 62), level: Int = 10) -> Scene {
-  var scene = the_large_speck()
+fn fish_beside_big_speck(fish: Rect = rect(78, 59, 86, 62), level: Int = 10) -> Scene {
+  var scene = with_big_speck(even_water())
   scene.block(fish, gray(level))
   scene
 }
 
 test "a small dark fish isn't erased with its spot, or with a speck beside it" {
-  scene = if each(true, false) { spotted_fish() } else { fish_beside_the_large_speck() }
+  scene = if each(true, false) { spotted_fish() } else { fish_beside_big_speck() }
   cleaned = clean_gray(scene)
   expect cleaned.specks.is_empty() and cleaned.rows == scene.rows(:gray8)
 }
 
-fn the_spot_left(reason: Reason) -> List<(Int, LeftBlob)> {
+fn spot_left_as(reason: Reason) -> List<(Int, LeftBlob)> {
   [(54, entry(rect(54, 54, 67, 67), 113, 85, reason))]
 }
 
 test "a fish's spot is left as dark, unless max_roughness allows for the fish" {
   expect clean_gray(spotted_fish(), Settings { max_roughness: each(8, 12) }).left
-    == the_spot_left(:dark)
+    == spot_left_as(:dark)
   expect clean(spotted_fish(), Settings { max_roughness: 13 }, :gray8).rows
     == even_water().rows(:gray8)
 }
@@ -737,16 +744,16 @@ test "a fish's spot is left as dark, unless max_roughness allows for the fish" {
 test "a fish's spot is left as dark in every colour format" {
   format = each(:rgb8, :rgb16, :rgba8, Format.rgba16)
   scene = spotted_fish([10, 80, 130], fish: [28, 32, 44], spot: 240)
-  expect clean(scene, Settings {}, format).left == the_spot_left(:dark)
+  expect clean(scene, Settings {}, format).left == spot_left_as(:dark)
   expect clean(scene, Settings {}, format).rows == scene.rows(format)
 }
 
 test "a spot that's both protected and dark is left as protected" {
   var scene = spotted_fish()
-  expect clean_gray(scene, protected_regions: [pixel_at(48, 48)]).left == the_spot_left(:protected)
+  expect clean_gray(scene, protected_regions: [pixel_at(48, 48)]).left == spot_left_as(:protected)
 
   scene.mask((x, y) => x == 67 and y == 60)
-  expect clean_gray(scene).left == the_spot_left(:protected)
+  expect clean_gray(scene).left == spot_left_as(:protected)
 }
 
 test "a speck is left as dark for three pixels that are over 32 levels darker than its ring" {
@@ -757,12 +764,13 @@ test "a speck is left as dark for three pixels that are over 32 levels darker th
     (rect(78, 60, 81, 61), 10, true),
     (rect(78, 60, 80, 61), 10, false),
   )
-  scene = fish_beside_the_large_speck(fish, level)
+  scene = fish_beside_big_speck(fish, level)
   if is_dark {
     expect clean_gray(scene)
       == unchanged(scene, [(45, entry(rect(45, 45, 76, 76), 709, 93, :dark))])
   } else {
-    expect clean_gray(scene) == Cleaned { rows: even_water().rows(:gray8), specks: [large_speck] }
+    expect clean_gray(scene)
+      == Cleaned { rows: even_water().rows(:gray8), specks: [big_speck_entry] }
   }
 }
 
@@ -770,9 +778,8 @@ test "a speck is filled around a dark fish that's masked" {
   var kept = even_water()
   kept.block(rect(78, 59, 86, 62), gray(10))
   kept.mask((x, y) => 78 <= x <= 85 and 59 <= y <= 61)
-  var scene = copy kept
-  scene.disc(60, 60, 15, gray(220))
-  expect clean_gray(scene) == Cleaned { rows: kept.rows(:gray8), specks: [large_speck] }
+  scene = with_big_speck(kept)
+  expect clean_gray(scene) == Cleaned { rows: kept.rows(:gray8), specks: [big_speck_entry] }
 }
 
 test "the tip of a masked subject stays whole beside a speck, whatever it's left for" {
@@ -784,30 +791,28 @@ test "the tip of a masked subject stays whole beside a speck, whatever it's left
     kept.block(rect(78, 60, 83, 61), gray(220))
   }
 
-  var scene = copy kept
-  scene.disc(60, 60, 15, gray(220))
+  var scene = with_big_speck(kept)
   scene.mask((x, _) => x >= 83)
   round_tip = (58, entry(rect(78, 58, 83, 63), 13, 66, :crowded))
   long_tip = (60, entry(rect(78, 60, 83, 61), 5, 25, :long))
   tip = if is_round { round_tip } else { long_tip }
   expect clean_gray(scene)
-    == Cleaned { rows: kept.rows(:gray8), specks: [large_speck], left: [tip] }
+    == Cleaned { rows: kept.rows(:gray8), specks: [big_speck_entry], left: [tip] }
 
   // A column farther off, the mask doesn't touch it.
   scene.mask((x, _) => x == 83, byte: 0)
   expect clean_gray(scene)
-    == Cleaned { rows: even_water().rows(:gray8), specks: [large_speck], left: [tip] }
+    == Cleaned { rows: even_water().rows(:gray8), specks: [big_speck_entry], left: [tip] }
 }
 
 test "a rough dot across the edge of a protected region stays whole beside a speck" {
   var kept = even_water()
   kept.disc(86, 60, 3, gray(220))
   kept.block(rect(93, 56, 96, 65), gray(0))
-  var scene = copy kept
-  scene.disc(60, 60, 15, gray(220))
+  scene = with_big_speck(kept)
 
   right_side = rect(88, 0, 121, 121)
   dot = (57, entry(rect(83, 57, 90, 64), 29, 75, :rough))
   expect clean_gray(scene, protected_regions: [right_side])
-    == Cleaned { rows: kept.rows(:gray8), specks: [large_speck], left: [dot] }
+    == Cleaned { rows: kept.rows(:gray8), specks: [big_speck_entry], left: [dot] }
 }
