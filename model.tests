@@ -130,6 +130,10 @@ fn Scene.touches_subject(self, blob: [Pixel], bounds: Rect, regions: [Rect]) -> 
     })
 }
 
+fn Scene.stays_whole(self, blob: [Pixel], reason: Reason, regions: [Rect]) -> Bool {
+  reason == :protected or reason != :large and @touches_subject(blob, bounds_of(blob), regions)
+}
+
 fn bounds_of(pixels: [Pixel]) -> Rect {
   (left, last_column) = extent(pixels, 1, 0)
   (top, last_row) = extent(pixels, 0, 1)
@@ -140,9 +144,48 @@ fn entry_for(blob: [Pixel], reason: Reason) -> LeftBlob {
   LeftBlob { bounds: bounds_of(blob), area: u64(blob.size), roundness: roundness_of(blob), reason }
 }
 
+// All that the model says of a photograph.
+data Prediction {
+  changes: List<Change>,
+  // Each blob that's left, after the y of the row that it comes with.
+  left: List<(Int, LeftBlob)>,
+  // No fill may change these.
+  kept: Set<Pixel>,
+}
+
+fn predict(scene: Scene, settings: Settings, regions: [Rect] = []) -> Prediction {
+  Verdicts { changes, left } = scene.verdicts(settings, regions)
+  entries = left.map(((blob, reason)) => entry_for(blob, reason))
+
+  var kept = Set.of(scene.all_pixels().filter(pixel => scene.is_masked(pixel)))
+  for (blob, reason) in left {
+    if scene.stays_whole(blob, reason, regions) { kept.extend(scene.octagon(blob, glow: 0)) }
+  }
+
+  Prediction {
+    changes,
+    left: entries.map(entry => (scene.row_for(entry, settings.max_size), entry)),
+    kept,
+  }
+}
+
+// Returns the indexes of the changes that a pixel may show, or none at all if it stays as it is.
+// The speck that ends lowest is on top, and a tie is open.
+fn Prediction.on_top_at(self, pixel: Pixel) -> List<Int> {
+  if @kept.has(pixel) { return [] }
+
+  var painters = List<Int>()
+  for index, change in @changes {
+    if holds(change.speck.bounds, pixel) and change.painted.has(pixel) { painters.push(index) }
+  }
+
+  lowest = painters.map(index => @changes[index].last_row()).max()
+  painters.filter(index => @changes[index].last_row() == lowest)
+}
+
 data Verdicts { changes: List<Change>, left: List<(List<Pixel>, Reason)> }
 
-fn Scene.expected_verdicts(self, settings: Settings, regions: [Rect] = []) -> Verdicts {
+fn Scene.verdicts(self, settings: Settings, regions: [Rect]) -> Verdicts {
   var dots = List<List<Pixel>>(), left = List<(List<Pixel>, Reason)>()
   for blob in @blobs(settings).filter(blob => blob.size >= settings.min_area) {
     if size_of(blob) > settings.max_size {
@@ -216,13 +259,17 @@ fn Scene.row_for(self, entry: LeftBlob, max_size: Int) -> Int {
   max(entry.bounds.top, known_at - delay)
 }
 
-// Returns the colours that a fill may draw on. Those are its ring's, less the strays if they're a
-// twentieth of it or less. The model knows the colour of the water that the scene was drawn on.
-fn Scene.water_for(self, change: Change, background: Colour) -> List<Colour> {
-  ring = change.ring.map(((x, y)) => @colours[y][x])
-  water =
+// Returns the levels of each colour that a fill may have. Those are its ring's, less the strays if
+// they're a twentieth of it or less. The model knows the water that the scene was drawn on.
+fn Change.water_levels(self, scene: Scene, background: Colour) -> List<Span> {
+  ring = @ring.map(((x, y)) => scene.colours[y][x])
+  clear =
     ring.filter(colour => [0, 1, 2].all(index => (colour[index] - background[index]).abs() < 16))
-  if (ring.size - water.size) * 20 <= ring.size { water } else { ring }
+  water = if (ring.size - clear.size) * 20 <= ring.size { clear } else { ring }
+  List.filled_by(3, index => {
+    levels = water.map(colour => colour[index]).sorted()
+    span_of((levels[0], levels[levels.size - 1]))
+  })
 }
 
 fn holds(rect: Rect, pixel: Pixel) -> Bool {
@@ -480,7 +527,7 @@ test "a few strays in even water never show in a fill" (max_size: MaxSize, has_m
   }
 
   // Each ring gets up to a twentieth of strays, either scattered or in a clump.
-  for change in scene.expected_verdicts(settings).changes {
+  for change in predict(scene, settings).changes {
     (x, y) = sim.one_of(change.ring)
     is_clump = Sim.below(2) == 0
     places = change.ring.sorted_by(pixel => if is_clump {
@@ -513,6 +560,18 @@ fn random_stray(format: Format, water: Colour) -> Colour {
   if format.colours == 1 { [colour[index]; 3] } else { colour }
 }
 
+// Low bytes have no say in what's a speck, but a fill has to follow them.
+fn rows_with_random_low_bytes(scene: Scene, format: Format) -> List<List<u8>> {
+  var rows = scene.rows(format), rng = random.new(Sim.below(1 << 30))
+  if format.sample_size == 1 { return rows }
+
+  for edit pixels in rows {
+    for at in 0..pixels.size by 2 { pixels[at] = u8(rng.below(256)) }
+  }
+
+  rows
+}
+
 fn expect_as_modelled(
   scene: Scene,
   background: Colour,
@@ -520,76 +579,47 @@ fn expect_as_modelled(
   settings: Settings,
   protected_regions: [Rect],
 ) {
-  var before = scene.rows(format)
-
-  // Low bytes have no say in what's a speck, but a fill has to follow them.
-  var rng = random.new(Sim.below(1 << 30))
-  for edit pixels in before {
-    if format.sample_size == 1 { break }
-    for at in 0..pixels.size by 2 { pixels[at] = u8(rng.below(256)) }
-  }
-
+  before = rows_with_random_low_bytes(scene, format)
   remover = Remover.new(scene.photo(format), settings, protected_regions)
   Cleaned { rows: after, specks, left } = push_all(remover, before, scene.masks)
-  Verdicts { changes, left: rejected } = scene.expected_verdicts(settings, protected_regions)
-  expect after.size == scene.height and specks.size == changes.size
-  for change in changes { expect specks.has(change.speck) }
+  predicted = predict(scene, settings, protected_regions)
 
-  // A blob that's left and touches the subject stays whole, whatever is filled beside it.
-  spared = rejected.filter(((blob, reason)) => {
-    reason == :protected
-      or reason != :large and scene.touches_subject(blob, bounds_of(blob), protected_regions)
-  })
+  expect after.size == scene.height and specks.size == predicted.changes.size
+  for change in predicted.changes { expect specks.has(change.speck) }
 
-  kept_whole = Set.of(spared.flat_map(((blob, _)) => scene.octagon(blob, glow: 0)))
-
-  // Every other blob of at least `min_area` is listed once, with its row and its reason.
-  entries = rejected.map(((blob, reason)) => entry_for(blob, reason))
-  expect left.size == entries.size
-  for entry in entries {
-    expect left.count(each => each == (scene.row_for(entry, settings.max_size), entry))
-      == entries.count(each => each == entry)
+  expect left.size == predicted.left.size
+  for entry in predicted.left {
+    expect left.count(each => each == entry) == predicted.left.count(each => each == entry)
   }
 
-  // For each change and colour, these are the water's levels from the least to the greatest.
-  limits = changes.map(change => {
-    water = scene.water_for(change, background)
-    List.filled_by(3, index => water.map(colour => colour[index]).sorted())
-  })
-
-  alone = changes.map(change => painted_alone(change, before, format))
+  water = predicted.changes.map(change => change.water_levels(scene, background))
+  alone = predicted.changes.map(change => change.painted_alone(before, format))
   for (x, y) in scene.all_pixels() {
     was = before[y].chunk(x, format.pixel_size)
     now = after[y].chunk(x, format.pixel_size)
-    var painters = List<Int>()
-    for index, change in changes {
-      if holds(change.speck.bounds, (x, y)) and change.painted.has((x, y)) { painters.push(index) }
-    }
-
-    if painters.is_empty() or kept_whole.has((x, y)) or scene.is_masked((x, y)) {
+    painters = predicted.on_top_at((x, y))
+    if painters.is_empty() {
       expect now == was
       continue
     }
 
-    // Alpha stays, and each colour is within the range of the water around a speck that covers it.
     alpha_at = format.colours * format.sample_size
     expect now[alpha_at..] == was[alpha_at..]
     expect painters.any(painter => [0, 1, 2].first_items(format.colours).all(index => {
-      levels = limits[painter][index]
-      levels[0] <= now[(index + 1) * format.sample_size - 1] <= levels[levels.size - 1]
+      levels = water[painter][index]
+      levels.start <= now[(index + 1) * format.sample_size - 1] < levels.end
     }))
 
-    // The pixel is just what the speck that ends lowest would make it by itself. A tie is open.
     expect painters.any(painter => {
-      painters.all(other => changes[other].last_row() <= changes[painter].last_row())
-        and now == alone[painter][y - changes[painter].speck.bounds.top].chunk(x, format.pixel_size)
+      top = predicted.changes[painter].speck.bounds.top
+      now == alone[painter][y - top].chunk(x, format.pixel_size)
     })
   }
 }
 
 // Returns the rows of a speck's bounds, with that speck alone filled from the original pixels.
-fn painted_alone(change: Change, original: [List<u8>], format: Format) -> List<List<u8>> {
-  painted = change.painted.keys()
+fn Change.painted_alone(self, original: [List<u8>], format: Format) -> List<List<u8>> {
+  painted = @painted.keys()
   footprint = Outline {
     columns: span_of(extent(painted, 1, 0)),
     rows: span_of(extent(painted, 0, 1)),
@@ -597,10 +627,10 @@ fn painted_alone(change: Change, original: [List<u8>], format: Format) -> List<L
     differences: span_of(extent(painted, 1, -1)),
   }
 
-  ring = change.ring.map(((x, y)) => Sample { x, y, colour: format.colour_at(original[y], x) })
+  ring = @ring.map(((x, y)) => Sample { x, y, colour: format.colour_at(original[y], x) })
   fill = Fill.new(footprint, ring, format)
-  top = change.speck.bounds.top
-  var rows = copy original[top..change.speck.bounds.bottom]
+  top = @speck.bounds.top
+  var rows = copy original[top..@speck.bounds.bottom]
   for index in 0..rows.size { fill.paint(edit rows[index], 0, top + index) }
   rows
 }
