@@ -10,11 +10,22 @@ pub const white: Colour = [230, 235, 240]
 
 pub fn gray(level: Int) -> Colour { [level; 3] }
 
+// A gray format keeps just the green.
+pub fn as_stored(colour: Colour, format: Format) -> Colour {
+  if format.colours == 1 { [colour[1]; 3] } else { colour }
+}
+
 pub fn rect(left: Int, top: Int, right: Int, bottom: Int) -> Rect {
   Rect { left, top, right, bottom }
 }
 
 pub fn pixel_at(x: Int, y: Int) -> Rect { rect(x, y, x + 1, y + 1) }
+
+pub type Pixel = (Int, Int)
+
+pub fn holds(rect: Rect, pixel: Pixel) -> Bool {
+  rect.left <= pixel.0 < rect.right and rect.top <= pixel.1 < rect.bottom
+}
 
 pub data Scene {
   width: Int,
@@ -26,6 +37,21 @@ pub data Scene {
 
 pub fn Scene.new(width: Int, height: Int, background: Colour = water) -> Scene {
   Scene { width, height, colours: List.filled(height, List.filled(width, background)) }
+}
+
+pub fn Scene.pixels_near(self, x: Int, y: Int, reach: Int) -> List<Pixel> {
+  var pixels = List<Pixel>()
+  for row in max(y - reach, 0)..min(y + reach + 1, @height) {
+    for column in max(x - reach, 0)..min(x + reach + 1, @width) { pixels.push((column, row)) }
+  }
+
+  pixels
+}
+
+pub fn Scene.all_pixels(self) -> List<Pixel> { @pixels_near(0, 0, @width + @height) }
+
+pub fn Scene.is_masked(self, pixel: Pixel) -> Bool {
+  @masks.get(pixel.1) is some(mask) and mask[pixel.0] != 0
 }
 
 pub fn Scene.paint(edit self, colour: Colour, is_inside: fn(Int, Int) -> Bool) {
