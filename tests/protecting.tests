@@ -3,7 +3,7 @@
 import random
 import /despeck { Remover }
 import /src/band { CleanRow }
-import /src/judge { Speck }
+import /src/judge { Reason, Speck }
 import /src/photo { Format, Rect }
 import /src/scenes { Scene, gray, pixel_at, rect }
 import /src/settings { Settings }
@@ -252,4 +252,49 @@ test "a rough dot across the edge of a protected region stays whole beside a spe
   dot = (57, entry(rect(83, 57, 90, 64), 29, 75, :rough))
   expect clean_gray(scene, protected_regions: [right_side])
     == Cleaned { rows: kept.rows(:gray8), specks: [big_speck_entry], left: [dot] }
+}
+
+test "a speck inside a blob that stays whole is listed, though nothing changes" {
+  var cup = even_water()
+  cup.paint(gray(220), (x, y) => x is 42 | 78 and 42 <= y <= 78 or y == 78 and 42 <= x <= 78)
+  var scene = copy cup
+  scene.disc(60, 60, 2, gray(220))
+  unmasked = Cleaned {
+    rows: cup.rows(:gray8),
+    specks: [Speck { bounds: rect(55, 55, 66, 66), area: 13, roundness: 66 }],
+    left: [(42, entry(rect(42, 42, 79, 79), 109, 5, :long))],
+  }
+
+  expect clean_gray(scene) == unmasked
+
+  scene.mask((x, y) => x == 41 and y == 41)
+  expect clean_gray(scene) == Cleaned { ..unmasked, rows: scene.rows(:gray8) }
+}
+
+test "a line that touches the mask stays whole beside a speck, unless it's large" {
+  (top, reason, kept_until) = each((21, Reason.long, 61), (20, Reason.large, 41))
+  line = rect(80, top, 81, 61)
+  var scene = with_big_speck(even_water()), kept = even_water()
+  scene.block(line, gray(120))
+  scene.mask((x, y) => x == 80 and y == top - 1)
+  kept.block(Rect { ..line, bottom: kept_until }, gray(120))
+  expect clean_gray(scene) == Cleaned {
+    rows: kept.rows(:gray8),
+    specks: [big_speck_entry],
+    left: [(top, entry(line, u64(61 - top), 3, reason))],
+  }
+}
+
+test "the tip of a masked subject is painted over if it's under min_area" {
+  var kept = even_water()
+  tip = rect(81, 60, 83, 61)
+  kept.block(tip, gray(220))
+  kept.mask((x, _) => x >= 83)
+  scene = with_big_speck(kept)
+  expect clean_gray(scene) == Cleaned { rows: even_water().rows(:gray8), specks: [big_speck_entry] }
+  expect clean_gray(scene, Settings { min_area: 2 }) == Cleaned {
+    rows: kept.rows(:gray8),
+    specks: [big_speck_entry],
+    left: [(60, entry(tip, 2, 63, :crowded))],
+  }
 }
