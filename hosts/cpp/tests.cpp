@@ -1,5 +1,6 @@
 // Tests the built library through despeck.hpp.
 #include <algorithm>
+#include <optional>
 #include <string>
 #include <vector>
 
@@ -9,16 +10,56 @@
 namespace {
 
 using Bytes = std::vector<uint8_t>;
+using std::to_string;
 
-template <class Exception, class Action>
-bool throws(Action action) {
+// Returns the message that an action throws, or nothing if it returns.
+template <class Exception = std::invalid_argument>
+std::optional<std::string> error_from(auto action) {
   try {
     action();
-  } catch (const Exception &) {
-    return true;
+  } catch (const Exception &error) {
+    return error.what();
   }
-  return false;
+  return std::nullopt;
 }
+
+// What a Remover is made from. They're all good until a test changes them.
+struct Arguments {
+  despeck::Photo photo{1, 1, despeck_Format_gray8};
+  despeck::Settings settings = despeck::standard_settings();
+  std::vector<despeck::Rect> regions = {};
+
+  despeck::Remover remover() const { return despeck::Remover(photo, settings, regions); }
+
+  std::optional<std::string> refusal() const {
+    return error_from([&] { remover(); });
+  }
+};
+
+// One of the numbers among those arguments, and its range.
+struct Number {
+  std::string name;
+  int64_t least, most;
+  int64_t *(*place_in)(Arguments &);
+
+  Arguments set_to(int64_t value) const {
+    Arguments arguments;
+    *place_in(arguments) = value;
+    return arguments;
+  }
+};
+
+static_assert(sizeof(despeck::Settings) == 6 * sizeof(int64_t), "a new setting needs a line here");
+const Number numbers[] = {
+    {"width", 1, UINT32_MAX, [](Arguments &all) { return &all.photo.width; }},
+    {"height", 1, UINT32_MAX, [](Arguments &all) { return &all.photo.height; }},
+    {"max_size", 1, 1000, [](Arguments &all) { return &all.settings.max_size; }},
+    {"min_area", 0, int64_t{1} << 56, [](Arguments &all) { return &all.settings.min_area; }},
+    {"min_roundness", 0, 100, [](Arguments &all) { return &all.settings.min_roundness; }},
+    {"min_contrast", 1, 255, [](Arguments &all) { return &all.settings.min_contrast; }},
+    {"max_roughness", 0, 255, [](Arguments &all) { return &all.settings.max_roughness; }},
+    {"max_redness", 0, 255, [](Arguments &all) { return &all.settings.max_redness; }},
+};
 
 void rows_come_out_in_order() {
   const int height = 250;
@@ -37,118 +78,60 @@ void rows_come_out_in_order() {
   expect(released == height, "the last push gives back the rest");
 }
 
-void mistakes_are_refused() {
-  const despeck::Photo photo{.width = 4, .height = 1, .format = despeck_Format_gray8};
-  despeck::Remover remover(photo);
-  expect(throws<std::invalid_argument>([&] { (void)remover.push(Bytes(3)); }), "a short row is refused");
+void a_bad_row_is_refused() {
+  despeck::Remover remover({.width = 4, .height = 1, .format = despeck_Format_gray8});
+  expect(error_from([&] { (void)remover.push(Bytes(3)); }) == "the row has the wrong size", "a short row is refused");
   for (size_t size : {0, 3, 5}) {
-    expect(throws<std::invalid_argument>([&] { (void)remover.push(Bytes(4), Bytes(size)); }), "a bad mask row is refused");
+    expect(error_from([&] { (void)remover.push(Bytes(4), Bytes(size)); }) == "the mask row has the wrong size",
+           "a bad mask row is refused");
   }
   expect(remover.push(Bytes(4)).size() == 1, "a refused row can be pushed again");
-  expect(throws<std::out_of_range>([&] { (void)remover.push(Bytes(4)); }), "an extra row is refused");
-
-  for (despeck::Photo bad : {despeck::Photo{0, 1, despeck_Format_gray8}, {1, -1, despeck_Format_gray8}, {1, 1, 99}}) {
-    expect(throws<std::invalid_argument>([&] { despeck::Remover{bad}; }), "a bad size or format is refused");
-  }
-
-  for (despeck::Rect empty : {despeck::Rect{1, 0, 1, 1}, {0, 1, 1, 1}}) {
-    expect(throws<std::invalid_argument>([&] { despeck::Remover(photo, despeck::standard_settings(), {&empty, 1}); }),
-           "an empty region is refused");
-  }
-
-  // Its caller meant to protect something, so a region that's inside out mustn't be ignored.
-  const despeck::Rect inside_out[] = {{.left = 0, .top = 0, .right = 1, .bottom = 1}, {3, 0, 1, 1}};
-  expect(throws<std::invalid_argument>([&] { despeck::Remover(photo, despeck::standard_settings(), inside_out); }),
-         "a region that's inside out is refused");
+  expect(error_from<std::out_of_range>([&] { (void)remover.push(Bytes(4)); }).has_value(), "an extra row is refused");
 }
 
-void each_setting_has_its_range() {
-  using despeck::Settings;
-  auto check_range = [](auto setting, int64_t least, int64_t most) {
-    for (int64_t value : {least - 1, least, most, most + 1}) {
-      Settings settings = despeck::standard_settings();
-      settings.*setting = value;
-      const bool is_refused = throws<std::invalid_argument>([&] {
-        despeck::Remover remover({1, 1, despeck_Format_gray8}, settings);
-        expect(remover.push(Bytes(1)).size() == 1, "a setting at the end of its range works");
-      });
-      expect(is_refused == (value < least || value > most), "a setting is refused just if it's out of its range");
-    }
-  };
-
-  check_range(&Settings::max_size, 1, 1000);
-  check_range(&Settings::min_area, 0, int64_t{1} << 56);
-  check_range(&Settings::min_roundness, 0, 100);
-  check_range(&Settings::min_contrast, 1, 255);
-  check_range(&Settings::max_roughness, 0, 255);
-  check_range(&Settings::max_redness, 0, 255);
-}
-
-// Returns the message that a Remover is refused with, or nothing if it's made.
-std::string refusal(const despeck::Photo &photo, const despeck::Settings &settings = despeck::standard_settings(),
-                    const std::vector<despeck::Rect> &regions = {}) {
-  try {
-    despeck::Remover remover(photo, settings, regions);
-  } catch (const std::invalid_argument &error) {
-    return error.what();
-  }
-  return "";
-}
-
-const despeck::Photo one_pixel{1, 1, despeck_Format_gray8};
-
-void a_refusal_says_what_is_wrong() {
-  despeck::Settings settings = despeck::standard_settings();
-  settings.min_area = -1;
-  expect(refusal(one_pixel, settings) == "min_area is -1, and has to be from 0 to 72057594037927936",
-         "a bad setting is named");
-  expect(refusal({0, 1, despeck_Format_gray8}) == "width is 0, and has to be from 1 to 4294967295", "a bad width is named");
-  expect(refusal(one_pixel, despeck::standard_settings(), {{9, 9, 3, 3}}) ==
-             "the protected rectangle 9, 9, 3, 3 has to have its left less than its right, and its top less than its bottom",
-         "a bad rectangle is named");
-}
-
-void every_refusal_gives_a_name_a_value_and_what_is_allowed() {
-  using std::to_string;
-  auto check = [](const std::string &name, int64_t least, int64_t most, auto refusal_with) {
-    for (int64_t value : {INT64_MIN, least - 1000, least - 1, most + 1, most + 1000, INT64_MAX}) {
+void each_number_has_its_range() {
+  for (const Number &number : numbers) {
+    const int64_t least = number.least, most = number.most;
+    for (int64_t value : {INT64_MIN, least - 1000, least - 2, least - 1, most + 1, most + 1000, INT64_MAX}) {
       const std::string range = "from " + to_string(least) + " to " + to_string(most);
-      expect(refusal_with(value) == name + " is " + to_string(value) + ", and has to be " + range, "a bad number is named");
+      expect(number.set_to(value).refusal() == number.name + " is " + to_string(value) + ", and has to be " + range,
+             "a bad number is named, with its value and its range");
     }
-  };
 
-  using despeck::Settings;
-  auto with = [](int64_t Settings::*setting) {
-    return [=](int64_t value) {
-      Settings settings = despeck::standard_settings();
-      settings.*setting = value;
-      return refusal(one_pixel, settings);
-    };
-  };
-
-  static_assert(sizeof(Settings) == 6 * sizeof(int64_t), "a new setting needs a line here");
-  check("max_size", 1, 1000, with(&Settings::max_size));
-  check("min_area", 0, int64_t{1} << 56, with(&Settings::min_area));
-  check("min_roundness", 0, 100, with(&Settings::min_roundness));
-  check("min_contrast", 1, 255, with(&Settings::min_contrast));
-  check("max_roughness", 0, 255, with(&Settings::max_roughness));
-  check("max_redness", 0, 255, with(&Settings::max_redness));
-  check("width", 1, UINT32_MAX, [](int64_t width) { return refusal({width, 1, despeck_Format_gray8}); });
-  check("height", 1, UINT32_MAX, [](int64_t height) { return refusal({1, height, despeck_Format_gray8}); });
-
-  for (int format = 0; format < 256; format++) {
-    const std::string message = format <= 5 ? "" : "format is " + to_string(format) + ", and has to be from 0 to 5";
-    expect(refusal({1, 1, static_cast<despeck::Format>(format)}) == message, "a bad format is named");
+    for (int64_t value : {least, most}) {
+      // A photograph with the longest side is too large to push.
+      const Arguments arguments = number.set_to(value);
+      if (arguments.photo.width * arguments.photo.height > 1) continue;
+      expect(arguments.remover().push(Bytes(1)).size() == 1, "a number at the end of its range works");
+    }
   }
+}
 
+void a_bad_format_is_named() {
+  for (int format = 0; format < 256; format++) {
+    const auto refusal = Arguments{.photo = {1, 1, static_cast<despeck::Format>(format)}}.refusal();
+    expect(format <= 5 ? !refusal : refusal == "format is " + to_string(format) + ", and has to be from 0 to 5",
+           "a format is named just if it doesn't exist");
+  }
+}
+
+// Its caller meant to protect something, so a region that's inside out mustn't be ignored.
+void a_bad_rectangle_is_named() {
+  std::vector<despeck::Rect> rects = {{1, 0, 1, 1}, {0, 1, 1, 1}, {3, 0, 1, 1}, {9, 9, 3, 3}};
   const int64_t sides[] = {INT64_MIN, -1, 0, INT64_MAX};
   for (int choice = 0; choice < 256; choice++) {
-    const despeck::Rect rect{sides[choice % 4], sides[choice / 4 % 4], sides[choice / 16 % 4], sides[choice / 64]};
-    const std::string message = refusal(one_pixel, despeck::standard_settings(), {{0, 0, 1, 1}, rect});
-    const std::string start = "the protected rectangle " + to_string(rect.left) + ", " + to_string(rect.top) + ", " +
-                              to_string(rect.right) + ", " + to_string(rect.bottom) + " has to have ";
-    expect(rect.left < rect.right && rect.top < rect.bottom ? message.empty() : message.starts_with(start),
-           "a rectangle is named just if it's empty or inside out");
+    rects.push_back({sides[choice % 4], sides[choice / 4 % 4], sides[choice / 16 % 4], sides[choice / 64]});
+  }
+
+  for (const despeck::Rect &rect : rects) {
+    const std::string message = "the protected rectangle " + to_string(rect.left) + ", " + to_string(rect.top) + ", " +
+                                to_string(rect.right) + ", " + to_string(rect.bottom) +
+                                " has to have its left less than its right, and its top less than its bottom";
+    const Arguments alone{.regions = {rect}}, after_a_good_one{.regions = {{0, 0, 1, 1}, rect}};
+    for (const auto &refusal : {alone.refusal(), after_a_good_one.refusal()}) {
+      expect(rect.left < rect.right && rect.top < rect.bottom ? !refusal : refusal == message,
+             "a rectangle is named just if it's empty or inside out");
+    }
   }
 }
 
@@ -198,10 +181,10 @@ void a_mask_is_copied_from_its_buffer() {
 
 int main() {
   rows_come_out_in_order();
-  mistakes_are_refused();
-  each_setting_has_its_range();
-  every_refusal_gives_a_name_a_value_and_what_is_allowed();
-  a_refusal_says_what_is_wrong();
+  a_bad_row_is_refused();
+  each_number_has_its_range();
+  a_bad_format_is_named();
+  a_bad_rectangle_is_named();
   a_speck_is_filled_unless_it_is_protected();
   a_mask_is_copied_from_its_buffer();
 }
