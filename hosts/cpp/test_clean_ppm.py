@@ -2,6 +2,7 @@
 
 import itertools
 import os
+import struct
 import subprocess
 import sys
 import tempfile
@@ -14,45 +15,39 @@ HEADING = "left,top,right,bottom,area,roundness\n"
 LONG_HEADING = "left,top,right,bottom,area,roundness,outcome\n"
 
 
-def picture(magic, max_value, water, dot=None):
+def picture(pixel_at, width=121, height=121, max_value=255):
+    """Returns a PGM file if each pixel is a level, or a PPM file if it's a tuple of three."""
+    pixels = [pixel_at(x, y) for y in range(height) for x in range(width)]
+    magic, samples = ("P6", list(itertools.chain(*pixels))) if isinstance(pixels[0], tuple) else ("P5", pixels)
+    header = f"{magic}\n{width} {height}\n{max_value}\n".encode()
+    return header + (bytes(samples) if max_value == 255 else struct.pack(f">{len(samples)}H", *samples))
+
+
+def in_disc(x, y, radius=5, centre_x=60):
+    return (x - centre_x) ** 2 + (y - 60) ** 2 <= radius**2
+
+
+def small_picture(water, dot=None, max_value=255):
     """Returns a file of 30 x 20 pixels, which may have a dot of 3 x 3."""
-    pixels = (dot if dot and 10 <= x < 13 and 8 <= y < 11 else water for y in range(20) for x in range(30))
-    return f"{magic}\n30 20\n{max_value}\n".encode() + b"".join(pixels)
+    return picture(lambda x, y: dot if dot and 10 <= x < 13 and 8 <= y < 11 else water, 30, 20, max_value)
 
 
-WATER = picture("P5", 255, b"\x40")
-DOTTED = picture("P5", 255, b"\x40", b"\xf0")
+def fish_at(x, y):
+    """A spotted fish takes up every column from 68 on."""
+    return 220 if in_disc(x, y, 4, centre_x=95) else 10 if x >= 68 else 60
+
+
+def fish_mask(sample=1, max_value=65535, **size):
+    return picture(lambda x, y: sample if x >= 68 else 0, max_value=max_value, **size)
+
+
+WATER = small_picture(0x40)
+DOTTED = small_picture(0x40, 0xF0)
+FISH = picture(lambda x, y: 220 if in_disc(x, y) else fish_at(x, y))
 
 # Its 40,000 changes are more than a pipe holds.
-CLOUD = b"P5\n2000 2000\n255\n" + ((b"\xf0" * 2 + b"\x40" * 8) * 400 + b"\x40" * 16000) * 200
+CLOUD = picture(lambda x, y: 0xF0 if x % 10 < 2 and y % 10 < 2 else 0x40, 2000, 2000)
 NO_CLOUD = CLOUD.replace(b"\xf0", b"\x40")
-
-
-def fish(has_speck):
-    """Returns a file of 121 x 121 pixels, with a spotted fish from column 68 on."""
-
-    def level(x, y):
-        if (x - 95) ** 2 + (y - 60) ** 2 <= 16 or has_speck and (x - 60) ** 2 + (y - 60) ** 2 <= 25:
-            return 220
-        return 10 if x >= 68 else 60
-
-    return b"P5\n121 121\n255\n" + bytes(level(x, y) for y in range(121) for x in range(121))
-
-
-def fish_mask(sample=b"\x00\x01", width=121, height=121):
-    row = bytes(len(sample)) * 68 + sample * (width - 68)
-    return f"P5\n{width} {height}\n{256 ** len(sample) - 1}\n".encode() + row * height
-
-
-FISH = fish(has_speck=True)
-
-
-def drawn(level_at, height=121):
-    return f"P5\n121 {height}\n255\n".encode() + bytes(level_at(x, y) for y in range(height) for x in range(121))
-
-
-def in_disc(x, y, radius=5):
-    return (x - 60) ** 2 + (y - 60) ** 2 <= radius**2
 
 
 def files_in(folder):
@@ -83,18 +78,22 @@ class CleanPpm(unittest.TestCase):
         return self.run_in(folder, *arguments), files_in(folder)
 
     def test_each_kind_of_file_is_cleaned(self):
-        for magic, max_value, water, dot in [
-            ("P5", 255, b"\x40", b"\xf0"),
-            ("P5", 65535, b"\x40\xfe", b"\xf0\x01"),
-            ("P6", 255, b"\x05\x40\x70", b"\xf0" * 3),
-            ("P6", 65535, b"\x05\xfe\x40\xfd\x70\xfc", b"\xf0\x01" * 3),
+        for max_value, water, dot in [
+            (255, 0x40, 0xF0),
+            (65535, 0x40FE, 0xF001),
+            (255, (0x05, 0x40, 0x70), (0xF0,) * 3),
+            (65535, (0x05FE, 0x40FD, 0x70FC), (0xF001,) * 3),
         ]:
-            process, files = self.run_on(picture(magic, max_value, water, dot), "in", "out")
+            process, files = self.run_on(small_picture(water, dot, max_value), "in", "out")
             self.assertEqual((process.returncode, process.stdout), (0, HEADING + "7,5,16,14,9,78\n"))
-            self.assertEqual(files["out"], picture(magic, max_value, water))
+            self.assertEqual(files["out"], small_picture(water, max_value=max_value))
 
     def test_a_file_with_a_comment_is_cleaned_in_place(self):
         _, files = self.run_on(DOTTED.replace(b"P5\n", b"P5\n# dive 12\n"), "in", "in")
+        self.assertEqual(files, {"in": WATER})
+
+    def test_a_header_may_be_all_on_one_line(self):
+        _, files = self.run_on(DOTTED.replace(b"\n", b" ", 2), "in", "in")
         self.assertEqual(files, {"in": WATER})
 
     def test_the_input_survives_whatever_its_name(self):
@@ -134,12 +133,12 @@ class CleanPpm(unittest.TestCase):
 
     def test_a_file_is_refused_unless_all_of_it_is_cleaned(self):
         # Each sample of this water is a space, which mustn't pass for blanks after the picture.
-        for (magic, max_value, size), line_end, rest in itertools.product(
-            [("P5", 255, 1), ("P5", 65535, 2), ("P6", 255, 3), ("P6", 65535, 6)],
+        for (max_value, pixel), line_end, rest in itertools.product(
+            [(255, 0x20), (65535, 0x2020), (255, (0x20,) * 3), (65535, (0x2020,) * 3)],
             [b"\n", b"\r", b"\r\n"],
             [b"", b"\n", b" \r\n", b"\0", b"\n" + WATER],
         ):
-            water = picture(magic, max_value, b" " * size)
+            water = small_picture(pixel, max_value=max_value)
             contents = water.replace(b"\n", line_end) + rest
             process, files = self.run_on(contents, "in", "in")
             if line_end != b"\r\n" and not rest.strip():
@@ -211,8 +210,8 @@ class CleanPpm(unittest.TestCase):
         def stays(x, y):
             return 30 <= x < 50 and y in (90, 91) or x in (20, 21) and y == 20
 
-        photo = drawn(lambda x, y: 220 if stays(x, y) or in_disc(x, y) else 60, height=400)
-        cleaned = drawn(lambda x, y: 220 if stays(x, y) else 60, height=400)
+        photo = picture(lambda x, y: 220 if stays(x, y) or in_disc(x, y) else 60, height=400)
+        cleaned = picture(lambda x, y: 220 if stays(x, y) else 60, height=400)
         explained = LONG_HEADING + "50,50,71,71,81,85,filled\n30,90,50,92,40,12,long\n"
         for arguments, printed in [
             ("in out", HEADING + "50,50,71,71,81,85\n"),
@@ -224,29 +223,29 @@ class CleanPpm(unittest.TestCase):
             self.assertTrue(files == {"in": photo, "out": cleaned})
 
     def test_explain_prints_a_rows_specks_before_its_other_blobs(self):
-        photo = drawn(lambda x, y: 220 if in_disc(x, y) or x < 20 and y in (10, 50) else 60)
+        photo = picture(lambda x, y: 220 if in_disc(x, y) or x < 20 and y in (10, 50) else 60)
         process, _ = self.run_on(photo, "--explain", "in", "out")
         lines = "0,10,20,11,20,6,long\n50,50,71,71,81,85,filled\n0,50,20,51,20,6,long\n"
         self.assertEqual(process.stdout, LONG_HEADING + lines)
 
     def test_explain_names_each_reason(self):
-        speck = drawn(lambda x, y: 220 if in_disc(x, y) else 60)
-        mask = drawn(lambda x, y: not (52 <= y <= 68 and x <= 68))
-        brown = b"P6 121 121 255\n" + speck[-121 * 121 :].replace(b"\xdc", b"\xdc" * 3).replace(b"\x3c", b"\x5a\x3c\x32")
+        speck = picture(lambda x, y: 220 if in_disc(x, y) else 60)
+        mask = picture(lambda x, y: not (52 <= y <= 68 and x <= 68))
         for reason, photo, options in [
             ("large", speck, "--max-size 10"),
             ("long", speck, "--min-roundness 86"),
             ("crowded", speck, "--mask mask"),
-            ("faint", drawn(lambda x, y: 85 if in_disc(x, y) else 72 if in_disc(x, y, 16) else 60), ""),
-            ("rough", drawn(lambda x, y: 220 if in_disc(x, y) else 70 if (x + y) % 2 else 50), ""),
-            ("red", brown, ""),
+            ("faint", picture(lambda x, y: 85 if in_disc(x, y) else 72 if in_disc(x, y, 16) else 60), ""),
+            ("rough", picture(lambda x, y: 220 if in_disc(x, y) else 70 if (x + y) % 2 else 50), ""),
+            ("red", picture(lambda x, y: (220,) * 3 if in_disc(x, y) else (90, 60, 50)), ""),
             ("protected", speck, "--protect 50 50 51 51"),
+            ("dark", picture(lambda x, y: 220 if in_disc(x, y) else 10 if in_disc(x, y, 9) else 60), ""),
         ]:
             process = self.run_in(self.new_folder(dive=photo, mask=mask), "--explain", *options.split(), "dive", "out")
             self.assertEqual((process.returncode, process.stdout), (0, f"{LONG_HEADING}55,55,66,66,81,85,{reason}\n"))
 
-    def test_explain_names_a_dark_fish(self):
-        photo = drawn(lambda x, y: 220 if in_disc(x, y, 6) else 10 if in_disc(x, y, 11) else 60)
+    def test_a_dark_fish_is_not_erased_with_its_spot(self):
+        photo = picture(lambda x, y: 220 if in_disc(x, y, 6) else 10 if in_disc(x, y, 11) else 60)
         process, files = self.run_on(photo, "--explain", "in", "out")
         self.assertEqual((process.returncode, process.stdout), (0, LONG_HEADING + "54,54,67,67,113,85,dark\n"))
         self.assertTrue(files["out"] == photo)
@@ -267,19 +266,20 @@ class CleanPpm(unittest.TestCase):
             self.assertEqual(files, {"in": contents})
 
     def test_any_sample_but_0_masks_its_pixel(self):
-        for sample, out in itertools.product([b"\x00\x01", b"\x01\x00", b"\x80\x80", b"\x01", b"\xff"], ["out", "fish"]):
-            before = {"fish": FISH, "mask": fish_mask(sample)}
+        samples = [(0x0001, 65535), (0x0100, 65535), (0x8080, 65535), (0x01, 255), (0xFF, 255)]
+        for (sample, max_value), out in itertools.product(samples, ["out", "fish"]):
+            before = {"fish": FISH, "mask": fish_mask(sample, max_value)}
             folder = self.new_folder(**before)
             process = self.run_in(folder, "--mask", "mask", "fish", out)
             self.assertEqual((process.returncode, process.stdout), (0, HEADING + "50,50,71,71,81,85\n"))
-            self.assertTrue(files_in(folder) == {**before, out: fish(has_speck=False)})
+            self.assertTrue(files_in(folder) == {**before, out: picture(fish_at)})
 
     def test_a_mask_has_one_sample_for_each_pixel_of_a_colour_photograph(self):
-        water, dot = b"\x05\xfe\x40\xfd\x70\xfc", b"\xf0\x01" * 3
-        for sample, expected in [(b"\x00", None), (b"\x01", dot)]:
-            folder = self.new_folder(dive=picture("P6", 65535, water, dot), mask=picture("P5", 255, b"\x00", sample))
+        water, dot = (0x05FE, 0x40FD, 0x70FC), (0xF001,) * 3
+        for sample, expected in [(0, None), (1, dot)]:
+            folder = self.new_folder(dive=small_picture(water, dot, 65535), mask=small_picture(0, sample))
             self.assertEqual(self.run_in(folder, "dive", "out", "--mask", "mask").returncode, 0)
-            self.assertEqual((folder / "out").read_bytes(), picture("P6", 65535, water, expected))
+            self.assertEqual((folder / "out").read_bytes(), small_picture(water, expected, 65535))
 
     def expect_mask_refused(self, folder, mask, out, problem):
         before = files_in(folder)
@@ -289,7 +289,7 @@ class CleanPpm(unittest.TestCase):
 
     def test_a_bad_mask_changes_no_file(self):
         for mask, problem in [
-            (b"P6 121 121 255\n" + bytes(3 * 121 * 121), "is in colour, and a mask has to be gray"),
+            (picture(lambda x, y: (0, 0, 0)), "is in colour, and a mask has to be gray"),
             (fish_mask(height=120), "is 121 by 120, and the photograph is 121 by 121"),
             (fish_mask(height=122), "is 121 by 122, and the photograph is 121 by 121"),
             (fish_mask(width=120), "is 120 by 121, and the photograph is 121 by 121"),
