@@ -1,5 +1,6 @@
-"""Runs the built clean_ppm on small files. Its path is the first argument."""
+"""Runs the built clean_ppm on small files. Its path is the first argument, and sample_dive is beside it."""
 
+import hashlib
 import itertools
 import os
 import struct
@@ -87,6 +88,18 @@ class CleanPpm(unittest.TestCase):
             process, files = self.run_on(small_picture(water, dot, max_value), "in", "out")
             self.assertEqual((process.returncode, process.stdout), (0, HEADING + "7,5,16,14,9,78\n"))
             self.assertEqual(files["out"], small_picture(water, max_value=max_value))
+
+    def test_the_sample_dive_is_cleaned_as_in_the_readme(self):
+        folder = self.new_folder()
+        subprocess.run([Path(PROGRAM).with_name("sample_dive"), "dive"], cwd=folder, check=True, timeout=60)
+        printed = self.run_in(folder, *"--protect 380 380 1060 620 dive out".split()).stdout
+        self.assertTrue(printed.startswith(HEADING + "402,0,417,8,26,67\n1169,0,1187,18,49,77\n"))
+        self.assertEqual(len(printed.splitlines()), 1 + 345)
+
+        # Only a change that's meant to alter the sample, the list or the fills may alter these.
+        contents = {**files_in(folder), "list": printed.encode()}
+        digests = {name: hashlib.sha256(data).hexdigest()[:16] for name, data in contents.items()}
+        self.assertEqual(digests, {"dive": "7febe76fb732d856", "list": "bf7a1836b86a6a3d", "out": "b0a18667371029d9"})
 
     def test_a_file_with_a_comment_is_cleaned_in_place(self):
         _, files = self.run_on(DOTTED.replace(b"P5\n", b"P5\n# dive 12\n"), "in", "in")
@@ -265,6 +278,11 @@ class CleanPpm(unittest.TestCase):
             self.assertEqual((process.returncode, process.stderr), (1, f"clean_ppm: in {problem}\n"))
             self.assertEqual(files, {"in": contents})
 
+    def test_a_pipe_is_refused(self):
+        folder = self.new_folder()
+        process = subprocess.run([PROGRAM, "/dev/stdin", "out"], cwd=folder, input=DOTTED, capture_output=True, timeout=60)
+        self.assertEqual((process.returncode, files_in(folder)), (1, {}))
+
     def test_any_sample_but_0_masks_its_pixel(self):
         samples = [(0x0001, 65535), (0x0100, 65535), (0x8080, 65535), (0x01, 255), (0xFF, 255)]
         for (sample, max_value), out in itertools.product(samples, ["out", "fish"]):
@@ -330,6 +348,7 @@ class CleanPpm(unittest.TestCase):
             ("--max-size 1001", "max_size is 1001, and has to be from 1 to 1000\n"),
             ("--max-redness 256", "max_redness is 256, and has to be from 0 to 255\n"),
             ("--protect 9 9 3 3", "the protected rectangle 9, 9, 3, 3 has to have "),
+            ("--protect 9 9 3 3 --max-redness -1 --min-roundness 101", "min_roundness is 101, and has to be from 0 to 100\n"),
         ]:
             process, files = self.run_on(DOTTED, *options.split(), "in", "out")
             self.assertEqual((process.returncode, files), (2, {"in": DOTTED}))
