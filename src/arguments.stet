@@ -3,7 +3,7 @@
 // say why. So these take plain numbers, and a host calls them first.
 
 import ./photo { Format, Side, longest_side }
-import ./settings { Contrast, Level, Percent, SpeckSize }
+import ./settings { Contrast, Level, Percent, SpeckSize, max_size_limit }
 
 export fn problem_with_photo(width: Int, height: Int, format: Int) -> Text? {
   claim never panics
@@ -34,7 +34,7 @@ export fn problem_with_settings(
       and Level.of(max_roughness) is not none
       and Level.of(max_redness) is not none)
 
-  out_of_range("max_size", max_size, 1, 1000)
+  out_of_range("max_size", max_size, 1, max_size_limit)
     else out_of_range("min_area", min_area, 0, 1 << 56)
     else out_of_range("min_roundness", min_roundness, 0, 100)
     else out_of_range("min_contrast", min_contrast, 1, 255)

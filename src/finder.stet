@@ -120,9 +120,7 @@ pub fn Finder.new(photo: Photo, settings: Settings) -> Finder {
   }
 }
 
-// The largest speck covers about a fifth of a square of this radius, so it still stands out. It's
-// also no less than the widest glow, so the rows that a new dot marks have all come in.
-fn background_radius(settings: Settings) -> Radius { settings.max_size + 2 }
+fn background_radius(settings: Settings) -> Radius { squares.radius_for(settings.max_size) }
 
 // Returns how far a ring can reach beyond its blob.
 fn ring_reach(settings: Settings) -> Int { judge.glow_width(settings.max_size) + ring_width }

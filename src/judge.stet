@@ -6,7 +6,7 @@ import ./blobs { Blob, area_fits_outline }
 import ./mask { is_masked }
 import ./outline { Outline }
 import ./photo { Format, Photo, Rect }
-import ./settings { Percent, Settings }
+import ./settings { Percent, Settings, max_size_limit }
 import ./water { Ring, ring_limit }
 
 // An entry in the list of changes.
@@ -135,7 +135,7 @@ pub fn fault_in_ring(blob: Blob, ring: Ring, format: Format, settings: Settings)
 // A glow only brightens, so what's much darker than the ring isn't backscatter. Returns whether a
 // blob's footprint has three such pixels that aren't masked. One or two may be grain.
 pub fn holds_something_dark(blob: Blob, ring: Ring, band: Band, settings: Settings) -> Bool {
-  proved require blob.fits_in(1000) and 0 < ring.samples.size <= ring_limit
+  proved require blob.fits_in(max_size_limit) and 0 < ring.samples.size <= ring_limit
   proved require every sample in ring.samples { band.photo.format.can_hold(sample.colour) }
   proved require band.released <= max(footprint(blob).rows.start, 0)
     and min(footprint(blob).rows.end, band.photo.height) <= band.received()
@@ -172,7 +172,7 @@ pub fn footprint(blob: Blob) -> Outline { blob.outline.grown(glow_width(blob.out
 
 pub fn describe(blob: Blob, photo: Photo) -> Speck {
   proved require blob.outline.columns.end <= photo.width and blob.outline.rows.end <= photo.height
-  proved require blob.fits_in(1000)
+  proved require blob.fits_in(max_size_limit)
   claim never panics
   claim photo.contains(result.bounds) and result.bounds.top >= footprint(blob).rows.start
   claim describes(result, blob)

@@ -1,7 +1,11 @@
 // What counts as a speck. Brightness runs from 0 to 255 in every format.
 
-// A speck's width or height in pixels. The limit lets the brightness around it add up in 32 bits.
-pub type SpeckSize = Int where 1 <= it <= 1000
+// The most that `max_size` can be. The limits on a square and on a ring follow from it, and claims
+// in squares.stet and water.stet fail if it's so large that their sums could overflow.
+pub const max_size_limit = 1000
+
+// A speck's width or height in pixels.
+pub type SpeckSize = Int where 1 <= it <= max_size_limit
 pub type Contrast = Int where 1 <= it <= 255
 pub type Level = Int where 0 <= it <= 255
 pub type Percent = Int where 0 <= it <= 100

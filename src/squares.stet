@@ -2,12 +2,21 @@
 // photograph. Near an edge, the square is cut to the photograph.
 
 import ./photo { Side }
+import ./settings { SpeckSize, max_size_limit }
 
-// A square of this radius holds 2,005 x 2,005 pixels, so twice its total brightness fits in an i32.
-pub type Radius = Int where 0 <= it <= 1002
+// The largest speck covers about a fifth of a square of this radius, so it still stands out. It's
+// also no less than the widest glow, so the rows that a new dot marks have all come in.
+pub fn radius_for(max_size: SpeckSize) -> Int { max_size + 2 }
+
+const largest_radius = radius_for(max_size_limit)
+
+pub type Radius = Int where 0 <= it <= largest_radius
 
 // The side of the largest square.
-pub const widest_square = 2005
+pub const widest_square = 2 * largest_radius + 1
+
+// Twice the total brightness of a square fits in an i32.
+claim 2 * 255 * widest_square * widest_square <= i32.max_value()
 
 pub type Squares {
   pub readonly width: Side,

@@ -6,11 +6,18 @@ import ./band { Band }
 import ./mask { covers, is_masked }
 import ./outline { Outline, Span }
 import ./photo { Photo, longest_side }
+import ./settings { max_size_limit }
 
 pub const ring_width = 3
 
+// The glow on each side of the largest speck is less than half its size.
+const widest_footprint = 2 * max_size_limit
+const widest_ring = widest_footprint + 2 * ring_width
+
 // No ring has this many pixels, so sums over one can't overflow.
 pub const ring_limit = 1 << 22
+
+claim widest_ring * widest_ring < ring_limit
 
 pub type Coordinate = Int where -longest_side <= it <= longest_side
 
@@ -82,7 +89,7 @@ pub fn DotMap.mark(edit self, footprint: Outline) {
 
 pub fn DotMap.ring_around(self, footprint: Outline, band: Band) -> Ring {
   proved require band.photo == @photo and @first_y == band.released and @end_y() == band.received()
-  proved require footprint.is_within(3 * longest_side) and footprint.size() <= 2000
+  proved require footprint.is_within(3 * longest_side) and footprint.size() <= widest_footprint
   proved require @covers(footprint.grown(ring_width).rows)
   claim never panics
   claim result.samples.size <= ring_limit
@@ -94,7 +101,7 @@ pub fn DotMap.ring_around(self, footprint: Outline, band: Band) -> Ring {
   rows = outer.rows.within(@photo.rows())
   var ring = Ring { area: 0, samples: [] }
   for y in rows.start..rows.end {
-    invariant ring.samples.size <= ring.area <= 2006 * (y - rows.start)
+    invariant ring.samples.size <= ring.area <= widest_ring * (y - rows.start)
 
     pixels = band.row(y)
     mask = band.mask(y)
