@@ -194,7 +194,7 @@ export fn Remover.push(edit self, pixels: [u8], mask: [u8]? = none) -> List<Clea
       blobs_of(found)[later].first_pixel() != blobs_of(found)[done].first_pixel()
     }
 
-    @band.offer(patch)
+    @band.accept(patch)
   }
 
   @band.release_all_but(if @band.received() == @band.photo.height { 0 } else { @finder.delay() })

@@ -40,6 +40,11 @@ spec fn is_beside(bounds: Rect, sample: Sample) -> Bool {
   bounds.left - 3 <= sample.x < bounds.right + 3 and bounds.top - 3 <= sample.y < bounds.bottom + 3
 }
 
+// Says that its blob isn't next to the mask, and that its bounds reach none of these regions.
+pub spec fn Patch.is_clear_of_subject(self, regions: [Rect]) -> Bool {
+  not @blob.touches_mask and every region in regions { not region.overlaps(@speck.bounds) }
+}
+
 pub spec fn blobs_of(patches: [Patch]) -> [Blob] { patches.map(patch => patch.blob) }
 
 // Returns how many of the patches' blobs have this pixel.
@@ -113,9 +118,7 @@ pub type Band {
   claim every patch in @patches {
     patch.speck.bounds.top >= @released or @listed.has(patch.speck)
   }
-  claim every patch in @patches {
-    every region in @protected_regions { not region.overlaps(patch.speck.bounds) }
-  }
+  claim every patch in @accepted { patch.is_clear_of_subject(@protected_regions) }
   claim @received() <= @nearby_end
   claim every region in @nearby_regions { @protected_regions.has(region) }
   claim every region in @protected_regions {
@@ -318,39 +321,18 @@ pub fn Band.touches_subject(self, blob: Blob, bounds: Rect) -> Bool {
   blob.touches_mask or @nearby_regions.any(region => region.overlaps(bounds))
 }
 
-// Keeps a patch for painting, unless its speck touches the subject. Then none of it is painted,
-// since half a speck looks worse than a whole one, and its blob is left.
-pub fn Band.offer(edit self, take patch: Patch) {
+// Keeps a patch for painting.
+pub fn Band.accept(edit self, take patch: Patch) {
   require patch.speck.bounds.top >= @released
-  proved require patch.speck.bounds.bottom <= @received()
   proved require @photo.contains(patch.speck.bounds)
     and patch.is_filled_from(@photo, @pushed, @pushed_masks)
-  proved require patch.blob.outline.rows.start >= @released
-    and patch.blob.outline.rows.end <= @received()
-    and patch.blob.outline.columns.end <= @photo.width
+  proved require patch.is_clear_of_subject(@protected_regions)
   proved require is_none_of(patch.blob, blobs_of(@accepted))
   claim never panics
-  claim if patch.blob.touches_mask
-      or @protected_regions.any(region => region.overlaps(patch.speck.bounds)) {
-    identical(self, Band { ..old self, spared: @spared, left_list: @left_list })
-      and identical(
-        @left_list.added,
-        old @left_list.added
-          + [Leftover { blob: patch.blob, reason: :protected }.listing(@released)],
-      )
-  } else {
-    identical(self, Band { ..old self, patches: @patches, accepted: @accepted })
-      and identical(@accepted, old @accepted + [patch])
-  }
-
-  claim @left_list.listed == old @left_list.listed
+  claim identical(self, Band { ..old self, patches: @patches, accepted: @accepted })
+  claim identical(@accepted, old @accepted + [patch])
 
   prove is_none_of(patch.blob, blobs_of(@patches))
-  if @touches_subject(patch.blob, patch.speck.bounds) {
-    @leave(Leftover { blob: patch.blob, reason: :protected })
-    return
-  }
-
   @accepted = proof_only(@accepted + [patch])
   @patches.push(patch)
 }

@@ -141,13 +141,15 @@ pub fn Finder.delay(self) -> Size {
     + ring_reach(@settings)
 }
 
-// Says that a patch is a speck's, that it's filled from its ring, and that all its rows are held.
+// Says that a patch is a speck's, that it's filled from its ring, that all its rows are held, and
+// that it's clear of the subject.
 pub spec fn Finder.can_fill(self, patch: Patch, band: Band) -> Bool {
   @has_found(patch.speck, patch.blob)
     and patch.is_filled_from(@photo, band.pushed, band.pushed_masks)
     and patch.speck.bounds.top >= band.released
     and patch.speck.bounds.bottom <= band.received()
     and @photo.contains(patch.speck.bounds)
+    and patch.is_clear_of_subject(band.protected_regions)
 }
 
 // Says that a blob has to be listed, that the first of its rows that's held will do for that, and
@@ -309,14 +311,10 @@ fn Finder.judge_rings(edit self, band: Band) -> Findings {
 
     footprint = judge.footprint(dot)
     ring = @dot_map.ring_around(footprint, band)
-    speck = judge.describe(dot, @photo)
-    if judge.fault_in_ring(dot, ring, @photo.format, @settings) is some(reason) {
+    if judge.fault_in_surroundings(dot, ring, band, @settings) is some(reason) {
       leftovers.push(Leftover { blob: dot, reason })
-    } else if judge.holds_something_dark(dot, ring, band, @settings)
-        and not band.touches_subject(dot, speck.bounds) {
-      // The band leaves one that touches the subject as `protected`, which comes before this.
-      leftovers.push(Leftover { blob: dot, reason: :dark })
     } else {
+      speck = judge.describe(dot, @photo)
       patch = Patch { speck, fill: Fill.new(footprint, ring.samples, @photo.format), blob: dot }
 
       // These two keep the loop's proof short.

@@ -1,4 +1,5 @@
-// Decides whether a finished blob is a speck, and if it isn't, says why.
+// Decides whether a finished blob is a speck, and if it isn't, says why. Every reason comes from
+// `fault_in_shape` or `fault_in_surroundings`, which are asked in that order.
 
 import math { pi }
 import ./band { Band }
@@ -75,11 +76,48 @@ pub spec fn describes_left(entry: LeftBlob, blob: Blob) -> Bool {
     and (top, bottom) == (rows.start, rows.end)
 }
 
-// Returns why a blob doesn't have a speck's shape, or none if it does.
+// Returns why a blob doesn't have a speck's shape, or none if it does. Then it's a dot.
 pub fn fault_in_shape(blob: Blob, settings: Settings) -> Reason? {
   if blob.outline.size() > settings.max_size { return :large }
   if roundness(blob) < settings.min_roundness { return :long }
   none
+}
+
+// Returns why a dot is left, or none if it's a speck. This comes later than its shape, since its
+// ring isn't known until its neighbours are.
+pub fn fault_in_surroundings(dot: Blob, ring: Ring, band: Band, settings: Settings) -> Reason? {
+  proved require dot.fits_in(settings.max_size) and ring.samples.size <= ring_limit
+  proved require every sample in ring.samples { band.photo.format.can_hold(sample.colour) }
+  proved require is_in_band(dot, band)
+  claim never panics
+  claim result != :large and if result is none { ring.samples.size > 0 }
+
+  // A speck that touches the subject is never filled, and nothing else is called protected.
+  claim if result is none or result == :protected or result == :dark {
+    (result == :protected)
+      == (dot.touches_mask
+        or any region in band.protected_regions { region.overlaps(speck_bounds(dot, band.photo)) })
+  }
+
+  if is_crowded(ring) { return :crowded }
+
+  water = RingTotals.of(ring, band.photo.format)
+  if is_faint(dot, water, settings) { return :faint }
+  if is_rough(water, settings) { return :rough }
+  if is_red(water, settings) { return :red }
+
+  // None of such a speck is painted, since half a speck looks worse than a whole one.
+  if band.touches_subject(dot, speck_bounds(dot, band.photo)) { return :protected }
+  if holds_something_dark(dot, water, band, settings) { return :dark }
+  none
+}
+
+// Says that a blob is in the photograph, and that the band holds the rows of its footprint.
+spec fn is_in_band(blob: Blob, band: Band) -> Bool {
+  blob.outline.columns.end <= band.photo.width
+    and blob.outline.rows.end <= band.photo.height
+    and band.released <= max(footprint(blob).rows.start, 0)
+    and min(footprint(blob).rows.end, band.photo.height) <= band.received()
 }
 
 // Returns the blob's area as a share of the circle with its diameter. Pixels are square, so a very
@@ -89,63 +127,64 @@ fn roundness(blob: Blob) -> Percent {
   (100.0 * F64(blob.area) / (pi * radius * radius)).to_int_clamped(0, 100)
 }
 
-// Returns why the ring around a blob isn't calm water that the blob stands out from, or none if it
-// is.
-pub fn fault_in_ring(blob: Blob, ring: Ring, format: Format, settings: Settings) -> Reason? {
-  proved require blob.fits_in(settings.max_size) and ring.samples.size <= ring_limit
+// Dots that are packed too closely to leave water between them are a pattern, as on coral.
+fn is_crowded(ring: Ring) -> Bool { ring.samples.is_empty() or 3 * ring.samples.size < ring.area }
+
+// The sums over a ring's samples of their brightness, of each colour's level, and of its square.
+// The rules below compare means and variances exactly, with both sides multiplied by the counts.
+type RingTotals { count: Int, brightness: Int, levels: [Int; 3], squares: [Int; 3] }
+  claim 0 < @count <= ring_limit and 0 <= @brightness <= 255 * @count
+  claim every total in @levels { 0 <= total <= 255 * @count }
+  claim every total in @squares { 0 <= total <= 255 * 255 * @count }
+
+fn RingTotals.of(ring: Ring, format: Format) -> RingTotals {
+  proved require 0 < ring.samples.size <= ring_limit
   proved require every sample in ring.samples { format.can_hold(sample.colour) }
   claim never panics
-  claim result != :large and if result is none { ring.samples.size > 0 }
 
-  // Dots that are packed too closely to leave water between them are a pattern, as on coral.
-  count = ring.samples.size
-  if count == 0 or 3 * count < ring.area { return :crowded }
-
-  var totals = [0; 3], totals_of_squares = [0; 3], total_brightness = 0
+  var brightness = 0, levels = [0; 3], squares = [0; 3]
   for done, sample in ring.samples {
-    invariant 0 <= total_brightness <= 255 * done
-    invariant every total in totals { 0 <= total <= 255 * done }
-    invariant every total in totals_of_squares { 0 <= total <= 255 * 255 * done }
+    invariant 0 <= brightness <= 255 * done
+    invariant every total in levels { 0 <= total <= 255 * done }
+    invariant every total in squares { 0 <= total <= 255 * 255 * done }
 
-    total_brightness += format.brightness(sample.colour)
+    brightness += format.brightness(sample.colour)
     for colour, level in format.levels(sample.colour) {
-      totals[colour] += level
-      totals_of_squares[colour] += Int(level) * Int(level)
+      levels[colour] += level
+      squares[colour] += Int(level) * Int(level)
     }
   }
 
-  // These compare means and variances, with both sides multiplied by the counts. Each colour has to
-  // be calm, since a reef can be just as bright as the water beside it.
-  [reds, greens, blues] = totals
-  stands_out =
-    blob.total_brightness * count >= (total_brightness + settings.min_contrast * count) * blob.area
-  roughness_limit = settings.max_roughness * count
-  is_calm = [0, 1, 2].all(
-    colour => totals_of_squares[colour] * count - totals[colour] * totals[colour]
-      <= roughness_limit * roughness_limit
-  )
-  is_water_coloured = reds - max(greens, blues) <= settings.max_redness * count
+  RingTotals { count: ring.samples.size, brightness, levels, squares }
+}
 
-  if not stands_out { return :faint }
-  if not is_calm { return :rough }
-  if not is_water_coloured { return :red }
-  none
+fn is_faint(dot: Blob, water: RingTotals, settings: Settings) -> Bool {
+  dot.total_brightness * water.count
+    < (water.brightness + settings.min_contrast * water.count) * dot.area
+}
+
+// Each colour has to be calm, since a reef can be just as bright as the water beside it.
+fn is_rough(water: RingTotals, settings: Settings) -> Bool {
+  RingTotals { count, levels, squares, .. } = water
+  limit = settings.max_roughness * count
+  [0, 1, 2].any(colour => squares[colour] * count - levels[colour] * levels[colour] > limit * limit)
+}
+
+fn is_red(water: RingTotals, settings: Settings) -> Bool {
+  [reds, greens, blues] = water.levels
+  reds - max(greens, blues) > settings.max_redness * water.count
 }
 
 // A glow only brightens, so what's much darker than the ring isn't backscatter. Returns whether a
 // blob's footprint has three such pixels that aren't masked. One or two may be grain.
-pub fn holds_something_dark(blob: Blob, ring: Ring, band: Band, settings: Settings) -> Bool {
-  proved require blob.fits_in(max_size_limit) and 0 < ring.samples.size <= ring_limit
-  proved require every sample in ring.samples { band.photo.format.can_hold(sample.colour) }
-  proved require band.released <= max(footprint(blob).rows.start, 0)
-    and min(footprint(blob).rows.end, band.photo.height) <= band.received()
+fn holds_something_dark(blob: Blob, water: RingTotals, band: Band, settings: Settings) -> Bool {
+  proved require blob.fits_in(max_size_limit) and is_in_band(blob, band)
   claim never panics
 
   // A whole number is under the mean just if it's under the mean rounded up.
-  format = band.photo.format
-  total_brightness = ring.samples.sum(sample => Int(format.brightness(sample.colour)))
-  limit = total_brightness.ceil_div(ring.samples.size) - 4 * settings.max_roughness
+  limit = water.brightness.ceil_div(water.count) - 4 * settings.max_roughness
 
+  format = band.photo.format
   outline = footprint(blob)
   rows = outline.rows.within(band.photo.rows())
   var dark_pixels = 0
@@ -170,6 +209,13 @@ pub fn glow_width(size: Int) -> Int { 2 + size / 3 }
 // Returns the blob and its glow, which is what a fill covers.
 pub fn footprint(blob: Blob) -> Outline { blob.outline.grown(glow_width(blob.outline.size())) }
 
+// Returns the rectangle around a blob's footprint, cut to the photograph.
+fn speck_bounds(blob: Blob, photo: Photo) -> Rect {
+  columns = footprint(blob).columns.within(photo.columns())
+  rows = footprint(blob).rows.within(photo.rows())
+  Rect { left: columns.start, top: rows.start, right: columns.end, bottom: rows.end }
+}
+
 pub fn describe(blob: Blob, photo: Photo) -> Speck {
   proved require blob.outline.columns.end <= photo.width and blob.outline.rows.end <= photo.height
   proved require blob.fits_in(max_size_limit)
@@ -178,13 +224,7 @@ pub fn describe(blob: Blob, photo: Photo) -> Speck {
   claim describes(result, blob)
 
   proof area_fits_outline(blob)
-  columns = footprint(blob).columns.within(photo.columns())
-  rows = footprint(blob).rows.within(photo.rows())
-  Speck {
-    bounds: Rect { left: columns.start, top: rows.start, right: columns.end, bottom: rows.end },
-    area: Int(blob.area),
-    roundness: roundness(blob),
-  }
+  Speck { bounds: speck_bounds(blob, photo), area: Int(blob.area), roundness: roundness(blob) }
 }
 
 pub fn describe_left(blob: Blob, reason: Reason) -> LeftBlob {
