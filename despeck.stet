@@ -2,13 +2,13 @@
 
 import ./src/arguments  // This is for its exports.
 import ./src/band {
-  Band, CleanRow, blobs_of, changes_only, keeps_masked, shows_water, spares, times_found,
-  times_patched,
+  Band, CleanRow, blobs_of, changes_only, keeps_masked, shows_water, keeps_regions, times_found,
+  times_repaired,
 }
 import ./src/blobs { Pixel, blobs_fit, is_none_of }
-import ./src/finder { Finder, Findings }
+import ./src/finder { Finder, Verdicts }
 import ./src/judge { Speck }
-import ./src/left_list { entries_fit, times_left }
+import ./src/left_list { entries_fit, times_rejected }
 import ./src/photo { Photo, Rect }
 import ./src/settings { Settings }
 
@@ -26,15 +26,15 @@ pub type Remover { finder: Finder, band: Band }
       max(@band.pushed.size - @delay(), 0)
     }
   // **A blob whose branches join farther down is judged as one shape.** Band says that each listed
-  // speck has one of these patches, and Blob that its pixels are connected.
-  claim every patch in @band.accepted { @finder.has_found(patch.speck, patch.blob) }
+  // speck has one of these repairs, and Blob that its pixels are connected.
+  claim every repair in @band.accepted { @finder.has_found(repair.speck, repair.blob) }
   // So is each blob that's left, and it comes with its first row unless it's very tall.
-  claim every listing in @band.left_list.added {
-    @finder.is_worth_listing(listing.blob) and @finder.may_list_at(listing.blob, listing.y)
+  claim every placed in @band.left_list.added {
+    @finder.is_worth_listing(placed.blob) and @finder.may_list_at(placed.blob, placed.y)
   }
   // Only a blob that's over `max_size` is large, so any other is known before its first row is out.
-  claim every listing in @band.left_list.added {
-    (listing.entry.reason == :large) != listing.blob.fits_in(@finder.settings.max_size)
+  claim every placed in @band.left_list.added {
+    (placed.entry.reason == :large) != placed.blob.fits_in(@finder.settings.max_size)
   }
   claim @band.left_list.is_on_time_from(@band.released)
   claim every pixel: Pixel { @band.times_given(pixel) == @finder.times_passed_on(pixel) }
@@ -104,7 +104,7 @@ export fn Remover.push(edit self, pixels: [u8], mask: [u8]? = none) -> List<Clea
   claim if succeeds and @band.pushed.size == photo.height { @band.released == photo.height }
 
   // **Every blob of at least `min_area` is listed exactly once.** Each of its pixels is in just one
-  // patch or listing, and each patch's speck has gone out once. LeftList says that of each listing.
+  // repair or entry, and each repair's speck has gone out once. LeftList says that of each entry.
   claim if succeeds and @band.pushed.size == photo.height {
     every pixel: Pixel {
       if @finder.has_to_list(pixel) { @band.times_given(pixel) == 1 }
@@ -124,7 +124,7 @@ export fn Remover.push(edit self, pixels: [u8], mask: [u8]? = none) -> List<Clea
     @band.pushed.size - @band.released <= @delay() and @finder.is_narrow()
   }
 
-  claim if succeeds { @band.patches.size <= 2 * photo.width * @delay() } by { patches_fit(self) }
+  claim if succeeds { @band.repairs.size <= 2 * photo.width * @delay() } by { repairs_fit(self) }
   claim if succeeds { @band.left_list.size() <= photo.width * @delay() } by { left_blobs_fit(self) }
 
   // **Pixels outside the listed specks are unchanged.**
@@ -137,7 +137,7 @@ export fn Remover.push(edit self, pixels: [u8], mask: [u8]? = none) -> List<Clea
   // **Protected regions are never touched.**
   claim if succeeds {
     every row in result {
-      spares(row, @band.pushed[row.y], pixel_size, @band.protected_regions)
+      keeps_regions(row, @band.pushed[row.y], pixel_size, @band.protected_regions)
     }
   }
 
@@ -165,36 +165,37 @@ export fn Remover.push(edit self, pixels: [u8], mask: [u8]? = none) -> List<Clea
   if mask is some(bytes) and bytes.size != @band.photo.width { fail :wrong_size }
 
   @band.add_row(pixels, mask else [])
-  Findings { patches, leftovers } = @finder.push(@band)
+  Verdicts { repairs, rejections } = @finder.push(@band)
   spec before = @band
   spec past_late = if @band.released > 0 { @band.released + 1 } else { 0 }
-  for done, leftover in leftovers {
+  for done, rejection in rejections {
     // A blob that's late comes with a row that goes out in this push, so its entry isn't kept.
     invariant @band.left_list.is_on_time_from(past_late)
     invariant every pixel: Pixel {
-      @band.times_given(pixel) == before.times_given(pixel) + times_left(leftovers[..done], pixel)
+      @band.times_given(pixel)
+        == before.times_given(pixel) + times_rejected(rejections[..done], pixel)
     }
 
-    @band.leave(leftover)
+    @band.leave(rejection)
   }
 
-  spec found = patches
-  for done, patch in take patches {
+  spec found = repairs
+  for done, repair in take repairs {
     invariant @band.left_list.is_on_time_from(past_late)
     invariant every next in found[done..] { is_none_of(next.blob, blobs_of(@band.accepted)) }
 
     invariant every pixel: Pixel {
       @band.times_given(pixel)
         == before.times_given(pixel)
-          + times_left(leftovers, pixel)
-          + times_patched(found[..done], pixel)
+          + times_rejected(rejections, pixel)
+          + times_repaired(found[..done], pixel)
     }
 
     prove every later in done + 1..found.size {
       blobs_of(found)[later].first_pixel() != blobs_of(found)[done].first_pixel()
     }
 
-    @band.accept(patch)
+    @band.accept(repair)
   }
 
   @band.release_all_but(if @band.received() == @band.photo.height { 0 } else { @finder.delay() })
@@ -208,14 +209,14 @@ proof fn no_blob_is_lost(remover: Remover) {
   }
 }
 
-// Each patch has a blob of its own, which is in the band or less than a delay above it.
-proof fn patches_fit(remover: Remover) {
-  claim remover.band.patches.size <= 2 * remover.band.photo.width * remover.delay()
+// Each repair has a blob of its own, which is in the band or less than a delay above it.
+proof fn repairs_fit(remover: Remover) {
+  claim remover.band.repairs.size <= 2 * remover.band.photo.width * remover.delay()
 
   band = remover.band
   delay = remover.delay()
-  prove every patch in band.patches { remover.finder.has_found(patch.speck, patch.blob) }
-  blobs_fit(blobs_of(band.patches), band.photo.width, band.released - delay, band.released + delay)
+  prove every repair in band.repairs { remover.finder.has_found(repair.speck, repair.blob) }
+  blobs_fit(blobs_of(band.repairs), band.photo.width, band.released - delay, band.released + delay)
 }
 
 proof fn left_blobs_fit(remover: Remover) {

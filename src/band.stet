@@ -7,7 +7,7 @@
 import ./blobs { Blob, Pixel, are_distinct, is_none_of }
 import ./fill { Fill, is_within }
 import ./judge { LeftBlob, Speck }
-import ./left_list { LeftList, Leftover, Listing }
+import ./left_list { LeftList, Rejection, PlacedEntry }
 import ./mask { cover, covers, is_masked, masks_any, masks_the_same, overlay }
 import ./outline { Outline, Span }
 import ./photo { Format, Photo, Rect, longest_side }
@@ -24,11 +24,17 @@ pub data CleanRow {
   left_blobs: List<LeftBlob>,
 }
 
-pub data Patch { speck: Speck, fill: Fill, blob: Blob }
+// A blob that's judged to be a speck, with its entry for the caller and the fill that covers it.
+pub data SpeckRepair { speck: Speck, fill: Fill, blob: Blob }
 
 // Says that its water is some of the original pixels of the ring around its blob. None is the
 // blob's own, none is masked, and none is more than 3 pixels outside the listed bounds.
-pub spec fn Patch.is_filled_from(self, photo: Photo, rows: [List<u8>], masks: [List<u8>]) -> Bool {
+pub spec fn SpeckRepair.is_filled_from(
+  self,
+  photo: Photo,
+  rows: [List<u8>],
+  masks: [List<u8>],
+) -> Bool {
   @fill.format == photo.format
     and (every pixel in @blob.pixels { @fill.footprint.holds(pixel.x, pixel.y, 0) })
     and (every sample in @fill.water { sample.is_of_ring(@fill.footprint, photo, rows) })
@@ -41,19 +47,19 @@ spec fn is_beside(bounds: Rect, sample: Sample) -> Bool {
 }
 
 // Says that its blob isn't next to the mask, and that its bounds reach none of these regions.
-pub spec fn Patch.is_clear_of_subject(self, regions: [Rect]) -> Bool {
+pub spec fn SpeckRepair.is_clear_of_subject(self, regions: [Rect]) -> Bool {
   not @blob.touches_mask and every region in regions { not region.overlaps(@speck.bounds) }
 }
 
-pub spec fn blobs_of(patches: [Patch]) -> [Blob] { patches.map(patch => patch.blob) }
+pub spec fn blobs_of(repairs: [SpeckRepair]) -> [Blob] { repairs.map(repair => repair.blob) }
 
-// Returns how many of the patches' blobs have this pixel.
-pub spec fn times_patched(patches: [Patch], pixel: Pixel) -> Int {
-  patches.count(patch => patch.blob.pixels.has(pixel))
+// Returns how many of the repairs' blobs have this pixel.
+pub spec fn times_repaired(repairs: [SpeckRepair], pixel: Pixel) -> Int {
+  repairs.count(repair => repair.blob.pixels.has(pixel))
 }
 
-pub spec fn times_found(patches: [Patch], speck: Speck) -> Int {
-  patches.count(patch => patch.speck == speck)
+pub spec fn times_found(repairs: [SpeckRepair], speck: Speck) -> Int {
+  repairs.count(repair => repair.speck == speck)
 }
 
 pub type Band {
@@ -69,45 +75,45 @@ pub type Band {
   masks: Deque<List<u8>> = Deque(),
   // A second mask for each, of the blobs that stay whole. Unlike the first, it hides no water.
   spared: Deque<List<u8>> = Deque(),
-  // The patches that have rows still to paint.
-  pub readonly patches: List<Patch> = [],
+  // The repairs that have rows still to paint.
+  pub readonly repairs: List<SpeckRepair> = [],
   pub readonly left_list: LeftList = LeftList.new(),
   // Every row and mask that has come in, and every speck that has gone out with a row.
   pub readonly pushed: ProofOnly<List<List<u8>>> = proof_only([]),
   pub readonly pushed_masks: ProofOnly<List<List<u8>>> = proof_only([]),
   pub readonly listed: ProofOnly<List<Speck>> = proof_only([]),
-  // Every patch that has been kept for painting.
-  pub readonly accepted: ProofOnly<List<Patch>> = proof_only([]),
+  // Every repair that has been kept for painting.
+  pub readonly accepted: ProofOnly<List<SpeckRepair>> = proof_only([]),
 }
-  claim every patch in @patches {
-    any each in @accepted { identical(each, patch) }
+  claim every repair in @repairs {
+    any each in @accepted { identical(each, repair) }
   }
-  // A blob has one patch at most, which is dropped as soon as its last row has gone out.
-  claim are_distinct(blobs_of(@patches))
-  claim every patch in @patches { patch.speck.bounds.bottom > @released }
+  // A blob has one repair at most, which is dropped as soon as its last row has gone out.
+  claim are_distinct(blobs_of(@repairs))
+  claim every repair in @repairs { repair.speck.bounds.bottom > @released }
   // The blobs that have to stay whole are marked in each of their rows that's held.
   claim @spared.size == @rows.size
   claim every marks in @spared { marks.size == 0 or marks.size == @photo.width }
-  claim every listing in @left_list.added { listing.blob.outline.rows.end <= @received() }
-  claim every listing in @left_list.added {
-    if has_to_stay_whole(listing, @protected_regions) {
-      is_marked(listing.blob.outline, @spared.items(), @released)
+  claim every placed in @left_list.added { placed.blob.outline.rows.end <= @received() }
+  claim every placed in @left_list.added {
+    if has_to_stay_whole(placed, @protected_regions) {
+      is_marked(placed.blob.outline, @spared.items(), @released)
     }
   }
   claim every speck in @listed {
-    any patch in @accepted { patch.speck == speck }
+    any repair in @accepted { repair.speck == speck }
   }
-  // Each patch's speck is listed once, when its first row goes out.
+  // Each repair's speck is listed once, when its first row goes out.
   claim every speck: Speck {
     times_found(@accepted, speck)
       == @listed.count(each => each == speck)
-        + if speck.bounds.top >= @released { times_found(@patches, speck) } else { 0 }
+        + if speck.bounds.top >= @released { times_found(@repairs, speck) } else { 0 }
   }
   claim @left_list.first_y == @released and @left_list.end_y() == @received()
-  claim every patch in @accepted { patch.is_filled_from(@photo, @pushed, @pushed_masks) }
+  claim every repair in @accepted { repair.is_filled_from(@photo, @pushed, @pushed_masks) }
   claim @pushed.size == @released + @rows.size
   claim @pushed.size <= @photo.height and every row in @rows { row.size == @photo.row_size() }
-  claim every patch in @patches { @photo.contains(patch.speck.bounds) }
+  claim every repair in @repairs { @photo.contains(repair.speck.bounds) }
   claim every index in 0..@rows.size { @rows[index] == @pushed[@released + index] }
   // The mask is held for just the same rows.
   claim @masks.size == @rows.size and @pushed_masks.size == @pushed.size
@@ -115,10 +121,10 @@ pub type Band {
   claim every index in 0..@masks.size {
     masks_the_same(@masks[index], @pushed_masks[@released + index])
   }
-  claim every patch in @patches {
-    patch.speck.bounds.top >= @released or @listed.has(patch.speck)
+  claim every repair in @repairs {
+    repair.speck.bounds.top >= @released or @listed.has(repair.speck)
   }
-  claim every patch in @accepted { patch.is_clear_of_subject(@protected_regions) }
+  claim every repair in @accepted { repair.is_clear_of_subject(@protected_regions) }
   claim @received() <= @nearby_end
   claim every region in @nearby_regions { @protected_regions.has(region) }
   claim every region in @protected_regions {
@@ -138,7 +144,7 @@ pub spec fn changes_only(row: CleanRow, original: [u8], pixel_size: Int, specks:
 }
 
 // Says that a row is the same as the one that came in wherever it's in one of these regions.
-pub spec fn spares(row: CleanRow, original: [u8], pixel_size: Int, regions: [Rect]) -> Bool {
+pub spec fn keeps_regions(row: CleanRow, original: [u8], pixel_size: Int, regions: [Rect]) -> Bool {
   row.pixels.size == original.size and every at in 0..original.size {
     row.pixels[at] == original[at]
       or every region in regions { not holds(region, at / pixel_size, row.y) }
@@ -153,11 +159,11 @@ pub spec fn keeps_masked(row: [u8], original: [u8], pixel_size: Int, mask: [u8])
 }
 
 // Says that a blob that was left may be part of the subject, and isn't large.
-pub spec fn has_to_stay_whole(listing: Listing, regions: [Rect]) -> Bool {
-  LeftBlob { bounds, reason, .. } = listing.entry
+pub spec fn has_to_stay_whole(placed: PlacedEntry, regions: [Rect]) -> Bool {
+  LeftBlob { bounds, reason, .. } = placed.entry
   reason == :protected
     or reason != :large
-      and (listing.blob.touches_mask or any region in regions { region.overlaps(bounds) })
+      and (placed.blob.touches_mask or any region in regions { region.overlaps(bounds) })
 }
 
 // Says that these rows, which begin with `first_y`, mask all of an outline that's in them.
@@ -170,9 +176,9 @@ spec fn is_marked(outline: Outline, rows: [List<u8>], first_y: Int) -> Bool {
 }
 
 // Says that a pixel is in the outline of a blob that has to stay whole.
-spec fn is_spared(x: Int, y: Int, listings: [Listing], regions: [Rect]) -> Bool {
-  any listing in listings {
-    has_to_stay_whole(listing, regions) and listing.blob.outline.holds(x, y, 0)
+spec fn is_in_whole_blob(x: Int, y: Int, placed_entries: [PlacedEntry], regions: [Rect]) -> Bool {
+  any placed in placed_entries {
+    has_to_stay_whole(placed, regions) and placed.blob.outline.holds(x, y, 0)
   }
 }
 
@@ -182,25 +188,30 @@ pub spec fn Band.keeps_whole(self, row: CleanRow) -> Bool {
     and row.pixels.size == @pushed[row.y].size
     and every at in 0..row.pixels.size {
       row.pixels[at] == @pushed[row.y][at]
-        or not is_spared(at / @photo.format.pixel_size, row.y, @left_list.added, @protected_regions)
+        or not is_in_whole_blob(
+          at / @photo.format.pixel_size,
+          row.y,
+          @left_list.added,
+          @protected_regions,
+        )
     }
 }
 
-// Says that alpha is as it came in, and that so is each colour unless a patch covers its pixel.
-// Then it may be anything within the range of that patch's water.
+// Says that alpha is as it came in, and that so is each colour unless a repair covers its pixel.
+// Then it may be anything within the range of that repair's water.
 pub spec fn shows_water(
   row: [u8],
   y: Int,
   original: [u8],
   format: Format,
-  patches: [Patch],
+  repairs: [SpeckRepair],
 ) -> Bool {
   every x: Int {
     every index in 0..4 {
       format.sample_at(row, x, index) == format.sample_at(original, x, index)
-        or index < format.colours and any patch in patches {
-          holds(patch.speck.bounds, x, y)
-            and is_within(patch.fill.water, index, format.sample_at(row, x, index))
+        or index < format.colours and any repair in repairs {
+          holds(repair.speck.bounds, x, y)
+            and is_within(repair.fill.water, index, format.sample_at(row, x, index))
         }
     }
   }
@@ -208,7 +219,7 @@ pub spec fn shows_water(
 
 // Returns how many of the blobs that it has been given, to fill or to leave, have this pixel.
 pub spec fn Band.times_given(self, pixel: Pixel) -> Int {
-  times_patched(@accepted, pixel) + @left_list.times_added(pixel)
+  times_repaired(@accepted, pixel) + @left_list.times_added(pixel)
 }
 
 pub fn Band.new(photo: Photo, protected_regions: [Rect]) -> Band {
@@ -271,23 +282,23 @@ pub fn Band.add_row(edit self, pixels: [u8], mask: [u8]) {
   @pushed_masks = proof_only(@pushed_masks + [mask])
 }
 
-// Lists a blob that isn't a speck. If it touches the subject, no patch may paint over it. That
+// Lists a blob that isn't a speck. If it touches the subject, no repair may paint over it. That
 // can't be done for a large one, whose first rows may have gone out before it's known.
-pub fn Band.leave(edit self, leftover: Leftover) {
-  proved require @released < leftover.blob.outline.rows.end <= @received()
-  proved require leftover.blob.outline.columns.end <= @photo.width
-  proved require leftover.reason == :large or leftover.blob.outline.rows.start >= @released
+pub fn Band.leave(edit self, rejection: Rejection) {
+  proved require @released < rejection.blob.outline.rows.end <= @received()
+  proved require rejection.blob.outline.columns.end <= @photo.width
+  proved require rejection.reason == :large or rejection.blob.outline.rows.start >= @released
   claim never panics
   claim identical(self, Band { ..old self, spared: @spared, left_list: @left_list })
   claim @left_list.listed == old @left_list.listed
-  claim identical(@left_list.added, old @left_list.added + [leftover.listing(@released)])
+  claim identical(@left_list.added, old @left_list.added + [rejection.placed_from(@released)])
 
-  Leftover { blob, reason } = leftover
+  Rejection { blob, reason } = rejection
   if reason == :protected or reason != :large and @touches_subject(blob, blob.bounds()) {
     mark(edit @spared, @released, @photo.width, blob.outline)
   }
 
-  @left_list.add(leftover)
+  @left_list.add(rejection)
 }
 
 // Masks an outline in some rows, which begin with `first_y`.
@@ -321,20 +332,20 @@ pub fn Band.touches_subject(self, blob: Blob, bounds: Rect) -> Bool {
   blob.touches_mask or @nearby_regions.any(region => region.overlaps(bounds))
 }
 
-// Keeps a patch for painting.
-pub fn Band.accept(edit self, take patch: Patch) {
-  require patch.speck.bounds.top >= @released
-  proved require @photo.contains(patch.speck.bounds)
-    and patch.is_filled_from(@photo, @pushed, @pushed_masks)
-  proved require patch.is_clear_of_subject(@protected_regions)
-  proved require is_none_of(patch.blob, blobs_of(@accepted))
+// Keeps a repair for painting.
+pub fn Band.accept(edit self, take repair: SpeckRepair) {
+  require repair.speck.bounds.top >= @released
+  proved require @photo.contains(repair.speck.bounds)
+    and repair.is_filled_from(@photo, @pushed, @pushed_masks)
+  proved require repair.is_clear_of_subject(@protected_regions)
+  proved require is_none_of(repair.blob, blobs_of(@accepted))
   claim never panics
-  claim identical(self, Band { ..old self, patches: @patches, accepted: @accepted })
-  claim identical(@accepted, old @accepted + [patch])
+  claim identical(self, Band { ..old self, repairs: @repairs, accepted: @accepted })
+  claim identical(@accepted, old @accepted + [repair])
 
-  prove is_none_of(patch.blob, blobs_of(@patches))
-  @accepted = proof_only(@accepted + [patch])
-  @patches.push(patch)
+  prove is_none_of(repair.blob, blobs_of(@repairs))
+  @accepted = proof_only(@accepted + [repair])
+  @repairs.push(repair)
 }
 
 // Gives up the oldest rows, until no more than `held_back` are left.
@@ -354,7 +365,7 @@ pub fn Band.release_all_but(edit self, held_back: Size) -> List<CleanRow> {
   }
 
   claim every row in result {
-    spares(row, @pushed[row.y], @photo.format.pixel_size, @protected_regions)
+    keeps_regions(row, @pushed[row.y], @photo.format.pixel_size, @protected_regions)
   }
 
   claim every row in result {
@@ -386,7 +397,7 @@ fn Band.release(edit self) -> CleanRow {
   claim @left_list.listed == old @left_list.listed + [result.left_blobs]
   claim identical(@left_list.added, old @left_list.added)
   claim changes_only(result, @pushed[result.y], @photo.format.pixel_size, @listed)
-  claim spares(result, @pushed[result.y], @photo.format.pixel_size, @protected_regions)
+  claim keeps_regions(result, @pushed[result.y], @photo.format.pixel_size, @protected_regions)
   claim keeps_masked(
     result.pixels,
     @pushed[result.y],
@@ -402,70 +413,70 @@ fn Band.release(edit self) -> CleanRow {
   mask = @masks.pop_front() else panic("each row has a mask")
   spared = @spared.pop_front() else panic("each row has a second mask")
   var pixels = original
-  paint(edit pixels, y, @photo.format, @patches)
-  restore_masked(edit pixels, original, y, @photo.format, @patches, mask)
-  restore_masked(edit pixels, original, y, @photo.format, @patches, spared)
+  paint(edit pixels, y, @photo.format, @repairs)
+  restore_masked(edit pixels, original, y, @photo.format, @repairs, mask)
+  restore_masked(edit pixels, original, y, @photo.format, @repairs, spared)
   specks =
-    @patches.filter_map(patch => if patch.speck.bounds.top == y { patch.speck } else { none })
+    @repairs.filter_map(repair => if repair.speck.bounds.top == y { repair.speck } else { none })
 
-  proof specks_move_out(@patches, y)
-  proof stay_distinct(@patches, y)
+  proof specks_move_out(@repairs, y)
+  proof stay_distinct(@repairs, y)
   @released += 1
   @listed = proof_only(@listed + specks)
-  @patches.retain(patch => patch.speck.bounds.bottom > y + 1)
+  @repairs.retain(repair => repair.speck.bounds.bottom > y + 1)
   CleanRow { y, pixels, specks, left_blobs: @left_list.release() }
 }
 
-// A speck is in the list of the row where it begins, and its patch is kept until then.
-proof fn specks_move_out(patches: [Patch], y: Int) {
+// A speck is in the list of the row where it begins, and its repair is kept until then.
+proof fn specks_move_out(repairs: [SpeckRepair], y: Int) {
   claim every speck: Speck {
-    patches
-        .filter_map(patch => if patch.speck.bounds.top == y { patch.speck } else { none })
+    repairs
+        .filter_map(repair => if repair.speck.bounds.top == y { repair.speck } else { none })
         .count(each => each == speck)
-      == if speck.bounds.top == y { times_found(patches, speck) } else { 0 }
+      == if speck.bounds.top == y { times_found(repairs, speck) } else { 0 }
   }
 
   claim every speck: Speck {
     speck.bounds.top <= y
-      or times_found(patches.filter(patch => patch.speck.bounds.bottom > y + 1), speck)
-        == times_found(patches, speck)
+      or times_found(repairs.filter(repair => repair.speck.bounds.bottom > y + 1), speck)
+        == times_found(repairs, speck)
   }
 
-  if patches.size > 0 { specks_move_out(patches[..patches.size - 1], y) }
+  if repairs.size > 0 { specks_move_out(repairs[..repairs.size - 1], y) }
 }
 
-proof fn stay_distinct(patches: [Patch], y: Int) {
-  require are_distinct(blobs_of(patches))
-  claim are_distinct(blobs_of(patches.filter(patch => patch.speck.bounds.bottom > y + 1)))
+proof fn stay_distinct(repairs: [SpeckRepair], y: Int) {
+  require are_distinct(blobs_of(repairs))
+  claim are_distinct(blobs_of(repairs.filter(repair => repair.speck.bounds.bottom > y + 1)))
 }
 
-fn paint(edit pixels: [u8], y: Int, format: Format, patches: [Patch]) {
+fn paint(edit pixels: [u8], y: Int, format: Format, repairs: [SpeckRepair]) {
   proved require 0 <= y < longest_side
-  proved require every patch in patches {
-    patch.fill.format == format
-      and 0 <= patch.speck.bounds.left
-      and patch.speck.bounds.right <= longest_side
-      and patch.speck.bounds.right * format.pixel_size <= pixels.size
+  proved require every repair in repairs {
+    repair.fill.format == format
+      and 0 <= repair.speck.bounds.left
+      and repair.speck.bounds.right <= longest_side
+      and repair.speck.bounds.right * format.pixel_size <= pixels.size
   }
 
   claim never panics
   claim every at in 0..pixels.size {
     pixels[at] == (old pixels)[at]
-      or any patch in patches { holds(patch.speck.bounds, at / format.pixel_size, y) }
+      or any repair in repairs { holds(repair.speck.bounds, at / format.pixel_size, y) }
   }
 
-  claim shows_water(pixels, y, old pixels, format, patches)
+  claim shows_water(pixels, y, old pixels, format, repairs)
 
   pixel_size = format.pixel_size
-  for patch in patches {
-    invariant shows_water(pixels, y, old pixels, format, patches)
+  for repair in repairs {
+    invariant shows_water(pixels, y, old pixels, format, repairs)
 
-    bounds = patch.speck.bounds
+    bounds = repair.speck.bounds
     if not bounds.top <= y < bounds.bottom { continue }
 
     // The fill is only lent the pixels in its bounds, so it can't change any others.
     spec before = pixels
-    patch.fill.paint(
+    repair.fill.paint(
       edit pixels[bounds.left * pixel_size..bounds.right * pixel_size],
       bounds.left,
       y,
@@ -482,21 +493,21 @@ fn paint(edit pixels: [u8], y: Int, format: Format, patches: [Patch]) {
   }
 }
 
-// Puts back the masked pixels. It only looks where a patch may have painted, so a ragged mask costs
-// little more than a plain one.
+// Puts back the masked pixels. It only looks where a repair may have painted, so a ragged mask
+// costs little more than a plain one.
 fn restore_masked(
   edit pixels: [u8],
   original: [u8],
   y: Int,
   format: Format,
-  patches: [Patch],
+  repairs: [SpeckRepair],
   mask: [u8],
 ) {
   proved require pixels.size == original.size
   proved require mask.size == 0 or mask.size * format.pixel_size == pixels.size
   proved require every at in 0..pixels.size {
     pixels[at] == original[at]
-      or any patch in patches { holds(patch.speck.bounds, at / format.pixel_size, y) }
+      or any repair in repairs { holds(repair.speck.bounds, at / format.pixel_size, y) }
   }
 
   claim never panics
@@ -505,14 +516,14 @@ fn restore_masked(
 
   if mask.is_empty() { return }
 
-  for done, patch in patches {
+  for done, repair in repairs {
     invariant every at in 0..pixels.size {
       pixels[at] == original[at]
         or not covers(mask, at / format.pixel_size)
-        or any next in patches[done..] { holds(next.speck.bounds, at / format.pixel_size, y) }
+        or any next in repairs[done..] { holds(next.speck.bounds, at / format.pixel_size, y) }
     }
 
-    bounds = patch.speck.bounds
+    bounds = repair.speck.bounds
     if not bounds.top <= y < bounds.bottom { continue }
 
     for x in bounds.left..bounds.right {

@@ -1,22 +1,23 @@
 // Takes each row through the stages that find specks, and knows how far they lag behind it.
 
-import ./band { Band, Patch, blobs_of, times_patched }
+import ./band { Band, SpeckRepair, blobs_of, times_repaired }
 import ./blobs { Blob, Pixel, are_distinct, blobs_fit, is_none_of, times_in }
 import ./fill { Fill }
 import ./highlights { Highlighter }
 import ./joiner { Joiner, is_bright }
 import ./judge { Speck, describes, is_dot }
-import ./left_list { Leftover, times_left }
+import ./left_list { Rejection, times_rejected }
 import ./photo { Photo }
 import ./settings { Settings }
 import ./squares { Radius }
 import ./water { DotMap, ring_width }
 
-pub data Findings { patches: List<Patch>, leftovers: List<Leftover> }
+// What the judge made of some blobs. Each is either repaired as a speck, or rejected.
+pub data Verdicts { repairs: List<SpeckRepair>, rejections: List<Rejection> }
 
 // Returns how many of its blobs have this pixel.
-pub spec fn Findings.times_in(self, pixel: Pixel) -> Int {
-  times_patched(@patches, pixel) + times_left(@leftovers, pixel)
+pub spec fn Verdicts.times_in(self, pixel: Pixel) -> Int {
+  times_repaired(@repairs, pixel) + times_rejected(@rejections, pixel)
 }
 
 pub type Finder {
@@ -141,40 +142,40 @@ pub fn Finder.delay(self) -> Size {
     + ring_reach(@settings)
 }
 
-// Says that a patch is a speck's, that it's filled from its ring, that all its rows are held, and
+// Says that a repair is a speck's, that it's filled from its ring, that all its rows are held, and
 // that it's clear of the subject.
-pub spec fn Finder.can_fill(self, patch: Patch, band: Band) -> Bool {
-  @has_found(patch.speck, patch.blob)
-    and patch.is_filled_from(@photo, band.pushed, band.pushed_masks)
-    and patch.speck.bounds.top >= band.released
-    and patch.speck.bounds.bottom <= band.received()
-    and @photo.contains(patch.speck.bounds)
-    and patch.is_clear_of_subject(band.protected_regions)
+pub spec fn Finder.can_fill(self, repair: SpeckRepair, band: Band) -> Bool {
+  @has_found(repair.speck, repair.blob)
+    and repair.is_filled_from(@photo, band.pushed, band.pushed_masks)
+    and repair.speck.bounds.top >= band.released
+    and repair.speck.bounds.bottom <= band.received()
+    and @photo.contains(repair.speck.bounds)
+    and repair.is_clear_of_subject(band.protected_regions)
 }
 
 // Says that a blob has to be listed, that the first of its rows that's held will do for that, and
 // that it's only called large if it is.
-pub spec fn Finder.can_leave(self, leftover: Leftover, band: Band) -> Bool {
-  Leftover { blob, reason } = leftover
+pub spec fn Finder.can_leave(self, rejection: Rejection, band: Band) -> Bool {
+  Rejection { blob, reason } = rejection
   @is_worth_listing(blob)
     and band.released < blob.outline.rows.end <= band.received()
     and @may_list_at(blob, max(blob.outline.rows.start, band.released))
     and (reason == :large) != blob.fits_in(@settings.max_size)
 }
 
-// Looks at the row that the band has just been given, and returns a patch for each new speck, and
+// Looks at the row that the band has just been given, and returns a repair for each new speck, and
 // each blob that's newly found not to be one. Blobs under `min_area` are dropped, as grain.
-pub fn Finder.push(edit self, band: Band) -> Findings {
+pub fn Finder.push(edit self, band: Band) -> Verdicts {
   proved require band.photo == @photo and band.received() == @received() + 1 <= @photo.height
   proved require @is_up_to_date(band.released) and band.released == max(@received() - @delay(), 0)
   claim never panics
   claim @received() == old @received() + 1 and @is_up_to_date(band.released)
   claim @photo == old @photo and @settings == old @settings
-  claim every patch in result.patches { @can_fill(patch, band) }
-  claim are_distinct(blobs_of(result.patches))
+  claim every repair in result.repairs { @can_fill(repair, band) }
+  claim are_distinct(blobs_of(result.repairs))
   claim every blob: Blob {
     if (old self).is_past(blob) {
-      @is_past(blob) and is_none_of(blob, blobs_of(result.patches))
+      @is_past(blob) and is_none_of(blob, blobs_of(result.repairs))
     }
   }
 
@@ -182,7 +183,7 @@ pub fn Finder.push(edit self, band: Band) -> Findings {
     if (old self).is_worth_listing(blob) { @is_worth_listing(blob) }
   }
 
-  claim every leftover in result.leftovers { @can_leave(leftover, band) }
+  claim every rejection in result.rejections { @can_leave(rejection, band) }
   claim every pixel: Pixel {
     @times_passed_on(pixel) == (old self).times_passed_on(pixel) + result.times_in(pixel)
   }
@@ -196,8 +197,8 @@ pub fn Finder.push(edit self, band: Band) -> Findings {
   @dot_map.follow(band)
   blobs = @join_row(band)
   misshapen = @judge_shapes(blobs, band)
-  Findings { patches, leftovers } = @judge_rings(band)
-  Findings { patches, leftovers: misshapen + leftovers }
+  Verdicts { repairs, rejections } = @judge_rings(band)
+  Verdicts { repairs, rejections: misshapen + rejections }
 }
 
 // Says that it has looked at all of the band's rows, and that each waiting dot's ring is still
@@ -213,7 +214,7 @@ spec fn Finder.is_level_with(self, band: Band) -> Bool {
 }
 
 // Takes the newly finished blobs. Keeps the dots, drops the grain, and returns the rest.
-fn Finder.judge_shapes(edit self, blobs: [Blob], band: Band) -> List<Leftover> {
+fn Finder.judge_shapes(edit self, blobs: [Blob], band: Band) -> List<Rejection> {
   proved require @is_level_with(band) and are_in_order(blobs) and are_distinct(blobs)
   proved require every blob in blobs {
     @joiner.has_finished(blob)
@@ -229,13 +230,13 @@ fn Finder.judge_shapes(edit self, blobs: [Blob], band: Band) -> List<Leftover> {
     if (old self).is_past(past) and is_none_of(past, blobs) { @is_past(past) }
   }
 
-  claim every leftover in result { @can_leave(leftover, band) }
+  claim every rejection in result { @can_leave(rejection, band) }
   claim every pixel: Pixel {
     @times_passed_on(pixel) + times_in(blobs, pixel)
-      == (old self).times_passed_on(pixel) + times_left(result, pixel)
+      == (old self).times_passed_on(pixel) + times_rejected(result, pixel)
   }
 
-  var leftovers = List<Leftover>()
+  var rejections = List<Rejection>()
   for done, blob in blobs {
     invariant @is_level_with(band)
     invariant are_distinct(@dots.items())
@@ -248,58 +249,58 @@ fn Finder.judge_shapes(edit self, blobs: [Blob], band: Band) -> List<Leftover> {
       every next in blobs[done..] { dot.outline.rows.end <= next.outline.rows.end }
     }
 
-    invariant every leftover in leftovers { @can_leave(leftover, band) }
+    invariant every rejection in rejections { @can_leave(rejection, band) }
     invariant every pixel: Pixel {
       @times_passed_on(pixel) + times_in(blobs[..done], pixel)
-        == (old self).times_passed_on(pixel) + times_left(leftovers, pixel)
+        == (old self).times_passed_on(pixel) + times_rejected(rejections, pixel)
     }
 
     if blob.area < @settings.min_area {
       @grain = proof_only(@grain + [blob])
     } else if judge.fault_in_shape(blob, @settings) is some(reason) {
-      leftovers.push(Leftover { blob, reason })
+      rejections.push(Rejection { blob, reason })
     } else {
       @dot_map.mark(judge.footprint(blob))
       @dots.push_back(blob)
     }
   }
 
-  leftovers
+  rejections
 }
 
 // Judges each dot whose neighbours are now known.
-fn Finder.judge_rings(edit self, band: Band) -> Findings {
+fn Finder.judge_rings(edit self, band: Band) -> Verdicts {
   proved require @is_level_with(band)
   claim never panics
   claim identical(self, Finder { ..old self, dots: @dots }) and @is_up_to_date(band.released)
-  claim every patch in result.patches { @can_fill(patch, band) }
-  claim are_distinct(blobs_of(result.patches))
+  claim every repair in result.repairs { @can_fill(repair, band) }
+  claim are_distinct(blobs_of(result.repairs))
   claim every past: Blob {
     if (old self).is_past(past) {
-      @is_past(past) and is_none_of(past, blobs_of(result.patches))
+      @is_past(past) and is_none_of(past, blobs_of(result.repairs))
     }
   }
 
-  claim every leftover in result.leftovers { @can_leave(leftover, band) }
+  claim every rejection in result.rejections { @can_leave(rejection, band) }
   claim every pixel: Pixel {
     @times_passed_on(pixel) == (old self).times_passed_on(pixel) + result.times_in(pixel)
   }
 
-  var patches = List<Patch>(), leftovers = List<Leftover>()
+  var repairs = List<SpeckRepair>(), rejections = List<Rejection>()
   while @next_ready_dot() is some(dot) {
     invariant @is_level_with(band)
-    invariant every patch in patches { @can_fill(patch, band) }
-    invariant are_distinct(blobs_of(patches))
+    invariant every repair in repairs { @can_fill(repair, band) }
+    invariant are_distinct(blobs_of(repairs))
     invariant every past: Blob {
-      if (old self).is_past(past) { @is_past(past) and is_none_of(past, blobs_of(patches)) }
+      if (old self).is_past(past) { @is_past(past) and is_none_of(past, blobs_of(repairs)) }
     }
 
-    invariant every leftover in leftovers { @can_leave(leftover, band) }
+    invariant every rejection in rejections { @can_leave(rejection, band) }
     invariant every pixel: Pixel {
       @times_passed_on(pixel)
         == (old self).times_passed_on(pixel)
-          + times_patched(patches, pixel)
-          + times_left(leftovers, pixel)
+          + times_repaired(repairs, pixel)
+          + times_rejected(rejections, pixel)
     }
 
     decreases @dots.size
@@ -307,24 +308,28 @@ fn Finder.judge_rings(edit self, band: Band) -> Findings {
     prove @joiner.has_finished(dot) and is_dot(dot, @settings)
 
     // Each dot is judged once. The proof is much quicker with this said.
-    prove every done in patches { done.blob.first_pixel() != dot.first_pixel() }
+    prove every done in repairs { done.blob.first_pixel() != dot.first_pixel() }
 
     footprint = judge.footprint(dot)
     ring = @dot_map.ring_around(footprint, band)
     if judge.fault_in_surroundings(dot, ring, band, @settings) is some(reason) {
-      leftovers.push(Leftover { blob: dot, reason })
+      rejections.push(Rejection { blob: dot, reason })
     } else {
       speck = judge.describe(dot, @photo)
-      patch = Patch { speck, fill: Fill.new(footprint, ring.samples, @photo.format), blob: dot }
+      repair = SpeckRepair {
+        speck,
+        fill: Fill.new(footprint, ring.samples, @photo.format),
+        blob: dot,
+      }
 
       // These two keep the loop's proof short.
-      prove patch.is_filled_from(@photo, band.pushed, band.pushed_masks)
-      prove @has_found(patch.speck, patch.blob)
-      patches.push(patch)
+      prove repair.is_filled_from(@photo, band.pushed, band.pushed_masks)
+      prove @has_found(repair.speck, repair.blob)
+      repairs.push(repair)
     }
   }
 
-  Findings { patches, leftovers }
+  Verdicts { repairs, rejections }
 }
 
 // Takes the band's last row, and returns the blobs that are newly finished.
