@@ -1,15 +1,14 @@
 // Finds and fills the bright specks in an underwater photograph, one row at a time.
 
 import ./src/arguments  // This is for its exports.
-import ./src/band {
-  Band, CleanRow, blobs_of, changes_only, keeps_masked, shows_water, keeps_regions, times_found,
-  times_repaired,
-}
+import ./src/band { Band, CleanRow }
 import ./src/blobs { Pixel, blobs_fit, is_none_of }
 import ./src/finder { Finder, Verdicts }
 import ./src/judge { Speck }
 import ./src/left_list { entries_fit, times_rejected }
 import ./src/photo { Photo, Rect }
+import ./src/promises { changes_only, keeps_masked, keeps_regions, shows_water }
+import ./src/repairs { blobs_of, times_found, times_repaired }
 import ./src/settings { Settings }
 
 // Why a row was refused. A refused row changes nothing.

@@ -5,13 +5,18 @@
 // rest of the library finds or paints.
 
 import ./blobs { Blob, Pixel, are_distinct, is_none_of }
-import ./fill { Fill, is_within }
 import ./judge { LeftBlob, Speck }
-import ./left_list { LeftList, Rejection, PlacedEntry }
+import ./left_list { LeftList, Rejection }
 import ./mask { cover, covers, is_masked, masks_any, masks_the_same, overlay }
 import ./outline { Outline, Span }
 import ./photo { Format, Photo, Rect, longest_side }
-import ./water { Sample }
+import ./promises {
+  changes_only, has_to_stay_whole, holds, keeps_masked, keeps_regions, keeps_whole_blobs,
+  shows_water,
+}
+import ./repairs {
+  SpeckRepair, blobs_of, specks_move_out, stay_distinct, times_found, times_repaired,
+}
 
 pub data CleanRow {
   // The top row of the photograph has y = 0.
@@ -22,44 +27,6 @@ pub data CleanRow {
   // The blobs that were left, whose bounds begin in this row. One that's so tall that its first row
   // came out before it ended comes with a later row of its bounds.
   left_blobs: List<LeftBlob>,
-}
-
-// A blob that's judged to be a speck, with its entry for the caller and the fill that covers it.
-pub data SpeckRepair { speck: Speck, fill: Fill, blob: Blob }
-
-// Says that its water is some of the original pixels of the ring around its blob. None is the
-// blob's own, none is masked, and none is more than 3 pixels outside the listed bounds.
-pub spec fn SpeckRepair.is_filled_from(
-  self,
-  photo: Photo,
-  rows: [List<u8>],
-  masks: [List<u8>],
-) -> Bool {
-  @fill.format == photo.format
-    and (every pixel in @blob.pixels { @fill.footprint.holds(pixel.x, pixel.y, 0) })
-    and (every sample in @fill.water { sample.is_of_ring(@fill.footprint, photo, rows) })
-    and (every sample in @fill.water { sample.is_unmasked(masks) })
-    and every sample in @fill.water { is_beside(@speck.bounds, sample) }
-}
-
-spec fn is_beside(bounds: Rect, sample: Sample) -> Bool {
-  bounds.left - 3 <= sample.x < bounds.right + 3 and bounds.top - 3 <= sample.y < bounds.bottom + 3
-}
-
-// Says that its blob isn't next to the mask, and that its bounds reach none of these regions.
-pub spec fn SpeckRepair.is_clear_of_subject(self, regions: [Rect]) -> Bool {
-  not @blob.touches_mask and every region in regions { not region.overlaps(@speck.bounds) }
-}
-
-pub spec fn blobs_of(repairs: [SpeckRepair]) -> [Blob] { repairs.map(repair => repair.blob) }
-
-// Returns how many of the repairs' blobs have this pixel.
-pub spec fn times_repaired(repairs: [SpeckRepair], pixel: Pixel) -> Int {
-  repairs.count(repair => repair.blob.pixels.has(pixel))
-}
-
-pub spec fn times_found(repairs: [SpeckRepair], speck: Speck) -> Int {
-  repairs.count(repair => repair.speck == speck)
 }
 
 pub type Band {
@@ -131,41 +98,6 @@ pub type Band {
     if max(region.top, @released) < min(region.bottom, @nearby_end) { @nearby_regions.has(region) }
   }
 
-spec fn holds(rect: Rect, x: Int, y: Int) -> Bool {
-  rect.left <= x < rect.right and rect.top <= y < rect.bottom
-}
-
-// Says that a row differs from the one that came in only inside these specks.
-pub spec fn changes_only(row: CleanRow, original: [u8], pixel_size: Int, specks: [Speck]) -> Bool {
-  row.pixels.size == original.size and every at in 0..original.size {
-    row.pixels[at] == original[at]
-      or any speck in specks { holds(speck.bounds, at / pixel_size, row.y) }
-  }
-}
-
-// Says that a row is the same as the one that came in wherever it's in one of these regions.
-pub spec fn keeps_regions(row: CleanRow, original: [u8], pixel_size: Int, regions: [Rect]) -> Bool {
-  row.pixels.size == original.size and every at in 0..original.size {
-    row.pixels[at] == original[at]
-      or every region in regions { not holds(region, at / pixel_size, row.y) }
-  }
-}
-
-// Says that a row is the same as the one that came in wherever its mask isn't 0.
-pub spec fn keeps_masked(row: [u8], original: [u8], pixel_size: Int, mask: [u8]) -> Bool {
-  row.size == original.size and every at in 0..original.size {
-    row[at] == original[at] or not covers(mask, at / pixel_size)
-  }
-}
-
-// Says that a blob that was left may be part of the subject, and isn't large.
-pub spec fn has_to_stay_whole(placed: PlacedEntry, regions: [Rect]) -> Bool {
-  LeftBlob { bounds, reason, .. } = placed.entry
-  reason == :protected
-    or reason != :large
-      and (placed.blob.touches_mask or any region in regions { region.overlaps(bounds) })
-}
-
 // Says that these rows, which begin with `first_y`, mask all of an outline that's in them.
 spec fn is_marked(outline: Outline, rows: [List<u8>], first_y: Int) -> Bool {
   every index, marks in rows {
@@ -175,46 +107,16 @@ spec fn is_marked(outline: Outline, rows: [List<u8>], first_y: Int) -> Bool {
   }
 }
 
-// Says that a pixel is in the outline of a blob that has to stay whole.
-spec fn is_in_whole_blob(x: Int, y: Int, placed_entries: [PlacedEntry], regions: [Rect]) -> Bool {
-  any placed in placed_entries {
-    has_to_stay_whole(placed, regions) and placed.blob.outline.holds(x, y, 0)
-  }
-}
-
-// Says that a row is the same as the one that came in wherever a blob has to stay whole.
+// Says that a row is one that came in, and keeps whole each blob so far that has to stay so.
 pub spec fn Band.keeps_whole(self, row: CleanRow) -> Bool {
   0 <= row.y < @pushed.size
-    and row.pixels.size == @pushed[row.y].size
-    and every at in 0..row.pixels.size {
-      row.pixels[at] == @pushed[row.y][at]
-        or not is_in_whole_blob(
-          at / @photo.format.pixel_size,
-          row.y,
-          @left_list.added,
-          @protected_regions,
-        )
-    }
-}
-
-// Says that alpha is as it came in, and that so is each colour unless a repair covers its pixel.
-// Then it may be anything within the range of that repair's water.
-pub spec fn shows_water(
-  row: [u8],
-  y: Int,
-  original: [u8],
-  format: Format,
-  repairs: [SpeckRepair],
-) -> Bool {
-  every x: Int {
-    every index in 0..4 {
-      format.sample_at(row, x, index) == format.sample_at(original, x, index)
-        or index < format.colours and any repair in repairs {
-          holds(repair.speck.bounds, x, y)
-            and is_within(repair.fill.water, index, format.sample_at(row, x, index))
-        }
-    }
-  }
+    and keeps_whole_blobs(
+      row,
+      @pushed[row.y],
+      @photo.format.pixel_size,
+      @left_list.added,
+      @protected_regions,
+    )
 }
 
 // Returns how many of the blobs that it has been given, to fill or to leave, have this pixel.
@@ -425,29 +327,6 @@ fn Band.release(edit self) -> CleanRow {
   @listed = proof_only(@listed + specks)
   @repairs.retain(repair => repair.speck.bounds.bottom > y + 1)
   CleanRow { y, pixels, specks, left_blobs: @left_list.release() }
-}
-
-// A speck is in the list of the row where it begins, and its repair is kept until then.
-proof fn specks_move_out(repairs: [SpeckRepair], y: Int) {
-  claim every speck: Speck {
-    repairs
-        .filter_map(repair => if repair.speck.bounds.top == y { repair.speck } else { none })
-        .count(each => each == speck)
-      == if speck.bounds.top == y { times_found(repairs, speck) } else { 0 }
-  }
-
-  claim every speck: Speck {
-    speck.bounds.top <= y
-      or times_found(repairs.filter(repair => repair.speck.bounds.bottom > y + 1), speck)
-        == times_found(repairs, speck)
-  }
-
-  if repairs.size > 0 { specks_move_out(repairs[..repairs.size - 1], y) }
-}
-
-proof fn stay_distinct(repairs: [SpeckRepair], y: Int) {
-  require are_distinct(blobs_of(repairs))
-  claim are_distinct(blobs_of(repairs.filter(repair => repair.speck.bounds.bottom > y + 1)))
 }
 
 fn paint(edit pixels: [u8], y: Int, format: Format, repairs: [SpeckRepair]) {

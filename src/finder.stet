@@ -1,6 +1,6 @@
 // Takes each row through the stages that find specks, and knows how far they lag behind it.
 
-import ./band { Band, SpeckRepair, blobs_of, times_repaired }
+import ./band { Band }
 import ./blobs { Blob, Pixel, are_distinct, blobs_fit, is_none_of, times_in }
 import ./fill { Fill }
 import ./highlights { Highlighter }
@@ -8,6 +8,7 @@ import ./joiner { Joiner, is_bright }
 import ./judge { Speck, describes, is_dot }
 import ./left_list { Rejection, times_rejected }
 import ./photo { Photo }
+import ./repairs { SpeckRepair, blobs_of, times_repaired }
 import ./settings { Settings }
 import ./squares { Radius }
 import ./water { DotMap, ring_width }
