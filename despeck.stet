@@ -38,7 +38,7 @@ pub type Remover { finder: Finder, band: Band }
   claim @band.left_list.is_on_time_from(@band.released)
   claim every pixel: Pixel { @band.times_given(pixel) == @finder.times_passed_on(pixel) }
   claim every method {
-    @band.photo == old @band.photo and @band.protected_regions == old @band.protected_regions
+    @band.photo == old @band.photo and @band.regions.all == old @band.regions.all
   }
   claim every method {
     @finder.settings == old @finder.settings and @delay() == old @delay()
@@ -48,7 +48,7 @@ pub type Remover { finder: Finder, band: Band }
 // photograph.
 export fn Remover.new(photo: Photo, settings: Settings, protected_regions: [Rect]) -> Remover {
   claim never panics
-  claim result.band.photo == photo and result.band.protected_regions == protected_regions
+  claim result.band.photo == photo and result.band.regions.all == protected_regions
   claim result.finder.settings == settings
   claim result.band.released == 0 and result.band.pushed.size == 0 and result.band.listed.size == 0
 
@@ -136,7 +136,7 @@ export fn Remover.push(edit self, pixels: [u8], mask: [u8]? = none) -> List<Clea
   // **Protected regions are never touched.**
   claim if succeeds {
     every row in result {
-      keeps_regions(row, @band.pushed[row.y], pixel_size, @band.protected_regions)
+      keeps_regions(row, @band.pushed[row.y], pixel_size, @band.regions.all)
     }
   }
 

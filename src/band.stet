@@ -4,7 +4,7 @@
 // No other module can write to a row, so the promises about pixels are proved here, whatever the
 // rest of the library finds or paints.
 
-import ./blobs { Blob, Pixel, are_distinct, is_none_of }
+import ./blobs { Pixel, are_distinct, is_none_of }
 import ./judge { LeftBlob, Speck }
 import ./left_list { LeftList, Rejection }
 import ./mask { cover, covers, is_masked, masks_any, masks_the_same, overlay }
@@ -14,6 +14,7 @@ import ./promises {
   changes_only, has_to_stay_whole, holds, keeps_masked, keeps_regions, keeps_whole_blobs,
   shows_water,
 }
+import ./regions { Regions }
 import ./repairs {
   SpeckRepair, blobs_of, specks_move_out, stay_distinct, times_found, times_repaired,
 }
@@ -31,10 +32,7 @@ pub data CleanRow {
 
 pub type Band {
   pub readonly photo: Photo,
-  pub readonly protected_regions: List<Rect>,
-  // Those that may reach the rows from the oldest that's held down to `nearby_end`.
-  nearby_regions: List<Rect> = [],
-  nearby_end: Int = 0,
+  pub readonly regions: Regions,
   // The number of rows that have gone out, which is also the y of the oldest one that's held.
   pub readonly released: Size = 0,
   rows: Deque<List<u8>> = Deque(),
@@ -63,7 +61,7 @@ pub type Band {
   claim every marks in @spared { marks.size == 0 or marks.size == @photo.width }
   claim every placed in @left_list.added { placed.blob.outline.rows.end <= @received() }
   claim every placed in @left_list.added {
-    if has_to_stay_whole(placed, @protected_regions) {
+    if has_to_stay_whole(placed, @regions.all) {
       is_marked(placed.blob.outline, @spared.items(), @released)
     }
   }
@@ -91,12 +89,8 @@ pub type Band {
   claim every repair in @repairs {
     repair.speck.bounds.top >= @released or @listed.has(repair.speck)
   }
-  claim every repair in @accepted { repair.is_clear_of_subject(@protected_regions) }
-  claim @received() <= @nearby_end
-  claim every region in @nearby_regions { @protected_regions.has(region) }
-  claim every region in @protected_regions {
-    if max(region.top, @released) < min(region.bottom, @nearby_end) { @nearby_regions.has(region) }
-  }
+  claim every repair in @accepted { repair.is_clear_of_subject(@regions.all) }
+  claim @regions.is_sifted_for(@released, @received())
 
 // Says that these rows, which begin with `first_y`, mask all of an outline that's in them.
 spec fn is_marked(outline: Outline, rows: [List<u8>], first_y: Int) -> Bool {
@@ -115,7 +109,7 @@ pub spec fn Band.keeps_whole(self, row: CleanRow) -> Bool {
       @pushed[row.y],
       @photo.format.pixel_size,
       @left_list.added,
-      @protected_regions,
+      @regions.all,
     )
 }
 
@@ -125,7 +119,7 @@ pub spec fn Band.times_given(self, pixel: Pixel) -> Int {
 }
 
 pub fn Band.new(photo: Photo, protected_regions: [Rect]) -> Band {
-  Band { photo, protected_regions }
+  Band { photo, regions: Regions.new(protected_regions) }
 }
 
 // Returns the number of rows that have come in.
@@ -169,13 +163,7 @@ pub fn Band.add_row(edit self, pixels: [u8], mask: [u8]) {
   proved require @received() < @photo.height and pixels.size == @photo.row_size()
   proved require mask.size == 0 or mask.size == @photo.width
 
-  // Every blob is compared with the nearby regions, so a long list is sifted every so many rows.
-  if @received() == @nearby_end {
-    @nearby_end += 128
-    @nearby_regions =
-      @protected_regions.filter(region => region.bottom > @released and region.top < @nearby_end)
-  }
-
+  @regions.follow(@released, @received() + 1)
   @rows.push_back(copy pixels)
   @masks.push_back(if masks_any(mask) { copy mask } else { [] })
   @spared.push_back([])
@@ -184,8 +172,7 @@ pub fn Band.add_row(edit self, pixels: [u8], mask: [u8]) {
   @pushed_masks = proof_only(@pushed_masks + [mask])
 }
 
-// Lists a blob that isn't a speck. If it touches the subject, no repair may paint over it. That
-// can't be done for a large one, whose first rows may have gone out before it's known.
+// Lists a blob that isn't a speck. If it stays whole, no repair may paint over it.
 pub fn Band.leave(edit self, rejection: Rejection) {
   proved require @released < rejection.blob.outline.rows.end <= @received()
   proved require rejection.blob.outline.columns.end <= @photo.width
@@ -196,7 +183,7 @@ pub fn Band.leave(edit self, rejection: Rejection) {
   claim identical(@left_list.added, old @left_list.added + [rejection.placed_from(@released)])
 
   Rejection { blob, reason } = rejection
-  if reason == :protected or reason != :large and @touches_subject(blob, blob.bounds()) {
+  if judge.stays_whole(blob, reason, @regions) {
     mark(edit @spared, @released, @photo.width, blob.outline)
   }
 
@@ -224,22 +211,12 @@ fn mark(edit rows: Deque<List<u8>>, first_y: Size, width: Size, outline: Outline
   }
 }
 
-// Returns whether a blob may be part of the subject, such as the tip of a fin. That's so if it's
-// next to the mask, or if these bounds of it reach a protected region.
-pub fn Band.touches_subject(self, blob: Blob, bounds: Rect) -> Bool {
-  proved require @released <= bounds.top and bounds.bottom <= @received()
-  claim result
-    == (blob.touches_mask or any region in @protected_regions { region.overlaps(bounds) })
-
-  blob.touches_mask or @nearby_regions.any(region => region.overlaps(bounds))
-}
-
 // Keeps a repair for painting.
 pub fn Band.accept(edit self, take repair: SpeckRepair) {
   require repair.speck.bounds.top >= @released
   proved require @photo.contains(repair.speck.bounds)
     and repair.is_filled_from(@photo, @pushed, @pushed_masks)
-  proved require repair.is_clear_of_subject(@protected_regions)
+  proved require repair.is_clear_of_subject(@regions.all)
   proved require is_none_of(repair.blob, blobs_of(@accepted))
   claim never panics
   claim identical(self, Band { ..old self, repairs: @repairs, accepted: @accepted })
@@ -256,7 +233,7 @@ pub fn Band.release_all_but(edit self, held_back: Size) -> List<CleanRow> {
   claim @pushed == old @pushed
     and @pushed_masks == old @pushed_masks
     and @photo == old @photo
-    and @protected_regions == old @protected_regions
+    and @regions.all == old @regions.all
   claim @released == old @released + result.size == max(old @released, @pushed.size - held_back)
   claim @listed == old @listed + result.flat_map(row => row.specks)
   claim @left_list.listed == old @left_list.listed + result.map(row => row.left_blobs)
@@ -267,7 +244,7 @@ pub fn Band.release_all_but(edit self, held_back: Size) -> List<CleanRow> {
   }
 
   claim every row in result {
-    keeps_regions(row, @pushed[row.y], @photo.format.pixel_size, @protected_regions)
+    keeps_regions(row, @pushed[row.y], @photo.format.pixel_size, @regions.all)
   }
 
   claim every row in result {
@@ -299,7 +276,7 @@ fn Band.release(edit self) -> CleanRow {
   claim @left_list.listed == old @left_list.listed + [result.left_blobs]
   claim identical(@left_list.added, old @left_list.added)
   claim changes_only(result, @pushed[result.y], @photo.format.pixel_size, @listed)
-  claim keeps_regions(result, @pushed[result.y], @photo.format.pixel_size, @protected_regions)
+  claim keeps_regions(result, @pushed[result.y], @photo.format.pixel_size, @regions.all)
   claim keeps_masked(
     result.pixels,
     @pushed[result.y],

@@ -151,7 +151,7 @@ pub spec fn Finder.can_fill(self, repair: SpeckRepair, band: Band) -> Bool {
     and repair.speck.bounds.top >= band.released
     and repair.speck.bounds.bottom <= band.received()
     and @photo.contains(repair.speck.bounds)
-    and repair.is_clear_of_subject(band.protected_regions)
+    and repair.is_clear_of_subject(band.regions.all)
 }
 
 // Says that a blob has to be listed, that the first of its rows that's held will do for that, and

@@ -7,6 +7,7 @@ import ./blobs { Blob, area_fits_outline }
 import ./mask { is_masked }
 import ./outline { Outline }
 import ./photo { Format, Photo, Rect }
+import ./regions { Regions }
 import ./settings { Percent, Settings, max_size_limit }
 import ./water { Ring, ring_limit }
 
@@ -96,7 +97,7 @@ pub fn fault_in_surroundings(dot: Blob, ring: Ring, band: Band, settings: Settin
   claim if result is none or result == :protected or result == :dark {
     (result == :protected)
       == (dot.touches_mask
-        or any region in band.protected_regions { region.overlaps(speck_bounds(dot, band.photo)) })
+        or any region in band.regions.all { region.overlaps(speck_bounds(dot, band.photo)) })
   }
 
   if is_crowded(ring) { return :crowded }
@@ -107,9 +108,18 @@ pub fn fault_in_surroundings(dot: Blob, ring: Ring, band: Band, settings: Settin
   if is_red(water, settings) { return :red }
 
   // None of such a speck is painted, since half a speck looks worse than a whole one.
-  if band.touches_subject(dot, speck_bounds(dot, band.photo)) { return :protected }
+  if touches_subject(dot, speck_bounds(dot, band.photo), band.regions) { return :protected }
   if holds_something_dark(dot, water, band, settings) { return :dark }
   none
+}
+
+// Returns whether fills have to go around a blob that's left. That can't be done for a large one,
+// whose first rows may have gone out before it's known.
+pub fn stays_whole(blob: Blob, reason: Reason, regions: Regions) -> Bool {
+  proved require reason == :large
+    or regions.is_sifted_for(blob.outline.rows.start, blob.outline.rows.end)
+
+  reason == :protected or reason != :large and touches_subject(blob, blob.bounds(), regions)
 }
 
 // Says that a blob is in the photograph, and that the band holds the rows of its footprint.
@@ -173,6 +183,15 @@ fn is_rough(water: RingTotals, settings: Settings) -> Bool {
 fn is_red(water: RingTotals, settings: Settings) -> Bool {
   [reds, greens, blues] = water.levels
   reds - max(greens, blues) > settings.max_redness * water.count
+}
+
+// Returns whether a blob may be part of the subject, such as the tip of a fin. That's so if it's
+// next to the mask, or if these bounds of it reach a protected region.
+fn touches_subject(blob: Blob, bounds: Rect, regions: Regions) -> Bool {
+  proved require regions.is_sifted_for(bounds.top, bounds.bottom)
+  claim result == (blob.touches_mask or any region in regions.all { region.overlaps(bounds) })
+
+  blob.touches_mask or regions.overlap(bounds)
 }
 
 // A glow only brightens, so what's much darker than the ring isn't backscatter. Returns whether a
