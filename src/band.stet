@@ -5,10 +5,11 @@
 // rest of the library finds or paints.
 
 import ./blobs { Pixel, are_distinct, is_none_of }
+import ./held_rows { HeldRow, is_marked_whole, mark_whole }
 import ./judge { LeftBlob, Speck }
 import ./left_list { LeftList, Rejection }
-import ./mask { cover, covers, is_masked, masks_any, masks_the_same, overlay }
-import ./outline { Outline, Span }
+import ./mask { covers, is_masked, masks_the_same, overlay }
+import ./outline { Span }
 import ./photo { Format, Photo, Rect, longest_side }
 import ./promises {
   changes_only, has_to_stay_whole, holds, keeps_masked, keeps_regions, keeps_whole_blobs,
@@ -35,11 +36,7 @@ pub type Band {
   pub readonly regions: Regions,
   // The number of rows that have gone out, which is also the y of the oldest one that's held.
   pub readonly released: Size = 0,
-  rows: Deque<List<u8>> = Deque(),
-  // The mask of each of those rows.
-  masks: Deque<List<u8>> = Deque(),
-  // A second mask for each, of the blobs that stay whole. Unlike the first, it hides no water.
-  spared: Deque<List<u8>> = Deque(),
+  rows: Deque<HeldRow> = Deque(),
   // The repairs that have rows still to paint.
   pub readonly repairs: List<SpeckRepair> = [],
   pub readonly left_list: LeftList = LeftList.new(),
@@ -57,12 +54,10 @@ pub type Band {
   claim are_distinct(blobs_of(@repairs))
   claim every repair in @repairs { repair.speck.bounds.bottom > @released }
   // The blobs that have to stay whole are marked in each of their rows that's held.
-  claim @spared.size == @rows.size
-  claim every marks in @spared { marks.size == 0 or marks.size == @photo.width }
   claim every placed in @left_list.added { placed.blob.outline.rows.end <= @received() }
   claim every placed in @left_list.added {
     if has_to_stay_whole(placed, @regions.all) {
-      is_marked(placed.blob.outline, @spared.items(), @released)
+      is_marked_whole(placed.blob.outline, @rows.items(), @released)
     }
   }
   claim every speck in @listed {
@@ -77,29 +72,19 @@ pub type Band {
   claim @left_list.first_y == @released and @left_list.end_y() == @received()
   claim every repair in @accepted { repair.is_filled_from(@photo, @pushed, @pushed_masks) }
   claim @pushed.size == @released + @rows.size
-  claim @pushed.size <= @photo.height and every row in @rows { row.size == @photo.row_size() }
+  claim @pushed.size <= @photo.height and every row in @rows { row.fits(@photo) }
   claim every repair in @repairs { @photo.contains(repair.speck.bounds) }
-  claim every index in 0..@rows.size { @rows[index] == @pushed[@released + index] }
+  claim every index in 0..@rows.size { @rows[index].pixels == @pushed[@released + index] }
   // The mask is held for just the same rows.
-  claim @masks.size == @rows.size and @pushed_masks.size == @pushed.size
-  claim every mask in @masks { mask.size == 0 or mask.size == @photo.width }
-  claim every index in 0..@masks.size {
-    masks_the_same(@masks[index], @pushed_masks[@released + index])
+  claim @pushed_masks.size == @pushed.size
+  claim every index in 0..@rows.size {
+    masks_the_same(@rows[index].mask, @pushed_masks[@released + index])
   }
   claim every repair in @repairs {
     repair.speck.bounds.top >= @released or @listed.has(repair.speck)
   }
   claim every repair in @accepted { repair.is_clear_of_subject(@regions.all) }
   claim @regions.is_sifted_for(@released, @received())
-
-// Says that these rows, which begin with `first_y`, mask all of an outline that's in them.
-spec fn is_marked(outline: Outline, rows: [List<u8>], first_y: Int) -> Bool {
-  every index, marks in rows {
-    every x: Int {
-      if outline.holds(x, first_y + index, 0) { covers(marks, x) }
-    }
-  }
-}
 
 // Says that a row is one that came in, and keeps whole each blob so far that has to stay so.
 pub spec fn Band.keeps_whole(self, row: CleanRow) -> Bool {
@@ -131,7 +116,7 @@ pub fn Band.row(self, y: Int) -> [u8] {
   claim never panics
   claim result == @pushed[y] and result.size == @photo.row_size()
 
-  @rows[y - @released]
+  @rows[y - @released].pixels
 }
 
 // Returns the mask of a row that's still held. It's empty if nothing there is masked.
@@ -141,7 +126,7 @@ pub fn Band.mask(self, y: Int) -> [u8] {
   claim masks_the_same(result, @pushed_masks[y])
   claim result.size == 0 or result.size == @photo.width
 
-  @masks[y - @released]
+  @rows[y - @released].mask
 }
 
 // Returns one row that masks each column that's masked in row y, or just above or below it.
@@ -164,9 +149,7 @@ pub fn Band.add_row(edit self, pixels: [u8], mask: [u8]) {
   proved require mask.size == 0 or mask.size == @photo.width
 
   @regions.follow(@released, @received() + 1)
-  @rows.push_back(copy pixels)
-  @masks.push_back(if masks_any(mask) { copy mask } else { [] })
-  @spared.push_back([])
+  @rows.push_back(HeldRow.new(pixels, mask))
   @left_list.add_row()
   @pushed = proof_only(@pushed + [pixels])
   @pushed_masks = proof_only(@pushed_masks + [mask])
@@ -178,37 +161,16 @@ pub fn Band.leave(edit self, rejection: Rejection) {
   proved require rejection.blob.outline.columns.end <= @photo.width
   proved require rejection.reason == :large or rejection.blob.outline.rows.start >= @released
   claim never panics
-  claim identical(self, Band { ..old self, spared: @spared, left_list: @left_list })
+  claim identical(self, Band { ..old self, rows: @rows, left_list: @left_list })
   claim @left_list.listed == old @left_list.listed
   claim identical(@left_list.added, old @left_list.added + [rejection.placed_from(@released)])
 
   Rejection { blob, reason } = rejection
   if judge.stays_whole(blob, reason, @regions) {
-    mark(edit @spared, @released, @photo.width, blob.outline)
+    mark_whole(edit @rows, @released, @photo, blob.outline)
   }
 
   @left_list.add(rejection)
-}
-
-// Masks an outline in some rows, which begin with `first_y`.
-fn mark(edit rows: Deque<List<u8>>, first_y: Size, width: Size, outline: Outline) {
-  proved require outline.is_within(2 * longest_side)
-  proved require first_y <= outline.rows.start and outline.rows.end <= first_y + rows.size
-  proved require 0 <= outline.columns.start and outline.columns.end <= width
-  proved require every marks in rows { marks.size == 0 or marks.size == width }
-  claim never panics
-  claim rows.size == old rows.size
-    and every marks in rows { marks.size == 0 or marks.size == width }
-  claim is_marked(outline, rows.items(), first_y)
-  claim every index, marks in (old rows).items() {
-    every x: Int {
-      if covers(marks, x) { covers(rows[index], x) }
-    }
-  }
-
-  for y in outline.rows.start..outline.rows.end {
-    cover(edit rows[y - first_y], width, outline.columns_at(y))
-  }
 }
 
 // Keeps a repair for painting.
@@ -288,13 +250,11 @@ fn Band.release(edit self) -> CleanRow {
   claim shows_water(result.pixels, result.y, @pushed[result.y], @photo.format, @accepted)
 
   y = @released
-  original = @rows.pop_front() else panic("a row is only released after it has come in")
-  mask = @masks.pop_front() else panic("each row has a mask")
-  spared = @spared.pop_front() else panic("each row has a second mask")
-  var pixels = original
+  row = @rows.pop_front() else panic("a row is only released after it has come in")
+  var pixels = row.pixels
   paint(edit pixels, y, @photo.format, @repairs)
-  restore_masked(edit pixels, original, y, @photo.format, @repairs, mask)
-  restore_masked(edit pixels, original, y, @photo.format, @repairs, spared)
+  restore_masked(edit pixels, row.pixels, y, @photo.format, @repairs, row.mask)
+  restore_masked(edit pixels, row.pixels, y, @photo.format, @repairs, row.whole_blobs)
   specks =
     @repairs.filter_map(repair => if repair.speck.bounds.top == y { repair.speck } else { none })
 
