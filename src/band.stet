@@ -1,19 +1,16 @@
-// Holds the rows that have come in and haven't yet gone out. They stay as they came, and are only
-// painted as they leave, so that one fill never affects how another speck is judged.
-//
-// No other module can write to a row, so the promises about pixels are proved here, whatever the
-// rest of the library finds or paints.
+// Holds the rows that have come in and haven't yet gone out, with the verdicts that wait for them.
+// The rows stay as they came, and are only painted as they leave, so that one fill never affects
+// how another speck is judged.
 
 import ./blobs { Pixel, are_distinct, is_none_of }
 import ./held_rows { HeldRow, is_marked_whole, mark_whole }
 import ./judge { LeftBlob, Speck }
 import ./left_list { LeftList, Rejection }
-import ./mask { covers, is_masked, masks_the_same, overlay }
-import ./outline { Span }
-import ./photo { Format, Photo, Rect, longest_side }
+import ./mask { covers, masks_the_same, overlay }
+import ./painting { painted }
+import ./photo { Photo, Rect }
 import ./promises {
-  changes_only, has_to_stay_whole, holds, keeps_masked, keeps_regions, keeps_whole_blobs,
-  shows_water,
+  changes_only, has_to_stay_whole, keeps_masked, keeps_regions, keeps_whole_blobs, shows_water,
 }
 import ./regions { Regions }
 import ./repairs {
@@ -251,10 +248,7 @@ fn Band.release(edit self) -> CleanRow {
 
   y = @released
   row = @rows.pop_front() else panic("a row is only released after it has come in")
-  var pixels = row.pixels
-  paint(edit pixels, y, @photo.format, @repairs)
-  restore_masked(edit pixels, row.pixels, y, @photo.format, @repairs, row.mask)
-  restore_masked(edit pixels, row.pixels, y, @photo.format, @repairs, row.whole_blobs)
+  pixels = painted(row, y, @photo, @repairs)
   specks =
     @repairs.filter_map(repair => if repair.speck.bounds.top == y { repair.speck } else { none })
 
@@ -264,150 +258,4 @@ fn Band.release(edit self) -> CleanRow {
   @listed = proof_only(@listed + specks)
   @repairs.retain(repair => repair.speck.bounds.bottom > y + 1)
   CleanRow { y, pixels, specks, left_blobs: @left_list.release() }
-}
-
-fn paint(edit pixels: [u8], y: Int, format: Format, repairs: [SpeckRepair]) {
-  proved require 0 <= y < longest_side
-  proved require every repair in repairs {
-    repair.fill.format == format
-      and 0 <= repair.speck.bounds.left
-      and repair.speck.bounds.right <= longest_side
-      and repair.speck.bounds.right * format.pixel_size <= pixels.size
-  }
-
-  claim never panics
-  claim every at in 0..pixels.size {
-    pixels[at] == (old pixels)[at]
-      or any repair in repairs { holds(repair.speck.bounds, at / format.pixel_size, y) }
-  }
-
-  claim shows_water(pixels, y, old pixels, format, repairs)
-
-  pixel_size = format.pixel_size
-  for repair in repairs {
-    invariant shows_water(pixels, y, old pixels, format, repairs)
-
-    bounds = repair.speck.bounds
-    if not bounds.top <= y < bounds.bottom { continue }
-
-    // The fill is only lent the pixels in its bounds, so it can't change any others.
-    spec before = pixels
-    repair.fill.paint(
-      edit pixels[bounds.left * pixel_size..bounds.right * pixel_size],
-      bounds.left,
-      y,
-    )
-    proof samples_of_a_stretch(
-      format,
-      before,
-      pixels,
-      bounds.left,
-      bounds.right,
-      bounds.left * pixel_size,
-      bounds.right * pixel_size,
-    )
-  }
-}
-
-// Puts back the masked pixels. It only looks where a repair may have painted, so a ragged mask
-// costs little more than a plain one.
-fn restore_masked(
-  edit pixels: [u8],
-  original: [u8],
-  y: Int,
-  format: Format,
-  repairs: [SpeckRepair],
-  mask: [u8],
-) {
-  proved require pixels.size == original.size
-  proved require mask.size == 0 or mask.size * format.pixel_size == pixels.size
-  proved require every at in 0..pixels.size {
-    pixels[at] == original[at]
-      or any repair in repairs { holds(repair.speck.bounds, at / format.pixel_size, y) }
-  }
-
-  claim never panics
-  claim keeps_masked(pixels, original, format.pixel_size, mask)
-  claim only_restores(old pixels, pixels, original, format)
-
-  if mask.is_empty() { return }
-
-  for done, repair in repairs {
-    invariant every at in 0..pixels.size {
-      pixels[at] == original[at]
-        or not covers(mask, at / format.pixel_size)
-        or any next in repairs[done..] { holds(next.speck.bounds, at / format.pixel_size, y) }
-    }
-
-    bounds = repair.speck.bounds
-    if not bounds.top <= y < bounds.bottom { continue }
-
-    for x in bounds.left..bounds.right {
-      invariant every at in 0..pixels.size {
-        pixels[at] == original[at]
-          or not covers(mask, at / format.pixel_size)
-          or not bounds.left <= at / format.pixel_size < x
-      }
-
-      if is_masked(mask, x) {
-        restore_columns(edit pixels, original, format, Span { start: x, end: x + 1 })
-      }
-    }
-  }
-}
-
-fn restore_columns(edit pixels: [u8], original: [u8], format: Format, columns: Span) {
-  proved require pixels.size == original.size
-  proved require 0 <= columns.start < columns.end and columns.end * format.pixel_size <= pixels.size
-  claim never panics
-  claim only_restores(old pixels, pixels, original, format)
-  claim every at in 0..pixels.size {
-    if columns.start <= at / format.pixel_size < columns.end { pixels[at] == original[at] }
-  }
-
-  (from, to) = (columns.start * format.pixel_size, columns.end * format.pixel_size)
-  pixels[from..to].copy_from(original[from..to])
-
-  // A sample in this stretch depends on its bytes alone, which are now the original's.
-  proof samples_of_a_stretch(format, original, original, columns.start, columns.end, from, to)
-}
-
-// Says that each byte and each sample is either as it was before, or as it came in.
-spec fn only_restores(before: [u8], after: [u8], original: [u8], format: Format) -> Bool {
-  after.size == before.size
-    and after.size == original.size
-    and (every at in 0..after.size { after[at] == before[at] or after[at] == original[at] })
-    and every x: Int {
-      every index in 0..4 {
-        format.sample_at(after, x, index) == format.sample_at(before, x, index)
-          or format.sample_at(after, x, index) == format.sample_at(original, x, index)
-      }
-    }
-}
-
-// Relates the samples of two rows that differ only from column `left` to `right`, to those of that
-// stretch alone.
-proof fn samples_of_a_stretch(
-  format: Format,
-  before: [u8],
-  after: [u8],
-  left: Int,
-  right: Int,
-  from: Int,
-  to: Int,
-) {
-  require from == left * format.pixel_size, to == right * format.pixel_size
-  require 0 <= left < right, to <= before.size, before.size == after.size
-  require before[..from] == after[..from], before[to..] == after[to..]
-  claim every x: Int {
-    every index in 0..4 {
-      if left <= x < right {
-        format.sample_at(before, x, index) == format.sample_at(before[from..to], x - left, index)
-          and format.sample_at(after, x, index)
-            == format.sample_at(after[from..to], x - left, index)
-      } else {
-        format.sample_at(after, x, index) == format.sample_at(before, x, index)
-      }
-    }
-  }
 }
