@@ -80,6 +80,32 @@ pub fn Planes.leverage(self, x: Int, y: Int) -> F64 {
     / (@xx * @yy - @xy * @xy)
 }
 
+// Returns how far a sample is above the planes in each colour.
+pub inline fn Planes.heights_of(self, sample: Sample) -> [F64; 3] {
+  offset = @centre.offset_to(sample.x, sample.y)
+  var heights = [0.0; 3]
+  for colour, plane in @colours {
+    heights[colour] = F64(sample.colour[colour]) - plane.at(offset)
+  }
+
+  heights
+}
+
+pub fn Planes.distance_to(self, sample: Sample) -> F64 {
+  offset = @centre.offset_to(sample.x, sample.y)
+  colour_distance(sample, colour => @colours[colour].at(offset))
+}
+
+// Returns how far a sample is from the water, in the colour where it's farthest.
+pub fn colour_distance(sample: Sample, water_level: fn(Int) -> F64) -> F64 {
+  var farthest = 0.0
+  for colour, level in sample.colour {
+    farthest = max(farthest, (F64(level) - water_level(colour)).abs())
+  }
+
+  farthest
+}
+
 // The least and the greatest value of each colour in some samples.
 pub data Extremes { darkest: [u16; 3], brightest: [u16; 3] }
 
