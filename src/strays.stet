@@ -1,19 +1,21 @@
 // Takes the strays out of a ring. A stray differs from the water at its place by 16 levels or more
 // in some colour, as a tiny particle or the tip of a fin does. A fill would copy it as grain.
 //
-// Most water lies on a plane, which shows a stray even in grain or on a lone scrap of the ring.
-// Where the light curves, no plane fits, and only the water beside a stray can show it.
+// There are two searches, and neither knows of the other. Most water lies on planes, and a stray is
+// far from those. Where the light curves, no plane fits, and only its neighbours can show a stray.
+// `combine` decides between them.
+//
+// The margins in strays/ are rules of thumb, and each says what it amounts to. After changing one,
+// run fill.tests with `--for`. strays.tests has the rings that such runs have caught before.
 
 import ./photo { Format }
-import ./pieces { Step, are_cut_off, steps_in }
 import ./planes { Extremes, Planes }
+import ./strays/by_neighbours { CutOff, safe_step }
 import ./strays/by_planes { is_lopsided }
-import ./strays/limits { safe_distance, stray_distance }
-import ./strays/ranks { cutoff, leave_out }
+import ./strays/light
+import ./strays/limits { stray_distance, strays_one_in }
+import ./strays/ranks { leave_out }
 import ./water { Sample, ring_limit }
-
-// Even in grain, some step from a stray to the water beside it is larger than this.
-const safe_step = 10
 
 // The planes find no stray in a ring whose levels span no more than this. It's short of a stray's
 // distance, since on a gradient the water under a stray can be a little beyond all the rest.
@@ -21,7 +23,8 @@ const safe_span = 13
 
 type Searches = neither | neighbours_only | both
 
-// Returns the samples in their order, less the strays if those are a twentieth of them or less.
+// Returns the samples in their order, less the strays. The planes take out a twentieth of them at
+// most. Where the light curves, up to a quarter more may go, with the water that strays shut in.
 pub fn without_strays(samples: [Sample], format: Format) -> List<Sample> {
   require not samples.is_empty()
   proved require samples.size <= ring_limit
@@ -34,7 +37,7 @@ pub fn without_strays(samples: [Sample], format: Format) -> List<Sample> {
 
   ring = in_levels(samples, format)
   is_far = if searches == :both { by_planes.search(ring) } else { List.filled(ring.size, false) }
-  is_stray = with_strays_in_curved_light(ring, is_far) else is_far
+  is_stray = combine(ring, is_far, by_neighbours.search(ring))
   leave_out(samples, (index, _) => is_stray[index])
 }
 
@@ -64,77 +67,32 @@ fn in_levels(samples: [Sample], format: Format) -> List<Sample> {
   })
 }
 
-// Adds the samples that are strays by the water beside them to those that are far from the planes.
-// Returns none if there are no such strays, or so many that they're texture, or if the light is
-// flat, so that the planes can tell.
-fn with_strays_in_curved_light(ring: [Sample], is_far: [Bool]) -> List<Bool>? {
-  proved require 0 < ring.size <= ring_limit and is_far.size == ring.size
+// Returns whether each sample is a stray. One that's far from the planes always is. One that's cut
+// off from its neighbours only is where the planes can't be trusted.
+fn combine(ring: [Sample], take is_far: List<Bool>, found: CutOff?) -> List<Bool> {
+  proved require ring.size <= ring_limit and is_far.size == ring.size and is_far.has(false)
+  proved require if found is some(cut_off) { cut_off.flags.size == ring.size }
   claim never panics
-  claim if result is some(flags) { flags.size == ring.size and flags.has(false) }
+  claim result.size == ring.size and result.has(false)
 
-  steps = steps_in(ring)
-  if steps.all(step => step.size <= safe_step) { return none }
-
-  // A stray can't be told from grain that's as coarse as it is.
-  grain = usual_step(steps)
-  sharp = max(2.0 * grain, safe_distance)
-  sharp_steps = steps.count(step => F64(step.size) > sharp)
-  if grain > stray_distance or sharp_steps == 0 { return none }
-
-  // Water that's shut in by strays is cut off too, so this allows for as much of it again. In a
-  // ragged ring there can be more, but then the sharp steps are still too few for texture.
-  is_apart = are_cut_off(ring.size, steps, gentle: max(grain, safe_distance), sharp: sharp)
-  most = if sharp_steps <= steps.size / 8 { ring.size / 4 } else { ring.size / 10 }
-  if not 0 < is_apart.count(flag => flag) <= most { return none }
-
-  is_stray = List.filled_by(ring.size, index => is_far[index] or is_apart[index])
-  if not is_stray.has(false) { return none }
-
-  water = leave_out(ring, (index, _) => is_stray[index])
+  cut_off = found else return is_far
+  is_either = List.filled_by(ring.size, index => is_far[index] or cut_off.flags[index])
+  water = leave_out(ring, (index, _) => is_either[index])
   planes = Planes.fit(water)
-  if light_curves(water, planes) { return is_stray }
+  planes_fail = light.curves(water, planes) or is_stray_missed(ring, planes, is_far, cut_off)
 
-  // The water that shows the curve may have been left out too. Then the planes have missed a stray,
-  // unless they kept it as texture.
-  was_missed = steps.any(step => {
-    F64(step.size) > max(stray_distance, 3.0 * grain)
-      and not is_far[step.from]
-      and not is_far[step.to]
-  })
-
-  apart = leave_out(ring, (index, _) => not is_apart[index])
-  strays = apart.count(sample => planes.distance_to(sample) > stray_distance)
-  if was_missed and strays <= ring.size / 20 { is_stray } else { none }
+  // Neither search takes nearly half of a ring, but the proof that some water is left needs a test.
+  if planes_fail and is_either.has(false) { is_either } else { is_far }
 }
 
-// A twentieth of strays can't make a quarter of the steps, so this is one of the water's own.
-fn usual_step(steps: [Step]) -> F64 {
-  proved require steps.size > 0
-
-  cutoff(steps.map(step => F64(step.size)), one_in: 4)
-}
-
-// Returns whether some water is farther from its planes than its grain can explain.
-fn light_curves(water: [Sample], planes: Planes) -> Bool {
-  proved require water.size <= ring_limit
+// The water that shows a curve may have been left out with the strays. Then a leap remains where
+// the planes missed a stray, unless there are so many that they kept them as texture.
+fn is_stray_missed(ring: [Sample], planes: Planes, is_far: [Bool], cut_off: CutOff) -> Bool {
+  proved require is_far.size == ring.size and cut_off.flags.size == ring.size
   claim never panics
 
-  steps = steps_in(water)
-  if steps.is_empty() { return false }
-  grain = usual_step(steps)
+  if not cut_off.has_leap_without(is_far) { return false }
 
-  // A beam may be too narrow to sway a mean.
-  if water.any(sample => planes.distance_to(sample) > 2.0 * grain + 3.0) { return true }
-
-  // Grain takes two neighbours to opposite sides of a plane as often as to the same side. So the
-  // mean of this product is about 0 for grain, and for a curve it's the square of its height.
-  var totals = [0.0; 3]
-  for step in steps {
-    (from, to) = (planes.heights_of(water[step.from]), planes.heights_of(water[step.to]))
-    for colour in 0..3 { totals[colour] += from[colour] * to[colour] }
-  }
-
-  // Rounding to whole levels adds a little to the mean, and so can chance if the steps are few.
-  count = F64(steps.size)
-  totals.any(total => total / count > 0.5 + 1.6 * grain * grain / count.sqrt())
+  suspects = leave_out(ring, (index, _) => not cut_off.flags[index])
+  suspects.count(sample => planes.distance_to(sample) > stray_distance) <= ring.size / strays_one_in
 }
