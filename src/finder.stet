@@ -330,6 +330,8 @@ fn Finder.judge_rings(edit self, band: Band) -> Verdicts {
     }
   }
 
+  // Of the blobs that are judged in one push, the protected ones are listed last.
+  rejections.sort_by(rejection => rejection.reason == :protected)
   Verdicts { repairs, rejections }
 }
 

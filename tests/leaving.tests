@@ -175,3 +175,13 @@ test "a speck is left as dark for three pixels that are over 32 levels darker th
       == Cleaned { rows: even_water().rows(:gray8), specks: [big_speck_entry] }
   }
 }
+
+test "of two dots that begin and end in the same rows, a protected one is listed last" {
+  (protected_x, dark_x) = each((30, 90), (90, 30))
+  var scene = even_water()
+  scene.disc(dark_x, 60, 9, gray(10))
+  for x in [protected_x, dark_x] { scene.disc(x, 60, 5, gray(220)) }
+
+  left = clean_gray(scene, protected_regions: [pixel_at(protected_x, 60)]).left
+  expect left.map(((y, blob)) => (y, blob.reason)) == [(55, :dark), (55, :protected)]
+}
