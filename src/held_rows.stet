@@ -52,6 +52,12 @@ pub fn mark_whole(edit rows: Deque<HeldRow>, first_y: Size, photo: Photo, outlin
   }
 
   for y in outline.rows.start..outline.rows.end {
+    invariant every index in 0..y - first_y {
+      every x: Int {
+        if outline.holds(x, first_y + index, 0) { covers(rows[index].whole_blobs, x) }
+      }
+    }
+
     cover(edit rows[y - first_y].whole_blobs, photo.width, outline.columns_at(y))
   }
 }

@@ -230,6 +230,9 @@ pub fn footprint(blob: Blob) -> Outline { blob.outline.grown(glow_width(blob.out
 
 // Returns the rectangle around a blob's footprint, cut to the photograph.
 fn speck_bounds(blob: Blob, photo: Photo) -> Rect {
+  proved require blob.outline.columns.end <= photo.width and blob.outline.rows.end <= photo.height
+  claim never panics
+
   columns = footprint(blob).columns.within(photo.columns())
   rows = footprint(blob).rows.within(photo.rows())
   Rect { left: columns.start, top: rows.start, right: columns.end, bottom: rows.end }
