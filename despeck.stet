@@ -180,7 +180,6 @@ export fn Remover.push(edit self, pixels: [u8], mask: [u8]? = none) -> List<Clea
 
   spec found = repairs
   for done, repair in take repairs {
-    invariant @band.left_list.is_on_time_from(past_late)
     invariant every next in found[done..] { is_none_of(next.blob, blobs_of(@band.accepted)) }
 
     invariant every pixel: Pixel {

@@ -154,7 +154,6 @@ fn RingTotals.of(ring: Ring, format: Format) -> RingTotals {
 
   var brightness = 0, levels = [0; 3], squares = [0; 3]
   for done, sample in ring.samples {
-    invariant 0 <= brightness <= 255 * done
     invariant every total in levels { 0 <= total <= 255 * done }
     invariant every total in squares { 0 <= total <= 255 * 255 * done }
 

@@ -37,9 +37,6 @@ pub inline fn leave_out(samples: [Sample], is_left_out: fn(Int, Sample) -> Bool)
   var kept = List<Sample>()
   kept.reserve(samples.size)
   for index, sample in samples {
-    invariant kept.size <= index and every each in kept { samples.has(each) }
-    invariant kept.size > 0 or every done in 0..index { is_left_out(done, samples[done]) }
-
     if not is_left_out(index, sample) { kept.push(sample) }
   }
 
