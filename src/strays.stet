@@ -67,8 +67,8 @@ fn in_levels(samples: [Sample], format: Format) -> List<Sample> {
   })
 }
 
-// Returns whether each sample is a stray. One that's far from the planes always is. One that's cut
-// off from its neighbours only is where the planes can't be trusted.
+// Returns whether each sample is a stray. Those that are far from the planes always count. Those
+// that are cut off from their neighbours count too, but only where the planes can't be trusted.
 fn combine(ring: [Sample], take is_far: List<Bool>, found: CutOff?) -> List<Bool> {
   proved require ring.size <= ring_limit and is_far.size == ring.size and is_far.has(false)
   proved require if found is some(cut_off) { cut_off.flags.size == ring.size }
@@ -81,7 +81,7 @@ fn combine(ring: [Sample], take is_far: List<Bool>, found: CutOff?) -> List<Bool
   planes = Planes.fit(water)
   planes_fail = light.curves(water, planes) or is_stray_missed(ring, planes, is_far, cut_off)
 
-  // Neither search takes nearly half of a ring, but the proof that some water is left needs a test.
+  // The two searches always leave most of a ring. The prover can't tell, so this tests for water.
   if planes_fail and is_either.has(false) { is_either } else { is_far }
 }
 

@@ -1,5 +1,5 @@
 // The scenes that several files of tests share, and the entries that they give. Each is 121 pixels
-// square, with a speck in the middle.
+// square, and any speck is in the middle.
 
 import /src/judge { LeftBlob, Reason, Speck }
 import /src/photo { Rect }

@@ -348,7 +348,10 @@ class CleanPpm(unittest.TestCase):
             ("--max-size 1001", "max_size is 1001, and has to be from 1 to 1000\n"),
             ("--max-redness 256", "max_redness is 256, and has to be from 0 to 255\n"),
             ("--protect 9 9 3 3", "the protected rectangle 9, 9, 3, 3 has to have "),
-            ("--protect 9 9 3 3 --max-redness -1 --min-roundness 101", "min_roundness is 101, and has to be from 0 to 100\n"),
+            (
+                "--protect 9 9 3 3 --max-redness -1 --min-roundness 101",
+                "min_roundness is 101, and has to be from 0 to 100\n",
+            ),
         ]:
             process, files = self.run_on(DOTTED, *options.split(), "in", "out")
             self.assertEqual((process.returncode, files), (2, {"in": DOTTED}))
